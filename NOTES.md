@@ -1,0 +1,45 @@
+# Notes
+
+## Open questions about the spec
+Each has been decided for now, as it says.
+
+- **Is a breakfast both dishes, or one of them?** One. A member chooses porridge or rolls for each weekday, and gets one portion.
+- **Does a latecomer's miss stand?** No. If a volunteer ticks someone off after closing, that breakfast was collected. If it was their third miss, the order isn't resting after all, without its owner pressing anything.
+- **May a volunteer give up a portion for a member who phones in?** Yes, while the morning is being served. It counts as given up by the member.
+- **What about members who have no email address?** They can't have an order, since only its owner may resume one. They can be handed a spare.
+- **Can the spare count give away a miss?** It goes up at closing by the number that weren't collected, as the brief asks. It never says whose they were, but someone who knows who ordered could guess.
+
+## Rules that must always hold
+
+### Who may see and do what
+- A **visitor** sees the church's name, when breakfast is served, and how many portions are spare. They see nobody's name.
+- A **member** also sees and changes their own order, gives up their own portions, and sees their own record. They see nothing of anyone else's.
+- A **volunteer** is a member who also sees every order and record, runs each morning, closes the kitchen for a day, and invites or disables members.
+- A **coordinator** is a volunteer who also gives out roles and changes the church's settings.
+
+### Orders
+1. Only I can change my order, say that I'm away, or resume my order.
+2. My order rests after three uncollected breakfasts in a row, and not before.
+3. A day that I gave up, or when the kitchen was closed, is ignored. It isn't a miss, and it doesn't wipe out earlier misses.
+4. While my order rests, nothing is cooked for me. Changing the order doesn't wake it.
+5. Only I and the volunteers can see that I missed a morning.
+
+### Mornings
+6. Only a volunteer can start or close a morning, tick someone off, or hand out a spare.
+7. A spare portion is given out just once. The portions that are collected, kept for someone or handed out never come to more than were cooked.
+8. My portion is kept for me until I give it up or the morning is closed.
+9. Nobody misses a morning until it's closed, and a closed morning isn't opened again.
+10. I can't get out of a miss by giving up the portion after closing.
+
+## Other rules that a user would notice
+- "Today" is the date in the church's time zone, which is Seoul's until a coordinator changes it.
+- The cooking count follows the orders until a volunteer starts the morning. After that, a new, changed or resumed order counts from the next day.
+- A portion that's given up on the day is still cooked, and is spare. One that's skipped on an earlier day isn't cooked.
+- A portion that was given up can be taken back until closing, while one of that dish is still spare.
+- Closing makes the uncollected portions spare. Spares are handed out until the counter is cleared or the day ends.
+- A morning can't be started until the one before it is closed. One that's never started counts against nobody.
+- A morning that has been started can be called off instead of closed. That counts as a day when the kitchen was closed.
+- A tick can be corrected until the next morning starts. After closing, ticking someone off takes one of the spares.
+- Resuming starts the count of misses again from nothing. An order that isn't resting can't be resumed.
+- Days away and kitchen closures can be set up to a year ahead, and not for a day that has passed.
+- A disabled member's order is left out of the count.

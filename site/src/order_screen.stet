@@ -1,0 +1,75 @@
+// Where a member sets their standing order.
+import editing { Draft }
+import locale
+import messages
+import widgets/toasts
+import ../../share/menu { Choices, Dish }
+import ../../src/orders
+import ./dishes { DishPicture, dish_name }
+import ./layout { Shell }
+
+view OrderScreen() at "/" in Shell {
+  live choices = await Server.orders.mine()
+  var draft = Draft.of(@choices)
+
+  <title>{say(:title)}</title>
+  <main class="flow narrow">
+    <hgroup><h1>{say(:title)}</h1><p>{say(:introduction)}</p></hgroup>
+    <form
+      edits={edit @draft}
+      key={1}
+      on.submit={
+        await Server.orders.save(form)
+        toasts.show(say(:saved), kind: :success)
+      }
+    >
+      <div class="week">
+        for weekday in 1..=7 {
+          // allow(old-index): The weekdays never move.
+          <DayChoice day_name={locale.weekday_name(weekday)} dish={edit @draft.week[weekday - 1]}/>
+        }
+      </div>
+      <div>
+        <label>
+          {say(:note)}
+          <input value={edit @draft.note}/>
+          <small>{say(:note_hint)}</small>
+        </label>
+      </div>
+      <footer><button class="primary">{say(:save)}</button></footer>
+    </form>
+  </main>
+}
+
+view DayChoice(day_name: Str, edit dish: Draft<Dish?>) {
+  choices: List<Dish?> = [:porridge, :rolls, none]
+
+  <div class="day" role="group" aria-label={day_name} form-part={edit @dish}>
+    <strong>{day_name}</strong>
+    for i, choice in choices key i {
+      label = choice.map(dish_name) else say(:nothing)
+      <button
+        type="button"
+        class.nothing={choice is none}
+        aria-label="{day_name}: {label}"
+        aria-pressed={@dish.value() == choice}
+        on.click={@dish.set(choice)}
+      >
+        if choice is some(shown) { <DishPicture dish={shown}/> }
+        {label}
+      </button>
+    }
+  </div>
+}
+
+table Say      | text: Literal? {
+  title        | `My standing order`
+  introduction | `Choose the mornings when you come, and we'll cook for you every week.`
+  nothing      | `None`
+  note         | `Note for the kitchen`
+  note_hint    | `Such as “no sesame”. Only the volunteers see it.`
+  save         | `Save my order`
+  saved        | `Your order is saved.`
+}
+
+Say is translated

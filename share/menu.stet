@@ -13,3 +13,6 @@ pub data Choices { week: Week = [none, none, none, none, none, none, none], note
 pub fn Choices.dish_on(self, day: time.Date) -> Dish? { @week[day.weekday() - 1] }
 
 pub fn Choices.is_empty(self) -> Bool { @week.all(dish => dish is none) }
+
+// An order rests after this many uncollected breakfasts in a row.
+pub const misses_to_rest = 3

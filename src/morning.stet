@@ -1,0 +1,99 @@
+// One morning's food, as counts. Nothing here says whose a portion is, so visitors may be shown it.
+import calls
+import ../share/menu { Dish }
+
+// A morning is saved as `planned` if a member gives up a portion before a volunteer starts it.
+// It's `cleared` once the leftovers have been put away.
+pub type Stage = planned | serving | closed | cleared | called_off
+
+// Where a member's portion stands. One that's still `waiting` at closing has been missed.
+pub type Status = waiting | collected | given_up
+
+// All that's cooked of one dish. `waiting` and `collected` count the members' portions that have
+// that status, and `handed_out` counts the spares that went to whoever else had come.
+pub data Batch { cooked: Size = 0, waiting: Size = 0, collected: Size = 0, handed_out: Size = 0 }
+
+pub data Morning { stage: Stage = :planned, porridge: Batch = Batch {}, rolls: Batch = Batch {} }
+
+pub table Stage.leads_to(self, next: Stage) -> Bool {
+  :planned | :serving               => true
+  :serving | :closed or :called_off => true
+  :closed  | :cleared               => true
+  _        | _                      => false
+}
+
+// Whether a portion with this status is somebody's, and so isn't spare.
+table is_taken(status: Status, stage: Stage) -> Bool {
+  :collected | _                    => true
+  :waiting   | :planned or :serving => true
+  _          | _                    => false
+}
+
+pub fn Morning.batch(self, dish: Dish) -> edit Batch {
+  match dish {
+    :porridge => @porridge
+    :rolls => @rolls
+  }
+}
+
+pub fn Morning.spare(self, dish: Dish) -> Int {
+  batch = @batch(dish)
+  kept = if is_taken(:waiting, @stage) { batch.waiting } else { 0 }
+  Int(batch.cooked) - batch.collected - batch.handed_out - kept
+}
+
+// Whether there's food for everyone who has had a portion or is being kept one. This doesn't call
+// `spare`, so that it would notice a mistake there.
+pub fn Morning.has_enough(self) -> Bool {
+  is_open = @stage is :planned | :serving
+  @porridge.has_enough(is_open) and @rolls.has_enough(is_open)
+}
+
+fn Batch.has_enough(self, is_open: Bool) -> Bool {
+  served = Int(@collected) + @handed_out
+  served <= @cooked and (not is_open or served + @waiting <= @cooked)
+}
+
+fn Batch.count(edit self, status: Status, change: Int) {
+  match status {
+    :waiting => @waiting += change
+    :collected => @collected += change
+    :given_up => {}
+  }
+}
+
+// Cooks one more portion, for a member's order.
+pub fn Morning.add_portion(edit self, dish: Dish, status: Status) {
+  @batch(dish).cooked += 1
+  @batch(dish).count(status, 1)
+}
+
+// Counts a member's portion under a new status. If it had become spare, it may be gone by now.
+pub fn Morning.recount(edit self, dish: Dish, from: Status, to: Status) {
+  if is_taken(to, @stage) and not is_taken(from, @stage) and @spare(dish) <= 0 {
+    fail calls.invalid("That portion has already gone to someone else.")
+  }
+
+  @batch(dish).count(from, -1)
+  @batch(dish).count(to, 1)
+}
+
+pub fn Morning.hand_out(edit self, dish: Dish) {
+  claim succeeds == (old @spare(dish) > 0)
+  claim if succeeds { @spare(dish) == old @spare(dish) - 1 }
+
+  if @spare(dish) <= 0 { fail calls.invalid("There are no spares of that dish left.") }
+  @batch(dish).handed_out += 1
+}
+
+pub fn Morning.undo_hand_out(edit self, dish: Dish) {
+  if @batch(dish).handed_out == 0 { fail calls.invalid("None of that dish has been handed out.") }
+  @batch(dish).handed_out -= 1
+}
+
+pub fn Morning.add_spare(edit self, dish: Dish) { @batch(dish).cooked += 1 }
+
+pub fn Morning.remove_spare(edit self, dish: Dish) {
+  if @spare(dish) <= 0 { fail calls.invalid("There are no spares of that dish left.") }
+  @batch(dish).cooked -= 1
+}

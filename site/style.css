@@ -22,3 +22,8 @@
 .sign-in-again > .row { order: -1 }
 .sign-in-again::backdrop { background: var(--background) }
 fieldset[name=code] { display: contents }
+
+/* The row of links between the volunteers' screens. It scrolls sideways on a phone. */
+.sections { display: flex; gap: 1.5rem; overflow-x: auto; box-shadow: inset 0 -1px var(--border) }
+.sections a { padding-block: .5rem; border-bottom: 3px solid transparent; color: var(--muted-foreground); font-weight: 600; text-decoration: none; white-space: nowrap }
+.sections a[aria-current] { border-color: var(--primary); color: var(--foreground) }

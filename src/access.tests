@@ -12,6 +12,7 @@ test "each route keeps users apart" with scenarios {
   access_test.run(play, set_up_users, [
     :shared("/_calls/account/join"),
     :shared("/_calls/reset/*"),
+    :shared("/_calls/setup/church"),
   ])
 }
 
@@ -37,18 +38,24 @@ const only_for_admins = """
   /_calls/people/set_disabled
   """
 
+const settings_routes = "/_calls/setup/* except /_calls/setup/church"
+
 // This is called for each of two users, on one server. If the test can't make an export work, it
 // prints a line to add here, and a release waits for that.
 fn set_up_users(name: Str) -> Customer {
   (user, signed_out, admin) = (joined(name), joined("old-{name}"), signed_in("admin"))
   expect signed_out.post("/_calls/sign_out", "").status() == 204
   ((clerk, _), (leaver, leaver_id)) =
-    (invited("clerk-{name}", :staff), invited("left-{name}", :staff))
+    (invited("clerk-{name}", :volunteer), invited("left-{name}", :volunteer))
   Customer {
     people: [user],
     staff: [copy admin, copy clerk],  // They may see every user's data.
-    staff_only: ["/_calls/people/*"],
-    refused: [(signed_out, "/_calls/account/my_name"), (clerk, only_for_admins)],
+    staff_only: ["/_calls/people/*", "/_calls/setup/save", "/_calls/setup/time_zones"],
+    refused: [
+      (signed_out, "/_calls/account/my_name"),
+      (copy clerk, only_for_admins),
+      (clerk, settings_routes),
+    ],
     leavers: [(leaver, admin.new_call(Server.people.set_disabled(leaver_id, true)))],
   }
 }

@@ -13,7 +13,7 @@ fn is_allowed(user_id: Str, role: Int = 0, make_edit: fn(edit State)) -> Bool {
 test "only staff can set someone else's name" {
   expect is_allowed("ann", current => current.names.put("ann", "Ann"))
   expect not is_allowed("bo", current => current.names.put("ann", "Ann"))
-  expect is_allowed("bo", Role.staff.rank(), current => current.names.put("ann", "Ann"))
+  expect is_allowed("bo", Role.volunteer.rank(), current => current.names.put("ann", "Ann"))
 }
 
 test "only its owner can change an order" {
@@ -21,4 +21,9 @@ test "only its owner can change an order" {
   expect not is_allowed("bo", each(0, 1, 5), current => {
     current.orders.put("ann", Private(each("ann", "bo"), Order {}))
   })
+}
+
+test "only a coordinator can change the settings" {
+  expect is_allowed("ann", Role.coordinator.rank(), current => current.church.name = "Saebit")
+  expect not is_allowed("ann", Role.volunteer.rank(), current => current.church.name = "Saebit")
 }

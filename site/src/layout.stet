@@ -49,9 +49,25 @@ pub view Shell(children: view()) in Layout {
   </div>
 }
 
-// Returns a link's `aria-current`, given the first part of its path.
-fn current_in(section: Str) -> Str? {
-  if (router.segments().first() else "") == section { "page" } else { none }
+// Goes around the volunteers' screens.
+pub view KitchenLayout(children: view()) in Shell {
+  live is_coordinator = await Server.account.is_coordinator()
+
+  <main class="flow">
+    <nav class="sections" aria-label={say(:kitchen)}>
+      if @is_coordinator {
+        <a href="/kitchen/settings" aria-current={current_in("settings", depth: 1)}>
+          {say(:settings)}
+        </a>
+      }
+    </nav>
+    children()
+  </main>
+}
+
+// Returns a link's `aria-current`, given one part of its path.
+fn current_in(section: Str, depth: Int = 0) -> Str? {
+  if (router.segments().get(depth) else "") == section { "page" } else { none }
 }
 
 // An input and its label. If what's typed is refused, Stet puts the reason after the label, inside
@@ -62,6 +78,8 @@ table Say       | text: Literal? {
   app_name      | `Breakfast After Dawn Prayer`
   short_name    | `Dawn Breakfast`
   order         | `My order`
+  kitchen       | `Kitchen`
+  settings      | `Settings`
   sign_out      | `Sign out`
   sign_in_again | `Sign in again`
 }

@@ -6,13 +6,15 @@ import ./layout { Field, Plain }
 
 view PeopleScreen() at "/people" in Plain {
   live everyone = await Server.people.list()
-  live is_admin = await Server.account.is_admin()
+  live is_coordinator = await Server.account.is_coordinator()
 
   <title>"People"</title>
   <nav><a href="/account">"Back"</a></nav>
   <h1>"People"</h1>
   <ul class="list">
-    for person in @everyone { <PersonRow person={person} is_admin={@is_admin}/> }
+    for person in @everyone {
+      <PersonRow person={person} is_coordinator={@is_coordinator}/>
+    }
   </ul>
   <h2>"Invite someone"</h2>
   <form
@@ -27,19 +29,19 @@ view PeopleScreen() at "/people" in Plain {
     <label>
       "Their role"
       <select name="role">
-        for role in Role.all.filter(it => @is_admin or it is :member) key role {
+        for role in Role.all.filter(it => @is_coordinator or it is :member) key role {
           <option value={role}>{role.name}</option>
         }
       </select>
     </label>
-    if @is_admin {
+    if @is_coordinator {
       <p class="muted">"An admin can demote or disable any other admin, including you."</p>
     }
     <button class="primary">"Invite"</button>
   </form>
 }
 
-view PersonRow(person: Person, is_admin: Bool) {
+view PersonRow(person: Person, is_coordinator: Bool) {
   <li tabindex="-1">
     <div>
       "{person.name} ({person.email})"
@@ -49,7 +51,7 @@ view PersonRow(person: Person, is_admin: Bool) {
       </small>
     </div>
     if person.may_change {
-      for role in Role.all.filter(it => is_admin and it != person.role) key role {
+      for role in Role.all.filter(it => is_coordinator and it != person.role) key role {
         <button
           aria-label="Make {person.email} {role.name}"
           on.click={await Server.people.set_role(person.id, role)}

@@ -50,7 +50,10 @@ fn set_up_users(name: Str) -> Customer {
   Customer {
     people: [user],
     staff: [copy admin, copy clerk],  // They may see every user's data.
-    staff_only: ["/_calls/people/*", "/_calls/setup/save", "/_calls/setup/time_zones"],
+    staff_only: [
+      "/_calls/kitchen/*", "/_calls/people/*", "/_calls/sheets/*", "/_calls/setup/save",
+      "/_calls/setup/time_zones",
+    ],
     refused: [
       (signed_out, "/_calls/account/my_name"),
       (copy clerk, only_for_admins),

@@ -18,7 +18,12 @@ import ./routes
 import ./state { database }
 
 // Nothing else can look inside a member's private rows. This doesn't cover a copy of one.
-claim never uses private_rows.read_as except [access.own]
+claim never uses private_rows.read_as except [
+  access.own,
+  access.for_volunteer,
+  state.State.rules,
+  state.State.invariants,
+]
 
 fn main() {
   system.private_file_modes()  // so that this machine's other users can't read what it saves

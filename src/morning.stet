@@ -22,6 +22,15 @@ pub table Stage.leads_to(self, next: Stage) -> Bool {
   _        | _                      => false
 }
 
+// Whether a portion's status may change like this. After closing, only a tick can be corrected.
+pub fn Stage.allows(self, from: Status, to: Status) -> Bool {
+  match self {
+    :serving => true
+    :closed | :cleared => from is not :given_up and to is not :given_up
+    :planned | :called_off => false
+  }
+}
+
 // Whether a portion with this status is somebody's, and so isn't spare.
 table is_taken(status: Status, stage: Stage) -> Bool {
   :collected | _                    => true

@@ -1,18 +1,33 @@
-// What the server saves, and the rules that it follows. Rows are held in memory, and each change is
-// synced to a log on disk before the reply is sent.
+// What the server saves. Rows are held in memory, and each change is synced to a log on disk before
+// the reply is sent. rules.stet has the rules that every change follows.
+part rules
+
+import time { Date }
 import server/members
-import server/private_rows { Private, Reader }
+import server/private_rows { Private }
 import server/saved_state
 import server/store
 import ../share/church { Church }
-import ../share/menu { Choices }
+import ../share/menu { Choices, Dish }
+import ./ledger
+import ./morning { Morning, Stage, Status }
 import ./roles { Role }
 
 // A form shows the message that follows each `where`.
 pub type UserName = Text
   where not it.is_blank() and it.char_count() <= 100, "Enter a name of up to 100 characters."
 
-pub data Order { choices: Choices = Choices {} }
+// Misses up to and including `resumed_after` no longer count.
+pub data Order { choices: Choices = Choices {}, resumed_after: Date? = none }
+
+// What's cooked for one member on one day.
+pub data Portion { day: Date, dish: Dish, status: Status }
+
+pub data PortionIndexes { day: store.Index<Date> }
+
+pub PortionIndexes is store.Indexes<(Text, Date), Private<Portion>> {
+  fn add_keys(edit self, key: (Text, Date), _portion: Private<Portion>) { @day.add(key.1) }
+}
 
 // A private row is owned by the member that it's about, and access.stet says who may look inside.
 pub type State {
@@ -21,6 +36,11 @@ pub type State {
   // By user id. Show these to others, and not email addresses.
   pub names: store.Table<Text, UserName> = store.Table(),
   pub orders: store.Table<Text, Private<Order>> = store.Table(),  // by member
+  pub mornings: store.Table<Date, Morning> = store.Table(),
+
+  // By member and day, so that a member's record is in order.
+  pub portions: store.Table<(Text, Date), Private<Portion>, store.InMemory, PortionIndexes> =
+    store.Table(),
 }
 
 pub State is store.Tables
@@ -38,35 +58,19 @@ pub const store_options: saved_state.Options = saved_state.Options {
   },
 }
 
-pub State is saved_state.Stored {
-  keeps_members = true
-  keeps_jobs = true
-  staff_role = Role.volunteer.rank()  // The lowest rank for an export that takes `Staff`.
+pub fn State.morning(self, day: Date) -> Morning { @mornings.get(day) else Morning {} }
 
-  // This runs after every change, whichever mutation, job or sign-up made it. If a rule is broken,
-  // nothing is saved.
-  fn rules(before: State, after: State, edit tx: saved_state.Tx) {
-    State { church, names, orders } = after
-
-    may_set_up = church == before.church or tx.role >= Role.coordinator.rank()
-    tx.guard_rule("only a coordinator can change the settings", may_set_up)
-
-    only_own_name = names.all_changes(before.names, (member_id, _, _) => member_id == tx.user_id)
-    tx.guard_rule(
-      "only staff can set someone else's name",
-      only_own_name or tx.role >= Role.volunteer.rank(),
-    )
-
-    only_own_order = orders.all_changes(before.orders, (member_id, _, order) => {
-      member_id == tx.user_id and order?.owner == member_id
-    })
-
-    tx.guard_rule("only its owner can change or resume an order", only_own_order)
+pub fn State.latest_started(self) -> Date? {
+  for row in @mornings.all().reversed() {
+    if row.value().stage is not :planned { return row.key() }
   }
+
+  none
 }
 
-// A member who has never saved an order has an empty one.
-pub fn State.order(self, member: Reader) -> Order {
-  stored = @orders.get(member.owner) else return Order {}
-  stored.read(member) else panic("an order is saved under its owner's id")
+pub fn State.is_kitchen_open(self, day: Date) -> Bool { @church.serves_on(day) }
+
+// The ids of the members who have a portion that day, whatever became of it.
+pub fn State.members_served(self, day: Date) -> List<Text> {
+  @portions.all_with_key(it => it.day, day).keys().map(((member_id, _)) => copy member_id)
 }

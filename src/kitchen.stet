@@ -1,0 +1,85 @@
+// How volunteers run a morning: they start it, tick people off, and close it.
+import calls
+import time { Date }
+import server/backend { Now, Staff }
+import ./access
+import ./calendar
+import ./ledger
+import ./morning { Morning, Stage, Status }
+import ./state { Portion, State }
+
+// Returns the portions that starting a morning would add, each with its member's id.
+pub fn portions_due(db: State, staff: Staff, day: Date) -> List<(Text, Portion)> {
+  db.orders.all().keys().filter_map(member_id => {
+    due = ledger.dish_due(db, access.for_volunteer(staff, member_id), day)
+    due.map(dish => (copy member_id, Portion { day, dish, status: :waiting }))
+  })
+}
+
+// Fixes today's cooking count, and keeps a portion for each order in it.
+export mutation start(staff: Staff, edit db: State, now: Now, day: Date) {
+  if day != calendar.today(db, now) { fail calls.invalid("Only today's morning can be started.") }
+  if not db.is_kitchen_open(day) { fail calls.invalid("The kitchen is closed that day.") }
+  if db.latest_started() is some(latest) {
+    if latest >= day { fail calls.invalid("That morning has already been started.") }
+
+    // Closing it may rest an order, which would change today's count.
+    if db.morning(latest).stage is :serving {
+      fail calls.invalid("Close the earlier morning first.")
+    }
+  }
+
+  for (member_id, portion) in portions_due(db, staff, day) {
+    ledger.add_portion(edit db, member_id, portion)
+  }
+
+  advance(edit db, day, :serving)
+}
+
+export mutation mark(
+  staff: Staff,
+  edit db: State,
+  member_id: Text,
+  day: Date,
+  from: Status,
+  to: Status,
+) {
+  if db.latest_started() != day {
+    fail calls.invalid("Only the latest morning's list can be changed.")
+  }
+
+  if not db.morning(day).stage.allows(from, to) {
+    fail calls.invalid("That can't be changed now that the morning is over.")
+  }
+
+  ledger.change_status(edit db, access.for_volunteer(staff, member_id), day, from, to)
+}
+
+// `agreed` has the ids of those who the volunteer was told would be marked as missed.
+export mutation close(staff: Staff, edit db: State, day: Date, agreed: List<Text>) {
+  advance(edit db, day, :closed)
+  for member_id in db.members_served(day) {
+    portion = ledger.portion(db, access.for_volunteer(staff, member_id), day)
+    if portion?.status == :waiting and not agreed.has(member_id) {
+      fail calls.invalid("The list has just changed. Look it over, and then close the morning.")
+    }
+  }
+}
+
+// Ends a morning without counting a miss against anyone.
+export mutation call_off(_: Staff, edit db: State, day: Date) { advance(edit db, day, :called_off) }
+
+fn advance(edit db: State, day: Date, next: Stage) {
+  current = db.morning(day)
+  if not current.stage.leads_to(next) { fail wrong_stage(current.stage) }
+  db.mornings.put(day, Morning { ..current, stage: next })
+}
+
+fn wrong_stage(stage: Stage) -> calls.CallError {
+  match stage {
+    :planned => calls.invalid("That morning hasn't been started.")
+    :serving => calls.invalid("That morning is still being served.")
+    :closed | :cleared => calls.invalid("That morning has already been closed.")
+    :called_off => calls.invalid("That morning was called off.")
+  }
+}

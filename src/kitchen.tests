@@ -1,0 +1,119 @@
+import server/scenarios { anonymous }
+import ./main { play }
+import ./scenes { march, next_day, regular, volunteer }
+import ./sheets
+
+with scenarios
+
+test "the count follows the orders until the morning starts, and is then fixed" {
+  play(() => {
+    (cook, ann, _) = (volunteer(), regular("ann"), regular("bo", :rolls))
+    regular("cy").order([none, :porridge, none, none, none, none, none])
+    expect cook.cooked() == [1, 1]
+    cook.start()
+    ann.order(List.filled(7, some(:rolls)))
+    _ = regular("di")
+    expect cook.cooked() == [1, 1]
+    cook.close()
+    next_day()
+    expect cook.cooked() == [2, 2]
+  })
+}
+
+test "an order leaves the count after its third miss in a row, and not before" {
+  play(() => {
+    (cook, ann, bo) = (volunteer(), regular("ann"), regular("bo", :rolls))
+    for _ in 0..2 { cook.serve() }
+    expect cook.cooked() == [1, 1]
+    cook.serve([bo])
+    expect cook.cooked() == [0, 1]
+    for _ in 0..2 { cook.serve() }
+    cook.start()
+    expect cook.cooked() == [0, 1] and cook.outcome(ann) is none
+  })
+}
+
+test "a morning that's called off or never started is ignored" {
+  play(() => {
+    (cook, _) = (volunteer(), regular("ann"))
+    for _ in 0..2 { cook.serve() }
+    cook.start()
+    cook.client.send(Server.kitchen.call_off(march(3)))
+    for _ in 0..2 { next_day() }
+    expect cook.cooked() == [1, 0]
+    cook.serve()
+    expect cook.cooked() == [0, 0]
+  })
+}
+
+test "a forgotten tick can be put right until the next morning starts" {
+  play(() => {
+    (cook, ann) = (volunteer(), regular("ann"))
+    for _ in 0..3 { cook.serve() }
+    expect cook.cooked() == [0, 0]
+    cook.client.send(Server.kitchen.mark(ann.id, march(3), :waiting, :collected))
+    expect cook.cooked() == [1, 0]
+    cook.start()
+    expect cook.client.send(Server.kitchen.mark(ann.id, march(3), :collected, :waiting)) fails e
+      and e.message == "Only the latest morning's list can be changed."
+  })
+}
+
+test "a morning is started once, on its own day, after the one before is closed" {
+  play(() => {
+    cook = volunteer()
+    expect cook.client.send(Server.kitchen.start(march(2))) fails e
+      and e.message == "Only today's morning can be started."
+    expect cook.close() fails e and e.message == "That morning hasn't been started."
+    cook.start()
+    expect cook.start() fails e and e.message == "That morning has already been started."
+    next_day()
+    expect cook.sheet().day == march(1)
+    expect cook.client.send(Server.kitchen.start(march(2))) fails e
+      and e.message == "Close the earlier morning first."
+    cook.close()
+    cook.start()
+    expect cook.sheet().day == march(2)
+  })
+}
+
+test "nobody is marked as missed whom the closing volunteer wasn't shown" {
+  play(() => {
+    (cook, ann) = (volunteer(), regular("ann"))
+    cook.start()
+    expect cook.client.send(Server.kitchen.close(march(1), [])) fails e
+      and e.message.contains("The list has just changed")
+    expect cook.outcome(ann) == :waiting
+    cook.close()
+    expect cook.outcome(ann) == :missed
+    expect cook.client.send(Server.kitchen.mark(ann.id, march(1), :waiting, :given_up)) fails e
+      and e.message == "That can't be changed now that the morning is over."
+  })
+}
+
+test "of two volunteers who tick off the same person, the second is told" {
+  play(() => {
+    (cook, helper, ann) = (volunteer(), volunteer("wu"), regular("ann"))
+    cook.start()
+    cook.tick(ann)
+    expect helper.tick(ann) fails e and e.message == "That portion has already been collected."
+  })
+}
+
+test "a member or a visitor can't run a morning, or see its list" {
+  play(() => {
+    (cook, ann, day) = (volunteer(), regular("ann"), march(1))
+    cook.start()
+    for (caller, kind) in [
+      (copy ann.client, calls.CallErrorKind.forbidden),
+      (anonymous(), calls.CallErrorKind.signed_out),
+    ] {
+      expect caller.send(Server.sheets.sheet(none)) fails e and e.kind == kind
+      expect caller.send(Server.kitchen.start(day)) fails e and e.kind == kind
+      expect caller.send(Server.kitchen.mark(ann.id, day, :waiting, :collected)) fails e
+        and e.kind == kind
+      expect caller.send(Server.kitchen.close(day, [ann.id])) fails e and e.kind == kind
+      expect caller.send(Server.kitchen.call_off(day)) fails e and e.kind == kind
+    }
+  })
+}

@@ -1,0 +1,88 @@
+// Reads and writes one member's private rows. Each function needs a Reader from access.stet.
+import calls
+import time { Date }
+import server/private_rows { Private, Reader }
+import ../share/menu { Dish }
+import ./morning { Morning, Status }
+import ./record { Entry }
+import ./state { Order, Portion, State }
+
+// A member who has never saved an order has an empty one.
+pub fn order(db: State, member: Reader) -> Order {
+  stored = db.orders.get(member.owner) else return Order {}
+  open(stored, member)
+}
+
+pub fn portion(db: State, member: Reader, day: Date) -> Portion? {
+  open(try db.portions.get((member.owner, day)), member)
+}
+
+fn open<T: Copy + Owned>(stored: Private<T>, member: Reader) -> T {
+  stored.read(member) else panic("a row is saved under its owner's id")
+}
+
+pub fn entry(db: State, saved: Portion) -> Entry {
+  outcome = record.outcome_of(saved.status, db.morning(saved.day).stage)
+  Entry { day: saved.day, dish: saved.dish, outcome }
+}
+
+// Returns the member's record, newest first, back to when they last collected or resumed. Nothing
+// before that can count toward a rest.
+pub fn current_run(db: State, member: Reader) -> List<Entry> {
+  resumed_after = order(db, member).resumed_after
+  var run = List<Entry>()
+  for row in db.portions.all().under(member.owner).reversed() {
+    saved = open(row.value(), member)
+    if resumed_after is some(day) and saved.day <= day { break }
+    run.push(entry(db, saved))
+    if saved.status is :collected { break }
+  }
+
+  run
+}
+
+pub fn misses(db: State, member: Reader) -> Int {
+  record.misses_in_a_row(current_run(db, member).map(it => it.outcome))
+}
+
+pub fn is_resting(db: State, member: Reader) -> Bool {
+  record.rests(current_run(db, member).map(it => it.outcome))
+}
+
+// Returns what the member's order adds to a day's cooking count, if that hasn't been fixed yet.
+pub fn dish_due(db: State, member: Reader, day: Date) -> Dish? {
+  if not db.is_kitchen_open(day) or db.portions.has((member.owner, day)) { return none }
+  dish = try order(db, member).choices.dish_on(day)
+  if is_resting(db, member) { none } else { dish }
+}
+
+// ## Changing portions
+// These keep each morning's counts in step with its portions.
+
+pub fn add_portion(edit db: State, member_id: Str, added: Portion) {
+  if db.portions.has((member_id, added.day)) { panic("a member has one portion a day") }
+  var counted = db.morning(added.day)
+  counted.add_portion(added.dish, added.status)
+  db.mornings.put(added.day, counted)
+  db.portions.put((member_id, added.day), Private(member_id, added))
+}
+
+// `from` is the status that the person saw, so two people can't both give out the same portion.
+pub fn change_status(edit db: State, member: Reader, day: Date, from: Status, to: Status) {
+  saved = portion(db, member, day) else fail calls.not_found("No portion was cooked for that day.")
+  if saved.day != day { panic("a portion is saved under its own day") }
+  if saved.status != from { fail already(saved.status) }
+
+  var counted = db.morning(day)
+  counted.recount(saved.dish, from, to)
+  db.mornings.put(day, counted)
+  db.portions.put((member.owner, day), Private(member.owner, Portion { ..saved, status: to }))
+}
+
+fn already(status: Status) -> calls.CallError {
+  match status {
+    :waiting => calls.invalid("That portion is already waiting to be collected.")
+    :collected => calls.invalid("That portion has already been collected.")
+    :given_up => calls.invalid("That portion has already been given up.")
+  }
+}

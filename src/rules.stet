@@ -1,0 +1,93 @@
+// The rules that every change has to follow, whichever mutation, job or sign-up made it. If one is
+// broken, nothing is saved.
+part of state
+
+pub State is saved_state.Stored {
+  keeps_members = true
+  keeps_jobs = true
+  staff_role = Role.volunteer.rank()  // The lowest rank for an export that takes `Staff`.
+
+  fn rules(before: State, after: State, edit tx: saved_state.Tx) {
+    State { church, names, orders, mornings, portions } = after
+    is_volunteer = tx.role >= Role.volunteer.rank()
+
+    may_set_up = church == before.church or tx.role >= Role.coordinator.rank()
+    tx.guard_rule("only a coordinator can change the settings", may_set_up)
+
+    only_own_name = names.all_changes(before.names, (member_id, _, _) => member_id == tx.user_id)
+    tx.guard_rule("only a volunteer can set someone else's name", only_own_name or is_volunteer)
+
+    only_own_order = orders.all_changes(before.orders, (member_id, _, order) => {
+      member_id == tx.user_id and order?.owner == member_id
+    })
+
+    tx.guard_rule("only its owner can change or resume an order", only_own_order)
+
+    in_order = mornings.all_changes(before.mornings, (day, _, _) => {
+      (was, now) = (before.morning(day).stage, after.morning(day).stage)
+      was == now or (is_volunteer and was.leads_to(now))
+    })
+
+    tx.guard_rule("only a volunteer moves a morning on, and never back", in_order)
+
+    fair_changes = portions.all_changes(before.portions, ((member_id, day), old_row, new_row) => {
+      was = old_row?.read(private_rows.read_as(member_id))?.status
+      now = new_row?.read(private_rows.read_as(member_id))?.status
+      may_change(before.morning(day).stage, was, now, is_volunteer)
+    })
+
+    tx.guard_rule("a portion only changes as its morning and the caller's role allow", fair_changes)
+
+    none_resting = portions.all_changes(before.portions, ((member_id, _), old_row, _) => {
+      old_row is not none or not ledger.is_resting(before, private_rows.read_as(member_id))
+    })
+
+    tx.guard_rule("nothing is cooked for a resting order", none_resting)
+  }
+
+  // A release also tests these on the rows that it starts with.
+  fn invariants(before: State, after: State, edit checks: saved_state.Checks) {
+    State { mornings, .. } = after
+
+    enough = mornings.all_changes(before.mornings, (_, old_morning, new_morning) => {
+      new_morning?.has_enough() != false or old_morning?.has_enough() == false
+    })
+
+    checks.guard_rule("no portion is given out twice", enough)
+
+    counts_add_up = is_counted(before, after, :porridge, :waiting)
+      and is_counted(before, after, :porridge, :collected)
+      and is_counted(before, after, :rolls, :waiting)
+      and is_counted(before, after, :rolls, :collected)
+    checks.guard_rule("a morning's counts match its portions", counts_add_up)
+  }
+}
+
+// A status is none for a portion that's being added or removed.
+fn may_change(stage: Stage, was: Status?, now: Status?, is_volunteer: Bool) -> Bool {
+  match (was, now) {
+    (none, some(:waiting)) => stage is :planned and is_volunteer
+    (some(from), some(to)) => stage.allows(from, to) and is_volunteer
+    else => false
+  }
+}
+
+// Whether each morning's count of the portions with this dish and status has followed the rows.
+inline fn is_counted(before: State, after: State, dish: Dish, status: Status) -> Bool {
+  after.portions.totals_match(
+    before.portions,
+    key: row => peek(row).day,
+    amount: row => if peek(row).dish == dish and peek(row).status == status { 1 } else { 0 },
+    totals: after.mornings,
+    totals_before: before.mornings,
+    total: counted => if status is :waiting {
+      counted.batch(dish).waiting
+    } else {
+      counted.batch(dish).collected
+    },
+  )
+}
+
+fn peek(row: Private<Portion>) -> Portion {
+  row.read(private_rows.read_as(row.owner)) else panic("that's its owner's Reader")
+}

@@ -1,0 +1,102 @@
+// These tests break each rule on purpose. The mutations never do, so nothing else would notice if a
+// rule were weakened or removed.
+import ./scenes { march }
+
+// Returns the name of the rule that stops `user_id` from making this edit, or "" if none does. Vi
+// is a volunteer, Co is a coordinator, and anyone else is a member.
+fn broken_by(user_id: Str, before: State = State {}, make_edit: fn(edit State)) -> Text {
+  role: Role = match user_id {
+    "vi" => :volunteer
+    "co" => :coordinator
+    else => :member
+  }
+
+  var after = copy before, tx = saved_state.fake_tx(user_id, Moment.epoch(), role.rank())
+  make_edit(edit after)
+  saved_state.run_rules(before, after, edit tx)
+  tx.broken_rule.map(error => Text(error.text())) else ""
+}
+
+// Ann has had a porridge cooked for her on each of the first `days` of March, and collected none.
+fn after_mornings(days: Int, stage: Stage) -> State {
+  var db = State {}
+  for day in 1..=days {
+    cook_for_ann(edit db, day)
+    set_stage(edit db, day, stage)
+  }
+
+  db
+}
+
+fn cook_for_ann(edit db: State, day: Int) {
+  ledger.add_portion(edit db, "ann", Portion { day: march(day), dish: :porridge, status: :waiting })
+}
+
+fn set_stage(edit db: State, day: Int, stage: Stage) {
+  db.mornings.put(march(day), Morning { ..db.morning(march(day)), stage })
+}
+
+fn mark_ann(edit db: State, to: Status) {
+  ledger.change_status(edit db, private_rows.read_as("ann"), march(1), :waiting, to) catch e {
+    panic("{e}")
+  }
+}
+
+test "only a coordinator can change the settings" {
+  expect broken_by("co", db => db.church.name = "Saebit") == ""
+  expect broken_by("vi", db => db.church.name = "Saebit").contains("only a coordinator")
+}
+
+test "only a volunteer can set someone else's name" {
+  expect broken_by(each("ann", "vi"), db => db.names.put("ann", "Ann")) == ""
+  expect broken_by("bo", db => db.names.put("ann", "Ann")).contains("someone else's name")
+}
+
+test "only its owner can change or resume an order" {
+  resumed = Order { resumed_after: march(1) }
+  expect broken_by("ann", db => db.orders.put("ann", Private("ann", resumed))) == ""
+  user_id = each("bo", "vi", "co")
+  expect broken_by(user_id, db => db.orders.put("ann", Private(each("ann", user_id), resumed)))
+    .contains("only its owner")
+}
+
+test "only a volunteer moves a morning on, and never back" {
+  (serving, closed) = (after_mornings(1, :serving), after_mornings(1, :closed))
+  expect broken_by("vi", serving, db => set_stage(edit db, 1, :closed)) == ""
+  expect broken_by("ann", serving, db => set_stage(edit db, 1, :called_off))
+    .contains("moves a morning")
+  expect broken_by("vi", closed, db => set_stage(edit db, 1, :serving)).contains("never back")
+  expect broken_by("vi", closed, db => db.mornings.remove(march(1))) != ""
+}
+
+test "a portion only changes as its morning and the caller's role allow" {
+  (serving, closed) = (after_mornings(1, :serving), after_mornings(1, :closed))
+  expect broken_by("vi", closed, db => mark_ann(edit db, :collected)) == ""
+  expect broken_by("ann", serving, db => mark_ann(edit db, :collected)).contains("a portion only")
+  expect broken_by("bo", serving, db => mark_ann(edit db, :given_up)).contains("a portion only")
+  expect broken_by(each("ann", "vi"), closed, db => mark_ann(edit db, :given_up))
+    .contains("a portion only")
+}
+
+test "nothing is cooked for a resting order" {
+  expect broken_by("vi", after_mornings(2, :closed), db => cook_for_ann(edit db, 4)) == ""
+  expect broken_by("vi", after_mornings(3, :closed), db => cook_for_ann(edit db, 4))
+    .contains("resting")
+}
+
+test "no portion is given out twice" {
+  hand_out = each((Stage.serving, 1), (Stage.closed, 2))
+  broken = broken_by("vi", after_mornings(1, hand_out.0), db => {
+    _ = db.mornings.update(march(1), counted => { counted.porridge.handed_out = hand_out.1 })
+  })
+
+  expect broken.contains("given out twice")
+}
+
+test "a morning's counts match its portions" {
+  broken = broken_by("vi", after_mornings(1, :serving), db => {
+    _ = db.mornings.update(march(1), counted => { counted.porridge.waiting = 0 })
+  })
+
+  expect broken.contains("counts match")
+}

@@ -1,0 +1,94 @@
+// A morning's list, as the volunteers see it.
+import time { Date }
+import server/backend { Now, Staff }
+import ../share/menu { Dish }
+import ./access
+import ./account
+import ./calendar
+import ./kitchen
+import ./ledger
+import ./morning { Morning, Stage }
+import ./record { Outcome }
+import ./state { Portion, State }
+
+pub data Count { key dish: Dish, cooked: Int, collected: Int, handed_out: Int, spare: Int }
+
+// `misses` is how many the member has missed in a row, as things stand now.
+pub data Line {
+  key member_id: Text,
+  name: Text,
+  note: Text,
+  dish: Dish,
+  outcome: Outcome,
+  misses: Int,
+}
+
+// For a morning that hasn't started, this is what starting it would give.
+pub data Sheet {
+  day: Date,
+  today: Date,
+  stage: Stage,
+  is_kitchen_open: Bool,
+  is_latest: Bool,
+  counts: List<Count>,
+  lines: List<Line>,
+}
+
+// With no day, this gives the morning that needs the volunteers. That's today's, unless an earlier
+// one was left open.
+export query sheet(staff: Staff, db: State, now: Now, asked: Date?) -> Sheet {
+  (today, latest) = (calendar.today(db, now), db.latest_started())
+  left_open = if latest is some(it) and db.morning(it).stage is :serving { latest } else { none }
+  day = asked else left_open else today
+
+  due = if day < today { [] } else { still_due(db, staff, day) }
+  var lines = due.map(((member_id, portion)) => line(db, staff, member_id, portion))
+  for member_id in db.members_served(day) {
+    portion = ledger.portion(db, access.for_volunteer(staff, member_id), day) else continue
+    lines.push(line(db, staff, member_id, portion))
+  }
+
+  Sheet {
+    day,
+    today,
+    stage: db.morning(day).stage,
+    is_kitchen_open: db.is_kitchen_open(day),
+    is_latest: latest == day,
+    counts: counts(with_portions(db.morning(day), due)),
+    lines,
+  }
+}
+
+fn still_due(db: State, staff: Staff, day: Date) -> List<(Text, Portion)> {
+  if db.morning(day).stage is :planned { kitchen.portions_due(db, staff, day) } else { [] }
+}
+
+fn with_portions(take expected: Morning, due: [(Text, Portion)]) -> Morning {
+  for (_, portion) in due { expected.add_portion(portion.dish, portion.status) }
+  expected
+}
+
+fn counts(counted: Morning) -> List<Count> {
+  Dish.all.map(dish => {
+    batch = counted.batch(dish)
+    Count {
+      dish,
+      cooked: batch.cooked,
+      collected: batch.collected,
+      handed_out: batch.handed_out,
+      spare: counted.spare(dish),
+    }
+  })
+}
+
+fn line(db: State, staff: Staff, member_id: Str, portion: Portion) -> Line {
+  member = access.for_volunteer(staff, member_id)
+  Line {
+    member_id,
+    name: account.name_of(db, member_id),
+    note: ledger.order(db, member).choices.note,
+    dish: portion.dish,
+    outcome: ledger.entry(db, portion).outcome,
+    misses: ledger.misses(db, member),
+  }
+}

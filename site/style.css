@@ -8,6 +8,7 @@
   --font-size: 17px;
   --font-heading: "Iowan Old Style", Charter, Georgia, "Liberation Serif", "Noto Serif KR", serif;
   --radius: .75rem;
+  --amber: light-dark(#9a4f0b, #f0b46c);
   --tint: color-mix(in oklab, var(--primary) 10%, var(--card));
 }
 

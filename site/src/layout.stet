@@ -27,6 +27,7 @@ pub view Plain(children: view()) in Layout { <main class="flow narrow">children(
 // Goes around the screens that need an account.
 pub view Shell(children: view()) in Layout {
   live name = await Server.account.my_name()
+  live is_volunteer = await Server.account.is_volunteer()
 
   task live { await Server.follow_changes() }
 
@@ -38,6 +39,12 @@ pub view Shell(children: view()) in Layout {
           <Icon name={icons.calendar_days}/>
           {say(:order)}
         </a>
+        if @is_volunteer {
+          <a href="/kitchen" aria-current={current_in("kitchen")}>
+            <Icon name={icons.cooking_pot}/>
+            {say(:kitchen)}
+          </a>
+        }
       </nav>
       <div class="row">
         <a class="account" href="/account">{@name}</a>
@@ -55,6 +62,7 @@ pub view KitchenLayout(children: view()) in Shell {
 
   <main class="flow">
     <nav class="sections" aria-label={say(:kitchen)}>
+      <a href="/kitchen" aria-current={current_in("", depth: 1)}>{say(:today)}</a>
       if @is_coordinator {
         <a href="/kitchen/settings" aria-current={current_in("settings", depth: 1)}>
           {say(:settings)}
@@ -79,6 +87,7 @@ table Say       | text: Literal? {
   short_name    | `Dawn Breakfast`
   order         | `My order`
   kitchen       | `Kitchen`
+  today         | `Today`
   settings      | `Settings`
   sign_out      | `Sign out`
   sign_in_again | `Sign in again`

@@ -1,0 +1,101 @@
+// Where volunteers run a morning.
+import locale
+import messages
+import time { Date }
+import widgets/dialog
+import ../../src/kitchen
+import ../../src/morning { Stage }
+import ../../src/sheets { Sheet }
+import ./counter { Counter }
+import ./layout { KitchenLayout }
+import ./tick_list { TickList, by_name }
+
+view TodayScreen() at "/kitchen" in KitchenLayout {
+  live sheet = await Server.sheets.sheet(none)
+
+  <MorningSheet sheet={@sheet} key={@sheet.day}/>
+}
+
+view MorningSheet(sheet: Sheet) {
+  live is_shut = sheet.stage is :planned and not sheet.is_kitchen_open
+
+  <title>{locale.date(sheet.day, :full)}</title>
+  <header>
+    <hgroup>
+      <h1>{locale.date(sheet.day, :full)}</h1>
+      <p>
+        if @is_shut { {say(:kitchen_closed)} } else { {describe(sheet.stage)} }
+      </p>
+    </hgroup>
+    if not @is_shut { <div class="row"><NextStep sheet={sheet}/></div> }
+  </header>
+  if sheet.stage is :serving and sheet.day < sheet.today {
+    <p class="alert warning">{say(:left_open)}</p>
+  }
+  if not @is_shut {
+    <Counter sheet={sheet}/>
+    <TickList sheet={sheet}/>
+  }
+}
+
+fn describe(stage: Stage) -> Text {
+  match stage {
+    :planned => say(:planned)
+    :serving => say(:serving)
+    :closed => say(:closed)
+    :cleared => say(:cleared)
+    :called_off => say(:called_off)
+  }
+}
+
+view NextStep(sheet: Sheet) {
+  if sheet.stage is :planned and sheet.day == sheet.today {
+    <button class="primary" on.click={await Server.kitchen.start(sheet.day)}>{say(:start)}</button>
+  }
+  if sheet.stage is :serving {
+    <button class="ghost" on.click={await call_off(sheet.day)}>{say(:call_off)}</button>
+    <button class="primary" on.click={await close(sheet)}>{say(:close)}</button>
+  }
+}
+
+fn close(take sheet: Sheet) {
+  uncollected = by_name(sheet.lines.filter(line => line.outcome is :waiting))
+  names = locale.list(uncollected.map(line => copy line.name))
+  detail = say(:close_detail(uncollected.size, names))
+  if await dialog.confirm(say(:close_question), detail: detail, accept: say(:close_answer)) {
+    await Server.kitchen.close(sheet.day, uncollected.map(line => copy line.member_id))
+  }
+}
+
+fn call_off(day: Date) {
+  (question, detail) = (say(:call_off_question), say(:call_off_detail))
+  if await dialog.confirm(
+    question,
+    detail: detail,
+    accept: say(:call_off_answer),
+    is_destructive: true,
+  ) {
+    await Server.kitchen.call_off(day)
+  }
+}
+
+table Say                               | text: Literal? {
+  kitchen_closed                        | `The kitchen is closed.`
+  planned                               | `Not started. The count follows the orders until the morning starts.`
+  serving                               | `Being served. Tick people off as they collect.`
+  closed                                | `Closed. What wasn't collected is spare.`
+  cleared                               | `Closed, and the leftovers are put away.`
+  called_off                            | `Called off. Nobody is marked as missed.`
+  left_open                             | `This morning was left open. Check its ticks and close it, and then you can start today's.`
+  start                                 | `Start the morning`
+  close                                 | `Close the morning`
+  close_question                        | `Close this morning?`
+  close_detail(count: Int, names: Text) | `{count, plural, =0 {Nobody is still waiting to collect.} one {{names} will be marked as missed, and that portion becomes spare.} other {{names} will be marked as missed, and those # portions become spare.}}`
+  close_answer                          | `Close it`
+  call_off                              | `Call off`
+  call_off_question                     | `Call off this morning?`
+  call_off_detail                       | `It counts as a day when the kitchen was closed, so nobody is marked as missed. This can't be undone.`
+  call_off_answer                       | `Call it off`
+}
+
+Say is translated

@@ -1,0 +1,126 @@
+// Everyone who has a portion on a morning. It stays in the order of their names, so that a tick
+// never moves a tile under someone's finger.
+import icons { Icon }
+import locale
+import messages
+import text_search
+import ../../src/kitchen
+import ../../src/morning { Status }
+import ../../src/sheets { Line, Sheet }
+import ./dishes { DishPicture, dish_name }
+import ./outcomes { MissesBadge, outcome_name }
+
+pub view TickList(sheet: Sheet) {
+  var search = ""
+  live shown = by_name(sheet.lines.filter(line => text_search.contains(line.name, @search)))
+  live waiting = sheet.lines.count(line => line.outcome is :waiting)
+
+  <section class="stack">
+    <div class="heading">
+      <h2>
+        if sheet.stage is :serving {
+          {say(:still_waiting(@waiting))}
+        } else {
+          {say(:orders(sheet.lines.size))}
+        }
+      </h2>
+      if not sheet.lines.is_empty() {
+        <input
+          type="search"
+          aria-label={say(:search)}
+          placeholder={say(:search)}
+          value={edit @search}
+        />
+      }
+    </div>
+    if @shown.is_empty() {
+      <p class="empty">
+        if sheet.lines.is_empty() { {say(:no_orders)} } else { {say(:no_match)} }
+      </p>
+    }
+    <ul class="tiles">
+      for line in @shown { <Tile sheet={sheet} line={line}/> }
+    </ul>
+  </section>
+}
+
+pub fn by_name(take lines: List<Line>) -> List<Line> {
+  locale.sort_by(edit lines, line => copy line.name)
+  lines
+}
+
+view Tile(sheet: Sheet, line: Line) {
+  live status = status_of(line)
+  live is_serving = sheet.stage is :serving
+  live may_tick = @is_serving
+    or (sheet.is_latest and sheet.stage is :closed | :cleared and @status is not :given_up)
+
+  fn mark(to: Status) {
+    await Server.kitchen.mark(line.member_id, sheet.day, @status, to)
+  }
+
+  <li data-outcome={line.outcome.name}>
+    <button
+      class="plain tick"
+      role="checkbox"
+      aria-label={line.name}
+      aria-checked={@status is :collected}
+      disabled={not @may_tick}
+      on.click={await mark(if @status is :collected { :waiting } else { :collected })}
+    >
+      if sheet.stage is not :planned { <span class="box"><Icon name={icons.check}/></span> }
+      <Details line={line} shows_misses={sheet.is_latest or sheet.day >= sheet.today}/>
+    </button>
+    if @is_serving and @status is :waiting {
+      <button
+        class="ghost small"
+        aria-label="{say(:not_coming)}: {line.name}"
+        on.click={await mark(:given_up)}
+      >
+        {say(:not_coming)}
+      </button>
+    }
+    if @is_serving and @status is :given_up {
+      <button
+        class="ghost small"
+        aria-label="{say(:put_back)}: {line.name}"
+        on.click={await mark(:waiting)}
+      >
+        {say(:put_back)}
+      </button>
+    }
+  </li>
+}
+
+view Details(line: Line, shows_misses: Bool) {
+  <span class="details">
+    <strong>{line.name}</strong>
+    <small>
+      <DishPicture dish={line.dish}/>
+      <span>{dish_name(line.dish)}</span>
+      if line.outcome is :given_up | :missed { <b>{outcome_name(line.outcome)}</b> }
+    </small>
+    if not line.note.is_blank() { <em>{line.note}</em> }
+    if shows_misses { <MissesBadge misses={line.misses}/> }
+  </span>
+}
+
+fn status_of(line: Line) -> Status {
+  match line.outcome {
+    :collected => :collected
+    :given_up => :given_up
+    :waiting | :missed | :called_off => :waiting
+  }
+}
+
+table Say                   | text: Literal? {
+  still_waiting(count: Int) | `{count, plural, =0 {Nobody is waiting} other {# still to collect}}`
+  orders(count: Int)        | `{count, plural, one {# order} other {# orders}}`
+  search                    | `Find a name`
+  no_orders                 | `There are no orders for this morning.`
+  no_match                  | `Nobody on the list has that name.`
+  not_coming                | `Not coming`
+  put_back                  | `Put back`
+}
+
+Say is translated

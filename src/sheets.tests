@@ -1,0 +1,81 @@
+// The volunteers' screen for a morning.
+import test_tabs { BrowserTab, css }
+import server/scenarios { becomes_true, wait }
+import ./main { play }
+import ./scenes { next_day, regular, volunteer }
+
+with scenarios, test_tabs
+
+pub fn figures(tab: BrowserTab, dish: Dish) -> List<Text> {
+  tab.texts(css("[data-dish={dish.name}] dd"))
+}
+
+test "a volunteer starts a morning, ticks people off and closes it" {
+  play(() => {
+    _ = (regular("cy"), regular("ann"), regular("di"), regular("bo", :rolls))
+    tab = volunteer().client.open_tab("/kitchen")
+    expect tab.is_visible("Monday, March 1, 2027")
+    expect (figures(tab, :porridge), figures(tab, :rolls)) == (["3"], ["1"])
+    expect tab.texts(css(".tiles strong")) == ["ann", "bo", "cy", "di"]
+    expect tab.is_disabled("ann")
+
+    tab.click("Start the morning")
+    tab.click("ann")
+    tab.click("Not coming: di")
+    expect tab.is_visible("2 still to collect")
+    expect figures(tab, :porridge) == ["3", "1", "1"]
+
+    tab.click("Close the morning")
+    expect tab.is_visible("bo and cy will be marked as missed, and those 2 portions become spare.")
+    tab.click("Close it")
+    expect (figures(tab, :porridge), figures(tab, :rolls)) == (["3", "1", "2"], ["1", "0", "1"])
+    expect tab.texts(css("[data-outcome=missed] strong")) == ["bo", "cy"]
+  })
+}
+
+test "a volunteer finds a name, and undoes a wrong tick" {
+  play(() => {
+    (cook, ann, _) = (volunteer(), regular("ann"), regular("bo"))
+    cook.start()
+    tab = cook.client.open_tab("/kitchen")
+    tab.type("Find a name", "AN")
+    expect tab.texts(css(".tiles strong")) == ["ann"]
+    tab.click("ann")
+    expect cook.outcome(ann) == :collected
+    wait(1s)
+    tab.click("ann")
+    expect cook.outcome(ann) == :waiting
+    tab.type("Find a name", "zed")
+    expect tab.is_visible("Nobody on the list has that name.")
+  })
+}
+
+test "the list shows another volunteer's ticks, and who is close to resting" {
+  play(() => {
+    (cook, ann, bo) = (volunteer(), regular("ann"), regular("bo"))
+    cook.serve([bo])
+    cook.serve()
+    cook.start()
+    tab = volunteer("wu").client.open_tab("/kitchen")
+    expect tab.texts(css(".tiles .badge")) == ["Missed 2 in a row", "Missed last time"]
+    cook.tick(bo)
+    expect becomes_true(5s, () => tab.is_visible("1 still to collect"))
+    cook.close()
+    expect becomes_true(5s, () => tab.texts(css(".tiles .badge")) == ["Resting"])
+    expect cook.outcome(ann) == :missed
+  })
+}
+
+test "a morning that was left open comes first, and can be called off" {
+  play(() => {
+    cook = volunteer()
+    cook.start()
+    next_day()
+    tab = cook.client.open_tab("/kitchen")
+    expect tab.has_text(css(".alert"), "This morning was left open.")
+    expect tab.is_visible("There are no orders for this morning.")
+    tab.click("Call off")
+    tab.click("Call it off")
+    expect tab.is_visible("Tuesday, March 2, 2027") and tab.is_visible("Start the morning")
+  })
+}

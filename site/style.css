@@ -9,7 +9,16 @@
   --font-heading: "Iowan Old Style", Charter, Georgia, "Liberation Serif", "Noto Serif KR", serif;
   --radius: .75rem;
   --amber: light-dark(#9a4f0b, #f0b46c);
+  --sun: #f6c177;
   --tint: color-mix(in oklab, var(--primary) 10%, var(--card));
+}
+
+/* The sky behind the screens that visitors see. */
+.dawn {
+  min-height: 100dvh;
+  background:
+    radial-gradient(70% 55% at 50% 108%, light-dark(#ffd08a, #8a5526), transparent),
+    linear-gradient(light-dark(#e3ebf2, #131a2b), light-dark(#fcefe0, #30283a));
 }
 
 .dish { flex: none; width: 1em; height: 1em }

@@ -11,6 +11,7 @@ test "each route keeps users apart" with scenarios {
   set_time_limit(5m)
   access_test.run(play, set_up_users, [
     :shared("/_calls/account/join"),
+    :shared("/_calls/door/board"),
     :shared("/_calls/reset/*"),
     :shared("/_calls/setup/church"),
   ])
@@ -51,8 +52,8 @@ fn set_up_users(name: Str) -> Customer {
     people: [user],
     staff: [copy admin, copy clerk],  // They may see every user's data.
     staff_only: [
-      "/_calls/kitchen/*", "/_calls/people/*", "/_calls/sheets/*", "/_calls/setup/save",
-      "/_calls/setup/time_zones",
+      "/_calls/kitchen/*", "/_calls/people/*", "/_calls/sheets/*", "/_calls/spares/*",
+      "/_calls/setup/save", "/_calls/setup/time_zones",
     ],
     refused: [
       (signed_out, "/_calls/account/my_name"),

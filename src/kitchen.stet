@@ -69,6 +69,9 @@ export mutation close(staff: Staff, edit db: State, day: Date, agreed: List<Text
 // Ends a morning without counting a miss against anyone.
 export mutation call_off(_: Staff, edit db: State, day: Date) { advance(edit db, day, :called_off) }
 
+// Puts the leftovers away, so that the door stops offering them.
+export mutation clear(_: Staff, edit db: State, day: Date) { advance(edit db, day, :cleared) }
+
 fn advance(edit db: State, day: Date, next: Stage) {
   current = db.morning(day)
   if not current.stage.leads_to(next) { fail wrong_stage(current.stage) }

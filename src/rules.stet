@@ -30,6 +30,14 @@ pub State is saved_state.Stored {
 
     tx.guard_rule("only a volunteer moves a morning on, and never back", in_order)
 
+    no_hand_outs = mornings.all_changes(before.mornings, (day, _, _) => {
+      (was, now) = (before.morning(day), after.morning(day))
+      was.porridge.handed_out == now.porridge.handed_out
+        and was.rolls.handed_out == now.rolls.handed_out
+    })
+
+    tx.guard_rule("only a volunteer hands out a spare", no_hand_outs or is_volunteer)
+
     fair_changes = portions.all_changes(before.portions, ((member_id, day), old_row, new_row) => {
       was = old_row?.read(private_rows.read_as(member_id))?.status
       now = new_row?.read(private_rows.read_as(member_id))?.status

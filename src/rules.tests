@@ -69,6 +69,15 @@ test "only a volunteer moves a morning on, and never back" {
   expect broken_by("vi", closed, db => db.mornings.remove(march(1))) != ""
 }
 
+test "only a volunteer hands out a spare" {
+  user_id = each("ann", "vi")
+  broken = broken_by(user_id, after_mornings(1, :closed), db => {
+    _ = db.mornings.update(march(1), counted => { counted.porridge.handed_out = 1 })
+  })
+
+  expect broken.contains("hands out a spare") == (user_id == "ann")
+}
+
 test "a portion only changes as its morning and the caller's role allow" {
   (serving, closed) = (after_mornings(1, :serving), after_mornings(1, :closed))
   expect broken_by("vi", closed, db => mark_ann(edit db, :collected)) == ""

@@ -23,12 +23,13 @@ test "a volunteer starts a morning, ticks people off and closes it" {
     tab.click("ann")
     tab.click("Not coming: di")
     expect tab.is_visible("2 still to collect")
-    expect figures(tab, :porridge) == ["3", "1", "1"]
+    expect figures(tab, :porridge) == ["3", "1", "0", "1"]
 
     tab.click("Close the morning")
     expect tab.is_visible("bo and cy will be marked as missed, and those 2 portions become spare.")
     tab.click("Close it")
-    expect (figures(tab, :porridge), figures(tab, :rolls)) == (["3", "1", "2"], ["1", "0", "1"])
+    expect (figures(tab, :porridge), figures(tab, :rolls))
+      == (["3", "1", "0", "2"], ["1", "0", "0", "1"])
     expect tab.texts(css("[data-outcome=missed] strong")) == ["bo", "cy"]
   })
 }

@@ -4,6 +4,7 @@ import calls { CallError }
 import site
 import ./layout { Plain }
 import ./account_screen
+import ./door_screen
 import ./morning_screen
 import ./order_screen
 import ./people_screen

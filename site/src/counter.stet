@@ -1,6 +1,10 @@
 // A card for each dish, with the morning's numbers.
+import calls
+import icons { Icon }
 import messages
+import time { Date }
 import ../../src/sheets { Count, Sheet }
+import ../../src/spares
 import ./dishes { DishPicture, dish_name }
 
 pub view Counter(sheet: Sheet) {
@@ -10,6 +14,8 @@ pub view Counter(sheet: Sheet) {
 }
 
 view DishCard(sheet: Sheet, count: Count) {
+  live is_out = sheet.day == sheet.today and sheet.stage is :serving | :closed
+
   <section class="card" aria-label={dish_name(count.dish)} data-dish={count.dish.name}>
     <h2><DishPicture dish={count.dish}/>{dish_name(count.dish)}</h2>
     <dl>
@@ -18,19 +24,73 @@ view DishCard(sheet: Sheet, count: Count) {
       } else {
         <Figure label={say(:cooked)} number={count.cooked}/>
         <Figure label={say(:collected)} number={count.collected}/>
-        <Figure label={say(:spare)} number={count.spare}/>
+        <Figure label={say(:handed_out)} number={count.handed_out}/>
+        <Figure label={if @is_out { say(:spare) } else { say(:left_over) }} number={count.spare}/>
       }
     </dl>
+    if @is_out { <SpareButtons day={sheet.day} count={count}/> }
   </section>
+}
+
+view SpareButtons(day: Date, count: Count) {
+  live name = dish_name(count.dish)
+  live decision = calls.deciding_on(count.handed_out)
+
+  // Every press counts, since a cook may add several in a row.
+  action add_one() {
+    queue if running
+
+    await Server.spares.add(day, count.dish)
+  }
+
+  <div class="buttons">
+    <button
+      class="hand-out"
+      aria-label="{say(:hand_out)}: {@name}"
+      disabled={count.spare == 0}
+      on.click={await Server.spares.hand_out(day, count.dish)}
+    >
+      {say(:hand_out)}
+    </button>
+    <button
+      class="ghost"
+      aria-label="{say(:undo)}: {@name}"
+      disabled={count.handed_out == 0}
+      on.click={await Server.spares.undo_hand_out(day, count.dish, @decision.seen)}
+    >
+      {say(:undo)}
+    </button>
+  </div>
+  <div class="pot">
+    <span>{say(:pot)}</span>
+    <button
+      class="icon"
+      aria-label="{say(:one_fewer)}: {@name}"
+      disabled={count.spare == 0}
+      on.click={await Server.spares.remove(day, count.dish)}
+    >
+      <Icon name={icons.minus}/>
+    </button>
+    <button class="icon" aria-label="{say(:one_more)}: {@name}" on.click={add_one()}>
+      <Icon name={icons.plus}/>
+    </button>
+  </div>
 }
 
 view Figure(label: Str, number: Int) { <div><dt>{label}</dt><dd>"{number}"</dd></div> }
 
-table Say   | text: Literal? {
-  to_cook   | `To cook`
-  cooked    | `Cooked`
-  collected | `Collected`
-  spare     | `Spare`
+table Say    | text: Literal? {
+  to_cook    | `To cook`
+  cooked     | `Cooked`
+  collected  | `Collected`
+  spare      | `Spare`
+  left_over  | `Left over`
+  handed_out | `Handed out`
+  hand_out   | `Hand out a spare`
+  undo       | `Undo`
+  pot        | `Cooked more, or lost one?`
+  one_fewer  | `One fewer`
+  one_more   | `One more`
 }
 
 Say is translated

@@ -39,6 +39,7 @@ pub view Shell(children: view()) in Layout {
           <Icon name={icons.calendar_days}/>
           {say(:order)}
         </a>
+        <a href="/spare"><Icon name={icons.hand_platter}/>{say(:spares)}</a>
         if @is_volunteer {
           <a href="/kitchen" aria-current={current_in("kitchen")}>
             <Icon name={icons.cooking_pot}/>
@@ -88,6 +89,7 @@ table Say       | text: Literal? {
   order         | `My order`
   kitchen       | `Kitchen`
   today         | `Today`
+  spares        | `Spares`
   settings      | `Settings`
   sign_out      | `Sign out`
   sign_in_again | `Sign in again`

@@ -56,6 +56,9 @@ view NextStep(sheet: Sheet) {
     <button class="ghost" on.click={await call_off(sheet.day)}>{say(:call_off)}</button>
     <button class="primary" on.click={await close(sheet)}>{say(:close)}</button>
   }
+  if sheet.stage is :closed and sheet.day == sheet.today {
+    <button on.click={await clear(sheet.day)}>{say(:clear)}</button>
+  }
 }
 
 fn close(take sheet: Sheet) {
@@ -79,6 +82,16 @@ fn call_off(day: Date) {
   }
 }
 
+fn clear(day: Date) {
+  if await dialog.confirm(
+    say(:clear_question),
+    detail: say(:clear_detail),
+    accept: say(:clear_answer),
+  ) {
+    await Server.kitchen.clear(day)
+  }
+}
+
 table Say                               | text: Literal? {
   kitchen_closed                        | `The kitchen is closed.`
   planned                               | `Not started. The count follows the orders until the morning starts.`
@@ -96,6 +109,10 @@ table Say                               | text: Literal? {
   call_off_question                     | `Call off this morning?`
   call_off_detail                       | `It counts as a day when the kitchen was closed, so nobody is marked as missed. This can't be undone.`
   call_off_answer                       | `Call it off`
+  clear                                 | `Clear the counter`
+  clear_question                        | `Put the leftovers away?`
+  clear_detail                          | `Visitors will see that breakfast is over, and no more spares can be handed out.`
+  clear_answer                          | `Clear it`
 }
 
 Say is translated

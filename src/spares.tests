@@ -1,0 +1,119 @@
+import tasks
+import test_tabs { css, open_tab }
+import server/scenarios { becomes_true, kill, start, wait }
+import ./main { play }
+import ./scenes { march, next_day, regular, volunteer }
+import ./sheets { figures }
+
+with scenarios
+
+test "a visitor watches the spares come and go, and sees no names" with test_tabs {
+  play(() => {
+    (cook, ann, _, _) = (volunteer(), regular("ann"), regular("bo"), regular("cy", :rolls))
+    door = open_tab("/spare")
+    expect door.is_visible("Breakfast is at 6:30 AM")
+    cook.start()
+    cook.tick(ann)
+    expect becomes_true(5s, () => door.is_visible("Nothing is spare just now"))
+    cook.close()
+    expect becomes_true(5s, () => door.is_visible("2 breakfasts are spare"))
+
+    kitchen = cook.client.open_tab("/kitchen")
+    kitchen.click("Hand out a spare: Seaweed rolls")
+    expect kitchen.is_disabled("Hand out a spare: Seaweed rolls")
+    expect figures(kitchen, :rolls) == ["1", "0", "1", "0"]
+    expect becomes_true(5s, () => door.is_visible("1 breakfast is spare"))
+    expect door.texts(css("li strong")) == ["1", "0"]
+    expect door.texts(css("li span")) == ["Rice porridge", "Seaweed rolls"]
+
+    kitchen.click("Clear the counter")
+    kitchen.click("Clear it")
+    expect becomes_true(5s, () => door.is_visible("Breakfast is over for today"))
+    expect door.count(css("li")) == 0
+  })
+}
+
+test "a volunteer adds what's extra in the pot, and corrects their mistakes" with test_tabs {
+  play(() => {
+    (cook, _) = (volunteer(), regular("ann"))
+    cook.start()
+    tab = cook.client.open_tab("/kitchen")
+    expect tab.is_disabled("One fewer: Rice porridge")
+    for _ in 0..3 { tab.click("One more: Rice porridge") }
+    tab.click("One fewer: Rice porridge")
+    tab.click("Hand out a spare: Rice porridge")
+    expect figures(tab, :porridge) == ["3", "0", "1", "1"]
+    tab.click("Undo: Rice porridge")
+    expect figures(tab, :porridge) == ["3", "0", "0", "2"]
+  })
+}
+
+test "five volunteers reach for two spares at once, and just two get one" {
+  play(() => {
+    simulate(only: [], () => {
+      cooks = ["vi", "wu", "xi", "yu", "zo"].map(name => volunteer(name))
+      cooks[0].start()
+      for _ in 0..2 { cooks[0].client.send(Server.spares.add(march(1), :rolls)) }
+      handing_out = Server.spares.hand_out(march(1), :rolls)
+      replies = tasks.map_index(cooks.size, i => cooks[i].client.post_call(handing_out))
+      expect replies.count(reply => reply.status() == 200) == 2
+      expect cooks[0].spare() == [0, 0]
+    })
+  })
+}
+
+test "one press hands out one spare, whatever the network does" with test_tabs {
+  play(() => {
+    (cook, _, _) = (volunteer(), regular("ann"), regular("bo"))
+    cook.start()
+    cook.close()
+    tab = cook.client.open_tab("/kitchen")
+    tab.set_network(each(:lost_request(1), :lost_reply(1), :repeat(5s)))
+    tab.click("Hand out a spare: Rice porridge")
+    wait(45s)
+    expect cook.spare() == [1, 0]
+  })
+}
+
+test "a spare is handed out once, even if the server crashes or its disk fails" {
+  play(() => {
+    (cook, _, _) = (volunteer(), regular("ann"), regular("bo"))
+    cook.start()
+    cook.close()
+    same_call = cook.client.with_header("idempotency-key", "first-spare")
+    _ = simulate(() => same_call.post_call(Server.spares.hand_out(march(1), :porridge)))
+    same_call.send(Server.spares.hand_out(march(1), :porridge))
+    kill()
+    start([])
+    expect cook.spare() == [1, 0]
+  })
+}
+
+test "two volunteers who undo the same press only bring back one spare" {
+  play(() => {
+    (cook, _, _) = (volunteer(), regular("ann"), regular("bo"))
+    cook.start()
+    cook.close()
+    for _ in 0..2 {
+      cook.client.send(Server.spares.hand_out(march(1), :porridge))
+    }
+
+    undoing = Server.spares.undo_hand_out(march(1), :porridge, Seen.of(2))
+    cook.client.send(undoing)
+    expect volunteer("wu").client.send(undoing) fails e and e.code == "changed_elsewhere"
+    expect cook.spare() == [1, 0]
+  })
+}
+
+test "only a volunteer hands out a spare, and only on its own day" {
+  play(() => {
+    (cook, ann) = (volunteer(), regular("ann"))
+    cook.start()
+    cook.close()
+    handing_out = Server.spares.hand_out(march(1), :porridge)
+    expect ann.client.send(handing_out) fails e and e.kind is :forbidden
+    next_day()
+    expect cook.client.send(handing_out) fails e
+      and e.message == "That morning's food isn't on the counter."
+  })
+}

@@ -73,10 +73,25 @@ pub fn change_status(edit db: State, member: Reader, day: Date, from: Status, to
   if saved.day != day { panic("a portion is saved under its own day") }
   if saved.status != from { fail already(saved.status) }
 
+  // A portion can be given up while an earlier morning is open, whose closing then rests the order.
+  if from is :given_up and is_resting(db, member) {
+    fail calls.invalid("That order is resting, so its owner has to resume it first.")
+  }
+
   var counted = db.morning(day)
   counted.recount(saved.dish, from, to)
   db.mornings.put(day, counted)
   db.portions.put((member.owner, day), Private(member.owner, Portion { ..saved, status: to }))
+}
+
+pub fn remove_given_up(edit db: State, member: Reader, day: Date) {
+  saved = portion(db, member, day) else fail already(:waiting)
+  if saved.status is not :given_up { fail already(saved.status) }
+
+  var counted = db.morning(day)
+  counted.remove_spare(saved.dish)
+  db.mornings.put(day, counted)
+  db.portions.remove((member.owner, day))
 }
 
 fn already(status: Status) -> calls.CallError {

@@ -5,7 +5,7 @@ import server/private_rows { Private }
 import ../share/menu { Choices }
 import ./access
 import ./ledger
-import ./state { State }
+import ./state { Order, State }
 
 export query mine(user: User, db: State) -> Choices { ledger.order(db, access.own(user)).choices }
 
@@ -14,4 +14,13 @@ export mutation save(user: User, edit db: State, change: Edit<Choices>) -> Choic
   order.choices = change.over(order.choices)
   db.orders.put(user.id, Private(user.id, order))
   order.choices
+}
+
+// Only a resting order can be resumed, or anyone could wipe out their first two misses.
+export mutation resume(user: User, edit db: State) {
+  member = access.own(user)
+  if not ledger.is_resting(db, member) { fail calls.invalid("Your order isn't resting.") }
+  last_miss = ledger.current_run(db, member).first_where(entry => entry.outcome is :missed)
+  resumed = Order { ..ledger.order(db, member), resumed_after: last_miss?.day }
+  db.orders.put(user.id, Private(user.id, resumed))
 }

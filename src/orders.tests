@@ -2,6 +2,7 @@ import test_tabs
 import server/scenarios
 import ./account { joined }
 import ./main { play }
+import ./scenes { regular, volunteer }
 
 test "a member saves a dish for some weekdays, and later drops one" with scenarios, test_tabs {
   play(() => {
@@ -20,5 +21,34 @@ test "a member saves a dish for some weekdays, and later drops one" with scenari
     tab.click("Wednesday: None")
     tab.click("Save my order")
     expect ann.send(Server.orders.mine()).week == [:porridge, none, none, none, none, none, :rolls]
+  })
+}
+
+test "only resuming wakes a resting order, which then has three more chances" with scenarios {
+  play(() => {
+    (cook, ann) = (volunteer(), regular("ann"))
+    for _ in 0..3 { cook.serve() }
+    ann.order(List.filled(7, none))
+    ann.order(List.filled(7, some(:rolls)))
+    cook.serve()
+    expect cook.cooked() == [0, 0]
+
+    ann.resume()
+    for _ in 0..3 {
+      expect cook.cooked() == [0, 1]
+      cook.serve()
+    }
+
+    expect cook.cooked() == [0, 0]
+  })
+}
+
+test "two misses can't be wiped out by resuming early" with scenarios {
+  play(() => {
+    (cook, ann) = (volunteer(), regular("ann"))
+    for _ in 0..2 { cook.serve() }
+    expect ann.resume() fails e and e.message == "Your order isn't resting."
+    cook.serve()
+    expect cook.cooked() == [0, 0]
   })
 }

@@ -41,7 +41,13 @@ pub State is saved_state.Stored {
     fair_changes = portions.all_changes(before.portions, ((member_id, day), old_row, new_row) => {
       was = old_row?.read(private_rows.read_as(member_id))?.status
       now = new_row?.read(private_rows.read_as(member_id))?.status
-      may_change(before.morning(day).stage, was, now, is_volunteer)
+      may_change(
+        before.morning(day).stage,
+        was,
+        now,
+        is_volunteer,
+        is_owner: member_id == tx.user_id,
+      )
     })
 
     tx.guard_rule("a portion only changes as its morning and the caller's role allow", fair_changes)
@@ -72,10 +78,20 @@ pub State is saved_state.Stored {
 }
 
 // A status is none for a portion that's being added or removed.
-fn may_change(stage: Stage, was: Status?, now: Status?, is_volunteer: Bool) -> Bool {
+fn may_change(
+  stage: Stage,
+  was: Status?,
+  now: Status?,
+  is_volunteer: Bool,
+  is_owner: Bool,
+) -> Bool {
   match (was, now) {
     (none, some(:waiting)) => stage is :planned and is_volunteer
-    (some(from), some(to)) => stage.allows(from, to) and is_volunteer
+    (none, some(:given_up)) | (some(:given_up), none) => stage is :planned and is_owner
+    (some(from), some(to)) => {
+      is_tick = from is :collected or to is :collected
+      stage.allows(from, to) and (is_volunteer or (is_owner and not is_tick))
+    }
     else => false
   }
 }

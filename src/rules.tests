@@ -81,6 +81,7 @@ test "only a volunteer hands out a spare" {
 test "a portion only changes as its morning and the caller's role allow" {
   (serving, closed) = (after_mornings(1, :serving), after_mornings(1, :closed))
   expect broken_by("vi", closed, db => mark_ann(edit db, :collected)) == ""
+  expect broken_by("ann", serving, db => mark_ann(edit db, :given_up)) == ""
   expect broken_by("ann", serving, db => mark_ann(edit db, :collected)).contains("a portion only")
   expect broken_by("bo", serving, db => mark_ann(edit db, :given_up)).contains("a portion only")
   expect broken_by(each("ann", "vi"), closed, db => mark_ann(edit db, :given_up))

@@ -3,6 +3,7 @@ import calls { Edit }
 import time { Date }
 import server/scenarios { TestClient, move_clock }
 import ../share/menu { Choices, Dish, Week }
+import ./breakfast
 import ./kitchen
 import ./orders
 import ./people { invited }
@@ -27,6 +28,10 @@ pub fn Member.order(self, week: Week) {
   saved = @client.send(Server.orders.mine())
   _ = @client.send(Server.orders.save(Edit.of(saved, Choices { ..saved, week })))
 }
+
+pub fn Member.give_up(self, day: Int) { @client.send(Server.breakfast.give_up(march(day))) }
+pub fn Member.take_back(self, day: Int) { @client.send(Server.breakfast.take_back(march(day))) }
+pub fn Member.resume(self) { @client.send(Server.orders.resume()) }
 
 // A volunteer, whose steps are all about the morning that the kitchen's screen shows.
 pub data Cook { client: TestClient }

@@ -1,0 +1,99 @@
+import tasks
+import server/scenarios
+import ./main { play }
+import ./scenes { march, next_day, regular, volunteer }
+import ./spares
+import ./kitchen
+
+with scenarios
+
+test "a portion that's given up is cooked and spare, before the start or after it" {
+  play(() => {
+    (cook, ann, bo) = (volunteer(), regular("ann"), regular("bo", :rolls))
+    ann.give_up(1)
+    expect ann.give_up(1) fails e and e.message == "You have no portion to give up today."
+    expect cook.cooked() == [1, 1] and cook.spare() == [1, 0]
+    cook.start()
+    bo.give_up(1)
+    expect bo.give_up(1) fails e and e.message == "That portion has already been given up."
+    expect cook.cooked() == [1, 1] and cook.spare() == [1, 1]
+  })
+}
+
+test "a day that's given up is neither a miss nor a fresh start" {
+  play(() => {
+    (cook, ann) = (volunteer(), regular("ann"))
+    for _ in 0..2 { cook.serve() }
+    ann.give_up(3)
+    cook.serve()
+    expect cook.cooked() == [1, 0]
+    cook.serve()
+    expect cook.cooked() == [0, 0]
+  })
+}
+
+test "a portion can be taken back until it's gone to someone else" {
+  play(() => {
+    (cook, ann) = (volunteer(), regular("ann"))
+    ann.give_up(1)
+    ann.take_back(1)
+    expect cook.cooked() == [1, 0] and cook.spare() == [0, 0]
+    cook.start()
+    ann.give_up(1)
+    ann.take_back(1)
+    expect cook.outcome(ann) == :waiting
+    ann.give_up(1)
+    cook.client.send(Server.spares.hand_out(march(1), :porridge))
+    expect ann.take_back(1) fails e
+      and e.message == "That portion has already gone to someone else."
+    expect cook.outcome(ann) == :given_up
+  })
+}
+
+test "if its owner and a volunteer reach for a spare at once, just one gets it" {
+  play(() => {
+    simulate(only: [], () => {
+      (cook, ann) = (volunteer(), regular("ann"))
+      cook.start()
+      ann.give_up(1)
+      attempts = [
+        ann.client.new_call(Server.breakfast.take_back(march(1))),
+        cook.client.new_call(Server.spares.hand_out(march(1), :porridge)),
+      ]
+
+      replies = tasks.map_index(attempts.size, i => attempts[i].send())
+      expect replies.count(reply => reply.status() == 200) == 1
+      expect cook.spare() == [0, 0]
+    })
+  })
+}
+
+test "it's too late to give up a portion that's collected, missed or yesterday's" {
+  play(() => {
+    (cook, ann, bo) = (volunteer(), regular("ann"), regular("bo"))
+    cook.start()
+    cook.tick(ann)
+    expect ann.give_up(1) fails e and e.message == "That portion has already been collected."
+    cook.close()
+    expect bo.give_up(1) fails e and e.message.contains("it's too late")
+    next_day()
+    expect bo.give_up(each(1, 3)) fails e and e.message == "That isn't today's breakfast any more."
+  })
+}
+
+test "an order that rests after today's portion was given up stays at rest" {
+  play(() => {
+    (cook, ann) = (volunteer(), regular("ann"))
+    for _ in 0..2 { cook.serve() }
+    cook.start()
+    next_day()
+    ann.give_up(4)
+    cook.close()
+    cook.start()
+    expect ann.take_back(4) fails e and e.message.contains("resting")
+    expect cook.client.send(Server.kitchen.mark(ann.id, march(4), :given_up, :collected)) fails e
+      and e.message.contains("resting")
+    ann.resume()
+    ann.take_back(4)
+  })
+}

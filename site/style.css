@@ -37,3 +37,7 @@ fieldset[name=code] { display: contents }
 .sections { display: flex; gap: 1.5rem; overflow-x: auto; box-shadow: inset 0 -1px var(--border) }
 .sections a { padding-block: .5rem; border-bottom: 3px solid transparent; color: var(--muted-foreground); font-weight: 600; text-decoration: none; white-space: nowrap }
 .sections a[aria-current] { border-color: var(--primary); color: var(--foreground) }
+
+/* A list with a row for each day, which begins with a picture. */
+.days > li > svg { flex: none; width: 2rem; height: 2rem }
+.days time { font-weight: 600 }

@@ -26,6 +26,11 @@ pub fn entry(db: State, saved: Portion) -> Entry {
   Entry { day: saved.day, dish: saved.dish, outcome }
 }
 
+pub fn latest_entries(db: State, member: Reader, count: Int) -> List<Entry> {
+  newest_first = db.portions.all().under(member.owner).reversed().limit(count)
+  newest_first.values().map(stored => entry(db, open(stored, member)))
+}
+
 // Returns the member's record, newest first, back to when they last collected or resumed. Nothing
 // before that can count toward a rest.
 pub fn current_run(db: State, member: Reader) -> List<Entry> {

@@ -7,7 +7,7 @@ import ./scenes { regular, volunteer }
 test "a member saves a dish for some weekdays, and later drops one" with scenarios, test_tabs {
   play(() => {
     ann = joined("ann")
-    tab = ann.open_tab("/")
+    tab = ann.open_tab("/order")
     expect tab.attribute("Monday: None", "aria-pressed") == "true"
     tab.click("Monday: Rice porridge")
     tab.click("Wednesday: Rice porridge")
@@ -17,7 +17,7 @@ test "a member saves a dish for some weekdays, and later drops one" with scenari
     expect ann.send(Server.orders.mine()).week
       == [:porridge, none, :porridge, none, none, none, :rolls]
 
-    tab.reload()
+    tab.click("My order")
     tab.click("Wednesday: None")
     tab.click("Save my order")
     expect ann.send(Server.orders.mine()).week == [:porridge, none, none, none, none, none, :rolls]

@@ -7,6 +7,7 @@ import ./breakfast
 import ./door
 import ./kitchen
 import ./orders
+import ./overview
 import ./people
 import ./reset
 import ./setup
@@ -28,6 +29,7 @@ pub fn add(edit router: backend.Router) {
   door.add_routes(edit router)
   kitchen.add_routes(edit router)
   orders.add_routes(edit router)
+  overview.add_routes(edit router)
   people.add_routes(edit router)
   reset.add_routes(edit router)
   setup.add_routes(edit router)

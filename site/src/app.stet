@@ -5,6 +5,7 @@ import site
 import ./layout { Plain }
 import ./account_screen
 import ./door_screen
+import ./home_screen
 import ./morning_screen
 import ./order_screen
 import ./people_screen

@@ -35,7 +35,8 @@ pub view Shell(children: view()) in Layout {
     <header>
       <a class="brand" href="/"><Icon name={icons.sunrise}/>{say(:short_name)}</a>
       <nav>
-        <a href="/" aria-current={current_in("")}>
+        <a href="/" aria-current={current_in("")}><Icon name={icons.soup}/>{say(:breakfast)}</a>
+        <a href="/order" aria-current={current_in("order")}>
           <Icon name={icons.calendar_days}/>
           {say(:order)}
         </a>
@@ -90,6 +91,7 @@ table Say       | text: Literal? {
   kitchen       | `Kitchen`
   today         | `Today`
   spares        | `Spares`
+  breakfast     | `Breakfast`
   settings      | `Settings`
   sign_out      | `Sign out`
   sign_in_again | `Sign in again`

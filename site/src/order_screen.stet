@@ -2,13 +2,14 @@
 import editing { Draft }
 import locale
 import messages
+import router
 import widgets/toasts
 import ../../share/menu { Choices, Dish }
 import ../../src/orders
 import ./dishes { DishPicture, dish_name }
 import ./layout { Shell }
 
-view OrderScreen() at "/" in Shell {
+view OrderScreen() at "/order" in Shell {
   live choices = await Server.orders.mine()
   var draft = Draft.of(@choices)
 
@@ -21,6 +22,7 @@ view OrderScreen() at "/" in Shell {
       on.submit={
         await Server.orders.save(form)
         toasts.show(say(:saved), kind: :success)
+        router.push("/")
       }
     >
       <div class="week">

@@ -13,6 +13,12 @@ pub fn outcome_name(outcome: Outcome) -> Text {
   }
 }
 
+pub view OutcomeBadge(outcome: Outcome) {
+  <span class="badge" class.success={outcome is :collected} class.warning={outcome is :missed}>
+    {outcome_name(outcome)}
+  </span>
+}
+
 // Draws nothing for someone who has no misses.
 pub view MissesBadge(misses: Int) {
   if misses >= misses_to_rest {

@@ -1,0 +1,73 @@
+// What a member sees of their own breakfasts.
+import time { Date, TimeOfDay }
+import server/backend { Now, User }
+import server/private_rows { Reader }
+import ../share/menu { Dish }
+import ./access
+import ./calendar
+import ./ledger
+import ./record { Entry, Outcome }
+import ./state { State }
+
+// Where a member stands on one day.
+pub type Standing =
+  | kitchen_closed
+  | no_order
+  | resting
+  | too_late  // The morning was started before their order counted.
+  | ordered(Dish)
+  | cooked(Dish, Outcome)
+
+// `missed` has the days that count toward a rest, oldest first, and `record` is newest first.
+pub data Overview {
+  today: Date,
+  serves_at: TimeOfDay,
+  standing: Standing,
+  may_take_back: Bool,
+  has_order: Bool,
+  is_resting: Bool,
+  missed: List<Date>,
+  record: List<Entry>,
+}
+
+const record_size = 10
+
+export query mine(user: User, db: State, now: Now) -> Overview {
+  (member, today) = (access.own(user), calendar.today(db, now))
+  run = ledger.current_run(db, member)
+  Overview {
+    today,
+    serves_at: db.church.serves_at,
+    standing: standing(db, member, today),
+    may_take_back: may_take_back(db, member, today),
+    has_order: not ledger.order(db, member).choices.is_empty(),
+    is_resting: ledger.is_resting(db, member),
+    missed: run.filter(entry => entry.outcome is :missed).map(entry => entry.day).reversed(),
+    record: ledger.latest_entries(db, member, record_size)
+      .filter(entry => entry.outcome is not :waiting),
+  }
+}
+
+fn standing(db: State, member: Reader, day: Date) -> Standing {
+  stage = db.morning(day).stage
+  if stage is :called_off or (stage is :planned and not db.is_kitchen_open(day)) {
+    return :kitchen_closed
+  }
+
+  if ledger.portion(db, member, day) is some(portion) {
+    return :cooked(portion.dish, ledger.entry(db, portion).outcome)
+  }
+
+  dish = ledger.order(db, member).choices.dish_on(day) else return :no_order
+  if ledger.is_resting(db, member) { return :resting }
+  if stage is :planned { :ordered(dish) } else { :too_late }
+}
+
+fn may_take_back(db: State, member: Reader, day: Date) -> Bool {
+  portion = ledger.portion(db, member, day) else return false
+  counted = db.morning(day)
+  portion.status is :given_up
+    and counted.stage is :planned | :serving
+    and counted.spare(portion.dish) > 0
+    and not ledger.is_resting(db, member)
+}

@@ -41,3 +41,5 @@ fieldset[name=code] { display: contents }
 /* A list with a row for each day, which begins with a picture. */
 .days > li > svg { flex: none; width: 2rem; height: 2rem }
 .days time { font-weight: 600 }
+.days > li > svg:not(.dish) { padding: .3rem; color: var(--muted-foreground) }
+.away { display: flex; gap: 1rem; justify-content: space-between }

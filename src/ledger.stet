@@ -57,8 +57,9 @@ pub fn is_resting(db: State, member: Reader) -> Bool {
 // Returns what the member's order adds to a day's cooking count, if that hasn't been fixed yet.
 pub fn dish_due(db: State, member: Reader, day: Date) -> Dish? {
   if not db.is_kitchen_open(day) or db.portions.has((member.owner, day)) { return none }
-  dish = try order(db, member).choices.dish_on(day)
-  if is_resting(db, member) { none } else { dish }
+  standing_order = order(db, member)
+  dish = try standing_order.choices.dish_on(day)
+  if standing_order.away.has(day) or is_resting(db, member) { none } else { dish }
 }
 
 // ## Changing portions

@@ -3,6 +3,7 @@ import time { Date, TimeOfDay }
 import server/backend { Now, User }
 import server/private_rows { Reader }
 import ../share/menu { Dish }
+import ../share/span { Span }
 import ./access
 import ./calendar
 import ./ledger
@@ -14,9 +15,12 @@ pub type Standing =
   | kitchen_closed
   | no_order
   | resting
+  | away(may_come: Bool)
   | too_late  // The morning was started before their order counted.
   | ordered(Dish)
   | cooked(Dish, Outcome)
+
+pub data Upcoming { key day: Date, standing: Standing }
 
 // `missed` has the days that count toward a rest, oldest first, and `record` is newest first.
 pub data Overview {
@@ -28,24 +32,36 @@ pub data Overview {
   is_resting: Bool,
   missed: List<Date>,
   record: List<Entry>,
+  upcoming: List<Upcoming>,
+  away: List<Span>,
 }
 
-const record_size = 10
+const record_size = 7
 
 export query mine(user: User, db: State, now: Now) -> Overview {
   (member, today) = (access.own(user), calendar.today(db, now))
-  run = ledger.current_run(db, member)
+  (order, run) = (ledger.order(db, member), ledger.current_run(db, member))
   Overview {
     today,
     serves_at: db.church.serves_at,
     standing: standing(db, member, today),
     may_take_back: may_take_back(db, member, today),
-    has_order: not ledger.order(db, member).choices.is_empty(),
+    has_order: not order.choices.is_empty(),
     is_resting: ledger.is_resting(db, member),
     missed: run.filter(entry => entry.outcome is :missed).map(entry => entry.day).reversed(),
     record: ledger.latest_entries(db, member, record_size)
       .filter(entry => entry.outcome is not :waiting),
+    upcoming: week_ahead(db, member, today),
+    away: span.spans_of(order.away.filter(day => day > today)),
   }
+}
+
+// Gives only the days that the member has an order for.
+fn week_ahead(db: State, member: Reader, today: Date) -> List<Upcoming> {
+  choices = ledger.order(db, member).choices
+  calendar.days_from(today, 8)
+    .filter(day => day > today and choices.dish_on(day) is not none)
+    .map(day => Upcoming { day, standing: standing(db, member, day) })
 }
 
 fn standing(db: State, member: Reader, day: Date) -> Standing {
@@ -58,8 +74,10 @@ fn standing(db: State, member: Reader, day: Date) -> Standing {
     return :cooked(portion.dish, ledger.entry(db, portion).outcome)
   }
 
-  dish = ledger.order(db, member).choices.dish_on(day) else return :no_order
+  order = ledger.order(db, member)
+  dish = order.choices.dish_on(day) else return :no_order
   if ledger.is_resting(db, member) { return :resting }
+  if order.away.has(day) { return :away(may_come: stage is :planned) }
   if stage is :planned { :ordered(dish) } else { :too_late }
 }
 

@@ -3,6 +3,7 @@ import server/backend
 import server/http
 import ./account
 import ./account_mail
+import ./away
 import ./breakfast
 import ./door
 import ./kitchen
@@ -25,6 +26,7 @@ pub fn config() -> http.Config {
 // A file's add_routes serves its queries and mutations.
 pub fn add(edit router: backend.Router) {
   account.add_routes(edit router)
+  away.add_routes(edit router)
   breakfast.add_routes(edit router)
   door.add_routes(edit router)
   kitchen.add_routes(edit router)

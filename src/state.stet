@@ -17,8 +17,8 @@ import ./roles { Role }
 pub type UserName = Text
   where not it.is_blank() and it.char_count() <= 100, "Enter a name of up to 100 characters."
 
-// Misses up to and including `resumed_after` no longer count.
-pub data Order { choices: Choices = Choices {}, resumed_after: Date? = none }
+// `away` is in order. Misses up to and including `resumed_after` no longer count.
+pub data Order { choices: Choices = Choices {}, away: List<Date> = [], resumed_after: Date? = none }
 
 // What's cooked for one member on one day.
 pub data Portion { day: Date, dish: Dish, status: Status }

@@ -2,6 +2,7 @@
 import messages
 import ../../src/overview
 import ../../src/record { Entry }
+import ./coming_up { ComingUp }
 import ./days { day_name }
 import ./dishes { DishPicture, dish_name }
 import ./layout { Shell }
@@ -17,6 +18,7 @@ view HomeScreen() at "/" in Shell {
     <RestNotice missed={@mine.missed} is_resting={@mine.is_resting}/>
     <TodayCard mine={@mine}/>
     <div class="columns">
+      <ComingUp mine={@mine}/>
       <Record entries={@mine.record}/>
     </div>
   </main>

@@ -4,6 +4,8 @@ import locale
 import messages
 import widgets/toasts
 import ../../share/menu { Dish }
+import ../../share/span { Span }
+import ../../src/away
 import ../../src/breakfast
 import ../../src/overview { Overview }
 import ../../src/record { Outcome }
@@ -36,9 +38,13 @@ pub view TodayCard(mine: Overview) {
       </button>
     } else if mine.may_take_back {
       <button on.click={await Server.breakfast.take_back(mine.today)}>{say(:take_back)}</button>
+    } else if mine.standing is :away(true) {
+      <button on.click={await Server.away.cancel(Span { first: mine.today, last: mine.today })}>
+        {say(:coming)}
+      </button>
     } else if not mine.has_order {
       <a class="button primary" href="/order">{say(:set_order)}</a>
-    } else if mine.standing is :no_order | :resting | :too_late | :cooked(_, :missed) {
+    } else if mine.standing is :no_order | :resting | :away(_) | :too_late | :cooked(_, :missed) {
       <a class="button" href="/spare">{say(:see_spares)}</a>
     }
   </div>
@@ -51,6 +57,7 @@ fn describe(mine: Overview) -> (Text, Text) {
     :no_order if not mine.has_order => (say(:welcome), say(:welcome_detail))
     :no_order => (say(:no_order), say(:ask_for_spare))
     :resting => (say(:nothing_cooked), say(:ask_for_spare))
+    :away(_) => (say(:away), say(:not_a_miss))
     :too_late => (say(:nothing_cooked), say(:too_late))
     :ordered(dish) => (dish_name(dish), say(:ordered(locale.time(mine.serves_at))))
     :cooked(dish, outcome) => describe_portion(dish, outcome, mine.may_take_back)
@@ -77,6 +84,8 @@ table Say               | text: Literal? {
   nothing_cooked        | `Nothing is cooked for you today`
   ask_for_spare         | `If you've come anyway, there may be a spare portion.`
   too_late              | `The kitchen had already made its count, but there may be a spare portion.`
+  away                  | `You're away today`
+  coming                | `I'm coming after all`
   see_spares            | `See what's spare`
   ordered(at: Text)     | `You're in today's count. Breakfast is at {at}.`
   waiting               | `It's being kept for you at the counter.`

@@ -10,8 +10,8 @@ pub type Service = no_breakfast | not_yet | open | over
 
 pub data Spare { key dish: Dish, count: Int }
 
-// `spares` is empty if there's no breakfast, or it's over.
-pub data Board { church: Church, day: Date, service: Service, spares: List<Spare> }
+// `spares` is empty if there's no breakfast, or it's over. `notice` is why the kitchen is closed.
+pub data Board { church: Church, day: Date, service: Service, notice: Text, spares: List<Spare> }
 
 export query board(_: User?, db: State, now: Now) -> Board by anyone {
   day = calendar.today(db, now)
@@ -28,6 +28,7 @@ export query board(_: User?, db: State, now: Now) -> Board by anyone {
     church: db.church,
     day,
     service,
+    notice: db.closures.get(day) else "",
     spares: if service is :not_yet | :open { spares } else { [] },
   }
 }

@@ -10,10 +10,21 @@ import ./state { Portion, State }
 
 // Returns the portions that starting a morning would add, each with its member's id.
 pub fn portions_due(db: State, staff: Staff, day: Date) -> List<(Text, Portion)> {
+  if db.morning(day).stage is not :planned { return [] }
   db.orders.all().keys().filter_map(member_id => {
     due = ledger.dish_due(db, access.for_volunteer(staff, member_id), day)
     due.map(dish => (copy member_id, Portion { day, dish, status: :waiting }))
   })
+}
+
+// Returns a morning's counts, as they would be if it were started now.
+pub fn expected_morning(db: State, staff: Staff, day: Date) -> Morning {
+  var expected = db.morning(day)
+  for (_, portion) in portions_due(db, staff, day) {
+    expected.add_portion(portion.dish, portion.status)
+  }
+
+  expected
 }
 
 // Fixes today's cooking count, and keeps a portion for each order in it.

@@ -12,7 +12,7 @@ import ./state { State }
 
 // Where a member stands on one day.
 pub type Standing =
-  | kitchen_closed
+  | kitchen_closed(reason: Text)
   | no_order
   | resting
   | away(may_come: Bool)
@@ -65,11 +65,7 @@ fn week_ahead(db: State, member: Reader, today: Date) -> List<Upcoming> {
 }
 
 fn standing(db: State, member: Reader, day: Date) -> Standing {
-  stage = db.morning(day).stage
-  if stage is :called_off or (stage is :planned and not db.is_kitchen_open(day)) {
-    return :kitchen_closed
-  }
-
+  if db.has_no_breakfast(day) { return :kitchen_closed(db.closures.get(day) else "") }
   if ledger.portion(db, member, day) is some(portion) {
     return :cooked(portion.dish, ledger.entry(db, portion).outcome)
   }
@@ -77,14 +73,17 @@ fn standing(db: State, member: Reader, day: Date) -> Standing {
   order = ledger.order(db, member)
   dish = order.choices.dish_on(day) else return :no_order
   if ledger.is_resting(db, member) { return :resting }
-  if order.away.has(day) { return :away(may_come: stage is :planned) }
-  if stage is :planned { :ordered(dish) } else { :too_late }
+
+  is_counting = db.morning(day).stage is :planned
+  if order.away.has(day) { return :away(may_come: is_counting) }
+  if is_counting { :ordered(dish) } else { :too_late }
 }
 
 fn may_take_back(db: State, member: Reader, day: Date) -> Bool {
   portion = ledger.portion(db, member, day) else return false
   counted = db.morning(day)
   portion.status is :given_up
+    and not db.has_no_breakfast(day)
     and counted.stage is :planned | :serving
     and counted.spare(portion.dish) > 0
     and not ledger.is_resting(db, member)

@@ -10,6 +10,7 @@ import ./kitchen
 import ./orders
 import ./overview
 import ./people
+import ./plan
 import ./reset
 import ./setup
 import ./sheets
@@ -33,6 +34,7 @@ pub fn add(edit router: backend.Router) {
   orders.add_routes(edit router)
   overview.add_routes(edit router)
   people.add_routes(edit router)
+  plan.add_routes(edit router)
   reset.add_routes(edit router)
   setup.add_routes(edit router)
   sheets.add_routes(edit router)

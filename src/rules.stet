@@ -8,7 +8,7 @@ pub State is saved_state.Stored {
   staff_role = Role.volunteer.rank()  // The lowest rank for an export that takes `Staff`.
 
   fn rules(before: State, after: State, edit tx: saved_state.Tx) {
-    State { church, names, orders, mornings, portions } = after
+    State { church, names, orders, closures, mornings, portions } = after
     is_volunteer = tx.role >= Role.volunteer.rank()
 
     may_set_up = church == before.church or tx.role >= Role.coordinator.rank()
@@ -22,6 +22,9 @@ pub State is saved_state.Stored {
     })
 
     tx.guard_rule("only its owner can change or resume an order", only_own_order)
+
+    no_closures = closures.all_changes(before.closures, (_, _, _) => false)
+    tx.guard_rule("only a volunteer closes or reopens the kitchen", no_closures or is_volunteer)
 
     in_order = mornings.all_changes(before.mornings, (day, _, _) => {
       (was, now) = (before.morning(day).stage, after.morning(day).stage)

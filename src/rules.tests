@@ -60,6 +60,11 @@ test "only its owner can change or resume an order" {
     .contains("only its owner")
 }
 
+test "only a volunteer closes or reopens the kitchen" {
+  expect broken_by("vi", db => db.closures.put(march(1), "")) == ""
+  expect broken_by("ann", db => db.closures.put(march(1), "")).contains("closes or reopens")
+}
+
 test "only a volunteer moves a morning on, and never back" {
   (serving, closed) = (after_mornings(1, :serving), after_mornings(1, :closed))
   expect broken_by("vi", serving, db => set_stage(edit db, 1, :closed)) == ""

@@ -41,7 +41,7 @@ export query sheet(staff: Staff, db: State, now: Now, asked: Date?) -> Sheet {
   left_open = if latest is some(it) and db.morning(it).stage is :serving { latest } else { none }
   day = asked else left_open else today
 
-  due = if day < today { [] } else { still_due(db, staff, day) }
+  due = if day < today { [] } else { kitchen.portions_due(db, staff, day) }
   var lines = due.map(((member_id, portion)) => line(db, staff, member_id, portion))
   for member_id in db.members_served(day) {
     portion = ledger.portion(db, access.for_volunteer(staff, member_id), day) else continue
@@ -54,18 +54,11 @@ export query sheet(staff: Staff, db: State, now: Now, asked: Date?) -> Sheet {
     stage: db.morning(day).stage,
     is_kitchen_open: db.is_kitchen_open(day),
     is_latest: latest == day,
-    counts: counts(with_portions(db.morning(day), due)),
+    counts: counts(
+      if day < today { db.morning(day) } else { kitchen.expected_morning(db, staff, day) }
+    ),
     lines,
   }
-}
-
-fn still_due(db: State, staff: Staff, day: Date) -> List<(Text, Portion)> {
-  if db.morning(day).stage is :planned { kitchen.portions_due(db, staff, day) } else { [] }
-}
-
-fn with_portions(take expected: Morning, due: [(Text, Portion)]) -> Morning {
-  for (_, portion) in due { expected.add_portion(portion.dish, portion.status) }
-  expected
 }
 
 fn counts(counted: Morning) -> List<Count> {

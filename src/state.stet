@@ -17,6 +17,8 @@ import ./roles { Role }
 pub type UserName = Text
   where not it.is_blank() and it.char_count() <= 100, "Enter a name of up to 100 characters."
 
+pub type Reason = Text where it.char_count() <= 60, "Keep the reason to 60 characters."
+
 // `away` is in order. Misses up to and including `resumed_after` no longer count.
 pub data Order { choices: Choices = Choices {}, away: List<Date> = [], resumed_after: Date? = none }
 
@@ -36,6 +38,7 @@ pub type State {
   // By user id. Show these to others, and not email addresses.
   pub names: store.Table<Text, UserName> = store.Table(),
   pub orders: store.Table<Text, Private<Order>> = store.Table(),  // by member
+  pub closures: store.Table<Date, Reason> = store.Table(),
   pub mornings: store.Table<Date, Morning> = store.Table(),
 
   // By member and day, so that a member's record is in order.
@@ -68,7 +71,15 @@ pub fn State.latest_started(self) -> Date? {
   none
 }
 
-pub fn State.is_kitchen_open(self, day: Date) -> Bool { @church.serves_on(day) }
+pub fn State.is_kitchen_open(self, day: Date) -> Bool {
+  @church.serves_on(day) and not @closures.has(day)
+}
+
+// Whether there's no breakfast that day. Once a morning has started, only its stage says so.
+pub fn State.has_no_breakfast(self, day: Date) -> Bool {
+  stage = @morning(day).stage
+  stage is :called_off or (stage is :planned and not @is_kitchen_open(day))
+}
 
 // The ids of the members who have a portion that day, whatever became of it.
 pub fn State.members_served(self, day: Date) -> List<Text> {

@@ -9,6 +9,7 @@ import ./home_screen
 import ./morning_screen
 import ./order_screen
 import ./people_screen
+import ./plan_screen
 import ./reset_screens
 import ./settings_screen
 import ./sign_in { SignInForm }

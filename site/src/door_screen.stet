@@ -26,6 +26,7 @@ pub view SpareBoard(board: Board) {
 
   <div class="board" role="status">
     <h1>{headline(board, @total)}</h1>
+    if not board.notice.is_blank() { <p><strong>{board.notice}</strong></p> }
     if not board.spares.is_empty() {
       <ul>
         for spare in board.spares {

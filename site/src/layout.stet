@@ -65,6 +65,7 @@ pub view KitchenLayout(children: view()) in Shell {
   <main class="flow">
     <nav class="sections" aria-label={say(:kitchen)}>
       <a href="/kitchen" aria-current={current_in("", depth: 1)}>{say(:today)}</a>
+      <a href="/kitchen/plan" aria-current={current_in("plan", depth: 1)}>{say(:plan)}</a>
       if @is_coordinator {
         <a href="/kitchen/settings" aria-current={current_in("settings", depth: 1)}>
           {say(:settings)}
@@ -92,6 +93,7 @@ table Say       | text: Literal? {
   today         | `Today`
   spares        | `Spares`
   breakfast     | `Breakfast`
+  plan          | `Plan`
   settings      | `Settings`
   sign_out      | `Sign out`
   sign_in_again | `Sign in again`

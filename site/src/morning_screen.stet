@@ -16,6 +16,12 @@ view TodayScreen() at "/kitchen" in KitchenLayout {
   <MorningSheet sheet={@sheet} key={@sheet.day}/>
 }
 
+view DayScreen(day: Date) at "/kitchen/mornings/{day}" in KitchenLayout {
+  live sheet = await Server.sheets.sheet(day)
+
+  <MorningSheet sheet={@sheet}/>
+}
+
 view MorningSheet(sheet: Sheet) {
   live is_shut = sheet.stage is :planned and not sheet.is_kitchen_open
 

@@ -53,7 +53,8 @@ pub view TodayCard(mine: Overview) {
 // Returns a headline, and a sentence to go under it.
 fn describe(mine: Overview) -> (Text, Text) {
   match mine.standing {
-    :kitchen_closed => (say(:kitchen_closed), say(:kitchen_closed_detail))
+    :kitchen_closed(reason) if not reason.is_blank() => (say(:kitchen_closed), copy reason)
+    :kitchen_closed(_) => (say(:kitchen_closed), say(:kitchen_closed_detail))
     :no_order if not mine.has_order => (say(:welcome), say(:welcome_detail))
     :no_order => (say(:no_order), say(:ask_for_spare))
     :resting => (say(:nothing_cooked), say(:ask_for_spare))

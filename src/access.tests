@@ -52,8 +52,8 @@ fn set_up_users(name: Str) -> Customer {
     people: [user],
     staff: [copy admin, copy clerk],  // They may see every user's data.
     staff_only: [
-      "/_calls/kitchen/*", "/_calls/people/*", "/_calls/plan/*", "/_calls/sheets/*",
-      "/_calls/spares/*", "/_calls/setup/save", "/_calls/setup/time_zones",
+      "/_calls/kitchen/*", "/_calls/people/*", "/_calls/plan/*", "/_calls/reports/*",
+      "/_calls/sheets/*", "/_calls/spares/*", "/_calls/setup/save", "/_calls/setup/time_zones",
     ],
     refused: [
       (signed_out, "/_calls/account/my_name"),

@@ -50,6 +50,11 @@ pub fn misses(db: State, member: Reader) -> Int {
   record.misses_in_a_row(current_run(db, member).map(it => it.outcome))
 }
 
+// Returns the days that count toward a rest, oldest first.
+pub fn missed_days(db: State, member: Reader) -> List<Date> {
+  current_run(db, member).filter(it => it.outcome is :missed).map(it => it.day).reversed()
+}
+
 pub fn is_resting(db: State, member: Reader) -> Bool {
   record.rests(current_run(db, member).map(it => it.outcome))
 }

@@ -20,7 +20,10 @@ export mutation save(user: User, edit db: State, change: Edit<Choices>) -> Choic
 export mutation resume(user: User, edit db: State) {
   member = access.own(user)
   if not ledger.is_resting(db, member) { fail calls.invalid("Your order isn't resting.") }
-  last_miss = ledger.current_run(db, member).first_where(entry => entry.outcome is :missed)
-  resumed = Order { ..ledger.order(db, member), resumed_after: last_miss?.day }
+  resumed = Order {
+    ..ledger.order(db, member),
+    resumed_after: ledger.missed_days(db, member).last(),
+  }
+
   db.orders.put(user.id, Private(user.id, resumed))
 }

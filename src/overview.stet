@@ -40,7 +40,7 @@ const record_size = 7
 
 export query mine(user: User, db: State, now: Now) -> Overview {
   (member, today) = (access.own(user), calendar.today(db, now))
-  (order, run) = (ledger.order(db, member), ledger.current_run(db, member))
+  order = ledger.order(db, member)
   Overview {
     today,
     serves_at: db.church.serves_at,
@@ -48,7 +48,7 @@ export query mine(user: User, db: State, now: Now) -> Overview {
     may_take_back: may_take_back(db, member, today),
     has_order: not order.choices.is_empty(),
     is_resting: ledger.is_resting(db, member),
-    missed: run.filter(entry => entry.outcome is :missed).map(entry => entry.day).reversed(),
+    missed: ledger.missed_days(db, member),
     record: ledger.latest_entries(db, member, record_size)
       .filter(entry => entry.outcome is not :waiting),
     upcoming: week_ahead(db, member, today),

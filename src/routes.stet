@@ -11,6 +11,7 @@ import ./orders
 import ./overview
 import ./people
 import ./plan
+import ./reports
 import ./reset
 import ./setup
 import ./sheets
@@ -35,6 +36,7 @@ pub fn add(edit router: backend.Router) {
   overview.add_routes(edit router)
   people.add_routes(edit router)
   plan.add_routes(edit router)
+  reports.add_routes(edit router)
   reset.add_routes(edit router)
   setup.add_routes(edit router)
   sheets.add_routes(edit router)

@@ -5,10 +5,12 @@ import site
 import ./layout { Plain }
 import ./account_screen
 import ./door_screen
+import ./history_screen
 import ./home_screen
 import ./morning_screen
 import ./order_screen
 import ./people_screen
+import ./orders_screen
 import ./plan_screen
 import ./reset_screens
 import ./settings_screen

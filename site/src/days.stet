@@ -10,6 +10,10 @@ pub fn day_name(day: Date) -> Text {
   say(:day(locale.date(day, :weekday), locale.date(day, :month_and_day)))
 }
 
+pub fn days_name(days: [Date]) -> Text {
+  locale.list(days.map(day => locale.date(day, :month_and_day)))
+}
+
 pub fn span_name(span: Span) -> Text {
   (first, last) = (locale.date(span.first, :month_and_day), locale.date(span.last, :month_and_day))
   if span.first == span.last { first } else { say(:span(first, last)) }

@@ -66,6 +66,8 @@ pub view KitchenLayout(children: view()) in Shell {
     <nav class="sections" aria-label={say(:kitchen)}>
       <a href="/kitchen" aria-current={current_in("", depth: 1)}>{say(:today)}</a>
       <a href="/kitchen/plan" aria-current={current_in("plan", depth: 1)}>{say(:plan)}</a>
+      <a href="/kitchen/orders" aria-current={current_in("orders", depth: 1)}>{say(:orders)}</a>
+      <a href="/kitchen/history" aria-current={current_in("history", depth: 1)}>{say(:history)}</a>
       if @is_coordinator {
         <a href="/kitchen/settings" aria-current={current_in("settings", depth: 1)}>
           {say(:settings)}
@@ -94,6 +96,8 @@ table Say       | text: Literal? {
   spares        | `Spares`
   breakfast     | `Breakfast`
   plan          | `Plan`
+  orders        | `Orders`
+  history       | `History`
   settings      | `Settings`
   sign_out      | `Sign out`
   sign_in_again | `Sign in again`

@@ -1,14 +1,14 @@
 // Tells a member that their order is resting, or is on its way there.
 import icons { Icon }
-import locale
 import messages
 import time { Date }
 import widgets/toasts
 import ../../share/menu { misses_to_rest }
 import ../../src/orders
+import ./days { days_name }
 
 pub view RestNotice(missed: List<Date>, is_resting: Bool) {
-  live days = locale.list(missed.map(day => locale.date(day, :month_and_day)))
+  live days = days_name(missed)
 
   if is_resting {
     <div class="rest-notice resting">

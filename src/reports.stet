@@ -1,0 +1,92 @@
+// What volunteers look back over: every standing order, and the mornings that have been served.
+import fields
+import time { Date }
+import server/backend { Staff }
+import ../share/menu { Dish, Week }
+import ./access
+import ./account
+import ./ledger
+import ./morning { Morning }
+import ./state { State }
+
+pub type OrderState = active | missing | resting
+
+// `missed` has the days that count toward a rest, oldest first.
+pub data ListedOrder {
+  id: Text,
+  name: Text,
+  note: Text,
+  week: Week,
+  state: OrderState,
+  missed: List<Date>,
+}
+
+pub ListedOrder is fields.Fields
+
+export query orders(staff: Staff, db: State) -> List<ListedOrder> {
+  db.orders.all().keys().filter_map(id => listed_order(db, staff, id))
+}
+
+// Returns none for a member who has taken every day off their order.
+fn listed_order(db: State, staff: Staff, id: Str) -> ListedOrder? {
+  member = access.for_volunteer(staff, id)
+  choices = ledger.order(db, member).choices
+  if choices.is_empty() { return none }
+
+  missed = ledger.missed_days(db, member)
+  state: OrderState = if ledger.is_resting(db, member) {
+    :resting
+  } else if missed.is_empty() {
+    :active
+  } else {
+    :missing
+  }
+
+  ListedOrder {
+    id,
+    name: account.name_of(db, id),
+    note: choices.note,
+    week: choices.week,
+    state,
+    missed,
+  }
+}
+
+// What was cooked is what was collected, handed out or left over. A missed portion is in one of the
+// last two.
+pub data PastMorning {
+  day: Date,
+  was_called_off: Bool,
+  cooked: Int,
+  collected: Int,
+  handed_out: Int,
+  left_over: Int,
+  missed: Int,
+}
+
+pub PastMorning is fields.Fields
+
+// About a year's worth, so that the work doesn't grow with the app's age.
+const mornings_listed = 366
+
+// Gives the newest first.
+export query mornings(_: Staff, db: State) -> List<PastMorning> {
+  latest = db.mornings.all().reversed().limit(mornings_listed).to_list()
+  latest
+    .filter(((_, counted)) => counted.stage is not :planned | :serving)
+    .map(((day, counted)) => past_morning(day, counted))
+}
+
+fn past_morning(day: Date, counted: Morning) -> PastMorning {
+  batches = [counted.porridge, counted.rolls]
+  was_called_off = counted.stage is :called_off
+  PastMorning {
+    day,
+    was_called_off,
+    cooked: batches.sum(batch => batch.cooked),
+    collected: batches.sum(batch => batch.collected),
+    handed_out: batches.sum(batch => batch.handed_out),
+    left_over: Dish.all.sum(dish => counted.spare(dish)),
+    missed: if was_called_off { 0 } else { batches.sum(batch => batch.waiting) },
+  }
+}

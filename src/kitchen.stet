@@ -11,7 +11,7 @@ import ./state { Portion, State }
 // Returns the portions that starting a morning would add, each with its member's id.
 pub fn portions_due(db: State, staff: Staff, day: Date) -> List<(Text, Portion)> {
   if db.morning(day).stage is not :planned { return [] }
-  db.orders.all().keys().filter_map(member_id => {
+  db.members_ordering().filter_map(member_id => {
     due = ledger.dish_due(db, access.for_volunteer(staff, member_id), day)
     due.map(dish => (copy member_id, Portion { day, dish, status: :waiting }))
   })

@@ -24,7 +24,7 @@ pub data ListedOrder {
 pub ListedOrder is fields.Fields
 
 export query orders(staff: Staff, db: State) -> List<ListedOrder> {
-  db.orders.all().keys().filter_map(id => listed_order(db, staff, id))
+  db.members_ordering().filter_map(id => listed_order(db, staff, id))
 }
 
 // Returns none for a member who has taken every day off their order.

@@ -8,7 +8,7 @@ pub State is saved_state.Stored {
   staff_role = Role.volunteer.rank()  // The lowest rank for an export that takes `Staff`.
 
   fn rules(before: State, after: State, edit tx: saved_state.Tx) {
-    State { church, names, orders, closures, mornings, portions } = after
+    State { church, names, leavers, orders, closures, mornings, portions } = after
     is_volunteer = tx.role >= Role.volunteer.rank()
 
     may_set_up = church == before.church or tx.role >= Role.coordinator.rank()
@@ -16,6 +16,9 @@ pub State is saved_state.Stored {
 
     only_own_name = names.all_changes(before.names, (member_id, _, _) => member_id == tx.user_id)
     tx.guard_rule("only a volunteer can set someone else's name", only_own_name or is_volunteer)
+
+    no_leavers = leavers.all_changes(before.leavers, (_, _, _) => false)
+    tx.guard_rule("only a volunteer says who has left", no_leavers or is_volunteer)
 
     only_own_order = orders.all_changes(before.orders, (member_id, _, order) => {
       member_id == tx.user_id and order?.owner == member_id

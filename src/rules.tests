@@ -52,6 +52,11 @@ test "only a volunteer can set someone else's name" {
   expect broken_by("bo", db => db.names.put("ann", "Ann")).contains("someone else's name")
 }
 
+test "only a volunteer says who has left" {
+  expect broken_by("vi", db => db.leavers.put("ann", Moment.epoch())) == ""
+  expect broken_by("bo", db => db.leavers.put("ann", Moment.epoch())).contains("who has left")
+}
+
 test "only its owner can change or resume an order" {
   resumed = Order { resumed_after: march(1) }
   expect broken_by("ann", db => db.orders.put("ann", Private("ann", resumed))) == ""

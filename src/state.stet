@@ -37,6 +37,7 @@ pub type State {
 
   // By user id. Show these to others, and not email addresses.
   pub names: store.Table<Text, UserName> = store.Table(),
+  pub leavers: store.Table<Text, Moment> = store.Table(),         // when each account was disabled
   pub orders: store.Table<Text, Private<Order>> = store.Table(),  // by member
   pub closures: store.Table<Date, Reason> = store.Table(),
   pub mornings: store.Table<Date, Morning> = store.Table(),
@@ -79,6 +80,11 @@ pub fn State.is_kitchen_open(self, day: Date) -> Bool {
 pub fn State.has_no_breakfast(self, day: Date) -> Bool {
   stage = @morning(day).stage
   stage is :called_off or (stage is :planned and not @is_kitchen_open(day))
+}
+
+// The ids of the members who have saved an order, and haven't left.
+pub fn State.members_ordering(self) -> List<Text> {
+  @orders.all().keys().filter(member_id => not @leavers.has(member_id))
 }
 
 // The ids of the members who have a portion that day, whatever became of it.

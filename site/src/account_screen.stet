@@ -9,7 +9,7 @@ view AccountScreen() at "/account" in Plain {
   <title>"Your account"</title>
   <nav class="row">
     <a href="/">"Back"</a>
-    if @is_volunteer { <a href="/people">"People"</a> }
+    if @is_volunteer { <a href="/kitchen/people">"People"</a> }
   </nav>
   <h1>"Your account"</h1>
   <form

@@ -68,6 +68,7 @@ pub view KitchenLayout(children: view()) in Shell {
       <a href="/kitchen/plan" aria-current={current_in("plan", depth: 1)}>{say(:plan)}</a>
       <a href="/kitchen/orders" aria-current={current_in("orders", depth: 1)}>{say(:orders)}</a>
       <a href="/kitchen/history" aria-current={current_in("history", depth: 1)}>{say(:history)}</a>
+      <a href="/kitchen/people" aria-current={current_in("people", depth: 1)}>{say(:people)}</a>
       if @is_coordinator {
         <a href="/kitchen/settings" aria-current={current_in("settings", depth: 1)}>
           {say(:settings)}
@@ -98,6 +99,7 @@ table Say       | text: Literal? {
   plan          | `Plan`
   orders        | `Orders`
   history       | `History`
+  people        | `People`
   settings      | `Settings`
   sign_out      | `Sign out`
   sign_in_again | `Sign in again`

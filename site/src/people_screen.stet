@@ -1,79 +1,131 @@
-// The staff's list of accounts. For anyone else the query is refused, and they get the error page.
+// The volunteers' list of accounts.
+import avatar { Avatar }
+import icons { Icon }
+import messages
+import extra/data_table { DataTable, FilterOption }
+import widgets/dialog
+import widgets/menus { Menu, MenuItem }
+import widgets/toasts
 import ../../src/account
 import ../../src/people { Person }
 import ../../src/roles { Role }
-import ./layout { Field, Plain }
+import ./layout { Field, KitchenLayout }
 
-view PeopleScreen() at "/people" in Plain {
+view PeopleScreen() at "/kitchen/people" in KitchenLayout {
   live everyone = await Server.people.list()
   live is_coordinator = await Server.account.is_coordinator()
+  live role_options =
+    Role.all.map(role => FilterOption { value: role.name, label: role_name(role) })
+  live columns = [
+    data_table.column("name", say(:name)),
+    data_table.column("email", say(:email)),
+    data_table.column("role", say(:role), options: @role_options),
+    data_table.actions_column(say(:actions)),
+  ]
+  live table = data_table.table(@everyone, person => copy person.id, @columns, default_sort: "name")
+  var is_inviting = false
 
-  <title>"People"</title>
-  <nav><a href="/account">"Back"</a></nav>
-  <h1>"People"</h1>
-  <ul class="list">
-    for person in @everyone {
-      <PersonRow person={person} is_coordinator={@is_coordinator}/>
-    }
-  </ul>
-  <h2>"Invite someone"</h2>
-  <form
-    class="card"
-    on.submit={
-      await Server.people.invite(form)
-      form.reset()
-    }
-  >
-    <Field label="Their name" name="name" required autocomplete="off"/>
-    <Field label="Their email" name="email" type="email" required autocomplete="off"/>
-    <label>
-      "Their role"
-      <select name="role">
-        for role in Role.all.filter(it => @is_coordinator or it is :member) key role {
-          <option value={role}>{role.name}</option>
+  <title>{say(:title)}</title>
+  <header>
+    <hgroup><h1>{say(:title)}</h1><p>{say(:hint)}</p></hgroup>
+    <button class="primary" on.click={@is_inviting = true}>{say(:invite_someone)}</button>
+  </header>
+  <DataTable table={@table} label={say(:title)}>
+    view cell(person, field) {
+      match field {
+        "name" => <Who person={person}/>
+        "email" => "{person.email}"
+        "role" => "{role_name(person.role)}"
+        else => if person.may_change {
+          <Actions person={person} may_give_roles={@is_coordinator}/>
         }
-      </select>
-    </label>
-    if @is_coordinator {
-      <p class="muted">"An admin can demote or disable any other admin, including you."</p>
+      }
     }
-    <button class="primary">"Invite"</button>
-  </form>
+  </DataTable>
+  if @is_inviting {
+    <InviteDialog may_give_roles={@is_coordinator} on.close={@is_inviting = false}/>
+  }
 }
 
-view PersonRow(person: Person, is_coordinator: Bool) {
-  <li tabindex="-1">
-    <div>
-      "{person.name} ({person.email})"
-      <small>
-        {person.role.name}
-        if person.is_invited { ", invited" }
-      </small>
-    </div>
-    if person.may_change {
-      for role in Role.all.filter(it => is_coordinator and it != person.role) key role {
-        <button
-          aria-label="Make {person.email} {role.name}"
-          on.click={await Server.people.set_role(person.id, role)}
-        >
-          "Make {role.name}"
-        </button>
-      }
-      verb = if person.is_disabled { "Enable" } else { "Disable" }
-      <button
-        aria-label="{verb} {person.email}"
-        on.click={await Server.people.set_disabled(person.id, not person.is_disabled)}
-      >
-        {verb}
-      </button>
-      if person.is_invited {
-        <button
-          aria-label="Delete {person.email}"
-          on.click={await Server.people.withdraw(person.id)}
-        >
-          "Delete"
-        </button>
-      }
-    }
-  </li>
+view Who(person: Person) {
+  <span class="row">
+    <Avatar name={person.name}/>
+    <b>{person.name}</b>
+    if person.is_invited { <span class="badge">{say(:invited)}</span> }
+    if person.is_disabled { <span class="badge danger">{say(:disabled)}</span> }
+  </span>
 }
+
+view Actions(person: Person, may_give_roles: Bool) {
+  <Menu class="ghost icon" aria-label="{say(:actions)}: {person.email}">
+    view label() { <Icon name={icons.ellipsis}/> }
+    for role in Role.all.filter(it => may_give_roles and it != person.role) key role {
+      <MenuItem on.click={await Server.people.set_role(person.id, role)}>
+        {say(:make(role))}
+      </MenuItem>
+    }
+    <MenuItem on.click={await Server.people.set_disabled(person.id, not person.is_disabled)}>
+      if person.is_disabled { {say(:enable)} } else { {say(:disable)} }
+    </MenuItem>
+    if person.is_invited {
+      <MenuItem on.click={await Server.people.withdraw(person.id)}>{say(:withdraw)}</MenuItem>
+    }
+  </Menu>
+}
+
+view InviteDialog(may_give_roles: Bool, on.close) {
+  <dialog.Dialog aria-label={say(:invite_someone)} on.close={on.close()}>
+    <form
+      on.submit={
+        await Server.people.invite(form)
+        toasts.show(say(:sent), kind: :success)
+        await on.close()
+      }
+    >
+      <h2>{say(:invite_someone)}</h2>
+      <Field label={say(:their_name)} name="name" required autocomplete="off"/>
+      <Field label={say(:their_email)} name="email" type="email" required autocomplete="off"/>
+      <label>
+        {say(:their_role)}
+        <select name="role">
+          for role in Role.all.filter(it => may_give_roles or it is :member) key role {
+            <option value={role}>{role_name(role)}</option>
+          }
+        </select>
+      </label>
+      if may_give_roles { <p class="muted">{say(:role_hint)}</p> }
+      <footer>
+        <button type="button" on.click={on.close()}>{say(:cancel)}</button>
+        <button class="primary">{say(:invite)}</button>
+      </footer>
+    </form>
+  </dialog.Dialog>
+}
+
+fn role_name(role: Role) -> Text { say(:role_name(role)) }
+
+table Say               | text: Literal? {
+  title                 | `People`
+  hint                  | `Disable someone who has left, and their order leaves the count.`
+  name                  | `Name`
+  email                 | `Email`
+  role                  | `Role`
+  role_name(role: Role) | `{role, select, volunteer {Volunteer} coordinator {Coordinator} other {Member}}`
+  invited               | `Invited`
+  disabled              | `Disabled`
+  actions               | `Actions`
+  make(role: Role)      | `{role, select, volunteer {Make a volunteer} coordinator {Make a coordinator} other {Make a member}}`
+  enable                | `Enable`
+  disable               | `Disable`
+  withdraw              | `Withdraw the invitation`
+  invite_someone        | `Invite someone`
+  their_name            | `Their name`
+  their_email           | `Their email`
+  their_role            | `Their role`
+  role_hint             | `Volunteers see who missed a morning. A coordinator can also demote or disable any other coordinator, including you.`
+  invite                | `Invite`
+  sent                  | `The invitation is on its way.`
+  cancel                | `Cancel`
+}
+
+Say is translated

@@ -1,43 +1,80 @@
 // A user's own account.
+import editing { Draft }
+import messages
+import widgets/toasts
 import ../../src/account
-import ./layout { Field, Plain }
+import ./layout { Field, Shell }
 
-view AccountScreen() at "/account" in Plain {
-  live is_volunteer = await Server.account.is_volunteer()
-  var is_changed = false
+view AccountScreen() at "/account" in Shell {
+  live name = await Server.account.my_name()
 
-  <title>"Your account"</title>
-  <nav class="row">
-    <a href="/">"Back"</a>
-    if @is_volunteer { <a href="/kitchen/people">"People"</a> }
-  </nav>
-  <h1>"Your account"</h1>
+  <title>{say(:title)}</title>
+  <main class="flow narrow">
+    <h1>{say(:title)}</h1>
+    <NameForm name={@name}/>
+    <section><h2>{say(:password)}</h2><PasswordForm/></section>
+  </main>
+}
+
+view NameForm(name: account.UserName) {
+  var draft = Draft.of(name)
+
   <form
-    class="card"
+    edits={edit @draft}
+    key={1}
     on.submit={
-      @is_changed = false
+      await Server.account.rename(form)
+      toasts.show(say(:renamed), kind: :success)
+    }
+  >
+    <div>
+      <label>
+        {say(:name)}
+        <input aria-label={say(:name)} value={edit @draft} required autocomplete="name"/>
+        <small>{say(:name_hint)}</small>
+      </label>
+    </div>
+    <div><button>{say(:rename)}</button></div>
+  </form>
+}
+
+view PasswordForm() {
+  <form
+    on.submit={
       await Server.account.change_password(form)
       form.reset()
-      @is_changed = true
+      toasts.show(say(:changed), kind: :success)
     }
   >
     <Field
-      label="Current password"
+      label={say(:current)}
       name="old_password"
       type="password"
       required
       autocomplete="current-password"
     />
     <Field
-      label="New password"
+      label={say(:new)}
       name="new_password"
       type="password"
       required
       autocomplete="new-password"
     />
-    <button class="primary">"Change password"</button>
-    <p role="status">
-      if @is_changed { "Your password has been changed." }
-    </p>
+    <div><button>{say(:change)}</button></div>
   </form>
 }
+
+table Say   | text: Literal? {
+  title     | `Your account`
+  name      | `Your name`
+  name_hint | `Volunteers look for this on their list. If someone shares your name, add your title or your small group.`
+  rename    | `Save my name`
+  renamed   | `Your name is saved.`
+  password  | `Password`
+  current   | `Current password`
+  new       | `New password`
+  change    | `Change password`
+  changed   | `Your password has been changed.`
+}
+
+Say is translated

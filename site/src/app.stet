@@ -1,8 +1,9 @@
 // The page. Each screen is a view with an address. To add one, write it in a file of its own and
 // import that file here.
 import calls { CallError }
+import messages
 import site
-import ./layout { Plain }
+import ./layout { Layout }
 import ./account_screen
 import ./door_screen
 import ./history_screen
@@ -14,19 +15,27 @@ import ./orders_screen
 import ./plan_screen
 import ./reset_screens
 import ./settings_screen
-import ./sign_in { SignInForm }
+import ./welcome { Welcome }
 
-// The page's settings, which an ordinary app leaves as they are.
-const config = site.Config {}
+// Nobody is there to reload the tablet at the door after a new release.
+const config = site.Config { reload_on_deploy: true }
 
 // This takes a screen's place if there's no such address, or if a query that the screen awaits is
 // refused.
-view ErrorPage(error: CallError) at else in Plain {
+view ErrorPage(error: CallError) at else in Layout {
   // If a session has just ended, the layout is already offering a sign-in.
   if error.kind is :signed_out and not Server.session_ended {
-    <SignInForm/>
+    <Welcome/>
   } else {
-    <h1>{error.message}</h1>
-    <a href="/">"Go to the first page"</a>
+    <main class="flow narrow">
+      <h1>{error.message}</h1>
+      <a href="/">{say(:home)}</a>
+    </main>
   }
 }
+
+table Say | text: Literal? {
+  home    | `Go to my breakfast`
+}
+
+Say is translated

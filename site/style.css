@@ -7,9 +7,11 @@
 :root {
   --font-size: 17px;
   --font-heading: "Iowan Old Style", Charter, Georgia, "Liberation Serif", "Noto Serif KR", serif;
+  --spacing: 4.5px;
   --radius: .75rem;
   --amber: light-dark(#9a4f0b, #f0b46c);
   --sun: #f6c177;
+  --on-sun: #3b2405;
   --tint: color-mix(in oklab, var(--primary) 10%, var(--card));
 }
 
@@ -21,11 +23,16 @@
     linear-gradient(light-dark(#e3ebf2, #131a2b), light-dark(#fcefe0, #30283a));
 }
 
+.flow section:not(.card) { border-top: 1px solid var(--border) }
+.brand { white-space: nowrap }
+
 .dish { flex: none; width: 1em; height: 1em }
 .dish .steam { fill: none; stroke: #b9ab95; stroke-width: 2.5; stroke-linecap: round }
 .account { max-width: 9rem; overflow: hidden; text-overflow: ellipsis; white-space: nowrap }
 
+/* Signing in. */
 .sign-in { width: 100%; max-width: 24rem; margin-inline: auto }
+.sign-in button { width: 100%; min-height: 2.75rem }
 .signed-out { visibility: hidden }
 .sign-in-again { width: 26rem; border: 0; background: none; box-shadow: none }
 .sign-in-again[open] { display: grid; gap: 1rem }
@@ -34,12 +41,17 @@
 fieldset[name=code] { display: contents }
 
 /* The row of links between the volunteers' screens. It scrolls sideways on a phone. */
-.sections { display: flex; gap: 1.5rem; overflow-x: auto; box-shadow: inset 0 -1px var(--border) }
+.sections { display: flex; gap: clamp(.9rem, 3.5vw, 1.5rem); overflow-x: auto; box-shadow: inset 0 -1px var(--border) }
 .sections a { padding-block: .5rem; border-bottom: 3px solid transparent; color: var(--muted-foreground); font-weight: 600; text-decoration: none; white-space: nowrap }
 .sections a[aria-current] { border-color: var(--primary); color: var(--foreground) }
 
 /* A list with a row for each day, which begins with a picture. */
-.days > li > svg { flex: none; width: 2rem; height: 2rem }
+.days > li { gap: .75rem; align-items: center }
+.days > li > svg { flex: none; width: 2rem; height: 2rem; margin: 0 }
 .days time { font-weight: 600 }
 .days > li > svg:not(.dish) { padding: .3rem; color: var(--muted-foreground) }
 .away { display: flex; gap: 1rem; justify-content: space-between }
+
+@media (max-width: 40rem) {
+  .sections { justify-content: space-between; gap: .5rem; font-size: .88rem }
+}

@@ -60,7 +60,7 @@ export query mine(user: User, db: State, now: Now) -> Overview {
 fn week_ahead(db: State, member: Reader, today: Date) -> List<Upcoming> {
   choices = ledger.order(db, member).choices
   calendar.days_from(today, 8)
-    .filter(day => day > today and choices.dish_on(day) is not none)
+    .filter(day => day > today and db.church.serves_on(day) and choices.dish_on(day) is not none)
     .map(day => Upcoming { day, standing: standing(db, member, day) })
 }
 

@@ -1,4 +1,4 @@
-import test_tabs
+import test_tabs { css }
 import server/scenarios { anonymous }
 import ./account { signed_in }
 import ./main { play }
@@ -7,6 +7,7 @@ import ./people { invited }
 test "a coordinator changes the settings, but not to an unknown zone" with scenarios, test_tabs {
   play(() => {
     tab = signed_in("admin").open_tab("/kitchen/settings")
+    expect tab.has_text(css(".alert"), "each day begins at midnight in Asia/Seoul")
     tab.type("Church's name", "Saebit Church")
     tab.click("Sunday")
     tab.type("Time zone", "Toronto")
@@ -20,6 +21,9 @@ test "a coordinator changes the settings, but not to an unknown zone" with scena
     saved = anonymous().send(Server.setup.church())
     expect (saved.name, saved.time_zone) == ("Saebit Church", "America/Toronto")
     expect saved.weekdays == [1, 2, 3, 4, 5, 6]
+    expect tab.count(css(".alert")) == 0
+    tab.click("My order")
+    expect tab.is_visible("Saturday") and not tab.is_visible("Sunday")
   })
 }
 

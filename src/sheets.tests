@@ -56,11 +56,12 @@ test "the list shows another volunteer's ticks, and who is close to resting" {
     (cook, ann, bo) = (volunteer(), regular("ann"), regular("bo"))
     cook.serve([bo])
     cook.serve()
-    cook.start()
     tab = volunteer("wu").client.open_tab("/kitchen")
     expect tab.texts(css(".tiles .badge")) == ["Missed 2 in a row", "Missed last time"]
+    cook.start()
     cook.tick(bo)
     expect becomes_true(5s, () => tab.is_visible("1 still to collect"))
+    expect tab.count(css(".tiles .badge")) == 0
     cook.close()
     expect becomes_true(5s, () => tab.texts(css(".tiles .badge")) == ["Resting"])
     expect cook.outcome(ann) == :missed

@@ -10,7 +10,10 @@ view AccountScreen() at "/account" in Shell {
 
   <title>{say(:title)}</title>
   <main class="flow narrow">
-    <h1>{say(:title)}</h1>
+    <header>
+      <h1>{say(:title)}</h1>
+      <button class="narrow-only" on.click={Server.sign_out("/")}>{say(:sign_out)}</button>
+    </header>
     <NameForm name={@name}/>
     <section><h2>{say(:password)}</h2><PasswordForm/></section>
   </main>
@@ -75,6 +78,7 @@ table Say   | text: Literal? {
   new       | `New password`
   change    | `Change password`
   changed   | `Your password has been changed.`
+  sign_out  | `Sign out`
 }
 
 Say is translated

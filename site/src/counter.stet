@@ -20,15 +20,21 @@ view DishCard(sheet: Sheet, count: Count) {
     <h2><DishPicture dish={count.dish}/>{dish_name(count.dish)}</h2>
     <dl>
       if sheet.stage is :planned {
-        <Figure label={say(:to_cook)} number={count.cooked}/>
+        <Figure label={say(:to_cook)} number={count.cooked} class="main"/>
       } else {
         <Figure label={say(:cooked)} number={count.cooked}/>
         <Figure label={say(:collected)} number={count.collected}/>
         <Figure label={say(:handed_out)} number={count.handed_out}/>
-        <Figure label={if @is_out { say(:spare) } else { say(:left_over) }} number={count.spare}/>
+        <Figure
+          label={if @is_out { say(:spare) } else { say(:left_over) }}
+          number={count.spare}
+          class="main"
+        />
       }
     </dl>
-    if @is_out { <SpareButtons day={sheet.day} count={count}/> }
+    if @is_out {
+      <div class="actions"><SpareButtons day={sheet.day} count={count}/></div>
+    }
   </section>
 }
 
@@ -77,7 +83,7 @@ view SpareButtons(day: Date, count: Count) {
   </div>
 }
 
-view Figure(label: Str, number: Int) { <div><dt>{label}</dt><dd>"{number}"</dd></div> }
+view Figure(label: Str, number: Int, ...div) {<div ...><dt>{label}</dt><dd>"{number}"</dd></div>}
 
 table Say    | text: Literal? {
   to_cook    | `To cook`
@@ -88,7 +94,7 @@ table Say    | text: Literal? {
   handed_out | `Handed out`
   hand_out   | `Hand out a spare`
   undo       | `Undo`
-  pot        | `Cooked more, or lost one?`
+  pot        | `Adjust cooked`
   one_fewer  | `One fewer`
   one_more   | `One more`
 }

@@ -14,7 +14,7 @@ view DoorScreen() at "/spare" in Layout {
   <title>{say(:title)}</title>
   <div class="dawn door">
     <header>
-      <a href="/"><Icon name={icons.sunrise}/>{@board.church.name}</a>
+      <a href="/"><Icon name={icons.house}/>{@board.church.name}</a>
       <span>{locale.date(@board.day, :full)}</span>
     </header>
     <main><SpareBoard board={@board}/></main>

@@ -4,7 +4,9 @@ import messages
 import router
 import widgets/dialog
 import widgets/toasts
+import ../../share/church { Church }
 import ../../src/account
+import ../../src/setup
 import ./sign_in { SignInAgain }
 
 // Goes around every screen.
@@ -51,7 +53,9 @@ pub view Shell(children: view()) in Layout {
       <div class="row">
         <a class="account" href="/account">{@name}</a>
         // This waits for unfinished saves itself, and holds even if the tab is closed meanwhile.
-        <button class="ghost small" on.click={Server.sign_out("/")}>{say(:sign_out)}</button>
+        <button class="ghost small wide-only" on.click={Server.sign_out("/")}>
+          {say(:sign_out)}
+        </button>
       </div>
     </header>
     children()
@@ -61,6 +65,7 @@ pub view Shell(children: view()) in Layout {
 // Goes around the volunteers' screens.
 pub view KitchenLayout(children: view()) in Shell {
   live is_coordinator = await Server.account.is_coordinator()
+  live church = await Server.setup.church()
 
   <main class="flow">
     <nav class="sections" aria-label={say(:kitchen)}>
@@ -75,6 +80,9 @@ pub view KitchenLayout(children: view()) in Shell {
         </a>
       }
     </nav>
+    if @is_coordinator and @church == Church {} {
+      <p class="alert">{say(:not_set_up(@church.time_zone))}</p>
+    }
     children()
   </main>
 }
@@ -88,21 +96,22 @@ fn current_in(section: Str, depth: Int = 0) -> Str? {
 // the div.
 pub view Field(label: Str, ...input) {<div><label>{label} <input .../></label></div>}
 
-table Say       | text: Literal? {
-  app_name      | `Breakfast After Dawn Prayer`
-  short_name    | `Dawn Breakfast`
-  order         | `My order`
-  kitchen       | `Kitchen`
-  today         | `Today`
-  spares        | `Spares`
-  breakfast     | `Breakfast`
-  plan          | `Plan`
-  orders        | `Orders`
-  history       | `History`
-  people        | `People`
-  settings      | `Settings`
-  sign_out      | `Sign out`
-  sign_in_again | `Sign in again`
+table Say                | text: Literal? {
+  app_name               | `Breakfast After Dawn Prayer`
+  short_name             | `Dawn Breakfast`
+  order                  | `My order`
+  kitchen                | `Kitchen`
+  today                  | `Today`
+  spares                 | `Spares`
+  breakfast              | `Breakfast`
+  plan                   | `Plan`
+  orders                 | `Orders`
+  history                | `History`
+  people                 | `People`
+  not_set_up(zone: Text) | `Give your church's name and time zone in Settings. For now, each day begins at midnight in {zone}.`
+  settings               | `Settings`
+  sign_out               | `Sign out`
+  sign_in_again          | `Sign in again`
 }
 
 Say is translated

@@ -4,7 +4,6 @@ import messages
 import time { Date }
 import widgets/dialog
 import ../../src/kitchen
-import ../../src/morning { Stage }
 import ../../src/sheets { Sheet }
 import ./counter { Counter }
 import ./layout { KitchenLayout }
@@ -23,14 +22,14 @@ view DayScreen(day: Date) at "/kitchen/mornings/{day}" in KitchenLayout {
 }
 
 view MorningSheet(sheet: Sheet) {
-  live is_shut = sheet.stage is :planned and not sheet.is_kitchen_open
+  live is_shut = sheet.stage is :planned and (not sheet.is_kitchen_open or sheet.day < sheet.today)
 
   <title>{locale.date(sheet.day, :full)}</title>
   <header>
     <hgroup>
       <h1>{locale.date(sheet.day, :full)}</h1>
       <p>
-        if @is_shut { {say(:kitchen_closed)} } else { {describe(sheet.stage)} }
+        if @is_shut { {say(:kitchen_closed)} } else { {describe(sheet)} }
       </p>
     </hgroup>
     if not @is_shut { <div class="row"><NextStep sheet={sheet}/></div> }
@@ -44,12 +43,12 @@ view MorningSheet(sheet: Sheet) {
   }
 }
 
-fn describe(stage: Stage) -> Text {
-  match stage {
+fn describe(sheet: Sheet) -> Text {
+  match sheet.stage {
     :planned => say(:planned)
     :serving => say(:serving)
-    :closed => say(:closed)
-    :cleared => say(:cleared)
+    :closed if sheet.day == sheet.today => say(:closed)
+    :closed | :cleared => say(:cleared)
     :called_off => say(:called_off)
   }
 }
@@ -99,11 +98,11 @@ fn clear(day: Date) {
 }
 
 table Say                               | text: Literal? {
-  kitchen_closed                        | `The kitchen is closed.`
+  kitchen_closed                        | `There's no breakfast on this day.`
   planned                               | `Not started. The count follows the orders until the morning starts.`
   serving                               | `Being served. Tick people off as they collect.`
   closed                                | `Closed. What wasn't collected is spare.`
-  cleared                               | `Closed, and the leftovers are put away.`
+  cleared                               | `This morning is over.`
   called_off                            | `Called off. Nobody is marked as missed.`
   left_open                             | `This morning was left open. Check its ticks and close it, and then you can start today's.`
   start                                 | `Start the morning`

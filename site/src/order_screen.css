@@ -1,3 +1,4 @@
+form { max-width: none }
 .week { display: grid; gap: .5rem }
 
 .day {
@@ -9,6 +10,8 @@
 
 .day button {
   height: 100%;
+  border: 1px solid var(--border);
+  background: var(--card);
   min-height: 3.25rem;
   padding: .25rem .5rem;
   color: var(--muted-foreground);
@@ -30,7 +33,8 @@
 .day .nothing[aria-pressed=true] { border-color: var(--input); box-shadow: none; background: var(--muted) }
 
 @media (max-width: 40rem) {
-  .week { gap: 1rem }
+  form { max-width: none }
+.week { gap: 1rem }
   .day { grid-template-columns: 1fr 1fr 4rem; gap: .375rem }
   .day strong { grid-column: 1 / -1 }
   .day button { font-size: .9rem; line-height: 1.15 }

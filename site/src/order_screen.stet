@@ -6,16 +6,22 @@ import router
 import widgets/toasts
 import ../../share/menu { Choices, Dish }
 import ../../src/orders
+import ../../src/overview
+import ../../src/setup
 import ./dishes { DishPicture, dish_name }
 import ./layout { Shell }
+import ./resting { RestNotice }
 
 view OrderScreen() at "/order" in Shell {
   live choices = await Server.orders.mine()
+  live church = await Server.setup.church()
+  live mine = await Server.overview.mine()
   var draft = Draft.of(@choices)
 
   <title>{say(:title)}</title>
   <main class="flow narrow">
     <hgroup><h1>{say(:title)}</h1><p>{say(:introduction)}</p></hgroup>
+    if @mine.is_resting { <RestNotice missed={@mine.missed} is_resting/> }
     <form
       edits={edit @draft}
       key={1}
@@ -26,7 +32,7 @@ view OrderScreen() at "/order" in Shell {
       }
     >
       <div class="week">
-        for weekday in 1..=7 {
+        for weekday in 1..=7 if @church.weekdays.has(weekday) {
           // allow(old-index): The weekdays never move.
           <DayChoice day_name={locale.weekday_name(weekday)} dish={edit @draft.week[weekday - 1]}/>
         }
@@ -66,7 +72,7 @@ view DayChoice(day_name: Str, edit dish: Draft<Dish?>) {
 
 table Say      | text: Literal? {
   title        | `My standing order`
-  introduction | `Choose the mornings when you come, and we'll cook for you every week.`
+  introduction | `Choose the mornings when you come, and we'll cook for you every week. After three uncollected breakfasts in a row, your order rests until you resume it.`
   nothing      | `None`
   note         | `Note for the kitchen`
   note_hint    | `Such as “no sesame”. Only the volunteers see it.`

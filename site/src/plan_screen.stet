@@ -18,7 +18,7 @@ view PlanScreen() at "/kitchen/plan" in KitchenLayout {
     <button on.click={@is_closing = true}>{say(:close_kitchen)}</button>
   </header>
   <div class="columns">
-    <section class="wide"><CountsTable days={@ahead.days}/></section>
+    <div class="wide"><CountsTable days={@ahead.days}/></div>
     <section class="closures">
       <h2>{say(:closures)}</h2>
       if @ahead.closures.is_empty() { <p class="empty">{say(:no_closures)}</p> }

@@ -5,7 +5,7 @@
 .resting { padding: 1.5rem 2rem; border-color: light-dark(transparent, #47507a); background: #252c4a; color: #f3f1fa }
 .resting h2 { color: inherit; font-size: 1.4rem }
 .resting > :global(svg) { width: 2.25rem; height: 2.25rem; color: var(--sun) }
-.resting button { min-height: 3.25rem; padding-inline: 1.25rem; background: var(--sun); color: #3b2405; font-size: 1.05rem; font-weight: 600 }
+.resting button { min-height: 3.25rem; padding-inline: 1.25rem; background: var(--sun); color: var(--on-sun); font-size: 1.05rem; font-weight: 600 }
 
 .marks { display: flex; gap: .25rem }
 .marks i { width: 1rem; height: 1rem; border: 2px solid var(--amber); border-radius: 50% }

@@ -14,7 +14,7 @@ view SettingsScreen() at "/kitchen/settings" in KitchenLayout {
   var draft = Draft.of(@church)
 
   <title>{say(:title)}</title>
-  <h1>{say(:title)}</h1>
+  <header><h1>{say(:title)}</h1></header>
   <form
     edits={edit @draft}
     key={1}
@@ -27,7 +27,7 @@ view SettingsScreen() at "/kitchen/settings" in KitchenLayout {
     <Field label={say(:serves_at)} type="time" value={edit @draft.serves_at} required/>
     <fieldset>
       <legend>{say(:weekdays)}</legend>
-      <div class="row">
+      <div class="row" style.--gap="0.5rem 1.25rem">
         for weekday in 1..=7 {
           <label>
             <input type="checkbox" value="{weekday}" checked={edit @draft.weekdays}/>

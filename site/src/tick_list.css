@@ -1,12 +1,12 @@
 .heading { display: flex; flex-wrap: wrap; gap: .5rem 1rem; align-items: center; justify-content: space-between }
 .heading h2 { margin: 0 }
-.heading input { flex: 0 1 16rem }
+.heading input { flex: 1 1 12rem; max-width: 22rem }
 
 .tiles { display: grid; grid-template-columns: repeat(auto-fill, minmax(min(100%, 20rem), 1fr)); gap: .5rem; margin: 0; padding: 0; list-style: none }
 .tiles li { display: flex; align-items: center; margin: 0; border: 1px solid var(--border); border-radius: var(--radius); background: var(--card) }
 .tiles .ghost { flex: none; margin-inline-end: .375rem; color: var(--muted-foreground) }
 
-.tick { display: flex; flex: 1; gap: .75rem; align-items: center; align-self: stretch; min-width: 0; padding: .625rem .75rem; border-radius: inherit; text-align: start }
+.tick { display: flex; flex: 1; gap: .75rem; align-items: center; justify-content: start; align-self: stretch; min-width: 0; padding: .625rem .75rem; border-radius: inherit; text-align: start }
 .tick:disabled { opacity: 1; cursor: default }
 .box { display: grid; flex: none; place-items: center; width: 2rem; height: 2rem; border: 2px solid var(--input); border-radius: 50%; color: transparent }
 .tick:disabled .box { border-color: var(--border) }

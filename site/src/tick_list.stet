@@ -55,6 +55,9 @@ view Tile(sheet: Sheet, line: Line) {
   live may_tick = @is_serving
     or (sheet.is_latest and sheet.stage is :closed | :cleared and @status is not :given_up)
 
+  // While they're serving, the people in the line can see the volunteers' screen.
+  live shows_misses = not @is_serving and (sheet.is_latest or sheet.day >= sheet.today)
+
   fn mark(to: Status) {
     await Server.kitchen.mark(line.member_id, sheet.day, @status, to)
   }
@@ -69,7 +72,7 @@ view Tile(sheet: Sheet, line: Line) {
       on.click={await mark(if @status is :collected { :waiting } else { :collected })}
     >
       if sheet.stage is not :planned { <span class="box"><Icon name={icons.check}/></span> }
-      <Details line={line} shows_misses={sheet.is_latest or sheet.day >= sheet.today}/>
+      <Details line={line} shows_misses={@shows_misses}/>
     </button>
     if @is_serving and @status is :waiting {
       <button

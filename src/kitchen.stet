@@ -1,11 +1,12 @@
 // How volunteers run a morning: they start it, tick people off, and close it.
 import calls
 import time { Date }
-import server/backend { Now, Staff }
+import server/backend { Now, Staff, Tx }
 import ./access
 import ./calendar
 import ./ledger
 import ./morning { Morning, Stage, Status }
+import ./rest_mail
 import ./state { Portion, State }
 
 // Returns the portions that starting a morning would add, each with its member's id.
@@ -50,6 +51,7 @@ export mutation start(staff: Staff, edit db: State, now: Now, day: Date) {
 export mutation mark(
   staff: Staff,
   edit db: State,
+  edit tx: Tx,
   member_id: Text,
   day: Date,
   from: Status,
@@ -63,17 +65,22 @@ export mutation mark(
     fail calls.invalid("That can't be changed now that the morning is over.")
   }
 
-  ledger.change_status(edit db, access.for_volunteer(staff, member_id), day, from, to)
+  member = access.for_volunteer(staff, member_id)
+  ledger.change_status(edit db, member, day, from, to)
+  if from is :collected and ledger.is_resting(db, member) { rest_mail.queue(edit tx, member_id) }
 }
 
 // `agreed` has the ids of those who the volunteer was told would be marked as missed.
-export mutation close(staff: Staff, edit db: State, day: Date, agreed: List<Text>) {
+export mutation close(staff: Staff, edit db: State, edit tx: Tx, day: Date, agreed: List<Text>) {
   advance(edit db, day, :closed)
   for member_id in db.members_served(day) {
-    portion = ledger.portion(db, access.for_volunteer(staff, member_id), day)
-    if portion?.status == :waiting and not agreed.has(member_id) {
+    member = access.for_volunteer(staff, member_id)
+    if ledger.portion(db, member, day)?.status != :waiting { continue }
+    if not agreed.has(member_id) {
       fail calls.invalid("The list has just changed. Look it over, and then close the morning.")
     }
+
+    if ledger.is_resting(db, member) { rest_mail.queue(edit tx, member_id) }
   }
 }
 

@@ -13,6 +13,7 @@ import ./people
 import ./plan
 import ./reports
 import ./reset
+import ./rest_mail
 import ./setup
 import ./sheets
 import ./spares
@@ -44,6 +45,7 @@ pub fn add(edit router: backend.Router) {
   backend.add_sign_out(edit router, database)
   router.background(() => account_mail.send_codes(database))
   router.background(() => account_mail.send_links(database))
+  router.background(() => rest_mail.send_queued())
 }
 
 // Says who sent each request.

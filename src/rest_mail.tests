@@ -1,0 +1,31 @@
+import server/scenarios { checkpoint, wait }
+import ./kitchen
+import ./main { play }
+import ./scenes { march, regular, volunteer }
+
+test "a member is mailed once when their order rests, and nobody else is" with scenarios {
+  play(() => {
+    (cook, _, bo) = (volunteer(), regular("ann"), regular("bo"))
+    since = checkpoint()
+    for _ in 0..2 { cook.serve() }
+    wait(1m)
+    expect since.outgoing_calls("MAIL").is_empty()
+
+    for _ in 0..2 { cook.serve([copy bo]) }
+    wait(1m)
+    expect since.outgoing_calls("MAIL").size == 1
+    expect since.outgoing_calls("MAIL ann@example.com")[0].contains("https://app.example")
+  })
+}
+
+test "a member is also mailed if undoing a wrong tick rests their order" with scenarios {
+  play(() => {
+    (cook, ann) = (volunteer(), regular("ann"))
+    for _ in 0..2 { cook.serve() }
+    cook.serve([copy ann])
+    since = checkpoint()
+    cook.client.send(Server.kitchen.mark(ann.id, march(3), :collected, :waiting))
+    wait(1m)
+    expect since.outgoing_calls("MAIL ann@example.com").size == 1
+  })
+}

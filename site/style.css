@@ -28,7 +28,12 @@
 
 .dish { flex: none; width: 1em; height: 1em }
 .dish .steam { fill: none; stroke: #b9ab95; stroke-width: 2.5; stroke-linecap: round }
-.account { max-width: 9rem; overflow: hidden; text-overflow: ellipsis; white-space: nowrap }
+.account, .language { display: flex; gap: .375em; align-items: center; color: inherit; text-decoration: none }
+.account .wide-only { max-width: 9rem; overflow: hidden; text-overflow: ellipsis; white-space: nowrap }
+.language { margin-inline-end: .5em; color: var(--muted-foreground) }
+
+/* Korean would otherwise wrap in the middle of a word. */
+:root:lang(ko) { word-break: keep-all }
 
 /* Signing in. */
 .sign-in { width: 100%; max-width: 24rem; margin-inline: auto }

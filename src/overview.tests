@@ -82,3 +82,21 @@ test "today's card follows the morning" {
       == ["Enjoy your breakfast", "We missed you this morning", "Nothing is cooked for you today"]
   })
 }
+
+test "a member switches to Korean, and is refused in Korean too" {
+  play(() => {
+    (cook, ann) = (volunteer(), regular("ann"))
+    cook.start()
+    tab = ann.client.open_tab("/")
+    tab.click("Korean")
+    expect tab.texts(css("h1")) == ["죽"]
+    tab.set_network(:late_request(2s))
+    tab.click("오늘 조식 양보하기")
+    cook.tick(ann)
+    wait(10s)
+    expect tab.is_visible("이미 받아 가신 조식입니다.")
+    tab.set_network(:ok)
+    tab.click("English")
+    expect tab.is_visible("Enjoy your breakfast")
+  })
+}

@@ -1,6 +1,6 @@
 .door { display: grid; grid-template-rows: auto 1fr; font-size: clamp(1rem, 2.9vmin, 2.25rem) }
-.door header { display: flex; flex-wrap: wrap; gap: .25em 1em; justify-content: space-between; padding: 1em 1.25em }
-.door header a { display: flex; gap: .5em; align-items: center; color: inherit; font-weight: 600; text-decoration: none }
+.door header { display: flex; flex-wrap: wrap; gap: .25em 1.5em; align-items: center; padding: 1em 1.25em }
+.door header a { display: flex; margin-inline-end: auto; gap: .5em; align-items: center; color: inherit; font-weight: 600; text-decoration: none }
 .door main { display: grid; place-items: center; padding: 0 1em 2em }
 
 .board { display: grid; gap: 1.25em; width: 100%; max-width: 38em; text-align: center }

@@ -4,6 +4,7 @@ import locale
 import messages
 import ../../src/door { Board }
 import ./dishes { DishPicture, dish_name }
+import ./language { LanguageLink }
 import ./layout { Layout }
 
 view DoorScreen() at "/spare" in Layout {
@@ -16,6 +17,7 @@ view DoorScreen() at "/spare" in Layout {
     <header>
       <a href="/"><Icon name={icons.house}/>{@board.church.name}</a>
       <span>{locale.date(@board.day, :full)}</span>
+      <LanguageLink/>
     </header>
     <main><SpareBoard board={@board}/></main>
   </div>

@@ -1,4 +1,5 @@
 // What the screens share.
+import avatar { Avatar }
 import icons { Icon }
 import messages
 import router
@@ -7,6 +8,7 @@ import widgets/toasts
 import ../../share/church { Church }
 import ../../src/account
 import ../../src/setup
+import ./language { LanguageLink }
 import ./sign_in { SignInAgain }
 
 // Goes around every screen.
@@ -51,7 +53,11 @@ pub view Shell(children: view()) in Layout {
         }
       </nav>
       <div class="row">
-        <a class="account" href="/account">{@name}</a>
+        <LanguageLink/>
+        <a class="account" href="/account" aria-label={say(:account)}>
+          <Avatar name={@name}/>
+          <span class="wide-only">{@name}</span>
+        </a>
         // This waits for unfinished saves itself, and holds even if the tab is closed meanwhile.
         <button class="ghost small wide-only" on.click={Server.sign_out("/")}>
           {say(:sign_out)}
@@ -109,6 +115,7 @@ table Say                | text: Literal? {
   history                | `History`
   people                 | `People`
   not_set_up(zone: Text) | `Give your church's name and time zone in Settings. For now, each day begins at midnight in {zone}.`
+  account                | `Your account`
   settings               | `Settings`
   sign_out               | `Sign out`
   sign_in_again          | `Sign in again`

@@ -3,6 +3,7 @@ import icons { Icon }
 import messages
 import ../../src/door
 import ./door_screen { SpareBoard }
+import ./language { LanguageLink }
 import ./sign_in { SignInForm }
 
 pub view Welcome() {
@@ -13,6 +14,7 @@ pub view Welcome() {
   <div class="dawn welcome">
     <header>
       <span><Icon name={icons.sunrise}/>{@board?.church.name else ""}</span>
+      <LanguageLink/>
     </header>
     <main>
       <div class="visitors">

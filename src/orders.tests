@@ -33,6 +33,8 @@ test "only resuming wakes a resting order, which then has three more chances" wi
     cook.serve()
     expect cook.cooked() == [0, 0]
 
+    expect cook.client.send(Server.orders.resume()) fails _
+    expect cook.cooked() == [0, 0]
     ann.resume()
     for _ in 0..3 {
       expect cook.cooked() == [0, 1]

@@ -1,6 +1,7 @@
 // What the screen at the door shows. Anyone may see it, so it reads no member's rows.
 import time { Date }
 import server/backend { Now, User }
+import server/private_rows
 import ../share/church { Church }
 import ../share/menu { Dish }
 import ./calendar
@@ -14,6 +15,8 @@ pub data Spare { key dish: Dish, count: Int }
 pub data Board { church: Church, day: Date, service: Service, notice: Text, spares: List<Spare> }
 
 export query board(_: User?, db: State, now: Now) -> Board by anyone {
+  claim never uses private_rows.read_as
+
   day = calendar.today(db, now)
   counted = db.morning(day)
   service: Service = match counted.stage {

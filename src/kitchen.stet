@@ -2,6 +2,8 @@
 import calls
 import time { Date }
 import server/backend { Now, Staff, Tx }
+import server/private_rows { Private }
+import ../share/menu { Dish }
 import ./access
 import ./calendar
 import ./ledger
@@ -9,43 +11,66 @@ import ./morning { Morning, Stage, Status }
 import ./rest_mail
 import ./state { Portion, State }
 
-// Returns the portions that starting a morning would add, each with its member's id.
-pub fn portions_due(db: State, staff: Staff, day: Date) -> List<(Text, Portion)> {
+// Returns each member whom starting a morning would add a portion for, and their dish.
+pub fn orders_due(db: State, staff: Staff, day: Date) -> List<(Text, Dish)> {
   if db.morning(day).stage is not :planned { return [] }
   db.members_ordering().filter_map(member_id => {
     due = ledger.dish_due(db, access.for_volunteer(staff, member_id), day)
-    due.map(dish => (copy member_id, Portion { day, dish, status: :waiting }))
+    due.map(dish => (copy member_id, dish))
   })
 }
 
 // Returns a morning's counts, as they would be if it were started now.
 pub fn expected_morning(db: State, staff: Staff, day: Date) -> Morning {
   var expected = db.morning(day)
-  for (_, portion) in portions_due(db, staff, day) {
-    expected.add_portion(portion.dish, portion.status)
-  }
-
+  for (_, dish) in orders_due(db, staff, day) { expected.add_portion(dish, :waiting) }
   expected
 }
 
 // Fixes today's cooking count, and keeps a portion for each order in it.
 export mutation start(staff: Staff, edit db: State, now: Now, day: Date) {
   if day != calendar.today(db, now) { fail calls.invalid("Only today's morning can be started.") }
-  if not db.is_kitchen_open(day) { fail calls.invalid("The kitchen is closed that day.") }
-  if db.latest_started() is some(latest) {
-    if latest >= day { fail calls.invalid("That morning has already been started.") }
-
-    // Closing it may rest an order, which would change today's count.
-    if db.morning(latest).stage is :serving {
-      fail calls.invalid("Close the earlier morning first.")
-    }
+  if db.morning(day).stage is not :planned {
+    fail calls.invalid("That morning has already been started.")
   }
 
-  for (member_id, portion) in portions_due(db, staff, day) {
-    ledger.add_portion(edit db, member_id, portion)
+  if not db.is_kitchen_open(day) { fail calls.invalid("The kitchen is closed that day.") }
+  check_follows_latest(db, day)
+  for (member_id, dish) in orders_due(db, staff, day) {
+    invariant db.morning(day).stage is :planned
+    invariant if (old db).morning(day).has_enough() { db.morning(day).has_enough() }
+    invariant db.mornings.differs_only_at((old db).mornings, day)
+    invariant only_adds_waiting(old db, db, day)
+
+    ledger.add_portion(edit db, member_id, Portion { day, dish, status: :waiting })
   }
 
   advance(edit db, day, :serving)
+}
+
+// Whether the only portions that differ are new ones for this day, which are waiting.
+spec fn only_adds_waiting(before: State, after: State, day: Date) -> Bool {
+  every key: (Text, Date) {
+    identical(after.portions.row(key), before.portions.row(key))
+      or (key.1 == day and before.portions.row(key) is none and any dish: Dish {
+        identical(
+          after.portions.row(key),
+          some(Private(key.0, Portion { day, dish, status: :waiting })),
+        )
+      })
+  }
+}
+
+fn check_follows_latest(db: State, day: Date) {
+  latest = db.latest_started() else return
+
+  // A change of time zone can move today back.
+  if latest > day {
+    fail calls.invalid("A later morning has already been started.")
+  }
+
+  // Closing it may rest an order, which would change today's count.
+  if db.morning(latest).stage is :serving { fail calls.invalid("Close the earlier morning first.") }
 }
 
 export mutation mark(

@@ -1,6 +1,10 @@
-import server/scenarios { anonymous }
+import calls { Edit }
+import server/scenarios { anonymous, move_clock }
+import ../share/church { Church }
+import ./account { signed_in }
 import ./main { play }
 import ./scenes { march, next_day, regular, volunteer }
+import ./setup
 import ./sheets
 
 with scenarios
@@ -115,5 +119,17 @@ test "a member or a visitor can't run a morning, or see its list" {
       expect caller.send(Server.kitchen.close(day, [ann.id])) fails e and e.kind == kind
       expect caller.send(Server.kitchen.call_off(day)) fails e and e.kind == kind
     }
+  })
+}
+
+test "a change of time zone can't put the mornings out of order" {
+  play(() => {
+    (cook, coordinator) = (volunteer(), signed_in("admin"))
+    move_clock(12h)  // It's now dawn on Tuesday in Seoul, and still Monday in Toronto.
+    cook.start()
+    cook.close()
+    in_toronto = Church { time_zone: "America/Toronto" }
+    _ = coordinator.send(Server.setup.save(Edit.of(Church {}, in_toronto)))
+    expect cook.start() fails e and e.message == "A later morning has already been started."
   })
 }

@@ -22,8 +22,18 @@ pub table Stage.leads_to(self, next: Stage) -> Bool {
   _        | _                      => false
 }
 
+// A morning never goes back, so one that's over is never served again.
+claim every stage: Stage {
+  every next: Stage {
+    if stage.leads_to(next) { Int(next) > Int(stage) }
+  }
+}
+
 // Whether a portion's status may change like this. After closing, only a tick can be corrected.
 pub fn Stage.allows(self, from: Status, to: Status) -> Bool {
+  // Once it's over, a miss can't be turned into a day given up, or the other way round.
+  claim if result and self is not :serving { from is not :given_up and to is not :given_up }
+
   match self {
     :serving => true
     :closed | :cleared => from is not :given_up and to is not :given_up

@@ -1,5 +1,5 @@
 // The rules that every change has to follow, whichever mutation, job or sign-up made it. If one is
-// broken, nothing is saved.
+// broken, nothing is saved. Each that has a `proved require` is also proved for every change.
 part of state
 
 pub State is saved_state.Stored {
@@ -12,29 +12,37 @@ pub State is saved_state.Stored {
     is_volunteer = tx.role >= Role.volunteer.rank()
 
     may_set_up = church == before.church or tx.role >= Role.coordinator.rank()
-    tx.guard_rule("only a coordinator can change the settings", may_set_up)
+    kept_settings = tx.keeps_rule("only a coordinator can change the settings", may_set_up)
+    proved require kept_settings
 
     only_own_name = names.all_changes(before.names, (member_id, _, _) => member_id == tx.user_id)
-    tx.guard_rule("only a volunteer can set someone else's name", only_own_name or is_volunteer)
+    kept_names =
+      tx.keeps_rule("only a volunteer can set someone else's name", only_own_name or is_volunteer)
+    proved require kept_names
 
     no_leavers = leavers.all_changes(before.leavers, (_, _, _) => false)
-    tx.guard_rule("only a volunteer says who has left", no_leavers or is_volunteer)
+    kept_leavers = tx.keeps_rule("only a volunteer says who has left", no_leavers or is_volunteer)
+    proved require kept_leavers
 
     only_own_order = orders.all_changes(before.orders, (member_id, _, order) => {
       member_id == tx.user_id and order?.owner == member_id
     })
 
-    tx.guard_rule("only its owner can change or resume an order", only_own_order)
+    kept_orders = tx.keeps_rule("only its owner can change or resume an order", only_own_order)
+    proved require kept_orders
 
     no_closures = closures.all_changes(before.closures, (_, _, _) => false)
-    tx.guard_rule("only a volunteer closes or reopens the kitchen", no_closures or is_volunteer)
+    kept_closures =
+      tx.keeps_rule("only a volunteer closes or reopens the kitchen", no_closures or is_volunteer)
+    proved require kept_closures
 
     in_order = mornings.all_changes(before.mornings, (day, _, _) => {
       (was, now) = (before.morning(day).stage, after.morning(day).stage)
       was == now or (is_volunteer and was.leads_to(now))
     })
 
-    tx.guard_rule("only a volunteer moves a morning on, and never back", in_order)
+    kept_stages = tx.keeps_rule("only a volunteer moves a morning on, and never back", in_order)
+    proved require kept_stages
 
     no_hand_outs = mornings.all_changes(before.mornings, (day, _, _) => {
       (was, now) = (before.morning(day), after.morning(day))
@@ -42,7 +50,9 @@ pub State is saved_state.Stored {
         and was.rolls.handed_out == now.rolls.handed_out
     })
 
-    tx.guard_rule("only a volunteer hands out a spare", no_hand_outs or is_volunteer)
+    kept_hand_outs =
+      tx.keeps_rule("only a volunteer hands out a spare", no_hand_outs or is_volunteer)
+    proved require kept_hand_outs
 
     fair_changes = portions.all_changes(before.portions, ((member_id, day), old_row, new_row) => {
       was = old_row?.read(private_rows.read_as(member_id))?.status
@@ -56,7 +66,11 @@ pub State is saved_state.Stored {
       )
     })
 
-    tx.guard_rule("a portion only changes as its morning and the caller's role allow", fair_changes)
+    kept_portions = tx.keeps_rule(
+      "a portion only changes as its morning and the caller's role allow",
+      fair_changes,
+    )
+    proved require kept_portions
 
     none_resting = portions.all_changes(before.portions, ((member_id, _), old_row, _) => {
       old_row is not none or not ledger.is_resting(before, private_rows.read_as(member_id))
@@ -69,11 +83,14 @@ pub State is saved_state.Stored {
   fn invariants(before: State, after: State, edit checks: saved_state.Checks) {
     State { mornings, .. } = after
 
+    // A proof starts from any rows at all, so this says that no change causes a shortage. At a
+    // start every row is new, and so has to have enough.
     enough = mornings.all_changes(before.mornings, (_, old_morning, new_morning) => {
       new_morning?.has_enough() != false or old_morning?.has_enough() == false
     })
 
-    checks.guard_rule("no portion is given out twice", enough)
+    kept_enough = checks.keeps_rule("no portion is given out twice", enough)
+    proved require kept_enough
 
     counts_add_up = is_counted(before, after, :porridge, :waiting)
       and is_counted(before, after, :porridge, :collected)

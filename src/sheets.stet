@@ -41,8 +41,8 @@ export query sheet(staff: Staff, db: State, now: Now, asked: Date?) -> Sheet {
   left_open = if latest is some(it) and db.morning(it).stage is :serving { latest } else { none }
   day = asked else left_open else today
 
-  due = if day < today { [] } else { kitchen.portions_due(db, staff, day) }
-  var lines = due.map(((member_id, portion)) => line(db, staff, member_id, portion))
+  due = if day < today { [] } else { kitchen.orders_due(db, staff, day) }
+  var lines = due.map(((id, dish)) => line(db, staff, id, Portion { day, dish, status: :waiting }))
   for member_id in db.members_served(day) {
     portion = ledger.portion(db, access.for_volunteer(staff, member_id), day) else continue
     lines.push(line(db, staff, member_id, portion))

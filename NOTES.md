@@ -43,4 +43,6 @@ Each has been decided for now, as it says.
 - A member is sent an email, in Korean and English, when their order begins to rest.
 - Resuming starts the count of misses again from nothing. An order that isn't resting can't be resumed.
 - Days away and kitchen closures can be set up to a year ahead, and not for a day that has passed.
-- A disabled member's order is left out of the count.
+- While a morning is being served, the volunteers' list doesn't show anyone's earlier misses, since people in line can see it.
+- The reason for closing the kitchen is shown to everyone, including visitors.
+- A disabled member's order is left out of any count that hasn't been fixed yet.

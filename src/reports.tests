@@ -27,6 +27,7 @@ test "volunteers see each order's days, and who is missing or resting" {
 test "the history says where each morning's food went" {
   play(() => {
     (cook, ann, bo, _) = (volunteer(), regular("ann"), regular("bo", :rolls), regular("cy"))
+    _ = regular("di")
     tab = cook.client.open_tab("/kitchen/history")
     expect tab.is_visible("Each morning is listed here once it's closed.")
 
@@ -46,13 +47,13 @@ test "the history says where each morning's food went" {
     cook.start()
 
     tab.reload()
-    expect tab.texts(css(".stats dd")) == ["8", "1", "3", "4"]
+    expect tab.texts(css(".stats dd")) == ["10", "1", "3", "6"]
     expect tab.texts(css("tbody td")).chunks(6).map(row => row.join(" | ")) == [
-      "Tuesday, March 2, 2027 | 3 | 0 | 0 | 3 | Called off",
-      "Monday, March 1, 2027 | 5 | 1 | 3 | 1 | 1",
+      "Tuesday, March 2, 2027 | 4 | 0 | 0 | 4 | Called off",
+      "Monday, March 1, 2027 | 6 | 1 | 3 | 2 | 2",
     ]
 
     tab.click("Monday, March 1, 2027")
-    expect tab.texts(css("[data-outcome=missed] strong")) == ["cy"] and tab.is_disabled("cy")
+    expect tab.texts(css("[data-outcome=missed] strong")) == ["cy", "di"] and tab.is_disabled("cy")
   })
 }

@@ -25,6 +25,7 @@ test "a member is also mailed if undoing a wrong tick rests their order" with sc
     cook.serve([copy ann])
     since = checkpoint()
     cook.client.send(Server.kitchen.mark(ann.id, march(3), :collected, :waiting))
+    cook.client.send(Server.kitchen.mark(ann.id, march(3), :waiting, :waiting))
     wait(1m)
     expect since.outgoing_calls("MAIL ann@example.com").size == 1
   })

@@ -1,6 +1,8 @@
 import tasks
 import test_tabs { css, open_tab }
-import server/scenarios { becomes_true, kill, start, wait }
+import server/scenarios { anonymous, becomes_true, kill, start, wait }
+import ./door
+import ./kitchen
 import ./main { play }
 import ./scenes { march, next_day, regular, volunteer }
 import ./sheets { figures }
@@ -114,6 +116,29 @@ test "only a volunteer hands out a spare, and only on its own day" {
     expect ann.client.send(handing_out) fails e and e.kind is :forbidden
     next_day()
     expect cook.client.send(handing_out) fails e
+      and e.message == "That morning's food isn't on the counter."
+  })
+}
+
+test "nothing is handed out before the start, after clearing, or if it's called off" {
+  play(() => {
+    (cook, ann) = (volunteer(), regular("ann"))
+    ann.give_up(1)
+    (stage, service) = each(
+      (morning.Stage.planned, door.Service.not_yet),
+      (morning.Stage.cleared, door.Service.over),
+      (morning.Stage.called_off, door.Service.no_breakfast),
+    )
+
+    if stage is not :planned { cook.start() }
+    if stage is :called_off { cook.client.send(Server.kitchen.call_off(march(1))) }
+    if stage is :cleared {
+      cook.close()
+      cook.client.send(Server.kitchen.clear(march(1)))
+    }
+
+    expect anonymous().send(Server.door.board()).service == service
+    expect cook.client.send(Server.spares.hand_out(march(1), :porridge)) fails e
       and e.message == "That morning's food isn't on the counter."
   })
 }

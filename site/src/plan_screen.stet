@@ -41,7 +41,7 @@ view CountsTable(days: List<PlannedDay>) {
   ]
   live table = data_table.table(days, it => "{it.day}", @columns)
 
-  <data_table.Table table={@table} label={say(:title)} cards={false}>
+  <data_table.Table table={@table} label={say(:title)}>
     view cell(planned, field) {
       if field == "day" {
         <a class="row-link" href="/kitchen/mornings/{planned.day}">{day_name(planned.day)}</a>

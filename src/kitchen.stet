@@ -41,11 +41,13 @@ export mutation start(staff: Staff, edit db: State, now: Now, day: Date) {
     invariant if (old db).morning(day).has_enough() { db.morning(day).has_enough() }
     invariant db.mornings.differs_only_at((old db).mornings, day)
     invariant only_adds_waiting(old db, db, day)
+    invariant state.counts_follow(old db, db)
 
     ledger.add_portion(edit db, member_id, Portion { day, dish, status: :waiting })
   }
 
   advance(edit db, day, :serving)
+  proof state.following_is_counted(old db, db)
 }
 
 // Whether the only portions that differ are new ones for this day, which are waiting.

@@ -14,7 +14,9 @@ pub fn order(db: State, member: Reader) -> Order {
 }
 
 pub fn portion(db: State, member: Reader, day: Date) -> Portion? {
-  open(try db.portions.get((member.owner, day)), member)
+  saved = open(try db.portions.get((member.owner, day)), member)
+  if saved.day != day { panic("a portion is saved under its own day") }
+  saved
 }
 
 fn open<T: Copy + Owned>(stored: Private<T>, member: Reader) -> T {
@@ -71,6 +73,8 @@ pub fn dish_due(db: State, member: Reader, day: Date) -> Dish? {
 // These keep each morning's counts in step with its portions.
 
 pub fn add_portion(edit db: State, member_id: Str, added: Portion) {
+  claim state.counts_follow(old db, db)
+
   if db.portions.has((member_id, added.day)) { panic("a member has one portion a day") }
   var counted = db.morning(added.day)
   counted.add_portion(added.dish, added.status)
@@ -80,8 +84,9 @@ pub fn add_portion(edit db: State, member_id: Str, added: Portion) {
 
 // `from` is the status that the person saw, so two people can't both give out the same portion.
 pub fn change_status(edit db: State, member: Reader, day: Date, from: Status, to: Status) {
+  claim if succeeds { state.counts_follow(old db, db) }
+
   saved = portion(db, member, day) else fail calls.not_found("No portion was cooked for that day.")
-  if saved.day != day { panic("a portion is saved under its own day") }
   if saved.status != from { fail already(saved.status) }
 
   // A portion can be given up while an earlier morning is open, whose closing then rests the order.
@@ -96,6 +101,8 @@ pub fn change_status(edit db: State, member: Reader, day: Date, from: Status, to
 }
 
 pub fn remove_given_up(edit db: State, member: Reader, day: Date) {
+  claim if succeeds { state.counts_follow(old db, db) }
+
   saved = portion(db, member, day) else fail already(:waiting)
   if saved.status is not :given_up { fail already(saved.status) }
 

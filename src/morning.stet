@@ -15,6 +15,18 @@ pub data Batch { cooked: Size = 0, waiting: Size = 0, collected: Size = 0, hande
 
 pub data Morning { stage: Stage = :planned, porridge: Batch = Batch {}, rolls: Batch = Batch {} }
 
+// The counts of a dish that follow the members' portions.
+pub type Count = cooked | waiting | collected
+
+// Whether a portion with this status is in the count. This is for the rules and the claims, so that
+// they would notice a mistake in the code that keeps the counts.
+pub table Count.includes(self, status: Status) -> Bool {
+  :cooked    | _          => true
+  :waiting   | :waiting   => true
+  :collected | :collected => true
+  _          | _          => false
+}
+
 pub table Stage.leads_to(self, next: Stage) -> Bool {
   :planned | :serving               => true
   :serving | :closed or :called_off => true
@@ -55,6 +67,14 @@ pub fn Morning.batch(self, dish: Dish) -> edit Batch {
   }
 }
 
+pub fn Morning.count(self, dish: Dish, count: Count) -> Int {
+  match count {
+    :cooked => @batch(dish).cooked
+    :waiting => @batch(dish).waiting
+    :collected => @batch(dish).collected
+  }
+}
+
 pub fn Morning.spare(self, dish: Dish) -> Int {
   batch = @batch(dish)
   kept = if is_taken(:waiting, @stage) { batch.waiting } else { 0 }
@@ -89,6 +109,15 @@ pub fn Morning.add_portion(edit self, dish: Dish, status: Status) {
 
 // Counts a member's portion under a new status. If it had become spare, it may be gone by now.
 pub fn Morning.recount(edit self, dish: Dish, from: Status, to: Status) {
+  claim if succeeds {
+    every other: Dish {
+      every count: Count {
+        @count(other, count) - old @count(other, count)
+          == if other == dish { Int(count.includes(to)) - Int(count.includes(from)) } else { 0 }
+      }
+    }
+  }
+
   if is_taken(to, @stage) and not is_taken(from, @stage) and @spare(dish) <= 0 {
     fail calls.invalid("That portion has already gone to someone else.")
   }

@@ -44,15 +44,34 @@ pub State is saved_state.Stored {
     kept_stages = tx.keeps_rule("only a volunteer moves a morning on, and never back", in_order)
     proved require kept_stages
 
+    // A volunteer's change to the spares does nothing else. So starting, ticking and closing can't
+    // make up a spare, or forget one that has gone.
+    is_at_counter = is_volunteer
+      and portions.all_changes(before.portions, (_, _, _) => false)
+      and mornings.all_changes(before.mornings, (day, _, _) => {
+        stage = before.morning(day).stage
+        stage is :serving | :closed and after.morning(day).stage == stage
+      })
+
     no_hand_outs = mornings.all_changes(before.mornings, (day, _, _) => {
       (was, now) = (before.morning(day), after.morning(day))
       was.porridge.handed_out == now.porridge.handed_out
         and was.rolls.handed_out == now.rolls.handed_out
     })
 
-    kept_hand_outs =
-      tx.keeps_rule("only a volunteer hands out a spare", no_hand_outs or is_volunteer)
+    kept_hand_outs = tx.keeps_rule(
+      "only a volunteer hands out a spare, while the food is on the counter",
+      no_hand_outs or is_at_counter,
+    )
     proved require kept_hand_outs
+
+    cooked_follows =
+      is_counted(before, after, :porridge, :cooked) and is_counted(before, after, :rolls, :cooked)
+    kept_cooked = tx.keeps_rule(
+      "what's cooked follows the portions, unless a volunteer corrects it at the counter",
+      cooked_follows or is_at_counter,
+    )
+    proved require kept_cooked
 
     fair_changes = portions.all_changes(before.portions, ((member_id, day), old_row, new_row) => {
       was = old_row?.read(private_rows.read_as(member_id))?.status
@@ -96,7 +115,8 @@ pub State is saved_state.Stored {
       and is_counted(before, after, :porridge, :collected)
       and is_counted(before, after, :rolls, :waiting)
       and is_counted(before, after, :rolls, :collected)
-    checks.guard_rule("a morning's counts match its portions", counts_add_up)
+    kept_counts = checks.keeps_rule("a morning's counts match its portions", counts_add_up)
+    proved require kept_counts
   }
 }
 
@@ -117,24 +137,4 @@ fn may_change(
     }
     else => false
   }
-}
-
-// Whether each morning's count of the portions with this dish and status has followed the rows.
-inline fn is_counted(before: State, after: State, dish: Dish, status: Status) -> Bool {
-  after.portions.totals_match(
-    before.portions,
-    key: row => peek(row).day,
-    amount: row => if peek(row).dish == dish and peek(row).status == status { 1 } else { 0 },
-    totals: after.mornings,
-    totals_before: before.mornings,
-    total: counted => if status is :waiting {
-      counted.batch(dish).waiting
-    } else {
-      counted.batch(dish).collected
-    },
-  )
-}
-
-fn peek(row: Private<Portion>) -> Portion {
-  row.read(private_rows.read_as(row.owner)) else panic("that's its owner's Reader")
 }

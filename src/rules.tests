@@ -1,5 +1,6 @@
 // These tests break each rule on purpose. The mutations never do, so nothing else would notice if a
 // rule were weakened or removed.
+import ./morning { Batch }
 import ./scenes { march }
 
 // Returns the name of the rule that stops `user_id` from making this edit, or "" if none does. Vi
@@ -86,6 +87,52 @@ test "only a volunteer hands out a spare" {
   })
 
   expect broken.contains("hands out a spare") == (user_id == "ann")
+}
+
+fn edit_porridge(edit db: State, change: fn(edit Batch)) {
+  _ = db.mornings.update(march(1), counted => { change(edit counted.porridge) })
+}
+
+test "a spare is only handed out or brought back while the food is on the counter" {
+  stage = each(Stage.closed, Stage.cleared, Stage.called_off)
+  var before = after_mornings(1, stage)
+  edit_porridge(edit before, batch => batch.handed_out = 1)
+  broken = broken_by("vi", before, db => edit_porridge(edit db, batch => batch.handed_out = 0))
+  expect broken.contains("hands out a spare") == (stage != :closed)
+}
+
+test "clearing the counter or ticking someone off can't forget a spare that has gone" {
+  var before = after_mornings(1, :closed)
+  edit_porridge(edit before, batch => batch.handed_out = 1)
+  clears = each(true, false)
+  broken = broken_by("vi", before, db => {
+    edit_porridge(edit db, batch => batch.handed_out = 0)
+    if clears { set_stage(edit db, 1, :cleared) } else { mark_ann(edit db, :collected) }
+  })
+
+  expect broken.contains("hands out a spare")
+}
+
+test "only a volunteer at the counter changes what's cooked, other than by a portion" {
+  (user_id, stage) = (each("ann", "vi"), each(Stage.planned, Stage.serving, Stage.cleared))
+  broken = broken_by(user_id, after_mornings(1, stage), db => {
+    edit_porridge(edit db, batch => batch.cooked += 1)
+  })
+
+  if user_id == "vi" and stage == :serving {
+    expect broken == ""
+  } else {
+    expect broken.contains("what's cooked")
+  }
+}
+
+test "giving up a portion can't add to what's cooked" {
+  broken = broken_by(each("ann", "vi"), after_mornings(1, :serving), db => {
+    mark_ann(edit db, :given_up)
+    edit_porridge(edit db, batch => batch.cooked += 1)
+  })
+
+  expect broken.contains("what's cooked")
 }
 
 test "a portion only changes as its morning and the caller's role allow" {

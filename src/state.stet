@@ -1,5 +1,6 @@
 // What the server saves. Rows are held in memory, and each change is synced to a log on disk before
 // the reply is sent. rules.stet has the rules that every change follows.
+part counts
 part rules
 
 import time { Date }
@@ -10,7 +11,7 @@ import server/store
 import ../share/church { Church }
 import ../share/menu { Choices, Dish }
 import ./ledger
-import ./morning { Morning, Stage, Status }
+import ./morning { Count, Morning, Stage, Status }
 import ./roles { Role }
 
 // A form shows the message that follows each `where`.

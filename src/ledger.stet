@@ -6,6 +6,7 @@ import ../share/menu { Dish }
 import ./morning { Morning, Status }
 import ./record { Entry }
 import ./state { Order, Portion, State }
+import ./terms
 
 // A member who has never saved an order has an empty one.
 pub fn order(db: State, member: Reader) -> Order {
@@ -33,32 +34,112 @@ pub fn latest_entries(db: State, member: Reader, count: Int) -> List<Entry> {
   newest_first.values().map(stored => entry(db, open(stored, member)))
 }
 
-// Returns the member's record, newest first, back to when they last collected or resumed. Nothing
-// before that can count toward a rest.
-pub fn current_run(db: State, member: Reader) -> List<Entry> {
+// Returns the member's record, newest first, since they last collected or resumed. Nothing before
+// that can count toward a rest.
+fn current_run(db: State, member: Reader) -> List<Entry> {
+  claim lists_misses(db, member.owner, result)
+
   resumed_after = order(db, member).resumed_after
   var run = List<Entry>()
   for row in db.portions.all().under(member.owner).reversed() {
+    invariant is_newest_first(run)
+    invariant every it in run { is_run_entry(db, member.owner, it) }
+    invariant every it in run {
+      every day: Date {
+        if _rest.rows_left().has((member.owner, day)) { day < it.day }
+      }
+    }
+
+    invariant every day: Date {
+      if db.portions.row((member.owner, day)) is not none
+          and not _rest.rows_left().has((member.owner, day)) {
+        terms.portion(db, member.owner, day)?.status != :collected
+          and any it in run { it.day == day }
+      }
+    }
+
     saved = open(row.value(), member)
-    if resumed_after is some(day) and saved.day <= day { break }
+    if saved.day != row.key().1 { panic("a portion is saved under its own day") }
+    prove terms.portion(db, member.owner, saved.day) == saved
+    if saved.status is :collected or (resumed_after is some(last) and saved.day <= last) {
+      prove every day: Date {
+        if terms.is_miss(db, member.owner, day) { saved.day < day }
+      }
+
+      prove every day: Date {
+        if terms.is_miss(db, member.owner, day) {
+          any it in run { it.day == day }
+        }
+      }
+
+      break
+    }
+
+    prove terms.is_in_run(db, member.owner, saved.day)
+    prove is_run_entry(db, member.owner, entry(db, saved))
     run.push(entry(db, saved))
-    if saved.status is :collected { break }
   }
 
   run
 }
 
+// Whether the entries that say `missed` are just the member's misses that count, each listed once.
+spec fn lists_misses(db: State, member_id: Str, run: [Entry]) -> Bool {
+  is_newest_first(run)
+    and (every it in run { is_run_entry(db, member_id, it) })
+    and every day: Date {
+      if terms.is_miss(db, member_id, day) {
+        any it in run { it.day == day }
+      }
+    }
+}
+
+spec fn is_newest_first(run: [Entry]) -> Bool {
+  every i in 0..run.size {
+    every j in 0..i { run[i].day < run[j].day }
+  }
+}
+
+spec fn is_run_entry(db: State, member_id: Str, it: Entry) -> Bool {
+  it.outcome is not :collected and (it.outcome is :missed) == terms.is_miss(db, member_id, it.day)
+}
+
 pub fn misses(db: State, member: Reader) -> Int {
+  claim result == missed_days(db, member).size
+
   record.misses_in_a_row(current_run(db, member).map(it => it.outcome))
 }
 
 // Returns the days that count toward a rest, oldest first.
 pub fn missed_days(db: State, member: Reader) -> List<Date> {
+  claim terms.are_misses(db, member.owner, result)
+
   current_run(db, member).filter(it => it.outcome is :missed).map(it => it.day).reversed()
 }
 
 pub fn is_resting(db: State, member: Reader) -> Bool {
-  record.rests(current_run(db, member).map(it => it.outcome))
+  claim result == terms.rests(db, member.owner)
+
+  run = current_run(db, member)
+  proof three_misses_rest(
+    db,
+    member.owner,
+    run.filter(it => it.outcome is :missed).map(it => it.day).reversed(),
+  )
+  record.rests(run.map(it => it.outcome))
+}
+
+pub proof fn three_misses_rest(db: State, member_id: Str, days: [Date]) {
+  require terms.are_misses(db, member_id, days)
+
+  claim terms.rests(db, member_id) == (days.size >= 3)
+
+  prove if days.size >= 3 {
+    terms.is_miss(db, member_id, days[0])
+      and terms.is_miss(db, member_id, days[1])
+      and terms.is_miss(db, member_id, days[2])
+      and days[0] < days[1] < days[2]
+  }
 }
 
 // Returns what the member's order adds to a day's cooking count, if that hasn't been fixed yet.

@@ -1,0 +1,50 @@
+// What the words in NOTES.md's rules mean, in terms of the saved rows. Only claims use these. They
+// don't call the code that they judge, so keep them apart from it, however alike they look.
+import time { Date }
+import server/private_rows
+import ./state { Order, Portion, State }
+
+pub spec fn portion(db: State, member_id: Str, day: Date) -> Portion? {
+  db.portions.row((member_id, day))?.read(private_rows.read_as(member_id))
+}
+
+pub spec fn order(db: State, member_id: Str) -> Order {
+  db.orders.row(member_id)?.read(private_rows.read_as(member_id)) else Order {}
+}
+
+// Whether the member has neither resumed nor collected a breakfast since that day.
+pub spec fn is_in_run(db: State, member_id: Str, day: Date) -> Bool {
+  not (order(db, member_id).resumed_after is some(resumed) and day <= resumed)
+    and every later: Date {
+      if day < later { portion(db, member_id, later)?.status != :collected }
+    }
+}
+
+// Whether the member left that day's breakfast uncollected at closing, and that still counts.
+pub spec fn is_miss(db: State, member_id: Str, day: Date) -> Bool {
+  portion(db, member_id, day)?.status == :waiting
+    and db.mornings.row(day)?.stage is some(:closed | :cleared)
+    and is_in_run(db, member_id, day)
+}
+
+// Whether these are all of those days, oldest first.
+pub spec fn are_misses(db: State, member_id: Str, days: [Date]) -> Bool {
+  (every day: Date { days.has(day) == is_miss(db, member_id, day) }) and every i in 0..days.size {
+    every j in 0..i { days[j] < days[i] }
+  }
+}
+
+// An order rests after three uncollected breakfasts in a row. No other kind of day is mentioned, so
+// one that was given up, or when the kitchen was closed, is ignored.
+pub spec fn rests(db: State, member_id: Str) -> Bool {
+  any first: Date {
+    any second: Date {
+      any third: Date {
+        first < second < third
+          and is_miss(db, member_id, first)
+          and is_miss(db, member_id, second)
+          and is_miss(db, member_id, third)
+      }
+    }
+  }
+}

@@ -1,11 +1,13 @@
 // A member's own standing order.
 import calls { Edit }
+import time { Date }
 import server/backend { User }
 import server/private_rows { Private }
 import ../share/menu { Choices }
 import ./access
 import ./ledger
 import ./state { Order, State }
+import ./terms
 
 export query mine(user: User, db: State) -> Choices { ledger.order(db, access.own(user)).choices }
 
@@ -18,6 +20,11 @@ export mutation save(user: User, edit db: State, change: Edit<Choices>) -> Choic
 
 // Only a resting order can be resumed, or anyone could wipe out their first two misses.
 export mutation resume(user: User, edit db: State) {
+  claim succeeds == terms.rests(old db, user.id)
+  claim if succeeds {
+    every day: Date { not terms.is_miss(db, user.id, day) }
+  }
+
   member = access.own(user)
   if not ledger.is_resting(db, member) { fail calls.invalid("Your order isn't resting.") }
   resumed = Order {

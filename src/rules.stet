@@ -31,6 +31,19 @@ pub State is saved_state.Stored {
     kept_orders = tx.keeps_rule("only its owner can change or resume an order", only_own_order)
     proved require kept_orders
 
+    // An earlier day would bring old misses back, and a later one would excuse misses to come.
+    fair_resumes = only_own_order and orders.all_changes(before.orders, (member_id, _, _) => {
+      member = private_rows.read_as(member_id)
+      resumed_after = ledger.order(after, member).resumed_after
+      resumed_after == ledger.order(before, member).resumed_after
+        or (ledger.is_resting(before, member)
+          and resumed_after == ledger.missed_days(before, member).last())
+    })
+
+    kept_resumes =
+      tx.keeps_rule("only a resting order is resumed, from its last miss", fair_resumes)
+    proved require kept_resumes
+
     no_closures = closures.all_changes(before.closures, (_, _, _) => false)
     kept_closures =
       tx.keeps_rule("only a volunteer closes or reopens the kitchen", no_closures or is_volunteer)
@@ -96,6 +109,20 @@ pub State is saved_state.Stored {
     })
 
     tx.guard_rule("nothing is cooked for a resting order", none_resting)
+
+    // Whatever the rules above allow, a member can't give anyone a miss, or be rid of one of their
+    // own except while their order rests. The `if` leaves out the tests that break rules on
+    // purpose.
+    if not tx.skips_proof {
+      proved require is_volunteer or every member_id: Text {
+        every day: Date {
+          terms.is_miss(after, member_id, day) == terms.is_miss(before, member_id, day)
+            or (member_id == tx.user_id
+              and terms.rests(before, member_id)
+              and not terms.is_miss(after, member_id, day))
+        }
+      }
+    }
   }
 
   // A release also tests these on the rows that it starts with.

@@ -59,11 +59,30 @@ test "only a volunteer says who has left" {
 }
 
 test "only its owner can change or resume an order" {
-  resumed = Order { resumed_after: march(1) }
-  expect broken_by("ann", db => db.orders.put("ann", Private("ann", resumed))) == ""
+  (resting, resumed) = (after_mornings(3, :closed), Order { resumed_after: march(3) })
+  expect broken_by("ann", resting, db => db.orders.put("ann", Private("ann", resumed))) == ""
   user_id = each("bo", "vi", "co")
-  expect broken_by(user_id, db => db.orders.put("ann", Private(each("ann", user_id), resumed)))
-    .contains("only its owner")
+  expect broken_by(
+    user_id,
+    resting,
+    db => db.orders.put("ann", Private(each("ann", user_id), resumed)),
+  ).contains("only its owner")
+}
+
+fn resume_ann(edit db: State, resumed_after: Date?) {
+  db.orders.put("ann", Private("ann", Order { resumed_after }))
+}
+
+test "only a resting order is resumed, from its last miss" {
+  (misses, day) = (each(0..4), each(1..5))
+  broken = broken_by("ann", after_mornings(misses, :closed), db => resume_ann(edit db, march(day)))
+  if (misses, day) == (3, 3) { expect broken == "" } else { expect broken.contains("is resumed") }
+}
+
+test "saving an order can't forget that it was resumed" {
+  var before = after_mornings(3, :closed)
+  resume_ann(edit before, march(3))
+  expect broken_by("ann", before, db => resume_ann(edit db, none)).contains("is resumed")
 }
 
 test "only a volunteer closes or reopens the kitchen" {

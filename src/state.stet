@@ -13,6 +13,7 @@ import ../share/menu { Choices, Dish }
 import ./ledger
 import ./morning { Count, Morning, Stage, Status }
 import ./roles { Role }
+import ./terms
 
 // A form shows the message that follows each `where`.
 pub type UserName = Text

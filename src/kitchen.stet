@@ -10,14 +10,28 @@ import ./ledger
 import ./morning { Morning, Stage, Status }
 import ./rest_mail
 import ./state { Portion, State }
+import ./terms
 
 // Returns each member whom starting a morning would add a portion for, and their dish.
 pub fn orders_due(db: State, staff: Staff, day: Date) -> List<(Text, Dish)> {
+  claim if db.morning(day).stage is :planned { are_orders_due(db, day, result) }
+
   if db.morning(day).stage is not :planned { return [] }
   db.members_ordering().filter_map(member_id => {
     due = ledger.dish_due(db, access.for_volunteer(staff, member_id), day)
     due.map(dish => (copy member_id, dish))
   })
+}
+
+spec fn are_orders_due(db: State, day: Date, due: [(Text, Dish)]) -> Bool {
+  (every (member_id, dish) in due {
+    db.leavers.row(member_id) is none and terms.dish_due(db, member_id, day) == dish
+  })
+    and every member_id: Text {
+      if db.leavers.row(member_id) is none and terms.dish_due(db, member_id, day) is not none {
+        any it in due { it.0 == member_id }
+      }
+    }
 }
 
 // Returns a morning's counts, as they would be if it were started now.
@@ -29,6 +43,9 @@ pub fn expected_morning(db: State, staff: Staff, day: Date) -> Morning {
 
 // Fixes today's cooking count, and keeps a portion for each order in it.
 export mutation start(staff: Staff, edit db: State, now: Now, day: Date) {
+  claim if day == calendar.today(old db, now) and is_ready(old db, day) { succeeds }
+  claim if succeeds { db.morning(day).stage is :serving }
+
   if day != calendar.today(db, now) { fail calls.invalid("Only today's morning can be started.") }
   if db.morning(day).stage is not :planned {
     fail calls.invalid("That morning has already been started.")
@@ -36,30 +53,65 @@ export mutation start(staff: Staff, edit db: State, now: Now, day: Date) {
 
   if not db.is_kitchen_open(day) { fail calls.invalid("The kitchen is closed that day.") }
   check_follows_latest(db, day)
-  for (member_id, dish) in orders_due(db, staff, day) {
-    invariant db.morning(day).stage is :planned
-    invariant if (old db).morning(day).has_enough() { db.morning(day).has_enough() }
-    invariant db.mornings.differs_only_at((old db).mornings, day)
-    invariant only_adds_waiting(old db, db, day)
-    invariant state.counts_follow(old db, db)
-
-    ledger.add_portion(edit db, member_id, Portion { day, dish, status: :waiting })
-  }
-
+  keep_portions(edit db, day, orders_due(db, staff, day))
   advance(edit db, day, :serving)
   proof state.following_is_counted(old db, db)
 }
 
-// Whether the only portions that differ are new ones for this day, which are waiting.
-spec fn only_adds_waiting(before: State, after: State, day: Date) -> Bool {
-  every key: (Text, Date) {
-    identical(after.portions.row(key), before.portions.row(key))
-      or (key.1 == day and before.portions.row(key) is none and any dish: Dish {
-        identical(
-          after.portions.row(key),
-          some(Private(key.0, Portion { day, dish, status: :waiting })),
-        )
-      })
+// Whether the kitchen is open, and every morning that has been started is earlier and is over.
+spec fn is_ready(db: State, day: Date) -> Bool {
+  db.is_kitchen_open(day) and every other: Date {
+    db.morning(other).stage is :planned or (other < day and db.morning(other).stage is not :serving)
+  }
+}
+
+fn keep_portions(edit db: State, day: Date, due: [(Text, Dish)]) {
+  proved require db.morning(day).stage is :planned and are_orders_due(db, day, due)
+  claim is_planning(old db, db, day)
+  claim terms.keeps_all_due(old db, db, day)
+  claim every key: (Text, Date) {
+    identical(db.portions.row(key), (old db).portions.row(key))
+      or (key.1 == day
+        and (old db).portions.row(key) is none
+        and terms.portion(db, key.0, day)?.status == :waiting)
+  }
+
+  claim every key: (Text, Date) {
+    identical(db.portions.row(key), row_once_started(old db, day, key))
+  }
+
+  for done, (member_id, dish) in due {
+    invariant is_planning(old db, db, day)
+    invariant every key: (Text, Date) {
+      identical(db.portions.row(key), (old db).portions.row(key))
+        or identical(db.portions.row(key), row_once_started(old db, day, key))
+    }
+
+    invariant every it in due[..done] { db.portions.row((it.0, day)) is not none }
+
+    ledger.add_portion(edit db, member_id, Portion { day, dish, status: :waiting })
+  }
+}
+
+// Whether all that has changed is the portions, and the counts of this morning, which is still
+// planned.
+spec fn is_planning(before: State, after: State, day: Date) -> Bool {
+  (was, now) = (before.morning(day), after.morning(day))
+  now.stage is :planned
+    and (if was.has_enough() { now.has_enough() })
+    and now.porridge.handed_out == was.porridge.handed_out
+    and now.rolls.handed_out == was.rolls.handed_out
+    and after.mornings.differs_only_at(before.mornings, day)
+    and state.counts_follow(before, after)
+}
+
+spec fn row_once_started(before: State, day: Date, key: (Text, Date)) -> Private<Portion>? {
+  if key.1 == day
+      and before.leavers.row(key.0) is none
+      and terms.dish_due(before, key.0, day) is some(dish) {
+    some(Private(key.0, Portion { day, dish, status: :waiting }))
+  } else {
+    before.portions.row(key)
   }
 }
 

@@ -144,6 +144,8 @@ pub proof fn three_misses_rest(db: State, member_id: Str, days: [Date]) {
 
 // Returns what the member's order adds to a day's cooking count, if that hasn't been fixed yet.
 pub fn dish_due(db: State, member: Reader, day: Date) -> Dish? {
+  claim result == terms.dish_due(db, member.owner, day)
+
   if not db.is_kitchen_open(day) or db.portions.has((member.owner, day)) { return none }
   standing_order = order(db, member)
   dish = try standing_order.choices.dish_on(day)
@@ -155,6 +157,7 @@ pub fn dish_due(db: State, member: Reader, day: Date) -> Dish? {
 
 pub fn add_portion(edit db: State, member_id: Str, added: Portion) {
   claim state.counts_follow(old db, db)
+  claim if added.status is :given_up { terms.has_same_misses(old db, db) }
 
   if db.portions.has((member_id, added.day)) { panic("a member has one portion a day") }
   var counted = db.morning(added.day)

@@ -104,24 +104,43 @@ pub State is saved_state.Stored {
     )
     proved require kept_portions
 
-    none_resting = portions.all_changes(before.portions, ((member_id, _), old_row, _) => {
-      old_row is not none or not ledger.is_resting(before, private_rows.read_as(member_id))
+    same_food = portions.all_changes(before.portions, ((member_id, day), old_row, new_row) => {
+      was = old_row?.read(private_rows.read_as(member_id))
+      now = new_row?.read(private_rows.read_as(member_id))
+      new_row is none or (now?.day == day and (old_row is none or now?.dish == was?.dish))
     })
 
-    tx.guard_rule("nothing is cooked for a resting order", none_resting)
+    kept_food = tx.keeps_rule("a portion keeps its owner, its day and its dish", same_food)
+    proved require kept_food
+
+    only_due = portions.all_changes(before.portions, ((member_id, day), old_row, new_row) => {
+      member = private_rows.read_as(member_id)
+      old_row is not none
+        or (new_row?.read(member) is some(added)
+          and ledger.dish_due(before, member, day) == added.dish
+          and (added.status is :given_up or not before.leavers.has(member_id)))
+    })
+
+    kept_only_due =
+      tx.keeps_rule("nothing is cooked for an order that's resting, or isn't due", only_due)
+    proved require kept_only_due
+
+    none_left_out = mornings.all_changes(before.mornings, (day, _, _) => {
+      is_starting = before.morning(day).stage is :planned and after.morning(day).stage is :serving
+      not is_starting or keeps_all_due(before, after, day)
+    })
+
+    kept_none_left_out =
+      tx.keeps_rule("starting a morning keeps a portion for every order that's due", none_left_out)
+    proved require kept_none_left_out
 
     // Whatever the rules above allow, a member can't give anyone a miss, or be rid of one of their
     // own except while their order rests. The `if` leaves out the tests that break rules on
     // purpose.
     if not tx.skips_proof {
-      proved require is_volunteer or every member_id: Text {
-        every day: Date {
-          terms.is_miss(after, member_id, day) == terms.is_miss(before, member_id, day)
-            or (member_id == tx.user_id
-              and terms.rests(before, member_id)
-              and not terms.is_miss(after, member_id, day))
-        }
-      }
+      proved require is_volunteer
+        or terms.has_same_misses(before, after)
+        or terms.is_fresh_start(before, after, tx.user_id)
     }
   }
 
@@ -164,4 +183,22 @@ fn may_change(
     }
     else => false
   }
+}
+
+// Whether each member who was due a dish that day is now being kept it.
+fn keeps_all_due(before: State, after: State, day: Date) -> Bool {
+  claim result == terms.keeps_all_due(before, after, day)
+
+  members = before.members_ordering()
+  for done, member_id in members {
+    invariant every id in members[..done] { terms.keeps_due(before, after, id, day) }
+
+    member = private_rows.read_as(member_id)
+    dish = ledger.dish_due(before, member, day) else continue
+    if ledger.portion(after, member, day) != Portion { day, dish, status: :waiting } {
+      return false
+    }
+  }
+
+  true
 }

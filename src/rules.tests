@@ -18,9 +18,12 @@ fn broken_by(user_id: Str, before: State = State {}, make_edit: fn(edit State)) 
   tx.broken_rule.map(error => Text(error.text())) else ""
 }
 
-// Ann has had a porridge cooked for her on each of the first `days` of March, and collected none.
+const daily_porridge = Choices { week: List.filled(7, some(Dish.porridge)) }
+
+// Ann has had her porridge cooked on each of the first `days` of March, and collected none.
 fn after_mornings(days: Int, stage: Stage) -> State {
   var db = State {}
+  db.orders.put("ann", Private("ann", Order { choices: daily_porridge }))
   for day in 1..=days {
     cook_for_ann(edit db, day)
     set_stage(edit db, day, stage)
@@ -168,6 +171,61 @@ test "nothing is cooked for a resting order" {
   expect broken_by("vi", after_mornings(2, :closed), db => cook_for_ann(edit db, 4)) == ""
   expect broken_by("vi", after_mornings(3, :closed), db => cook_for_ann(edit db, 4))
     .contains("resting")
+}
+
+test "nothing is cooked for an order that isn't due" {
+  var before = after_mornings(0, :closed)
+  match each("no order", "rolls", "away", "left", "closure", "weekday") {
+    "no order" => before.orders.remove("ann")
+    "rolls" => before.orders.put("ann", Private("ann", Order {
+      choices: Choices { week: List.filled(7, some(Dish.rolls)) },
+    }))
+    "away" =>
+      before.orders.put("ann", Private("ann", Order { choices: daily_porridge, away: [march(1)] }))
+    "left" => before.leavers.put("ann", Moment.epoch())
+    "closure" => before.closures.put(march(1), "")
+    else => before.church.weekdays = [2]
+  }
+
+  expect broken_by("vi", before, db => cook_for_ann(edit db, 1)).contains("isn't due")
+}
+
+test "a member can't make a spare by giving up what they didn't order" {
+  (user_id, dish) = (each("ann", "bo"), each(Dish.porridge, Dish.rolls))
+  broken = broken_by(user_id, after_mornings(0, :closed), db => {
+    ledger.add_portion(edit db, user_id, Portion { day: march(1), dish, status: :given_up })
+  })
+
+  if user_id == "ann" and dish == :porridge {
+    expect broken == ""
+  } else {
+    expect broken.contains("isn't due")
+  }
+}
+
+test "starting a morning keeps a portion for every order that's due" {
+  var before = after_mornings(0, :closed)
+  before.orders.put("bo", Private("bo", Order { choices: daily_porridge }))
+  has_bo_left = each(true, false)
+  if has_bo_left { before.leavers.put("bo", Moment.epoch()) }
+  broken = broken_by("vi", before, db => {
+    cook_for_ann(edit db, 1)
+    set_stage(edit db, 1, :serving)
+  })
+
+  if has_bo_left { expect broken == "" } else { expect broken.contains("every order that's due") }
+}
+
+test "a portion keeps its dish" {
+  var before = after_mornings(1, :serving)
+  mark_ann(edit before, :given_up)
+  broken = broken_by("ann", before, db => {
+    as_rolls = Portion { day: march(1), dish: :rolls, status: :given_up }
+    db.portions.put(("ann", march(1)), Private("ann", as_rolls))
+    db.mornings.put(march(1), Morning { stage: :serving, rolls: Batch { cooked: 1 } })
+  })
+
+  expect broken.contains("keeps its owner, its day and its dish")
 }
 
 test "no portion is given out twice" {

@@ -86,6 +86,11 @@ pub fn State.has_no_breakfast(self, day: Date) -> Bool {
 
 // The ids of the members who have saved an order, and haven't left.
 pub fn State.members_ordering(self) -> List<Text> {
+  claim every member_id: Text {
+    result.has(member_id)
+      == (@orders.row(member_id) is not none and @leavers.row(member_id) is none)
+  }
+
   @orders.all().keys().filter(member_id => not @leavers.has(member_id))
 }
 

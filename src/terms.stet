@@ -2,6 +2,7 @@
 // don't call the code that they judge, so keep them apart from it, however alike they look.
 import time { Date }
 import server/private_rows
+import ../share/menu { Dish }
 import ./state { Order, Portion, State }
 
 pub spec fn portion(db: State, member_id: Str, day: Date) -> Portion? {
@@ -27,6 +28,14 @@ pub spec fn is_miss(db: State, member_id: Str, day: Date) -> Bool {
     and is_in_run(db, member_id, day)
 }
 
+pub spec fn has_same_misses(before: State, after: State) -> Bool {
+  every member_id: Text {
+    every day: Date {
+      is_miss(before, member_id, day) == is_miss(after, member_id, day)
+    }
+  }
+}
+
 // Whether these are all of those days, oldest first.
 pub spec fn are_misses(db: State, member_id: Str, days: [Date]) -> Bool {
   (every day: Date { days.has(day) == is_miss(db, member_id, day) }) and every i in 0..days.size {
@@ -37,6 +46,7 @@ pub spec fn are_misses(db: State, member_id: Str, days: [Date]) -> Bool {
 // An order rests after three uncollected breakfasts in a row. No other kind of day is mentioned, so
 // one that was given up, or when the kitchen was closed, is ignored.
 pub spec fn rests(db: State, member_id: Str) -> Bool {
+  opaque
   any first: Date {
     any second: Date {
       any third: Date {
@@ -47,4 +57,35 @@ pub spec fn rests(db: State, member_id: Str) -> Bool {
       }
     }
   }
+}
+
+// Whether this member's order was resting, and they now have no misses. Others keep theirs.
+pub spec fn is_fresh_start(before: State, after: State, member_id: Str) -> Bool {
+  rests(before, member_id) and every id: Text {
+    every day: Date {
+      is_miss(after, id, day) == (id != member_id and is_miss(before, id, day))
+    }
+  }
+}
+
+// The dish that the member's order asks for on that day, unless the kitchen is closed, they're away
+// or resting, or they already have a portion.
+pub spec fn dish_due(db: State, member_id: Str, day: Date) -> Dish? {
+  is_due = db.church.weekdays.has(day.weekday())
+    and db.closures.row(day) is none
+    and not order(db, member_id).away.has(day)
+    and not rests(db, member_id)
+    and db.portions.row((member_id, day)) is none
+  if is_due { order(db, member_id).choices.week[day.weekday() - 1] } else { none }
+}
+
+// Whether the member is being kept the dish that was due to them, if any was and they haven't left.
+pub spec fn keeps_due(before: State, after: State, member_id: Str, day: Date) -> Bool {
+  if before.leavers.row(member_id) is none and dish_due(before, member_id, day) is some(dish) {
+    portion(after, member_id, day) == Portion { day, dish, status: :waiting }
+  }
+}
+
+pub spec fn keeps_all_due(before: State, after: State, day: Date) -> Bool {
+  every member_id: Text { keeps_due(before, after, member_id, day) }
 }

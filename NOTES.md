@@ -7,12 +7,13 @@ Each has been decided for now, as it says.
 - **Does a latecomer's miss stand?** No. If a volunteer ticks someone off after closing, that breakfast was collected. If it was their third miss, the order isn't resting after all, without its owner pressing anything.
 - **May a volunteer give up a portion for a member who phones in?** Yes, while the morning is being served. It counts as given up by the member.
 - **What about members who have no email address?** They can't have an order, since only its owner may resume one. They can be handed a spare.
-- **Can the spare count give away a miss?** It goes up at closing by the number that weren't collected, as the brief asks. It never says whose they were, but someone who knows who ordered could guess.
+- **Can the spare count give away a miss?** It goes up at closing by the number that weren't collected, as the brief asks. It never says whose they were, but if only a few people ordered, someone who knows who they are could guess.
+- **Should the door say which dishes are spare after closing?** No, only how many in all. If Bo alone has rolls, "1 seaweed rolls" would tell everyone that Bo missed. Until closing it shows each dish, since those spares were given up or added, and not missed.
 
 ## Rules that must always hold
 
 ### Who may see and do what
-- A **visitor** sees the church's name, when breakfast is served, and how many portions are spare. They see nobody's name.
+- A **visitor** sees the church's name, when breakfast is served, and how many portions are spare. They see nobody's name, and after closing, no dish.
 - A **member** also sees and changes their own order, gives up their own portions, and sees their own record. They see nothing of anyone else's.
 - A **volunteer** is a member who also sees every order and record, runs each morning, closes the kitchen for a day, and invites or disables members.
 - A **coordinator** is a volunteer who also gives out roles and changes the church's settings.

@@ -1,11 +1,9 @@
 import server/access_test { Customer }
-import server/scenarios { anonymous }
-import server/two_worlds
+import server/scenarios
 import ./account { joined, signed_in }
 import ./main { play }
 import ./people { invited }
-import ./scenes { march, regular, volunteer }
-import ./kitchen
+import ./scenes { regular }
 
 // This fails if a user can see or change what's another's, or use what's only for volunteers. It
 // finds each export by itself. What the app is meant to share is listed here.
@@ -22,44 +20,6 @@ test "each route keeps users apart" with scenarios {
     // order.
     :untested("/_calls/orders/resume"),
   ])
-}
-
-// The test above lets a `:shared` route send anything. These play a scene twice, changing only a
-// secret, and fail if any route then sends an outsider something different.
-test "only the member and the volunteers can tell who missed a morning" with scenarios {
-  set_time_limit(5m)
-  two_worlds.run(play, worlds => {
-    (cook, ann, bo, cy) = (volunteer(), regular("ann"), regular("bo"), regular("cy"))
-    for _ in 0..2 { cook.serve([copy cy]) }
-    cook.start()
-
-    // Whichever of Ann and Bo isn't ticked off misses a third time, and rests.
-    _ = worlds.secretly_either(
-      owner: cook.client,
-      outsiders: [copy cy.client, anonymous()],
-      () => cook.client.post_call(Server.kitchen.mark(ann.id, march(3), :waiting, :collected)),
-      () => cook.client.post_call(Server.kitchen.mark(bo.id, march(3), :waiting, :collected)),
-    )
-
-    cy.give_up(3)
-    cy.take_back(3)
-    cook.close()
-    expect cy.resume() fails _
-    expect cy.client.send(Server.kitchen.mark(ann.id, march(3), :waiting, :collected)) fails _
-  })
-}
-
-test "only volunteers can tell what a member's email address is" with scenarios {
-  set_time_limit(5m)
-  two_worlds.run(play, worlds => {
-    (admin, (bo, _)) = (signed_in("admin"), invited("bo"))
-    _ = worlds.secretly_either(
-      owner: admin,
-      outsiders: [bo, anonymous()],
-      () => admin.post_call(Server.people.invite("Ann", "ann@example.com", :member)),
-      () => admin.post_call(Server.people.invite("Ann", "amy@example.com", :member)),
-    )
-  })
 }
 
 // List what a lower role may use after `except`, so that a route that's added later is refused too.

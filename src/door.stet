@@ -11,8 +11,16 @@ pub type Service = no_breakfast | not_yet | open | over
 
 pub data Spare { key dish: Dish, count: Int }
 
-// `spares` is empty if there's no breakfast, or it's over. `notice` is why the kitchen is closed.
-pub data Board { church: Church, day: Date, service: Service, notice: Text, spares: List<Spare> }
+// `notice` is why the kitchen is closed. `by_dish` splits `spare` up, but only until closing. After
+// that it would say which dishes were missed, and so who missed, to anyone who knows what they eat.
+pub data Board {
+  church: Church,
+  day: Date,
+  service: Service,
+  notice: Text,
+  spare: Int,
+  by_dish: List<Spare>,
+}
 
 export query board(_: User?, db: State, now: Now) -> Board by anyone {
   claim never uses private_rows.read_as
@@ -27,11 +35,13 @@ export query board(_: User?, db: State, now: Now) -> Board by anyone {
   }
 
   spares = Dish.all.map(dish => Spare { dish, count: counted.spare(dish) })
+  is_offering = service is :not_yet | :open
   Board {
     church: db.church,
     day,
     service,
     notice: db.closures.get(day) else "",
-    spares: if service is :not_yet | :open { spares } else { [] },
+    spare: if is_offering { spares.sum(spare => spare.count) } else { 0 },
+    by_dish: if is_offering and counted.stage is :planned | :serving { spares } else { [] },
   }
 }

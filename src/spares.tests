@@ -11,22 +11,27 @@ with scenarios
 
 test "a visitor watches the spares come and go, and sees no names" with test_tabs {
   play(() => {
-    (cook, ann, _, _) = (volunteer(), regular("ann"), regular("bo"), regular("cy", :rolls))
+    (cook, ann, _, cy) = (volunteer(), regular("ann"), regular("bo"), regular("cy", :rolls))
     door = open_tab("/spare")
     expect door.is_visible("Breakfast is at 6:30 AM")
     cook.start()
     cook.tick(ann)
     expect becomes_true(5s, () => door.is_visible("Nothing is spare just now"))
+    cy.give_up(1)
+    expect becomes_true(5s, () => door.is_visible("1 breakfast is spare"))
+    expect door.texts(css("li strong")) == ["0", "1"]
+    expect door.texts(css("li span")) == ["Rice porridge", "Seaweed rolls"]
+
+    // The dishes would now say what was missed.
     cook.close()
     expect becomes_true(5s, () => door.is_visible("2 breakfasts are spare"))
+    expect door.count(css("li")) == 0
 
     kitchen = cook.client.open_tab("/kitchen")
     kitchen.click("Hand out a spare: Seaweed rolls")
     expect kitchen.is_disabled("Hand out a spare: Seaweed rolls")
     expect figures(kitchen, :rolls) == ["1", "0", "1", "0"]
     expect becomes_true(5s, () => door.is_visible("1 breakfast is spare"))
-    expect door.texts(css("li strong")) == ["1", "0"]
-    expect door.texts(css("li span")) == ["Rice porridge", "Seaweed rolls"]
 
     kitchen.click("Clear the counter")
     kitchen.click("Clear it")

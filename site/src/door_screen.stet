@@ -24,14 +24,12 @@ view DoorScreen() at "/spare" in Layout {
 }
 
 pub view SpareBoard(board: Board) {
-  live total = board.spares.sum(spare => spare.count)
-
   <div class="board" role="status">
-    <h1>{headline(board, @total)}</h1>
+    <h1>{headline(board)}</h1>
     if not board.notice.is_blank() { <p><strong>{board.notice}</strong></p> }
-    if not board.spares.is_empty() {
+    if not board.by_dish.is_empty() {
       <ul>
-        for spare in board.spares {
+        for spare in board.by_dish {
           <li class.none-left={spare.count == 0}>
             <DishPicture dish={spare.dish}/>
             <strong>"{spare.count}"</strong>
@@ -40,23 +38,23 @@ pub view SpareBoard(board: Board) {
         }
       </ul>
     }
-    <p>{advice(board, @total)}</p>
+    <p>{advice(board)}</p>
   </div>
 }
 
-fn headline(board: Board, total: Int) -> Text {
+fn headline(board: Board) -> Text {
   match board.service {
     :no_breakfast => say(:no_breakfast)
     :not_yet => say(:not_yet(locale.time(board.church.serves_at)))
-    :open => say(:spare(total))
+    :open => say(:spare(board.spare))
     :over => say(:over)
   }
 }
 
-fn advice(board: Board, total: Int) -> Text {
+fn advice(board: Board) -> Text {
   match board.service {
     :not_yet => say(:spare_so_far)
-    :open => if total > 0 { say(:please_ask) } else { say(:may_come_free) }
+    :open => if board.spare > 0 { say(:please_ask) } else { say(:may_come_free) }
     :no_breakfast | :over => say(:come_again)
   }
 }

@@ -29,9 +29,49 @@ pub fn entry(db: State, saved: Portion) -> Entry {
   Entry { day: saved.day, dish: saved.dish, outcome }
 }
 
-pub fn latest_entries(db: State, member: Reader, count: Int) -> List<Entry> {
-  newest_first = db.portions.all().under(member.owner).reversed().limit(count)
-  newest_first.values().map(stored => entry(db, open(stored, member)))
+pub fn latest_entries(db: State, member: Reader, count: Size) -> List<Entry> {
+  claim are_latest(db, member.owner, count, result)
+
+  var latest = List<Entry>()
+  for row in db.portions.all().under(member.owner).reversed() {
+    invariant latest.size <= count and begins_record(db, member.owner, latest)
+    invariant every day: Date {
+      _rest.rows_left().has((member.owner, day))
+        == is_older(db, member.owner, day, latest, latest.size)
+    }
+
+    if latest.size == count { break }
+    saved = open(row.value(), member)
+    if saved.day != row.key().1 { panic("a portion is saved under its own day") }
+    latest.push(entry(db, saved))
+  }
+
+  latest
+}
+
+// Whether these are the member's `count` newest entries, or all of them if there are fewer.
+pub spec fn are_latest(db: State, member_id: Str, count: Int, entries: [Entry]) -> Bool {
+  entries.size <= count
+    and begins_record(db, member_id, entries)
+    and (entries.size == count
+      or every day: Date { not is_older(db, member_id, day, entries, entries.size) })
+}
+
+// Whether each entry is for the member's newest portion that's older than the entry before it.
+spec fn begins_record(db: State, member_id: Str, entries: [Entry]) -> Bool {
+  every i in 0..entries.size {
+    terms.portion(db, member_id, entries[i].day) is some(saved)
+      and entries[i] == entry(db, saved)
+      and is_older(db, member_id, entries[i].day, entries, i)
+      and every day: Date {
+        if is_older(db, member_id, day, entries, i) { day <= entries[i].day }
+      }
+  }
+}
+
+// Whether the member has a portion that day, which is older than the first `count` entries.
+spec fn is_older(db: State, member_id: Str, day: Date, entries: [Entry], count: Int) -> Bool {
+  db.portions.row((member_id, day)) is not none and (count == 0 or day < entries[count - 1].day)
 }
 
 // Returns the member's record, newest first, since they last collected or resumed. Nothing before

@@ -36,7 +36,7 @@ pub data Overview {
   away: List<Span>,
 }
 
-const record_size = 7
+pub const record_size = 7
 
 export query mine(user: User, db: State, now: Now) -> Overview {
   (member, today) = (access.own(user), calendar.today(db, now))

@@ -1,25 +1,34 @@
+import calls { Edit }
 import server/access_test { Customer }
 import server/scenarios
+import ../share/menu { Choices }
 import ./account { joined, signed_in }
+import ./breakfast
 import ./main { play }
+import ./orders
 import ./people { invited }
-import ./scenes { regular }
+import ./scenes { Cook, march, regular }
 
 // This fails if a user can see or change what's another's, or use what's only for volunteers. It
 // finds each export by itself. What the app is meant to share is listed here.
 test "each route keeps users apart" with scenarios {
   set_time_limit(5m)
-  access_test.run(play, set_up_users, [
+  access_test.run(play_with_resting_users, set_up_users, [
     :shared("/_calls/account/join"),
     :shared("/_calls/door/board"),
     :shared("/_calls/reset/*"),
     :shared("/_calls/setup/church"),
-
-    // Resting takes three days of the one kitchen, which this test changes between its set-ups. The
-    // call has no arguments, orders.tests tries it, and a rule lets it change only the caller's
-    // order.
-    :untested("/_calls/orders/resume"),
   ])
+}
+
+// Resting takes three mornings of the one kitchen, so both users miss them before either is set up.
+fn play_with_resting_users(scene: fn()) {
+  play(() => {
+    for name in access_test.names { _ = regular(name) }
+    cook = Cook { client: signed_in("admin") }
+    for _ in 0..3 { cook.serve() }
+    scene()
+  })
 }
 
 // List what a lower role may use after `except`, so that a route that's added later is refused too.
@@ -33,14 +42,21 @@ const settings_routes = "/_calls/setup/* except /_calls/setup/church"
 // This is called for each of two users, on one server. If the test can't make an export work, it
 // prints a line to add here, and a release waits for that.
 fn set_up_users(name: Str) -> Customer {
-  (member, signed_out, admin) = (regular(name), joined("old-{name}"), signed_in("admin"))
+  (member, signed_out, admin) = (signed_in(name), joined("old-{name}"), signed_in("admin"))
   expect signed_out.post("/_calls/sign_out", "").status() == 204
   ((clerk, _), (leaver, leaver_id)) =
     (invited("clerk-{name}", :volunteer), invited("left-{name}", :volunteer))
-  member.give_up(1)
-  member.take_back(1)
+  member.send(Server.orders.resume())
+  member.send(Server.breakfast.give_up(march(4)))
+  member.send(Server.breakfast.take_back(march(4)))
+  saved = member.send(Server.orders.mine())
+  _ = member.send(Server.orders.save(Edit.of(saved, Choices {
+    week: List.filled(7, some(:rolls)),
+    note: "For {name}",
+  })))
+
   Customer {
-    people: [member.client],
+    people: [member],
     staff: [copy admin, copy clerk],  // They may see every user's data.
     staff_only: [
       "/_calls/kitchen/*", "/_calls/people/*", "/_calls/plan/*", "/_calls/reports/*",

@@ -68,6 +68,36 @@ test "if its owner and a volunteer reach for a spare at once, just one gets it" 
   })
 }
 
+test "a portion that's given up just as the morning closes is either given up or missed" {
+  play(() => {
+    (cook, ann) = (volunteer(), regular("ann"))
+    cook.start()
+    attempts = [
+      ann.client.new_call(Server.breakfast.give_up(march(1))),
+      cook.client.new_call(Server.kitchen.close(march(1), [copy ann.id])),
+    ]
+
+    replies = simulate(only: [], () => tasks.map_index(attempts.size, i => attempts[i].send()))
+    expect replies[1].status() == 200 and cook.spare() == [1, 0]
+    expect (replies[0].status(), cook.outcome(ann)) is (200, some(:given_up)) | (400, some(:missed))
+  })
+}
+
+test "one portion is cooked if it's given up just as two volunteers start the morning" {
+  play(() => {
+    (cook, helper, ann) = (volunteer(), volunteer("wu"), regular("ann"))
+    attempts = [
+      ann.client.new_call(Server.breakfast.give_up(march(1))),
+      cook.client.new_call(Server.kitchen.start(march(1))),
+      helper.client.new_call(Server.kitchen.start(march(1))),
+    ]
+
+    replies = simulate(only: [], () => tasks.map_index(attempts.size, i => attempts[i].send()))
+    expect replies.map(reply => reply.status()) is [200, 200, 400] | [200, 400, 200]
+    expect cook.cooked() == [1, 0] and cook.spare() == [1, 0] and cook.outcome(ann) == :given_up
+  })
+}
+
 test "it's too late to give up a portion that's collected, missed or yesterday's" {
   play(() => {
     (cook, ann, bo) = (volunteer(), regular("ann"), regular("bo"))

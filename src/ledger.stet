@@ -1,4 +1,6 @@
 // Reads and writes one member's private rows. Each function needs a Reader from access.stet.
+part ledger_specs
+
 import calls
 import time { Date }
 import server/private_rows { Private, Reader }
@@ -15,7 +17,11 @@ pub fn order(db: State, member: Reader) -> Order {
 }
 
 pub fn portion(db: State, member: Reader, day: Date) -> Portion? {
-  saved = open(try db.portions.get((member.owner, day)), member)
+  open_portion(try db.portions.get((member.owner, day)), member, day)
+}
+
+fn open_portion(stored: Private<Portion>, member: Reader, day: Date) -> Portion {
+  saved = open(stored, member)
   if saved.day != day { panic("a portion is saved under its own day") }
   saved
 }
@@ -41,37 +47,11 @@ pub fn latest_entries(db: State, member: Reader, count: Size) -> List<Entry> {
     }
 
     if latest.size == count { break }
-    saved = open(row.value(), member)
-    if saved.day != row.key().1 { panic("a portion is saved under its own day") }
+    saved = open_portion(row.value(), member, row.key().1)
     latest.push(entry(db, saved))
   }
 
   latest
-}
-
-// Whether these are the member's `count` newest entries, or all of them if there are fewer.
-pub spec fn are_latest(db: State, member_id: Str, count: Int, entries: [Entry]) -> Bool {
-  entries.size <= count
-    and begins_record(db, member_id, entries)
-    and (entries.size == count
-      or every day: Date { not is_older(db, member_id, day, entries, entries.size) })
-}
-
-// Whether each entry is for the member's newest portion that's older than the entry before it.
-spec fn begins_record(db: State, member_id: Str, entries: [Entry]) -> Bool {
-  every i in 0..entries.size {
-    terms.portion(db, member_id, entries[i].day) is some(saved)
-      and entries[i] == entry(db, saved)
-      and is_older(db, member_id, entries[i].day, entries, i)
-      and every day: Date {
-        if is_older(db, member_id, day, entries, i) { day <= entries[i].day }
-      }
-  }
-}
-
-// Whether the member has a portion that day, which is older than the first `count` entries.
-spec fn is_older(db: State, member_id: Str, day: Date, entries: [Entry], count: Int) -> Bool {
-  db.portions.row((member_id, day)) is not none and (count == 0 or day < entries[count - 1].day)
 }
 
 // Returns the member's record, newest first, since they last collected or resumed. Nothing before
@@ -82,8 +62,8 @@ fn current_run(db: State, member: Reader) -> List<Entry> {
   resumed_after = order(db, member).resumed_after
   var run = List<Entry>()
   for row in db.portions.all().under(member.owner).reversed() {
+    // The run has each row that's been passed, none was collected, and the rest are older.
     invariant is_newest_first(run)
-    invariant every it in run { is_run_entry(db, member.owner, it) }
     invariant every it in run {
       every day: Date {
         if _rest.rows_left().has((member.owner, day)) { day < it.day }
@@ -98,8 +78,7 @@ fn current_run(db: State, member: Reader) -> List<Entry> {
       }
     }
 
-    saved = open(row.value(), member)
-    if saved.day != row.key().1 { panic("a portion is saved under its own day") }
+    saved = open_portion(row.value(), member, row.key().1)
     prove terms.portion(db, member.owner, saved.day) == saved
     if saved.status is :collected or (resumed_after is some(last) and saved.day <= last) {
       prove every day: Date {
@@ -116,32 +95,10 @@ fn current_run(db: State, member: Reader) -> List<Entry> {
     }
 
     prove terms.is_in_run(db, member.owner, saved.day)
-    prove is_run_entry(db, member.owner, entry(db, saved))
     run.push(entry(db, saved))
   }
 
   run
-}
-
-// Whether the entries that say `missed` are just the member's misses that count, each listed once.
-spec fn lists_misses(db: State, member_id: Str, run: [Entry]) -> Bool {
-  is_newest_first(run)
-    and (every it in run { is_run_entry(db, member_id, it) })
-    and every day: Date {
-      if terms.is_miss(db, member_id, day) {
-        any it in run { it.day == day }
-      }
-    }
-}
-
-spec fn is_newest_first(run: [Entry]) -> Bool {
-  every i in 0..run.size {
-    every j in 0..i { run[i].day < run[j].day }
-  }
-}
-
-spec fn is_run_entry(db: State, member_id: Str, it: Entry) -> Bool {
-  it.outcome is not :collected and (it.outcome is :missed) == terms.is_miss(db, member_id, it.day)
 }
 
 pub fn misses(db: State, member: Reader) -> Int {
@@ -167,19 +124,6 @@ pub fn is_resting(db: State, member: Reader) -> Bool {
     run.filter(it => it.outcome is :missed).map(it => it.day).reversed(),
   )
   record.rests(run.map(it => it.outcome))
-}
-
-pub proof fn three_misses_rest(db: State, member_id: Str, days: [Date]) {
-  require terms.are_misses(db, member_id, days)
-
-  claim terms.rests(db, member_id) == (days.size >= 3)
-
-  prove if days.size >= 3 {
-    terms.is_miss(db, member_id, days[0])
-      and terms.is_miss(db, member_id, days[1])
-      and terms.is_miss(db, member_id, days[2])
-      and days[0] < days[1] < days[2]
-  }
 }
 
 // Returns what the member's order adds to a day's cooking count, if that hasn't been fixed yet.

@@ -205,7 +205,6 @@ proof fn same_misses(one: State, other: State, member_id: Str, a: [Date], b: [Da
 
   claim identical(a, b)
 
-  same_record(one, other, member_id)
   same_members_sorted(a, b, (x, y) => x < y)
 }
 
@@ -219,8 +218,6 @@ proof fn same_latest(one: State, other: State, member_id: Str, count: Int, a: [E
   prove every i in 0..min(a.size, b.size) { a[i] == b[i] } by {
     same_entry(one, other, member_id, count, a, b, i)
   }
-
-  prove a.size == b.size
 }
 
 proof fn same_entry(
@@ -240,5 +237,4 @@ proof fn same_entry(
   claim a[i] == b[i]
 
   if i > 0 { same_entry(one, other, member_id, count, a, b, i - 1) }
-  prove a[i].day == b[i].day
 }

@@ -22,20 +22,20 @@ Each has been decided for now, as it says.
 1. Only I can change my order, say that I'm away, or resume my order.
 2. My order rests after three uncollected breakfasts in a row, and not before.
 3. A day that I gave up, or when the kitchen was closed, is ignored. It isn't a miss, and it doesn't wipe out earlier misses.
-4. While my order rests, nothing is cooked for me. Changing the order doesn't wake it.
+4. While my order rests, nothing is cooked for me. Changing the order doesn't wake it, and neither that nor going away wipes out a miss.
 5. Only I and the volunteers can see that I missed a morning.
 
 ### Mornings
 6. Only a volunteer can start or close a morning, tick someone off, or hand out a spare.
 7. A spare portion is given out just once. The portions that are collected, kept for someone or handed out never come to more than were cooked.
-8. My portion is kept for me until I give it up or the morning is closed.
+8. If my order is due when a morning starts, my dish is kept for me until I give it up or the morning is closed.
 9. Nobody misses a morning until it's closed, and a closed morning isn't opened again.
 10. I can't get out of a miss by giving up the portion after closing.
 
 ## Other rules that a user would notice
 - "Today" is the date in the church's time zone, which is Seoul's until a coordinator changes it.
 - The cooking count follows the orders until a volunteer starts the morning. After that, a new, changed or resumed order counts from the next day.
-- A portion that's given up on the day is still cooked, and is spare. One that's skipped on an earlier day isn't cooked.
+- A portion that's given up on the day is still cooked, and is spare, even if its order then changes, rests or is disabled. One that's skipped on an earlier day isn't cooked.
 - A portion that was given up can be taken back until closing, while one of that dish is still spare.
 - Closing makes the uncollected portions spare. Spares are handed out until the counter is cleared or the day ends.
 - A morning can't be started until the one before it is closed. One that's never started counts against nobody.

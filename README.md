@@ -23,29 +23,43 @@ Open http://127.0.0.1:8081, sign in with those, and choose your time zone under 
 
 ## What's proved, and what's tested
 
-**Proved for every change that the server can save** (src/rules.stet), given that Stet's store works as it says:
-- By a morning's counts, the portions that are collected, kept for someone or handed out never come to more than were cooked.
-- Only its owner changes an order, says that they're away, or resumes it.
+The proofs take it that Stet's store works as it says, and say nothing of a call that panics, which saves nothing.
+
+**Proved for every change that the server can save** (src/rules.stet):
+- The portions that are collected, kept for someone or handed out never come to more than were cooked, and a morning's counts of the first two follow its members' portions.
+- What's cooked goes up or down by one with each member's portion. Otherwise it, and the number handed out, change only when a volunteer changes them while the food is on the counter. The app takes their word for what's in the pot.
+- Starting a morning keeps a portion of the right dish for every order that's due. No portion is added for an order that's resting or isn't due, and a portion's dish never changes.
+- Only its owner changes an order, says that they're away, or resumes it. It's resumed only while it rests. Apart from that, nothing that a member does adds a miss or wipes one out, for anyone.
 - Only a volunteer starts or ends a morning, ticks someone off, hands out a spare or closes the kitchen. Only a coordinator changes the settings.
 - A morning that's over is never opened again, and no portion is given up after it.
 - A member can't give up or take back anyone else's portion.
 
-**Proved of the functions that decide** (src/record.stet): a breakfast is a miss only if it was still waiting at closing, and a record rests an order just when it has three misses since the last breakfast that was collected. Finding a member's record, and cutting it off where they resumed, is only tested.
+These are about changes, so they say nothing of rows that an older release saved. Only the first is also checked on those, when a new release starts. All are checked again at run time, apart from what a member can do to misses.
 
-**Checked on every change,** which is refused otherwise: a morning's counts match its members' portions, and no portion is added for a resting order.
+**Proved of a member's saved rows** (src/terms.stet says it, and src/ledger.stet does it): an order rests just when three of its breakfasts were still waiting at closing, and its owner has neither collected one nor resumed since the first of them. The list of missed days has just those that count.
+
+**Proved to be accepted:** resuming a resting order, which leaves it with no misses, and starting today's morning, if the kitchen is open and every other morning that was started is earlier and over. That other fair requests are accepted is only tested.
+
+**Proved about who missed** (src/privacy.stet):
+- The door's board depends only on the settings, the closures, each morning's stage and its number of spares, which is by dish only until closing.
+- A member's overview and order depend only on that and their own rows. So does every reply or refusal when they give up, take back, resume, save or go away.
+- If one of two members is ticked off and the morning is closed, none of that differs for anyone else by which it was, whatever their dishes.
+
+The number of spares is public, so *how many* missed isn't hidden. The proofs cover only the exports that they call, and not timing or mail.
 
 **Checked by the compiler:** outside the rules, only src/access.stet can open an order or a portion, for its owner or for a volunteer. The visitors' query opens none. That doesn't cover a copy, or which days a member had a portion.
 
 **Only tested:**
-- That nobody else can tell who missed. A test plays the same days with a different member missing, and compares what another member and a visitor are sent.
-- The cooking count, resting and resuming, which are compared with a plain tally over generated days.
-- Dates and time zones, the mail, races, lost replies and crashes, and all that the page shows.
+- That the volunteers' exports refuse everyone else, and that no other export tells who missed. src/access.tests and src/privacy.tests find each export by themselves.
+- That a request does what was asked, such as handing out that dish or skipping those days, that mornings run one at a time and in order, and the figures that volunteers are shown. src/model.tests compares these with a plain model over generated days, and src/ledger.tests compares resting with a tally.
+- Which day is today, the mail, races, lost replies and crashes, and all that the page shows.
 
 The Korean hasn't been read by a native speaker, or seen in a Korean font. The mails about accounts are in English only.
 
 ## Reading the code
-- src/state.stet has the saved data, src/rules.stet its rules, and src/access.stet who may see it.
+- src/state.stet has the saved data, src/rules.stet and src/counts.stet its rules, and src/access.stet who may see it.
 - src/morning.stet and src/record.stet are the two ideas, as plain functions: what's spare, and when an order rests. src/ledger.stet applies them to a member's rows.
+- src/terms.stet, src/ledger_specs.stet and src/privacy.stet are only for proofs, and never run.
 - Most other files in src/ export what a screen in site/src/ calls, and have their scenes beside them.
 - Each screen's words are in a table at the end of its file, and site/catalogs/ko.json has the Korean. `stet build` lists what's untranslated.
 

@@ -29,16 +29,16 @@ The proofs take it that Stet's store works as it says, and say nothing of a call
 - The portions that are collected, kept for someone or handed out never come to more than were cooked, and a morning's counts of the first two follow its members' portions.
 - What's cooked goes up or down by one with each member's portion. Otherwise it, and the number handed out, change only when a volunteer changes them while the food is on the counter. The app takes their word for what's in the pot.
 - Starting a morning keeps a portion of the right dish for every order that's due. No portion is added for an order that's resting or isn't due, and a portion's dish never changes.
-- Only its owner changes an order, says that they're away, or resumes it. It's resumed only while it rests. Apart from that, nothing that a member does adds a miss or wipes one out, for anyone.
+- Only its owner changes an order, says that they're away, or resumes it. It's resumed only while it rests. Apart from that, only a volunteer's change can add a miss or wipe one out.
 - Only a volunteer starts or ends a morning, ticks someone off, hands out a spare or closes the kitchen. Only a coordinator changes the settings.
 - A morning that's over is never opened again, and no portion is given up after it.
 - A member can't give up or take back anyone else's portion.
 
-These are about changes, so they say nothing of rows that an older release saved. Only the first is also checked on those, when a new release starts. All are checked again at run time, apart from what a member can do to misses.
+These are about changes, so they say nothing of rows that an older release saved. Only the first is also checked on those, when a new release starts. All are checked again at run time, apart from who can add or wipe out a miss.
 
 **Proved of a member's saved rows** (src/terms.stet says it, and src/ledger.stet does it): an order rests just when three of its breakfasts were still waiting at closing, and its owner has neither collected one nor resumed since the first of them. The list of missed days has just those that count.
 
-**Proved to be accepted:** resuming a resting order, which leaves it with no misses, and starting today's morning, if the kitchen is open and every other morning that was started is earlier and over. That other fair requests are accepted is only tested.
+**Proved to be accepted:** resuming a resting order, which leaves it with no misses, and starting today's morning, if the kitchen is open and every morning that has been started is earlier and over. That other fair requests are accepted is only tested.
 
 **Proved about who missed** (src/privacy.stet):
 - The door's board depends only on the settings, the closures, each morning's stage and its number of spares, which is by dish only until closing.

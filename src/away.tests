@@ -1,8 +1,8 @@
 import test_tabs { css }
 import time
-import server/scenarios { becomes_true }
+import server/scenarios { becomes_true, move_clock }
 import ./main { play }
-import ./scenes { march, next_day, regular, volunteer }
+import ./scenes { march, next_day, regular, set_up, volunteer }
 
 with scenarios
 
@@ -36,6 +36,18 @@ test "days away have to be after today, in order, and within a year" {
     )
 
     expect ann.client.send(Server.away.add(Span { first, last })) fails e and e.message == refusal
+  })
+}
+
+test "a day can't be skipped once its morning has started, even if it's tomorrow's" {
+  play(() => {
+    (cook, ann) = (volunteer(), regular("ann"))
+    move_clock(12h)  // It's now dawn on Tuesday in Seoul, and still Monday in Toronto.
+    cook.start()
+    set_up(church => church.time_zone = "America/Toronto")
+    expect ann.client.send(Server.away.add(Span { first: march(2), last: march(5) })) fails e
+      and e.message == "That morning has already been started."
+    ann.client.send(Server.away.add(Span { first: march(3), last: march(5) }))
   })
 }
 

@@ -2,17 +2,29 @@
 import calls { Edit }
 import time { Date }
 import server/scenarios { TestClient, move_clock }
+import ../share/church { Church }
 import ../share/menu { Choices, Dish, Week }
+import ./account { signed_in }
 import ./breakfast
 import ./kitchen
 import ./orders
 import ./people { invited }
 import ./record { Outcome }
+import ./setup
 import ./sheets { Sheet }
 
 pub fn march(day: Int) -> Date { Date.of(2027, 3, day) else panic("March has no such day") }
 
 pub fn next_day() { move_clock(24h) }
+
+// Has the coordinator change the settings.
+pub fn set_up(change: fn(edit Church)) {
+  coordinator = signed_in("admin")
+  saved = coordinator.send(Server.setup.church())
+  var changed = copy saved
+  change(edit changed)
+  _ = coordinator.send(Server.setup.save(Edit.of(saved, changed)))
+}
 
 pub data Member { client: TestClient, id: Text }
 

@@ -44,6 +44,17 @@ pub State is saved_state.Stored {
       tx.keeps_rule("only a resting order is resumed, from its last miss", fair_resumes)
     proved require kept_resumes
 
+    // Starting a morning keeps portions, and they'd be missed whatever was said afterward.
+    skips_in_time = only_own_order and orders.all_changes(before.orders, (member_id, _, _) => {
+      member = private_rows.read_as(member_id)
+      was_away = ledger.order(before, member).away
+      ledger.order(after, member).away
+        .all(day => { was_away.has(day) or before.morning(day).stage is :planned })
+    })
+
+    kept_skips = tx.keeps_rule("a day is only skipped before its morning starts", skips_in_time)
+    proved require kept_skips
+
     no_closures = closures.all_changes(before.closures, (_, _, _) => false)
     kept_closures =
       tx.keeps_rule("only a volunteer closes or reopens the kitchen", no_closures or is_volunteer)

@@ -88,6 +88,25 @@ test "saving an order can't forget that it was resumed" {
   expect broken_by("ann", before, db => resume_ann(edit db, none)).contains("is resumed")
 }
 
+test "a day is only skipped before its morning starts" {
+  (stage, was_away) = (each(Stage.planned, Stage.serving, Stage.closed), each(true, false))
+  var before = State {}
+  set_stage(edit before, 1, stage)
+  if was_away {
+    before.orders.put("ann", Private("ann", Order { away: [march(1)] }))
+  }
+
+  broken = broken_by("ann", before, db => {
+    db.orders.put("ann", Private("ann", Order { away: [march(1), march(2)] }))
+  })
+
+  if stage == :planned or was_away {
+    expect broken == ""
+  } else {
+    expect broken.contains("skipped")
+  }
+}
+
 test "only a volunteer closes or reopens the kitchen" {
   expect broken_by("vi", db => db.closures.put(march(1), "")) == ""
   expect broken_by("ann", db => db.closures.put(march(1), "")).contains("closes or reopens")

@@ -17,9 +17,16 @@ export mutation add(user: User, edit db: State, now: Now, span: Span) {
     fail calls.invalid("Start from tomorrow. For today, give up your portion instead.")
   }
 
+  // A change of time zone can move today back, to before a morning that has been started.
+  if days.any(day => db.morning(day).stage is not :planned) {
+    fail calls.invalid("That morning has already been started.")
+  }
+
   var order = ledger.order(db, access.own(user))
+  spec was_away = order.away
   order.away.retain(day => day >= today and not days.has(day))
   order.away = (order.away + days).sorted()
+  prove every day in order.away { was_away.has(day) or db.morning(day).stage is :planned }
   db.orders.put(user.id, Private(user.id, order))
 }
 

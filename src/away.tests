@@ -51,6 +51,20 @@ test "a day can't be skipped once its morning has started, even if it's tomorrow
   })
 }
 
+test "the week ahead doesn't call a morning closed because it has begun" with test_tabs {
+  play(() => {
+    (cook, ann, bo) = (volunteer(), regular("ann"), regular("bo"))
+    move_clock(12h)
+    bo.give_up(2)
+    cook.start()
+    cy = regular("cy")
+    set_up(church => church.time_zone = "America/Toronto")
+    tomorrow =
+      [ann, bo, cy].map(it => copy it.client.open_tab("/").texts(css(".coming-up li small"))[0])
+    expect tomorrow == ["Waiting", "Given up", "Nothing is cooked for you"]
+  })
+}
+
 test "a member skips a day, goes away for longer, and comes after all" with test_tabs {
   play(() => {
     (cook, ann) = (volunteer(), regular("ann"))

@@ -56,7 +56,7 @@ view UpcomingRow(upcoming: Upcoming) {
           :ordered(dish) => "{dish_name(dish)}"
           :resting => "{say(:resting)}"
           :away(_) => "{say(:skipped)}"
-          else => "{say(:kitchen_closed)}"
+          :kitchen_closed(_) => "{say(:kitchen_closed)}"
         }
       </small>
     </div>

@@ -51,6 +51,7 @@
   "site/src/coming_up.Say.going_away: Going away?": "며칠 못 오시나요?",
   "site/src/coming_up.Say.hint: Skip a day, and we won't cook it.": "건너뛰신 날은 준비하지 않습니다.",
   "site/src/coming_up.Say.kitchen_closed: The kitchen is closed": "주방이 쉽니다",
+  "site/src/coming_up.Say.nothing_cooked: Nothing is cooked for you": "준비된 조식이 없습니다",
   "site/src/coming_up.Say.nothing_ordered: You have nothing ordered for the next seven days.": "앞으로 일주일 동안 신청하신 조식이 없습니다.",
   "site/src/coming_up.Say.resting: Resting": "쉬는 중",
   "site/src/coming_up.Say.skip: Skip": "건너뛰기",

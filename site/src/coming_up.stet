@@ -8,6 +8,7 @@ import ../../src/away
 import ../../src/overview { Overview, Upcoming }
 import ./days { SpanFields, day_name, span_name }
 import ./dishes { DishPicture, dish_name }
+import ./outcomes { outcome_name }
 
 pub view ComingUp(mine: Overview) {
   var is_asking = false
@@ -45,7 +46,7 @@ view UpcomingRow(upcoming: Upcoming) {
 
   <li>
     match upcoming.standing {
-      :ordered(dish) => <DishPicture dish={dish}/>
+      :ordered(dish) | :cooked(dish, _) => <DishPicture dish={dish}/>
       :resting => <Icon name={icons.moon}/>
       else => <Icon name={icons.calendar_off}/>
     }
@@ -57,6 +58,8 @@ view UpcomingRow(upcoming: Upcoming) {
           :resting => "{say(:resting)}"
           :away(_) => "{say(:skipped)}"
           :kitchen_closed(_) => "{say(:kitchen_closed)}"
+          :cooked(_, outcome) => "{outcome_name(outcome)}"
+          :no_order | :too_late => "{say(:nothing_cooked)}"
         }
       </small>
     </div>
@@ -99,6 +102,7 @@ table Say             | text: Literal? {
   resting             | `Resting`
   skipped             | `You're away`
   kitchen_closed      | `The kitchen is closed`
+  nothing_cooked      | `Nothing is cooked for you`
   skip                | `Skip`
   coming              | `I'll come`
   going_away          | `Going away?`

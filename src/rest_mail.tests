@@ -1,4 +1,4 @@
-import server/scenarios { checkpoint, wait }
+import server/scenarios { checkpoint, set_peer, wait }
 import ./kitchen
 import ./main { play }
 import ./scenes { march, regular, volunteer }
@@ -28,5 +28,21 @@ test "a member is also mailed if undoing a wrong tick rests their order" with sc
     cook.client.send(Server.kitchen.mark(ann.id, march(3), :waiting, :waiting))
     wait(1m)
     expect since.outgoing_calls("MAIL ann@example.com").size == 1
+  })
+}
+
+test "a mail that was held up isn't sent once the member has been ticked off" with scenarios {
+  play(() => {
+    (cook, ann) = (volunteer(), regular("ann"))
+    for _ in 0..2 { cook.serve() }
+    since = checkpoint()
+    set_peer("smtp", :down)
+    cook.start()
+    cook.close()
+    wait(1m)
+    cook.tick(ann)
+    set_peer("smtp", :ok)
+    wait(15m)
+    expect since.outgoing_calls("MAIL").is_empty()
   })
 }

@@ -1,6 +1,8 @@
 import server/scenarios { checkpoint, set_peer, wait }
 import ./kitchen
 import ./main { play }
+import ./orders
+import ./overview
 import ./scenes { march, regular, volunteer }
 
 test "a member is mailed once when their order rests, and nobody else is" with scenarios {
@@ -44,5 +46,42 @@ test "a mail that was held up isn't sent once the member has been ticked off" wi
     set_peer("smtp", :ok)
     wait(15m)
     expect since.outgoing_calls("MAIL").is_empty()
+  })
+}
+
+type Step = is_ticked | is_unticked | resumes
+
+// Some steps are taken while the relay is down, and then it comes back.
+test "after an outage, one mail goes just if a rest began and hasn't ended" (
+  outages: [[Step; 3]; 2],
+) with scenarios {
+  set_time_limit(120s)
+  play(() => {
+    (cook, ann) = (volunteer(), regular("ann"))
+    for _ in 0..2 { cook.serve() }
+    cook.serve([copy ann])
+    var was_resting = false
+    for steps in outages {
+      since = checkpoint()
+      var is_owed_mail = false
+      set_peer("smtp", :down, optional: true)
+      for step in steps {
+        _ = match step {
+          :is_ticked =>
+            cook.client.post_call(Server.kitchen.mark(ann.id, march(3), :waiting, :collected))
+          :is_unticked =>
+            cook.client.post_call(Server.kitchen.mark(ann.id, march(3), :collected, :waiting))
+          :resumes => ann.client.post_call(Server.orders.resume())
+        }
+
+        is_resting = ann.client.send(Server.overview.mine()).is_resting
+        is_owed_mail = is_resting and (is_owed_mail or not was_resting)
+        was_resting = is_resting
+      }
+
+      set_peer("smtp", :ok, optional: true)
+      wait(15m)
+      expect since.outgoing_calls("MAIL").size == Int(is_owed_mail)
+    }
   })
 }

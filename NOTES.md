@@ -42,7 +42,7 @@ Each has been decided for now, as it says.
 - A morning can't be started until the one before it is closed. One that's never started counts against nobody.
 - A morning that has been started can be called off instead of closed. That counts as a day when the kitchen was closed.
 - A tick can be corrected until the next morning starts. After closing, ticking someone off takes one of the spares.
-- A member is sent an email, in Korean and English, when their order begins to rest.
+- A member is sent an email, in Korean and English, when their order begins to rest. If the mail is held up, it's only sent while the order is still resting.
 - Resuming starts the count of misses again from nothing. An order that isn't resting can't be resumed.
 - Days away and kitchen closures can be set up to a year ahead, and not for a day that has passed.
 - While a morning is being served, the volunteers' list doesn't show anyone's earlier misses, since people in line can see it.

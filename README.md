@@ -47,7 +47,7 @@ These are about changes, so they say nothing of rows that an older release saved
 
 The number of spares is public, so *how many* missed isn't hidden. The proofs cover only the exports that they call, and not timing or mail.
 
-**Checked by the compiler:** outside the rules, only src/access.stet can open an order or a portion, for its owner or for a volunteer. The visitors' query opens none. That doesn't cover a copy, or which days a member had a portion.
+**Checked by the compiler:** outside the rules, only src/access.stet can open an order or a portion, for its owner, for a volunteer, or for the mail that src/rest_mail.stet sends to its owner. The visitors' query opens none. That doesn't cover a copy, or which days a member had a portion.
 
 **Only tested:**
 - That the volunteers' exports refuse everyone else, and that no other export tells who missed. src/access.tests and src/privacy.tests find each export by themselves.

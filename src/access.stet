@@ -1,6 +1,7 @@
 // Who may see what. A member's rows are private, and can only be read with a Reader for that
 // member. Exports get their Readers from these functions, and don't test the user themselves.
 import server/backend { Staff, User }
+import server/members { Member }
 import server/private_rows { Reader }
 
 pub fn own(user: User) -> Reader {
@@ -14,4 +15,11 @@ pub fn for_volunteer(_: Staff, member_id: Str) -> Reader {
   claim result.owner == member_id
 
   private_rows.read_as(member_id)
+}
+
+// For a mail to the member themselves. package.stet keeps this from the exports.
+pub fn for_mail(addressee: Member) -> Reader {
+  claim result.owner == addressee.id
+
+  private_rows.read_as(addressee.id)
 }

@@ -22,6 +22,7 @@ import ./state { database }
 claim never uses private_rows.read_as except [
   access.own,
   access.for_volunteer,
+  access.for_mail,
   state.State.rules,
   state.State.invariants,
 ]

@@ -5,6 +5,8 @@ import smtp
 import server/backend { Tx }
 import server/jobs
 import server/mail
+import ./access
+import ./ledger
 import ./mail_settings { Mailer }
 import ./state { database }
 
@@ -13,7 +15,11 @@ data RestMails {}
 
 RestMails is jobs.Queue { name = "rest mails" }
 
-pub fn queue(edit tx: Tx, member_id: Str) { RestMails {}.add(edit tx, member_id, member_id) }
+// This replaces any mail that's still waiting from an earlier rest.
+pub fn queue(edit tx: Tx, member_id: Str) {
+  RestMails {}.remove_for(edit tx, member_id)
+  RestMails {}.add(edit tx, member_id, member_id)
+}
 
 // Sends the queued mail until the server stops. account_mail.stet logs any wrong settings.
 pub fn send_queued() {
@@ -24,6 +30,9 @@ pub fn send_queued() {
 fn send(mailer: Mailer, site_url: Href, job: jobs.Job<Text>) {
   member = database.members().get(job.value) else return
   if member.disabled { return }
+
+  // A mail can be held up for days, and meanwhile they may have resumed or been ticked off.
+  if not ledger.is_resting(database.state(), access.for_mail(member)) { return }
 
   address = smtp.Address.parse_international(member.name)
     else fail jobs.give_up(error.other("the member's address isn't valid"))

@@ -1,8 +1,8 @@
-import test_tabs
+import test_tabs { BrowserTab, css }
 import server/scenarios
 import ./account { joined }
 import ./main { play }
-import ./scenes { regular, volunteer }
+import ./scenes { regular, set_up, volunteer }
 
 test "a member saves a dish for some weekdays, and later drops one" with scenarios, test_tabs {
   play(() => {
@@ -21,6 +21,22 @@ test "a member saves a dish for some weekdays, and later drops one" with scenari
     tab.click("Wednesday: None")
     tab.click("Save my order")
     expect ann.send(Server.orders.mine()).week == [:porridge, none, none, none, none, none, :rolls]
+  })
+}
+
+// Presses "None" for every day that the screen has, and saves.
+fn cancel_every_day(tab: BrowserTab) {
+  for day_name in tab.texts(css(".day strong")) { tab.click("{day_name}: None") }
+  tab.click("Save my order")
+}
+
+test "an order that's cancelled stays so when a weekday is served again" with scenarios, test_tabs {
+  play(() => {
+    (cook, ann) = (volunteer(), regular("ann"))
+    set_up(church => church.weekdays = [2, 3])
+    cancel_every_day(ann.client.open_tab("/order"))
+    set_up(church => church.weekdays = [1, 2, 3])
+    expect cook.cooked() == [0, 0]
   })
 }
 

@@ -1,5 +1,7 @@
 import test_tabs { BrowserTab, css }
 import server/scenarios
+import ../share/church { Weekday }
+import ../share/menu { Dish }
 import ./account { joined }
 import ./main { play }
 import ./scenes { regular, set_up, volunteer }
@@ -37,6 +39,22 @@ test "an order that's cancelled stays so when a weekday is served again" with sc
     cancel_every_day(ann.client.open_tab("/order"))
     set_up(church => church.weekdays = [1, 2, 3])
     expect cook.cooked() == [0, 0]
+  })
+}
+
+test "the screen shows all of an order, and can cancel all of it, whichever days are served" (
+  week: [Dish?; 7],
+  served: [Weekday; 3],
+) with scenarios, test_tabs {
+  set_time_limit(120s)
+  play(() => {
+    ann = regular("ann")
+    ann.order(week.map(dish => dish))
+    set_up(church => church.weekdays = served.map(weekday => weekday))
+    tab = ann.client.open_tab("/order")
+    expect tab.count(css("[aria-pressed=true] .dish")) == week.count(dish => dish is not none)
+    cancel_every_day(tab)
+    expect ann.client.send(Server.orders.mine()).is_empty()
   })
 }
 

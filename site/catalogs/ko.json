@@ -130,6 +130,7 @@
   "site/src/morning_screen.Say.serving: Being served. Tick people off as they collect.": "배식 중입니다. 받아 가시는 분을 체크해 주세요.",
   "site/src/morning_screen.Say.start: Start the morning": "배식 시작",
   "site/src/order_screen.Say.introduction: Choose the mornings when you come, and we'll cook for you every week. After three uncollected breakfasts in a row, your order rests until you resume it.": "오시는 요일을 고르시면 매주 준비해 드립니다. 세 번 연속 받아 가지 않으시면 다시 신청하실 때까지 신청이 쉽니다.",
+  "site/src/order_screen.Say.not_served: There's no breakfast on this day for now. Your order will count if it starts again.": "지금은 이 요일에 조식이 없습니다. 다시 시작되면 신청하신 대로 준비합니다.",
   "site/src/order_screen.Say.note: Note for the kitchen": "주방에 남길 말",
   "site/src/order_screen.Say.note_hint: Such as “no sesame”. Only the volunteers see it.": "예: “깨는 빼 주세요”. 봉사자만 봅니다.",
   "site/src/order_screen.Say.nothing: None": "안 함",

@@ -8,6 +8,8 @@ form { max-width: none }
   align-items: center;
 }
 
+.day small { grid-column: 1 / -1; color: var(--muted-foreground) }
+
 .day button {
   height: 100%;
   border: 1px solid var(--border);

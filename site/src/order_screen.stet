@@ -32,9 +32,17 @@ view OrderScreen() at "/order" in Shell {
       }
     >
       <div class="week">
-        for weekday in 1..=7 if @church.weekdays.has(weekday) {
+        for weekday in 1..=7 {
+          // A saved dish counts again if its day is served again, so it has to stay in reach.
+          is_served = @church.weekdays.has(weekday)
+          if not is_served and @choices.week[weekday - 1] is none { continue }
+
           // allow(old-index): The weekdays never move.
-          <DayChoice day_name={locale.weekday_name(weekday)} dish={edit @draft.week[weekday - 1]}/>
+          <DayChoice
+            day_name={locale.weekday_name(weekday)}
+            is_served={is_served}
+            dish={edit @draft.week[weekday - 1]}
+          />
         }
       </div>
       <div>
@@ -49,7 +57,7 @@ view OrderScreen() at "/order" in Shell {
   </main>
 }
 
-view DayChoice(day_name: Str, edit dish: Draft<Dish?>) {
+view DayChoice(day_name: Str, is_served: Bool, edit dish: Draft<Dish?>) {
   choices: List<Dish?> = [:porridge, :rolls, none]
 
   <div class="day" role="group" aria-label={day_name} form-part={edit @dish}>
@@ -67,6 +75,7 @@ view DayChoice(day_name: Str, edit dish: Draft<Dish?>) {
         {label}
       </button>
     }
+    if not is_served { <small>{say(:not_served)}</small> }
   </div>
 }
 
@@ -74,6 +83,7 @@ table Say      | text: Literal? {
   title        | `My standing order`
   introduction | `Choose the mornings when you come, and we'll cook for you every week. After three uncollected breakfasts in a row, your order rests until you resume it.`
   nothing      | `None`
+  not_served   | `There's no breakfast on this day for now. Your order will count if it starts again.`
   note         | `Note for the kitchen`
   note_hint    | `Such as “no sesame”. Only the volunteers see it.`
   save         | `Save my order`

@@ -31,7 +31,7 @@ Each has been decided for now, as it says.
 8. If my order is due when a morning starts, my dish is kept for me until I give it up or the morning is closed.
 9. Nobody misses a morning until it's closed, and a closed morning isn't opened again.
 10. I can't get out of a miss by giving up the portion after closing.
-11. A day can only be skipped before its morning starts.
+11. A day can only be skipped, or the kitchen closed for it, before its morning starts.
 
 ## Other rules that a user would notice
 - "Today" is the date in the church's time zone, which is Seoul's until a coordinator changes it.

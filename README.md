@@ -31,7 +31,9 @@ The proofs take it that Stet's store works as it says, and say nothing of a call
 - Starting a morning keeps a portion of the right dish for every order that's due. No portion is added for an order that's resting or isn't due, and a portion's dish never changes.
 - Only its owner changes an order, says that they're away, or resumes it. It's resumed only while it rests. Apart from that, only a volunteer's change can add a miss or wipe one out.
 - Only a volunteer starts or ends a morning, ticks someone off, hands out a spare or closes the kitchen. Only a coordinator changes the settings.
-- A morning that's over is never opened again, and no portion is given up after it.
+- A morning only starts if it's later than the latest that was started, and that one is over.
+- A morning that's over is never opened again, and no portion is given up after it. Its ticks can only be corrected until the next one starts.
+- A day is only skipped, or the kitchen closed for it, before its morning starts.
 - A member can't give up or take back anyone else's portion.
 
 These are about changes, so they say nothing of rows that an older release saved. Only the first is also checked on those, when a new release starts. All are checked again at run time, apart from who can add or wipe out a miss.
@@ -51,7 +53,7 @@ The number of spares is public, so *how many* missed isn't hidden. The proofs co
 
 **Only tested:**
 - That the volunteers' exports refuse everyone else, and that no other export tells who missed. src/access.tests and src/privacy.tests find each export by themselves.
-- That a request does what was asked, such as handing out that dish or skipping those days, that mornings run one at a time and in order, and the figures that volunteers are shown. src/model.tests compares these with a plain model over generated days, and src/ledger.tests compares resting with a tally.
+- That a request does what was asked, such as handing out that dish or skipping those days, and the figures that volunteers are shown. src/model.tests compares these with a plain model over generated days, and src/ledger.tests compares resting with a tally.
 - Which day is today, the mail, races, lost replies and crashes, and all that the page shows.
 
 The Korean hasn't been read by a native speaker, or seen in a Korean font. The mails about accounts are in English only.

@@ -57,6 +57,10 @@ fn closures_from(db: State, today: Date) -> List<Closure> {
 
 export mutation close_kitchen(_: Staff, edit db: State, now: Now, closed: Span, reason: Reason) {
   for day in calendar.days_ahead(closed, calendar.today(db, now)) {
+    invariant every it: Date {
+      identical(db.closures.row(it), (old db).closures.row(it)) or db.morning(it).stage is :planned
+    }
+
     if db.morning(day).stage is not :planned {
       fail calls.invalid("Today's morning has been started. Call it off on its own screen instead.")
     }
@@ -66,5 +70,11 @@ export mutation close_kitchen(_: Staff, edit db: State, now: Now, closed: Span, 
 }
 
 export mutation reopen(_: Staff, edit db: State, now: Now, closed: Span) {
-  for day in calendar.days_ahead(closed, calendar.today(db, now)) { db.closures.remove(day) }
+  for day in calendar.days_ahead(closed, calendar.today(db, now)) {
+    invariant every it: Date {
+      identical(db.closures.row(it), (old db).closures.row(it)) or db.closures.row(it) is none
+    }
+
+    db.closures.remove(day)
+  }
 }

@@ -60,6 +60,15 @@ pub State is saved_state.Stored {
       tx.keeps_rule("only a volunteer closes or reopens the kitchen", no_closures or is_volunteer)
     proved require kept_closures
 
+    // Otherwise a day could be shown as closed, and still count as a miss.
+    closes_in_time = closures.all_changes(before.closures, (day, _, reason) => {
+      reason is none or after.morning(day).stage is :planned
+    })
+
+    kept_closing =
+      tx.keeps_rule("the kitchen is only closed for a morning that hasn't started", closes_in_time)
+    proved require kept_closing
+
     in_order = mornings.all_changes(before.mornings, (day, _, _) => {
       (was, now) = (before.morning(day).stage, after.morning(day).stage)
       was == now or (is_volunteer and was.leads_to(now))
@@ -67,6 +76,26 @@ pub State is saved_state.Stored {
 
     kept_stages = tx.keeps_rule("only a volunteer moves a morning on, and never back", in_order)
     proved require kept_stages
+
+    // Closing a morning may rest an order, which the next morning's count has to know of.
+    one_at_a_time = mornings.all_changes(before.mornings, (day, _, _) => {
+      is_starting = before.morning(day).stage is :planned and after.morning(day).stage is :serving
+      not (is_starting
+        and before.latest_started() is some(latest)
+        and (day < latest or before.morning(latest).stage is :serving))
+    })
+
+    kept_turns = tx.keeps_rule("a morning only starts after the latest one is over", one_at_a_time)
+    proved require kept_turns
+
+    // Otherwise a tick on an old list could wake an order that has rested for weeks.
+    no_old_ticks = portions.all_changes(before.portions, ((_, day), _, _) => {
+      before.morning(day).stage is :planned | :serving or before.latest_started() == day
+    })
+
+    kept_old_ticks =
+      tx.keeps_rule("a tick is only corrected until the next morning starts", no_old_ticks)
+    proved require kept_old_ticks
 
     // A volunteer's change to the spares does nothing else. So starting, ticking and closing can't
     // make up a spare, or forget one that has gone.

@@ -112,6 +112,30 @@ test "only a volunteer closes or reopens the kitchen" {
   expect broken_by("ann", db => db.closures.put(march(1), "")).contains("closes or reopens")
 }
 
+test "the kitchen is only closed for a morning that hasn't started" {
+  stage = each(Stage.planned, Stage.serving, Stage.closed)
+  broken = broken_by("vi", after_mornings(1, stage), db => db.closures.put(march(1), ""))
+  if stage == :planned { expect broken == "" } else { expect broken.contains("hasn't started") }
+}
+
+test "a morning only starts after the latest one is over" {
+  (stage, day) = (each(Stage.serving, Stage.closed, Stage.called_off), each(1, 3))
+  var before = State {}
+  set_stage(edit before, 2, stage)
+  broken = broken_by("vi", before, db => set_stage(edit db, day, :serving))
+  if day == 3 and stage != :serving {
+    expect broken == ""
+  } else {
+    expect broken.contains("latest one")
+  }
+}
+
+test "a tick is only corrected until the next morning starts" {
+  days = each(1, 2, 3)
+  broken = broken_by("vi", after_mornings(days, :closed), db => mark_ann(edit db, :collected))
+  if days == 1 { expect broken == "" } else { expect broken.contains("only corrected") }
+}
+
 test "only a volunteer moves a morning on, and never back" {
   (serving, closed) = (after_mornings(1, :serving), after_mornings(1, :closed))
   expect broken_by("vi", serving, db => set_stage(edit db, 1, :closed)) == ""

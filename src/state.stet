@@ -67,6 +67,11 @@ pub const store_options: saved_state.Options = saved_state.Options {
 pub fn State.morning(self, day: Date) -> Morning { @mornings.get(day) else Morning {} }
 
 pub fn State.latest_started(self) -> Date? {
+  claim if result is some(latest) { @morning(latest).stage is not :planned }
+  claim every day: Date {
+    if @morning(day).stage is not :planned { result is some(latest) and day <= latest }
+  }
+
   for row in @mornings.all().reversed() {
     if row.value().stage is not :planned { return row.key() }
   }

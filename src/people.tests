@@ -54,6 +54,19 @@ test "a volunteer can't give a role, or change their equals or a coordinator" wi
   })
 }
 
+test "a volunteer who reads Korean is refused in Korean" with scenarios, test_tabs {
+  play(() => {
+    signed_in("admin").send(Server.people.invite("cy", "cy@example.com", :coordinator))
+    tab = volunteer().client.open_tab("/kitchen/people")
+    tab.click("Korean")
+    tab.click("교우 초대")
+    tab.type("이름", "cy")
+    tab.type("이메일", "cy@example.com")
+    tab.click("초대하기")
+    expect tab.is_visible("권한이 없습니다.")
+  })
+}
+
 test "a coordinator can disable another, even the first, but not themselves" with scenarios {
   play(() => {
     ((ann, ann_id), first) = (invited("ann", :coordinator), signed_in("admin"))

@@ -298,6 +298,7 @@
   "text: Start from tomorrow. For today, give up your portion instead.": "내일부터 고를 수 있습니다. 오늘 조식은 양보해 주세요.",
   "text: Suggestions": "추천",
   "text: That account has been disabled.": "정지된 계정입니다.",
+  "text: That account may be in use, so it can't be withdrawn.": "이미 사용 중인 계정일 수 있어 초대를 취소할 수 없습니다.",
   "text: That account needs a code to sign in, and this page can't take one.": "이 계정은 로그인에 코드가 필요하지만 이 화면에서는 입력할 수 없습니다.",
   "text: That can't be changed now that the morning is over.": "배식이 끝나서 이제는 바꿀 수 없습니다.",
   "text: That changed just as you pressed it, so nothing was done. Please check it and press again.": "누르시는 순간 내용이 바뀌어 처리하지 않았습니다. 확인하고 다시 눌러 주세요.",
@@ -351,6 +352,7 @@
   "text: There have been too many attempts. Try again later.": "시도가 너무 많았습니다. 잠시 뒤에 다시 해 주세요.",
   "text: There have been too many tries. Please wait a while, and try again.": "시도가 너무 많았습니다. 잠시 뒤에 다시 해 주세요.",
   "text: There's nothing at this address.": "이 주소에는 아무것도 없습니다.",
+  "text: There's nothing here.": "찾을 수 없습니다.",
   "text: This browser is too old for this page, so parts of it may not work.": "브라우저가 오래되어 일부 기능이 작동하지 않을 수 있습니다.",
   "text: This changed to “{text}” while you were editing.": "고치시는 동안 “{text}”(으)로 바뀌었습니다.",
   "text: This changed while you were editing.": "고치시는 동안 내용이 바뀌었습니다.",
@@ -376,6 +378,7 @@
   "text: What you had typed here has been put back.": "입력하시던 내용을 되살렸습니다.",
   "text: You aren't allowed to do that.": "권한이 없습니다.",
   "text: You don't have enough storage left for that.": "저장 공간이 부족합니다.",
+  "text: You don't have permission to do that.": "권한이 없습니다.",
   "text: You have no portion to give up today.": "오늘은 양보할 조식이 없습니다.",
   "text: You need an invitation to join.": "초대를 받아야 가입할 수 있습니다.",
   "text: You sign in with your organization's account, so you can't add another way to sign in.": "소속 기관의 계정으로 로그인하므로 다른 로그인 방법을 추가할 수 없습니다.",

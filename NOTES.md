@@ -7,8 +7,14 @@ Each has been decided for now, as it says.
 - **Does a latecomer's miss stand?** No. If a volunteer ticks someone off after closing, that breakfast was collected. If it was their third miss, the order isn't resting after all, without its owner pressing anything.
 - **May a volunteer give up a portion for a member who phones in?** Yes, while the morning is being served. It counts as given up by the member.
 - **What about members who have no email address?** They can't have an order, since only its owner may resume one. They can be handed a spare.
-- **Can the spare count give away a miss?** It goes up at closing by the number that weren't collected, as the brief asks. It never says whose they were, but if only a few people ordered, someone who knows who they are could guess.
+- **Can the spare count give away a miss?** It goes up at closing by the number that weren't collected, as the brief asks. It never says whose they were, but someone who knows who ordered can guess, and can be sure if only one did or they all missed. The other way is to keep uncollected portions off the door's screen.
 - **Should the door say which dishes are spare after closing?** No, only how many in all. If Bo alone has rolls, "1 seaweed rolls" would tell everyone that Bo missed. Until closing it shows each dish, since those spares were given up or added, and not missed.
+- **Should the volunteers' screen hide who missed while spares are handed out?** It doesn't. After closing, "Missed" and "Resting" are shown by people's names, under the buttons for spares, so a visitor at the counter could read them. The other way is to fold the list away until the counter is cleared.
+- **Can a forgotten tick be put right when none of that dish is left over?** Only by adding one to what was cooked, which can't be done once the counter is cleared or the day ends. After that the miss stands, and may rest the order. The other way is to let volunteers correct what was cooked until the next morning starts.
+- **Does a breakfast that was ticked off count if the morning is then called off?** Yes. It was collected, so it wipes out earlier misses, although the day is shown as closed. The other way is to ignore the whole day.
+- **Is a portion still cooked if it's given up, and closing yesterday's morning then rests the order?** Yes, as a spare. Taking it off the door's count would show that someone who has that dish had missed.
+- **May two members have the same name?** Yes, and anyone can change theirs. A volunteer may then tick the wrong one, which gives the other a miss. The other way is to refuse a name that's taken, which tells a stranger who is a member.
+- **May anyone who has an email address join and order?** Yes, and a volunteer can disable them. To allow only those who are invited, change share/joining.stet.
 
 ## Rules that must always hold
 
@@ -21,7 +27,7 @@ Each has been decided for now, as it says.
 ### Orders
 1. Only I can change my order, say that I'm away, or resume my order.
 2. My order rests after three uncollected breakfasts in a row, and not before.
-3. A day that I gave up, or when the kitchen was closed, is ignored. It isn't a miss, and it doesn't wipe out earlier misses.
+3. A day that I gave up, or when the kitchen was closed and I collected nothing, is ignored. It isn't a miss, and it doesn't wipe out earlier misses.
 4. While my order rests, nothing is cooked for me. Changing the order doesn't wake it, and neither that nor going away wipes out a miss.
 5. Only I and the volunteers can see that I missed a morning.
 
@@ -42,7 +48,7 @@ Each has been decided for now, as it says.
 - Closing makes the uncollected portions spare. Spares are handed out until the counter is cleared or the day ends.
 - A morning can't be started until the one before it is closed. One that's never started counts against nobody.
 - A morning that has been started can be called off instead of closed. That counts as a day when the kitchen was closed.
-- A tick can be corrected until the next morning starts. After closing, ticking someone off takes one of the spares.
+- A tick can be corrected until the next morning starts, unless its own was called off. After closing, ticking someone off takes one of the spares, and is refused if there's none of their dish.
 - A member is sent an email, in Korean and English, when their order begins to rest. If the mail is held up, it's only sent while the order is still resting.
 - Resuming starts the count of misses again from nothing. An order that isn't resting can't be resumed.
 - Days away and kitchen closures can be set up to a year ahead, and not for a day that has passed.

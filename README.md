@@ -4,7 +4,7 @@ Standing breakfast orders for a Korean church, in Korean and English. Members ch
 
 | Who | Where | What they do there |
 |-|-|-|
-| Visitors | /spare | See how many portions are spare. It suits a tablet at the door |
+| Visitors | /spare | See how many portions are spare. It suits a tablet at the door, which should be signed out |
 | Members | / and /order | Set an order, give up today's portion, skip days, and resume |
 | Volunteers | /kitchen | Run the morning, hand out spares, plan ahead, and look back |
 | Coordinators | /kitchen/settings and /kitchen/people | Set the church's name, time zone and days, and give out roles |
@@ -27,7 +27,7 @@ The proofs take it that Stet's store works as it says, and say nothing of a call
 
 **Proved for every change that the server can save** (src/rules.stet):
 - The portions that are collected, kept for someone or handed out never come to more than were cooked, and a morning's counts of the first two follow its members' portions.
-- What's cooked goes up or down by one with each member's portion. Otherwise it, and the number handed out, change only when a volunteer changes them while the food is on the counter. The app takes their word for what's in the pot.
+- What's cooked goes up or down by one with each member's portion. Otherwise it, and the number handed out, change only when a volunteer changes them on a morning that's being served, or is closed and not yet cleared. The app takes their word for what's in the pot.
 - Starting a morning keeps a portion of the right dish for every order that's due. No portion is added for an order that's resting or isn't due, and a portion's dish never changes.
 - Only its owner changes an order, says that they're away, or resumes it. It's resumed only while it rests. Apart from that, only a volunteer's change can add a miss or wipe one out.
 - Only a volunteer starts or ends a morning, ticks someone off, hands out a spare or closes the kitchen. Only a coordinator changes the settings.
@@ -54,7 +54,8 @@ The number of spares is public, so *how many* missed isn't hidden. The proofs co
 **Only tested:**
 - That the volunteers' exports refuse everyone else, and that no other export tells who missed. src/access.tests and src/privacy.tests find each export by themselves.
 - That a request does what was asked, such as handing out that dish or skipping those days, and the figures that volunteers are shown. src/model.tests compares these with a plain model over generated days, and src/ledger.tests compares resting with a tally.
-- Which day is today, the mail, races, lost replies and crashes, and all that the page shows.
+- Which day is today, and that a morning is started, a portion given up or a spare handed out only on its own day.
+- The mail, races, lost replies and crashes, and all that the page shows.
 
 The Korean hasn't been read by a native speaker, or seen in a Korean font. The mails about accounts are in English only.
 

@@ -153,6 +153,12 @@ pub fn add_portion(edit db: State, member_id: Str, added: Portion) {
 // `from` is the status that the person saw, so two people can't both give out the same portion.
 pub fn change_status(edit db: State, member: Reader, day: Date, from: Status, to: Status) {
   claim if succeeds { state.counts_follow(old db, db) }
+  claim if succeeds
+      and (old db).morning(day).stage is :serving
+      and from != :collected
+      and to != :collected {
+    terms.has_same_misses(old db, db)
+  }
 
   saved = portion(db, member, day) else fail calls.not_found("No portion was cooked for that day.")
   if saved.status != from { fail already(saved.status) }

@@ -4,7 +4,8 @@ import server/scenarios { anonymous, becomes_true, kill, start, wait }
 import ./door
 import ./kitchen
 import ./main { play }
-import ./scenes { march, next_day, regular, volunteer }
+import ./overview
+import ./scenes { Cook, Member, march, next_day, regular, volunteer }
 import ./sheets { figures }
 
 with scenarios
@@ -145,5 +146,88 @@ test "nothing is handed out before the start, after clearing, or if it's called 
     expect anonymous().send(Server.door.board()).service == service
     expect cook.client.send(Server.spares.hand_out(march(1), :porridge)) fails e
       and e.message == "That morning's food isn't on the counter."
+  })
+}
+
+// Ann has missed Monday and Tuesday. She came on Wednesday, but wasn't ticked off, and after
+// closing the pot was found to be empty. It's still Wednesday.
+fn forgotten_tick(is_cleared: Bool = true) -> (Cook, Member) {
+  (cook, ann, bo) = (volunteer(), regular("ann"), regular("bo", :rolls))
+  for _ in 0..2 { cook.serve([copy bo]) }
+  cook.start()
+  cook.tick(bo)
+  cook.close()
+  cook.client.send(Server.spares.remove(march(3), :porridge))
+  if is_cleared { cook.client.send(Server.kitchen.clear(march(3))) }
+  (cook, ann)
+}
+
+test "a forgotten tick is put right on a later day, though nothing was left over" with test_tabs {
+  play(() => {
+    (cook, ann) = forgotten_tick(is_cleared: each(true, false))
+    for _ in 0..each(1, 3) { next_day() }
+    expect cook.cooked() == [0, 1]
+
+    tab = cook.client.open_tab("/kitchen/history")
+    tab.click("Wednesday, March 3, 2027")
+    tab.click("ann")
+    expect tab.is_visible(
+      "That portion has already gone to someone else. "
+        + "If they did collect it, add one to what was cooked first."
+    )
+
+    tab.click("One more: Rice porridge")
+    expect not tab.is_visible("Hand out a spare: Rice porridge")
+    expect not tab.is_visible("Undo: Rice porridge")
+    tab.click("ann")
+    expect figures(tab, :porridge) == ["1", "1", "0", "0"]
+
+    mine = ann.client.send(Server.overview.mine())
+    expect mine.missed.is_empty() and not mine.is_resting
+    expect cook.cooked() == [1, 1]
+  })
+}
+
+test "a correction after the counter is cleared offers nothing to anyone" with test_tabs {
+  play(() => {
+    (cook, _) = forgotten_tick()
+    (tab, door) = (cook.client.open_tab("/kitchen"), open_tab("/spare"))
+    tab.click("One more: Rice porridge")
+    expect figures(tab, :porridge) == ["1", "0", "0", "1"]
+    wait(5s)
+    expect door.is_visible("Breakfast is over for today") and door.count(css("li")) == 0
+    expect anonymous().send(Server.door.board()).spare == 0
+    expect not tab.is_visible("Hand out a spare: Rice porridge")
+    expect cook.client.send(Server.spares.hand_out(march(3), :porridge)) fails e
+      and e.message == "That morning's food isn't on the counter."
+
+    tab.click("One fewer: Rice porridge")
+    expect figures(tab, :porridge) == ["0", "0", "0", "0"]
+    expect tab.is_disabled("One fewer: Rice porridge")
+    expect cook.client.send(Server.spares.remove(march(3), :porridge)) fails e
+      and e.message == "There are no spares of that dish left."
+  })
+}
+
+test "only a volunteer corrects what was cooked, and not on an older or called-off morning"
+    with test_tabs {
+  play(() => {
+    (cook, ann) = forgotten_tick(is_cleared: each(true, false))
+    (wednesday, thursday) = (march(3), march(4))
+    expect ann.client.send(Server.spares.add(wednesday, :porridge)) fails e and e.kind is :forbidden
+    next_day()
+    cook.start()
+    expect ann.client.send(Server.spares.add(thursday, :porridge)) fails e and e.kind is :forbidden
+    expect cook.client.send(Server.spares.add(wednesday, :porridge)) fails e
+      and e.message == "What was cooked can only be corrected until the next morning starts."
+    cook.client.send(Server.kitchen.call_off(thursday))
+    expect cook.client.send(Server.spares.add(thursday, :porridge)) fails e
+      and e.message == "That morning's food isn't on the counter."
+
+    for day in [wednesday, thursday] {
+      tab = cook.client.open_tab("/kitchen/mornings/{day}")
+      expect figures(tab, :porridge) == ["0", "0", "0", "0"]
+      expect not tab.is_visible("One more: Rice porridge")
+    }
   })
 }

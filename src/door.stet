@@ -25,6 +25,11 @@ pub data Board {
 export query board(_: User?, db: State, now: Now) -> Board by anyone {
   claim never uses private_rows.read_as
 
+  // What was cooked can still be corrected once the food is put away, but that offers nothing.
+  claim if succeeds and db.morning(calendar.today(db, now)).stage is :cleared {
+    result.service is :over and result.spare == 0 and result.by_dish.is_empty()
+  }
+
   day = calendar.today(db, now)
   counted = db.morning(day)
   service: Service = match counted.stage {

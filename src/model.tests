@@ -20,16 +20,17 @@ import ./sheets
 import ./spares
 
 type Who = ann | bo | cy
+type When = today | latest_morning | yesterday
 
 type Step =
-  | hands_out(Dish)
+  | hands_out(Dish, When)
   | gives_up(Who)
   | takes_back(Who)
   | resumes(Who)
   | is_marked(Who, Status)
   | orders(Who, odd_days: Dish, even_days: Dish?)
   | skips_tomorrow(Who)
-  | corrects(Dish, Correction)
+  | corrects(Dish, Correction, When)
   | runs(Running)
 
 type Correction = undoes_hand_out | adds_spare | removes_spare
@@ -127,10 +128,13 @@ fn Model.due(self, who: Who) -> Dish? {
 // Each of these returns whether the step is accepted, and changes nothing if it isn't.
 fn Model.apply(edit self, step: Step) -> Bool {
   match step {
-    :hands_out(dish) => return @change_pot(dish, Pot { spare: -1, handed_out: 1 })
-    :corrects(dish, :undoes_hand_out) => return @change_pot(dish, Pot { spare: 1, handed_out: -1 })
-    :corrects(dish, :adds_spare) => return @change_pot(dish, Pot { spare: 1, cooked: 1 })
-    :corrects(dish, :removes_spare) => return @change_pot(dish, Pot { spare: -1, cooked: -1 })
+    :hands_out(dish, when) => return @change_pot(when, dish, Pot { spare: -1, handed_out: 1 })
+    :corrects(dish, :undoes_hand_out, when) =>
+      return @change_pot(when, dish, Pot { spare: 1, handed_out: -1 })
+    :corrects(dish, :adds_spare, when) =>
+      return @change_pot(when, dish, Pot { spare: 1, cooked: 1 })
+    :corrects(dish, :removes_spare, when) =>
+      return @change_pot(when, dish, Pot { spare: -1, cooked: -1 })
     :gives_up(who) => return @give_up(who)
     :takes_back(who) => return @take_back(who)
     :is_marked(who, to) => return @mark(who, to)
@@ -150,9 +154,20 @@ fn Model.apply(edit self, step: Step) -> Bool {
   true
 }
 
-fn Model.change_pot(edit self, dish: Dish, change: Pot) -> Bool {
-  if @counters[@today].stage is not :serving | :closed { return false }
-  edit pot = @counters[@today].pots[Int(dish)]
+fn Model.day(self, when: When) -> Int {
+  match when {
+    :today => @today
+    :latest_morning => max(@latest, 1)
+    :yesterday => max(@today - 1, 1)
+  }
+}
+
+fn Model.change_pot(edit self, when: When, dish: Dish, change: Pot) -> Bool {
+  day = @day(when)
+  is_out = day == @today and @counters[day].stage is :serving | :closed
+  is_just_over = day == @latest and @counters[day].stage is :closed | :cleared
+  if not (is_out or (is_just_over and change.handed_out == 0)) { return false }
+  edit pot = @counters[day].pots[Int(dish)]
   if pot.spare + change.spare < 0 or pot.handed_out + change.handed_out < 0 { return false }
   pot.cooked += change.cooked
   pot.spare += change.spare
@@ -266,15 +281,18 @@ fn World.try_step(edit self, step: Step) {
 }
 
 fn World.send(self, step: Step) -> Reply {
-  (cook, today, latest) = (@cook.client, march(@model.today), march(max(@model.latest, 1)))
+  (cook, today, latest) = (@cook.client, march(@model.today), march(@model.day(:latest_morning)))
   (just_today, tomorrow) = (Span { first: today, last: today }, march(@model.today + 1))
   match step {
-    :hands_out(dish) => cook.post_call(Server.spares.hand_out(today, dish))
-    :corrects(dish, :adds_spare) => cook.post_call(Server.spares.add(today, dish))
-    :corrects(dish, :removes_spare) => cook.post_call(Server.spares.remove(today, dish))
-    :corrects(dish, :undoes_hand_out) => {
-      seen = Seen.of(@model.counters[@model.today].pots[Int(dish)].handed_out)
-      cook.post_call(Server.spares.undo_hand_out(today, dish, seen))
+    :hands_out(dish, when) => cook.post_call(Server.spares.hand_out(march(@model.day(when)), dish))
+    :corrects(dish, correction, when) => {
+      day = @model.day(when)
+      seen = Seen.of(@model.counters[day].pots[Int(dish)].handed_out)
+      match correction {
+        :adds_spare => cook.post_call(Server.spares.add(march(day), dish))
+        :removes_spare => cook.post_call(Server.spares.remove(march(day), dish))
+        :undoes_hand_out => cook.post_call(Server.spares.undo_hand_out(march(day), dish, seen))
+      }
     }
     :gives_up(who) => @members[Int(who)].client.post_call(Server.breakfast.give_up(today))
     :takes_back(who) => @members[Int(who)].client.post_call(Server.breakfast.take_back(today))

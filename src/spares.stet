@@ -8,6 +8,8 @@ import ./morning { Morning }
 import ./state { State }
 
 export mutation hand_out(_: Staff, edit db: State, now: Now, day: Date, dish: Dish) {
+  claim if succeeds { day == calendar.today(old db, now) }
+
   var counted = on_the_counter(db, now, day)
   counted.hand_out(dish)
   db.mornings.put(day, counted)
@@ -23,6 +25,8 @@ export mutation undo_hand_out(
   dish: Dish,
   handed_out: Seen<Int>,
 ) {
+  claim if succeeds { day == calendar.today(old db, now) }
+
   var counted = on_the_counter(db, now, day)
   handed_out.check_unchanged(counted.batch(dish).handed_out)
   counted.undo_hand_out(dish)

@@ -10,7 +10,6 @@ Each has been decided for now, as it says.
 - **Can the spare count give away a miss?** It goes up at closing by the number that weren't collected, as the brief asks. It never says whose they were, but someone who knows who ordered can guess, and can be sure if only one did or they all missed. The other way is to keep uncollected portions off the door's screen.
 - **Should the door say which dishes are spare after closing?** No, only how many in all. If Bo alone has rolls, "1 seaweed rolls" would tell everyone that Bo missed. Until closing it shows each dish, since those spares were given up or added, and not missed.
 - **Should the volunteers' screen hide who missed while spares are handed out?** It doesn't. After closing, "Missed" and "Resting" are shown by people's names, under the buttons for spares, so a visitor at the counter could read them. The other way is to fold the list away until the counter is cleared.
-- **Can a forgotten tick be put right when none of that dish is left over?** Only by adding one to what was cooked, which can't be done once the counter is cleared or the day ends. After that the miss stands, and may rest the order. The other way is to let volunteers correct what was cooked until the next morning starts.
 - **Does a breakfast that was ticked off count if the morning is then called off?** Yes. It was collected, so it wipes out earlier misses, although the day is shown as closed. The other way is to ignore the whole day.
 - **Is a portion still cooked if it's given up, and closing yesterday's morning then rests the order?** Yes, as a spare. Taking it off the door's count would show that someone who has that dish had missed.
 - **May two members have the same name?** Yes, and anyone can change theirs. A volunteer may then tick the wrong one, which gives the other a miss. The other way is to refuse a name that's taken, which tells a stranger who is a member.
@@ -38,6 +37,8 @@ Each has been decided for now, as it says.
 9. Nobody misses a morning until it's closed, and a closed morning isn't opened again.
 10. I can't get out of a miss by giving up the portion after closing.
 11. A day can only be skipped, or the kitchen closed for it, before its morning starts.
+12. Until the next morning starts, a volunteer can put a closed morning's forgotten tick right.
+13. No correction lets a spare be given out twice, or once the food is put away.
 
 ## Other rules that a user would notice
 - "Today" is the date in the church's time zone, which is Seoul's until a coordinator changes it.
@@ -45,10 +46,12 @@ Each has been decided for now, as it says.
 - If the church stops serving on a weekday, orders for it are kept, and count again if it comes back. Until then their owners can still see and cancel them.
 - A portion that's given up on the day is still cooked, and is spare, even if its order then changes, rests or is disabled. One that's skipped on an earlier day isn't cooked.
 - A portion that was given up can be taken back until closing, while one of that dish is still spare.
-- Closing makes the uncollected portions spare. Spares are handed out until the counter is cleared or the day ends.
+- Closing makes the uncollected portions spare. Spares are handed out, or a hand-out undone, until the counter is cleared or the day ends.
 - A morning can't be started until the one before it is closed. One that's never started counts against nobody.
 - A morning that has been started can be called off instead of closed. That counts as a day when the kitchen was closed.
-- A tick can be corrected until the next morning starts, unless its own was called off. After closing, ticking someone off takes one of the spares, and is refused if there's none of their dish.
+- A tick can be corrected until the next morning starts, unless its own was called off. After closing, ticking someone off takes one of the spares, and is refused if there's none of their dish. The refusal says to add one to what was cooked first.
+- What was cooked can be corrected, by "One more" and "One fewer", while today's morning is being served. Once a morning is closed or cleared, it can be corrected until the next one starts, whatever the date. It can't be for one that was called off, or one from an earlier day that's still open. "One fewer" needs a portion left over.
+- A correction offers nothing at the door once the counter is cleared or the day has ended.
 - A member is sent an email, in Korean and English, when their order begins to rest. If the mail is held up, it's only sent while the order is still resting.
 - Resuming starts the count of misses again from nothing. An order that isn't resting can't be resumed.
 - Days away and kitchen closures can be set up to a year ahead, and not for a day that has passed.

@@ -27,7 +27,8 @@ The proofs take it that Stet's store works as it says, and say nothing of a call
 
 **Proved for every change that the server can save** (src/rules.stet):
 - The portions that are collected, kept for someone or handed out never come to more than were cooked, and a morning's counts of the first two follow its members' portions.
-- What's cooked goes up or down by one with each member's portion. Otherwise it, and the number handed out, change only when a volunteer changes them on a morning that's being served, or is closed and not yet cleared. The app takes their word for what's in the pot.
+- What's cooked goes up or down by one with each member's portion. Otherwise it changes only when a volunteer corrects it, on a morning that's being served, or on the latest one once that's closed or cleared. The app takes their word for what's in the pot.
+- The number handed out changes only when a volunteer changes it, on a morning that's being served, or is closed and not yet cleared.
 - Starting a morning keeps a portion of the right dish for every order that's due. No portion is added for an order that's resting or isn't due, and a portion's dish never changes.
 - Only its owner changes an order, says that they're away, or resumes it. It's resumed only while it rests. Apart from that, only a volunteer's change can add a miss or wipe one out.
 - Only a volunteer starts or ends a morning, ticks someone off, hands out a spare or closes the kitchen. Only a coordinator changes the settings.
@@ -40,7 +41,9 @@ These are about changes, so they say nothing of rows that an older release saved
 
 **Proved of a member's saved rows** (src/terms.stet says it, and src/ledger.stet does it): an order rests just when three of its breakfasts were still waiting at closing, and its owner has neither collected one nor resumed since the first of them. The list of missed days has just those that count.
 
-**Proved to be accepted:** resuming a resting order, which leaves it with no misses, and starting today's morning, if the kitchen is open and every morning that has been started is earlier and over. That other fair requests are accepted is only tested.
+**Proved to be accepted:** resuming a resting order, which leaves it with no misses, and starting today's morning, if the kitchen is open and every morning that has been started is earlier and over. So is putting a forgotten tick right (src/late_ticks.stet): on any date until the next morning starts, "One more" and then the tick both succeed, and leave the member no misses and the spares as they were. That other fair requests are accepted is only tested.
+
+**Proved of the counter:** "Hand out a spare" and its "Undo" only work on the morning's own day, and the door offers nothing once today's counter is cleared.
 
 **Proved about who missed** (src/privacy.stet):
 - The door's board depends only on the settings, the closures, each morning's stage and its number of spares, which is by dish only until closing.
@@ -54,7 +57,7 @@ The number of spares is public, so *how many* missed isn't hidden. The proofs co
 **Only tested:**
 - That the volunteers' exports refuse everyone else, and that no other export tells who missed. src/access.tests and src/privacy.tests find each export by themselves.
 - That a request does what was asked, such as handing out that dish or skipping those days, and the figures that volunteers are shown. src/model.tests compares these with a plain model over generated days, and src/ledger.tests compares resting with a tally.
-- Which day is today, and that a morning is started, a portion given up or a spare handed out only on its own day.
+- Which day is today, and that a morning is started or a portion given up only on its own day.
 - The mail, races, lost replies and crashes, and all that the page shows.
 
 The Korean hasn't been read by a native speaker, or seen in a Korean font. The mails about accounts are in English only.
@@ -62,7 +65,7 @@ The Korean hasn't been read by a native speaker, or seen in a Korean font. The m
 ## Reading the code
 - src/state.stet has the saved data, src/rules.stet and src/counts.stet its rules, and src/access.stet who may see it.
 - src/morning.stet and src/record.stet are the two ideas, as plain functions: what's spare, and when an order rests. src/ledger.stet applies them to a member's rows.
-- src/terms.stet, src/ledger_specs.stet and src/privacy.stet are only for proofs, and never run.
+- src/terms.stet, src/ledger_specs.stet, src/late_ticks.stet and src/privacy.stet are only for proofs, and never run.
 - Most other files in src/ export what a screen in site/src/ calls, and have their scenes beside them.
 - Each screen's words are in a table at the end of its file, and site/catalogs/ko.json has the Korean. `stet build` lists what's untranslated.
 

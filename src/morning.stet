@@ -119,6 +119,12 @@ pub fn Morning.recount(edit self, dish: Dish, from: Status, to: Status) {
   }
 
   if is_taken(to, @stage) and not is_taken(from, @stage) and @spare(dish) <= 0 {
+    if @stage is :closed | :cleared {
+      fail calls.invalid(
+        "That portion has already gone to someone else. If they did collect it, add one to what was cooked first."
+      )
+    }
+
     fail calls.invalid("That portion has already gone to someone else.")
   }
 

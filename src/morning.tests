@@ -30,6 +30,18 @@ test "a portion that's being kept for someone isn't handed out" {
   expect morning.remove_spare(:porridge) fails _
 }
 
+test "only a late tick's refusal says to add one to what was cooked" {
+  var morning = sample_morning()
+  morning.hand_out(:rolls)
+  expect morning.recount(:rolls, :given_up, each(:waiting, :collected)) fails e
+    and e.message == "That portion has already gone to someone else."
+
+  morning.stage = each(Stage.closed, Stage.cleared)
+  for _ in 0..2 { morning.remove_spare(:porridge) }
+  expect morning.recount(:porridge, :waiting, :collected) fails e
+    and e.message.ends_with("If they did collect it, add one to what was cooked first.")
+}
+
 test "a latecomer gets their portion only while one is left" {
   var morning = Morning { ..sample_morning(), stage: :closed }
   morning.hand_out(:porridge)

@@ -99,12 +99,15 @@ pub State is saved_state.Stored {
 
     // A volunteer's change to the spares does nothing else. So starting, ticking and closing can't
     // make up a spare, or forget one that has gone.
-    is_at_counter = is_volunteer
+    only_counts = is_volunteer
       and portions.all_changes(before.portions, (_, _, _) => false)
       and mornings.all_changes(before.mornings, (day, _, _) => {
-        stage = before.morning(day).stage
-        stage is :serving | :closed and after.morning(day).stage == stage
+        after.morning(day).stage == before.morning(day).stage
       })
+
+    is_at_counter = mornings.all_changes(before.mornings, (day, _, _) => {
+      before.morning(day).stage is :serving | :closed
+    })
 
     no_hand_outs = mornings.all_changes(before.mornings, (day, _, _) => {
       (was, now) = (before.morning(day), after.morning(day))
@@ -114,15 +117,20 @@ pub State is saved_state.Stored {
 
     kept_hand_outs = tx.keeps_rule(
       "only a volunteer hands out a spare, while the food is on the counter",
-      no_hand_outs or is_at_counter,
+      no_hand_outs or (only_counts and is_at_counter),
     )
     proved require kept_hand_outs
+
+    is_correctable = mornings.all_changes(before.mornings, (day, _, _) => {
+      stage = before.morning(day).stage
+      stage is :serving or (stage is :closed | :cleared and before.latest_started() == day)
+    })
 
     cooked_follows =
       is_counted(before, after, :porridge, :cooked) and is_counted(before, after, :rolls, :cooked)
     kept_cooked = tx.keeps_rule(
-      "what's cooked follows the portions, unless a volunteer corrects it at the counter",
-      cooked_follows or is_at_counter,
+      "what's cooked follows the portions, unless a volunteer corrects the latest morning",
+      cooked_follows or (only_counts and is_correctable),
     )
     proved require kept_cooked
 

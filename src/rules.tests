@@ -178,17 +178,34 @@ test "clearing the counter or ticking someone off can't forget a spare that has 
   expect broken.contains("hands out a spare")
 }
 
-test "only a volunteer at the counter changes what's cooked, other than by a portion" {
-  (user_id, stage) = (each("ann", "vi"), each(Stage.planned, Stage.serving, Stage.cleared))
+test "only a volunteer corrects what's cooked, on a morning that was started and not called off" {
+  (user_id, stage) = (each("ann", "vi"), each(Stage.all))
   broken = broken_by(user_id, after_mornings(1, stage), db => {
     edit_porridge(edit db, batch => batch.cooked += 1)
   })
 
-  if user_id == "vi" and stage == :serving {
+  if user_id == "vi" and stage is :serving | :closed | :cleared {
     expect broken == ""
   } else {
     expect broken.contains("what's cooked")
   }
+}
+
+test "what's cooked is only corrected until the next morning starts" {
+  (stage, next) = (each(Stage.closed, Stage.cleared), each(Stage.all))
+  var before = after_mornings(1, stage)
+  set_stage(edit before, 2, next)
+  broken = broken_by("vi", before, db => edit_porridge(edit db, batch => batch.cooked += 1))
+  if next == :planned { expect broken == "" } else { expect broken.contains("what's cooked") }
+}
+
+test "correcting what's cooked can't hand out a spare once the counter is cleared" {
+  broken = broken_by("vi", after_mornings(1, :cleared), db => {
+    edit_porridge(edit db, batch => batch.cooked += 1)
+    edit_porridge(edit db, batch => batch.handed_out += 1)
+  })
+
+  expect broken.contains("hands out a spare")
 }
 
 test "giving up a portion can't add to what's cooked" {

@@ -33,17 +33,29 @@ export mutation undo_hand_out(
   db.mornings.put(day, counted)
 }
 
-// For when the pot goes further than the orders.
+// For when the pot goes further than the orders, or a late tick finds nothing left over.
 export mutation add(_: Staff, edit db: State, now: Now, day: Date, dish: Dish) {
-  var counted = on_the_counter(db, now, day)
+  var counted = open_to_correction(db, now, day)
   counted.add_spare(dish)
   db.mornings.put(day, counted)
 }
 
 export mutation remove(_: Staff, edit db: State, now: Now, day: Date, dish: Dish) {
-  var counted = on_the_counter(db, now, day)
+  var counted = open_to_correction(db, now, day)
   counted.remove_spare(dish)
   db.mornings.put(day, counted)
+}
+
+// Returns the morning if what was cooked for it may be changed. After closing, that lasts as long
+// as its ticks can be corrected.
+fn open_to_correction(db: State, now: Moment, day: Date) -> Morning {
+  counted = db.morning(day)
+  if counted.stage is not :closed | :cleared { return on_the_counter(db, now, day) }
+  if db.latest_started() != day {
+    fail calls.invalid("What was cooked can only be corrected until the next morning starts.")
+  }
+
+  counted
 }
 
 // Returns the morning if its food is out.

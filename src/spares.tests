@@ -188,6 +188,30 @@ test "a forgotten tick is put right on a later day, though nothing was left over
   })
 }
 
+test "two late ticks and a hand-out reach for one added portion at once, and just one gets it" {
+  play(() => {
+    simulate(only: [], () => {
+      (cooks, ann, bo) =
+        (["vi", "wu", "xi"].map(name => volunteer(name)), regular("ann"), regular("bo"))
+      cooks[0].start()
+      cooks[0].close()
+      for _ in 0..2 {
+        cooks[0].client.send(Server.spares.remove(march(1), :porridge))
+      }
+
+      cooks[0].client.send(Server.spares.add(march(1), :porridge))
+      replies = tasks.map_index(cooks.size, i => match i {
+        0 => cooks[i].client.post_call(Server.kitchen.mark(ann.id, march(1), :waiting, :collected))
+        1 => cooks[i].client.post_call(Server.kitchen.mark(bo.id, march(1), :waiting, :collected))
+        else => cooks[i].client.post_call(Server.spares.hand_out(march(1), :porridge))
+      })
+
+      expect replies.map(reply => reply.status()).sorted() == [200, 400, 400]
+      expect (cooks[0].cooked(), cooks[0].spare()) == ([1, 0], [0, 0])
+    })
+  })
+}
+
 test "a correction after the counter is cleared offers nothing to anyone" with test_tabs {
   play(() => {
     (cook, _) = forgotten_tick()

@@ -326,6 +326,7 @@
   "text: That portion has already been collected.": "이미 받아 가신 조식입니다.",
   "text: That portion has already been given up.": "이미 양보한 조식입니다.",
   "text: That portion has already gone to someone else.": "그 조식은 이미 다른 분께 나갔습니다.",
+  "text: That portion has already gone to someone else. If they did collect it, add one to what was cooked first.": "그 조식은 이미 다른 분께 나갔습니다. 본인이 받아 가신 것이 맞다면 먼저 조리 수량을 하나 늘려 주세요.",
   "text: That portion is already waiting to be collected.": "그 조식은 이미 수령을 기다리고 있습니다.",
   "text: That was saved, but the server's reply was lost. Please reload the page.": "저장했지만 서버의 응답을 받지 못했습니다. 화면을 새로 고쳐 주세요.",
   "text: That was saved, but this page couldn't be brought up to date. {reason}": "저장했지만 화면을 새로 고치지 못했습니다. {reason}",
@@ -375,6 +376,7 @@
   "text: Today's morning has been started. Call it off on its own screen instead.": "오늘 배식은 이미 시작했습니다. 오늘 화면에서 배식을 취소해 주세요.",
   "text: Use theirs": "바뀐 것으로 하기",
   "text: Waiting for the server. Please keep this page open.": "서버를 기다리고 있습니다. 화면을 열어 두세요.",
+  "text: What was cooked can only be corrected until the next morning starts.": "조리 수량은 다음 배식을 시작하기 전까지만 고칠 수 있습니다.",
   "text: What you had typed here has been put back.": "입력하시던 내용을 되살렸습니다.",
   "text: You aren't allowed to do that.": "권한이 없습니다.",
   "text: You don't have enough storage left for that.": "저장 공간이 부족합니다.",

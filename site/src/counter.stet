@@ -15,6 +15,7 @@ pub view Counter(sheet: Sheet) {
 
 view DishCard(sheet: Sheet, count: Count) {
   live is_out = sheet.day == sheet.today and sheet.stage is :serving | :closed
+  live may_correct = if sheet.stage is :closed | :cleared { sheet.is_latest } else { @is_out }
 
   <section class="card" aria-label={dish_name(count.dish)} data-dish={count.dish.name}>
     <h2><DishPicture dish={count.dish}/>{dish_name(count.dish)}</h2>
@@ -32,8 +33,11 @@ view DishCard(sheet: Sheet, count: Count) {
         />
       }
     </dl>
-    if @is_out {
-      <div class="actions"><SpareButtons day={sheet.day} count={count}/></div>
+    if @is_out or @may_correct {
+      <div class="actions">
+        if @is_out { <SpareButtons day={sheet.day} count={count}/> }
+        if @may_correct { <PotButtons day={sheet.day} count={count}/> }
+      </div>
     }
   </section>
 }
@@ -41,13 +45,6 @@ view DishCard(sheet: Sheet, count: Count) {
 view SpareButtons(day: Date, count: Count) {
   live name = dish_name(count.dish)
   live decision = calls.deciding_on(count.handed_out)
-
-  // Every press counts, since a cook may add several in a row.
-  action add_one() {
-    queue if running
-
-    await Server.spares.add(day, count.dish)
-  }
 
   <div class="buttons">
     <button
@@ -67,6 +64,18 @@ view SpareButtons(day: Date, count: Count) {
       {say(:undo)}
     </button>
   </div>
+}
+
+view PotButtons(day: Date, count: Count) {
+  live name = dish_name(count.dish)
+
+  // Every press counts, since a cook may add several in a row.
+  action add_one() {
+    queue if running
+
+    await Server.spares.add(day, count.dish)
+  }
+
   <div class="pot">
     <span>{say(:pot)}</span>
     <button

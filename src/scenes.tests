@@ -41,6 +41,11 @@ pub fn Member.order(self, week: Week) {
   _ = @client.send(Server.orders.save(Edit.of(saved, Choices { ..saved, week })))
 }
 
+pub fn Member.rename(self, name: Str) {
+  saved = @client.send(Server.account.my_name())
+  _ = @client.send(Server.account.rename(Edit.of(saved, Text(name))))
+}
+
 pub fn Member.give_up(self, day: Int) { @client.send(Server.breakfast.give_up(march(day))) }
 pub fn Member.take_back(self, day: Int) { @client.send(Server.breakfast.take_back(march(day))) }
 pub fn Member.resume(self) { @client.send(Server.orders.resume()) }

@@ -2,7 +2,7 @@
 import test_tabs { BrowserTab, css }
 import server/scenarios { becomes_true, wait }
 import ./main { play }
-import ./scenes { next_day, regular, volunteer }
+import ./scenes { Cook, Member, next_day, regular, volunteer }
 
 with scenarios, test_tabs
 
@@ -79,5 +79,66 @@ test "a morning that was left open comes first, and can be called off" {
     tab.click("Call off")
     tab.click("Call it off")
     expect tab.is_visible("Tuesday, March 2, 2027") and tab.is_visible("Start the morning")
+  })
+}
+
+// ## Who missed
+
+// Ann has missed Monday and Tuesday, and Bo has come. It's Wednesday, before the start.
+fn two_misses() -> (Cook, Member) {
+  (cook, ann, bo) = (volunteer(), regular("ann"), regular("bo", :rolls))
+  ann.rename("Ann")
+  bo.rename("Bo")
+  for _ in 0..2 { cook.serve([copy bo]) }
+  (cook, bo)
+}
+
+fn is_folded(tab: BrowserTab) -> Bool {
+  screen = tab.screen()
+  tab.is_visible("Show the list")
+    and not ["Ann", "Bo", "Missed", "Resting"].any(word => screen.contains(word))
+}
+
+test "closing folds the list on every screen, and it opens only where it's asked for" {
+  play(() => {
+    (cook, bo) = two_misses()
+    cook.start()
+    cook.tick(bo)
+    (first, second) =
+      (cook.client.open_tab("/kitchen"), volunteer("wu").client.open_tab("/kitchen"))
+    first.click("Close the morning")
+    expect first.is_visible("Ann will be marked as missed, and that portion becomes spare.")
+    first.click("Close it")
+    wait(5s)
+    for tab in [copy first, copy second] {
+      expect is_folded(tab) and figures(tab, :porridge) == ["1", "0", "0", "1"]
+    }
+
+    first.click("Show the list")
+    expect first.texts(css("[data-outcome=missed] :is(strong, b, .badge)"))
+      == ["Ann", "Missed", "Resting"]
+    wait(5s)
+    expect is_folded(second)
+
+    first.click("Hand out a spare: Rice porridge")
+    expect is_folded(first) and figures(first, :porridge) == ["1", "0", "1", "0"]
+    first.click("Clear the counter")
+    first.click("Clear it")
+    wait(5s)
+    expect second.is_visible("This morning is over.") and is_folded(first) and is_folded(second)
+  })
+}
+
+test "before the start, today's list shows no misses, though other screens do" {
+  play(() => {
+    tab = two_misses().0.client.open_tab("/kitchen")
+    expect tab.texts(css(".tiles strong")) == ["Ann", "Bo"] and not tab.screen().contains("Missed")
+    tab.visit("/kitchen/orders")
+    expect tab.texts(css("tbody .badge")) == ["Missed 2 in a row", "Active"]
+    tab.visit("/kitchen/mornings/2027-03-02")
+    expect tab.texts(css("[data-outcome=missed] :is(strong, b, .badge)"))
+      == ["Ann", "Missed", "Missed 2 in a row"]
+    tab.visit("/kitchen/mornings/2027-03-04")
+    expect tab.texts(css(".tiles .badge")) == ["Missed 2 in a row"]
   })
 }

@@ -2,7 +2,8 @@
 import test_tabs { BrowserTab, css }
 import server/scenarios { becomes_true, wait }
 import ./main { play }
-import ./scenes { Cook, Member, next_day, regular, volunteer }
+import ./scenes { Cook, Member, march, next_day, regular, volunteer }
+import ./spares
 
 with scenarios, test_tabs
 
@@ -140,5 +141,68 @@ test "before the start, today's list shows no misses, though other screens do" {
       == ["Ann", "Missed", "Missed 2 in a row"]
     tab.visit("/kitchen/mornings/2027-03-04")
     expect tab.texts(css(".tiles .badge")) == ["Missed 2 in a row"]
+  })
+}
+
+// What may be done on the screen that's watched, or by a volunteer at another.
+type Deed = shows | hides | hands_out | reloads | adds_one | ticks_bo | other_hands_out
+
+// Some are done before the start, some while serving, and some after each step of the ending.
+data Wednesday { has_date_in_address: Bool, is_called_off: Bool, deeds: [[Deed; 4]; 4] }
+
+// Does the deed if the screen offers it.
+fn attempt(deed: Deed, tab: BrowserTab, other: Cook, edit is_asked_for: Bool) {
+  label = match deed {
+    :shows => "Show the list"
+    :hides => "Hide the list"
+    :hands_out => "Hand out a spare: Rice porridge"
+    :adds_one => "One more: Rice porridge"
+    :ticks_bo => "Bo"
+    :reloads => {
+      is_asked_for = false
+      return tab.reload()
+    }
+    :other_hands_out => {
+      _ = other.client.post_call(Server.spares.hand_out(march(3), :porridge))
+      return
+    }
+  }
+
+  if not tab.is_visible(label) or tab.is_disabled(label) { return }
+  tab.click(label)
+  if deed is :shows { is_asked_for = true }
+  if deed is :hides | :hands_out { is_asked_for = false }
+}
+
+test "today's screen shows who missed just when a volunteer has asked it to" (day: Wednesday) {
+  set_time_limit(5m)
+  play(() => {
+    (cook, _) = two_misses()
+    address = if day.has_date_in_address { "/kitchen/mornings/2027-03-03" } else { "/kitchen" }
+    tab = volunteer("wu").client.open_tab(address)
+    var is_asked_for = false
+    for step, deeds in day.deeds {
+      match (step, day.is_called_off) {
+        (1, _) => cook.start()
+        (2, true) => cook.client.send(Server.kitchen.call_off(march(3)))
+        (2, false) => cook.close()
+        (3, false) => cook.client.send(Server.kitchen.clear(march(3)))
+        else => {}
+      }
+
+      wait(3s)
+      for deed in deeds {
+        attempt(deed, tab, cook, edit is_asked_for)
+        wait(3s)
+        screen = tab.screen()
+        expect (screen.contains("Missed") or screen.contains("Resting")) == is_asked_for
+
+        // After closing, a name that has no tick is a miss too.
+        is_closed = step >= 2 and not day.is_called_off
+        expect screen.contains("Ann") == (is_asked_for or not is_closed)
+        expect screen.contains("Bo") == screen.contains("Ann")
+        expect figures(tab, :porridge).size == if step == 0 { 1 } else { 4 }
+      }
+    }
   })
 }

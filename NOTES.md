@@ -9,7 +9,7 @@ Each has been decided for now, as it says.
 - **What about members who have no email address?** They can't have an order, since only its owner may resume one. They can be handed a spare.
 - **Can the spare count give away a miss?** It goes up at closing by the number that weren't collected, as the brief asks. It never says whose they were, but someone who knows who ordered can guess, and can be sure if only one did or they all missed. The other way is to keep uncollected portions off the door's screen.
 - **Should the door say which dishes are spare after closing?** No, only how many in all. If Bo alone has rolls, "1 seaweed rolls" would tell everyone that Bo missed. Until closing it shows each dish, since those spares were given up or added, and not missed.
-- **Should the volunteers' screen hide who missed while spares are handed out?** It doesn't. After closing, "Missed" and "Resting" are shown by people's names, under the buttons for spares, so a visitor at the counter could read them. The other way is to fold the list away until the counter is cleared.
+- **Should today's list show earlier misses once its morning is called off?** No, since people may still be at the counter. It isn't folded away, since nobody missed that morning.
 - **Does a breakfast that was ticked off count if the morning is then called off?** Yes. It was collected, so it wipes out earlier misses, although the day is shown as closed. The other way is to ignore the whole day.
 - **Is a portion still cooked if it's given up, and closing yesterday's morning then rests the order?** Yes, as a spare. Taking it off the door's count would show that someone who has that dish had missed.
 - **May two members have the same name?** Yes, and anyone can change theirs. A volunteer may then tick the wrong one, which gives the other a miss. The other way is to refuse a name that's taken, which tells a stranger who is a member.
@@ -39,6 +39,7 @@ Each has been decided for now, as it says.
 11. A day can only be skipped, or the kitchen closed for it, before its morning starts.
 12. Until the next morning starts, a volunteer can put a closed morning's forgotten tick right.
 13. No correction lets a spare be given out twice, or once the food is put away.
+14. After closing, today's screen shows who missed only when a volunteer asks.
 
 ## Other rules that a user would notice
 - "Today" is the date in the church's time zone, which is Seoul's until a coordinator changes it.
@@ -55,6 +56,7 @@ Each has been decided for now, as it says.
 - A member is sent an email, in Korean and English, when their order begins to rest. If the mail is held up, it's only sent while the order is still resting.
 - Resuming starts the count of misses again from nothing. An order that isn't resting can't be resumed.
 - Days away and kitchen closures can be set up to a year ahead, and not for a day that has passed.
-- While a morning is being served, the volunteers' list doesn't show anyone's earlier misses, since people in line can see it.
+- Before the start, and while a morning is being served, today's list doesn't show anyone's earlier misses, since people in line can see it. Other days' lists and the Orders screen do, and the question at closing names who'll be marked.
+- From closing until the day ends, today's whole list is folded away, and the counts and the buttons for spares stay in view. "Show the list" opens it on that one screen. It folds again when that screen is reloaded or left, or "Hide the list" or "Hand out a spare" is pressed on it.
 - The reason for closing the kitchen is shown to everyone, including visitors.
 - A disabled member's order is left out of any count that hasn't been fixed yet.

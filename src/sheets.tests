@@ -31,6 +31,7 @@ test "a volunteer starts a morning, ticks people off and closes it" {
     tab.click("Close it")
     expect (figures(tab, :porridge), figures(tab, :rolls))
       == (["3", "1", "0", "2"], ["1", "0", "0", "1"])
+    tab.click("Show the list")
     expect tab.texts(css("[data-outcome=missed] strong")) == ["bo", "cy"]
   })
 }
@@ -57,14 +58,17 @@ test "the list shows another volunteer's ticks, and who is close to resting" {
     (cook, ann, bo) = (volunteer(), regular("ann"), regular("bo"))
     cook.serve([bo])
     cook.serve()
-    tab = volunteer("wu").client.open_tab("/kitchen")
+    tab = volunteer("wu").client.open_tab("/kitchen/mornings/2027-03-04")
     expect tab.texts(css(".tiles .badge")) == ["Missed 2 in a row", "Missed last time"]
+    tab.click("Today")
     cook.start()
     cook.tick(bo)
     expect becomes_true(5s, () => tab.is_visible("1 still to collect"))
     expect tab.count(css(".tiles .badge")) == 0
     cook.close()
-    expect becomes_true(5s, () => tab.texts(css(".tiles .badge")) == ["Resting"])
+    expect becomes_true(5s, () => tab.is_visible("Show the list"))
+    tab.click("Show the list")
+    expect tab.texts(css(".tiles .badge")) == ["Resting"]
     expect cook.outcome(ann) == :missed
   })
 }
@@ -127,6 +131,50 @@ test "closing folds the list on every screen, and it opens only where it's asked
     first.click("Clear it")
     wait(5s)
     expect second.is_visible("This morning is over.") and is_folded(first) and is_folded(second)
+  })
+}
+
+test "a tick is corrected on the opened list, which needs no asking once the day has ended" {
+  play(() => {
+    (cook, bo) = two_misses()
+    cook.start()
+    cook.close()
+    tab = cook.client.open_tab("/kitchen/mornings/2027-03-03")
+    tab.click("Show the list")
+    tab.type("Find a name", "Bo")
+    tab.click("Bo")
+    expect cook.outcome(bo) == :collected and tab.is_visible("Hide the list")
+    tab.reload()
+    expect is_folded(tab)
+
+    next_day()
+    later = cook.client.open_tab("/kitchen/mornings/2027-03-03")
+    expect later.texts(css("[data-outcome=missed] strong")) == ["Ann"]
+    expect not later.is_visible("Show the list") and not later.is_visible("Hide the list")
+  })
+}
+
+test "the list folds as soon as a spare is asked for, even if the server can't be reached" {
+  play(() => {
+    (cook, _) = two_misses()
+    cook.start()
+    cook.close()
+    tab = cook.client.open_tab("/kitchen")
+    tab.click("Show the list")
+    tab.set_network(:offline)
+    tab.click("Hand out a spare: Rice porridge")
+    expect is_folded(tab)
+  })
+}
+
+test "the question at closing goes away if another volunteer closes first" {
+  play(() => {
+    (cook, _) = two_misses()
+    cook.start()
+    tab = volunteer("wu").client.open_tab("/kitchen")
+    tab.click("Close the morning")
+    cook.close()
+    expect becomes_true(5s, () => is_folded(tab))
   })
 }
 

@@ -7,13 +7,14 @@ import ../../src/sheets { Count, Sheet }
 import ../../src/spares
 import ./dishes { DishPicture, dish_name }
 
-pub view Counter(sheet: Sheet) {
+// `on.hand_out` is called at the press, whether or not there's a spare to give.
+pub view Counter(sheet: Sheet, on.hand_out) {
   <div class="counter">
-    for count in sheet.counts { <DishCard sheet={sheet} count={count}/> }
+    for count in sheet.counts { <DishCard sheet={sheet} count={count} on.hand_out={on.hand_out()}/> }
   </div>
 }
 
-view DishCard(sheet: Sheet, count: Count) {
+view DishCard(sheet: Sheet, count: Count, on.hand_out) {
   live is_out = sheet.day == sheet.today and sheet.stage is :serving | :closed
   live may_correct = if sheet.stage is :closed | :cleared { sheet.is_latest } else { @is_out }
 
@@ -35,14 +36,14 @@ view DishCard(sheet: Sheet, count: Count) {
     </dl>
     if @is_out or @may_correct {
       <div class="actions">
-        if @is_out { <SpareButtons day={sheet.day} count={count}/> }
+        if @is_out { <SpareButtons day={sheet.day} count={count} on.hand_out={on.hand_out()}/> }
         if @may_correct { <PotButtons day={sheet.day} count={count}/> }
       </div>
     }
   </section>
 }
 
-view SpareButtons(day: Date, count: Count) {
+view SpareButtons(day: Date, count: Count, on.hand_out) {
   live name = dish_name(count.dish)
   live decision = calls.deciding_on(count.handed_out)
 
@@ -51,7 +52,10 @@ view SpareButtons(day: Date, count: Count) {
       class="hand-out"
       aria-label="{say(:hand_out)}: {@name}"
       disabled={count.spare == 0}
-      on.click={await Server.spares.hand_out(day, count.dish)}
+      on.click={
+        on.hand_out()
+        await Server.spares.hand_out(day, count.dish)
+      }
     >
       {say(:hand_out)}
     </button>

@@ -22,6 +22,7 @@ view DayScreen(day: Date) at "/kitchen/mornings/{day}" in KitchenLayout {
 }
 
 view MorningSheet(sheet: Sheet) {
+  var is_list_asked_for = false
   live is_shut = sheet.stage is :planned and (not sheet.is_kitchen_open or sheet.day < sheet.today)
 
   <title>{locale.date(sheet.day, :full)}</title>
@@ -38,8 +39,8 @@ view MorningSheet(sheet: Sheet) {
     <p class="alert warning">{say(:left_open)}</p>
   }
   if not @is_shut {
-    <Counter sheet={sheet}/>
-    <TickList sheet={sheet}/>
+    <Counter sheet={sheet} on.hand_out={@is_list_asked_for = false}/>
+    <TickList sheet={sheet} is_asked_for={edit @is_list_asked_for}/>
   }
 }
 

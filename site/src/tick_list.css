@@ -1,5 +1,6 @@
 .heading { display: flex; flex-wrap: wrap; gap: .5rem 1rem; align-items: center; justify-content: space-between }
 .heading h2 { margin: 0 }
+.heading button { margin-inline-end: auto }
 .heading input { flex: 1 1 12rem; max-width: 22rem }
 
 .tiles { display: grid; grid-template-columns: repeat(auto-fill, minmax(min(100%, 20rem), 1fr)); gap: .5rem; margin: 0; padding: 0; list-style: none }

@@ -10,10 +10,14 @@ import ../../src/sheets { Line, Sheet }
 import ./dishes { DishPicture, dish_name }
 import ./outcomes { MissesBadge, outcome_name }
 
-pub view TickList(sheet: Sheet) {
+pub view TickList(sheet: Sheet, edit is_asked_for: Bool) {
   var search = ""
   live shown = by_name(sheet.lines.filter(line => text_search.contains(line.name, @search)))
   live waiting = sheet.lines.count(line => line.outcome is :waiting)
+
+  // After closing, visitors come to the counter for spares, and even an empty box shows a miss.
+  live folds = sheet.stage is :closed | :cleared and sheet.day >= sheet.today
+  live is_folded = @folds and not @is_asked_for
 
   <section class="stack">
     <div class="heading">
@@ -24,7 +28,12 @@ pub view TickList(sheet: Sheet) {
           {say(:orders(sheet.lines.size))}
         }
       </h2>
-      if not sheet.lines.is_empty() {
+      if @folds {
+        <button on.click={@is_asked_for = not @is_asked_for}>
+          if @is_folded { {say(:show)} } else { {say(:hide)} }
+        </button>
+      }
+      if not sheet.lines.is_empty() and not @is_folded {
         <input
           type="search"
           aria-label={say(:search)}
@@ -33,14 +42,16 @@ pub view TickList(sheet: Sheet) {
         />
       }
     </div>
-    if @shown.is_empty() {
-      <p class="empty">
-        if sheet.lines.is_empty() { {say(:no_orders)} } else { {say(:no_match)} }
-      </p>
+    if not @is_folded {
+      if @shown.is_empty() {
+        <p class="empty">
+          if sheet.lines.is_empty() { {say(:no_orders)} } else { {say(:no_match)} }
+        </p>
+      }
+      <ul class="tiles">
+        for line in @shown { <Tile sheet={sheet} line={line}/> }
+      </ul>
     }
-    <ul class="tiles">
-      for line in @shown { <Tile sheet={sheet} line={line}/> }
-    </ul>
   </section>
 }
 
@@ -54,9 +65,6 @@ view Tile(sheet: Sheet, line: Line) {
   live is_serving = sheet.stage is :serving
   live may_tick = @is_serving
     or (sheet.is_latest and sheet.stage is :closed | :cleared and @status is not :given_up)
-
-  // While they're serving, the people in the line can see the volunteers' screen.
-  live shows_misses = not @is_serving and (sheet.is_latest or sheet.day >= sheet.today)
 
   fn mark(to: Status) {
     await Server.kitchen.mark(line.member_id, sheet.day, @status, to)
@@ -72,7 +80,7 @@ view Tile(sheet: Sheet, line: Line) {
       on.click={await mark(if @status is :collected { :waiting } else { :collected })}
     >
       if sheet.stage is not :planned { <span class="box"><Icon name={icons.check}/></span> }
-      <Details line={line} shows_misses={@shows_misses}/>
+      <Details sheet={sheet} line={line}/>
     </button>
     if @is_serving and @status is :waiting {
       <button
@@ -95,7 +103,7 @@ view Tile(sheet: Sheet, line: Line) {
   </li>
 }
 
-view Details(line: Line, shows_misses: Bool) {
+view Details(sheet: Sheet, line: Line) {
   <span class="details">
     <strong>{line.name}</strong>
     <small>
@@ -104,8 +112,15 @@ view Details(line: Line, shows_misses: Bool) {
       if line.outcome is :given_up | :missed { <b>{outcome_name(line.outcome)}</b> }
     </small>
     if not line.note.is_blank() { <em>{line.note}</em> }
-    if shows_misses { <MissesBadge misses={line.misses}/> }
+    if shows_misses(sheet) { <MissesBadge misses={line.misses}/> }
   </span>
+}
+
+// People at the counter can see today's list, and one that's being served. So today's only has
+// misses after closing, when it's folded away until a volunteer asks.
+fn shows_misses(sheet: Sheet) -> Bool {
+  if sheet.day == sheet.today { return sheet.stage is :closed | :cleared }
+  sheet.stage is not :serving and (sheet.is_latest or sheet.day > sheet.today)
 }
 
 fn status_of(line: Line) -> Status {
@@ -119,6 +134,8 @@ fn status_of(line: Line) -> Status {
 table Say                   | text: Literal? {
   still_waiting(count: Int) | `{count, plural, =0 {Nobody is waiting} other {# still to collect}}`
   orders(count: Int)        | `{count, plural, one {# order} other {# orders}}`
+  show | `Show the list`
+  hide | `Hide the list`
   search                    | `Find a name`
   no_orders                 | `There are no orders for this morning.`
   no_match                  | `Nobody on the list has that name.`

@@ -72,3 +72,72 @@ test "a namesake who has no order counts, until she's disabled or changes her na
     expect tab.texts(css(".tiles strong")) == ["Grace Kim"]
   })
 }
+
+// Spellings that have the same `name_number` are the same name.
+table Spelling        | text: Str                      | name_number: Int {
+  plain               | "Grace Kim"                    | 1
+  lower_case          | "grace kim"                    | 1
+  run_together        | " GRACEKIM "                   | 1
+  no_break_space      | "Grace\u{a0}Kim"               | 1
+  longer              | "Grace Kimm"                   | 2
+  korean              | "김영희"                       | 3
+  wide_space          | "김\u{3000}영 희"              | 3
+  zero_width_space    | "김\u{200b}영희"               | 3
+  letter_by_letter    | "\u{1100}\u{1175}\u{11b7}영희" | 3
+  accented            | "Émile"                        | 4
+  accented_lower_case | "émile"                        | 4
+  unaccented          | "Emile"                        | 5
+}
+
+type Account = ordering | no_order | only_invited | disabled | disabled_after_start
+data Churchgoer { spelling: Spelling, account: Account }
+
+test "an address is shown just where another member who isn't disabled has that name" (
+  church: [Churchgoer; 5],
+) {
+  set_time_limit(5m)
+  play(() => {
+    cook = volunteer()
+    var disabled_later = List<Text>()
+    for i, Churchgoer { spelling, account } in church {
+      if account is :only_invited {
+        cook.client.send(Server.people.invite(Text(spelling.text), "m{i}@example.com", :member))
+        continue
+      }
+
+      member = regular_called(spelling.text, "m{i}")
+      match account {
+        :no_order => member.order(List.filled(7, none))
+        :disabled => cook.client.send(Server.people.set_disabled(member.id, true))
+        :disabled_after_start => disabled_later.push(member.id)
+        else => {}
+      }
+    }
+
+    cook.start()
+    for id in disabled_later { cook.client.send(Server.people.set_disabled(id, true)) }
+
+    var on_tiles = List<Text>(), in_orders = List<Text>()
+    for i, one in church {
+      has_namesake = church.count(
+        other => other.spelling.name_number == one.spelling.name_number and other.is_enabled()
+      ) > Int(one.is_enabled())
+      if not has_namesake { continue }
+      if one.account is :ordering | :disabled_after_start { on_tiles.push("m{i}@example.com") }
+      if one.account is :ordering { in_orders.push("m{i}@example.com") }
+    }
+
+    tab = cook.client.open_tab("/kitchen/orders")
+    expect addresses(tab) == in_orders
+    tab.click("Today")
+    expect addresses(tab) == on_tiles
+    expect tab.count(css(".tiles button[aria-label*='@']")) == 2 * on_tiles.size
+    tab.click("Close the morning")
+    question = tab.texts(css("dialog")).join("")
+    for i in 0..church.size {
+      expect question.contains("m{i}@") == on_tiles.has("m{i}@example.com")
+    }
+  })
+}
+
+fn Churchgoer.is_enabled(self) -> Bool { @account is not :disabled | :disabled_after_start }

@@ -111,3 +111,22 @@ test "only volunteers can tell what a member's email address is" {
     pry(bo, day: 4, about: [copy bo])
   })
 }
+
+test "only volunteers can tell that a name is shared" {
+  set_time_limit(5m)
+  two_worlds.run(play, worlds => {
+    (admin, bo) = (signed_in("admin"), regular("bo"))
+    cook = Cook { client: admin }
+    for _ in 0..3 { cook.serve() }  // so that Bo has an order to resume
+    _ = worlds.secretly_either(
+      owner: admin,
+      outsiders: [copy bo.client, anonymous()],
+      () => admin.post_call(Server.people.invite("bo", "ann@example.com", :member)),
+      () => admin.post_call(Server.people.invite("al", "ann@example.com", :member)),
+    )
+
+    pry(bo, day: 4, about: [copy bo])
+    bo.rename("al")
+    pry(bo, day: 4, about: [copy bo])
+  })
+}

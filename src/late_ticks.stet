@@ -20,7 +20,10 @@ pub fn can_be_put_right(
 ) -> ProofOnly<Bool> fails nothing {
   proved require terms.portion(db, member_id, day) == Portion { day, dish, status: :waiting }
   proved require db.morning(day).stage is :closed | :cleared and db.morning(day).has_enough()
-  proved require every later: Date { if day < later { db.morning(later).stage is :planned } }
+  proved require every later: Date {
+    if day < later { db.morning(later).stage is :planned }
+  }
+
   claim result
   claim terms.portion(db, member_id, day)?.status == :collected
   claim every other: Date { not terms.is_miss(db, member_id, other) }

@@ -10,7 +10,9 @@ import ./dishes { DishPicture, dish_name }
 // `on.hand_out` is called at the press, whether or not there's a spare to give.
 pub view Counter(sheet: Sheet, on.hand_out) {
   <div class="counter">
-    for count in sheet.counts { <DishCard sheet={sheet} count={count} on.hand_out={on.hand_out()}/> }
+    for count in sheet.counts {
+      <DishCard sheet={sheet} count={count} on.hand_out={on.hand_out()}/>
+    }
   </div>
 }
 
@@ -36,7 +38,9 @@ view DishCard(sheet: Sheet, count: Count, on.hand_out) {
     </dl>
     if @is_out or @may_correct {
       <div class="actions">
-        if @is_out { <SpareButtons day={sheet.day} count={count} on.hand_out={on.hand_out()}/> }
+        if @is_out {
+          <SpareButtons day={sheet.day} count={count} on.hand_out={on.hand_out()}/>
+        }
         if @may_correct { <PotButtons day={sheet.day} count={count}/> }
       </div>
     }

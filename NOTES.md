@@ -12,14 +12,14 @@ Each has been decided for now, as it says.
 - **Should today's list show earlier misses once its morning is called off?** No, since people may still be at the counter. It isn't folded away, since nobody missed that morning.
 - **Does a breakfast that was ticked off count if the morning is then called off?** Yes. It was collected, so it wipes out earlier misses, although the day is shown as closed. The other way is to ignore the whole day.
 - **Is a portion still cooked if it's given up, and closing yesterday's morning then rests the order?** Yes, as a spare. Taking it off the door's count would show that someone who has that dish had missed.
-- **May two members have the same name?** Yes, and anyone can change theirs. A volunteer may then tick the wrong one, which gives the other a miss. The other way is to refuse a name that's taken, which tells a stranger who is a member.
+- **Does someone who has been invited, and hasn't accepted, count as a namesake?** Yes, as any account does that isn't disabled.
 - **May anyone who has an email address join and order?** Yes, and a volunteer can disable them. To allow only those who are invited, change share/joining.stet.
 
 ## Rules that must always hold
 
 ### Who may see and do what
 - A **visitor** sees the church's name, when breakfast is served, and how many portions are spare. They see nobody's name, and after closing, no dish.
-- A **member** also sees and changes their own order, gives up their own portions, and sees their own record. They see nothing of anyone else's.
+- A **member** also sees and changes their own order, gives up their own portions, and sees their own record. They see nothing of anyone else's. Neither they nor a visitor is ever told that a name is shared.
 - A **volunteer** is a member who also sees every order and record, runs each morning, closes the kitchen for a day, and invites or disables members.
 - A **coordinator** is a volunteer who also gives out roles and changes the church's settings.
 
@@ -58,5 +58,6 @@ Each has been decided for now, as it says.
 - Days away and kitchen closures can be set up to a year ahead, and not for a day that has passed.
 - Before the start, and while a morning is being served, today's list doesn't show anyone's earlier misses, since people in line can see it. Other days' lists and the Orders screen do, and the question at closing names who'll be marked.
 - From closing until the day ends, today's whole list is folded away, and the counts and the buttons for spares stay in view. "Show the list" opens it on that one screen. It folds again when that screen is reloaded or left, or "Hide the list" or "Hand out a spare" is pressed on it.
+- Members may share a name. Where another member who isn't disabled has the same one, ignoring spaces, invisible characters and letter case, volunteers see the email address with it: on the tile and its buttons' spoken labels, in the question at closing, and on the Orders screen. That's so even if the namesake has no portion that day. Other names have no address there.
 - The reason for closing the kitchen is shown to everyone, including visitors.
 - A disabled member's order is left out of any count that hasn't been fixed yet.

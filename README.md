@@ -57,6 +57,7 @@ The number of spares is public, so *how many* missed isn't hidden. The proofs co
 **Only tested:**
 - That the volunteers' exports refuse everyone else, and that no other export tells who missed. src/access.tests and src/privacy.tests find each export by themselves.
 - That a request does what was asked, such as handing out that dish or skipping those days, and the figures that volunteers are shown. src/model.tests compares these with a plain model over generated days, and src/ledger.tests compares resting with a tally.
+- That namesakes' addresses are shown to volunteers, and that nobody else can tell that a name is shared (src/namesakes.tests and src/privacy.tests).
 - Which day is today, and that a morning is started or a portion given up only on its own day.
 - The mail, races, lost replies and crashes, and all that the page shows. That includes folding today's list away, which src/sheets.tests tries with generated presses.
 

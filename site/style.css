@@ -60,3 +60,6 @@ fieldset[name=code] { display: contents }
 @media (max-width: 40rem) {
   .sections { justify-content: space-between; gap: .5rem; font-size: .88rem }
 }
+
+/* The question at closing may have a long email address in it. */
+dialog p { overflow-wrap: anywhere }

@@ -23,7 +23,7 @@ test "two members who have the same name are told apart by their addresses" {
     tab = cook.client.open_tab("/kitchen")
     tab.click("Start the morning")
     expect addresses(tab) == ["yh1@example.com", "yh2@example.com"]
-    expect tab.has_text(css(".tiles li", text: "김영희"), "yh1@example.com")
+    expect tab.has_text(css(".tiles li", showing: "김영희"), "yh1@example.com")
     tab.click("bo")
     tab.click("Not coming: 김영희 (yh1@example.com)")
     tab.click("Put back: 김영희 (yh1@example.com)")
@@ -38,7 +38,9 @@ test "two members who have the same name are told apart by their addresses" {
     expect [first, second, bo].map(it => cook.outcome(it)) == [:collected, :missed, :collected]
     tab.click("Orders")
     expect addresses(tab) == ["yh1@example.com", "yh2@example.com"]
-    expect tab.has_text(css("tbody tr", text: "yh2@example.com"), "Missed last time")
+    expect tab.has_text(css("tbody tr", showing: "yh2@example.com"), "Missed last time")
+    tab.type("Search", "yh2")
+    expect becomes_true(5s, () => tab.texts(css(".who b")) == ["김 영희"])
 
     for (member, other_name, other_login) in [
       (first, "김 영희", "yh2"),

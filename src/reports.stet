@@ -1,20 +1,23 @@
 // What volunteers look back over: every standing order, and the mornings that have been served.
 import fields
 import time { Date }
-import server/backend { Staff }
+import server/backend { Request, Staff }
 import ../share/menu { Dish, Week }
 import ./access
 import ./account
 import ./ledger
 import ./morning { Morning }
-import ./state { State }
+import ./namesakes
+import ./state { database, State }
 
 pub type OrderState = active | missing | resting
 
-// `missed` has the days that count toward a rest, oldest first.
+// `email` is only given if their name is shared. `missed` has the days that count toward a rest,
+// oldest first.
 pub data ListedOrder {
   id: Text,
   name: Text,
+  email: Text?,
   note: Text,
   week: Week,
   state: OrderState,
@@ -23,12 +26,16 @@ pub data ListedOrder {
 
 pub ListedOrder is fields.Fields
 
-export query orders(staff: Staff, db: State) -> List<ListedOrder> {
-  db.members_ordering().filter_map(id => listed_order(db, staff, id))
+export query orders(request: Request, staff: Staff) -> List<ListedOrder> {
+  accounts = database.members().list().items
+  database.read(request, db => {
+    emails = namesakes.emails(db, staff, accounts)
+    db.members_ordering().filter_map(id => listed_order(db, staff, emails, id))
+  })
 }
 
 // Returns none for a member who has taken every day off their order.
-fn listed_order(db: State, staff: Staff, id: Str) -> ListedOrder? {
+fn listed_order(db: State, staff: Staff, emails: Map<Text, Text>, id: Str) -> ListedOrder? {
   member = access.for_volunteer(staff, id)
   choices = ledger.order(db, member).choices
   if choices.is_empty() { return none }
@@ -45,6 +52,7 @@ fn listed_order(db: State, staff: Staff, id: Str) -> ListedOrder? {
   ListedOrder {
     id,
     name: account.name_of(db, id),
+    email: emails.get(id),
     note: choices.note,
     week: choices.week,
     state,

@@ -1,6 +1,6 @@
 // A morning's list, as the volunteers see it.
 import time { Date }
-import server/backend { Now, Staff }
+import server/backend { Now, Request, Staff }
 import ../share/menu { Dish }
 import ./access
 import ./account
@@ -8,15 +8,18 @@ import ./calendar
 import ./kitchen
 import ./ledger
 import ./morning { Morning, Stage }
+import ./namesakes
 import ./record { Outcome }
-import ./state { Portion, State }
+import ./state { database, Portion, State }
 
 pub data Count { key dish: Dish, cooked: Int, collected: Int, handed_out: Int, spare: Int }
 
-// `misses` is how many the member has missed in a row, as things stand now.
+// `email` is only given if their name is shared. `misses` is how many the member has missed in a
+// row, as things stand now.
 pub data Line {
   key member_id: Text,
   name: Text,
+  email: Text?,
   note: Text,
   dish: Dish,
   outcome: Outcome,
@@ -36,16 +39,25 @@ pub data Sheet {
 
 // With no day, this gives the morning that needs the volunteers. That's today's, unless an earlier
 // one was left open.
-export query sheet(staff: Staff, db: State, now: Now, asked: Date?) -> Sheet {
+export query sheet(request: Request, staff: Staff, now: Now, asked: Date?) -> Sheet {
+  accounts = database.members().list().items
+  database.read(
+    request,
+    db => sheet_of(db, staff, now, asked, namesakes.emails(db, staff, accounts)),
+  )
+}
+
+fn sheet_of(db: State, staff: Staff, now: Moment, asked: Date?, emails: Map<Text, Text>) -> Sheet {
   (today, latest) = (calendar.today(db, now), db.latest_started())
   left_open = if latest is some(it) and db.morning(it).stage is :serving { latest } else { none }
   day = asked else left_open else today
 
   due = if day < today { [] } else { kitchen.orders_due(db, staff, day) }
-  var lines = due.map(((id, dish)) => line(db, staff, id, Portion { day, dish, status: :waiting }))
+  var lines =
+    due.map(((id, dish)) => line(db, staff, emails, id, Portion { day, dish, status: :waiting }))
   for member_id in db.members_served(day) {
     portion = ledger.portion(db, access.for_volunteer(staff, member_id), day) else continue
-    lines.push(line(db, staff, member_id, portion))
+    lines.push(line(db, staff, emails, member_id, portion))
   }
 
   Sheet {
@@ -74,11 +86,18 @@ fn counts(counted: Morning) -> List<Count> {
   })
 }
 
-fn line(db: State, staff: Staff, member_id: Str, portion: Portion) -> Line {
+fn line(
+  db: State,
+  staff: Staff,
+  emails: Map<Text, Text>,
+  member_id: Str,
+  portion: Portion,
+) -> Line {
   member = access.for_volunteer(staff, member_id)
   Line {
     member_id,
     name: account.name_of(db, member_id),
+    email: emails.get(member_id),
     note: ledger.order(db, member).choices.note,
     dish: portion.dish,
     outcome: ledger.entry(db, portion).outcome,

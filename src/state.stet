@@ -37,7 +37,7 @@ pub PortionIndexes is store.Indexes<(Text, Date), Private<Portion>> {
 pub type State {
   pub church: Church = Church {},
 
-  // By user id. Show these to others, and not email addresses.
+  // By user id. Show these to others. Only volunteers are shown email addresses.
   pub names: store.Table<Text, UserName> = store.Table(),
   pub leavers: store.Table<Text, Moment> = store.Table(),         // when each account was disabled
   pub orders: store.Table<Text, Private<Order>> = store.Table(),  // by member

@@ -13,7 +13,7 @@ view OrdersScreen() at "/kitchen/orders" in KitchenLayout {
   live orders = await Server.reports.orders()
   live states = OrderState.all.map(it => FilterOption { value: it.name, label: state_name(it) })
   live columns = [
-    data_table.column("name", say(:name), also_shows: ["note"]),
+    data_table.column("name", say(:name), also_shows: ["email", "note"]),
     data_table.column("days", say(:days), has_data: false),
     data_table.column("state", say(:state), options: @states),
     data_table.column("missed_on", say(:missed_on), has_data: false),
@@ -32,7 +32,11 @@ view OrdersScreen() at "/kitchen/orders" in KitchenLayout {
 
 view Cell(order: ListedOrder, field: Str) {
   match field {
-    "name" => <span class="who"><b>{order.name}</b><small>{order.note}</small></span>
+    "name" => <span class="who">
+      <b>{order.name}</b>
+      if order.email is some(email) { <span class="address">{email}</span> }
+      <small>{order.note}</small>
+    </span>
     "days" => <WeekStrip week={order.week}/>
     "state" if order.state is :active => <span class="badge success">{say(:active)}</span>
     "state" => <MissesBadge misses={order.missed.size}/>

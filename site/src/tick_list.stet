@@ -60,6 +60,11 @@ pub fn by_name(take lines: List<Line>) -> List<Line> {
   lines
 }
 
+// Says who someone is in one piece of text, which tells namesakes apart.
+pub fn label_of(line: Line) -> Text {
+  if line.email is some(email) { "{line.name} ({email})" } else { line.name }
+}
+
 view Tile(sheet: Sheet, line: Line) {
   live status = status_of(line)
   live is_serving = sheet.stage is :serving
@@ -74,7 +79,7 @@ view Tile(sheet: Sheet, line: Line) {
     <button
       class="plain tick"
       role="checkbox"
-      aria-label={line.name}
+      aria-label={label_of(line)}
       aria-checked={@status is :collected}
       disabled={not @may_tick}
       on.click={await mark(if @status is :collected { :waiting } else { :collected })}
@@ -85,7 +90,7 @@ view Tile(sheet: Sheet, line: Line) {
     if @is_serving and @status is :waiting {
       <button
         class="ghost small"
-        aria-label="{say(:not_coming)}: {line.name}"
+        aria-label="{say(:not_coming)}: {label_of(line)}"
         on.click={await mark(:given_up)}
       >
         {say(:not_coming)}
@@ -94,7 +99,7 @@ view Tile(sheet: Sheet, line: Line) {
     if @is_serving and @status is :given_up {
       <button
         class="ghost small"
-        aria-label="{say(:put_back)}: {line.name}"
+        aria-label="{say(:put_back)}: {label_of(line)}"
         on.click={await mark(:waiting)}
       >
         {say(:put_back)}
@@ -106,6 +111,7 @@ view Tile(sheet: Sheet, line: Line) {
 view Details(sheet: Sheet, line: Line) {
   <span class="details">
     <strong>{line.name}</strong>
+    if line.email is some(email) { <span class="address">{email}</span> }
     <small>
       <DishPicture dish={line.dish}/>
       <span>{dish_name(line.dish)}</span>
@@ -134,8 +140,8 @@ fn status_of(line: Line) -> Status {
 table Say                   | text: Literal? {
   still_waiting(count: Int) | `{count, plural, =0 {Nobody is waiting} other {# still to collect}}`
   orders(count: Int)        | `{count, plural, one {# order} other {# orders}}`
-  show | `Show the list`
-  hide | `Hide the list`
+  show                      | `Show the list`
+  hide                      | `Hide the list`
   search                    | `Find a name`
   no_orders                 | `There are no orders for this morning.`
   no_match                  | `Nobody on the list has that name.`

@@ -8,6 +8,7 @@ import ./main { play }
 import ./orders
 import ./people { invited }
 import ./scenes { Cook, march, regular }
+import ./spares
 
 // This fails if a user can see or change what's another's, or use what's only for volunteers. It
 // finds each export by itself. What the app is meant to share is listed here.
@@ -46,6 +47,8 @@ fn set_up_users(name: Str) -> Customer {
   expect signed_out.post("/_calls/sign_out", "").status() == 204
   ((clerk, _), (leaver, leaver_id)) =
     (invited("clerk-{name}", :volunteer), invited("left-{name}", :volunteer))
+  admin.send(Server.spares.add(march(3), :rolls))
+  admin.send(Server.spares.remove(march(3), :rolls))
   member.send(Server.orders.resume())
   member.send(Server.breakfast.give_up(march(4)))
   member.send(Server.breakfast.take_back(march(4)))

@@ -36,6 +36,18 @@ test "a volunteer starts a morning, ticks people off and closes it" {
   })
 }
 
+test "the cooks are told to start the morning before they cook, in both languages" {
+  play(() => {
+    tab = volunteer().client.open_tab("/kitchen")
+    tab.click("Korean")
+    expect tab.texts(css("main header button")) == ["수량 확정하고 시작"]
+    expect tab.has_text(css("hgroup p"), "조리하기 전에 “수량 확정하고 시작” 버튼을 눌러 주세요.")
+    tab.click("English")
+    expect tab.texts(css("main header button")) == ["Start the morning"]
+    expect tab.has_text(css("hgroup p"), "Press “Start the morning” before you cook.")
+  })
+}
+
 test "a volunteer finds a name, and undoes a wrong tick" {
   play(() => {
     (cook, ann, _) = (volunteer(), regular("ann"), regular("bo"))

@@ -48,6 +48,17 @@ test "the cooks are told to start the morning before they cook, in both language
   })
 }
 
+test "wherever a morning can be started, the line under the date names that button" {
+  play(() => {
+    tab = volunteer().client.open_tab("/kitchen")
+    if each(true, false) { tab.click("Korean") }
+    start_button = tab.texts(css("main header button")).join("")
+    tab.visit(each("/kitchen", "/kitchen/mornings/2027-03-01", "/kitchen/mornings/2027-03-02"))
+    expect tab.has_text(css("hgroup p"), start_button)
+      == (tab.count(css("main header button")) == 1)
+  })
+}
+
 test "a volunteer finds a name, and undoes a wrong tick" {
   play(() => {
     (cook, ann, _) = (volunteer(), regular("ann"), regular("bo"))

@@ -43,7 +43,7 @@ Each has been decided for now, as it says.
 
 ## Other rules that a user would notice
 - "Today" is the date in the church's time zone, which is Seoul's until a coordinator changes it.
-- The cooking count follows the orders until a volunteer starts the morning. After that, a new, changed or resumed order counts from the next day.
+- The cooking count follows the orders until a volunteer starts the morning, which today's screen tells them to do before they cook. After that, a new, changed or resumed order counts from the next day.
 - If the church stops serving on a weekday, orders for it are kept, and count again if it comes back. Until then their owners can still see and cancel them.
 - A portion that's given up on the day is still cooked, and is spare, even if its order then changes, rests or is disabled. One that's skipped on an earlier day isn't cooked.
 - A portion that was given up can be taken back until closing, while one of that dish is still spare.

@@ -126,9 +126,10 @@
   "site/src/morning_screen.Say.closed: Closed. What wasn't collected is spare.": "마감했습니다. 받아 가지 않은 조식은 여분이 됩니다.",
   "site/src/morning_screen.Say.kitchen_closed: There's no breakfast on this day.": "이날은 조식이 없습니다.",
   "site/src/morning_screen.Say.left_open: This morning was left open. Check its ticks and close it, and then you can start today's.": "이날 배식이 마감되지 않았습니다. 체크를 확인하고 마감하시면 오늘 배식을 시작할 수 있습니다.",
-  "site/src/morning_screen.Say.planned: Not started. The count follows the orders until the morning starts.": "시작 전입니다. 배식을 시작할 때까지 수량이 신청에 따라 바뀝니다.",
+  "site/src/morning_screen.Say.planned: Not started. The count follows the orders until the morning starts.": "시작 전입니다. 수량은 확정할 때까지 신청에 따라 바뀝니다.",
   "site/src/morning_screen.Say.serving: Being served. Tick people off as they collect.": "배식 중입니다. 받아 가시는 분을 체크해 주세요.",
-  "site/src/morning_screen.Say.start: Start the morning": "배식 시작",
+  "site/src/morning_screen.Say.start: Start the morning": "수량 확정하고 시작",
+  "site/src/morning_screen.Say.start_first: Not started. Press “Start the morning” before you cook. The count follows the orders until then.": "시작 전입니다. 조리하기 전에 “수량 확정하고 시작” 버튼을 눌러 주세요. 그때까지는 수량이 신청에 따라 바뀝니다.",
   "site/src/order_screen.Say.introduction: Choose the mornings when you come, and we'll cook for you every week. After three uncollected breakfasts in a row, your order rests until you resume it.": "오시는 요일을 고르시면 매주 준비해 드립니다. 세 번 연속 받아 가지 않으시면 다시 신청하실 때까지 신청이 쉽니다.",
   "site/src/order_screen.Say.not_served: There's no breakfast on this day for now. Your order will count if it starts again.": "지금은 이 요일에 조식이 없습니다. 다시 시작되면 신청하신 대로 준비합니다.",
   "site/src/order_screen.Say.note: Note for the kitchen": "주방에 남길 말",

@@ -46,6 +46,7 @@ view MorningSheet(sheet: Sheet) {
 
 fn describe(sheet: Sheet) -> Text {
   match sheet.stage {
+    :planned if sheet.day == sheet.today => say(:start_first)
     :planned => say(:planned)
     :serving => say(:serving)
     :closed if sheet.day == sheet.today => say(:closed)
@@ -101,6 +102,7 @@ fn clear(day: Date) {
 table Say                               | text: Literal? {
   kitchen_closed                        | `There's no breakfast on this day.`
   planned                               | `Not started. The count follows the orders until the morning starts.`
+  start_first                           | `Not started. Press “Start the morning” before you cook. The count follows the orders until then.`
   serving                               | `Being served. Tick people off as they collect.`
   closed                                | `Closed. What wasn't collected is spare.`
   cleared                               | `This morning is over.`

@@ -3,17 +3,9 @@
 ## Open questions about the spec
 Each has been decided for now, as it says.
 
-- **Is a breakfast both dishes, or one of them?** One. A member chooses porridge or rolls for each weekday, and gets one portion.
-- **Does a latecomer's miss stand?** No. If a volunteer ticks someone off after closing, that breakfast was collected. If it was their third miss, the order isn't resting after all, without its owner pressing anything.
-- **May a volunteer give up a portion for a member who phones in?** Yes, while the morning is being served. It counts as given up by the member.
-- **What about members who have no email address?** They can't have an order, since only its owner may resume one. They can be handed a spare.
-- **Can the spare count give away a miss?** It goes up at closing by the number that weren't collected, as the brief asks. It never says whose they were, but someone who knows who ordered can guess, and can be sure if only one did or they all missed. The other way is to keep uncollected portions off the door's screen.
-- **Should the door say which dishes are spare after closing?** No, only how many in all. If Bo alone has rolls, "1 seaweed rolls" would tell everyone that Bo missed. Until closing it shows each dish, since those spares were given up or added, and not missed.
 - **Should today's list show earlier misses once its morning is called off?** No, since people may still be at the counter. It isn't folded away, since nobody missed that morning.
-- **Does a breakfast that was ticked off count if the morning is then called off?** Yes. It was collected, so it wipes out earlier misses, although the day is shown as closed. The other way is to ignore the whole day.
-- **Is a portion still cooked if it's given up, and closing yesterday's morning then rests the order?** Yes, as a spare. Taking it off the door's count would show that someone who has that dish had missed.
 - **Does someone who has been invited, and hasn't accepted, count as a namesake?** Yes, as any account does that isn't disabled.
-- **May anyone who has an email address join and order?** Yes, and a volunteer can disable them. To allow only those who are invited, change share/joining.stet.
+- **Should "Find a name" ignore spaces, as namesakes do?** It doesn't. Typing 김영희 finds her tile, with its address, and not that of 김 영희. The other way is to list all who share a name that's found.
 
 ## Rules that must always hold
 
@@ -61,3 +53,13 @@ Each has been decided for now, as it says.
 - Members may share a name. Where another member who isn't disabled has the same one, ignoring spaces, invisible characters and letter case, volunteers see the email address with it: on the tile and its buttons' spoken labels, in the question at closing, and on the Orders screen. That's so even if the namesake has no portion that day. Other names have no address there.
 - The reason for closing the kitchen is shown to everyone, including visitors.
 - A disabled member's order is left out of any count that hasn't been fixed yet.
+
+### Decided by the owner
+- A breakfast is one dish. A member chooses porridge or rolls for each weekday, and gets one portion.
+- A late tick cancels a miss. If it was the third, the order isn't resting after all, without its owner pressing anything.
+- While a morning is being served, a volunteer may give up a portion for a member who phones. It counts as given up by the member.
+- The door's total rises at closing by the number that weren't collected, even with one order. So someone who knows who ordered can sometimes tell who missed.
+- Until closing the door shows each dish's spares, and from then on only the total.
+- A portion that's given up before its order rests is still cooked, as a spare.
+- A breakfast that's collected on a morning that's then called off wipes out earlier misses, although the day is shown as closed.
+- Anyone with an email address may join, and a volunteer can disable them. For now an order needs an address, though anyone can be handed a spare.

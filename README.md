@@ -9,7 +9,7 @@ Standing breakfast orders for a Korean church, in Korean and English. Members ch
 | Volunteers | /kitchen | Run the morning, hand out spares, plan ahead, and look back |
 | Coordinators | /kitchen/settings and /kitchen/people | Set the church's name, time zone and days, and give out roles |
 
-NOTES.md has the rules, and the questions that the brief left open.
+NOTES.md has the rules, what the owner has decided, and the questions that are still open.
 
 ## Starting it
 

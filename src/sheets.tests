@@ -1,8 +1,8 @@
 // The volunteers' screen for a morning.
 import test_tabs { BrowserTab, css }
-import server/scenarios { becomes_true, wait }
+import server/scenarios { becomes_true, move_clock, wait }
 import ./main { play }
-import ./scenes { Cook, Member, march, next_day, regular, volunteer }
+import ./scenes { Cook, Member, march, next_day, regular, set_up, volunteer }
 import ./spares
 
 with scenarios, test_tabs
@@ -198,6 +198,27 @@ test "the question at closing goes away if another volunteer closes first" {
     tab.click("Close the morning")
     cook.close()
     expect becomes_true(5s, () => is_folded(tab))
+  })
+}
+
+test "if the time zone moves today back, the later list stays folded, and only it is corrected" {
+  play(() => {
+    (cook, _) = two_misses()
+    cook.start()
+    cook.close()
+    move_clock(12h)  // It's now dawn on Thursday in Seoul, and still Wednesday in Toronto.
+    cook.start()
+    cook.close()
+    set_up(church => church.time_zone = "America/Toronto")
+
+    tab = cook.client.open_tab("/kitchen")
+    expect is_folded(tab) and not tab.is_visible("One more: Rice porridge")
+    tab.click("Hand out a spare: Rice porridge")
+    expect figures(tab, :porridge) == ["1", "0", "1", "0"]
+    tab.visit("/kitchen/mornings/2027-03-04")
+    expect is_folded(tab) and not tab.is_visible("Hand out a spare: Rice porridge")
+    tab.click("One more: Rice porridge")
+    expect figures(tab, :porridge) == ["1", "0", "0", "1"]
   })
 }
 

@@ -7,7 +7,7 @@ import ../../src/sheets { Count, Sheet }
 import ../../src/spares
 import ./dishes { DishPicture, dish_name }
 
-// `on.hand_out` is called at the press, whether or not there's a spare to give.
+// `on.hand_out` is called at the press, without waiting for the server's answer.
 pub view Counter(sheet: Sheet, on.hand_out) {
   <div class="counter">
     for count in sheet.counts {

@@ -15,7 +15,8 @@ pub view TickList(sheet: Sheet, edit is_asked_for: Bool) {
   live shown = by_name(sheet.lines.filter(line => text_search.contains(line.name, @search)))
   live waiting = sheet.lines.count(line => line.outcome is :waiting)
 
-  // After closing, visitors come to the counter for spares, and even an empty box shows a miss.
+  // After closing, visitors come to the counter for spares, and even an empty box shows a miss. A
+  // change of time zone can move today back, and a later day hasn't ended either.
   live folds = sheet.stage is :closed | :cleared and sheet.day >= sheet.today
   live is_folded = @folds and not @is_asked_for
 

@@ -3,19 +3,21 @@
 ## Open questions about the spec
 Each has been decided for now, as it says.
 
-- **Should today's list show earlier misses once its morning is called off?** No, since people may still be at the counter. It isn't folded away, since nobody missed that morning.
-- **Does someone who has been invited, and hasn't accepted, count as a namesake?** Yes, as any account does that isn't disabled.
-- **Should "Find a name" ignore spaces, as namesakes do?** It doesn't. Typing 김영희 finds her tile, with its address, and not that of 김 영희. The other way is to list all who share a name that's found.
+- **Can a member still give up a portion that's being kept for someone they've removed?** Yes. That person stays on the home screen for the day, and "Give up all of today's" includes them. Otherwise they'd get a miss that their member couldn't prevent.
+- **Does the mail about resting name someone who has been removed?** No, since their order can't be resumed until they're added again.
+- **Is a portion that was given up before the start still cooked if its person is then removed?** Yes, as a spare, just as when a member is disabled.
 
 ## Rules that must always hold
 
 ### Who may see and do what
 - A **visitor** sees the church's name, when breakfast is served, and how many portions are spare. They see nobody's name, and after closing, no dish.
-- A **member** also sees and changes their own order, gives up their own portions, and sees their own record. They see nothing of anyone else's. Neither they nor a visitor is ever told that a name is shared.
+- A **member** also sees and changes their household's orders, gives up its portions, and sees its records. A household is the member and the people whom they've added. They see nothing of anyone else's. Neither they nor a visitor is ever told that a name is shared with someone outside it.
 - A **volunteer** is a member who also sees every order and record, runs each morning, closes the kitchen for a day, and invites or disables members.
 - A **coordinator** is a volunteer who also gives out roles and changes the church's settings.
 
 ### Orders
+These rules, and those for mornings, apply to each person of a household alone. Whatever "I" do or see there, their member does or sees for them.
+
 1. Only I can change my order, say that I'm away, or resume my order.
 2. My order rests after three uncollected breakfasts in a row, and not before.
 3. A day that I gave up, or when the kitchen was closed and I collected nothing, is ignored. It isn't a miss, and it doesn't wipe out earlier misses.
@@ -33,11 +35,16 @@ Each has been decided for now, as it says.
 13. No correction lets a spare be given out twice, or once the food is put away.
 14. After closing, today's screen shows who missed only when a volunteer asks.
 
+### Households
+15. Each person's order rests on their own three misses. Nobody's miss, tick or resuming ever counts for someone else.
+16. Only the member who orders for a person can change or resume that order, and only they and the volunteers can see that it was missed.
+17. "Tick all" and "Give up all of today's" do all of their work or none, and never change a portion that's already collected or given up.
+
 ## Other rules that a user would notice
 - "Today" is the date in the church's time zone, which is Seoul's until a coordinator changes it.
 - The cooking count follows the orders until a volunteer starts the morning, which today's screen tells them to do before they cook. After that, a new, changed or resumed order counts from the next day.
 - If the church stops serving on a weekday, orders for it are kept, and count again if it comes back. Until then their owners can still see and cancel them.
-- A portion that's given up on the day is still cooked, and is spare, even if its order then changes, rests or is disabled. One that's skipped on an earlier day isn't cooked.
+- A portion that's given up on the day is still cooked, and is spare, even if its order then changes or rests, or its person is removed or disabled. One that's skipped on an earlier day isn't cooked.
 - A portion that was given up can be taken back until closing, while one of that dish is still spare.
 - Closing makes the uncollected portions spare. Spares are handed out, or a hand-out undone, until the counter is cleared or the day ends.
 - A morning can't be started until the one before it is closed. One that's never started counts against nobody.
@@ -45,14 +52,24 @@ Each has been decided for now, as it says.
 - A tick can be corrected until the next morning starts, unless its own was called off. After closing, ticking someone off takes one of the spares, and is refused if there's none of their dish. The refusal says to add one to what was cooked first.
 - What was cooked can be corrected, by "One more" and "One fewer", while today's morning is being served. Once a morning is closed or cleared, it can be corrected until the next one starts, whatever the date. It can't be for one that was called off, or one from an earlier day that's still open. "One fewer" needs a portion left over.
 - A correction offers nothing at the door once the counter is cleared or the day has ended.
-- A member is sent an email, in Korean and English, when their order begins to rest. If the mail is held up, it's only sent while the order is still resting.
+- A member is sent an email, in Korean and English, when an order of their household begins to rest. There's one for a closing, which names everyone whose order began to rest. If it's held up, it names only those who are still resting and haven't been named in a later one, and isn't sent if there are none.
 - Resuming starts the count of misses again from nothing. An order that isn't resting can't be resumed.
 - Days away and kitchen closures can be set up to a year ahead, and not for a day that has passed.
 - Before the start, and while a morning is being served, today's list doesn't show anyone's earlier misses, since people in line can see it. Other days' lists and the Orders screen do, and the question at closing names who'll be marked.
 - From closing until the day ends, today's whole list is folded away, and the counts and the buttons for spares stay in view. "Show the list" opens it on that one screen. It folds again when that screen is reloaded or left, or "Hide the list" or "Hand out a spare" is pressed on it.
-- Members may share a name. Where another member who isn't disabled has the same one, ignoring spaces, invisible characters and letter case, volunteers see the email address with it: on the tile and its buttons' spoken labels, in the question at closing, and on the Orders screen. That's so even if the namesake has no portion that day. Other names have no address there.
+- People in different households may share a name. Where someone else has the same one, ignoring spaces, invisible characters and letter case, and they aren't removed and their member isn't disabled, volunteers see the member's email address with it: on the tile and its buttons' spoken labels, in the question at closing, and on the Orders screen. That's so even if the namesake has no portion that day. Other names have no address there.
 - The reason for closing the kitchen is shown to everyone, including visitors.
-- A disabled member's order is left out of any count that hasn't been fixed yet.
+- A disabled member's whole household is left out of any count that hasn't been fixed yet.
+- A member can have up to eight people besides themselves, who have no accounts, and can rename or remove them. The member needn't have an order.
+- Names in a household have to differ, compared as namesakes are. That includes anyone removed, and the member's own name, so a change to that can be refused too.
+- A removed person is left out of Orders and of any count that hasn't been fixed yet. A portion that's already kept for them stays, and can be missed. Their name and their order can't be changed meanwhile.
+- Adding a removed person's name again brings them back, within the eight, with their order, misses and rest as they were. Their name is then spelled as it was just typed.
+- The home screen shows everyone's breakfast today, and who is resting. "Going away?" begins with everyone chosen, and needs at least one. A member with no household is never asked who.
+- "Give up all of today's" gives up each of the household's portions that's due or waiting. It's refused after closing, or if there's none.
+- Each person has their own tile. It says "with Ann" if Ann added them, and so do its spoken labels, the question at closing and the Orders screen. Those list households by their member's name, with the member first and the others by name.
+- "Find a name" finds a whole household by any of its names, even that of someone who has no tile that day. A removed person's name only counts while they have a tile. It ignores spaces and invisible characters, as well as letter case and accents.
+- While a morning is being served and two or more of a household are waiting, "Tick all" ticks off those who are shown as waiting. If any of them no longer is, it's refused. Each tick can be undone alone.
+- While a morning is being served, a phone shows the list above the counts, so that at 390 by 800 "Find a name" and the first tile need no scrolling.
 
 ### Decided by the owner
 - A breakfast is one dish. A member chooses porridge or rolls for each weekday, and gets one portion.
@@ -62,4 +79,6 @@ Each has been decided for now, as it says.
 - Until closing the door shows each dish's spares, and from then on only the total.
 - A portion that's given up before its order rests is still cooked, as a spare.
 - A breakfast that's collected on a morning that's then called off wipes out earlier misses, although the day is shown as closed.
-- Anyone with an email address may join, and a volunteer can disable them. For now an order needs an address, though anyone can be handed a spare.
+- Anyone with an email address may join, and a volunteer can disable them. Someone who has no address is ordered for by a member, and anyone can be handed a spare.
+- Today's list shows no earlier misses once its morning is called off. It isn't folded away.
+- Someone who has been invited, and hasn't accepted, counts as a namesake.

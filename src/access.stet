@@ -11,10 +11,10 @@ pub fn own(user: User) -> Reader {
 }
 
 // An export is only given a `Staff` if its caller is a volunteer or a coordinator.
-pub fn for_volunteer(_: Staff, member_id: Str) -> Reader {
-  claim result.owner == member_id
+pub fn for_volunteer(_: Staff, person_id: Str) -> Reader {
+  claim result.owner == person_id
 
-  private_rows.read_as(member_id)
+  private_rows.read_as(person_id)
 }
 
 // For a mail to the member themselves. package.stet keeps this from the exports.

@@ -11,24 +11,24 @@ import ./state { Portion, State }
 // that one left open overnight can't give up the wrong breakfast.
 export mutation give_up(user: User, edit db: State, now: Now, day: Date) {
   check_is_open(db, now, day)
-  member = access.own(user)
+  person = access.own(user)
   if db.morning(day).stage is :serving {
-    return ledger.change_status(edit db, member, day, :waiting, :given_up)
+    return ledger.change_status(edit db, person, day, :waiting, :given_up)
   }
 
-  dish = ledger.dish_due(db, member, day)
+  dish = ledger.dish_due(db, person, day)
     else fail calls.invalid("You have no portion to give up today.")
   ledger.add_portion(edit db, user.id, Portion { day, dish, status: :given_up })
 }
 
 export mutation take_back(user: User, edit db: State, now: Now, day: Date) {
   check_is_open(db, now, day)
-  member = access.own(user)
+  person = access.own(user)
   if db.morning(day).stage is :serving {
-    ledger.change_status(edit db, member, day, :given_up, :waiting)
+    ledger.change_status(edit db, person, day, :given_up, :waiting)
   } else {
     // The member's order decides again what's cooked for them.
-    ledger.remove_given_up(edit db, member, day)
+    ledger.remove_given_up(edit db, person, day)
   }
 }
 

@@ -12,24 +12,24 @@ import ./rest_mail
 import ./state { Portion, State }
 import ./terms
 
-// Returns each member whom starting a morning would add a portion for, and their dish.
+// Returns each person whom starting a morning would add a portion for, and their dish.
 pub fn orders_due(db: State, staff: Staff, day: Date) -> List<(Text, Dish)> {
   claim if db.morning(day).stage is :planned { are_orders_due(db, day, result) }
 
   if db.morning(day).stage is not :planned { return [] }
-  db.members_ordering().filter_map(member_id => {
-    due = ledger.dish_due(db, access.for_volunteer(staff, member_id), day)
-    due.map(dish => (copy member_id, dish))
+  db.people_ordering().filter_map(person_id => {
+    due = ledger.dish_due(db, access.for_volunteer(staff, person_id), day)
+    due.map(dish => (copy person_id, dish))
   })
 }
 
 spec fn are_orders_due(db: State, day: Date, due: [(Text, Dish)]) -> Bool {
-  (every (member_id, dish) in due {
-    db.leavers.row(member_id) is none and terms.dish_due(db, member_id, day) == dish
+  (every (person_id, dish) in due {
+    db.leavers.row(person_id) is none and terms.dish_due(db, person_id, day) == dish
   })
-    and every member_id: Text {
-      if db.leavers.row(member_id) is none and terms.dish_due(db, member_id, day) is not none {
-        any it in due { it.0 == member_id }
+    and every person_id: Text {
+      if db.leavers.row(person_id) is none and terms.dish_due(db, person_id, day) is not none {
+        any it in due { it.0 == person_id }
       }
     }
 }
@@ -80,7 +80,7 @@ fn keep_portions(edit db: State, day: Date, due: [(Text, Dish)]) {
     identical(db.portions.row(key), row_once_started(old db, day, key))
   }
 
-  for done, (member_id, dish) in due {
+  for done, (person_id, dish) in due {
     invariant is_planning(old db, db, day)
     invariant every key: (Text, Date) {
       identical(db.portions.row(key), (old db).portions.row(key))
@@ -89,7 +89,7 @@ fn keep_portions(edit db: State, day: Date, due: [(Text, Dish)]) {
 
     invariant every it in due[..done] { db.portions.row((it.0, day)) is not none }
 
-    ledger.add_portion(edit db, member_id, Portion { day, dish, status: :waiting })
+    ledger.add_portion(edit db, person_id, Portion { day, dish, status: :waiting })
   }
 }
 
@@ -131,7 +131,7 @@ export mutation mark(
   staff: Staff,
   edit db: State,
   edit tx: Tx,
-  member_id: Text,
+  person_id: Text,
   day: Date,
   from: Status,
   to: Status,
@@ -144,22 +144,22 @@ export mutation mark(
     fail calls.invalid("That can't be changed now that the morning is over.")
   }
 
-  member = access.for_volunteer(staff, member_id)
-  ledger.change_status(edit db, member, day, from, to)
-  if from is :collected and ledger.is_resting(db, member) { rest_mail.queue(edit tx, member_id) }
+  person = access.for_volunteer(staff, person_id)
+  ledger.change_status(edit db, person, day, from, to)
+  if from is :collected and ledger.is_resting(db, person) { rest_mail.queue(edit tx, person_id) }
 }
 
 // `agreed` has the ids of those who the volunteer was told would be marked as missed.
 export mutation close(staff: Staff, edit db: State, edit tx: Tx, day: Date, agreed: List<Text>) {
   advance(edit db, day, :closed)
-  for member_id in db.members_served(day) {
-    member = access.for_volunteer(staff, member_id)
-    if ledger.portion(db, member, day)?.status != :waiting { continue }
-    if not agreed.has(member_id) {
+  for person_id in db.people_served(day) {
+    person = access.for_volunteer(staff, person_id)
+    if ledger.portion(db, person, day)?.status != :waiting { continue }
+    if not agreed.has(person_id) {
       fail calls.invalid("The list has just changed. Look it over, and then close the morning.")
     }
 
-    if ledger.is_resting(db, member) { rest_mail.queue(edit tx, member_id) }
+    if ledger.is_resting(db, person) { rest_mail.queue(edit tx, person_id) }
   }
 }
 

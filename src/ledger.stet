@@ -1,4 +1,4 @@
-// Reads and writes one member's private rows. Each function needs a Reader from access.stet.
+// Reads and writes one person's private rows. Each function needs a Reader from access.stet.
 part ledger_specs
 
 import calls
@@ -10,24 +10,24 @@ import ./record { Entry }
 import ./state { Order, Portion, State }
 import ./terms
 
-// A member who has never saved an order has an empty one.
-pub fn order(db: State, member: Reader) -> Order {
-  stored = db.orders.get(member.owner) else return Order {}
-  open(stored, member)
+// Someone who has no saved order has an empty one.
+pub fn order(db: State, person: Reader) -> Order {
+  stored = db.orders.get(person.owner) else return Order {}
+  open(stored, person)
 }
 
-pub fn portion(db: State, member: Reader, day: Date) -> Portion? {
-  open_portion(try db.portions.get((member.owner, day)), member, day)
+pub fn portion(db: State, person: Reader, day: Date) -> Portion? {
+  open_portion(try db.portions.get((person.owner, day)), person, day)
 }
 
-fn open_portion(stored: Private<Portion>, member: Reader, day: Date) -> Portion {
-  saved = open(stored, member)
+fn open_portion(stored: Private<Portion>, person: Reader, day: Date) -> Portion {
+  saved = open(stored, person)
   if saved.day != day { panic("a portion is saved under its own day") }
   saved
 }
 
-fn open<T: Copy + Owned>(stored: Private<T>, member: Reader) -> T {
-  stored.read(member) else panic("a row is saved under its owner's id")
+fn open<T: Copy + Owned>(stored: Private<T>, person: Reader) -> T {
+  stored.read(person) else panic("a row is saved under its owner's id")
 }
 
 pub fn entry(db: State, saved: Portion) -> Entry {
@@ -35,58 +35,58 @@ pub fn entry(db: State, saved: Portion) -> Entry {
   Entry { day: saved.day, dish: saved.dish, outcome }
 }
 
-pub fn latest_entries(db: State, member: Reader, count: Size) -> List<Entry> {
-  claim are_latest(db, member.owner, count, result)
+pub fn latest_entries(db: State, person: Reader, count: Size) -> List<Entry> {
+  claim are_latest(db, person.owner, count, result)
 
   var latest = List<Entry>()
-  for row in db.portions.all().under(member.owner).reversed() {
-    invariant latest.size <= count and begins_record(db, member.owner, latest)
+  for row in db.portions.all().under(person.owner).reversed() {
+    invariant latest.size <= count and begins_record(db, person.owner, latest)
     invariant every day: Date {
-      _rest.rows_left().has((member.owner, day))
-        == is_older(db, member.owner, day, latest, latest.size)
+      _rest.rows_left().has((person.owner, day))
+        == is_older(db, person.owner, day, latest, latest.size)
     }
 
     if latest.size == count { break }
-    saved = open_portion(row.value(), member, row.key().1)
+    saved = open_portion(row.value(), person, row.key().1)
     latest.push(entry(db, saved))
   }
 
   latest
 }
 
-// Returns the member's record, newest first, since they last collected or resumed. Nothing before
+// Returns the person's record, newest first, since they last collected or resumed. Nothing before
 // that can count toward a rest.
-fn current_run(db: State, member: Reader) -> List<Entry> {
-  claim lists_misses(db, member.owner, result)
+fn current_run(db: State, person: Reader) -> List<Entry> {
+  claim lists_misses(db, person.owner, result)
 
-  resumed_after = order(db, member).resumed_after
+  resumed_after = order(db, person).resumed_after
   var run = List<Entry>()
-  for row in db.portions.all().under(member.owner).reversed() {
+  for row in db.portions.all().under(person.owner).reversed() {
     // The run has each row that's been passed, none was collected, and the rest are older.
     invariant is_newest_first(run)
     invariant every it in run {
       every day: Date {
-        if _rest.rows_left().has((member.owner, day)) { day < it.day }
+        if _rest.rows_left().has((person.owner, day)) { day < it.day }
       }
     }
 
     invariant every day: Date {
-      if db.portions.row((member.owner, day)) is not none
-          and not _rest.rows_left().has((member.owner, day)) {
-        terms.portion(db, member.owner, day)?.status != :collected
+      if db.portions.row((person.owner, day)) is not none
+          and not _rest.rows_left().has((person.owner, day)) {
+        terms.portion(db, person.owner, day)?.status != :collected
           and any it in run { it.day == day }
       }
     }
 
-    saved = open_portion(row.value(), member, row.key().1)
-    prove terms.portion(db, member.owner, saved.day) == saved
+    saved = open_portion(row.value(), person, row.key().1)
+    prove terms.portion(db, person.owner, saved.day) == saved
     if saved.status is :collected or (resumed_after is some(last) and saved.day <= last) {
       prove every day: Date {
-        if terms.is_miss(db, member.owner, day) { saved.day < day }
+        if terms.is_miss(db, person.owner, day) { saved.day < day }
       }
 
       prove every day: Date {
-        if terms.is_miss(db, member.owner, day) {
+        if terms.is_miss(db, person.owner, day) {
           any it in run { it.day == day }
         }
       }
@@ -94,64 +94,64 @@ fn current_run(db: State, member: Reader) -> List<Entry> {
       break
     }
 
-    prove terms.is_in_run(db, member.owner, saved.day)
+    prove terms.is_in_run(db, person.owner, saved.day)
     run.push(entry(db, saved))
   }
 
   run
 }
 
-pub fn misses(db: State, member: Reader) -> Int {
-  claim result == missed_days(db, member).size
+pub fn misses(db: State, person: Reader) -> Int {
+  claim result == missed_days(db, person).size
 
-  record.misses_in_a_row(current_run(db, member).map(it => it.outcome))
+  record.misses_in_a_row(current_run(db, person).map(it => it.outcome))
 }
 
 // Returns the days that count toward a rest, oldest first.
-pub fn missed_days(db: State, member: Reader) -> List<Date> {
-  claim terms.are_misses(db, member.owner, result)
+pub fn missed_days(db: State, person: Reader) -> List<Date> {
+  claim terms.are_misses(db, person.owner, result)
 
-  current_run(db, member).filter(it => it.outcome is :missed).map(it => it.day).reversed()
+  current_run(db, person).filter(it => it.outcome is :missed).map(it => it.day).reversed()
 }
 
-pub fn is_resting(db: State, member: Reader) -> Bool {
-  claim result == terms.rests(db, member.owner)
+pub fn is_resting(db: State, person: Reader) -> Bool {
+  claim result == terms.rests(db, person.owner)
 
-  run = current_run(db, member)
+  run = current_run(db, person)
   proof three_misses_rest(
     db,
-    member.owner,
+    person.owner,
     run.filter(it => it.outcome is :missed).map(it => it.day).reversed(),
   )
   record.rests(run.map(it => it.outcome))
 }
 
-// Returns what the member's order adds to a day's cooking count, if that hasn't been fixed yet.
-pub fn dish_due(db: State, member: Reader, day: Date) -> Dish? {
-  claim result == terms.dish_due(db, member.owner, day)
+// Returns what the person's order adds to a day's cooking count, if that hasn't been fixed yet.
+pub fn dish_due(db: State, person: Reader, day: Date) -> Dish? {
+  claim result == terms.dish_due(db, person.owner, day)
 
-  if not db.is_kitchen_open(day) or db.portions.has((member.owner, day)) { return none }
-  standing_order = order(db, member)
+  if not db.is_kitchen_open(day) or db.portions.has((person.owner, day)) { return none }
+  standing_order = order(db, person)
   dish = try standing_order.choices.dish_on(day)
-  if standing_order.away.has(day) or is_resting(db, member) { none } else { dish }
+  if standing_order.away.has(day) or is_resting(db, person) { none } else { dish }
 }
 
 // ## Changing portions
 // These keep each morning's counts in step with its portions.
 
-pub fn add_portion(edit db: State, member_id: Str, added: Portion) {
+pub fn add_portion(edit db: State, person_id: Str, added: Portion) {
   claim state.counts_follow(old db, db)
   claim if added.status is :given_up { terms.has_same_misses(old db, db) }
 
-  if db.portions.has((member_id, added.day)) { panic("a member has one portion a day") }
+  if db.portions.has((person_id, added.day)) { panic("a person has one portion a day") }
   var counted = db.morning(added.day)
   counted.add_portion(added.dish, added.status)
   db.mornings.put(added.day, counted)
-  db.portions.put((member_id, added.day), Private(member_id, added))
+  db.portions.put((person_id, added.day), Private(person_id, added))
 }
 
 // `from` is the status that the person saw, so two people can't both give out the same portion.
-pub fn change_status(edit db: State, member: Reader, day: Date, from: Status, to: Status) {
+pub fn change_status(edit db: State, person: Reader, day: Date, from: Status, to: Status) {
   claim if succeeds { state.counts_follow(old db, db) }
   claim if succeeds
       and (old db).morning(day).stage is :serving
@@ -160,30 +160,30 @@ pub fn change_status(edit db: State, member: Reader, day: Date, from: Status, to
     terms.has_same_misses(old db, db)
   }
 
-  saved = portion(db, member, day) else fail calls.not_found("No portion was cooked for that day.")
+  saved = portion(db, person, day) else fail calls.not_found("No portion was cooked for that day.")
   if saved.status != from { fail already(saved.status) }
 
   // A portion can be given up while an earlier morning is open, whose closing then rests the order.
-  if from is :given_up and is_resting(db, member) {
+  if from is :given_up and is_resting(db, person) {
     fail calls.invalid("That order is resting, so its owner has to resume it first.")
   }
 
   var counted = db.morning(day)
   counted.recount(saved.dish, from, to)
   db.mornings.put(day, counted)
-  db.portions.put((member.owner, day), Private(member.owner, Portion { ..saved, status: to }))
+  db.portions.put((person.owner, day), Private(person.owner, Portion { ..saved, status: to }))
 }
 
-pub fn remove_given_up(edit db: State, member: Reader, day: Date) {
+pub fn remove_given_up(edit db: State, person: Reader, day: Date) {
   claim if succeeds { state.counts_follow(old db, db) }
 
-  saved = portion(db, member, day) else fail already(:waiting)
+  saved = portion(db, person, day) else fail already(:waiting)
   if saved.status is not :given_up { fail already(saved.status) }
 
   var counted = db.morning(day)
   counted.remove_spare(saved.dish)
   db.mornings.put(day, counted)
-  db.portions.remove((member.owner, day))
+  db.portions.remove((person.owner, day))
 }
 
 fn already(status: Status) -> calls.CallError {

@@ -351,7 +351,7 @@ fn World.compare_sheet(self, day: Int) {
   }
 
   for who in Who.all {
-    line = sheet.lines.first_where(it => it.member_id == @members[Int(who)].id)
+    line = sheet.lines.first_where(it => it.person_id == @members[Int(who)].id)
     expect line?.dish == (counter.slips[Int(who)]?.dish else due[Int(who)])
     expect line?.outcome == if due[Int(who)] is none { counter.outcome(who) } else { :waiting }
   }

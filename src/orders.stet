@@ -25,11 +25,11 @@ export mutation resume(user: User, edit db: State) {
     every day: Date { not terms.is_miss(db, user.id, day) }
   }
 
-  member = access.own(user)
-  if not ledger.is_resting(db, member) { fail calls.invalid("Your order isn't resting.") }
+  person = access.own(user)
+  if not ledger.is_resting(db, person) { fail calls.invalid("Your order isn't resting.") }
   resumed = Order {
-    ..ledger.order(db, member),
-    resumed_after: ledger.missed_days(db, member).last(),
+    ..ledger.order(db, person),
+    resumed_after: ledger.missed_days(db, person).last(),
   }
 
   db.orders.put(user.id, Private(user.id, resumed))

@@ -10,7 +10,7 @@ import ./ledger
 import ./record { Entry, Outcome }
 import ./state { State }
 
-// Where a member stands on one day.
+// Where a person stands on one day.
 pub type Standing =
   | kitchen_closed(reason: Text)
   | no_order
@@ -39,52 +39,52 @@ pub data Overview {
 pub const record_size = 7
 
 export query mine(user: User, db: State, now: Now) -> Overview {
-  (member, today) = (access.own(user), calendar.today(db, now))
-  order = ledger.order(db, member)
+  (person, today) = (access.own(user), calendar.today(db, now))
+  order = ledger.order(db, person)
   Overview {
     today,
     serves_at: db.church.serves_at,
-    standing: standing(db, member, today),
-    may_take_back: may_take_back(db, member, today),
+    standing: standing(db, person, today),
+    may_take_back: may_take_back(db, person, today),
     has_order: not order.choices.is_empty(),
-    is_resting: ledger.is_resting(db, member),
-    missed: ledger.missed_days(db, member),
-    record: ledger.latest_entries(db, member, record_size)
+    is_resting: ledger.is_resting(db, person),
+    missed: ledger.missed_days(db, person),
+    record: ledger.latest_entries(db, person, record_size)
       .filter(entry => entry.outcome is not :waiting),
-    upcoming: week_ahead(db, member, today),
+    upcoming: week_ahead(db, person, today),
     away: span.spans_of(order.away.filter(day => day > today)),
   }
 }
 
-// Gives only the days that the member has an order for.
-fn week_ahead(db: State, member: Reader, today: Date) -> List<Upcoming> {
-  choices = ledger.order(db, member).choices
+// Gives only the days that the person has an order for.
+fn week_ahead(db: State, person: Reader, today: Date) -> List<Upcoming> {
+  choices = ledger.order(db, person).choices
   calendar.days_from(today, 8)
     .filter(day => day > today and db.church.serves_on(day) and choices.dish_on(day) is not none)
-    .map(day => Upcoming { day, standing: standing(db, member, day) })
+    .map(day => Upcoming { day, standing: standing(db, person, day) })
 }
 
-fn standing(db: State, member: Reader, day: Date) -> Standing {
+fn standing(db: State, person: Reader, day: Date) -> Standing {
   if db.has_no_breakfast(day) { return :kitchen_closed(db.closures.get(day) else "") }
-  if ledger.portion(db, member, day) is some(portion) {
+  if ledger.portion(db, person, day) is some(portion) {
     return :cooked(portion.dish, ledger.entry(db, portion).outcome)
   }
 
-  order = ledger.order(db, member)
+  order = ledger.order(db, person)
   dish = order.choices.dish_on(day) else return :no_order
-  if ledger.is_resting(db, member) { return :resting }
+  if ledger.is_resting(db, person) { return :resting }
 
   is_counting = db.morning(day).stage is :planned
   if order.away.has(day) { return :away(may_come: is_counting) }
   if is_counting { :ordered(dish) } else { :too_late }
 }
 
-fn may_take_back(db: State, member: Reader, day: Date) -> Bool {
-  portion = ledger.portion(db, member, day) else return false
+fn may_take_back(db: State, person: Reader, day: Date) -> Bool {
+  portion = ledger.portion(db, person, day) else return false
   counted = db.morning(day)
   portion.status is :given_up
     and not db.has_no_breakfast(day)
     and counted.stage is :planned | :serving
     and counted.spare(portion.dish) > 0
-    and not ledger.is_resting(db, member)
+    and not ledger.is_resting(db, person)
 }

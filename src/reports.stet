@@ -30,18 +30,18 @@ export query orders(request: Request, staff: Staff) -> List<ListedOrder> {
   accounts = database.members().list().items
   database.read(request, db => {
     emails = namesakes.emails(db, staff, accounts)
-    db.members_ordering().filter_map(id => listed_order(db, staff, emails, id))
+    db.people_ordering().filter_map(id => listed_order(db, staff, emails, id))
   })
 }
 
-// Returns none for a member who has taken every day off their order.
+// Returns none for an order that has had every day taken off.
 fn listed_order(db: State, staff: Staff, emails: Map<Text, Text>, id: Str) -> ListedOrder? {
-  member = access.for_volunteer(staff, id)
-  choices = ledger.order(db, member).choices
+  person = access.for_volunteer(staff, id)
+  choices = ledger.order(db, person).choices
   if choices.is_empty() { return none }
 
-  missed = ledger.missed_days(db, member)
-  state: OrderState = if ledger.is_resting(db, member) {
+  missed = ledger.missed_days(db, person)
+  state: OrderState = if ledger.is_resting(db, person) {
     :resting
   } else if missed.is_empty() {
     :active

@@ -24,20 +24,20 @@ pub State is saved_state.Stored {
     kept_leavers = tx.keeps_rule("only a volunteer says who has left", no_leavers or is_volunteer)
     proved require kept_leavers
 
-    only_own_order = orders.all_changes(before.orders, (member_id, _, order) => {
-      member_id == tx.user_id and order?.owner == member_id
+    only_own_order = orders.all_changes(before.orders, (person_id, _, order) => {
+      person_id == tx.user_id and order?.owner == person_id
     })
 
     kept_orders = tx.keeps_rule("only its owner can change or resume an order", only_own_order)
     proved require kept_orders
 
     // An earlier day would bring old misses back, and a later one would excuse misses to come.
-    fair_resumes = only_own_order and orders.all_changes(before.orders, (member_id, _, _) => {
-      member = private_rows.read_as(member_id)
-      resumed_after = ledger.order(after, member).resumed_after
-      resumed_after == ledger.order(before, member).resumed_after
-        or (ledger.is_resting(before, member)
-          and resumed_after == ledger.missed_days(before, member).last())
+    fair_resumes = only_own_order and orders.all_changes(before.orders, (person_id, _, _) => {
+      person = private_rows.read_as(person_id)
+      resumed_after = ledger.order(after, person).resumed_after
+      resumed_after == ledger.order(before, person).resumed_after
+        or (ledger.is_resting(before, person)
+          and resumed_after == ledger.missed_days(before, person).last())
     })
 
     kept_resumes =
@@ -45,10 +45,10 @@ pub State is saved_state.Stored {
     proved require kept_resumes
 
     // Starting a morning keeps portions, and they'd be missed whatever was said afterward.
-    skips_in_time = only_own_order and orders.all_changes(before.orders, (member_id, _, _) => {
-      member = private_rows.read_as(member_id)
-      was_away = ledger.order(before, member).away
-      ledger.order(after, member).away
+    skips_in_time = only_own_order and orders.all_changes(before.orders, (person_id, _, _) => {
+      person = private_rows.read_as(person_id)
+      was_away = ledger.order(before, person).away
+      ledger.order(after, person).away
         .all(day => { was_away.has(day) or before.morning(day).stage is :planned })
     })
 
@@ -134,15 +134,15 @@ pub State is saved_state.Stored {
     )
     proved require kept_cooked
 
-    fair_changes = portions.all_changes(before.portions, ((member_id, day), old_row, new_row) => {
-      was = old_row?.read(private_rows.read_as(member_id))?.status
-      now = new_row?.read(private_rows.read_as(member_id))?.status
+    fair_changes = portions.all_changes(before.portions, ((person_id, day), old_row, new_row) => {
+      was = old_row?.read(private_rows.read_as(person_id))?.status
+      now = new_row?.read(private_rows.read_as(person_id))?.status
       may_change(
         before.morning(day).stage,
         was,
         now,
         is_volunteer,
-        is_owner: member_id == tx.user_id,
+        is_owner: person_id == tx.user_id,
       )
     })
 
@@ -152,21 +152,21 @@ pub State is saved_state.Stored {
     )
     proved require kept_portions
 
-    same_food = portions.all_changes(before.portions, ((member_id, day), old_row, new_row) => {
-      was = old_row?.read(private_rows.read_as(member_id))
-      now = new_row?.read(private_rows.read_as(member_id))
+    same_food = portions.all_changes(before.portions, ((person_id, day), old_row, new_row) => {
+      was = old_row?.read(private_rows.read_as(person_id))
+      now = new_row?.read(private_rows.read_as(person_id))
       new_row is none or (now?.day == day and (old_row is none or now?.dish == was?.dish))
     })
 
     kept_food = tx.keeps_rule("a portion keeps its owner, its day and its dish", same_food)
     proved require kept_food
 
-    only_due = portions.all_changes(before.portions, ((member_id, day), old_row, new_row) => {
-      member = private_rows.read_as(member_id)
+    only_due = portions.all_changes(before.portions, ((person_id, day), old_row, new_row) => {
+      person = private_rows.read_as(person_id)
       old_row is not none
-        or (new_row?.read(member) is some(added)
-          and ledger.dish_due(before, member, day) == added.dish
-          and (added.status is :given_up or not before.leavers.has(member_id)))
+        or (new_row?.read(person) is some(added)
+          and ledger.dish_due(before, person, day) == added.dish
+          and (added.status is :given_up or not before.leavers.has(person_id)))
     })
 
     kept_only_due =
@@ -233,17 +233,17 @@ fn may_change(
   }
 }
 
-// Whether each member who was due a dish that day is now being kept it.
+// Whether each person who was due a dish that day is now being kept it.
 fn keeps_all_due(before: State, after: State, day: Date) -> Bool {
   claim result == terms.keeps_all_due(before, after, day)
 
-  members = before.members_ordering()
-  for done, member_id in members {
-    invariant every id in members[..done] { terms.keeps_due(before, after, id, day) }
+  people = before.people_ordering()
+  for done, person_id in people {
+    invariant every id in people[..done] { terms.keeps_due(before, after, id, day) }
 
-    member = private_rows.read_as(member_id)
-    dish = ledger.dish_due(before, member, day) else continue
-    if ledger.portion(after, member, day) != Portion { day, dish, status: :waiting } {
+    person = private_rows.read_as(person_id)
+    dish = ledger.dish_due(before, person, day) else continue
+    if ledger.portion(after, person, day) != Portion { day, dish, status: :waiting } {
       return false
     }
   }

@@ -65,7 +65,7 @@ pub fn Cook.tick(self, member: Member) {
 
 pub fn Cook.close(self) {
   sheet = @sheet()
-  @client.send(Server.kitchen.close(sheet.day, sheet.lines.map(line => copy line.member_id)))
+  @client.send(Server.kitchen.close(sheet.day, sheet.lines.map(line => copy line.person_id)))
 }
 
 // Runs a whole morning at which these members collect, and goes on to the next day.
@@ -81,5 +81,5 @@ pub fn Cook.cooked(self) -> List<Int> { @sheet().counts.map(count => count.cooke
 pub fn Cook.spare(self) -> List<Int> { @sheet().counts.map(count => count.spare) }
 
 pub fn Cook.outcome(self, member: Member) -> Outcome? {
-  @sheet().lines.first_where(line => line.member_id == member.id)?.outcome
+  @sheet().lines.first_where(line => line.person_id == member.id)?.outcome
 }

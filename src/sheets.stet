@@ -14,10 +14,10 @@ import ./state { database, Portion, State }
 
 pub data Count { key dish: Dish, cooked: Int, collected: Int, handed_out: Int, spare: Int }
 
-// `email` is only given if their name is shared. `misses` is how many the member has missed in a
+// `email` is only given if their name is shared. `misses` is how many the person has missed in a
 // row, as things stand now.
 pub data Line {
-  key member_id: Text,
+  key person_id: Text,
   name: Text,
   email: Text?,
   note: Text,
@@ -55,9 +55,9 @@ fn sheet_of(db: State, staff: Staff, now: Moment, asked: Date?, emails: Map<Text
   due = if day < today { [] } else { kitchen.orders_due(db, staff, day) }
   var lines =
     due.map(((id, dish)) => line(db, staff, emails, id, Portion { day, dish, status: :waiting }))
-  for member_id in db.members_served(day) {
-    portion = ledger.portion(db, access.for_volunteer(staff, member_id), day) else continue
-    lines.push(line(db, staff, emails, member_id, portion))
+  for person_id in db.people_served(day) {
+    portion = ledger.portion(db, access.for_volunteer(staff, person_id), day) else continue
+    lines.push(line(db, staff, emails, person_id, portion))
   }
 
   Sheet {
@@ -90,17 +90,17 @@ fn line(
   db: State,
   staff: Staff,
   emails: Map<Text, Text>,
-  member_id: Str,
+  person_id: Str,
   portion: Portion,
 ) -> Line {
-  member = access.for_volunteer(staff, member_id)
+  person = access.for_volunteer(staff, person_id)
   Line {
-    member_id,
-    name: account.name_of(db, member_id),
-    email: emails.get(member_id),
-    note: ledger.order(db, member).choices.note,
+    person_id,
+    name: account.name_of(db, person_id),
+    email: emails.get(person_id),
+    note: ledger.order(db, person).choices.note,
     dish: portion.dish,
     outcome: ledger.entry(db, portion).outcome,
-    misses: ledger.misses(db, member),
+    misses: ledger.misses(db, person),
   }
 }

@@ -24,7 +24,7 @@ pub type Reason = Text where it.char_count() <= 60, "Keep the reason to 60 chara
 // `away` is in order. Misses up to and including `resumed_after` no longer count.
 pub data Order { choices: Choices = Choices {}, away: List<Date> = [], resumed_after: Date? = none }
 
-// What's cooked for one member on one day.
+// What's cooked for one person on one day.
 pub data Portion { day: Date, dish: Dish, status: Status }
 
 pub data PortionIndexes { day: store.Index<Date> }
@@ -33,18 +33,18 @@ pub PortionIndexes is store.Indexes<(Text, Date), Private<Portion>> {
   fn add_keys(edit self, key: (Text, Date), _portion: Private<Portion>) { @day.add(key.1) }
 }
 
-// A private row is owned by the member that it's about, and access.stet says who may look inside.
+// A private row is owned by the person that it's about, and access.stet says who may look inside.
 pub type State {
   pub church: Church = Church {},
 
   // By user id. Show these to others. Only volunteers are shown email addresses.
   pub names: store.Table<Text, UserName> = store.Table(),
   pub leavers: store.Table<Text, Moment> = store.Table(),         // when each account was disabled
-  pub orders: store.Table<Text, Private<Order>> = store.Table(),  // by member
+  pub orders: store.Table<Text, Private<Order>> = store.Table(),  // by person
   pub closures: store.Table<Date, Reason> = store.Table(),
   pub mornings: store.Table<Date, Morning> = store.Table(),
 
-  // By member and day, so that a member's record is in order.
+  // By person and day, so that a person's record is in order.
   pub portions: store.Table<(Text, Date), Private<Portion>, store.InMemory, PortionIndexes> =
     store.Table(),
 }
@@ -89,17 +89,17 @@ pub fn State.has_no_breakfast(self, day: Date) -> Bool {
   stage is :called_off or (stage is :planned and not @is_kitchen_open(day))
 }
 
-// The ids of the members who have saved an order, and haven't left.
-pub fn State.members_ordering(self) -> List<Text> {
-  claim every member_id: Text {
-    result.has(member_id)
-      == (@orders.row(member_id) is not none and @leavers.row(member_id) is none)
+// The ids of the people who have an order saved, and haven't left.
+pub fn State.people_ordering(self) -> List<Text> {
+  claim every person_id: Text {
+    result.has(person_id)
+      == (@orders.row(person_id) is not none and @leavers.row(person_id) is none)
   }
 
-  @orders.all().keys().filter(member_id => not @leavers.has(member_id))
+  @orders.all().keys().filter(person_id => not @leavers.has(person_id))
 }
 
-// The ids of the members who have a portion that day, whatever became of it.
-pub fn State.members_served(self, day: Date) -> List<Text> {
-  @portions.all_with_key(it => it.day, day).keys().map(((member_id, _)) => copy member_id)
+// The ids of the people who have a portion that day, whatever became of it.
+pub fn State.people_served(self, day: Date) -> List<Text> {
+  @portions.all_with_key(it => it.day, day).keys().map(((person_id, _)) => copy person_id)
 }

@@ -5,87 +5,87 @@ import server/private_rows
 import ../share/menu { Dish }
 import ./state { Order, Portion, State }
 
-pub spec fn portion(db: State, member_id: Str, day: Date) -> Portion? {
-  db.portions.row((member_id, day))?.read(private_rows.read_as(member_id))
+pub spec fn portion(db: State, person_id: Str, day: Date) -> Portion? {
+  db.portions.row((person_id, day))?.read(private_rows.read_as(person_id))
 }
 
-pub spec fn order(db: State, member_id: Str) -> Order {
-  db.orders.row(member_id)?.read(private_rows.read_as(member_id)) else Order {}
+pub spec fn order(db: State, person_id: Str) -> Order {
+  db.orders.row(person_id)?.read(private_rows.read_as(person_id)) else Order {}
 }
 
-// Whether the member has neither resumed nor collected a breakfast since that day.
-pub spec fn is_in_run(db: State, member_id: Str, day: Date) -> Bool {
-  not (order(db, member_id).resumed_after is some(resumed) and day <= resumed)
+// Whether the person has neither resumed nor collected a breakfast since that day.
+pub spec fn is_in_run(db: State, person_id: Str, day: Date) -> Bool {
+  not (order(db, person_id).resumed_after is some(resumed) and day <= resumed)
     and every later: Date {
-      if day < later { portion(db, member_id, later)?.status != :collected }
+      if day < later { portion(db, person_id, later)?.status != :collected }
     }
 }
 
-// Whether the member left that day's breakfast uncollected at closing, and that still counts.
-pub spec fn is_miss(db: State, member_id: Str, day: Date) -> Bool {
-  portion(db, member_id, day)?.status == :waiting
+// Whether the person left that day's breakfast uncollected at closing, and that still counts.
+pub spec fn is_miss(db: State, person_id: Str, day: Date) -> Bool {
+  portion(db, person_id, day)?.status == :waiting
     and db.mornings.row(day)?.stage is some(:closed | :cleared)
-    and is_in_run(db, member_id, day)
+    and is_in_run(db, person_id, day)
 }
 
 pub spec fn has_same_misses(before: State, after: State) -> Bool {
-  every member_id: Text {
+  every person_id: Text {
     every day: Date {
-      is_miss(before, member_id, day) == is_miss(after, member_id, day)
+      is_miss(before, person_id, day) == is_miss(after, person_id, day)
     }
   }
 }
 
 // Whether these are all of those days, oldest first.
-pub spec fn are_misses(db: State, member_id: Str, days: [Date]) -> Bool {
-  (every day: Date { days.has(day) == is_miss(db, member_id, day) }) and every i in 0..days.size {
+pub spec fn are_misses(db: State, person_id: Str, days: [Date]) -> Bool {
+  (every day: Date { days.has(day) == is_miss(db, person_id, day) }) and every i in 0..days.size {
     every j in 0..i { days[j] < days[i] }
   }
 }
 
 // An order rests after three uncollected breakfasts in a row. No other kind of day is mentioned, so
 // one that was given up, or when the kitchen was closed, is ignored.
-pub spec fn rests(db: State, member_id: Str) -> Bool {
+pub spec fn rests(db: State, person_id: Str) -> Bool {
   opaque
   any first: Date {
     any second: Date {
       any third: Date {
         first < second < third
-          and is_miss(db, member_id, first)
-          and is_miss(db, member_id, second)
-          and is_miss(db, member_id, third)
+          and is_miss(db, person_id, first)
+          and is_miss(db, person_id, second)
+          and is_miss(db, person_id, third)
       }
     }
   }
 }
 
-// Whether this member's order was resting, and they now have no misses. Others keep theirs.
-pub spec fn is_fresh_start(before: State, after: State, member_id: Str) -> Bool {
-  rests(before, member_id) and every id: Text {
+// Whether this person's order was resting, and they now have no misses. Others keep theirs.
+pub spec fn is_fresh_start(before: State, after: State, person_id: Str) -> Bool {
+  rests(before, person_id) and every id: Text {
     every day: Date {
-      is_miss(after, id, day) == (id != member_id and is_miss(before, id, day))
+      is_miss(after, id, day) == (id != person_id and is_miss(before, id, day))
     }
   }
 }
 
-// The dish that the member's order asks for on that day, unless the kitchen is closed, they're away
+// The dish that the person's order asks for on that day, unless the kitchen is closed, they're away
 // or resting, or they already have a portion.
-pub spec fn dish_due(db: State, member_id: Str, day: Date) -> Dish? {
+pub spec fn dish_due(db: State, person_id: Str, day: Date) -> Dish? {
   is_due = db.church.weekdays.has(day.weekday())
     and db.closures.row(day) is none
-    and not order(db, member_id).away.has(day)
-    and not rests(db, member_id)
-    and db.portions.row((member_id, day)) is none
-  if is_due { order(db, member_id).choices.week[day.weekday() - 1] } else { none }
+    and not order(db, person_id).away.has(day)
+    and not rests(db, person_id)
+    and db.portions.row((person_id, day)) is none
+  if is_due { order(db, person_id).choices.week[day.weekday() - 1] } else { none }
 }
 
-// Whether the member is being kept the dish that was due to them, if any was and they haven't left.
-pub spec fn keeps_due(before: State, after: State, member_id: Str, day: Date) -> Bool {
-  if before.leavers.row(member_id) is none and dish_due(before, member_id, day) is some(dish) {
-    portion(after, member_id, day) == Portion { day, dish, status: :waiting }
+// Whether the person is being kept the dish that was due to them, if any was and they haven't left.
+pub spec fn keeps_due(before: State, after: State, person_id: Str, day: Date) -> Bool {
+  if before.leavers.row(person_id) is none and dish_due(before, person_id, day) is some(dish) {
+    portion(after, person_id, day) == Portion { day, dish, status: :waiting }
   }
 }
 
 pub spec fn keeps_all_due(before: State, after: State, day: Date) -> Bool {
-  every member_id: Text { keeps_due(before, after, member_id, day) }
+  every person_id: Text { keeps_due(before, after, person_id, day) }
 }

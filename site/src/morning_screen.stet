@@ -73,7 +73,7 @@ fn close(take sheet: Sheet) {
   names = locale.list(uncollected.map(line => label_of(line)))
   detail = say(:close_detail(uncollected.size, names))
   if await dialog.confirm(say(:close_question), detail: detail, accept: say(:close_answer)) {
-    await Server.kitchen.close(sheet.day, uncollected.map(line => copy line.member_id))
+    await Server.kitchen.close(sheet.day, uncollected.map(line => copy line.person_id))
   }
 }
 

@@ -73,7 +73,7 @@ view Tile(sheet: Sheet, line: Line) {
     or (sheet.is_latest and sheet.stage is :closed | :cleared and @status is not :given_up)
 
   fn mark(to: Status) {
-    await Server.kitchen.mark(line.member_id, sheet.day, @status, to)
+    await Server.kitchen.mark(line.person_id, sheet.day, @status, to)
   }
 
   <li data-outcome={line.outcome.name}>

@@ -1,13 +1,26 @@
 // Who may see what. A member's rows are private, and can only be read with a Reader for that
 // member. Exports get their Readers from these functions, and don't test the user themselves.
+import calls
 import server/backend { Staff, User }
 import server/members { Member }
 import server/private_rows { Reader }
+import ./state { Relative, State }
 
 pub fn own(user: User) -> Reader {
   claim result.owner == user.id
 
   private_rows.read_as(user.id)
+}
+
+// Someone else's relative gets the same refusal as one who doesn't exist.
+pub fn own_relative(db: State, user: User, id: Str) -> Relative {
+  claim if succeeds {
+    result.member_id == user.id and db.relatives.row(id) == result
+  }
+
+  relative = db.relatives.get(id) else fail calls.not_found()
+  if relative.member_id != user.id { fail calls.not_found() }
+  relative
 }
 
 // An export is only given a `Staff` if its caller is a volunteer or a coordinator.

@@ -3,12 +3,11 @@ import calls { Edit }
 import server/backend { Password, Session, User }
 import ../share/joining { anyone_may_join }
 import ./account_mail
+import ./household
 import ./roles { Role }
 import ./state { database, State }
 
 pub type UserName = state.UserName
-
-pub fn name_of(db: State, user_id: Str) -> Text { db.names.get(user_id) else "" }
 
 export query my_name(user: User, db: State) -> UserName {
   db.names.get(user.id) else panic("every account is given a name")
@@ -16,6 +15,7 @@ export query my_name(user: User, db: State) -> UserName {
 
 export mutation rename(user: User, edit db: State, name: Edit<UserName>) -> UserName {
   changed = name.over(my_name(user, db))
+  household.check_name_is_free(db, user, user.id, changed)
   db.names.put(user.id, changed)
   changed
 }

@@ -1,14 +1,13 @@
 // Members may share a name, and volunteers then tell them apart by their email addresses. Nobody
 // else is told that a name is shared.
-import unicode
 import server/backend { Staff }
 import server/members
-import ./account
+import ../share/names { name_key }
 import ./state { State }
 
 // Returns, by id, the address of each member whose name is also that of another who isn't disabled.
 pub fn emails(db: State, _: Staff, accounts: [members.Member]) -> Map<Text, Text> {
-  keys = accounts.map(member => key(account.name_of(db, member.id)))
+  keys = accounts.map(member => name_key(db.name_of(member.id)))
   var enabled = Map<Text, Int>()
   for i, member in accounts {
     enabled.get_or_insert(keys[i], 0) += Int(not member.disabled)
@@ -21,10 +20,4 @@ pub fn emails(db: State, _: Staff, accounts: [members.Member]) -> Map<Text, Text
   }
 
   shown
-}
-
-// Leaves out letter case and spaces, including those that have no width.
-fn key(name: Str) -> Text {
-  pieces = unicode.split_where(name, c => c.is_space() or unicode.is_default_ignorable(c))
-  unicode.name_key(pieces.join(""))
 }

@@ -4,7 +4,6 @@ import time { Date }
 import server/backend { Request, Staff }
 import ../share/menu { Dish, Week }
 import ./access
-import ./account
 import ./ledger
 import ./morning { Morning }
 import ./namesakes
@@ -51,7 +50,7 @@ fn listed_order(db: State, staff: Staff, emails: Map<Text, Text>, id: Str) -> Li
 
   ListedOrder {
     id,
-    name: account.name_of(db, id),
+    name: db.name_of(id),
     email: emails.get(id),
     note: choices.note,
     week: choices.week,

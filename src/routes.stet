@@ -6,6 +6,7 @@ import ./account_mail
 import ./away
 import ./breakfast
 import ./door
+import ./household
 import ./kitchen
 import ./orders
 import ./overview
@@ -32,6 +33,7 @@ pub fn add(edit router: backend.Router) {
   away.add_routes(edit router)
   breakfast.add_routes(edit router)
   door.add_routes(edit router)
+  household.add_routes(edit router)
   kitchen.add_routes(edit router)
   orders.add_routes(edit router)
   overview.add_routes(edit router)

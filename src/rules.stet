@@ -8,7 +8,7 @@ pub State is saved_state.Stored {
   staff_role = Role.volunteer.rank()  // The lowest rank for an export that takes `Staff`.
 
   fn rules(before: State, after: State, edit tx: saved_state.Tx) {
-    State { church, names, leavers, orders, closures, mornings, portions } = after
+    State { church, names, leavers, orders, closures, mornings, portions, relatives } = after
     is_volunteer = tx.role >= Role.volunteer.rank()
 
     may_set_up = church == before.church or tx.role >= Role.coordinator.rank()
@@ -23,6 +23,33 @@ pub State is saved_state.Stored {
     no_leavers = leavers.all_changes(before.leavers, (_, _, _) => false)
     kept_leavers = tx.keeps_rule("only a volunteer says who has left", no_leavers or is_volunteer)
     proved require kept_leavers
+
+    // A relative who took the id of someone who has rows would bring those into the household.
+    only_own_relatives = relatives.all_changes(before.relatives, (id, was, now) => {
+      now?.member_id == tx.user_id
+        and (was?.member_id == tx.user_id or (was is none and before.is_unused(id)))
+    })
+
+    kept_relatives =
+      tx.keeps_rule("only their member adds, renames or removes a relative", only_own_relatives)
+    proved require kept_relatives
+
+    at_most_eight = relatives.all_changes(before.relatives, (_, was, now) => {
+      is_joining = now?.is_removed == false and was?.is_removed != false
+      not is_joining or relatives.count_by(it => it.current, tx.user_id) <= 8
+    })
+
+    kept_eight = tx.keeps_rule("a member has at most eight relatives", at_most_eight)
+    proved require kept_eight
+
+    names_differ = names.all_changes(before.names, (member_id, _, _) => {
+      after.called(member_id, after.name_of(member_id)).size == 1
+    })
+      and relatives.all_changes(before.relatives, (_, was, now) => {
+        was?.name == now?.name or after.called(tx.user_id, now?.name else "").size == 1
+      })
+
+    tx.guard_rule("names differ within a household", names_differ)
 
     only_own_order = orders.all_changes(before.orders, (person_id, _, order) => {
       person_id == tx.user_id and order?.owner == person_id

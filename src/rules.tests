@@ -61,6 +61,46 @@ test "only a volunteer says who has left" {
   expect broken_by("bo", db => db.leavers.put("ann", Moment.epoch())).contains("who has left")
 }
 
+fn add_relative(edit db: State, id: Str, member_id: Str = "ann", is_removed: Bool = false) {
+  db.relatives.put(id, Relative { member_id, name: Text(id), is_removed })
+}
+
+test "only their member adds, renames or removes a relative" {
+  var before = State {}
+  add_relative(edit before, "mina")
+  (user_id, id) = (each("ann", "bo", "vi"), each("mina", "dad"))
+  broken = broken_by(user_id, before, db => add_relative(edit db, id, is_removed: true))
+  if user_id == "ann" { expect broken == "" } else { expect broken.contains("only their member") }
+}
+
+test "a relative can't be deleted or taken over, or be someone who's already there" {
+  var before = after_mornings(0, :closed)
+  add_relative(edit before, "mina")
+  before.names.put("cy", "Cy")
+  expect broken_by("ann", before, db => db.relatives.remove("mina")).contains("only their member")
+  expect broken_by("bo", before, db => add_relative(edit db, each("mina", "ann", "cy"), "bo"))
+    .contains("only their member")
+}
+
+test "a member has at most eight relatives, apart from those who are removed" {
+  var before = State {}
+  add_relative(edit before, "dad", is_removed: true)
+  children = each(7, 8)
+  for i in 0..children { add_relative(edit before, "child {i}") }
+  broken = broken_by("ann", before, db => add_relative(edit db, each("dad", "mina")))
+  if children == 7 { expect broken == "" } else { expect broken.contains("at most eight") }
+}
+
+test "names differ within a household" {
+  var before = State {}
+  before.names.put("ann", "Ann")
+  add_relative(edit before, "dad", is_removed: each(true, false))
+  expect broken_by("ann", before, db => add_relative(edit db, each("A NN", "DAD")))
+    .contains("names differ")
+  expect broken_by("ann", before, db => db.names.put("ann", "Dad")).contains("names differ")
+  expect broken_by("bo", before, db => add_relative(edit db, "DAD", "bo")) == ""
+}
+
 test "only its owner can change or resume an order" {
   (resting, resumed) = (after_mornings(3, :closed), Order { resumed_after: march(3) })
   expect broken_by("ann", resting, db => db.orders.put("ann", Private("ann", resumed))) == ""

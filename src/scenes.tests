@@ -6,6 +6,7 @@ import ../share/church { Church }
 import ../share/menu { Choices, Dish, Week }
 import ./account { signed_in }
 import ./breakfast
+import ./household
 import ./kitchen
 import ./orders
 import ./people { invited }
@@ -44,6 +45,13 @@ pub fn Member.order(self, week: Week) {
 pub fn Member.rename(self, name: Str) {
   saved = @client.send(Server.account.my_name())
   _ = @client.send(Server.account.rename(Edit.of(saved, Text(name))))
+}
+
+// Returns the new relative's id.
+pub fn Member.add(self, name: Str) -> Text { @client.send(Server.household.add(Text(name))) }
+
+pub fn Member.relatives(self) -> List<Text> {
+  @client.send(Server.household.relatives()).map(relative => Text(relative.name)).sorted()
 }
 
 pub fn Member.give_up(self, day: Int) { @client.send(Server.breakfast.give_up(march(day))) }

@@ -3,7 +3,6 @@ import time { Date }
 import server/backend { Now, Request, Staff }
 import ../share/menu { Dish }
 import ./access
-import ./account
 import ./calendar
 import ./kitchen
 import ./ledger
@@ -96,7 +95,7 @@ fn line(
   person = access.for_volunteer(staff, person_id)
   Line {
     person_id,
-    name: account.name_of(db, person_id),
+    name: db.name_of(person_id),
     email: emails.get(person_id),
     note: ledger.order(db, person).choices.note,
     dish: portion.dish,

@@ -10,6 +10,7 @@ import server/saved_state
 import server/store
 import ../share/church { Church }
 import ../share/menu { Choices, Dish }
+import ../share/names { name_key }
 import ./ledger
 import ./morning { Count, Morning, Stage, Status }
 import ./roles { Role }
@@ -20,6 +21,20 @@ pub type UserName = Text
   where not it.is_blank() and it.char_count() <= 100, "Enter a name of up to 100 characters."
 
 pub type Reason = Text where it.char_count() <= 60, "Keep the reason to 60 characters."
+
+// Someone whom a member orders for, and who has no account. A *person* is a member or a relative,
+// and a *household* is a member and their relatives. One who's removed keeps their rows.
+pub data Relative { member_id: Text, name: UserName, is_removed: Bool = false }
+
+// Both are by member. `current` leaves out those who are removed.
+pub data RelativeIndexes { member: store.Index<Text>, current: store.Index<Text> }
+
+pub RelativeIndexes is store.Indexes<Text, Relative> {
+  fn add_keys(edit self, _key: Text, relative: Relative) {
+    @member.add(relative.member_id)
+    if not relative.is_removed { @current.add(relative.member_id) }
+  }
+}
 
 // `away` is in order. Misses up to and including `resumed_after` no longer count.
 pub data Order { choices: Choices = Choices {}, away: List<Date> = [], resumed_after: Date? = none }
@@ -47,6 +62,9 @@ pub type State {
   // By person and day, so that a person's record is in order.
   pub portions: store.Table<(Text, Date), Private<Portion>, store.InMemory, PortionIndexes> =
     store.Table(),
+
+  // By an id that's used for their order and portions, as a member's user id is for theirs.
+  pub relatives: store.Table<Text, Relative, store.InMemory, RelativeIndexes> = store.Table(),
 }
 
 pub State is store.Tables
@@ -87,6 +105,25 @@ pub fn State.is_kitchen_open(self, day: Date) -> Bool {
 pub fn State.has_no_breakfast(self, day: Date) -> Bool {
   stage = @morning(day).stage
   stage is :called_off or (stage is :planned and not @is_kitchen_open(day))
+}
+
+pub fn State.is_unused(self, id: Str) -> Bool {
+  not (@names.has(id) or @relatives.has(id) or @orders.has(id))
+}
+
+// The ids of a member and then their relatives, including those who are removed.
+pub fn State.household(self, member_id: Str) -> List<Text> {
+  [Text(member_id)] + @relatives.all_with_key(it => it.member, member_id).keys()
+}
+
+pub fn State.name_of(self, person_id: Str) -> Text {
+  @relatives.get(person_id)?.name else @names.get(person_id) else ""
+}
+
+// The ids of those in a member's household who have this name, however it's spelled.
+pub fn State.called(self, member_id: Str, name: Str) -> List<Text> {
+  wanted = name_key(name)
+  @household(member_id).filter(person_id => name_key(@name_of(person_id)) == wanted)
 }
 
 // The ids of the people who have an order saved, and haven't left.

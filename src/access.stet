@@ -1,18 +1,23 @@
-// Who may see what. A member's rows are private, and can only be read with a Reader for that
-// member. Exports get their Readers from these functions, and don't test the user themselves.
+// Who may see what. A person's rows are private, and can only be read with a Reader for that
+// person. Exports get their Readers from these functions, and don't test the user themselves.
 import calls
 import server/backend { Staff, User }
 import server/members { Member }
 import server/private_rows { Reader }
 import ./state { Relative, State }
+import ./terms
 
-pub fn own(user: User) -> Reader {
-  claim result.owner == user.id
+// For someone in the user's household, or with no id, for the user. Anyone else gets the same
+// refusal as someone who doesn't exist.
+pub fn own(db: State, user: User, person_id: Text?) -> Reader {
+  claim succeeds == (terms.member_of(db, person_id else user.id) == user.id)
+  claim if succeeds { result.owner == (person_id else user.id) }
 
-  private_rows.read_as(user.id)
+  id = person_id else user.id
+  if db.member_of(id) != user.id { fail calls.not_found() }
+  private_rows.read_as(id)
 }
 
-// Someone else's relative gets the same refusal as one who doesn't exist.
 pub fn own_relative(db: State, user: User, id: Str) -> Relative {
   claim if succeeds {
     result.member_id == user.id and db.relatives.row(id) == result

@@ -22,7 +22,7 @@ export mutation add(user: User, edit db: State, now: Now, span: Span) {
     fail calls.invalid("That morning has already been started.")
   }
 
-  var order = ledger.order(db, access.own(user))
+  var order = ledger.order(db, access.own(db, user, none))
   spec was_away = order.away
   order.away.retain(day => day >= today and not days.has(day))
   order.away = (order.away + days).sorted()
@@ -31,7 +31,7 @@ export mutation add(user: User, edit db: State, now: Now, span: Span) {
 }
 
 export mutation cancel(user: User, edit db: State, span: Span) {
-  var order = ledger.order(db, access.own(user))
+  var order = ledger.order(db, access.own(db, user, none))
   order.away.retain(day => day < span.first or day > span.last)
   db.orders.put(user.id, Private(user.id, order))
 }

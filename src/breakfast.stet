@@ -1,4 +1,4 @@
-// What a member does about today's breakfast.
+// What a member does about today's breakfasts. With no `person_id`, it's their own.
 import calls
 import time { Date }
 import server/backend { Now, User }
@@ -9,25 +9,31 @@ import ./state { Portion, State }
 
 // The portion is cooked all the same, and is spare. The page names the day that it's showing, so
 // that one left open overnight can't give up the wrong breakfast.
-export mutation give_up(user: User, edit db: State, now: Now, day: Date) {
+export mutation give_up(user: User, edit db: State, now: Now, day: Date, person_id: Text? = none) {
   check_is_open(db, now, day)
-  person = access.own(user)
+  person = access.own(db, user, person_id)
   if db.morning(day).stage is :serving {
     return ledger.change_status(edit db, person, day, :waiting, :given_up)
   }
 
   dish = ledger.dish_due(db, person, day)
     else fail calls.invalid("You have no portion to give up today.")
-  ledger.add_portion(edit db, user.id, Portion { day, dish, status: :given_up })
+  ledger.add_portion(edit db, person.owner, Portion { day, dish, status: :given_up })
 }
 
-export mutation take_back(user: User, edit db: State, now: Now, day: Date) {
+export mutation take_back(
+  user: User,
+  edit db: State,
+  now: Now,
+  day: Date,
+  person_id: Text? = none,
+) {
   check_is_open(db, now, day)
-  person = access.own(user)
+  person = access.own(db, user, person_id)
   if db.morning(day).stage is :serving {
     ledger.change_status(edit db, person, day, :given_up, :waiting)
   } else {
-    // The member's order decides again what's cooked for them.
+    // The person's order decides again what's cooked for them.
     ledger.remove_given_up(edit db, person, day)
   }
 }

@@ -19,7 +19,7 @@ export query relatives(user: User, db: State) -> List<ListedRelative> {
 
 // The name of someone who was removed brings them back. Returns the person's id.
 export mutation add(user: User, edit db: State, edit tx: Tx, name: Name) -> Text {
-  returning = db.called(user.id, name).first_where(id => db.relatives.get(id)?.is_removed == true)
+  returning = db.called(user.id, name).first_where(id => db.is_removed(id))
   id = if returning is some(it) { copy it } else { unused_id(db, edit tx) }
   check_name_is_free(db, user, id, name)
   if db.relatives.count_by(it => it.current, user.id) >= max_relatives {
@@ -38,7 +38,7 @@ fn unused_id(db: State, edit tx: Tx) -> Text {
 
 export mutation rename(user: User, edit db: State, id: Text, name: Edit<Name>) -> Name {
   var relative = access.own_relative(db, user, id)
-  if relative.is_removed { fail already_removed() }
+  check_not_removed(db, id)
   relative.name = name.over(relative.name)
   check_name_is_free(db, user, id, relative.name)
   db.relatives.put(id, relative)
@@ -53,13 +53,16 @@ export mutation remove(user: User, edit db: State, id: Text) {
 // Refuses a name that someone in the user's household has, apart from this person.
 pub fn check_name_is_free(db: State, user: User, person_id: Str, name: Str) {
   holder = db.called(user.id, name).first_where(id => id != person_id) else return
-  if db.relatives.get(holder)?.is_removed == true {
+  if db.is_removed(holder) {
     fail calls.invalid("Someone you removed has that name. Choose another, or add them again.")
   }
 
   fail calls.invalid("Someone in your household already has that name.")
 }
 
-fn already_removed() -> calls.CallError {
-  calls.invalid("That person has been removed from your household.")
+// Someone who's added again finds their order as it was, so it can't be changed meanwhile.
+pub fn check_not_removed(db: State, person_id: Str) {
+  if db.is_removed(person_id) {
+    fail calls.invalid("That person has been removed from your household.")
+  }
 }

@@ -1,8 +1,15 @@
-// Adding, renaming and removing the people of a household.
+// The people of a household, and their orders.
 import tasks
 import server/scenarios
 import ./main { play }
-import ./scenes { regular }
+import ./breakfast
+import ./orders
+import ./overview
+import ./people
+import ./reports
+import ./sheets
+import ./scenes { Cast, march, next_day, regular, two_households }
+import ../share/menu { Choices }
 
 with scenarios
 
@@ -57,5 +64,108 @@ test "of requests that race for one name or for the last place, just one is acce
     replies = simulate(only: [], () => tasks.map_index(attempts.size, i => attempts[i].send()))
     expect replies.map(reply => reply.status()).sorted() == [200, 400]
     expect ann.relatives().size == others + 1
+  })
+}
+
+// ## Their orders
+
+test "each person is in the count, whether or not their member has an order" {
+  play(() => {
+    Cast { cook, ann, .. } = two_households()
+    expect cook.cooked() == [2, 2] and cook.spare() == [0, 0]
+    ann.order(List.filled(7, none))
+    expect cook.cooked() == [1, 2]
+    cook.start()
+    expect cook.cooked() == [1, 2] and cook.spare() == [0, 0]
+  })
+}
+
+test "each order rests on its own misses, and is resumed alone" {
+  play(() => {
+    Cast { cook, ann, mina, dad, bo } = two_households()
+    for _ in 0..3 { cook.serve([copy ann, copy bo]) }
+    expect [ann, mina, dad].map(it => it.overview().missed.size) == [0, 3, 3]
+    expect cook.cooked() == [1, 1]
+    expect ann.resume() fails _
+    mina.resume()
+    expect cook.cooked() == [1, 2]
+    expect [ann, mina, dad].map(it => it.overview().is_resting) == [false, false, true]
+  })
+}
+
+test "disabling a member leaves their household out of the counts that aren't fixed" {
+  play(() => {
+    Cast { cook, ann, .. } = two_households()
+    cook.start()
+    cook.client.send(Server.people.set_disabled(ann.id, true))
+    expect cook.sheet().lines.size == 4 and cook.cooked() == [2, 2]
+    cook.close()
+    next_day()
+    expect cook.cooked() == [0, 1]
+    cook.client.send(Server.people.set_disabled(ann.id, false))
+    expect cook.cooked() == [2, 2]
+  })
+}
+
+test "a removed person leaves the past as it was, and comes back as they were" {
+  play(() => {
+    Cast { cook, ann, mina, dad, bo } = two_households()
+    for _ in 0..3 { cook.serve([copy ann, copy mina, copy bo]) }
+    wednesday = cook.client.send(Server.sheets.sheet(march(3)))
+    dad.remove()
+    expect cook.client.send(Server.reports.orders()).map(it => copy it.name).sorted()
+      == ["Ann", "Bo", "Mina"]
+    expect cook.client.send(Server.sheets.sheet(march(3))) == wednesday
+    expect dad.resume() fails e and e.message.contains("has been removed")
+    expect dad.order(List.filled(7, none)) fails e and e.message.contains("has been removed")
+
+    expect ann.add("Dad") == dad.id
+    expect dad.overview().is_resting and dad.overview().missed == [march(1), march(2), march(3)]
+    expect ann.client.send(Server.orders.mine(person_id: dad.id)).week
+      == List.filled(7, some(:porridge))
+    for i in 0..6 { _ = ann.add("Child {i}") }
+    expect ann.add("Child 6") fails e and e.message == "You can add up to eight people."
+
+    cook.start()
+    mina.remove()
+    cook.tick(mina)
+    cook.close()
+    next_day()
+    expect cook.cooked() == [1, 1]
+  })
+}
+
+test "a removed person has nothing to give up, and what they gave up before is still spare" {
+  play(() => {
+    Cast { cook, mina, dad, .. } = two_households()
+    mina.give_up(1)
+    mina.remove()
+    dad.remove()
+    expect dad.give_up(1) fails e and e.message == "You have no portion to give up today."
+    expect cook.cooked() == [1, 2] and cook.spare() == [0, 1]
+  })
+}
+
+test "nobody else can see or change a relative, or tell them from someone who doesn't exist" {
+  play(() => {
+    Cast { cook, ann, bo, .. } = two_households()
+    mina = bo.orders_for("Mina", :porridge)
+    for _ in 0..3 { cook.serve([copy ann, copy bo]) }
+    (client, id) =
+      (each(copy ann.client, copy cook.client), each(copy mina.id, copy bo.id, "nobody"))
+    saved = bo.client.send(Server.orders.mine(person_id: mina.id))
+    replies = [
+      client.post_call(Server.overview.mine(person_id: id)),
+      client.post_call(Server.orders.mine(person_id: id)),
+      client.post_call(Server.orders.save(Edit.of(saved, Choices {}), person_id: id)),
+      client.post_call(Server.orders.resume(person_id: id)),
+      client.post_call(Server.breakfast.give_up(march(4), person_id: id)),
+      client.post_call(Server.breakfast.take_back(march(4), person_id: id)),
+      client.post_call(Server.household.rename(id, Edit.of("Mina", "Mi"))),
+      client.post_call(Server.household.remove(id)),
+    ]
+
+    for reply in replies { expect reply.status() == 404 }
+    expect mina.overview().is_resting and bo.relatives() == ["Mina"]
   })
 }

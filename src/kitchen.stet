@@ -25,10 +25,10 @@ pub fn orders_due(db: State, staff: Staff, day: Date) -> List<(Text, Dish)> {
 
 spec fn are_orders_due(db: State, day: Date, due: [(Text, Dish)]) -> Bool {
   (every (person_id, dish) in due {
-    db.leavers.row(person_id) is none and terms.dish_due(db, person_id, day) == dish
+    not terms.has_left(db, person_id) and terms.dish_due(db, person_id, day) == dish
   })
     and every person_id: Text {
-      if db.leavers.row(person_id) is none and terms.dish_due(db, person_id, day) is not none {
+      if not terms.has_left(db, person_id) and terms.dish_due(db, person_id, day) is not none {
         any it in due { it.0 == person_id }
       }
     }
@@ -107,7 +107,7 @@ spec fn is_planning(before: State, after: State, day: Date) -> Bool {
 
 spec fn row_once_started(before: State, day: Date, key: (Text, Date)) -> Private<Portion>? {
   if key.1 == day
-      and before.leavers.row(key.0) is none
+      and not terms.has_left(before, key.0)
       and terms.dish_due(before, key.0, day) is some(dish) {
     some(Private(key.0, Portion { day, dish, status: :waiting }))
   } else {

@@ -131,6 +131,7 @@ pub fn dish_due(db: State, person: Reader, day: Date) -> Dish? {
   claim result == terms.dish_due(db, person.owner, day)
 
   if not db.is_kitchen_open(day) or db.portions.has((person.owner, day)) { return none }
+  if db.is_removed(person.owner) { return none }
   standing_order = order(db, person)
   dish = try standing_order.choices.dish_on(day)
   if standing_order.away.has(day) or is_resting(db, person) { none } else { dish }

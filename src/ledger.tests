@@ -7,7 +7,7 @@ import ./kitchen
 import ./main { play }
 import ./overview
 import ./plan
-import ./scenes { Cook, Member, march, next_day, regular, volunteer }
+import ./scenes { Cook, Person, march, next_day, regular, volunteer }
 
 type Habit =
   | stays_in_bed
@@ -77,7 +77,7 @@ fn next_tally(tally: Int, habit: Habit, kitchen: Kitchen) -> Int {
   }
 }
 
-fn plan_ahead(cook: Cook, members: [Member], day: Day, date: Int) {
+fn plan_ahead(cook: Cook, members: [Person], day: Day, date: Int) {
   that_day = Span { first: march(date), last: march(date) }
   if day.kitchen_does() is :is_closed { cook.client.send(Server.plan.close_kitchen(that_day, "")) }
   for m, member in members {
@@ -85,7 +85,7 @@ fn plan_ahead(cook: Cook, members: [Member], day: Day, date: Int) {
   }
 }
 
-fn run_morning(cook: Cook, members: [Member], is_due: [Bool], day: Day, date: Int) {
+fn run_morning(cook: Cook, members: [Person], is_due: [Bool], day: Day, date: Int) {
   due = [0, 1].filter(m => is_due[m]).map(m => (copy members[m], day.turns[m].habit))
   for (member, habit) in due {
     if habit is :gives_up_early | :changes_their_mind_twice { member.give_up(date) }

@@ -15,7 +15,7 @@ import ./orders
 import ./overview
 import ./plan
 import ./record { Outcome }
-import ./scenes { Cook, Member, march, next_day, regular, volunteer }
+import ./scenes { Cook, Person, march, next_day, regular, volunteer }
 import ./sheets
 import ./spares
 
@@ -256,7 +256,7 @@ fn Model.end(edit self, stage: Stage) {
 
 // ## The server beside it
 
-data World { cook: Cook, members: List<Member>, model: Model }
+data World { cook: Cook, members: List<Person>, model: Model }
 
 fn World.new() -> World {
   dishes: List<Dish> = [:porridge, :porridge, :rolls]

@@ -3,12 +3,12 @@ import test_tabs { BrowserTab, css }
 import server/scenarios { becomes_true }
 import ./main { play }
 import ./people { invited }
-import ./scenes { Member, regular, volunteer }
+import ./scenes { Person, regular, volunteer }
 
 with scenarios, test_tabs
 
 // Their address is `{login}@example.com`.
-fn regular_called(name: Str, login: Str) -> Member {
+fn regular_called(name: Str, login: Str) -> Person {
   member = regular(login)
   member.rename(name)
   member
@@ -58,7 +58,7 @@ test "a namesake who has no order counts, until she's disabled or changes her na
   play(() => {
     (cook, _) = (volunteer(), regular_called("Grace Kim", "gk1"))
     (client, id) = invited("gk2")
-    second = Member { client, id }
+    second = Person { client, id }
     second.rename("grace kim")
     tab = cook.client.open_tab("/kitchen")
     expect tab.texts(css(".tiles strong")) == ["Grace Kim"]

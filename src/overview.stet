@@ -1,4 +1,4 @@
-// What a member sees of their own breakfasts.
+// What a member sees of their household's breakfasts.
 import time { Date, TimeOfDay }
 import server/backend { Now, User }
 import server/private_rows { Reader }
@@ -38,8 +38,8 @@ pub data Overview {
 
 pub const record_size = 7
 
-export query mine(user: User, db: State, now: Now) -> Overview {
-  (person, today) = (access.own(user), calendar.today(db, now))
+export query mine(user: User, db: State, now: Now, person_id: Text? = none) -> Overview {
+  (person, today) = (access.own(db, user, person_id), calendar.today(db, now))
   order = ledger.order(db, person)
   Overview {
     today,

@@ -5,6 +5,7 @@
 import calls { Edit }
 import time { Date }
 import server/backend { Now, Staff, Tx, User }
+import server/private_rows
 import ../share/menu { Choices }
 import ../share/span { Span }
 import ./access
@@ -76,8 +77,8 @@ pub fn overview_tells_nothing(one: State, other: State, user: User, now: Now) ->
     other,
     user.id,
     overview.record_size,
-    ledger.latest_entries(one, access.own(user), overview.record_size),
-    ledger.latest_entries(other, access.own(user), overview.record_size),
+    ledger.latest_entries(one, private_rows.read_as(user.id), overview.record_size),
+    ledger.latest_entries(other, private_rows.read_as(user.id), overview.record_size),
   )
   prove a.today == b.today
   prove identical(a.standing, b.standing)
@@ -123,8 +124,8 @@ pub fn writes_tell_nothing(
         one,
         other,
         user.id,
-        ledger.missed_days(one, access.own(user)),
-        ledger.missed_days(other, access.own(user)),
+        ledger.missed_days(one, private_rows.read_as(user.id)),
+        ledger.missed_days(other, private_rows.read_as(user.id)),
       )
       stay_alike(edit one, edit other, user, db => orders.resume(user, edit db))
     }

@@ -12,14 +12,14 @@ import ./main { play }
 import ./orders
 import ./overview
 import ./people
-import ./scenes { Cook, Member, march, next_day, regular, volunteer }
+import ./scenes { Cook, Person, march, next_day, regular, volunteer }
 import ./spares
 
 with scenarios
 
 // two_worlds only reads at the scene's end, and can't work out every write's arguments. So this
 // looks and tries those along the way. The replies are compared, whether or not they're refusals.
-fn pry(outsider: Member, day: Int, about: [Member]) {
+fn pry(outsider: Person, day: Int, about: [Person]) {
   name = outsider.client.send(Server.account.my_name())
   for client in [copy outsider.client, anonymous()] {
     _ = client.post_call(Server.door.board())
@@ -39,14 +39,14 @@ fn pry(outsider: Member, day: Int, about: [Member]) {
 }
 
 // Returns a volunteer, Ann, Bo and Cy, at the start of the third morning. So far none has come.
-fn third_morning(bos_dish: Dish) -> (Cook, Member, Member, Member) {
+fn third_morning(bos_dish: Dish) -> (Cook, Person, Person, Person) {
   (cook, ann, bo, cy) = (volunteer(), regular("ann"), regular("bo", bos_dish), regular("cy"))
   for _ in 0..2 { cook.serve() }
   cook.start()
   (cook, ann, bo, cy)
 }
 
-fn Cook.ticks(self, member: Member) -> Reply {
+fn Cook.ticks(self, member: Person) -> Reply {
   @client.post_call(Server.kitchen.mark(member.id, march(3), :waiting, :collected))
 }
 

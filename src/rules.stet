@@ -52,7 +52,7 @@ pub State is saved_state.Stored {
     tx.guard_rule("names differ within a household", names_differ)
 
     only_own_order = orders.all_changes(before.orders, (person_id, _, order) => {
-      person_id == tx.user_id and order?.owner == person_id
+      before.member_of(person_id) == tx.user_id and order?.owner == person_id
     })
 
     kept_orders = tx.keeps_rule("only its owner can change or resume an order", only_own_order)
@@ -169,7 +169,7 @@ pub State is saved_state.Stored {
         was,
         now,
         is_volunteer,
-        is_owner: person_id == tx.user_id,
+        is_owner: before.member_of(person_id) == tx.user_id,
       )
     })
 
@@ -193,7 +193,7 @@ pub State is saved_state.Stored {
       old_row is not none
         or (new_row?.read(person) is some(added)
           and ledger.dish_due(before, person, day) == added.dish
-          and (added.status is :given_up or not before.leavers.has(person_id)))
+          and (added.status is :given_up or not before.has_left(person_id)))
     })
 
     kept_only_due =
@@ -209,13 +209,13 @@ pub State is saved_state.Stored {
       tx.keeps_rule("starting a morning keeps a portion for every order that's due", none_left_out)
     proved require kept_none_left_out
 
-    // Whatever the rules above allow, a member can't give anyone a miss, or be rid of one of their
-    // own except while their order rests. The `if` leaves out the tests that break rules on
+    // Whatever the rules above allow, a member can't give anyone a miss, or wipe one out except by
+    // resuming one order of their own household. The `if` leaves out the tests that break rules on
     // purpose.
     if not tx.skips_proof {
-      proved require is_volunteer
-        or terms.has_same_misses(before, after)
-        or terms.is_fresh_start(before, after, tx.user_id)
+      proved require is_volunteer or terms.has_same_misses(before, after) or any id: Text {
+        terms.member_of(before, id) == tx.user_id and terms.is_fresh_start(before, after, id)
+      }
     }
   }
 

@@ -112,6 +112,16 @@ test "only its owner can change or resume an order" {
   ).contains("only its owner")
 }
 
+test "only their member can change a relative's order, or give up their portion" {
+  var before = after_mornings(1, :serving)
+  add_relative(edit before, "ann", member_id: "bo")
+  user_id = each("bo", "cy", "vi")
+  changing = broken_by(user_id, before, db => db.orders.put("ann", Private("ann", Order {})))
+  if user_id == "bo" { expect changing == "" } else { expect changing.contains("only its owner") }
+  giving_up = broken_by(user_id, before, db => mark_ann(edit db, :given_up))
+  if user_id == "cy" { expect giving_up.contains("a portion only") } else { expect giving_up == "" }
+}
+
 fn resume_ann(edit db: State, resumed_after: Date?) {
   db.orders.put("ann", Private("ann", Order { resumed_after }))
 }
@@ -275,7 +285,7 @@ test "nothing is cooked for a resting order" {
 
 test "nothing is cooked for an order that isn't due" {
   var before = after_mornings(0, :closed)
-  match each("no order", "rolls", "away", "left", "closure", "weekday") {
+  match each("no order", "rolls", "away", "left", "removed", "member left", "closure", "weekday") {
     "no order" => before.orders.remove("ann")
     "rolls" => before.orders.put("ann", Private("ann", Order {
       choices: Choices { week: List.filled(7, some(Dish.rolls)) },
@@ -283,6 +293,11 @@ test "nothing is cooked for an order that isn't due" {
     "away" =>
       before.orders.put("ann", Private("ann", Order { choices: daily_porridge, away: [march(1)] }))
     "left" => before.leavers.put("ann", Moment.epoch())
+    "removed" => add_relative(edit before, "ann", member_id: "bo", is_removed: true)
+    "member left" => {
+      add_relative(edit before, "ann", member_id: "bo")
+      before.leavers.put("bo", Moment.epoch())
+    }
     "closure" => before.closures.put(march(1), "")
     else => before.church.weekdays = [2]
   }

@@ -9,6 +9,7 @@ import ./breakfast
 import ./household
 import ./kitchen
 import ./orders
+import ./overview { Overview }
 import ./people { invited }
 import ./record { Outcome }
 import ./setup
@@ -27,36 +28,54 @@ pub fn set_up(change: fn(edit Church)) {
   _ = coordinator.send(Server.setup.save(Edit.of(saved, changed)))
 }
 
-pub data Member { client: TestClient, id: Text }
+// A member or one of their relatives. The client is the member's.
+pub data Person { client: TestClient, id: Text }
 
 // Adds a member who has this dish every day.
-pub fn regular(name: Str, dish: Dish = :porridge) -> Member {
+pub fn regular(name: Str, dish: Dish = :porridge) -> Person {
   (client, id) = invited(name)
-  added = Member { client, id }
+  added = Person { client, id }
   added.order(List.filled(7, some(dish)))
   added
 }
 
-pub fn Member.order(self, week: Week) {
-  saved = @client.send(Server.orders.mine())
-  _ = @client.send(Server.orders.save(Edit.of(saved, Choices { ..saved, week })))
+pub fn Person.order(self, week: Week) {
+  saved = @client.send(Server.orders.mine(person_id: @id))
+  _ = @client.send(Server.orders.save(Edit.of(saved, Choices { ..saved, week }), person_id: @id))
 }
 
-pub fn Member.rename(self, name: Str) {
+pub fn Person.rename(self, name: Str) {
   saved = @client.send(Server.account.my_name())
   _ = @client.send(Server.account.rename(Edit.of(saved, Text(name))))
 }
 
 // Returns the new relative's id.
-pub fn Member.add(self, name: Str) -> Text { @client.send(Server.household.add(Text(name))) }
+pub fn Person.add(self, name: Str) -> Text { @client.send(Server.household.add(Text(name))) }
 
-pub fn Member.relatives(self) -> List<Text> {
+// Adds a relative who has this dish every day.
+pub fn Person.orders_for(self, name: Str, dish: Dish) -> Person {
+  added = Person { client: @client, id: @add(name) }
+  added.order(List.filled(7, some(dish)))
+  added
+}
+
+pub fn Person.remove(self) { @client.send(Server.household.remove(@id)) }
+
+pub fn Person.overview(self) -> Overview { @client.send(Server.overview.mine(person_id: @id)) }
+
+pub fn Person.relatives(self) -> List<Text> {
   @client.send(Server.household.relatives()).map(relative => Text(relative.name)).sorted()
 }
 
-pub fn Member.give_up(self, day: Int) { @client.send(Server.breakfast.give_up(march(day))) }
-pub fn Member.take_back(self, day: Int) { @client.send(Server.breakfast.take_back(march(day))) }
-pub fn Member.resume(self) { @client.send(Server.orders.resume()) }
+pub fn Person.give_up(self, day: Int) {
+  @client.send(Server.breakfast.give_up(march(day), person_id: @id))
+}
+
+pub fn Person.take_back(self, day: Int) {
+  @client.send(Server.breakfast.take_back(march(day), person_id: @id))
+}
+
+pub fn Person.resume(self) { @client.send(Server.orders.resume(person_id: @id)) }
 
 // A volunteer, whose steps are all about the morning that the kitchen's screen shows.
 pub data Cook { client: TestClient }
@@ -67,7 +86,7 @@ pub fn Cook.sheet(self) -> Sheet { @client.send(Server.sheets.sheet(none)) }
 
 pub fn Cook.start(self) { @client.send(Server.kitchen.start(@sheet().day)) }
 
-pub fn Cook.tick(self, member: Member) {
+pub fn Cook.tick(self, member: Person) {
   @client.send(Server.kitchen.mark(member.id, @sheet().day, :waiting, :collected))
 }
 
@@ -77,7 +96,7 @@ pub fn Cook.close(self) {
 }
 
 // Runs a whole morning at which these members collect, and goes on to the next day.
-pub fn Cook.serve(self, present: [Member] = []) {
+pub fn Cook.serve(self, present: [Person] = []) {
   @start()
   for member in present { @tick(member) }
   @close()
@@ -88,6 +107,22 @@ pub fn Cook.serve(self, present: [Member] = []) {
 pub fn Cook.cooked(self) -> List<Int> { @sheet().counts.map(count => count.cooked) }
 pub fn Cook.spare(self) -> List<Int> { @sheet().counts.map(count => count.spare) }
 
-pub fn Cook.outcome(self, member: Member) -> Outcome? {
+pub fn Cook.outcome(self, member: Person) -> Outcome? {
   @sheet().lines.first_where(line => line.person_id == member.id)?.outcome
+}
+
+pub data Cast { cook: Cook, ann: Person, mina: Person, dad: Person, bo: Person }
+
+// Ann has porridge, and has added Mina, with rolls, and Dad, with porridge. Bo has rolls.
+pub fn two_households() -> Cast {
+  (cook, ann, bo) = (volunteer(), regular("ann"), regular("bo", :rolls))
+  ann.rename("Ann")
+  bo.rename("Bo")
+  Cast {
+    cook,
+    mina: ann.orders_for("Mina", :rolls),
+    dad: ann.orders_for("Dad", :porridge),
+    ann,
+    bo,
+  }
 }

@@ -2,7 +2,7 @@
 import test_tabs { BrowserTab, css }
 import server/scenarios { becomes_true, move_clock, wait }
 import ./main { play }
-import ./scenes { Cook, Member, march, next_day, regular, set_up, volunteer }
+import ./scenes { Cook, Person, march, next_day, regular, set_up, volunteer }
 import ./spares
 
 with scenarios, test_tabs
@@ -113,7 +113,7 @@ test "a morning that was left open comes first, and can be called off" {
 // ## Who missed
 
 // Ann has missed Monday and Tuesday, and Bo has come. It's Wednesday, before the start.
-fn two_misses() -> (Cook, Member) {
+fn two_misses() -> (Cook, Person) {
   (cook, ann, bo) = (volunteer(), regular("ann"), regular("bo", :rolls))
   ann.rename("Ann")
   bo.rename("Bo")

@@ -5,7 +5,7 @@ import ./door
 import ./kitchen
 import ./main { play }
 import ./overview
-import ./scenes { Cook, Member, march, next_day, regular, volunteer }
+import ./scenes { Cook, Person, march, next_day, regular, volunteer }
 import ./sheets { figures }
 
 with scenarios
@@ -151,7 +151,7 @@ test "nothing is handed out before the start, after clearing, or if it's called 
 
 // Ann has missed Monday and Tuesday. She came on Wednesday, but wasn't ticked off, and after
 // closing the pot was found to be empty. It's still Wednesday.
-fn forgotten_tick(is_cleared: Bool = true) -> (Cook, Member) {
+fn forgotten_tick(is_cleared: Bool = true) -> (Cook, Person) {
   (cook, ann, bo) = (volunteer(), regular("ann"), regular("bo", :rolls))
   for _ in 0..2 { cook.serve([copy bo]) }
   cook.start()

@@ -126,14 +126,34 @@ pub fn State.called(self, member_id: Str, name: Str) -> List<Text> {
   @household(member_id).filter(person_id => name_key(@name_of(person_id)) == wanted)
 }
 
+// The id of the member who orders for a person, which for a member is their own.
+pub fn State.member_of(self, person_id: Str) -> Text {
+  claim result == terms.member_of(self, person_id)
+
+  @relatives.get(person_id)?.member_id else Text(person_id)
+}
+
+pub fn State.is_removed(self, person_id: Str) -> Bool {
+  claim result == terms.is_removed(self, person_id)
+
+  @relatives.get(person_id)?.is_removed == true
+}
+
+// Whether the person has been removed, or their member disabled.
+pub fn State.has_left(self, person_id: Str) -> Bool {
+  claim result == terms.has_left(self, person_id)
+
+  @is_removed(person_id) or @leavers.has(@member_of(person_id))
+}
+
 // The ids of the people who have an order saved, and haven't left.
 pub fn State.people_ordering(self) -> List<Text> {
   claim every person_id: Text {
     result.has(person_id)
-      == (@orders.row(person_id) is not none and @leavers.row(person_id) is none)
+      == (@orders.row(person_id) is not none and not terms.has_left(self, person_id))
   }
 
-  @orders.all().keys().filter(person_id => not @leavers.has(person_id))
+  @orders.all().keys().filter(person_id => not @has_left(person_id))
 }
 
 // The ids of the people who have a portion that day, whatever became of it.

@@ -5,6 +5,19 @@ import server/private_rows
 import ../share/menu { Dish }
 import ./state { Order, Portion, State }
 
+// Whose household the person is in.
+pub spec fn member_of(db: State, person_id: Str) -> Str {
+  if db.relatives.row(person_id) is some(relative) { relative.member_id } else { person_id }
+}
+
+pub spec fn is_removed(db: State, person_id: Str) -> Bool {
+  db.relatives.row(person_id) is some(relative) and relative.is_removed
+}
+
+pub spec fn has_left(db: State, person_id: Str) -> Bool {
+  is_removed(db, person_id) or db.leavers.row(member_of(db, person_id)) is not none
+}
+
 pub spec fn portion(db: State, person_id: Str, day: Date) -> Portion? {
   db.portions.row((person_id, day))?.read(private_rows.read_as(person_id))
 }
@@ -68,20 +81,21 @@ pub spec fn is_fresh_start(before: State, after: State, person_id: Str) -> Bool 
   }
 }
 
-// The dish that the person's order asks for on that day, unless the kitchen is closed, they're away
-// or resting, or they already have a portion.
+// The dish that the person's order asks for on that day, unless the kitchen is closed, they're
+// away, resting or removed, or they already have a portion.
 pub spec fn dish_due(db: State, person_id: Str, day: Date) -> Dish? {
   is_due = db.church.weekdays.has(day.weekday())
     and db.closures.row(day) is none
     and not order(db, person_id).away.has(day)
     and not rests(db, person_id)
+    and not is_removed(db, person_id)
     and db.portions.row((person_id, day)) is none
   if is_due { order(db, person_id).choices.week[day.weekday() - 1] } else { none }
 }
 
 // Whether the person is being kept the dish that was due to them, if any was and they haven't left.
 pub spec fn keeps_due(before: State, after: State, person_id: Str, day: Date) -> Bool {
-  if before.leavers.row(person_id) is none and dish_due(before, person_id, day) is some(dish) {
+  if not has_left(before, person_id) and dish_due(before, person_id, day) is some(dish) {
     portion(after, person_id, day) == Portion { day, dish, status: :waiting }
   }
 }

@@ -1,22 +1,29 @@
-// Members may share a name, and volunteers then tell them apart by their email addresses. Nobody
-// else is told that a name is shared.
+// People may share a name, and volunteers then tell them apart by their members' email addresses.
+// Nobody else is told that a name is shared.
 import server/backend { Staff }
 import server/members
 import ../share/names { name_key }
 import ./state { State }
 
-// Returns, by id, the address of each member whose name is also that of another who isn't disabled.
+// `counts` is false for someone who's removed, or whose member is disabled.
+data Named { id: Text, key: Text, email: Text, counts: Bool }
+
+// Returns, by person, their member's address if their name is also that of another who counts.
 pub fn emails(db: State, _: Staff, accounts: [members.Member]) -> Map<Text, Text> {
-  keys = accounts.map(member => name_key(db.name_of(member.id)))
-  var enabled = Map<Text, Int>()
-  for i, member in accounts {
-    enabled.get_or_insert(keys[i], 0) += Int(not member.disabled)
-  }
+  everyone = accounts.flat_map(account => db.household(account.id).map(id => Named {
+    key: name_key(db.name_of(id)),
+    email: account.name,  // An account's `name` is its address.
+    counts: not account.disabled and not db.is_removed(id),
+    id,
+  }))
+
+  var counted = Map<Text, Int>()
+  for person in everyone { counted.get_or_insert(person.key, 0) += Int(person.counts) }
 
   var shown = Map<Text, Text>()
-  for i, member in accounts {
-    others = enabled[keys[i]] - Int(not member.disabled)
-    if others > 0 { shown[member.id] = member.name }  // An account's `name` is its address.
+  for person in everyone {
+    others = counted[person.key] - Int(person.counts)
+    if others > 0 { shown[person.id] = person.email }
   }
 
   shown

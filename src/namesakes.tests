@@ -1,9 +1,9 @@
-// How volunteers tell apart members who have the same name.
+// How volunteers tell apart people who have the same name.
 import test_tabs { BrowserTab, css }
 import server/scenarios { becomes_true }
 import ./main { play }
 import ./people { invited }
-import ./scenes { Person, regular, volunteer }
+import ./scenes { Cast, Person, regular, two_households, volunteer }
 
 with scenarios, test_tabs
 
@@ -72,6 +72,50 @@ test "a namesake who has no order counts, until she's disabled or changes her na
 
     expect becomes_true(5s, () => not tab.screen().contains("@"))
     expect tab.texts(css(".tiles strong")) == ["Grace Kim"]
+  })
+}
+
+test "two relatives who have the same name are told apart by their members" {
+  play(() => {
+    Cast { cook, ann, mina, dad, bo } = two_households()
+    bos_mina = bo.orders_for("Mina", :porridge)
+    cook.start()
+    tab = cook.client.open_tab("/kitchen")
+    expect tab.texts(css(".tiles :is(strong, .comes-with, .address)")) == [
+      "Ann", "Dad", "with Ann", "Mina", "with Ann", "ann@example.com", "Bo", "Mina", "with Bo",
+      "bo@example.com",
+    ]
+
+    tab.click("Not coming: Mina (with Ann, ann@example.com)")
+    tab.click("Put back: Mina (with Ann, ann@example.com)")
+    for label in ["Ann", "Dad (with Ann)", "Mina (with Ann, ann@example.com)", "Bo"] {
+      tab.click(label)
+    }
+
+    tab.click("Close the morning")
+    expect tab.has_text(css("dialog"), "Mina (with Bo, bo@example.com) will be marked as missed,")
+    tab.click("Close it")
+    expect [ann, mina, dad, bo, bos_mina].map(it => it.overview().missed.size) == [0, 0, 0, 0, 1]
+    tab.click("Orders")
+    expect addresses(tab) == ["ann@example.com", "bo@example.com"]
+    expect tab.has_text(css("tbody tr", showing: "bo@example.com"), "Missed last time")
+  })
+}
+
+test "a relative counts as a namesake, until she's removed or her member is disabled" {
+  play(() => {
+    Cast { cook, ann, mina, .. } = two_households()
+    _ = regular_called("mi na", "cy")
+    cook.start()
+    expect addresses(cook.client.open_tab("/kitchen")) == ["ann@example.com", "cy@example.com"]
+    if each(true, false) {
+      mina.remove()
+    } else {
+      cook.client.send(Server.people.set_disabled(ann.id, true))
+    }
+
+    // Her own tile stays, and its name is still someone else's too.
+    expect addresses(cook.client.open_tab("/kitchen")) == ["ann@example.com"]
   })
 }
 

@@ -15,7 +15,9 @@ pub type OrderState = active | missing | resting
 // oldest first.
 pub data ListedOrder {
   id: Text,
+  member_id: Text,
   name: Text,
+  comes_with: Text?,
   email: Text?,
   note: Text,
   week: Week,
@@ -50,7 +52,9 @@ fn listed_order(db: State, staff: Staff, emails: Map<Text, Text>, id: Str) -> Li
 
   ListedOrder {
     id,
+    member_id: db.member_of(id),
     name: db.name_of(id),
+    comes_with: db.comes_with(id),
     email: emails.get(id),
     note: choices.note,
     week: choices.week,

@@ -17,7 +17,9 @@ pub data Count { key dish: Dish, cooked: Int, collected: Int, handed_out: Int, s
 // row, as things stand now.
 pub data Line {
   key person_id: Text,
+  member_id: Text,
   name: Text,
+  comes_with: Text?,
   email: Text?,
   note: Text,
   dish: Dish,
@@ -95,7 +97,9 @@ fn line(
   person = access.for_volunteer(staff, person_id)
   Line {
     person_id,
+    member_id: db.member_of(person_id),
     name: db.name_of(person_id),
+    comes_with: db.comes_with(person_id),
     email: emails.get(person_id),
     note: ledger.order(db, person).choices.note,
     dish: portion.dish,

@@ -2,7 +2,7 @@
 import test_tabs { BrowserTab, css }
 import server/scenarios { becomes_true, move_clock, wait }
 import ./main { play }
-import ./scenes { Cook, Person, march, next_day, regular, set_up, volunteer }
+import ./scenes { Cast, Cook, Person, march, next_day, regular, set_up, two_households, volunteer }
 import ./spares
 
 with scenarios, test_tabs
@@ -107,6 +107,40 @@ test "a morning that was left open comes first, and can be called off" {
     tab.click("Call off")
     tab.click("Call it off")
     expect tab.is_visible("Tuesday, March 2, 2027") and tab.is_visible("Start the morning")
+  })
+}
+
+// ## Households
+
+fn tiles(tab: BrowserTab) -> List<Text> { tab.texts(css(".tiles strong")) }
+
+test "a household is listed together, with its member first, and says whose it is" {
+  play(() => {
+    Cast { cook, ann, .. } = two_households()
+    tab = cook.client.open_tab("/kitchen")
+    expect (figures(tab, :porridge), figures(tab, :rolls)) == (["2"], ["2"])
+    expect tiles(tab) == ["Ann", "Dad", "Mina", "Bo"] and not tab.screen().contains("@")
+    expect tab.texts(css(".comes-with")) == ["with Ann", "with Ann"]
+
+    _ = ann.orders_for("Abe", :rolls)
+    tab.click("Orders")
+    expect tab.texts(css(".who :is(b, .comes-with)"))
+      == ["Ann", "Abe", "with Ann", "Dad", "with Ann", "Mina", "with Ann", "Bo"]
+    ann.order(List.filled(7, none))
+    tab.click("Today")
+    expect tiles(tab) == ["Abe", "Dad", "Mina", "Bo"]
+    tab.click("Korean")
+    expect tab.texts(css(".comes-with")) == List.filled(3, "Ann 님 가족")
+  })
+}
+
+test "the households of two members who have the same name aren't mixed" {
+  play(() => {
+    Cast { cook, bo, .. } = two_households()
+    bo.rename("Ann")
+    _ = bo.orders_for("Eun", :rolls)
+    listed = tiles(cook.client.open_tab("/kitchen")).join(" ")
+    expect listed is "Ann Dad Mina Ann Eun" | "Ann Eun Ann Dad Mina"
   })
 }
 

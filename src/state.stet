@@ -120,6 +120,11 @@ pub fn State.name_of(self, person_id: Str) -> Text {
   @relatives.get(person_id)?.name else @names.get(person_id) else ""
 }
 
+// The name of a relative's member, or none for a member.
+pub fn State.comes_with(self, person_id: Str) -> Text? {
+  @relatives.get(person_id).map(relative => @name_of(relative.member_id))
+}
+
 // The ids of those in a member's household who have this name, however it's spelled.
 pub fn State.called(self, member_id: Str, name: Str) -> List<Text> {
   wanted = name_key(name)

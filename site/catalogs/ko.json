@@ -255,6 +255,7 @@
   "site/src/today_card.Say.welcome: Welcome to the table": "식탁에 오신 것을 환영합니다",
   "site/src/today_card.Say.welcome_detail: Tell us which mornings you come, and we'll have breakfast ready after prayer.": "오시는 요일을 알려 주시면 기도회 후에 조식을 준비해 두겠습니다.",
   "site/src/welcome.Say.full_screen: Show this on a screen of its own": "큰 화면으로 보기",
+  "site/src/whose.Say.comes_with: with {member}": "{member} 님 가족",
   "text: (what you haven't saved will be lost)": "(저장하지 않은 내용은 사라집니다)",
   "text: A change made by the previous account may or may not have been saved.": "이전 계정의 변경 내용이 저장되었는지 알 수 없습니다.",
   "text: A change wasn't kept, because its item has been closed, replaced or removed.": "해당 항목이 닫히거나 바뀌거나 지워져서 변경 내용이 반영되지 않았습니다.",

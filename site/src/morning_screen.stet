@@ -7,7 +7,7 @@ import ../../src/kitchen
 import ../../src/sheets { Sheet }
 import ./counter { Counter }
 import ./layout { KitchenLayout }
-import ./tick_list { TickList, by_name, label_of }
+import ./tick_list { TickList, in_order, label_of }
 
 view TodayScreen() at "/kitchen" in KitchenLayout {
   live sheet = await Server.sheets.sheet(none)
@@ -69,7 +69,7 @@ view NextStep(sheet: Sheet) {
 }
 
 fn close(take sheet: Sheet) {
-  uncollected = by_name(sheet.lines.filter(line => line.outcome is :waiting))
+  uncollected = in_order(sheet.lines.filter(line => line.outcome is :waiting))
   names = locale.list(uncollected.map(line => label_of(line)))
   detail = say(:close_detail(uncollected.size, names))
   if await dialog.confirm(say(:close_question), detail: detail, accept: say(:close_answer)) {

@@ -1,5 +1,4 @@
 .who { display: inline-grid }
-.address { font-size: .9rem; font-weight: 400 }
 .who small { color: var(--amber) }
 .week { display: inline-flex; gap: .125rem; vertical-align: middle }
 .week > span { display: grid; grid-template-rows: auto 1.5rem; justify-items: center; width: 2rem }

@@ -8,17 +8,24 @@ import ./days { days_name }
 import ./dishes { DishPicture, dish_name }
 import ./layout { KitchenLayout }
 import ./outcomes { MissesBadge }
+import ./whose { Place, Whose }
 
 view OrdersScreen() at "/kitchen/orders" in KitchenLayout {
   live orders = await Server.reports.orders()
   live states = OrderState.all.map(it => FilterOption { value: it.name, label: state_name(it) })
   live columns = [
-    data_table.column("name", say(:name), also_shows: ["email", "note"]),
+    data_table.column("name", say(:name), also_shows: ["comes_with", "email", "note"]),
     data_table.column("days", say(:days), has_data: false),
     data_table.column("state", say(:state), options: @states),
     data_table.column("missed_on", say(:missed_on), has_data: false),
   ]
-  live table = data_table.table(@orders, order => copy order.id, @columns, default_sort: "name")
+  live rows = whose.by_household(@orders, it => Place {
+    member_id: it.member_id,
+    name: it.name,
+    comes_with: it.comes_with,
+  })
+
+  live table = data_table.table(@rows, order => copy order.id, @columns)
 
   <title>{say(:title)}</title>
   <hgroup>
@@ -34,7 +41,7 @@ view Cell(order: ListedOrder, field: Str) {
   match field {
     "name" => <span class="who">
       <b>{order.name}</b>
-      if order.email is some(email) { <span class="address">{email}</span> }
+      <Whose comes_with={order.comes_with} email={order.email}/>
       <small>{order.note}</small>
     </span>
     "days" => <WeekStrip week={order.week}/>

@@ -13,7 +13,6 @@
 .tick:disabled .box { border-color: var(--border) }
 
 .details { display: grid; gap: .125rem; justify-items: start; min-width: 0; overflow-wrap: anywhere }
-.address { font-size: .9rem }
 .details small { display: flex; flex-wrap: wrap; gap: 0 .375rem; align-items: center; color: var(--muted-foreground) }
 .details small :global(.dish) { width: 1.25rem; height: 1.25rem }
 .details em { color: var(--amber); font-size: .85rem; font-style: normal; font-weight: 600 }

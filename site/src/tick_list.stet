@@ -1,7 +1,6 @@
-// Everyone who has a portion on a morning. It stays in the order of their names, so that a tick
-// never moves a tile under someone's finger.
+// Everyone who has a portion on a morning. It stays in the order of their households, so that a
+// tick never moves a tile under someone's finger.
 import icons { Icon }
-import locale
 import messages
 import text_search
 import ../../src/kitchen
@@ -9,10 +8,11 @@ import ../../src/morning { Status }
 import ../../src/sheets { Line, Sheet }
 import ./dishes { DishPicture, dish_name }
 import ./outcomes { MissesBadge, outcome_name }
+import ./whose { Place, Whose }
 
 pub view TickList(sheet: Sheet, edit is_asked_for: Bool) {
   var search = ""
-  live shown = by_name(sheet.lines.filter(line => text_search.contains(line.name, @search)))
+  live shown = in_order(sheet.lines.filter(line => text_search.contains(line.name, @search)))
   live waiting = sheet.lines.count(line => line.outcome is :waiting)
 
   // After closing, visitors come to the counter for spares, and even an empty box shows a miss. A
@@ -56,15 +56,15 @@ pub view TickList(sheet: Sheet, edit is_asked_for: Bool) {
   </section>
 }
 
-pub fn by_name(take lines: List<Line>) -> List<Line> {
-  locale.sort_by(edit lines, line => copy line.name)
-  lines
+pub fn in_order(take lines: List<Line>) -> List<Line> {
+  whose.by_household(lines, it => Place {
+    member_id: it.member_id,
+    name: it.name,
+    comes_with: it.comes_with,
+  })
 }
 
-// Says who someone is in one piece of text, which tells namesakes apart.
-pub fn label_of(line: Line) -> Text {
-  if line.email is some(email) { "{line.name} ({email})" } else { line.name }
-}
+pub fn label_of(line: Line) -> Text { whose.label(line.name, line.comes_with, line.email) }
 
 view Tile(sheet: Sheet, line: Line) {
   live status = status_of(line)
@@ -112,7 +112,7 @@ view Tile(sheet: Sheet, line: Line) {
 view Details(sheet: Sheet, line: Line) {
   <span class="details">
     <strong>{line.name}</strong>
-    if line.email is some(email) { <span class="address">{email}</span> }
+    <Whose comes_with={line.comes_with} email={line.email}/>
     <small>
       <DishPicture dish={line.dish}/>
       <span>{dish_name(line.dish)}</span>

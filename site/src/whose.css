@@ -1,0 +1,1 @@
+.comes-with, .address { font-size: .9rem; font-weight: 400 }

@@ -297,6 +297,8 @@
   "text: Signing out. Please keep this page open while your changes are sent.": "로그아웃하는 중입니다. 변경 내용을 보내는 동안 화면을 열어 두세요.",
   "text: Some changes haven't been saved. Sign out anyway?": "저장되지 않은 내용이 있습니다. 그래도 로그아웃할까요?",
   "text: Some of what you typed was missed while the form was busy. Please check the form before you send it.": "처리하는 동안 입력하신 내용 일부가 빠졌습니다. 보내기 전에 확인해 주세요.",
+  "text: Someone in your household already has that name.": "가족 중에 이미 같은 이름이 있습니다.",
+  "text: Someone you removed has that name. Choose another, or add them again.": "가족에서 뺀 분 중에 같은 이름이 있습니다. 다른 이름을 쓰시거나 그분을 다시 추가해 주세요.",
   "text: Something wasn't saved, because you were being signed in or out. Please try again.": "로그인 또는 로그아웃 중이어서 저장하지 못한 것이 있습니다. 다시 해 주세요.",
   "text: Something went wrong.": "문제가 생겼습니다.",
   "text: Start from tomorrow. For today, give up your portion instead.": "내일부터 고를 수 있습니다. 오늘 조식은 양보해 주세요.",
@@ -327,6 +329,7 @@
   "text: That name or email address already has an account. If it's yours, sign in.": "이미 가입된 이름이나 이메일 주소입니다. 본인 것이라면 로그인해 주세요.",
   "text: That order is resting, so its owner has to resume it first.": "쉬고 있는 신청이어서 본인이 먼저 다시 신청해야 합니다.",
   "text: That password is too common.": "너무 흔한 비밀번호입니다.",
+  "text: That person has been removed from your household.": "가족에서 뺀 분입니다.",
   "text: That portion has already been collected.": "이미 받아 가신 조식입니다.",
   "text: That portion has already been given up.": "이미 양보한 조식입니다.",
   "text: That portion has already gone to someone else.": "그 조식은 이미 다른 분께 나갔습니다.",
@@ -383,6 +386,7 @@
   "text: What was cooked can only be corrected until the next morning starts.": "조리 수량은 다음 배식을 시작하기 전까지만 고칠 수 있습니다.",
   "text: What you had typed here has been put back.": "입력하시던 내용을 되살렸습니다.",
   "text: You aren't allowed to do that.": "권한이 없습니다.",
+  "text: You can add up to eight people.": "가족은 여덟 명까지 추가할 수 있습니다.",
   "text: You don't have enough storage left for that.": "저장 공간이 부족합니다.",
   "text: You don't have permission to do that.": "권한이 없습니다.",
   "text: You have no portion to give up today.": "오늘은 양보할 조식이 없습니다.",

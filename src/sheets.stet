@@ -27,7 +27,8 @@ pub data Line {
   misses: Int,
 }
 
-// For a morning that hasn't started, this is what starting it would give.
+// For a morning that hasn't started, this is what starting it would give. `household_names` has,
+// by member, the names that find their household's lines.
 pub data Sheet {
   day: Date,
   today: Date,
@@ -36,6 +37,7 @@ pub data Sheet {
   is_latest: Bool,
   counts: List<Count>,
   lines: List<Line>,
+  household_names: Map<Text, List<Text>>,
 }
 
 // With no day, this gives the morning that needs the volunteers. That's today's, unless an earlier
@@ -70,8 +72,23 @@ fn sheet_of(db: State, staff: Staff, now: Moment, asked: Date?, emails: Map<Text
     counts: counts(
       if day < today { db.morning(day) } else { kitchen.expected_morning(db, staff, day) }
     ),
+    household_names: household_names(db, lines),
     lines,
   }
+}
+
+// Someone who has no line may still be asked for, unless they've been removed.
+fn household_names(db: State, lines: [Line]) -> Map<Text, List<Text>> {
+  var names = Map<Text, List<Text>>()
+  for line in lines {
+    if not names.has(line.member_id) {
+      names[line.member_id] = db.current_household(line.member_id).map(id => db.name_of(id))
+    }
+
+    if db.is_removed(line.person_id) { names[line.member_id].push(line.name) }
+  }
+
+  names
 }
 
 fn counts(counted: Morning) -> List<Count> {

@@ -144,6 +144,29 @@ test "the households of two members who have the same name aren't mixed" {
   })
 }
 
+test "any of a household's names finds all of it, whatever the spaces" {
+  play(() => {
+    Cast { cook, ann, mina, bo, .. } = two_households()
+    _ = bo.add("김 영희")
+    bo.orders_for("Eun", :rolls).remove()
+    cook.start()
+    mina.remove()
+    ann.rename("Ann Lee")
+    tab = cook.client.open_tab("/kitchen")
+    for (typed, found) in [
+      ("mi na", "Ann Lee, Dad, Mina"),
+      ("annlee", "Ann Lee, Dad, Mina"),
+      ("김\u{200b}영\u{3000}희", "Bo"),
+      ("Eun", ""),
+      ("dadmina", ""),
+      (" ", "Ann Lee, Dad, Mina, Bo"),
+    ] {
+      tab.type("Find a name", typed)
+      expect tiles(tab).join(", ") == found
+    }
+  })
+}
+
 // ## Who missed
 
 // Ann has missed Monday and Tuesday, and Bo has come. It's Wednesday, before the start.

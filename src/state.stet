@@ -116,6 +116,11 @@ pub fn State.household(self, member_id: Str) -> List<Text> {
   [Text(member_id)] + @relatives.all_with_key(it => it.member, member_id).keys()
 }
 
+// The same, without those who are removed.
+pub fn State.current_household(self, member_id: Str) -> List<Text> {
+  [Text(member_id)] + @relatives.all_with_key(it => it.current, member_id).keys()
+}
+
 pub fn State.name_of(self, person_id: Str) -> Text {
   @relatives.get(person_id)?.name else @names.get(person_id) else ""
 }

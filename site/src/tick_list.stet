@@ -3,6 +3,7 @@
 import icons { Icon }
 import messages
 import text_search
+import ../../share/names { without_spaces }
 import ../../src/kitchen
 import ../../src/morning { Status }
 import ../../src/sheets { Line, Sheet }
@@ -12,7 +13,7 @@ import ./whose { Place, Whose }
 
 pub view TickList(sheet: Sheet, edit is_asked_for: Bool) {
   var search = ""
-  live shown = in_order(sheet.lines.filter(line => text_search.contains(line.name, @search)))
+  live shown = in_order(sheet.lines.filter(line => is_found(sheet, line, @search)))
   live waiting = sheet.lines.count(line => line.outcome is :waiting)
 
   // After closing, visitors come to the counter for spares, and even an empty box shows a miss. A
@@ -54,6 +55,12 @@ pub view TickList(sheet: Sheet, edit is_asked_for: Bool) {
       </ul>
     }
   </section>
+}
+
+fn is_found(sheet: Sheet, line: Line, search: Str) -> Bool {
+  wanted = without_spaces(search)
+  wanted.is_empty()
+    or sheet.household_names[line.member_id].any(name => text_search.contains(without_spaces(name), wanted))
 }
 
 pub fn in_order(take lines: List<Line>) -> List<Line> {

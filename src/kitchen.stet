@@ -149,6 +149,14 @@ export mutation mark(
   if from is :collected and ledger.is_resting(db, person) { rest_mail.queue(edit tx, person_id) }
 }
 
+// `shown` has the ids of those in a household who the volunteer saw were waiting.
+export mutation tick_all(staff: Staff, edit db: State, day: Date, shown: List<Text>) {
+  if db.morning(day).stage is not :serving { fail wrong_stage(db.morning(day).stage) }
+  for person_id in shown {
+    ledger.change_status(edit db, access.for_volunteer(staff, person_id), day, :waiting, :collected)
+  }
+}
+
 // `agreed` has the ids of those who the volunteer was told would be marked as missed.
 export mutation close(staff: Staff, edit db: State, edit tx: Tx, day: Date, agreed: List<Text>) {
   advance(edit db, day, :closed)

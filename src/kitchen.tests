@@ -1,9 +1,12 @@
 import calls { Edit }
+import tasks
 import server/scenarios { anonymous, move_clock }
 import ../share/church { Church }
 import ./account { signed_in }
+import ./breakfast
 import ./main { play }
-import ./scenes { march, next_day, regular, volunteer }
+import ./record { Outcome }
+import ./scenes { Cast, march, next_day, regular, two_households, volunteer }
 import ./setup
 import ./sheets
 
@@ -104,6 +107,43 @@ test "of two volunteers who tick off the same person, the second is told" {
   })
 }
 
+test "ticking all ticks nobody if one of them is no longer waiting, or the morning isn't being served" {
+  play(() => {
+    Cast { cook, ann, mina, dad, .. } = two_households()
+    expect cook.tick_all([copy ann, copy dad]) fails e
+      and e.message == "That morning hasn't been started."
+    cook.start()
+    was = each(Outcome.collected, Outcome.given_up)
+    if was is :collected { cook.tick(mina) } else { mina.give_up(1) }
+    expect cook.tick_all([copy ann, copy dad, copy mina]) fails e
+      and e.message.contains("has already been")
+    expect [ann, dad, mina].map(it => cook.outcome(it)) == [:waiting, :waiting, was]
+    cook.close()
+    expect cook.tick_all([copy ann, copy dad]) fails e
+      and e.message == "That morning has already been closed."
+  })
+}
+
+test "if a portion is given up just as all are ticked, one of the two is refused" {
+  play(() => {
+    Cast { cook, ann, mina, dad, .. } = two_households()
+    cook.start()
+    attempts = [
+      cook.client.new_call(
+        Server.kitchen.tick_all(march(1), [ann, dad, mina].map(it => copy it.id))
+      ),
+      ann.client.new_call(Server.breakfast.give_up(march(1), person_id: mina.id)),
+    ]
+
+    replies = simulate(only: [], () => tasks.map_index(attempts.size, i => attempts[i].send()))
+    expect (
+      replies.map(reply => reply.status()),
+      [ann, dad, mina].filter_map(it => cook.outcome(it)),
+    ) is ([200, 400], [:collected, :collected, :collected])
+      | ([400, 200], [:waiting, :waiting, :given_up])
+  })
+}
+
 test "a member or a visitor can't run a morning, or see its list" {
   play(() => {
     (cook, ann, day) = (volunteer(), regular("ann"), march(1))
@@ -116,6 +156,7 @@ test "a member or a visitor can't run a morning, or see its list" {
       expect caller.send(Server.kitchen.start(day)) fails e and e.kind == kind
       expect caller.send(Server.kitchen.mark(ann.id, day, :waiting, :collected)) fails e
         and e.kind == kind
+      expect caller.send(Server.kitchen.tick_all(day, [ann.id])) fails e and e.kind == kind
       expect caller.send(Server.kitchen.close(day, [ann.id])) fails e and e.kind == kind
       expect caller.send(Server.kitchen.call_off(day)) fails e and e.kind == kind
     }

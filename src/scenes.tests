@@ -90,6 +90,10 @@ pub fn Cook.tick(self, member: Person) {
   @client.send(Server.kitchen.mark(member.id, @sheet().day, :waiting, :collected))
 }
 
+pub fn Cook.tick_all(self, people: [Person]) {
+  @client.send(Server.kitchen.tick_all(@sheet().day, people.map(person => copy person.id)))
+}
+
 pub fn Cook.close(self) {
   sheet = @sheet()
   @client.send(Server.kitchen.close(sheet.day, sheet.lines.map(line => copy line.person_id)))

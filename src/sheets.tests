@@ -1,6 +1,7 @@
 // The volunteers' screen for a morning.
 import test_tabs { BrowserTab, css }
-import server/scenarios { becomes_true, move_clock, wait }
+import server/scenarios { anonymous, becomes_true, move_clock, wait }
+import ./door
 import ./main { play }
 import ./scenes { Cast, Cook, Person, march, next_day, regular, set_up, two_households, volunteer }
 import ./spares
@@ -164,6 +165,37 @@ test "any of a household's names finds all of it, whatever the spaces" {
       tab.type("Find a name", typed)
       expect tiles(tab).join(", ") == found
     }
+  })
+}
+
+test "one press ticks off those of a household who are waiting, and each can be undone" {
+  play(() => {
+    Cast { cook, ann, mina, dad, bo } = two_households()
+    tab = cook.client.open_tab("/kitchen")
+    expect not tab.screen().contains("Tick all")
+    mina.give_up(1)
+    tab.click("Start the morning")
+    tab.click("Tick all: Ann and Dad (with Ann)")
+    expect [ann, dad, mina, bo].map(it => cook.outcome(it))
+      == [:collected, :collected, :given_up, :waiting]
+    expect anonymous().send(Server.door.board()).by_dish.map(it => it.count) == [0, 1]
+    tab.click("Dad (with Ann)")
+    expect [ann, dad].map(it => cook.outcome(it)) == [:collected, :waiting]
+    expect not tab.screen().contains("Tick all")
+  })
+}
+
+test "ticking all is refused on a screen that's out of date" {
+  play(() => {
+    Cast { cook, ann, mina, dad, .. } = two_households()
+    cook.start()
+    tab = cook.client.open_tab("/kitchen")
+    tab.set_network(:late_request(2s))
+    tab.click("Tick all: Ann, Dad (with Ann), and Mina (with Ann)")
+    mina.give_up(1)
+    wait(10s)
+    expect tab.is_visible("That portion has already been given up.")
+    expect [ann, dad, mina].map(it => cook.outcome(it)) == [:waiting, :waiting, :given_up]
   })
 }
 

@@ -222,6 +222,7 @@
   "site/src/sign_in.Say.uncertain: Your account may have been created. If you can't sign in, try again.": "계정이 만들어졌을 수 있습니다. 로그인이 안 되면 다시 해 보세요.",
   "site/src/sign_in.Say.welcome: Welcome": "어서 오세요",
   "site/src/tick_list.Say.hide: Hide the list": "명단 숨기기",
+  "site/src/tick_list.Say.household: {member}'s household": "{member} 님 가족",
   "site/src/tick_list.Say.no_match: Nobody on the list has that name.": "명단에 그런 이름이 없습니다.",
   "site/src/tick_list.Say.no_orders: There are no orders for this morning.": "이날은 신청이 없습니다.",
   "site/src/tick_list.Say.not_coming: Not coming": "못 오심",
@@ -230,6 +231,7 @@
   "site/src/tick_list.Say.search: Find a name": "이름 찾기",
   "site/src/tick_list.Say.show: Show the list": "명단 보기",
   "site/src/tick_list.Say.still_waiting: {count, plural, =0 {Nobody is waiting} other {# still to collect}}": "{count, plural, =0 {기다리는 분이 없습니다} other {#분이 아직 받지 않았습니다}}",
+  "site/src/tick_list.Say.tick_all: Tick all": "모두 체크",
   "site/src/today_card.Say.ask_for_spare: If you've come anyway, there may be a spare portion.": "오셨다면 여분이 있을지도 모릅니다.",
   "site/src/today_card.Say.away: You're away today": "오늘은 못 오시는 날입니다",
   "site/src/today_card.Say.collected: Enjoy your breakfast": "맛있게 드세요",

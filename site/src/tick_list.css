@@ -3,9 +3,14 @@
 .heading button { margin-inline-end: auto }
 .heading input { flex: 1 1 12rem; max-width: 22rem }
 
-.tiles { display: grid; grid-template-columns: repeat(auto-fill, minmax(min(100%, 20rem), 1fr)); gap: .5rem; margin: 0; padding: 0; list-style: none }
-.tiles li { display: flex; align-items: center; margin: 0; border: 1px solid var(--border); border-radius: var(--radius); background: var(--card) }
+.tiles, .household ul { display: grid; grid-template-columns: repeat(auto-fill, minmax(min(100%, 20rem), 1fr)); gap: .5rem; margin: 0; padding: 0; list-style: none }
+.tiles [data-outcome] { display: flex; align-items: center; margin: 0; border: 1px solid var(--border); border-radius: var(--radius); background: var(--card) }
 .tiles .ghost { flex: none; margin-inline-end: .375rem; color: var(--muted-foreground) }
+
+.household { grid-column: 1 / -1; min-width: 0; margin: 0 0 .5rem; padding-inline-start: .5rem; border-inline-start: 3px solid var(--border) }
+.household header { display: flex; flex-wrap: nowrap; gap: .75rem; align-items: center; height: 2.75rem; margin-block-end: .375rem }
+.household h3 { min-width: 0; margin: 0; overflow: hidden; font-size: 1rem; text-overflow: ellipsis; white-space: nowrap }
+.household header button { flex: none; height: 100% }
 
 .tick { display: flex; flex: 1; gap: .75rem; align-items: center; justify-content: start; align-self: stretch; min-width: 0; padding: .625rem .75rem; border-radius: inherit; text-align: start }
 .tick:disabled { opacity: 1; cursor: default }

@@ -1,6 +1,7 @@
 // Everyone who has a portion on a morning. It stays in the order of their households, so that a
 // tick never moves a tile under someone's finger.
 import icons { Icon }
+import locale
 import messages
 import text_search
 import ../../share/names { without_spaces }
@@ -51,16 +52,68 @@ pub view TickList(sheet: Sheet, edit is_asked_for: Bool) {
         </p>
       }
       <ul class="tiles">
-        for line in @shown { <Tile sheet={sheet} line={line}/> }
+        for household in households(@shown) {
+          if household.lines is [only] {
+            <Tile sheet={sheet} line={only}/>
+          } else {
+            <HouseholdTiles sheet={sheet} household={household}/>
+          }
+        }
       </ul>
     }
   </section>
 }
 
+data Household { key member_id: Text, member_name: Text, lines: List<Line> = [] }
+
+// The lines have to be in order.
+fn households(lines: [Line]) -> List<Household> {
+  var found = List<Household>()
+  for line in lines {
+    if found.last()?.member_id != line.member_id {
+      found.push(Household {
+        member_id: line.member_id,
+        member_name: line.comes_with else line.name,
+      })
+    }
+
+    found[found.size - 1].lines.push(line)
+  }
+
+  found
+}
+
+// The heading is as high without its button, so that no tile moves when that goes.
+view HouseholdTiles(sheet: Sheet, household: Household) {
+  live waiting = household.lines.filter(line => line.outcome is :waiting)
+
+  <li class="household">
+    <header>
+      <h3>{say(:household(household.member_name))}</h3>
+      if sheet.stage is :serving and @waiting.size >= 2 {
+        <button
+          aria-label="{say(:tick_all)}: {locale.list(@waiting.map(line => label_of(line)))}"
+          on.click={
+            await Server.kitchen.tick_all(sheet.day, @waiting.map(line => copy line.person_id))
+          }
+        >
+          <Icon name={icons.check_check}/>
+          {say(:tick_all)}
+        </button>
+      }
+    </header>
+    <ul>
+      for line in household.lines { <Tile sheet={sheet} line={line}/> }
+    </ul>
+  </li>
+}
+
 fn is_found(sheet: Sheet, line: Line, search: Str) -> Bool {
   wanted = without_spaces(search)
   wanted.is_empty()
-    or sheet.household_names[line.member_id].any(name => text_search.contains(without_spaces(name), wanted))
+    or sheet.household_names[line.member_id].any(
+      name => text_search.contains(without_spaces(name), wanted)
+    )
 }
 
 pub fn in_order(take lines: List<Line>) -> List<Line> {
@@ -153,6 +206,8 @@ table Say                   | text: Literal? {
   search                    | `Find a name`
   no_orders                 | `There are no orders for this morning.`
   no_match                  | `Nobody on the list has that name.`
+  household(member: Text)   | `{member}'s household`
+  tick_all                  | `Tick all`
   not_coming                | `Not coming`
   put_back                  | `Put back`
 }

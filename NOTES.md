@@ -69,7 +69,7 @@ These rules, and those for mornings, apply to each person of a household alone. 
 - Each person has their own tile. It says "with Ann" if Ann added them, and so do its spoken labels, the question at closing and the Orders screen. Those list households by their member's name, with the member first and the others by name.
 - "Find a name" finds a whole household by any of its names, even that of someone who has no tile that day. A removed person's name only counts while they have a tile. It ignores spaces and invisible characters, as well as letter case and accents.
 - While a morning is being served and two or more of a household are waiting, "Tick all" ticks off those who are shown as waiting. If any of them no longer is, it's refused. Each tick can be undone alone.
-- While a morning is being served, a phone shows the list above the counts, so that at 390 by 800 "Find a name" and the first tile need no scrolling.
+- While a morning is being served, a phone shows the list above the counts, so that at 390 by 800 "Find a name" and the first tile need no scrolling. A link beside the search leads down to the counts and spares.
 
 ### Decided by the owner
 - A breakfast is one dish. A member chooses porridge or rolls for each weekday, and gets one portion.

@@ -1,6 +1,7 @@
 // The volunteers' screen for a morning.
 import test_tabs { BrowserTab, css }
 import server/scenarios { anonymous, becomes_true, move_clock, wait }
+import ./account { signed_in }
 import ./door
 import ./main { play }
 import ./scenes { Cast, Cook, Person, march, next_day, regular, set_up, two_households, volunteer }
@@ -196,6 +197,34 @@ test "ticking all is refused on a screen that's out of date" {
     wait(10s)
     expect tab.is_visible("That portion has already been given up.")
     expect [ann, dad, mina].map(it => cook.outcome(it)) == [:waiting, :waiting, :given_up]
+  })
+}
+
+test "while serving, a phone shows the search and the first tile, and a tick moves no tile" {
+  set_time_limit(5m)
+  play(() => {
+    Cast { cook, ann, .. } = two_households()
+    for i in 0..6 { _ = ann.orders_for("Yun {i}", :rolls) }
+    cook.start()
+    if each(false, true) { next_day() }  // A morning that's left open has a warning too.
+
+    // A coordinator who hasn't chosen the settings is told so, above everything else.
+    tab = signed_in("admin").open_tab("/kitchen")
+    is_korean = each(false, true)
+    if is_korean { tab.click("Korean") }
+    tab.resize(390, 800)
+    fold = tab.bounding_box(css(".shell > header nav")).y  // The links are along the bottom.
+    places = tab.bounding_boxes(css(".tiles [data-outcome]"))
+    for box in [tab.bounding_box(css("input[type=search]")), places[0]] {
+      expect 0 < box.y and box.y + box.height <= fold < 800
+    }
+
+    tab.click(css(".household header button"))
+    expect tab.count(css("[data-outcome=collected]")) == 9
+    expect tab.bounding_boxes(css(".tiles [data-outcome]")) == places
+
+    tab.click(if is_korean { "수량과 여분" } else { "Counts and spares" })
+    expect becomes_true(5s, () => 0 <= tab.bounding_box(css("[data-dish=porridge]")).y < 400)
   })
 }
 

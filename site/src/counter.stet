@@ -9,7 +9,7 @@ import ./dishes { DishPicture, dish_name }
 
 // `on.hand_out` is called at the press, without waiting for the server's answer.
 pub view Counter(sheet: Sheet, on.hand_out) {
-  <div class="counter">
+  <div class="counter" id="counter">
     for count in sheet.counts {
       <DishCard sheet={sheet} count={count} on.hand_out={on.hand_out()}/>
     }

@@ -39,8 +39,10 @@ view MorningSheet(sheet: Sheet) {
     <p class="alert warning">{say(:left_open)}</p>
   }
   if not @is_shut {
-    <Counter sheet={sheet} on.hand_out={@is_list_asked_for = false}/>
-    <TickList sheet={sheet} is_asked_for={edit @is_list_asked_for}/>
+    <div class="morning" class.serving={sheet.stage is :serving}>
+      <Counter sheet={sheet} on.hand_out={@is_list_asked_for = false}/>
+      <TickList sheet={sheet} is_asked_for={edit @is_list_asked_for}/>
+    </div>
   }
 }
 

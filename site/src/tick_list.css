@@ -3,6 +3,12 @@
 .heading button { margin-inline-end: auto }
 .heading input { flex: 1 1 12rem; max-width: 22rem }
 
+/* The count has its own line, so that the tiles don't move when its words get longer. */
+@media (max-width: 40rem) {
+  .heading:has(a) h2 { flex-basis: 100% }
+  .heading:has(a) input { flex-basis: 8rem; min-width: 0 }
+}
+
 .tiles, .household ul { display: grid; grid-template-columns: repeat(auto-fill, minmax(min(100%, 20rem), 1fr)); gap: .5rem; margin: 0; padding: 0; list-style: none }
 .tiles [data-outcome] { display: flex; align-items: center; margin: 0; border: 1px solid var(--border); border-radius: var(--radius); background: var(--card) }
 .tiles .ghost { flex: none; margin-inline-end: .375rem; color: var(--muted-foreground) }

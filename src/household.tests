@@ -1,14 +1,16 @@
 // The people of a household, and their orders.
 import tasks
+import test_tabs { css }
 import server/scenarios
 import ./main { play }
+import ./account { joined }
 import ./breakfast
 import ./orders
 import ./overview
 import ./people
 import ./reports
 import ./sheets
-import ./scenes { Cast, march, next_day, regular, two_households }
+import ./scenes { Cast, march, next_day, regular, two_households, volunteer }
 import ../share/menu { Choices }
 
 with scenarios
@@ -146,7 +148,44 @@ test "a removed person has nothing to give up, and what they gave up before is s
   })
 }
 
-test "nobody else can see or change a relative, or tell them from someone who doesn't exist" {
+test "a member who has no order adds someone, orders for her, renames her and removes her"
+    with test_tabs {
+  play(() => {
+    (cook, tab) = (volunteer(), joined("ann").open_tab("/"))
+    tab.click("Household")
+    expect tab.is_visible("You haven't added anyone.")
+    tab.type("Name of someone to add", "ANN")
+    tab.click("Add this person")
+    expect tab.is_visible(taken)
+    tab.type("Name of someone to add", "Mina")
+    tab.click("Add this person")
+    expect tab.texts(css("h1")) == ["Mina's standing order"]
+    tab.click("Monday: Seaweed rolls")
+    tab.type(css("form input"), "No sesame")
+    tab.click("Save this order")
+    expect cook.sheet().lines.map(it => "{it.name} {it.dish.name} {it.note}")
+      == ["Mina rolls No sesame"]
+
+    tab.click("Actions: Mina")
+    tab.click("Rename")
+    tab.type("Their name", "Minah")
+    tab.click("Save this name")
+    expect tab.texts(css(".relatives b")) == ["Minah"]
+    tab.click("My order")
+    expect tab.attribute("Monday: None", "aria-pressed") == "true"
+    tab.click("Household")
+    tab.click("Their order: Minah")
+    expect tab.attribute("Monday: Seaweed rolls", "aria-pressed") == "true"
+    tab.back()
+    tab.click("Actions: Minah")
+    tab.click("Remove")
+    tab.click("Remove them")
+    expect tab.is_visible("You haven't added anyone.") and cook.cooked() == [0, 0]
+  })
+}
+
+test "nobody else can see or change a relative, or tell them from someone who doesn't exist"
+    with test_tabs {
   play(() => {
     Cast { cook, ann, bo, .. } = two_households()
     mina = bo.orders_for("Mina", :porridge)
@@ -166,6 +205,7 @@ test "nobody else can see or change a relative, or tell them from someone who do
     ]
 
     for reply in replies { expect reply.status() == 404 }
+    expect client.open_tab("/household/{id}").is_visible("There's nothing here.")
     expect mina.overview().is_resting and bo.relatives() == ["Mina"]
   })
 }

@@ -24,6 +24,9 @@ pub data Upcoming { key day: Date, standing: Standing }
 
 // `missed` has the days that count toward a rest, oldest first, and `record` is newest first.
 pub data Overview {
+  key person_id: Text,
+  name: Text,
+  is_relative: Bool,
   today: Date,
   serves_at: TimeOfDay,
   standing: Standing,
@@ -42,6 +45,9 @@ export query mine(user: User, db: State, now: Now, person_id: Text? = none) -> O
   (person, today) = (access.own(db, user, person_id), calendar.today(db, now))
   order = ledger.order(db, person)
   Overview {
+    person_id: person.owner,
+    name: db.name_of(person.owner),
+    is_relative: db.relatives.has(person.owner),
     today,
     serves_at: db.church.serves_at,
     standing: standing(db, person, today),

@@ -94,10 +94,26 @@
   "site/src/home_screen.Say.record: Recent mornings": "최근 기록",
   "site/src/home_screen.Say.record_hint: Only you and the volunteers can see these.": "본인과 봉사자만 볼 수 있습니다.",
   "site/src/home_screen.Say.title: My breakfast": "나의 조식",
+  "site/src/household_screen.Say.actions: Actions": "관리",
+  "site/src/household_screen.Say.add: Add this person": "가족 추가",
+  "site/src/household_screen.Say.cancel: Cancel": "취소",
+  "site/src/household_screen.Say.introduction: Order for up to eight people who come with you. They need no account, and each has their own order.": "함께 오시는 분을 여덟 명까지 추가해 대신 신청할 수 있습니다. 계정은 필요 없고, 신청은 한 분씩 따로 합니다.",
+  "site/src/household_screen.Say.name: Their name": "이름",
+  "site/src/household_screen.Say.new_name: Name of someone to add": "추가할 분의 이름",
+  "site/src/household_screen.Say.nobody: You haven't added anyone.": "아직 추가하신 분이 없습니다.",
+  "site/src/household_screen.Say.order: Their order": "신청 내용",
+  "site/src/household_screen.Say.remove: Remove": "가족에서 빼기",
+  "site/src/household_screen.Say.remove_answer: Remove them": "빼기",
+  "site/src/household_screen.Say.remove_detail: We'll stop cooking for them, though a portion that's already being kept stays. Add their name again to bring them back with their order.": "앞으로는 조식을 준비하지 않지만, 이미 준비해 둔 조식은 그대로 남습니다. 같은 이름을 다시 추가하시면 신청 내용도 돌아옵니다.",
+  "site/src/household_screen.Say.remove_question: Remove {name}?": "{name} 님을 가족에서 뺄까요?",
+  "site/src/household_screen.Say.rename: Rename": "이름 바꾸기",
+  "site/src/household_screen.Say.save: Save this name": "이름 저장",
+  "site/src/household_screen.Say.title: My household": "우리 가족",
   "site/src/layout.Say.account: Your account": "내 계정",
   "site/src/layout.Say.app_name: Breakfast After Dawn Prayer": "새벽기도 후 조식",
   "site/src/layout.Say.breakfast: Breakfast": "조식",
   "site/src/layout.Say.history: History": "기록",
+  "site/src/layout.Say.household: Household": "가족",
   "site/src/layout.Say.kitchen: Kitchen": "주방",
   "site/src/layout.Say.not_set_up: Give your church's name and time zone in Settings. For now, each day begins at midnight in {zone}.": "설정에서 교회 이름과 시간대를 정해 주세요. 지금은 {zone}의 자정에 하루가 시작됩니다.",
   "site/src/layout.Say.order: My order": "나의 신청",
@@ -136,7 +152,10 @@
   "site/src/order_screen.Say.note_hint: Such as “no sesame”. Only the volunteers see it.": "예: “깨는 빼 주세요”. 봉사자만 봅니다.",
   "site/src/order_screen.Say.nothing: None": "안 함",
   "site/src/order_screen.Say.save: Save my order": "신청 저장",
+  "site/src/order_screen.Say.save_theirs: Save this order": "신청 저장",
   "site/src/order_screen.Say.saved: Your order is saved.": "신청을 저장했습니다.",
+  "site/src/order_screen.Say.their_introduction: Choose the mornings when they come, and we'll cook for them every week. After three uncollected breakfasts in a row, their order rests until you resume it.": "이분이 오시는 요일을 고르시면 매주 준비해 드립니다. 세 번 연속 받아 가지 않으시면 다시 신청하실 때까지 이분의 신청이 쉽니다.",
+  "site/src/order_screen.Say.their_title: {name}'s standing order": "{name} 님의 정기 신청",
   "site/src/order_screen.Say.title: My standing order": "나의 정기 신청",
   "site/src/orders_screen.Say.active: Active": "이용 중",
   "site/src/orders_screen.Say.days: Days": "요일",
@@ -198,9 +217,14 @@
   "site/src/reset_screens.Say.sign_in: Sign in with it": "새 비밀번호로 로그인",
   "site/src/resting.Say.resting: Your order is resting": "신청이 쉬고 있습니다",
   "site/src/resting.Say.resume: Resume my order": "다시 신청하기",
+  "site/src/resting.Say.resume_theirs: Resume {name}'s order": "{name} 님 다시 신청하기",
   "site/src/resting.Say.resumed: Welcome back. We're cooking for you again.": "반갑습니다. 다시 준비해 드리겠습니다.",
+  "site/src/resting.Say.their_warning: We missed {name} on {days}. {left, plural, one {After one more miss} other {After # more misses}} in a row, their order will rest. A portion that you give up doesn't count.": "{days}에 {name} 님을 뵙지 못했습니다. 연속으로 {left}번 더 받아 가지 않으시면 신청이 쉽니다. 양보하신 날은 세지 않습니다.",
+  "site/src/resting.Say.theirs_resting: {name}'s order is resting": "{name} 님의 신청이 쉬고 있습니다",
+  "site/src/resting.Say.theirs_resumed: We're cooking for {name} again.": "{name} 님의 조식을 다시 준비해 드리겠습니다.",
   "site/src/resting.Say.warning: We missed you on {days}. {left, plural, one {After one more miss} other {After # more misses}} in a row, your order will rest. A portion that you give up doesn't count.": "{days}에 뵙지 못했습니다. 연속으로 {left}번 더 받아 가지 않으시면 신청이 쉽니다. 양보하신 날은 세지 않습니다.",
   "site/src/resting.Say.why_resting: Your breakfast wasn't collected on {days}, so we've stopped cooking it. We'd love to see you again.": "{days}에 조식을 받아 가지 않으셔서 준비를 잠시 쉬고 있습니다. 다시 뵙기를 기다립니다.",
+  "site/src/resting.Say.why_theirs_resting: Their breakfast wasn't collected on {days}, so we've stopped cooking it.": "{days}에 조식을 받아 가지 않으셔서 준비를 잠시 쉬고 있습니다.",
   "site/src/settings_screen.Say.name: Church's name": "교회 이름",
   "site/src/settings_screen.Say.save: Save settings": "설정 저장",
   "site/src/settings_screen.Say.saved: The settings are saved.": "설정을 저장했습니다.",

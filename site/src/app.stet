@@ -8,6 +8,7 @@ import ./account_screen
 import ./door_screen
 import ./history_screen
 import ./home_screen
+import ./household_screen
 import ./morning_screen
 import ./order_screen
 import ./people_screen

@@ -15,7 +15,7 @@ view HomeScreen() at "/" in Shell {
 
   <title>{say(:title)}</title>
   <main class="flow">
-    <RestNotice missed={@mine.missed} is_resting={@mine.is_resting}/>
+    <RestNotice person={@mine}/>
     <TodayCard mine={@mine}/>
     <div class="columns">
       <ComingUp mine={@mine}/>

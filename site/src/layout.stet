@@ -44,6 +44,10 @@ pub view Shell(children: view()) in Layout {
           <Icon name={icons.calendar_days}/>
           {say(:order)}
         </a>
+        <a href="/household" aria-current={current_in("household")}>
+          <Icon name={icons.users}/>
+          {say(:household)}
+        </a>
         <a href="/spare"><Icon name={icons.hand_platter}/>{say(:spares)}</a>
         if @is_volunteer {
           <a href="/kitchen" aria-current={current_in("kitchen")}>
@@ -106,6 +110,7 @@ table Say                | text: Literal? {
   app_name               | `Breakfast After Dawn Prayer`
   short_name             | `Dawn Breakfast`
   order                  | `My order`
+  household              | `Household`
   kitchen                | `Kitchen`
   today                  | `Today`
   spares                 | `Spares`

@@ -41,3 +41,5 @@ form { max-width: none }
   .day strong { grid-column: 1 / -1 }
   .day button { font-size: .9rem; line-height: 1.15 }
 }
+
+h1 { overflow-wrap: anywhere }

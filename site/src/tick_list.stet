@@ -44,7 +44,9 @@ pub view TickList(sheet: Sheet, edit is_asked_for: Bool) {
           value={edit @search}
         />
       }
-      if sheet.stage is :serving { <a class="narrow-only" href="#counter">{say(:to_counter)}</a> }
+      if sheet.stage is :serving {
+        <a class="narrow-only" href="#counter">{say(:to_counter)}</a>
+      }
     </div>
     if not @is_folded {
       if @shown.is_empty() {
@@ -202,7 +204,7 @@ fn status_of(line: Line) -> Status {
 table Say                   | text: Literal? {
   still_waiting(count: Int) | `{count, plural, =0 {Nobody is waiting} other {# still to collect}}`
   orders(count: Int)        | `{count, plural, one {# order} other {# orders}}`
-  to_counter | `Counts and spares`
+  to_counter                | `Counts and spares`
   show                      | `Show the list`
   hide                      | `Hide the list`
   search                    | `Find a name`

@@ -1,0 +1,2 @@
+.relatives > li { align-items: center }
+.relatives b { overflow-wrap: anywhere }

@@ -1,14 +1,16 @@
-// Days that a member says ahead of time they won't come. Nothing is cooked for them then.
+// Days that a member says ahead of time that someone won't come. Nothing is cooked for them then.
 import calls
 import server/backend { Now, User }
 import server/private_rows { Private }
 import ../share/span { Span }
 import ./access
 import ./calendar
+import ./household
 import ./ledger
 import ./state { State }
 
-export mutation add(user: User, edit db: State, now: Now, span: Span) {
+// `going` has the ids of those who'll be away, and with none it's the member alone.
+export mutation add(user: User, edit db: State, now: Now, span: Span, going: List<Text>? = none) {
   today = calendar.today(db, now)
   days = calendar.days_ahead(span, today)
 
@@ -22,16 +24,22 @@ export mutation add(user: User, edit db: State, now: Now, span: Span) {
     fail calls.invalid("That morning has already been started.")
   }
 
-  var order = ledger.order(db, access.own(db, user, none))
-  spec was_away = order.away
-  order.away.retain(day => day >= today and not days.has(day))
-  order.away = (order.away + days).sorted()
-  prove every day in order.away { was_away.has(day) or db.morning(day).stage is :planned }
-  db.orders.put(user.id, Private(user.id, order))
+  ids = going else [copy user.id]
+  if ids.is_empty() { fail calls.invalid("Choose who's going.") }
+  for id in ids {
+    person = access.own(db, user, id)
+    household.check_not_removed(db, id)
+    var order = ledger.order(db, person)
+    order.away.retain(day => day >= today and not days.has(day))
+    order.away = (order.away + days).sorted()
+    db.orders.put(id, Private(id, order))
+  }
 }
 
-export mutation cancel(user: User, edit db: State, span: Span) {
-  var order = ledger.order(db, access.own(db, user, none))
+export mutation cancel(user: User, edit db: State, span: Span, person_id: Text? = none) {
+  person = access.own(db, user, person_id)
+  household.check_not_removed(db, person.owner)
+  var order = ledger.order(db, person)
   order.away.retain(day => day < span.first or day > span.last)
-  db.orders.put(user.id, Private(user.id, order))
+  db.orders.put(person.owner, Private(person.owner, order))
 }

@@ -1,8 +1,10 @@
-import test_tabs { css }
+import test_tabs { css, role }
 import time
 import server/scenarios { becomes_true, move_clock }
 import ./main { play }
-import ./scenes { march, next_day, regular, set_up, volunteer }
+import ./people
+import ./plan
+import ./scenes { Cast, Cook, march, next_day, regular, set_up, two_households, volunteer }
 
 with scenarios
 
@@ -74,6 +76,7 @@ test "a member skips a day, goes away for longer, and comes after all" with test
       == ["Tuesday, Mar 2", "Thursday, Mar 4", "Monday, Mar 8"]
     tab.click("Skip: Tuesday, Mar 2")
     tab.click("Going away?")
+    expect tab.count(css("input[type=checkbox]")) == 0
     tab.type("First day", "2027-03-06")
     tab.type("Last day", "2027-03-20")
     tab.click("Skip these days")
@@ -88,5 +91,63 @@ test "a member skips a day, goes away for longer, and comes after all" with test
     expect becomes_true(10s, () => tab.is_visible("You're away today")) and cook.cooked() == [0, 0]
     tab.click("I'm coming after all")
     expect cook.cooked() == [0, 1]
+  })
+}
+
+// Gives the porridge and the rolls for Tuesday, Wednesday and Thursday.
+fn Cook.next_counts(self) -> List<(Int, Int)> {
+  @client.send(Server.plan.ahead()).days[1..4].map(day => (day.porridge, day.rolls))
+}
+
+test "a member chooses who's going, and can skip or cancel for each person alone" with test_tabs {
+  play(() => {
+    Cast { cook, ann, .. } = two_households()
+    tab = ann.client.open_tab("/")
+    tab.click("Going away?")
+    boxes = ["Ann", "Dad", "Mina"].map(name => role(:checkbox, name))
+    expect boxes.all(box => tab.is_checked(box))
+    for box in boxes { tab.click(box) }
+    tab.type("Last day", "2027-03-03")
+    tab.click("Skip these days")
+    expect tab.is_visible("Choose who's going.")
+    for i in [0, 2] { tab.click(boxes[i]) }
+    tab.click("Skip these days")
+    expect cook.next_counts() == [(1, 1), (1, 1), (2, 2)]
+    expect tab.texts(css(".away span"))
+      == ["Away: Ann, Mar 2 to Mar 3", "Away: Mina, Mar 2 to Mar 3"]
+
+    tab.click("Cancel: Ann, Mar 2 to Mar 3")
+    tab.click(role(:tab, "Mina"))
+    tab.click("They'll come: Mina, Wednesday, Mar 3")
+    tab.click(role(:tab, "Dad"))
+    tab.click("Skip: Dad, Thursday, Mar 4")
+    expect cook.next_counts() == [(2, 1), (2, 2), (1, 2)]
+
+    next_day()
+    expect becomes_true(10s, () => tab.is_visible("Away today"))
+    tab.click("Coming after all: Mina")
+    expect cook.cooked() == [2, 2]
+  })
+}
+
+test "nobody goes away if one of those chosen is removed, or is someone else's" {
+  play(() => {
+    Cast { cook, ann, mina, dad, bo } = two_households()
+    dad.remove()
+    (other, tuesday) = (each(copy dad.id, copy bo.id), Span { first: march(2), last: march(2) })
+    expect ann.client.send(Server.away.add(tuesday, going: [copy mina.id, copy other])) fails _
+    expect ann.client.send(Server.away.cancel(tuesday, person_id: other)) fails _
+    expect cook.next_counts()[0] == (1, 2)
+  })
+}
+
+test "nothing is planned for a disabled member's household, whether or not they're away" {
+  play(() => {
+    Cast { cook, ann, mina, .. } = two_households()
+    span = Span { first: march(2), last: march(3) }
+    ann.client.send(Server.away.add(span, going: [copy ann.id, copy mina.id]))
+    cook.start()
+    cook.client.send(Server.people.set_disabled(ann.id, true))
+    expect cook.sheet().lines.size == 4 and cook.next_counts() == [(0, 1), (0, 1), (0, 1)]
   })
 }

@@ -27,6 +27,7 @@ pub data Overview {
   key person_id: Text,
   name: Text,
   is_relative: Bool,
+  is_removed: Bool,
   today: Date,
   serves_at: TimeOfDay,
   standing: Standing,
@@ -42,12 +43,25 @@ pub data Overview {
 pub const record_size = 7
 
 export query mine(user: User, db: State, now: Now, person_id: Text? = none) -> Overview {
-  (person, today) = (access.own(db, user, person_id), calendar.today(db, now))
+  overview_of(db, access.own(db, user, person_id), calendar.today(db, now))
+}
+
+// Gives the member first. Someone who's removed stays for as long as they have a portion today, so
+// that it can still be given up.
+export query household(user: User, db: State, now: Now) -> List<Overview> {
+  today = calendar.today(db, now)
+  db.household(user.id)
+    .filter(id => not db.is_removed(id) or db.portions.has((id, today)))
+    .map(id => overview_of(db, access.own(db, user, id), today))
+}
+
+fn overview_of(db: State, person: Reader, today: Date) -> Overview {
   order = ledger.order(db, person)
   Overview {
     person_id: person.owner,
     name: db.name_of(person.owner),
     is_relative: db.relatives.has(person.owner),
+    is_removed: db.is_removed(person.owner),
     today,
     serves_at: db.church.serves_at,
     standing: standing(db, person, today),

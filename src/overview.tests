@@ -1,9 +1,11 @@
 // A member's first screen.
-import test_tabs { css }
+import test_tabs { BrowserTab, css, role }
 import server/scenarios { becomes_true, wait }
+import ../share/span { Span }
 import ./account { joined }
 import ./main { play }
-import ./scenes { march, next_day, regular, volunteer }
+import ./plan
+import ./scenes { Cast, march, next_day, regular, two_households, volunteer }
 import ./spares
 
 with scenarios, test_tabs
@@ -98,5 +100,67 @@ test "a member switches to Korean, and is refused in Korean too" {
     tab.set_network(:ok)
     tab.click("English")
     expect tab.is_visible("Enjoy your breakfast")
+  })
+}
+
+// ## Households
+
+pub fn today(tab: BrowserTab) -> List<Text> {
+  tab.texts(css(".household-today li :is(b, small)")).chunks(2).map(row => row.join(": "))
+}
+
+test "the home screen shows everyone's breakfast and who is resting, and resumes one of them" {
+  play(() => {
+    Cast { cook, ann, bo, .. } = two_households()
+    _ = (ann.add("Abe"), bo.orders_for("Eun", :rolls))
+    for _ in 0..3 { cook.serve([copy ann, copy bo]) }
+    tab = ann.client.open_tab("/")
+    expect today(tab)
+      == ["Ann: Rice porridge", "Abe: No order for today", "Dad: Resting", "Mina: Resting"]
+    expect tab.texts(css(".rest-notice h2"))
+      == ["Dad's order is resting", "Mina's order is resting"]
+    expect not tab.screen().contains("Eun")
+    expect tab.texts(css(".record .badge")) == List.filled(3, "Collected")
+    tab.click(role(:tab, "Dad"))
+    expect tab.texts(css(".record .badge")) == List.filled(3, "Missed")
+
+    tab.click("Resume Mina's order")
+    expect today(tab)[2..] == ["Dad: Resting", "Mina: Seaweed rolls"] and cook.cooked() == [1, 2]
+    tab.click("Korean")
+    expect tab.texts(css(".rest-notice h2")) == ["Dad 님의 신청이 쉬고 있습니다"]
+    tab.click("신청하기: Abe")
+    expect tab.texts(css("h1")) == ["Abe 님의 정기 신청"]
+  })
+}
+
+test "a member gives up and takes back one person's portion, even once they're removed" {
+  play(() => {
+    Cast { cook, ann, mina, dad, .. } = two_households()
+    cook.start()
+    mina.remove()
+    tab = ann.client.open_tab("/")
+    expect tab.texts(role(:tab)) == ["Ann", "Dad"]
+    tab.click("Give up: Mina")
+    tab.click("Give up: Dad")
+    expect cook.spare() == [1, 1]
+    tab.click("Take it back: Dad")
+    expect today(tab) == [
+      "Ann: Rice porridge Waiting",
+      "Dad: Rice porridge Waiting",
+      "Mina: Seaweed rolls Given up",
+    ]
+
+    cook.tick(ann)
+    cook.close()
+    next_day()
+    tab.reload()
+    expect today(tab) == ["Ann: Rice porridge", "Dad: Rice porridge"]
+    expect tab.has_text(css(".rest-notice"), "We missed Dad on Mar 1. After 2 more misses")
+    cook.client.send(Server.plan.close_kitchen(Span { first: march(2), last: march(2) }, "Retreat"))
+    tab.reload()
+    expect tab.is_visible("The kitchen is closed today") and tab.is_visible("Retreat")
+    dad.remove()
+    tab.reload()
+    expect tab.count(css(".household-today, .rest-notice, [role=tab]")) == 0
   })
 }

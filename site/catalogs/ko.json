@@ -50,14 +50,20 @@
   "site/src/coming_up.Say.coming: I'll come": "갈게요",
   "site/src/coming_up.Say.going_away: Going away?": "며칠 못 오시나요?",
   "site/src/coming_up.Say.hint: Skip a day, and we won't cook it.": "건너뛰신 날은 준비하지 않습니다.",
+  "site/src/coming_up.Say.household_hint: We won't cook for those who are going, and these days won't count as their misses.": "고르신 분의 조식은 이 기간에 준비하지 않으며, 미수령으로 세지도 않습니다.",
   "site/src/coming_up.Say.kitchen_closed: The kitchen is closed": "주방이 쉽니다",
   "site/src/coming_up.Say.nothing_cooked: Nothing is cooked for you": "준비된 조식이 없습니다",
+  "site/src/coming_up.Say.nothing_for: Nothing is ordered for {name} for the next seven days.": "앞으로 일주일 동안 {name} 님은 신청하신 조식이 없습니다.",
+  "site/src/coming_up.Say.nothing_for_them: Nothing is cooked for them": "준비된 조식이 없습니다",
   "site/src/coming_up.Say.nothing_ordered: You have nothing ordered for the next seven days.": "앞으로 일주일 동안 신청하신 조식이 없습니다.",
   "site/src/coming_up.Say.resting: Resting": "쉬는 중",
   "site/src/coming_up.Say.skip: Skip": "건너뛰기",
   "site/src/coming_up.Say.skip_days: Skip these days": "이 기간 건너뛰기",
   "site/src/coming_up.Say.skipped: You're away": "못 오시는 날",
+  "site/src/coming_up.Say.they_come: They'll come": "갈게요",
+  "site/src/coming_up.Say.they_skip: Away": "못 오시는 날",
   "site/src/coming_up.Say.title: The week ahead": "앞으로 일주일",
+  "site/src/coming_up.Say.who: Who's going?": "어느 분이 못 오시나요?",
   "site/src/counter.Say.collected: Collected": "수령",
   "site/src/counter.Say.cooked: Cooked": "조리",
   "site/src/counter.Say.hand_out: Hand out a spare": "여분 나눠 드리기",
@@ -91,9 +97,24 @@
   "site/src/history_screen.Say.summary: {count, plural, =0 {Each morning is listed here once it's closed.} one {Where the food went on the last morning.} other {Where the food went on the last # mornings.}}": "{count, plural, =0 {배식을 마감하면 여기에 기록됩니다.} other {최근 #번의 배식에서 음식이 어떻게 쓰였는지 보여 줍니다.}}",
   "site/src/history_screen.Say.title: Past mornings": "지난 배식",
   "site/src/home_screen.Say.no_record: Your breakfasts will be listed here.": "조식 기록이 여기에 나옵니다.",
+  "site/src/home_screen.Say.no_record_of: {name}'s breakfasts will be listed here.": "{name} 님의 조식 기록이 여기에 나옵니다.",
   "site/src/home_screen.Say.record: Recent mornings": "최근 기록",
   "site/src/home_screen.Say.record_hint: Only you and the volunteers can see these.": "본인과 봉사자만 볼 수 있습니다.",
   "site/src/home_screen.Say.title: My breakfast": "나의 조식",
+  "site/src/home_screen.Say.whose_days: Whose days to show": "일정과 기록을 볼 분",
+  "site/src/household_card.Say.away: Away today": "오늘은 못 오시는 날",
+  "site/src/household_card.Say.coming: Coming after all": "오늘 갈게요",
+  "site/src/household_card.Say.give_up: Give up": "양보하기",
+  "site/src/household_card.Say.hint: Breakfast is at {at}. A portion that you give up doesn't count as a miss.": "조식은 {at}입니다. 양보하신 조식은 미수령으로 세지 않습니다.",
+  "site/src/household_card.Say.kitchen_closed: The kitchen is closed today": "오늘은 주방이 쉽니다",
+  "site/src/household_card.Say.never_a_miss: That never counts as a miss.": "이런 날은 미수령으로 세지 않습니다.",
+  "site/src/household_card.Say.no_order: No order for today": "오늘은 신청이 없습니다",
+  "site/src/household_card.Say.resting: Resting": "쉬는 중",
+  "site/src/household_card.Say.set_order: Set an order": "신청하기",
+  "site/src/household_card.Say.take_back: Take it back": "양보 취소",
+  "site/src/household_card.Say.thanks: Thank you. Someone else can have it.": "감사합니다. 다른 분이 드실 수 있습니다.",
+  "site/src/household_card.Say.title: Your household's breakfast": "우리 가족의 오늘 조식",
+  "site/src/household_card.Say.too_late: The kitchen had already made its count": "주방에서 이미 수량을 정했습니다",
   "site/src/household_screen.Say.actions: Actions": "관리",
   "site/src/household_screen.Say.add: Add this person": "가족 추가",
   "site/src/household_screen.Say.cancel: Cancel": "취소",
@@ -295,6 +316,7 @@
   "text: Choose at least one day.": "요일을 하나 이상 골라 주세요.",
   "text: Choose days within the coming year.": "앞으로 1년 안의 날짜를 골라 주세요.",
   "text: Choose one of the options.": "항목 중 하나를 골라 주세요.",
+  "text: Choose who's going.": "못 오시는 분을 골라 주세요.",
   "text: Close the earlier morning first.": "지난 배식을 먼저 마감해 주세요.",
   "text: Dismiss": "닫기",
   "text: Done": "완료",

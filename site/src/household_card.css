@@ -1,0 +1,11 @@
+.household-today { display: grid; gap: 1rem; min-height: 0; padding: 2rem; border-radius: 1.25rem }
+.household-today > *, hgroup > * { margin: 0 }
+hgroup small { font-weight: 600 }
+ul { padding-inline: 1rem; border-radius: var(--radius); background: var(--card) }
+li b { overflow-wrap: anywhere }
+li > button, li > a { flex: none; min-height: 2.75rem }
+
+@media (max-width: 40rem) {
+  .household-today { padding: 1.25rem .75rem }
+  ul { padding-inline: .75rem }
+}

@@ -2,6 +2,7 @@
 import calls
 import time { Date }
 import server/backend { Now, User }
+import server/private_rows { Reader }
 import ./access
 import ./calendar
 import ./ledger
@@ -19,6 +20,22 @@ export mutation give_up(user: User, edit db: State, now: Now, day: Date, person_
   dish = ledger.dish_due(db, person, day)
     else fail calls.invalid("You have no portion to give up today.")
   ledger.add_portion(edit db, person.owner, Portion { day, dish, status: :given_up })
+}
+
+// Gives up each of the household's portions that's due or waiting, and leaves the rest alone.
+export mutation give_up_all(user: User, edit db: State, now: Now, day: Date) {
+  check_is_open(db, now, day)
+  ids = db.household(user.id).filter(id => is_to_come(db, access.own(db, user, id), day))
+  if ids.is_empty() { fail calls.invalid("You have no portion to give up today.") }
+  for id in ids { give_up(user, edit db, now, day, person_id: id) }
+}
+
+fn is_to_come(db: State, person: Reader, day: Date) -> Bool {
+  if db.morning(day).stage is :serving {
+    return ledger.portion(db, person, day)?.status == :waiting
+  }
+
+  ledger.dish_due(db, person, day) is not none
 }
 
 export mutation take_back(

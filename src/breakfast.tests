@@ -1,7 +1,9 @@
 import tasks
-import server/scenarios
+import test_tabs
+import server/scenarios { anonymous }
+import ./door
 import ./main { play }
-import ./scenes { march, next_day, regular, volunteer }
+import ./scenes { Cast, march, next_day, regular, two_households, volunteer }
 import ./spares
 import ./kitchen
 
@@ -125,5 +127,83 @@ test "an order that rests after today's portion was given up stays at rest" {
       and e.message.contains("resting")
     ann.resume()
     ann.take_back(4)
+  })
+}
+
+// ## Giving up all of a household's
+
+// Dad alone has missed Monday and Tuesday.
+fn wednesday() -> Cast {
+  cast = two_households()
+  for _ in 0..2 {
+    cast.cook.serve([copy cast.ann, copy cast.mina, copy cast.bo])
+  }
+
+  cast
+}
+
+fn spares_at_door() -> List<Int> {
+  anonymous().send(Server.door.board()).by_dish.map(it => it.count)
+}
+
+test "giving up all while serving leaves what's collected, and changes nobody's misses"
+    with test_tabs {
+  play(() => {
+    Cast { cook, ann, mina, dad, bo } = wednesday()
+    cook.start()
+    cook.tick(ann)
+    cook.tick(bo)
+    tab = ann.client.open_tab("/")
+    tab.click("Give up all of today's")
+    expect cook.outcome(ann) == :collected and spares_at_door() == [1, 1]
+    expect not tab.is_visible("Give up all of today's")
+    expect ann.give_up_all(3) fails e and e.message == "You have no portion to give up today."
+    cook.close()
+    expect [dad, mina].map(it => it.overview().missed.size) == [2, 0]
+      and not dad.overview().is_resting
+  })
+}
+
+test "giving up all before the start makes spare just what was due" {
+  play(() => {
+    Cast { cook, ann, mina, .. } = wednesday()
+    _ = ann.add("Abe")
+    ann.orders_for("Eun", :rolls).remove()
+    if each(false, true) { mina.give_up(3) }
+    ann.give_up_all(3)
+    expect cook.cooked() == [2, 2] and spares_at_door() == [2, 1]
+    cook.start()
+    expect cook.cooked() == [2, 2] and spares_at_door() == [2, 1]
+  })
+}
+
+test "giving up all is refused after closing, or for another day" {
+  play(() => {
+    Cast { cook, ann, dad, .. } = wednesday()
+    expect ann.give_up_all(each(2, 4)) fails e
+      and e.message == "That isn't today's breakfast any more."
+    cook.start()
+    cook.close()
+    expect ann.give_up_all(3) fails e and e.message.contains("it's too late")
+    expect dad.overview().is_resting
+  })
+}
+
+test "if all are given up just as all are ticked, the household's portions go one way together" {
+  play(() => {
+    Cast { cook, ann, mina, dad, .. } = two_households()
+    cook.start()
+    attempts = [
+      cook.client.new_call(
+        Server.kitchen.tick_all(march(1), [ann, dad, mina].map(it => copy it.id))
+      ),
+      ann.client.new_call(Server.breakfast.give_up_all(march(1))),
+    ]
+
+    replies = simulate(only: [], () => tasks.map_index(attempts.size, i => attempts[i].send()))
+    expect replies.map(reply => reply.status()).sorted() == [200, 400]
+    for person in [ann, dad, mina] {
+      expect cook.outcome(person) == if replies[0].status() == 200 { :collected } else { :given_up }
+    }
   })
 }

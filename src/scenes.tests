@@ -75,6 +75,7 @@ pub fn Person.take_back(self, day: Int) {
   @client.send(Server.breakfast.take_back(march(day), person_id: @id))
 }
 
+pub fn Person.give_up_all(self, day: Int) { @client.send(Server.breakfast.give_up_all(march(day))) }
 pub fn Person.resume(self) { @client.send(Server.orders.resume(person_id: @id)) }
 
 // A volunteer, whose steps are all about the morning that the kitchen's screen shows.

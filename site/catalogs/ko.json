@@ -105,6 +105,7 @@
   "site/src/household_card.Say.away: Away today": "오늘은 못 오시는 날",
   "site/src/household_card.Say.coming: Coming after all": "오늘 갈게요",
   "site/src/household_card.Say.give_up: Give up": "양보하기",
+  "site/src/household_card.Say.give_up_all: Give up all of today's": "오늘 조식 모두 양보하기",
   "site/src/household_card.Say.hint: Breakfast is at {at}. A portion that you give up doesn't count as a miss.": "조식은 {at}입니다. 양보하신 조식은 미수령으로 세지 않습니다.",
   "site/src/household_card.Say.kitchen_closed: The kitchen is closed today": "오늘은 주방이 쉽니다",
   "site/src/household_card.Say.never_a_miss: That never counts as a miss.": "이런 날은 미수령으로 세지 않습니다.",
@@ -113,6 +114,7 @@
   "site/src/household_card.Say.set_order: Set an order": "신청하기",
   "site/src/household_card.Say.take_back: Take it back": "양보 취소",
   "site/src/household_card.Say.thanks: Thank you. Someone else can have it.": "감사합니다. 다른 분이 드실 수 있습니다.",
+  "site/src/household_card.Say.thanks_for_all: Thank you. Others can have them.": "감사합니다. 다른 분들이 드실 수 있습니다.",
   "site/src/household_card.Say.title: Your household's breakfast": "우리 가족의 오늘 조식",
   "site/src/household_card.Say.too_late: The kitchen had already made its count": "주방에서 이미 수량을 정했습니다",
   "site/src/household_screen.Say.actions: Actions": "관리",

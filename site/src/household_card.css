@@ -4,8 +4,10 @@ hgroup small { font-weight: 600 }
 ul { padding-inline: 1rem; border-radius: var(--radius); background: var(--card) }
 li b { overflow-wrap: anywhere }
 li > button, li > a { flex: none; min-height: 2.75rem }
+.household-today > button { justify-self: end; min-height: 3.25rem; padding-inline: 1.25rem; background: var(--card); box-shadow: 0 0 0 1px var(--input); font-weight: 600 }
 
 @media (max-width: 40rem) {
   .household-today { padding: 1.25rem .75rem }
+  .household-today > button { width: 100% }
   ul { padding-inline: .75rem }
 }

@@ -32,6 +32,16 @@ pub view HouseholdCard(everyone: List<Overview>) {
         for person in everyone { <PersonToday person={person}/> }
       </ul>
     }
+    if everyone.any(person => has_portion_to_come(person)) {
+      <button
+        on.click={
+          await Server.breakfast.give_up_all(@member.today)
+          toasts.show(say(:thanks_for_all), kind: :success)
+        }
+      >
+        {say(:give_up_all)}
+      </button>
+    }
   </div>
 }
 
@@ -112,6 +122,8 @@ table Say        | text: Literal? {
   no_order       | `No order for today`
   give_up        | `Give up`
   thanks         | `Thank you. Someone else can have it.`
+  give_up_all    | `Give up all of today's`
+  thanks_for_all | `Thank you. Others can have them.`
   take_back      | `Take it back`
   coming         | `Coming after all`
   set_order      | `Set an order`

@@ -56,6 +56,11 @@ fieldset[name=code] { display: contents }
 .days time { font-weight: 600 }
 .days > li > svg:not(.dish) { padding: .3rem; color: var(--muted-foreground) }
 .away { display: flex; gap: 1rem; justify-content: space-between }
+.away span { overflow-wrap: anywhere }
+
+/* The home screen has a tab for each person of a household. */
+[role=tablist] { flex-wrap: wrap; row-gap: 0 }
+.flow [role=tabpanel] section:not(.card) { border-top: 0 }
 
 @media (max-width: 40rem) {
   .sections { justify-content: space-between; gap: .5rem; font-size: .88rem }

@@ -3,6 +3,7 @@
 hgroup small { font-weight: 600 }
 ul { padding-inline: 1rem; border-radius: var(--radius); background: var(--card) }
 li b { overflow-wrap: anywhere }
+li small { white-space: normal }
 li > button, li > a { flex: none; min-height: 2.75rem }
 .household-today > button { justify-self: end; min-height: 3.25rem; padding-inline: 1.25rem; background: var(--card); box-shadow: 0 0 0 1px var(--input); font-weight: 600 }
 

@@ -2,9 +2,12 @@
 .heading h2 { margin: 0 }
 .heading button { margin-inline-end: auto }
 .heading input { flex: 1 1 12rem; max-width: 22rem }
+.heading a { display: none }
 
-/* The count has its own line, so that the tiles don't move when its words get longer. */
 @media (max-width: 40rem) {
+  .heading a { display: inline }
+
+  /* The count has its own line, so that the tiles don't move when its words get longer. */
   .heading:has(a) h2 { flex-basis: 100% }
   .heading:has(a) input { flex-basis: 8rem; min-width: 0 }
 }

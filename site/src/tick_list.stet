@@ -45,7 +45,7 @@ pub view TickList(sheet: Sheet, edit is_asked_for: Bool) {
         />
       }
       if sheet.stage is :serving {
-        <a class="narrow-only" href="#counter">{say(:to_counter)}</a>
+        <a href="#counter">{say(:to_counter)}</a>
       }
     </div>
     if not @is_folded {

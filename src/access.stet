@@ -35,9 +35,10 @@ pub fn for_volunteer(_: Staff, person_id: Str) -> Reader {
   private_rows.read_as(person_id)
 }
 
-// For a mail to the member themselves. package.stet keeps this from the exports.
-pub fn for_mail(addressee: Member) -> Reader {
-  claim result.owner == addressee.id
+// For a mail to the person's member. package.stet keeps this from the exports.
+pub fn for_mail(db: State, addressee: Member, person_id: Str) -> Reader {
+  claim result.owner == person_id and terms.member_of(db, person_id) == addressee.id
 
-  private_rows.read_as(addressee.id)
+  if db.member_of(person_id) != addressee.id { panic("a mail is only about its own household") }
+  private_rows.read_as(person_id)
 }

@@ -146,7 +146,9 @@ export mutation mark(
 
   person = access.for_volunteer(staff, person_id)
   ledger.change_status(edit db, person, day, from, to)
-  if from is :collected and ledger.is_resting(db, person) { rest_mail.queue(edit tx, person_id) }
+  if from is :collected and ledger.is_resting(db, person) {
+    rest_mail.queue(db, edit tx, [person_id])
+  }
 }
 
 // `shown` has the ids of those in a household who the volunteer saw were waiting.
@@ -160,6 +162,7 @@ export mutation tick_all(staff: Staff, edit db: State, day: Date, shown: List<Te
 // `agreed` has the ids of those who the volunteer was told would be marked as missed.
 export mutation close(staff: Staff, edit db: State, edit tx: Tx, day: Date, agreed: List<Text>) {
   advance(edit db, day, :closed)
+  var resting = List<Text>()
   for person_id in db.people_served(day) {
     person = access.for_volunteer(staff, person_id)
     if ledger.portion(db, person, day)?.status != :waiting { continue }
@@ -167,8 +170,10 @@ export mutation close(staff: Staff, edit db: State, edit tx: Tx, day: Date, agre
       fail calls.invalid("The list has just changed. Look it over, and then close the morning.")
     }
 
-    if ledger.is_resting(db, person) { rest_mail.queue(edit tx, person_id) }
+    if ledger.is_resting(db, person) { resting.push(person_id) }
   }
+
+  rest_mail.queue(db, edit tx, resting)
 }
 
 // Ends a morning without counting a miss against anyone.

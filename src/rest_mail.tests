@@ -1,9 +1,9 @@
-import server/scenarios { checkpoint, set_peer, wait }
+import server/scenarios { Checkpoint, checkpoint, set_peer, wait }
 import ./kitchen
 import ./main { play }
 import ./orders
 import ./overview
-import ./scenes { march, regular, volunteer }
+import ./scenes { Cast, march, regular, two_households, volunteer }
 
 test "a member is mailed once when their order rests, and nobody else is" with scenarios {
   play(() => {
@@ -83,5 +83,68 @@ test "after an outage, one mail goes just if a rest began and hasn't ended" (
       wait(15m)
       expect since.outgoing_calls("MAIL").size == Int(is_owed_mail)
     }
+  })
+}
+
+// ## Households
+
+// Gives the names in each mail to that login.
+fn names_mailed(since: Checkpoint, login: Str) -> List<Text> {
+  mails = since.outgoing_calls("MAIL {login}@example.com")
+  mails.map(it => ["Ann", "Bo", "Dad", "Mina"].filter(name => it.contains(name)).join(" ")).sorted()
+}
+
+test "a closing sends each member one mail, which names all of theirs who began to rest"
+    with scenarios {
+  play(() => {
+    Cast { cook, ann, bo, .. } = two_households()
+    _ = bo.add("Eun")
+    since = checkpoint()
+    for _ in 0..4 { cook.serve([copy ann]) }
+    wait(1m)
+    expect (names_mailed(since, "ann"), names_mailed(since, "bo")) == (["Dad Mina"], ["Bo"])
+    expect since.outgoing_calls("MAIL").size == 2
+  })
+}
+
+test "a mail that was held up names only those who are still resting" with scenarios {
+  play(() => {
+    Cast { cook, ann, mina, dad, bo } = two_households()
+    for _ in 0..2 { cook.serve([copy ann, copy bo]) }
+    since = checkpoint()
+    set_peer("smtp", :down)
+    cook.serve([copy ann, copy bo])
+    wait(1m)
+    mina.resume()
+    dad_is = each("resting", "resumed", "removed")
+    if dad_is == "resumed" { dad.resume() }
+    if dad_is == "removed" { dad.remove() }
+    set_peer("smtp", :ok)
+    wait(15m)
+    expect names_mailed(since, "ann") == if dad_is == "resting" { ["Dad"] } else { [] }
+  })
+}
+
+test "a later mail neither loses one that's held up nor repeats a name in it" with scenarios {
+  play(() => {
+    Cast { cook, ann, mina, dad, bo } = two_households()
+    cook.serve([copy ann, copy bo])
+    cook.serve([copy bo])
+    since = checkpoint()
+    set_peer("smtp", :down)
+    cook.serve([copy bo])
+    is_next_closing = each(true, false)
+    if is_next_closing {
+      cook.serve([copy bo])
+    } else {
+      cook.client.send(Server.kitchen.mark(mina.id, march(3), :waiting, :collected))
+      cook.client.send(Server.kitchen.mark(mina.id, march(3), :collected, :waiting))
+    }
+
+    set_peer("smtp", :ok)
+    wait(15m)
+    expect dad.overview().is_resting
+    expect names_mailed(since, "ann")
+      == if is_next_closing { ["Ann", "Dad Mina"] } else { ["Dad", "Mina"] }
   })
 }

@@ -4,6 +4,7 @@ import server/scenarios
 import ../share/menu { Choices }
 import ./account { joined, signed_in }
 import ./breakfast
+import ./household
 import ./main { play }
 import ./orders
 import ./people { invited }
@@ -57,6 +58,14 @@ fn set_up_users(name: Str) -> Customer {
     week: List.filled(7, some(:rolls)),
     note: "For {name}",
   })))
+
+  relative = member.send(Server.household.add("Kin of {name}"))
+  _ = member.send(Server.orders.save(Edit.of(Choices {}, saved), person_id: relative))
+  member.send(Server.breakfast.give_up_all(march(4)))
+  member.send(Server.breakfast.take_back(march(4)))
+  member.send(Server.breakfast.take_back(march(4), person_id: relative))
+  member.send(Server.breakfast.give_up(march(4), person_id: relative))
+  member.send(Server.breakfast.take_back(march(4), person_id: relative))
 
   Customer {
     people: [member],

@@ -8,18 +8,27 @@ import ../share/span { Span }
 import ./away
 import ./breakfast
 import ./door
+import ./household
 import ./kitchen
 import ./main { play }
 import ./morning { Stage, Status }
 import ./orders
-import ./overview
 import ./plan
 import ./record { Outcome }
 import ./scenes { Cook, Person, march, next_day, regular, volunteer }
 import ./sheets
 import ./spares
 
-type Who = ann | bo | cy
+type Who = ann | bo | cy | mina | dad
+
+// Those whom Ann has added.
+table Relative | who: Who {
+  mina         | :mina
+  dad          | :dad
+}
+
+const anns_household: [Who] = [:ann, :mina, :dad]
+
 type When = today | latest_morning | yesterday
 
 type Step =
@@ -32,12 +41,20 @@ type Step =
   | skips_tomorrow(Who)
   | corrects(Dish, Correction, When)
   | runs(Running)
+  | in_household(HouseholdStep)
+
+type HouseholdStep =
+  | gives_up_all
+  | ticks_all(apart_from: Relative?)
+  | all_skip_tomorrow
+  | removes(Relative)
+  | adds(Relative)
 
 type Correction = undoes_hand_out | adds_spare | removes_spare
 type Running = closes | starts | clears | calls_off | shuts_kitchen | reopens_kitchen
 
 // Most mornings are started and closed, whatever else is tried.
-data Day { early: [Step; 3], serving: [Step; 4], is_left_open: Bool, late: [Step; 3] }
+data Day { early: [Step; 4], serving: [Step; 6], is_left_open: Bool, late: [Step; 3] }
 
 test "the server agrees with a plain model of the kitchen" (days: [Day; 10]) with scenarios {
   set_time_limit(5m)
@@ -72,7 +89,7 @@ data Pot { cooked: Int = 0, spare: Int = 0, handed_out: Int = 0 }
 data Counter {
   stage: Stage = :planned,
   is_shut: Bool = false,
-  slips: [Slip?; 3] = [none, none, none],
+  slips: [Slip?; 5] = [none, none, none, none, none],
   pots: [Pot; 2] = [Pot {}, Pot {}],
 }
 
@@ -84,6 +101,7 @@ data Regular {
   away: List<Int> = [],
   tally: Int = 0,
   is_excused: Bool = false,
+  is_removed: Bool = false,
 }
 
 // `latest` is the last morning that was started, or 0, whose Counter is never used.
@@ -121,7 +139,7 @@ fn Model.due(self, who: Who) -> Dish? {
     return none
   }
 
-  if regular.away.has(@today) or @misses(who) == 3 { return none }
+  if regular.is_removed or regular.away.has(@today) or @misses(who) == 3 { return none }
   if (@today - 1) % 7 % 2 == 0 { regular.odd_days } else { regular.even_days }
 }
 
@@ -139,6 +157,9 @@ fn Model.apply(edit self, step: Step) -> Bool {
     :takes_back(who) => return @take_back(who)
     :is_marked(who, to) => return @mark(who, to)
     :runs(running) => return @run(running)
+    :in_household(inner) => return @apply_to_household(inner)
+    :resumes(who) | :orders(who, _, _) | :skips_tomorrow(who) if @regulars[Int(who)].is_removed =>
+      return false
     :resumes(who) => {
       if @misses(who) < 3 { return false }
       @regulars[Int(who)].is_excused = @counters[@latest].outcome(who) == :missed
@@ -152,6 +173,36 @@ fn Model.apply(edit self, step: Step) -> Bool {
   }
 
   true
+}
+
+fn Model.apply_to_household(edit self, step: HouseholdStep) -> Bool {
+  match step {
+    :gives_up_all => {
+      var is_any_given_up = false
+      for who in anns_household {
+        if @give_up(who) { is_any_given_up = true }
+      }
+
+      return is_any_given_up
+    }
+    :ticks_all(apart_from) => {
+      (counter, shown) = (copy @counters[@latest], household_without(apart_from))
+      if not shown.all(who => counter.outcome(who) == :waiting) { return false }
+      for who in shown { _ = @mark(who, :collected) }
+    }
+    :all_skip_tomorrow => {
+      if anns_household.any(who => @regulars[Int(who)].is_removed) { return false }
+      for who in anns_household { @regulars[Int(who)].away.push(@today + 1) }
+    }
+    :removes(relative) => @regulars[Int(relative.who)].is_removed = true
+    :adds(relative) => return replace(edit @regulars[Int(relative.who)].is_removed, false)
+  }
+
+  true
+}
+
+fn household_without(relative: Relative?) -> List<Who> {
+  anns_household.filter(who => who != relative?.who)
 }
 
 fn Model.day(self, when: When) -> Int {
@@ -233,7 +284,7 @@ fn Model.run(edit self, running: Running) -> Bool {
 
 fn Model.start(edit self) {
   (due, misses) = (Who.all.map(who => @due(who)), Who.all.map(who => @misses(who)))
-  for i in 0..3 {
+  for i in 0..Who.all.size {
     @regulars[i].tally = misses[i]
     @regulars[i].is_excused = false
     dish = due[i] else continue
@@ -256,16 +307,23 @@ fn Model.end(edit self, stage: Stage) {
 
 // ## The server beside it
 
-data World { cook: Cook, members: List<Person>, model: Model }
+data World { cook: Cook, people: List<Person>, model: Model }
 
 fn World.new() -> World {
-  dishes: List<Dish> = [:porridge, :porridge, :rolls]
+  dishes: List<Dish> = [:porridge, :porridge, :rolls, :rolls, :porridge]
+  var people = Who.all[..3].map(who => regular(who.name, dishes[Int(who)]))
+  for it in Relative.all {
+    people.push(people[0].orders_for(it.name, dishes[Int(it.who)]))
+  }
+
   World {
     cook: volunteer(),
-    members: Who.all.map(who => regular(who.name, dishes[Int(who)])),
+    people,
     model: Model { regulars: dishes.map(dish => Regular { odd_days: dish, even_days: dish }) },
   }
 }
+
+fn World.id(self, who: Who) -> Text { @people[Int(who)].id }
 
 fn World.sleep(edit self) {
   next_day()
@@ -282,7 +340,9 @@ fn World.try_step(edit self, step: Step) {
 
 fn World.send(self, step: Step) -> Reply {
   (cook, today, latest) = (@cook.client, march(@model.today), march(@model.day(:latest_morning)))
-  (just_today, tomorrow) = (Span { first: today, last: today }, march(@model.today + 1))
+  just_today = Span { first: today, last: today }
+  tomorrow = Span { first: march(@model.today + 1), last: march(@model.today + 1) }
+  ann = @people[Int(Who.ann)].client
   match step {
     :hands_out(dish, when) => cook.post_call(Server.spares.hand_out(march(@model.day(when)), dish))
     :corrects(dish, correction, when) => {
@@ -294,23 +354,33 @@ fn World.send(self, step: Step) -> Reply {
         :undoes_hand_out => cook.post_call(Server.spares.undo_hand_out(march(day), dish, seen))
       }
     }
-    :gives_up(who) => @members[Int(who)].client.post_call(Server.breakfast.give_up(today))
-    :takes_back(who) => @members[Int(who)].client.post_call(Server.breakfast.take_back(today))
-    :resumes(who) => @members[Int(who)].client.post_call(Server.orders.resume())
+    :gives_up(who) =>
+      @people[Int(who)].client.post_call(Server.breakfast.give_up(today, person_id: @id(who)))
+    :takes_back(who) =>
+      @people[Int(who)].client.post_call(Server.breakfast.take_back(today, person_id: @id(who)))
+    :resumes(who) => @people[Int(who)].client.post_call(Server.orders.resume(person_id: @id(who)))
     :skips_tomorrow(who) =>
-      @members[Int(who)].client.post_call(Server.away.add(Span { first: tomorrow, last: tomorrow }))
+      @people[Int(who)].client.post_call(Server.away.add(tomorrow, going: [@id(who)]))
     :orders(who, odd, even) => {
-      client = @members[Int(who)].client
-      saved = client.send(Server.orders.mine())
+      client = @people[Int(who)].client
+      saved = client.send(Server.orders.mine(person_id: @id(who)))
       changed = Choices { week: [odd, even, odd, even, odd, even, odd] }
-      client.post_call(Server.orders.save(Edit.of(saved, changed)))
+      client.post_call(Server.orders.save(Edit.of(saved, changed), person_id: @id(who)))
     }
     :is_marked(who, to) => {
       from = @model.counters[@model.latest].slips[Int(who)]?.status else :waiting
-      cook.post_call(Server.kitchen.mark(@members[Int(who)].id, latest, from, to))
+      cook.post_call(Server.kitchen.mark(@id(who), latest, from, to))
     }
+    :in_household(:gives_up_all) => ann.post_call(Server.breakfast.give_up_all(today))
+    :in_household(:ticks_all(apart_from)) => cook.post_call(
+      Server.kitchen.tick_all(latest, household_without(apart_from).map(who => @id(who)))
+    )
+    :in_household(:all_skip_tomorrow) =>
+      ann.post_call(Server.away.add(tomorrow, going: anns_household.map(who => @id(who))))
+    :in_household(:removes(relative)) => ann.post_call(Server.household.remove(@id(relative.who)))
+    :in_household(:adds(relative)) => ann.post_call(Server.household.add(Text(relative.name)))
     :runs(:starts) => cook.post_call(Server.kitchen.start(today))
-    :runs(:closes) => cook.post_call(Server.kitchen.close(latest, @members.map(it => copy it.id)))
+    :runs(:closes) => cook.post_call(Server.kitchen.close(latest, @people.map(it => copy it.id)))
     :runs(:calls_off) => cook.post_call(Server.kitchen.call_off(latest))
     :runs(:clears) => cook.post_call(Server.kitchen.clear(latest))
     :runs(:shuts_kitchen) => cook.post_call(Server.plan.close_kitchen(just_today, ""))
@@ -332,7 +402,7 @@ fn World.compare(self) {
     == if is_offered and counter.stage is not :closed { spares } else { [] }
 
   for who in Who.all {
-    shown = @members[Int(who)].client.send(Server.overview.mine())
+    shown = @people[Int(who)].overview()
     expect shown.missed.size == @model.misses(who) and shown.is_resting == (@model.misses(who) == 3)
   }
 }
@@ -351,7 +421,7 @@ fn World.compare_sheet(self, day: Int) {
   }
 
   for who in Who.all {
-    line = sheet.lines.first_where(it => it.person_id == @members[Int(who)].id)
+    line = sheet.lines.first_where(it => it.person_id == @id(who))
     expect line?.dish == (counter.slips[Int(who)]?.dish else due[Int(who)])
     expect line?.outcome == if due[Int(who)] is none { counter.outcome(who) } else { :waiting }
   }

@@ -7,12 +7,13 @@ import ../share/menu { Dish }
 import ./account { signed_in }
 import ./breakfast
 import ./door
+import ./household
 import ./kitchen
 import ./main { play }
 import ./orders
 import ./overview
 import ./people
-import ./scenes { Cook, Person, march, next_day, regular, volunteer }
+import ./scenes { Cast, Cook, Person, march, next_day, regular, two_households, volunteer }
 import ./spares
 
 with scenarios
@@ -24,16 +25,22 @@ fn pry(outsider: Person, day: Int, about: [Person]) {
   for client in [copy outsider.client, anonymous()] {
     _ = client.post_call(Server.door.board())
     _ = client.post_call(Server.overview.mine())
+    _ = client.post_call(Server.overview.household())
     _ = client.post_call(Server.account.rename(Edit.of(name, "{name}!")))
     _ = client.post_call(Server.orders.resume())
     _ = client.post_call(Server.breakfast.give_up(march(day)))
     _ = client.post_call(Server.breakfast.take_back(march(day)))
+    _ = client.post_call(Server.breakfast.give_up_all(march(day)))
+    _ = client.post_call(Server.breakfast.take_back(march(day)))
+    _ = client.post_call(Server.kitchen.tick_all(march(day), about.map(member => copy member.id)))
     _ = client.post_call(Server.kitchen.close(march(day), about.map(member => copy member.id)))
     _ = client.post_call(Server.kitchen.call_off(march(day)))
     _ = client.post_call(Server.kitchen.clear(march(day)))
     _ = client.post_call(Server.spares.undo_hand_out(march(day), :porridge, Seen.of(0)))
     for member in about {
       _ = client.post_call(Server.kitchen.mark(member.id, march(day), :waiting, :collected))
+      _ = client.post_call(Server.overview.mine(person_id: member.id))
+      _ = client.post_call(Server.orders.resume(person_id: member.id))
     }
   }
 }
@@ -93,6 +100,34 @@ test "nobody else can tell who came late, or whose order is resting the next day
     pry(cy, day: 4, about: [copy ann, copy bo])
     cy.give_up(4)
   })
+}
+
+test "nobody else can tell which of a household missed, or that a relative's name is shared" {
+  set_time_limit(5m)
+  is_secret_a_name = each(false, true)
+  two_worlds.run(play, worlds => {
+    Cast { cook, ann, mina, dad, bo } = two_households()
+    eun = bo.orders_for("Eun", :rolls)
+    for _ in 0..2 { cook.serve() }
+    cook.start()
+    _ = worlds.secretly_either(
+      owner: if is_secret_a_name { copy ann.client } else { copy cook.client },
+      outsiders: [copy bo.client, anonymous()],
+      () => if is_secret_a_name { mina.is_renamed("Eun") } else { cook.ticks(mina) },
+      () => if is_secret_a_name { mina.is_renamed("Ara") } else { cook.ticks(dad) },
+    )
+
+    _ = bo.add("Ara")
+    cook.close()
+    pry(bo, day: 3, about: [copy mina, copy dad])
+    next_day()
+    eun.resume()
+    pry(bo, day: 4, about: [copy mina, copy dad])
+  })
+}
+
+fn Person.is_renamed(self, name: Str) -> Reply {
+  @client.post_call(Server.household.rename(@id, Edit.of("Mina", Text(name))))
 }
 
 test "only volunteers can tell what a member's email address is" {

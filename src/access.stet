@@ -18,6 +18,15 @@ pub fn own(db: State, user: User, person_id: Text?) -> Reader {
   private_rows.read_as(id)
 }
 
+pub fn check_all_own(db: State, user: User, person_ids: [Text]) {
+  if person_ids.any(id => db.member_of(id) != user.id) { fail calls.not_found() }
+}
+
+// For someone who's already known to be in the user's household.
+pub fn in_household(db: State, user: User, person_id: Str) -> Reader {
+  own(db, user, Text(person_id)) catch _ { panic("they're in the user's household") }
+}
+
 pub fn own_relative(db: State, user: User, id: Str) -> Relative {
   claim if succeeds {
     result.member_id == user.id and db.relatives.row(id) == result

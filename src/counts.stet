@@ -3,7 +3,7 @@ part of state
 
 // Whether this count has moved, on each morning, by just as much as the portions that it includes.
 // A proof can't follow a closure here that may panic, or that opens the row in a helper.
-inline fn is_counted(before: State, after: State, dish: Dish, count: Count) -> Bool {
+pub inline fn is_counted(before: State, after: State, dish: Dish, count: Count) -> Bool {
   after.portions.totals_match(
     before.portions,
     key: row => row.read(private_rows.read_as(row.owner))?.day else no_day,
@@ -42,6 +42,17 @@ pub spec fn counts_follow(before: State, after: State) -> Bool {
       }
     }
   }
+}
+
+// Whether all that has changed is the portions, and this morning's counts of them.
+pub spec fn changes_only_portions(before: State, after: State, day: Date) -> Bool {
+  (was, now) = (before.morning(day), after.morning(day))
+  now.stage == was.stage
+    and (if was.has_enough() { now.has_enough() })
+    and now.porridge.handed_out == was.porridge.handed_out
+    and now.rolls.handed_out == was.rolls.handed_out
+    and after.mornings.differs_only_at(before.mornings, day)
+    and counts_follow(before, after)
 }
 
 spec fn counted(db: State, day: Date, dish: Dish, count: Count) -> Int {

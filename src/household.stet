@@ -62,7 +62,9 @@ pub fn check_name_is_free(db: State, user: User, person_id: Str, name: Str) {
 
 // Someone who's added again finds their order as it was, so it can't be changed meanwhile.
 pub fn check_not_removed(db: State, person_id: Str) {
-  if db.is_removed(person_id) {
-    fail calls.invalid("That person has been removed from your household.")
-  }
+  if db.is_removed(person_id) { fail was_removed() }
+}
+
+pub fn was_removed() -> calls.CallError {
+  calls.invalid("That person has been removed from your household.")
 }

@@ -67,7 +67,7 @@ spec fn is_ready(db: State, day: Date) -> Bool {
 
 fn keep_portions(edit db: State, day: Date, due: [(Text, Dish)]) {
   proved require db.morning(day).stage is :planned and are_orders_due(db, day, due)
-  claim is_planning(old db, db, day)
+  claim state.changes_only_portions(old db, db, day)
   claim terms.keeps_all_due(old db, db, day)
   claim every key: (Text, Date) {
     identical(db.portions.row(key), (old db).portions.row(key))
@@ -81,7 +81,7 @@ fn keep_portions(edit db: State, day: Date, due: [(Text, Dish)]) {
   }
 
   for done, (person_id, dish) in due {
-    invariant is_planning(old db, db, day)
+    invariant state.changes_only_portions(old db, db, day)
     invariant every key: (Text, Date) {
       identical(db.portions.row(key), (old db).portions.row(key))
         or identical(db.portions.row(key), row_once_started(old db, day, key))
@@ -91,18 +91,6 @@ fn keep_portions(edit db: State, day: Date, due: [(Text, Dish)]) {
 
     ledger.add_portion(edit db, person_id, Portion { day, dish, status: :waiting })
   }
-}
-
-// Whether all that has changed is the portions, and the counts of this morning, which is still
-// planned.
-spec fn is_planning(before: State, after: State, day: Date) -> Bool {
-  (was, now) = (before.morning(day), after.morning(day))
-  now.stage is :planned
-    and (if was.has_enough() { now.has_enough() })
-    and now.porridge.handed_out == was.porridge.handed_out
-    and now.rolls.handed_out == was.rolls.handed_out
-    and after.mornings.differs_only_at(before.mornings, day)
-    and state.counts_follow(before, after)
 }
 
 spec fn row_once_started(before: State, day: Date, key: (Text, Date)) -> Private<Portion>? {
@@ -136,6 +124,8 @@ export mutation mark(
   from: Status,
   to: Status,
 ) {
+  claim if succeeds { terms.others_keep_misses(old db, db, [person_id]) }
+
   if db.latest_started() != day {
     fail calls.invalid("Only the latest morning's list can be changed.")
   }
@@ -153,9 +143,50 @@ export mutation mark(
 
 // `shown` has the ids of those in a household who the volunteer saw were waiting.
 export mutation tick_all(staff: Staff, edit db: State, day: Date, shown: List<Text>) {
+  claim if succeeds {
+    every id in shown {
+      terms.portion(old db, id, day)?.status == :waiting
+        and terms.portion(db, id, day)?.status == :collected
+    }
+  }
+
+  claim if succeeds { ticks_only(old db, db, shown, day) }
+  claim if succeeds { terms.keeps_settled(old db, db) }
+  claim if succeeds { terms.others_keep_misses(old db, db, shown) }
+
   if db.morning(day).stage is not :serving { fail wrong_stage(db.morning(day).stage) }
-  for person_id in shown {
-    ledger.change_status(edit db, access.for_volunteer(staff, person_id), day, :waiting, :collected)
+  tick_each(staff, edit db, day, shown)
+  proof state.following_is_counted(old db, db)
+}
+
+fn tick_each(staff: Staff, edit db: State, day: Date, ids: [Text]) {
+  claim if succeeds { state.changes_only_portions(old db, db, day) }
+  claim if succeeds {
+    every id in ids { is_ticked(old db, db, id, day) }
+  }
+
+  claim if succeeds { ticks_only(old db, db, ids, day) }
+
+  for done, id in ids {
+    invariant state.changes_only_portions(old db, db, day)
+    invariant ticks_only(old db, db, ids, day)
+    invariant every it in ids[..done] { is_ticked(old db, db, it, day) }
+
+    ledger.change_status(edit db, access.for_volunteer(staff, id), day, :waiting, :collected)
+  }
+}
+
+spec fn is_ticked(before: State, after: State, id: Str, day: Date) -> Bool {
+  terms.portion(before, id, day) is some(was)
+    and was.status is :waiting
+    and was.day == day
+    and terms.portion(after, id, day) == Portion { ..was, status: :collected }
+}
+
+spec fn ticks_only(before: State, after: State, ids: [Text], day: Date) -> Bool {
+  every key: (Text, Date) {
+    identical(after.portions.row(key), before.portions.row(key))
+      or (key.1 == day and ids.has(key.0) and is_ticked(before, after, key.0, day))
   }
 }
 

@@ -1,5 +1,6 @@
 // The standing orders of a member's household. With no `person_id`, it's the member's own.
 import calls { Edit }
+import time { Date }
 import server/backend { User }
 import server/private_rows { Private }
 import ../share/menu { Choices }
@@ -34,6 +35,10 @@ export mutation resume(user: User, edit db: State, person_id: Text? = none) {
     == (terms.member_of(old db, id) == user.id
       and not terms.is_removed(old db, id)
       and terms.rests(old db, id))
+  claim if succeeds {
+    every day: Date { not terms.is_miss(db, id, day) }
+  }
+
   claim if succeeds { terms.is_fresh_start(old db, db, id) }
 
   person = access.own(db, user, person_id)

@@ -9,6 +9,7 @@ import ./calendar
 import ./ledger
 import ./record { Entry, Outcome }
 import ./state { State }
+import ./terms
 
 // Where a person stands on one day.
 pub type Standing =
@@ -46,16 +47,25 @@ export query mine(user: User, db: State, now: Now, person_id: Text? = none) -> O
   overview_of(db, access.own(db, user, person_id), calendar.today(db, now))
 }
 
-// Gives the member first. Someone who's removed stays for as long as they have a portion today, so
-// that it can still be given up.
 export query household(user: User, db: State, now: Now) -> List<Overview> {
   today = calendar.today(db, now)
-  db.household(user.id)
-    .filter(id => not db.is_removed(id) or db.portions.has((id, today)))
-    .map(id => overview_of(db, access.own(db, user, id), today))
+  people_shown(db, user, today).map(id => overview_of(db, access.in_household(db, user, id), today))
 }
 
-fn overview_of(db: State, person: Reader, today: Date) -> Overview {
+// Gives the member first. Someone who's removed stays for as long as they have a portion today, so
+// that it can still be given up.
+pub fn people_shown(db: State, user: User, today: Date) -> List<Text> {
+  claim terms.are_in_order(user.id, result)
+  claim every id: Text {
+    result.has(id)
+      == (terms.member_of(db, id) == user.id
+        and (not terms.is_removed(db, id) or db.portions.row((id, today)) is not none))
+  }
+
+  db.household(user.id).filter(id => not db.is_removed(id) or db.portions.has((id, today)))
+}
+
+pub fn overview_of(db: State, person: Reader, today: Date) -> Overview {
   order = ledger.order(db, person)
   Overview {
     person_id: person.owner,

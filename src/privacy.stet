@@ -1,16 +1,18 @@
 // Proves that nobody but the member and the volunteers can tell who missed. Nothing calls this.
 //
 // Each proof takes two worlds that `look_alike` to a member, and may differ in any other way. It
-// calls an export in both. Add one for each new export that members or visitors may call.
+// calls an export in both. Add one for each new export that members or visitors may call, if it
+// reads an order or a portion.
 import calls { Edit }
 import time { Date }
 import server/backend { Now, Staff, Tx, User }
 import server/private_rows
-import ../share/menu { Choices }
+import ../share/menu { Choices, Dish }
 import ../share/span { Span }
 import ./access
 import ./away
 import ./breakfast
+import ./calendar
 import ./door
 import ./kitchen
 import ./ledger
@@ -32,12 +34,21 @@ pub spec fn have_same_door(one: State, other: State) -> Bool {
   }
 }
 
-// The same, and the member's own rows. This says nothing of anyone else's order or portions.
+// The same, and the rows of a member's household. This says nothing of anyone else's.
 pub spec fn look_alike(one: State, other: State, member_id: Str) -> Bool {
-  have_same_door(one, other)
-    and identical(one.orders.row(member_id), other.orders.row(member_id))
+  have_same_door(one, other) and one.relatives.row(member_id) is none and every id: Text {
+    if terms.member_of(one, id) == member_id or terms.member_of(other, id) == member_id {
+      have_same_rows(one, other, id)
+    }
+  }
+}
+
+spec fn have_same_rows(one: State, other: State, person_id: Str) -> Bool {
+  identical(one.names.row(person_id), other.names.row(person_id))
+    and identical(one.relatives.row(person_id), other.relatives.row(person_id))
+    and identical(one.orders.row(person_id), other.orders.row(person_id))
     and every day: Date {
-      identical(one.portions.row((member_id, day)), other.portions.row((member_id, day)))
+      identical(one.portions.row((person_id, day)), other.portions.row((person_id, day)))
     }
 }
 
@@ -54,33 +65,86 @@ pub fn door_tells_nothing(one: State, other: State, user: User?, now: Now) -> Pr
   proof_only(identical(a, b))
 }
 
-pub fn order_tells_nothing(one: State, other: State, user: User) -> ProofOnly<Bool> fails nothing {
+pub fn order_tells_nothing(
+  one: State,
+  other: State,
+  user: User,
+  person_id: Text?,
+) -> ProofOnly<Bool> fails nothing {
   proved require look_alike(one, other, user.id)
   claim result
 
-  a = orders.mine(user, one) catch _ { return proof_only(false) }
-  b = orders.mine(user, other) catch _ { return proof_only(false) }
-  proof_only(identical(a, b))
+  read_alike(one, other, db => orders.mine(user, db, person_id: person_id))
 }
 
-pub fn overview_tells_nothing(one: State, other: State, user: User, now: Now) -> ProofOnly<Bool>
+pub fn overview_tells_nothing(
+  one: State,
+  other: State,
+  user: User,
+  now: Now,
+  person_id: Text?,
+) -> ProofOnly<Bool> fails nothing {
+  proved require look_alike(one, other, user.id)
+  claim result
+
+  id = person_id else user.id
+  if one.member_of(id) == user.id { _ = same_overview(one, other, id, calendar.today(one, now)) }
+  read_alike(one, other, db => overview.mine(user, db, now, person_id: person_id))
+}
+
+// This holds of any place `i` in the list, and so of all of it.
+pub fn home_tells_nothing(one: State, other: State, user: User, now: Now, i: Int) -> ProofOnly<Bool>
     fails nothing {
   proved require look_alike(one, other, user.id)
   claim result
 
-  a = overview.mine(user, one, now) catch _ { return proof_only(false) }
-  b = overview.mine(user, other, now) catch _ { return proof_only(false) }
-  proof same_record(one, other, user.id)
-  proof same_misses(one, other, user.id, a.missed, b.missed)
+  a = overview.household(user, one, now) catch _ { return proof_only(false) }
+  b = overview.household(user, other, now) catch _ { return proof_only(false) }
+  today = calendar.today(one, now)
+  shown = overview.people_shown(one, user, today)
+  proof same_members_sorted(
+    shown,
+    overview.people_shown(other, user, today),
+    (x, y) => terms.comes_before(user.id, x, y),
+  )
+  if 0 <= i < shown.size { _ = same_overview(one, other, shown[i], today) }
+  proof_only(a.size == b.size and identical(a.get(i), b.get(i)))
+}
+
+// Whether a read gets the same reply or refusal in both worlds.
+inline fn read_alike<T, E>(
+  one: State,
+  other: State,
+  query: fn(State) -> T fails E,
+) -> ProofOnly<Bool> {
+  reply = query(one) catch refusal {
+    _ = query(other) catch again { return proof_only(identical(refusal, again)) }
+    return proof_only(false)
+  }
+
+  again = query(other) catch _ { return proof_only(false) }
+  proof_only(identical(reply, again))
+}
+
+fn same_overview(one: State, other: State, id: Str, today: Date) -> ProofOnly<Bool> fails nothing {
+  proved require have_same_door(one, other) and have_same_rows(one, other, id)
+  claim identical(
+    overview.overview_of(one, private_rows.read_as(id), today),
+    overview.overview_of(other, private_rows.read_as(id), today),
+  )
+
+  person = private_rows.read_as(id)
+  (a, b) = (overview.overview_of(one, person, today), overview.overview_of(other, person, today))
+  proof same_record(one, other, id)
+  proof same_misses(one, other, id, a.missed, b.missed)
   proof same_latest(
     one,
     other,
-    user.id,
+    id,
     overview.record_size,
-    ledger.latest_entries(one, private_rows.read_as(user.id), overview.record_size),
-    ledger.latest_entries(other, private_rows.read_as(user.id), overview.record_size),
+    ledger.latest_entries(one, person, overview.record_size),
+    ledger.latest_entries(other, person, overview.record_size),
   )
-  prove a.today == b.today
   prove identical(a.standing, b.standing)
   prove a.may_take_back == b.may_take_back
   prove a.has_order == b.has_order
@@ -94,48 +158,94 @@ pub fn overview_tells_nothing(one: State, other: State, user: User, now: Now) ->
 
 // ## Writes
 
-// Every write that a member may make about breakfast. Add a case for each new one.
-pub type Write =
-  | give_up(Date)
-  | take_back(Date)
-  | resume
-  | save(Edit<Choices>)
-  | go_away(Span)
-  | cancel_away(Span)
+// Every write that a member may make about one person's breakfast. Add a case for each new one.
+pub type Write = give_up(Date) | take_back(Date) | resume | save(Edit<Choices>) | cancel_away(Span)
 
 pub fn writes_tell_nothing(
   edit one: State,
   edit other: State,
   user: User,
   now: Now,
+  person_id: Text?,
   write: Write,
 ) -> ProofOnly<Bool> fails nothing {
   proved require look_alike(one, other, user.id)
   claim result
 
-  proof same_record(one, other, user.id)
-  match write {
-    :give_up(day) =>
-      stay_alike(edit one, edit other, user, db => breakfast.give_up(user, edit db, now, day))
-    :take_back(day) =>
-      stay_alike(edit one, edit other, user, db => breakfast.take_back(user, edit db, now, day))
-    :resume => {
-      proof same_misses(
-        one,
-        other,
-        user.id,
-        ledger.missed_days(one, private_rows.read_as(user.id)),
-        ledger.missed_days(other, private_rows.read_as(user.id)),
-      )
-      stay_alike(edit one, edit other, user, db => orders.resume(user, edit db))
-    }
-    :save(change) =>
-      stay_alike(edit one, edit other, user, db => orders.save(user, edit db, change))
-    :go_away(span) =>
-      stay_alike(edit one, edit other, user, db => away.add(user, edit db, now, span))
-    :cancel_away(span) =>
-      stay_alike(edit one, edit other, user, db => away.cancel(user, edit db, span))
+  id = person_id else user.id
+  if one.member_of(id) == user.id {
+    proof same_record(one, other, id)
+    proof same_misses(
+      one,
+      other,
+      id,
+      ledger.missed_days(one, private_rows.read_as(id)),
+      ledger.missed_days(other, private_rows.read_as(id)),
+    )
   }
+
+  match write {
+    :give_up(day) => stay_alike(
+      edit one,
+      edit other,
+      user,
+      db => breakfast.give_up(user, edit db, now, day, person_id: person_id),
+    )
+    :take_back(day) => stay_alike(
+      edit one,
+      edit other,
+      user,
+      db => breakfast.take_back(user, edit db, now, day, person_id: person_id),
+    )
+    :resume => stay_alike(
+      edit one,
+      edit other,
+      user,
+      db => orders.resume(user, edit db, person_id: person_id),
+    )
+    :save(change) => stay_alike(
+      edit one,
+      edit other,
+      user,
+      db => orders.save(user, edit db, change, person_id: person_id),
+    )
+    :cancel_away(span) => stay_alike(
+      edit one,
+      edit other,
+      user,
+      db => away.cancel(user, edit db, span, person_id: person_id),
+    )
+  }
+}
+
+pub fn going_away_tells_nothing(
+  edit one: State,
+  edit other: State,
+  user: User,
+  now: Now,
+  span: Span,
+  going: List<Text>?,
+) -> ProofOnly<Bool> fails nothing {
+  proved require look_alike(one, other, user.id)
+  claim result
+
+  stay_alike(edit one, edit other, user, db => away.add(user, edit db, now, span, going: going))
+}
+
+pub fn giving_up_all_tells_nothing(
+  edit one: State,
+  edit other: State,
+  user: User,
+  now: Now,
+  day: Date,
+) -> ProofOnly<Bool> fails nothing {
+  proved require look_alike(one, other, user.id)
+  claim result
+
+  (a, b) =
+    (breakfast.portions_to_come(one, user, day), breakfast.portions_to_come(other, user, day))
+  proof same_to_come(one, other, user.id, day, a, b)
+  stay_alike(edit one, edit other, user, db => breakfast.give_up_all(user, edit db, now, day))
 }
 
 // Whether a write gets the same reply or refusal in both worlds. If it's saved they have to look
@@ -157,8 +267,8 @@ inline fn stay_alike<T, E>(
 
 // ## That such worlds arise
 
-// Whichever of two members is ticked off, the worlds look alike to anyone else, both then and once
-// the morning is closed and the other has missed it. Their dishes needn't be the same.
+// Whichever of two people is ticked off, the worlds look alike to any other member, both then and
+// once the morning is closed and the other has missed it. Their dishes needn't be the same.
 pub fn either_may_have_missed(
   edit one: State,
   edit other: State,
@@ -170,7 +280,9 @@ pub fn either_may_have_missed(
   outsider_id: Text,
   closes: Bool,
 ) -> ProofOnly<Bool> fails nothing {
-  proved require identical(one, other) and outsider_id != ticked.0 and outsider_id != ticked.1
+  proved require identical(one, other) and one.relatives.row(outsider_id) is none
+  proved require terms.member_of(one, ticked.0) != outsider_id
+    and terms.member_of(one, ticked.1) != outsider_id
   claim result
 
   {
@@ -189,53 +301,84 @@ pub fn either_may_have_missed(
 
 // ## Lemmas
 
-proof fn same_record(one: State, other: State, member_id: Str) {
-  require look_alike(one, other, member_id)
+proof fn same_record(one: State, other: State, person_id: Str) {
+  require have_same_door(one, other), have_same_rows(one, other, person_id)
 
   claim every day: Date {
-    terms.is_miss(one, member_id, day) == terms.is_miss(other, member_id, day)
+    terms.is_miss(one, person_id, day) == terms.is_miss(other, person_id, day)
   }
 
-  claim terms.rests(one, member_id) == terms.rests(other, member_id)
+  claim terms.rests(one, person_id) == terms.rests(other, person_id)
 }
 
-proof fn same_misses(one: State, other: State, member_id: Str, a: [Date], b: [Date]) {
-  require look_alike(one, other, member_id),
-    terms.are_misses(one, member_id, a),
-    terms.are_misses(other, member_id, b)
+proof fn same_misses(one: State, other: State, person_id: Str, a: [Date], b: [Date]) {
+  require have_same_door(one, other),
+    have_same_rows(one, other, person_id),
+    terms.are_misses(one, person_id, a),
+    terms.are_misses(other, person_id, b)
 
   claim identical(a, b)
 
   same_members_sorted(a, b, (x, y) => x < y)
 }
 
-proof fn same_latest(one: State, other: State, member_id: Str, count: Int, a: [Entry], b: [Entry]) {
-  require look_alike(one, other, member_id),
-    ledger.are_latest(one, member_id, count, a),
-    ledger.are_latest(other, member_id, count, b)
+proof fn same_latest(one: State, other: State, person_id: Str, count: Int, a: [Entry], b: [Entry]) {
+  require have_same_door(one, other),
+    have_same_rows(one, other, person_id),
+    ledger.are_latest(one, person_id, count, a),
+    ledger.are_latest(other, person_id, count, b)
 
   claim identical(a, b)
 
   prove every i in 0..min(a.size, b.size) { a[i] == b[i] } by {
-    same_entry(one, other, member_id, count, a, b, i)
+    same_entry(one, other, person_id, count, a, b, i)
   }
 }
 
 proof fn same_entry(
   one: State,
   other: State,
-  member_id: Str,
+  person_id: Str,
   count: Int,
   a: [Entry],
   b: [Entry],
   i: Int,
 ) {
-  require look_alike(one, other, member_id),
-    ledger.are_latest(one, member_id, count, a),
-    ledger.are_latest(other, member_id, count, b)
+  require have_same_door(one, other),
+    have_same_rows(one, other, person_id),
+    ledger.are_latest(one, person_id, count, a),
+    ledger.are_latest(other, person_id, count, b)
   require 0 <= i < a.size, i < b.size
 
   claim a[i] == b[i]
 
-  if i > 0 { same_entry(one, other, member_id, count, a, b, i - 1) }
+  if i > 0 { same_entry(one, other, person_id, count, a, b, i - 1) }
+}
+
+proof fn same_to_come(
+  one: State,
+  other: State,
+  member_id: Str,
+  day: Date,
+  a: [(Text, Dish)],
+  b: [(Text, Dish)],
+) {
+  require look_alike(one, other, member_id),
+    breakfast.are_to_come(one, member_id, day, a),
+    breakfast.are_to_come(other, member_id, day, b)
+
+  claim identical(a, b)
+
+  prove every id: Text {
+    if terms.member_of(one, id) == member_id {
+      terms.dish_to_come(one, id, day) == terms.dish_to_come(other, id, day)
+    }
+  } by {
+    if terms.member_of(one, id) == member_id { same_record(one, other, id) }
+  }
+
+  prove every it in a { b.has(it) }
+  prove every it in b { a.has(it) }
+
+  same_members_sorted(a, b, (x, y) => terms.comes_before(member_id, x.0, y.0))
 }

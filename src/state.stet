@@ -113,6 +113,10 @@ pub fn State.is_unused(self, id: Str) -> Bool {
 
 // The ids of a member and then their relatives, including those who are removed.
 pub fn State.household(self, member_id: Str) -> List<Text> {
+  claim every id: Text { result.has(id) == (terms.member_of(self, id) == member_id) }
+  claim terms.are_in_order(member_id, result)
+
+  if @relatives.has(member_id) { panic("a member is nobody's relative") }
   [Text(member_id)] + @relatives.all_with_key(it => it.member, member_id).keys()
 }
 

@@ -103,3 +103,43 @@ pub spec fn keeps_due(before: State, after: State, person_id: Str, day: Date) ->
 pub spec fn keeps_all_due(before: State, after: State, day: Date) -> Bool {
   every person_id: Text { keeps_due(before, after, person_id, day) }
 }
+
+// The dish of the person's portion that day, if that's due or waiting.
+pub spec fn dish_to_come(db: State, person_id: Str, day: Date) -> Dish? {
+  if db.morning(day).stage is not :serving { return dish_due(db, person_id, day) }
+  if portion(db, person_id, day) is some(kept) and kept.status is :waiting {
+    kept.dish
+  } else {
+    none
+  }
+}
+
+// Whether every portion that was collected or given up is just as it was.
+pub spec fn keeps_settled(before: State, after: State) -> Bool {
+  every person_id: Text {
+    every day: Date {
+      if portion(before, person_id, day)?.status is some(:collected | :given_up) {
+        portion(after, person_id, day) == portion(before, person_id, day)
+      }
+    }
+  }
+}
+
+pub spec fn others_keep_misses(before: State, after: State, person_ids: [Text]) -> Bool {
+  every id: Text {
+    every day: Date {
+      if not person_ids.has(id) { is_miss(before, id, day) == is_miss(after, id, day) }
+    }
+  }
+}
+
+// A household is listed with its member first, and then by id.
+pub spec fn comes_before(member_id: Str, a: Str, b: Str) -> Bool {
+  b != member_id and (a == member_id or a < b)
+}
+
+pub spec fn are_in_order(member_id: Str, ids: [Text]) -> Bool {
+  every i in 0..ids.size {
+    every j in 0..i { comes_before(member_id, ids[j], ids[i]) }
+  }
+}

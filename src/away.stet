@@ -26,7 +26,7 @@ export mutation add(user: User, edit db: State, now: Now, span: Span, going: Lis
     fail calls.invalid("That morning has already been started.")
   }
 
-  ids = going else [copy user.id]
+  ids = Set.of(going else [copy user.id]).into_list()  // A caller could repeat one many times.
   if ids.is_empty() { fail calls.invalid("Choose who's going.") }
   access.check_all_own(db, user, ids)
   if ids.any(id => db.is_removed(id)) { fail household.was_removed() }

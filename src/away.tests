@@ -151,3 +151,12 @@ test "nothing is planned for a disabled member's household, whether or not they'
     expect cook.sheet().lines.size == 4 and cook.next_counts() == [(0, 1), (0, 1), (0, 1)]
   })
 }
+
+test "naming someone many times is the same as naming them once" {
+  play(() => {
+    Cast { cook, ann, mina, .. } = two_households()
+    tuesday = Span { first: march(2), last: march(2) }
+    ann.client.send(Server.away.add(tuesday, going: List.filled(1000, mina.id)))
+    expect mina.overview().away == [tuesday] and cook.next_counts() == [(2, 1), (2, 2), (2, 2)]
+  })
+}

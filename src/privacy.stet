@@ -288,6 +288,7 @@ pub fn either_may_have_missed(
   {
     kitchen.mark(staff, edit one, edit tx, ticked.0, day, :waiting, :collected)
     kitchen.mark(staff, edit other, edit tx, ticked.1, day, :waiting, :collected)
+    prove look_alike(one, other, outsider_id)
     if closes {
       kitchen.close(staff, edit one, edit tx, day, agreed)
       kitchen.close(staff, edit other, edit tx, day, agreed)

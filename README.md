@@ -1,11 +1,11 @@
 # Breakfast After Dawn Prayer
 
-Standing breakfast orders for a Korean church, in Korean and English. Members choose rice porridge or seaweed rolls for the weekdays when they come. Volunteers see how much to cook, tick people off and close each morning. An order rests after three misses in a row until its owner resumes it, and whatever is given up or left uncollected goes to whoever else has come.
+Standing breakfast orders for a Korean church, in Korean and English. Members choose rice porridge or seaweed rolls for the weekdays when they come, and can order for up to eight people of their household, who need no account. Volunteers see how much to cook, tick people off and close each morning. An order rests after three misses in a row until its owner resumes it, and whatever is given up or left uncollected goes to whoever else has come.
 
 | Who | Where | What they do there |
 |-|-|-|
 | Visitors | /spare | See how many portions are spare. It suits a tablet at the door, which should be signed out |
-| Members | / and /order | Set an order, give up today's portion, skip days, and resume |
+| Members | /, /order and /household | Set an order, give up today's portion, skip days, and resume, for themselves and their household |
 | Volunteers | /kitchen | Run the morning, hand out spares, plan ahead, and look back |
 | Coordinators | /kitchen/settings and /kitchen/people | Set the church's name, time zone and days, and give out roles |
 
@@ -18,7 +18,7 @@ NOTES.md has the rules, what the owner has decided, and the questions that are s
 Open http://127.0.0.1:8081, sign in with those, and choose your time zone under Kitchen, Settings. The server also starts with no settings, but then has no coordinator. Anyone can join with a code that's mailed to them, which `stet run` prints. A coordinator can demote or disable any other. It needs Node 22.15 or later.
 
     stet prove            # proves the claims
-    stet test --scripts   # runs the tests, and opens the built page in Chromium
+    stet test --scripts   # runs the tests, some of which need Chromium
     stet accept           # records the saved types, after they change
 
 ## What's proved, and what's tested
@@ -26,51 +26,59 @@ Open http://127.0.0.1:8081, sign in with those, and choose your time zone under 
 The proofs take it that Stet's store works as it says, and say nothing of a call that panics, which saves nothing.
 
 **Proved for every change that the server can save** (src/rules.stet):
-- The portions that are collected, kept for someone or handed out never come to more than were cooked, and a morning's counts of the first two follow its members' portions.
-- What's cooked goes up or down by one with each member's portion. Otherwise it changes only when a volunteer corrects it, on a morning that's being served, or on the latest one once that's closed or cleared. The app takes their word for what's in the pot.
+- The portions that are collected, kept for someone or handed out never come to more than were cooked, and a morning's counts of the first two follow its people's portions.
+- What's cooked goes up or down by one with each person's portion. Otherwise it changes only when a volunteer corrects it, on a morning that's being served, or on the latest one once that's closed or cleared. The app takes their word for what's in the pot.
 - The number handed out changes only when a volunteer changes it, on a morning that's being served, or is closed and not yet cleared.
-- Starting a morning keeps a portion of the right dish for every order that's due. No portion is added for an order that's resting or isn't due, and a portion's dish never changes.
-- Only its owner changes an order, says that they're away, or resumes it. It's resumed only while it rests. Apart from that, only a volunteer's change can add a miss or wipe one out.
+- Starting a morning keeps a portion of the right dish for every order that's due. No portion is added for an order that's resting or isn't due, or for someone who's removed, and a start keeps none for a disabled member's household. A portion's dish never changes.
+- Only the member who orders for a person changes that order, says that they're away, or resumes it. It's resumed only while it rests, which wipes out nobody else's misses. Apart from that, only a volunteer's change can add a miss or wipe one out.
+- Only their member adds, renames or removes a person, who never moves to another household. Nobody is added or brought back past the eight.
 - Only a volunteer starts or ends a morning, ticks someone off, hands out a spare or closes the kitchen. Only a coordinator changes the settings.
 - A morning only starts if it's later than the latest that was started, and that one is over.
 - A morning that's over is never opened again, and no portion is given up after it. Its ticks can only be corrected until the next one starts.
 - A day is only skipped, or the kitchen closed for it, before its morning starts.
-- A member can't give up or take back anyone else's portion.
+- A member can't give up or take back a portion from outside their household.
 
-These are about changes, so they say nothing of rows that an older release saved. Only the first is also checked on those, when a new release starts. All are checked again at run time, apart from who can add or wipe out a miss.
+These are about changes, so they say nothing of rows that an older release saved. Only the first is also checked on those, when a new release starts. All are checked again at run time, apart from who can add or wipe out a miss. That names differ within a household is checked on every change, and isn't proved.
 
-**Proved of a member's saved rows** (src/terms.stet says it, and src/ledger.stet does it): an order rests just when three of its breakfasts were still waiting at closing, and its owner has neither collected one nor resumed since the first of them. The list of missed days has just those that count.
+**Proved of each person's saved rows** (src/terms.stet says it, and src/ledger.stet does it): an order rests just when three of its own breakfasts were still waiting at closing, and since the first of them none has been collected and it hasn't been resumed. The list of missed days has just those that count. A tick, or undoing one, changes nobody else's misses.
 
-**Proved to be accepted:** resuming a resting order, which leaves it with no misses, and starting today's morning, if the kitchen is open and every morning that has been started is earlier and over. So is putting a forgotten tick right (src/late_ticks.stet): on any date until the next morning starts, "One more" and then the tick both succeed, and leave the member no misses and the spares as they were. That other fair requests are accepted is only tested.
+**Proved of one press for a household:** neither of these changes a portion that's already collected or given up. Each is one change, so a refusal saves nothing.
+- "Tick all" is only accepted if everyone whom it names is waiting. It then ticks off all of them, and changes no other portion. That the page names just those who are shown as waiting is only tested.
+- "Give up all of today's" is only accepted before closing. It then gives up each of the household's portions that's due or waiting, changes no other portion, and changes nobody's misses.
+
+**Proved to be accepted:** resuming a resting order of one's household, unless its person is removed, which leaves it with no misses, and starting today's morning, if the kitchen is open and every morning that has been started is earlier and over. So is putting a forgotten tick right (src/late_ticks.stet): on any date until the next morning starts, "One more" and then the tick both succeed, and leave that person no misses and the spares as they were. That other fair requests are accepted is only tested.
 
 **Proved of the counter:** "Hand out a spare" and its "Undo" only work on the morning's own day, and the door offers nothing once today's counter is cleared.
 
 **Proved about who missed** (src/privacy.stet):
 - The door's board depends only on the settings, the closures, each morning's stage and its number of spares, which is by dish only until closing.
-- A member's overview and order depend only on that and their own rows. So does every reply or refusal when they give up, take back, resume, save or go away.
-- If one of two members is ticked off and the morning is closed, none of that differs for anyone else by which it was, whatever their dishes.
+- A member's overviews and orders depend only on that and their household's rows, whoever they ask about. So does every reply or refusal when they give up one portion or all, take back, resume, save or go away.
+- If one of two people is ticked off and the morning is closed, none of that differs by which it was for a member who orders for neither, whatever their dishes.
 
 The number of spares is public, so *how many* missed isn't hidden. The proofs cover only the exports that they call, and not timing or mail.
 
-**Checked by the compiler:** outside the rules, only src/access.stet can open an order or a portion, for its owner, for a volunteer, or for the mail that src/rest_mail.stet sends to its owner. The visitors' query opens none. That doesn't cover a copy, or which days a member had a portion.
+**Checked by the compiler:** outside the rules, only src/access.stet can open an order or a portion, for the person's member, for a volunteer, or for the mail that src/rest_mail.stet sends to that member. The visitors' query opens none. That doesn't cover a copy, or which days a person had a portion.
 
 **Only tested:**
 - That the volunteers' exports refuse everyone else, and that no other export tells who missed. src/access.tests and src/privacy.tests find each export by themselves.
 - That a request does what was asked, such as handing out that dish or skipping those days, and the figures that volunteers are shown. src/model.tests compares these with a plain model over generated days, and src/ledger.tests compares resting with a tally.
 - That namesakes' addresses are shown to volunteers, and that nobody else can tell that a name is shared (src/namesakes.tests and src/privacy.tests).
+- That adding, renaming and removing people tells nothing of other households, and that someone who's added again comes back as they were (src/household.tests).
+- That data from before households carries on. src/old_data.tests opens what that release saved, from test/before_households/.
 - Which day is today, and that a morning is started or a portion given up only on its own day.
-- The mail, races, lost replies and crashes, and all that the page shows. That includes folding today's list away, which src/sheets.tests tries with generated presses.
+- The mail, races, lost replies and crashes, and all that the page shows. That includes folding today's list away, which src/sheets.tests tries with generated presses, and what fits on a phone, which it measures in Chromium.
 
 The Korean hasn't been read by a native speaker, or seen in a Korean font. The mails about accounts are in English only.
 
 ## Reading the code
 - src/state.stet has the saved data, src/rules.stet and src/counts.stet its rules, and src/access.stet who may see it.
-- src/morning.stet and src/record.stet are the two ideas, as plain functions: what's spare, and when an order rests. src/ledger.stet applies them to a member's rows.
-- src/terms.stet, src/ledger_specs.stet, src/late_ticks.stet and src/privacy.stet are only for proofs, and never run.
+- A *person* is a member, or a *relative* whom a member has added in src/household.stet. Orders and portions are saved by person.
+- src/morning.stet and src/record.stet are the two ideas, as plain functions: what's spare, and when an order rests. src/ledger.stet applies them to a person's rows.
+- src/terms.stet, src/ledger_specs.stet, src/breakfast_specs.stet, src/late_ticks.stet and src/privacy.stet are only for proofs, and never run.
 - Most other files in src/ export what a screen in site/src/ calls, and have their scenes beside them.
 - Each screen's words are in a table at the end of its file, and site/catalogs/ko.json has the Korean. `stet build` lists what's untranslated.
 
-The page uses Stet's look, data tables, dialogs, menus, toasts, combobox, avatars and icons. The kitchen's sections are links and not widgets/tabs, since each is a screen with its own address. The list to tick is tiles and not extra/data_table, since each person is one large button, whose place mustn't change.
+The page uses Stet's look, data tables, dialogs, menus, tabs, toasts, combobox, avatars and icons. The kitchen's sections are links and not widgets/tabs, since each is a screen with its own address. The list to tick is tiles and not extra/data_table, since each person is one large button, whose place mustn't change. A household's people are a plain list for their member, since there are at most nine and nothing to sort or filter.
 
 ## Putting it online
 Stet's pages are experimental.

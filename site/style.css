@@ -66,5 +66,12 @@ fieldset[name=code] { display: contents }
   .sections { justify-content: space-between; gap: .5rem; font-size: .88rem }
 }
 
+/* On a tablet the links don't fit beside the account, so they get a row of their own. */
+@media (min-width: 48.01rem) and (max-width: 78rem) {
+  .shell > header { flex-wrap: wrap; height: auto; padding-block: .5rem; row-gap: .25rem }
+  .shell > header > nav { order: 1; flex-basis: 100% }
+  .shell > header > .row { margin-inline-start: auto }
+}
+
 /* The question at closing may have a long email address in it. */
 dialog p { overflow-wrap: anywhere }

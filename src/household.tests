@@ -3,7 +3,7 @@ import tasks
 import test_tabs { css }
 import server/scenarios
 import ./main { play }
-import ./account { joined }
+import ./account { joined, signed_in }
 import ./breakfast
 import ./orders
 import ./overview
@@ -207,5 +207,21 @@ test "nobody else can see or change a relative, or tell them from someone who do
     for reply in replies { expect reply.status() == 404 }
     expect client.open_tab("/household/{id}").is_visible("There's nothing here.")
     expect mina.overview().is_resting and bo.relatives() == ["Mina"]
+  })
+}
+
+test "the link to the household leaves room for the others, at any width" with test_tabs {
+  set_time_limit(5m)
+  play(() => {
+    tab = signed_in("admin").open_tab("/household")
+    for width in [390, 760, 780, 1024, 1240, 1260] {
+      tab.resize(width, 800)
+      boxes = tab.bounding_boxes(css(".shell > header a"))
+      for i, box in boxes {
+        expect box.x + box.width <= F64(width) and not boxes[..i].any(it => it.overlaps(box))
+      }
+
+      expect not tab.overflows_horizontally(css(".shell > header"))
+    }
   })
 }

@@ -53,7 +53,8 @@ spec fn have_same_rows(one: State, other: State, person_id: Str) -> Bool {
 }
 
 // ## Reads
-// A refusal could tell too, so these also say that there's none.
+// A refusal could tell too. So there's none about the member themselves, and one about anyone else
+// is the same in both worlds.
 
 pub fn door_tells_nothing(one: State, other: State, user: User?, now: Now) -> ProofOnly<Bool>
     fails nothing {
@@ -74,6 +75,7 @@ pub fn order_tells_nothing(
   proved require look_alike(one, other, user.id)
   claim result
 
+  _ = orders.mine(user, one) catch _ { return proof_only(false) }
   read_alike(one, other, db => orders.mine(user, db, person_id: person_id))
 }
 
@@ -89,6 +91,7 @@ pub fn overview_tells_nothing(
 
   id = person_id else user.id
   if one.member_of(id) == user.id { _ = same_overview(one, other, id, calendar.today(one, now)) }
+  _ = overview.mine(user, one, now) catch _ { return proof_only(false) }
   read_alike(one, other, db => overview.mine(user, db, now, person_id: person_id))
 }
 

@@ -3,15 +3,14 @@
 ## Open questions about the spec
 Each has been decided for now, as it says.
 
-- **Can a member still give up a portion that's being kept for someone they've removed?** Yes. That person stays on the home screen for the day, and "Give up all of today's" includes them. Otherwise they'd get a miss that their member couldn't prevent.
-- **Does the mail about resting name someone who has been removed?** No, since their order can't be resumed until they're added again.
-- **Is a portion that was given up before the start still cooked if its person is then removed?** Yes, as a spare, just as when a member is disabled.
+- **Can a portion be switched when none of the other dish is spare?** No. The ticket doesn't say, but rule 7 forbids it, since that dish would be someone else's. The button is disabled until one comes free, or a volunteer presses "One more".
+- **What if someone is ticked off on a screen that still shows the dish they've just switched from?** The tick, or "Tick all", is refused, and the screen shows the new dish. Otherwise the dish that they were handed would be offered again as a spare, against rule 7.
 
 ## Rules that must always hold
 
 ### Who may see and do what
 - A **visitor** sees the church's name, when breakfast is served, and how many portions are spare. They see nobody's name, and after closing, no dish.
-- A **member** also sees and changes their household's orders, gives up its portions, and sees its records. A household is the member and the people whom they've added. They see nothing of anyone else's. Neither they nor a visitor is ever told that a name is shared with someone outside it.
+- A **member** also sees and changes their household's orders, gives up or switches its portions, and sees its records. A household is the member and the people whom they've added. They see nothing of anyone else's. Neither they nor a visitor is ever told that a name is shared with someone outside it.
 - A **volunteer** is a member who also sees every order and record, runs each morning, closes the kitchen for a day, and invites or disables members.
 - A **coordinator** is a volunteer who also gives out roles and changes the church's settings.
 
@@ -27,7 +26,7 @@ These rules, and those for mornings, apply to each person of a household alone. 
 ### Mornings
 6. Only a volunteer can start or close a morning, tick someone off, or hand out a spare.
 7. A spare portion is given out just once. The portions that are collected, kept for someone or handed out never come to more than were cooked.
-8. If my order is due when a morning starts, my dish is kept for me until I give it up or the morning is closed.
+8. If my order is due when a morning starts, my dish is kept for me until I give it up, it's switched, or the morning is closed.
 9. Nobody misses a morning until it's closed, and a closed morning isn't opened again.
 10. I can't get out of a miss by giving up the portion after closing.
 11. A day can only be skipped, or the kitchen closed for it, before its morning starts.
@@ -40,12 +39,19 @@ These rules, and those for mornings, apply to each person of a household alone. 
 16. Only the member who orders for a person can change or resume that order, and only they and the volunteers can see that it was missed.
 17. "Tick all" and "Give up all of today's" do all of their work or none, and never change a portion that's already collected or given up.
 
+### Switching dishes
+18. A switch never changes what was cooked, a standing order, or anyone's misses.
+19. Only the member who orders for a person, or a volunteer, can switch that person's portion.
+
 ## Other rules that a user would notice
 - "Today" is the date in the church's time zone, which is Seoul's until a coordinator changes it.
 - The cooking count follows the orders until a volunteer starts the morning, which today's screen tells them to do before they cook. After that, a new, changed or resumed order counts from the next day.
 - If the church stops serving on a weekday, orders for it are kept, and count again if it comes back. Until then their owners can still see and cancel them.
 - A portion that's given up on the day is still cooked, and is spare, even if its order then changes or rests, or its person is removed or disabled. One that's skipped on an earlier day isn't cooked.
 - A portion that was given up can be taken back until closing, while one of that dish is still spare.
+- While today's morning is being served, a waiting portion can be switched to the other dish, on the home screen or on its tile. It takes a spare of the new dish, and the old one becomes spare. It's still waiting, is like any other portion of the new dish from then on, and can be switched back. That goes for a removed person's too.
+- A switch isn't offered, and is refused, before the start, once the morning or its day is over, and for a portion that's collected or given up. If two screens ask for the same one, the second is told that it's already that dish.
+- On a phone, the tick is the largest thing to press on a tile. A switch moves no tile.
 - Closing makes the uncollected portions spare. Spares are handed out, or a hand-out undone, until the counter is cleared or the day ends.
 - A morning can't be started until the one before it is closed. One that's never started counts against nobody.
 - A morning that has been started can be called off instead of closed. That counts as a day when the kitchen was closed.
@@ -82,3 +88,6 @@ These rules, and those for mornings, apply to each person of a household alone. 
 - Anyone with an email address may join, and a volunteer can disable them. Someone who has no address is ordered for by a member, and anyone can be handed a spare.
 - Today's list shows no earlier misses once its morning is called off. It isn't folded away.
 - Someone who has been invited, and hasn't accepted, counts as a namesake.
+- A member can still give up a portion that's being kept for someone they've removed. That person stays on the home screen for the day, and "Give up all of today's" includes them.
+- The mail about resting doesn't name someone who has been removed.
+- A portion that was given up before the start is still cooked, as a spare, if its person is then removed.

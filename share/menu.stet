@@ -3,6 +3,11 @@ import time
 
 pub type Dish = porridge | rolls
 
+pub table Dish.other(self) -> Dish {
+  :porridge => :rolls
+  :rolls    => :porridge
+}
+
 // A member's dish for each weekday from Monday on, or none for a day when they don't come.
 pub type Week = List<Dish?> where it.size == 7
 

@@ -5,22 +5,30 @@ import ../share/menu { Choices }
 import ./account { joined, signed_in }
 import ./breakfast
 import ./household
+import ./kitchen
 import ./main { play }
 import ./orders
+import ./overview
 import ./people { invited }
 import ./scenes { Cook, march, regular }
 import ./spares
 
 // This fails if a user can see or change what's another's, or use what's only for volunteers. It
-// finds each export by itself. What the app is meant to share is listed here.
+// finds each export by itself. What the app is meant to share is listed in `all_but`.
 test "each route keeps users apart" with scenarios {
   set_time_limit(5m)
-  access_test.run(play_with_resting_users, set_up_users, [
+  access_test.run(play_with_resting_users, set_up_users, all_but("/_calls/breakfast/switch_dish"))
+}
+
+// Each of the two tests leaves one route to the other.
+fn all_but(route: Str) -> List<access_test.Exception> {
+  [
     :shared("/_calls/account/join"),
     :shared("/_calls/door/board"),
     :shared("/_calls/reset/*"),
     :shared("/_calls/setup/church"),
-  ])
+    :untested(route),
+  ]
 }
 
 // Resting takes three mornings of the one kitchen, so both users miss them before either is set up.
@@ -32,6 +40,11 @@ fn play_with_resting_users(scene: fn()) {
     scene()
   })
 }
+
+const only_for_volunteers: List<Text> = [
+  "/_calls/kitchen/*", "/_calls/people/*", "/_calls/plan/*", "/_calls/reports/*",
+  "/_calls/sheets/*", "/_calls/spares/*", "/_calls/setup/save", "/_calls/setup/time_zones",
+]
 
 // List what a lower role may use after `except`, so that a route that's added later is refused too.
 const only_for_coordinators = """
@@ -70,10 +83,7 @@ fn set_up_users(name: Str) -> Customer {
   Customer {
     people: [member],
     staff: [copy admin, copy clerk],  // They may see every user's data.
-    staff_only: [
-      "/_calls/kitchen/*", "/_calls/people/*", "/_calls/plan/*", "/_calls/reports/*",
-      "/_calls/sheets/*", "/_calls/spares/*", "/_calls/setup/save", "/_calls/setup/time_zones",
-    ],
+    staff_only: only_for_volunteers,
     refused: [
       (signed_out, "/_calls/account/my_name"),
       (copy clerk, only_for_coordinators),
@@ -81,4 +91,30 @@ fn set_up_users(name: Str) -> Customer {
     ],
     leavers: [(leaver, admin.new_call(Server.people.set_disabled(leaver_id, true)))],
   }
+}
+
+// A switch needs a morning that's being served, and the test above needs one that hasn't started.
+test "each route keeps users apart while a morning is being served" with scenarios {
+  set_time_limit(5m)
+  access_test.run(play_while_serving, set_up_switches, all_but("/_calls/orders/resume"))
+}
+
+fn play_while_serving(scene: fn()) {
+  play(() => {
+    for name in access_test.names { _ = regular(name).orders_for("Kin of {name}", :porridge) }
+    cook = Cook { client: signed_in("admin") }
+    cook.start()
+    for _ in 0..4 { cook.one_more(:rolls) }
+    scene()
+  })
+}
+
+fn set_up_switches(name: Str) -> Customer {
+  (member, admin) = (signed_in(name), signed_in("admin"))
+  for person in member.send(Server.overview.household()) {
+    member.send(Server.breakfast.switch_dish(march(1), :rolls, person_id: person.person_id))
+    admin.send(Server.kitchen.switch_dish(person.person_id, march(1), :porridge))
+  }
+
+  Customer { people: [member], staff: [admin], staff_only: only_for_volunteers }
 }

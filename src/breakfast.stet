@@ -124,6 +124,24 @@ export mutation take_back(
   }
 }
 
+export mutation switch_dish(
+  user: User,
+  edit db: State,
+  now: Now,
+  day: Date,
+  dish: Dish,
+  person_id: Text? = none,
+) {
+  switch_for(edit db, now, access.own(db, user, person_id), day, dish)
+}
+
+// Volunteers use this too, for someone who asks at the counter.
+pub fn switch_for(edit db: State, now: Moment, person: Reader, day: Date, dish: Dish) {
+  check_is_open(db, now, day)
+  if db.morning(day).stage is :planned { fail calls.invalid("That morning hasn't been started.") }
+  ledger.change_dish(edit db, person, day, dish)
+}
+
 fn check_is_open(db: State, now: Moment, day: Date) {
   if day != calendar.today(db, now) { fail calls.invalid("That isn't today's breakfast any more.") }
   if db.morning(day).stage is not :planned | :serving {

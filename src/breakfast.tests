@@ -207,3 +207,95 @@ test "if all are given up just as all are ticked, the household's portions go on
     }
   })
 }
+
+// ## Switching dishes
+
+test "a switch leaves the misses as they were, and the portion is missed as its new dish" {
+  play(() => {
+    Cast { cook, ann, mina, dad, bo } = wednesday()
+    cook.start()
+    bo.give_up(3)
+    if each(false, true) { dad.switch_to(:rolls, 3) } else { cook.switch_to(:rolls, dad) }
+    expect dad.overview().missed == [march(1), march(2)]
+    cook.tick_all([ann, mina])
+    cook.close()
+    expect dad.overview().is_resting and cook.spare() == [1, 1]
+    expect anonymous().send(Server.door.board()).spare == 2
+    cook.tick(dad)
+    expect cook.spare() == [1, 0] and dad.overview().missed.is_empty()
+  })
+}
+
+test "a switch is refused before the start, after closing, if it's settled, or to a stranger" {
+  play(() => {
+    Cast { cook, ann, dad, bo, .. } = two_households()
+    bo.give_up(1)
+    expect dad.switch_to(:rolls, 1) fails e and e.message == "That morning hasn't been started."
+    expect cook.switch_to(:rolls, dad) fails e and e.message == "That morning hasn't been started."
+
+    cook.start()
+    cook.one_more(:porridge)
+    cook.tick(ann)
+    expect ann.switch_to(:rolls, 1) fails e and e.message.ends_with("already been collected.")
+    expect cook.switch_to(:rolls, ann) fails e and e.message.ends_with("already been collected.")
+    expect bo.switch_to(:porridge, 1) fails e and e.message.ends_with("already been given up.")
+    expect cook.switch_to(:porridge, bo) fails e and e.message.ends_with("already been given up.")
+
+    statuses = [bo.client, anonymous()].flat_map(stranger => [
+      stranger.post_call(Server.breakfast.switch_dish(march(1), :rolls, person_id: dad.id))
+        .status(),
+      stranger.post_call(Server.kitchen.switch_dish(dad.id, march(1), :rolls)).status(),
+    ])
+    expect statuses == [404, 403, 401, 401]
+
+    cook.close()
+    expect dad.switch_to(:rolls, 1) fails e and e.message.contains("it's too late")
+    expect cook.switch_to(:rolls, dad) fails e and e.message.contains("it's too late")
+    expect cook.dish(dad) == :porridge
+  })
+}
+
+test "a switch is refused once its day is over, even if the morning was left open" {
+  play(() => {
+    Cast { cook, dad, .. } = two_households()
+    cook.start()
+    cook.one_more(:rolls)
+    next_day()
+    expect dad.switch_to(:rolls, 1) fails e and e.message.contains("isn't today's")
+    expect cook.switch_to(:rolls, dad) fails e and e.message.contains("isn't today's")
+  })
+}
+
+test "a switch can't take a portion that's kept for someone else, or has been handed out" {
+  play(() => {
+    Cast { cook, dad, bo, .. } = two_households()
+    cook.start()
+    if each(false, true) {
+      bo.give_up(1)
+      cook.client.send(Server.spares.hand_out(march(1), :rolls))
+    }
+
+    expect dad.switch_to(:rolls, 1) fails e and e.message.contains("no spares of that dish")
+    expect cook.switch_to(:rolls, dad) fails e and e.message.contains("no spares of that dish")
+    expect cook.dish(dad) == :porridge and spares_at_door() == [0, 0]
+  })
+}
+
+test "if several reach for the last spare at once, by a switch or otherwise, just one gets it" {
+  play(() => {
+    Cast { cook, ann, dad, bo, .. } = two_households()
+    cook.start()
+    bo.give_up(1)
+    attempts = [
+      ann.client.new_call(Server.breakfast.switch_dish(march(1), :rolls)),
+      cook.client.new_call(Server.kitchen.switch_dish(dad.id, march(1), :rolls)),
+      bo.client.new_call(Server.breakfast.take_back(march(1))),
+      cook.client.new_call(Server.spares.hand_out(march(1), :rolls)),
+    ]
+
+    replies = simulate(only: [], () => tasks.map_index(attempts.size, i => attempts[i].send()))
+    expect replies.map(reply => reply.status()).sorted() == [200, 400, 400, 400]
+    switches = replies[..2].count(reply => reply.status() == 200)
+    expect cook.cooked() == [2, 2] and spares_at_door() == [switches, 0]
+  })
+}

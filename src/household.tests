@@ -200,6 +200,7 @@ test "nobody else can see or change a relative, or tell them from someone who do
       client.post_call(Server.orders.resume(person_id: id)),
       client.post_call(Server.breakfast.give_up(march(4), person_id: id)),
       client.post_call(Server.breakfast.take_back(march(4), person_id: id)),
+      client.post_call(Server.breakfast.switch_dish(march(4), :porridge, person_id: id)),
       client.post_call(Server.household.rename(id, Edit.of("Mina", "Mi"))),
       client.post_call(Server.household.remove(id)),
     ]

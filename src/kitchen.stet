@@ -5,6 +5,7 @@ import server/backend { Now, Staff, Tx }
 import server/private_rows { Private }
 import ../share/menu { Dish }
 import ./access
+import ./breakfast
 import ./calendar
 import ./ledger
 import ./morning { Morning, Stage, Status }
@@ -139,6 +140,17 @@ export mutation mark(
   if from is :collected and ledger.is_resting(db, person) {
     rest_mail.queue(db, edit tx, [person_id])
   }
+}
+
+export mutation switch_dish(
+  staff: Staff,
+  edit db: State,
+  now: Now,
+  person_id: Text,
+  day: Date,
+  dish: Dish,
+) {
+  breakfast.switch_for(edit db, now, access.for_volunteer(staff, person_id), day, dish)
 }
 
 // `shown` has the ids of those in a household who the volunteer saw were waiting.

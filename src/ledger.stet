@@ -175,6 +175,18 @@ pub fn change_status(edit db: State, person: Reader, day: Date, from: Status, to
   db.portions.put((person.owner, day), Private(person.owner, Portion { ..saved, status: to }))
 }
 
+// `dish` is the new one, so that asking twice doesn't switch it back.
+pub fn change_dish(edit db: State, person: Reader, day: Date, dish: Dish) {
+  saved = portion(db, person, day) else fail calls.not_found("No portion was cooked for that day.")
+  if saved.status is not :waiting { fail already(saved.status) }
+  if saved.dish == dish { fail calls.invalid("That portion is already that dish.") }
+
+  var counted = db.morning(day)
+  counted.switch_to(dish)
+  db.mornings.put(day, counted)
+  db.portions.put((person.owner, day), Private(person.owner, Portion { ..saved, dish }))
+}
+
 pub fn remove_given_up(edit db: State, person: Reader, day: Date) {
   claim if succeeds { state.counts_follow(old db, db) }
 

@@ -132,6 +132,13 @@ pub fn Morning.recount(edit self, dish: Dish, from: Status, to: Status) {
   @batch(dish).count(to, 1)
 }
 
+// Keeps a spare of this dish for someone who's waiting, in place of their portion of the other.
+pub fn Morning.switch_to(edit self, dish: Dish) {
+  if @spare(dish) <= 0 { fail calls.invalid("There are no spares of that dish left.") }
+  @batch(dish.other()).waiting -= 1
+  @batch(dish).waiting += 1
+}
+
 pub fn Morning.hand_out(edit self, dish: Dish) {
   claim succeeds == (old @spare(dish) > 0)
   claim if succeeds { @spare(dish) == old @spare(dish) - 1 }

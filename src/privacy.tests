@@ -30,6 +30,7 @@ fn pry(outsider: Person, day: Int, about: [Person]) {
     _ = client.post_call(Server.orders.resume())
     _ = client.post_call(Server.breakfast.give_up(march(day)))
     _ = client.post_call(Server.breakfast.take_back(march(day)))
+    _ = client.post_call(Server.breakfast.switch_dish(march(day), :rolls))
     _ = client.post_call(Server.breakfast.give_up_all(march(day)))
     _ = client.post_call(Server.breakfast.take_back(march(day)))
     _ = client.post_call(Server.kitchen.tick_all(march(day), about.map(member => copy member.id)))
@@ -39,6 +40,8 @@ fn pry(outsider: Person, day: Int, about: [Person]) {
     _ = client.post_call(Server.spares.undo_hand_out(march(day), :porridge, Seen.of(0)))
     for member in about {
       _ = client.post_call(Server.kitchen.mark(member.id, march(day), :waiting, :collected))
+      _ = client.post_call(Server.kitchen.switch_dish(member.id, march(day), :rolls))
+      _ = client.post_call(Server.breakfast.switch_dish(march(day), :rolls, person_id: member.id))
       _ = client.post_call(Server.overview.mine(person_id: member.id))
       _ = client.post_call(Server.orders.resume(person_id: member.id))
     }

@@ -153,11 +153,26 @@ pub State is saved_state.Stored {
       stage is :serving or (stage is :closed | :cleared and before.latest_started() == day)
     })
 
+    // A switch does nothing else. It's the one change to a portion that what's cooked doesn't
+    // follow.
+    only_switches = orders.all_changes(before.orders, (_, _, _) => false)
+      and portions.all_changes(before.portions, ((person_id, day), old_row, new_row) => {
+        old_row?.read(private_rows.read_as(person_id))?.status == :waiting
+          and new_row?.read(private_rows.read_as(person_id))?.status == :waiting
+          and before.morning(day).stage is :serving
+      })
+      and mornings.all_changes(before.mornings, (day, _, _) => {
+        (was, now) = (before.morning(day), after.morning(day))
+        was.stage == now.stage
+          and was.porridge.cooked == now.porridge.cooked
+          and was.rolls.cooked == now.rolls.cooked
+      })
+
     cooked_follows =
       is_counted(before, after, :porridge, :cooked) and is_counted(before, after, :rolls, :cooked)
     kept_cooked = tx.keeps_rule(
       "what's cooked follows the portions, unless a volunteer corrects the latest morning",
-      cooked_follows or (only_counts and is_correctable),
+      cooked_follows or only_switches or (only_counts and is_correctable),
     )
     proved require kept_cooked
 
@@ -179,14 +194,24 @@ pub State is saved_state.Stored {
     )
     proved require kept_portions
 
-    same_food = portions.all_changes(before.portions, ((person_id, day), old_row, new_row) => {
-      was = old_row?.read(private_rows.read_as(person_id))
-      now = new_row?.read(private_rows.read_as(person_id))
-      new_row is none or (now?.day == day and (old_row is none or now?.dish == was?.dish))
+    same_place = portions.all_changes(before.portions, ((person_id, day), _, new_row) => {
+      new_row is none or new_row?.read(private_rows.read_as(person_id))?.day == day
     })
 
-    kept_food = tx.keeps_rule("a portion keeps its owner, its day and its dish", same_food)
-    proved require kept_food
+    kept_place = tx.keeps_rule("a portion keeps its owner and its day", same_place)
+    proved require kept_place
+
+    same_dishes = portions.all_changes(before.portions, ((person_id, _), old_row, new_row) => {
+      was = old_row?.read(private_rows.read_as(person_id))
+      now = new_row?.read(private_rows.read_as(person_id))
+      old_row is none or new_row is none or now?.dish == was?.dish
+    })
+
+    kept_dishes = tx.keeps_rule(
+      "only a waiting portion is switched, while it's being served, and that changes nothing else",
+      same_dishes or only_switches,
+    )
+    proved require kept_dishes
 
     only_due = portions.all_changes(before.portions, ((person_id, day), old_row, new_row) => {
       person = private_rows.read_as(person_id)

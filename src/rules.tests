@@ -331,7 +331,7 @@ test "starting a morning keeps a portion for every order that's due" {
   if has_bo_left { expect broken == "" } else { expect broken.contains("every order that's due") }
 }
 
-test "a portion keeps its dish" {
+test "a portion that's given up keeps its dish" {
   var before = after_mornings(1, :serving)
   mark_ann(edit before, :given_up)
   broken = broken_by("ann", before, db => {
@@ -340,7 +340,61 @@ test "a portion keeps its dish" {
     db.mornings.put(march(1), Morning { stage: :serving, rolls: Batch { cooked: 1 } })
   })
 
-  expect broken.contains("keeps its owner, its day and its dish")
+  expect broken.contains("only a waiting portion is switched")
+}
+
+test "a portion keeps its owner and its day" {
+  broken = broken_by("vi", after_mornings(1, :serving), db => {
+    on_tuesday = Portion { day: march(2), dish: :porridge, status: :waiting }
+    db.portions.put(("ann", march(1)), Private("ann", on_tuesday))
+  })
+
+  expect broken.contains("keeps its owner and its day")
+}
+
+// Ann is waiting for porridge, and there's one spare portion of rolls.
+fn with_spare_rolls(stage: Stage) -> State {
+  var db = after_mornings(1, stage)
+  _ = db.mornings.update(march(1), counted => { counted.add_spare(:rolls) })
+  db
+}
+
+fn switch_ann(edit db: State) {
+  ledger.change_dish(edit db, private_rows.read_as("ann"), march(1), :rolls) catch e {
+    panic("{e}")
+  }
+}
+
+test "only their member or a volunteer switches a portion, and only while it's being served" {
+  (user_id, stage) = (each("bo", "cy", "vi"), each(Stage.all))
+  var before = with_spare_rolls(stage)
+  add_relative(edit before, "ann", member_id: "bo")
+  broken = broken_by(user_id, before, db => switch_ann(edit db))
+  expect broken.is_empty() == (user_id != "cy" and stage == :serving)
+}
+
+test "a switch can't change what's cooked, an order, the portion's status or the morning's stage" {
+  also = each("cooks", "orders", "ticks", "closes")
+  broken = broken_by(
+    if also == "orders" { "ann" } else { "vi" },
+    with_spare_rolls(:serving),
+    db => {
+      switch_ann(edit db)
+      match also {
+        "cooks" => {
+          _ = db.mornings.update(march(1), counted => {
+            counted.porridge.cooked -= 1
+            counted.rolls.cooked += 1
+          })
+        }
+        "orders" => db.orders.put("ann", Private("ann", Order {}))
+        "ticks" => mark_ann(edit db, :collected)
+        else => set_stage(edit db, 1, :closed)
+      }
+    },
+  )
+
+  expect broken.contains(if also == "cooks" { "changes nothing else" } else { "what's cooked" })
 }
 
 test "no portion is given out twice" {

@@ -14,6 +14,7 @@ import ./people { invited }
 import ./record { Outcome }
 import ./setup
 import ./sheets { Sheet }
+import ./spares
 
 pub fn march(day: Int) -> Date { Date.of(2027, 3, day) else panic("March has no such day") }
 
@@ -75,6 +76,10 @@ pub fn Person.take_back(self, day: Int) {
   @client.send(Server.breakfast.take_back(march(day), person_id: @id))
 }
 
+pub fn Person.switch_to(self, dish: Dish, day: Int) {
+  @client.send(Server.breakfast.switch_dish(march(day), dish, person_id: @id))
+}
+
 pub fn Person.give_up_all(self, day: Int) { @client.send(Server.breakfast.give_up_all(march(day))) }
 pub fn Person.resume(self) { @client.send(Server.orders.resume(person_id: @id)) }
 
@@ -95,6 +100,12 @@ pub fn Cook.tick_all(self, people: [Person]) {
   @client.send(Server.kitchen.tick_all(@sheet().day, people.map(person => copy person.id)))
 }
 
+pub fn Cook.switch_to(self, dish: Dish, person: Person) {
+  @client.send(Server.kitchen.switch_dish(person.id, @sheet().day, dish))
+}
+
+pub fn Cook.one_more(self, dish: Dish) { @client.send(Server.spares.add(@sheet().day, dish)) }
+
 pub fn Cook.close(self) {
   sheet = @sheet()
   @client.send(Server.kitchen.close(sheet.day, sheet.lines.map(line => copy line.person_id)))
@@ -114,6 +125,10 @@ pub fn Cook.spare(self) -> List<Int> { @sheet().counts.map(count => count.spare)
 
 pub fn Cook.outcome(self, member: Person) -> Outcome? {
   @sheet().lines.first_where(line => line.person_id == member.id)?.outcome
+}
+
+pub fn Cook.dish(self, person: Person) -> Dish? {
+  @sheet().lines.first_where(line => line.person_id == person.id)?.dish
 }
 
 pub data Cast { cook: Cook, ann: Person, mina: Person, dad: Person, bo: Person }

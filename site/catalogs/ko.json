@@ -385,6 +385,7 @@
   "text: That portion has already been given up.": "이미 양보한 조식입니다.",
   "text: That portion has already gone to someone else.": "그 조식은 이미 다른 분께 나갔습니다.",
   "text: That portion has already gone to someone else. If they did collect it, add one to what was cooked first.": "그 조식은 이미 다른 분께 나갔습니다. 본인이 받아 가신 것이 맞다면 먼저 조리 수량을 하나 늘려 주세요.",
+  "text: That portion is already that dish.": "이미 그 메뉴로 준비되어 있습니다.",
   "text: That portion is already waiting to be collected.": "그 조식은 이미 수령을 기다리고 있습니다.",
   "text: That was saved, but the server's reply was lost. Please reload the page.": "저장했지만 서버의 응답을 받지 못했습니다. 화면을 새로 고쳐 주세요.",
   "text: That was saved, but this page couldn't be brought up to date. {reason}": "저장했지만 화면을 새로 고치지 못했습니다. {reason}",

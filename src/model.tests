@@ -37,6 +37,7 @@ type Step =
   | takes_back(Who)
   | resumes(Who)
   | is_marked(Who, Status)
+  | switches(Who, Dish, Switcher, When)
   | orders(Who, odd_days: Dish, even_days: Dish?)
   | skips_tomorrow(Who)
   | corrects(Dish, Correction, When)
@@ -50,6 +51,7 @@ type HouseholdStep =
   | removes(Relative)
   | adds(Relative)
 
+type Switcher = their_member | a_volunteer
 type Correction = undoes_hand_out | adds_spare | removes_spare
 type Running = closes | starts | clears | calls_off | shuts_kitchen | reopens_kitchen
 
@@ -156,6 +158,7 @@ fn Model.apply(edit self, step: Step) -> Bool {
     :gives_up(who) => return @give_up(who)
     :takes_back(who) => return @take_back(who)
     :is_marked(who, to) => return @mark(who, to)
+    :switches(who, dish, _, when) => return @day(when) == @today and @switch(who, dish)
     :runs(running) => return @run(running)
     :in_household(inner) => return @apply_to_household(inner)
     :resumes(who) | :orders(who, _, _) | :skips_tomorrow(who) if @regulars[Int(who)].is_removed =>
@@ -266,6 +269,17 @@ fn Model.mark(edit self, who: Who, to: Status) -> Bool {
   true
 }
 
+fn Model.switch(edit self, who: Who, dish: Dish) -> Bool {
+  edit counter = @counters[@today]
+  slip = copy counter.slips[Int(who)] else return false
+  if counter.stage is not :serving or slip.status is not :waiting { return false }
+  if slip.dish == dish or counter.pots[Int(dish)].spare == 0 { return false }
+  counter.pots[Int(dish)].spare -= 1
+  counter.pots[Int(slip.dish)].spare += 1
+  counter.slips[Int(who)] = Slip { dish, status: :waiting }
+  true
+}
+
 fn Model.run(edit self, running: Running) -> Bool {
   (today, latest) = (@counters[@today].stage, @counters[@latest].stage)
   match running {
@@ -371,6 +385,11 @@ fn World.send(self, step: Step) -> Reply {
       from = @model.counters[@model.latest].slips[Int(who)]?.status else :waiting
       cook.post_call(Server.kitchen.mark(@id(who), latest, from, to))
     }
+    :switches(who, dish, :their_member, when) => @people[Int(who)].client.post_call(
+      Server.breakfast.switch_dish(march(@model.day(when)), dish, person_id: @id(who))
+    )
+    :switches(who, dish, :a_volunteer, when) =>
+      cook.post_call(Server.kitchen.switch_dish(@id(who), march(@model.day(when)), dish))
     :in_household(:gives_up_all) => ann.post_call(Server.breakfast.give_up_all(today))
     :in_household(:ticks_all(apart_from)) => cook.post_call(
       Server.kitchen.tick_all(latest, household_without(apart_from).map(who => @id(who)))

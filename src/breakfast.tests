@@ -3,7 +3,7 @@ import test_tabs
 import server/scenarios { anonymous }
 import ./door
 import ./main { play }
-import ./scenes { Cast, march, next_day, regular, two_households, volunteer }
+import ./scenes { Cast, march, next_day, regular, spares_at_door, two_households, volunteer }
 import ./spares
 import ./kitchen
 
@@ -140,10 +140,6 @@ fn wednesday() -> Cast {
   }
 
   cast
-}
-
-fn spares_at_door() -> List<Int> {
-  anonymous().send(Server.door.board()).by_dish.map(it => it.count)
 }
 
 test "giving up all while serving leaves what's collected, and changes nobody's misses"

@@ -177,7 +177,7 @@ test "an address is shown just where another member who isn't disabled has that 
     expect addresses(tab) == in_orders
     tab.click("Today")
     expect addresses(tab) == on_tiles
-    expect tab.count(css(".tiles button[aria-label*='@']")) == 2 * on_tiles.size
+    expect tab.count(css(".tiles button[aria-label*='@']")) == 3 * on_tiles.size
     tab.click("Close the morning")
     question = tab.texts(css("dialog")).join("")
     for i in 0..church.size {

@@ -1,11 +1,12 @@
 // What the scenes share. Each begins on Monday, March 1, 2027, in the church's time zone too.
 import calls { Edit }
 import time { Date }
-import server/scenarios { TestClient, move_clock }
+import server/scenarios { TestClient, anonymous, move_clock }
 import ../share/church { Church }
 import ../share/menu { Choices, Dish, Week }
 import ./account { signed_in }
 import ./breakfast
+import ./door
 import ./household
 import ./kitchen
 import ./orders
@@ -129,6 +130,10 @@ pub fn Cook.outcome(self, member: Person) -> Outcome? {
 
 pub fn Cook.dish(self, person: Person) -> Dish? {
   @sheet().lines.first_where(line => line.person_id == person.id)?.dish
+}
+
+pub fn spares_at_door() -> List<Int> {
+  anonymous().send(Server.door.board()).by_dish.map(it => it.count)
 }
 
 pub data Cast { cook: Cook, ann: Person, mina: Person, dad: Person, bo: Person }

@@ -4,7 +4,11 @@ import server/scenarios { anonymous, becomes_true, move_clock, wait }
 import ./account { signed_in }
 import ./door
 import ./main { play }
-import ./scenes { Cast, Cook, Person, march, next_day, regular, set_up, two_households, volunteer }
+import ./orders
+import ./record { Entry }
+import ./scenes {
+  Cast, Cook, Person, march, next_day, regular, set_up, spares_at_door, two_households, volunteer,
+}
 import ./spares
 
 with scenarios, test_tabs
@@ -413,6 +417,111 @@ test "today's screen shows who missed just when a volunteer has asked it to" (da
         expect screen.contains("Bo") == screen.contains("Ann")
         expect figures(tab, :porridge).size == if step == 0 { 1 } else { 4 }
       }
+    }
+  })
+}
+
+// ## Switching dishes
+
+fn switches(tab: BrowserTab) -> List<Text> { tab.texts(css(".tiles [aria-label^=Switch]")) }
+
+test "a volunteer switches a portion on its tile, for that morning only" {
+  play(() => {
+    Cast { cook, ann, dad, bo, .. } = two_households()
+    cook.start()
+    tab = cook.client.open_tab("/kitchen")
+    expect tab.is_disabled("Switch to rolls: Dad (with Ann)")
+    bo.give_up(1)
+    expect becomes_true(5s, () => not tab.is_disabled("Switch to rolls: Dad (with Ann)"))
+    tab.click("Switch to rolls: Dad (with Ann)")
+    expect tiles(tab) == ["Ann", "Dad", "Mina", "Bo"]
+    expect tab.texts(css("[data-outcome=waiting] small span"))
+      == ["Rice porridge", "Seaweed rolls", "Seaweed rolls"]
+    expect tab.is_disabled("Switch to rolls: Ann")
+    expect not tab.is_disabled("Switch to porridge: Dad (with Ann)")
+    expect cook.cooked() == [2, 2] and spares_at_door() == [1, 0]
+
+    tab.click("Dad (with Ann)")
+    expect (figures(tab, :porridge), figures(tab, :rolls))
+      == (["2", "0", "0", "1"], ["2", "1", "0", "0"])
+    expect dad.overview().record == [Entry { day: march(1), dish: :rolls, outcome: :collected }]
+    expect ann.client.send(Server.orders.mine(person_id: dad.id)).week
+      == List.filled(7, some(Dish.porridge))
+    cook.close()
+    next_day()
+    expect cook.cooked() == [2, 2] and cook.dish(dad) == :porridge
+  })
+}
+
+test "if two screens ask for the same switch, it happens once" {
+  play(() => {
+    Cast { cook, dad, .. } = two_households()
+    cook.start()
+    for dish in Dish.all {
+      for _ in 0..2 { cook.one_more(dish) }
+    }
+
+    (first, second) =
+      (cook.client.open_tab("/kitchen"), volunteer("wu").client.open_tab("/kitchen"))
+    second.click("Korean")
+    second.set_network(:late_request(2s))
+    second.click("김밥으로 바꾸기: Dad (Ann 님 가족)")
+    first.set_network(each(:ok, :lost_reply(1)))
+    first.click("Switch to rolls: Dad (with Ann)")
+    wait(20s)
+    expect second.is_visible("이미 그 메뉴로 준비되어 있습니다.")
+    expect cook.dish(dad) == :rolls and cook.outcome(dad) == :waiting and spares_at_door() == [3, 1]
+  })
+}
+
+test "a tile only offers a switch while it's waiting, and today's morning is being served" {
+  play(() => {
+    Cast { cook, ann, bo, .. } = two_households()
+    bo.give_up(1)
+    tab = cook.client.open_tab("/kitchen")
+    expect switches(tab).is_empty()
+    tab.click("Start the morning")
+    tab.click("One more: Rice porridge")
+    tab.click("Ann")
+    expect cook.outcome(ann) == :collected
+    expect switches(tab) == ["Switch to rolls", "Switch to porridge"]
+    expect tab.is_visible("Switch to porridge: Mina (with Ann)")
+
+    match each("closed", "called off", "left open") {
+      "closed" => cook.close()
+      "called off" => cook.client.send(Server.kitchen.call_off(march(1)))
+      else => next_day()
+    }
+
+    tab.reload()
+    if tab.is_visible("Show the list") { tab.click("Show the list") }
+    expect tiles(tab).size == 4 and switches(tab).is_empty()
+  })
+}
+
+test "on a phone, the tick is the largest thing on a tile, and a switch moves no tile" {
+  set_time_limit(5m)
+  play(() => {
+    Cast { cook, bo, .. } = two_households()
+    bo.rename("Ann")  // Namesakes' tiles have an address too.
+    cook.start()
+    cook.one_more(:rolls)
+    tab = cook.client.open_tab("/kitchen")
+    if each(false, true) { tab.click("Korean") }
+    for width in [320, 360, 390] {
+      tab.resize(width, 800)
+      others = tab.bounding_boxes(css(".requests button"))
+      expect others.size == 8 and not tab.overflows_horizontally(css(".tiles"))
+      for tick in tab.bounding_boxes(css(".tick")) {
+        expect others.all(it => it.width < tick.width and it.height < tick.height)
+      }
+
+      places = tab.bounding_boxes(css(".tiles [data-outcome]"))
+      spares = cook.spare()
+      tab.click(css(".requests [aria-label*=Dad]:first-child"))
+      expect cook.spare() == spares.reversed()
+      expect tab.bounding_boxes(css(".tiles [data-outcome]")) == places
+      wait(1s)
     }
   })
 }

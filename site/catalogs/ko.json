@@ -81,6 +81,8 @@
   "site/src/days.Say.span: {first} to {last}": "{first} ~ {last}",
   "site/src/dishes.Say.porridge: Rice porridge": "죽",
   "site/src/dishes.Say.rolls: Seaweed rolls": "김밥",
+  "site/src/dishes.Say.to_porridge: Switch to porridge": "죽으로 바꾸기",
+  "site/src/dishes.Say.to_rolls: Switch to rolls": "김밥으로 바꾸기",
   "site/src/door_screen.Say.come_again: Please join us another morning.": "다른 날 아침에 함께해 주세요.",
   "site/src/door_screen.Say.may_come_free: A portion shows here as soon as it comes free.": "여분이 생기면 바로 여기에 나옵니다.",
   "site/src/door_screen.Say.no_breakfast: No breakfast today": "오늘은 조식이 없습니다",

@@ -9,6 +9,13 @@ pub fn dish_name(dish: Dish) -> Text {
   }
 }
 
+pub fn switch_label(new_dish: Dish) -> Text {
+  match new_dish {
+    :porridge => say(:to_porridge)
+    :rolls => say(:to_rolls)
+  }
+}
+
 // It's as wide as the text is high, and is hidden from screen readers, so draw the name beside it.
 pub view DishPicture(dish: Dish) {
   <svg class="dish" viewBox="0 0 64 64" aria-hidden="true">
@@ -44,9 +51,11 @@ view Slice() {
   <rect x="0.5" y="0.5" width="7.5" height="7.5" rx="1.5" fill="#e58f8f"/>
 }
 
-table Say  | text: Literal? {
-  porridge | `Rice porridge`
-  rolls    | `Seaweed rolls`
+table Say     | text: Literal? {
+  porridge    | `Rice porridge`
+  rolls       | `Seaweed rolls`
+  to_porridge | `Switch to porridge`
+  to_rolls    | `Switch to rolls`
 }
 
 Say is translated

@@ -14,7 +14,11 @@
 
 .tiles, .household ul { display: grid; grid-template-columns: repeat(auto-fill, minmax(min(100%, 20rem), 1fr)); gap: .5rem; margin: 0; padding: 0; list-style: none }
 .tiles [data-outcome] { display: flex; align-items: center; margin: 0; border: 1px solid var(--border); border-radius: var(--radius); background: var(--card) }
-.tiles .ghost { flex: none; margin-inline-end: .375rem; color: var(--muted-foreground) }
+
+/* Its size doesn't follow its buttons' words or number, so that a switch or a tick moves no tile. */
+.requests { display: grid; flex: none; align-content: center; height: 4.75rem }
+.requests .ghost { height: 2.375rem; margin-inline-end: .375rem; color: var(--muted-foreground) }
+[data-outcome=waiting] .requests .ghost { width: 6rem; padding: 0 .25rem; line-height: 1.1; white-space: normal }
 
 .household { grid-column: 1 / -1; min-width: 0; margin: 0 0 .5rem; padding-inline-start: .5rem; border-inline-start: 3px solid var(--border) }
 .household header { display: flex; flex-wrap: nowrap; gap: .75rem; align-items: center; height: 2.75rem; margin-block-end: .375rem }

@@ -8,7 +8,7 @@ import ../../share/names { without_spaces }
 import ../../src/kitchen
 import ../../src/morning { Status }
 import ../../src/sheets { Line, Sheet }
-import ./dishes { DishPicture, dish_name }
+import ./dishes { DishPicture, dish_name, switch_label }
 import ./outcomes { MissesBadge, outcome_name }
 import ./whose { Place, Whose }
 
@@ -151,25 +151,45 @@ view Tile(sheet: Sheet, line: Line) {
       if sheet.stage is not :planned { <span class="box"><Icon name={icons.check}/></span> }
       <Details sheet={sheet} line={line}/>
     </button>
-    if @is_serving and @status is :waiting {
-      <button
-        class="ghost small"
-        aria-label="{say(:not_coming)}: {label_of(line)}"
-        on.click={await mark(:given_up)}
-      >
-        {say(:not_coming)}
-      </button>
-    }
-    if @is_serving and @status is :given_up {
-      <button
-        class="ghost small"
-        aria-label="{say(:put_back)}: {label_of(line)}"
-        on.click={await mark(:waiting)}
-      >
-        {say(:put_back)}
-      </button>
+    if @is_serving {
+      <div class="requests">
+        if @status is :waiting and sheet.day == sheet.today {
+          <SwitchButton sheet={sheet} line={line}/>
+        }
+        if @status is :waiting {
+          <button
+            class="ghost small"
+            aria-label="{say(:not_coming)}: {label_of(line)}"
+            on.click={await mark(:given_up)}
+          >
+            {say(:not_coming)}
+          </button>
+        }
+        if @status is :given_up {
+          <button
+            class="ghost small"
+            aria-label="{say(:put_back)}: {label_of(line)}"
+            on.click={await mark(:waiting)}
+          >
+            {say(:put_back)}
+          </button>
+        }
+      </div>
     }
   </li>
+}
+
+view SwitchButton(sheet: Sheet, line: Line) {
+  live dish = line.dish.other()
+
+  <button
+    class="ghost small"
+    aria-label="{switch_label(@dish)}: {label_of(line)}"
+    disabled={not sheet.counts.any(count => count.dish == @dish and count.spare > 0)}
+    on.click={await Server.kitchen.switch_dish(line.person_id, sheet.day, @dish)}
+  >
+    {switch_label(@dish)}
+  </button>
 }
 
 view Details(sheet: Sheet, line: Line) {

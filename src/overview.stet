@@ -33,6 +33,7 @@ pub data Overview {
   serves_at: TimeOfDay,
   standing: Standing,
   may_take_back: Bool,
+  may_switch: Bool,
   has_order: Bool,
   is_resting: Bool,
   missed: List<Date>,
@@ -76,6 +77,7 @@ pub fn overview_of(db: State, person: Reader, today: Date) -> Overview {
     serves_at: db.church.serves_at,
     standing: standing(db, person, today),
     may_take_back: may_take_back(db, person, today),
+    may_switch: may_switch(db, person, today),
     has_order: not order.choices.is_empty(),
     is_resting: ledger.is_resting(db, person),
     missed: ledger.missed_days(db, person),
@@ -117,4 +119,12 @@ fn may_take_back(db: State, person: Reader, day: Date) -> Bool {
     and counted.stage is :planned | :serving
     and counted.spare(portion.dish) > 0
     and not ledger.is_resting(db, person)
+}
+
+fn may_switch(db: State, person: Reader, day: Date) -> Bool {
+  portion = ledger.portion(db, person, day) else return false
+  counted = db.morning(day)
+  portion.status is :waiting
+    and counted.stage is :serving
+    and counted.spare(portion.dish.other()) > 0
 }

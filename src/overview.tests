@@ -3,9 +3,12 @@ import test_tabs { BrowserTab, css, role }
 import server/scenarios { becomes_true, wait }
 import ../share/span { Span }
 import ./account { joined }
+import ./kitchen
 import ./main { play }
 import ./plan
-import ./scenes { Cast, march, next_day, regular, two_households, volunteer }
+import ./scenes {
+  Cast, Person, march, next_day, regular, spares_at_door, two_households, volunteer,
+}
 import ./spares
 
 with scenarios, test_tabs
@@ -162,5 +165,74 @@ test "a member gives up and takes back one person's portion, even once they're r
     dad.remove()
     tab.reload()
     expect tab.count(css(".household-today, .rest-notice, [role=tab]")) == 0
+  })
+}
+
+// ## Switching dishes
+
+test "a member switches a relative's portion and back, and one with no household switches theirs" {
+  play(() => {
+    Cast { cook, ann, bo, .. } = two_households()
+    cook.start()
+    cook.one_more(:porridge)
+    tab = ann.client.open_tab("/")
+    expect tab.is_disabled("Switch to rolls: Ann") and tab.is_disabled("Switch to rolls: Dad")
+    tab.click("Switch to porridge: Mina")
+    expect today(tab)[2] == "Mina: Rice porridge Waiting"
+    expect spares_at_door() == [0, 1] and cook.cooked() == [3, 2]
+    wait(1s)
+    tab.click("Switch to rolls: Mina")
+    expect spares_at_door() == [1, 0] and cook.cooked() == [3, 2]
+
+    alone = bo.client.open_tab("/")
+    alone.click("Switch to porridge")
+    expect alone.texts(css("h1")) == ["Rice porridge"] and spares_at_door() == [0, 1]
+    cook.client.send(Server.spares.hand_out(march(1), :rolls))
+    alone.click("Korean")
+    expect becomes_true(5s, () => alone.is_disabled("김밥으로 바꾸기"))
+    expect alone.is_visible("다른 메뉴에 여분이 있으면 바꾸실 수 있습니다.")
+  })
+}
+
+test "a switched portion is given up, taken back and ticked off as its new dish" {
+  play(() => {
+    Cast { cook, ann, mina, .. } = two_households()
+    cook.start()
+    cook.one_more(:porridge)
+    if each(false, true) { mina.remove() }
+    tab = ann.client.open_tab("/")
+    tab.click("Switch to porridge: Mina")
+    tab.click("Give up: Mina")
+    expect spares_at_door() == [1, 1]
+    tab.click("Take it back: Mina")
+    expect today(tab)[2] == "Mina: Rice porridge Waiting" and spares_at_door() == [0, 1]
+    cook.client.open_tab("/kitchen").click("Tick all: Ann, Dad (with Ann), and Mina (with Ann)")
+    expect cook.sheet().counts.map(count => count.collected) == [3, 0]
+  })
+}
+
+fn switches_offered(member: Person) -> List<Text> {
+  member.client.open_tab("/").texts(css("main button")).filter(it => it.starts_with("Switch"))
+}
+
+test "the home screen only offers a switch while a portion is waiting, and is being served" {
+  play(() => {
+    Cast { cook, ann, bo, .. } = two_households()
+    bo.give_up(1)
+    expect switches_offered(ann).is_empty() and switches_offered(bo).is_empty()
+    cook.start()
+    cook.one_more(:porridge)
+    cook.tick(ann)
+    expect switches_offered(ann) == ["Switch to rolls", "Switch to porridge"]
+    expect switches_offered(bo).is_empty()
+
+    bo.take_back(1)
+    match each("closed", "called off", "left open") {
+      "closed" => cook.close()
+      "called off" => cook.client.send(Server.kitchen.call_off(march(1)))
+      else => next_day()
+    }
+
+    expect switches_offered(ann).is_empty() and switches_offered(bo).is_empty()
   })
 }

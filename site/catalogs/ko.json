@@ -81,6 +81,7 @@
   "site/src/days.Say.span: {first} to {last}": "{first} ~ {last}",
   "site/src/dishes.Say.porridge: Rice porridge": "죽",
   "site/src/dishes.Say.rolls: Seaweed rolls": "김밥",
+  "site/src/dishes.Say.switch_hint: You can switch to the other dish while one is spare.": "다른 메뉴에 여분이 있으면 바꾸실 수 있습니다.",
   "site/src/dishes.Say.to_porridge: Switch to porridge": "죽으로 바꾸기",
   "site/src/dishes.Say.to_rolls: Switch to rolls": "김밥으로 바꾸기",
   "site/src/door_screen.Say.come_again: Please join us another morning.": "다른 날 아침에 함께해 주세요.",

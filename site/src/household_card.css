@@ -11,4 +11,10 @@ li > button, li > a { flex: none; min-height: 2.75rem }
   .household-today { padding: 1.25rem .75rem }
   .household-today > button { width: 100% }
   ul { padding-inline: .75rem }
+
+  /* Two buttons don't fit beside a name. Every row's go below it, so that giving up moves no row. */
+  ul:has(.switch-dish) > li { flex-wrap: wrap; row-gap: .375rem }
+  ul:has(.switch-dish) > li > div { flex-basis: calc(100% - 3rem) }
+  li > button, li > a { margin-inline-start: auto }
+  .switch-dish { flex: 1 }
 }

@@ -3,11 +3,12 @@ import icons { Icon }
 import locale
 import messages
 import widgets/toasts
+import ../../share/menu { Dish }
 import ../../share/span { Span }
 import ../../src/away
 import ../../src/breakfast
 import ../../src/overview { Overview }
-import ./dishes { DishPicture, dish_name }
+import ./dishes { DishPicture, dish_name, switch_hint, switch_label }
 import ./outcomes { OutcomeBadge }
 
 // The member comes first.
@@ -25,6 +26,7 @@ pub view HouseholdCard(everyone: List<Overview>) {
       } else {
         <h1>{say(:title)}</h1>
         <p>{say(:hint(locale.time(@member.serves_at)))}</p>
+        if everyone.any(person => person.standing is :cooked(_, :waiting)) { <p>{switch_hint()}</p> }
       }
     </hgroup>
     if @member.standing is not :kitchen_closed(_) {
@@ -65,8 +67,22 @@ view PersonToday(person: Overview) {
         if person.standing is :cooked(_, outcome) { " " <OutcomeBadge outcome={outcome}/> }
       </small>
     </div>
+    if person.standing is :cooked(dish, :waiting) {
+      <SwitchButton person={person} dish={dish.other()}/>
+    }
     <NextStep person={person}/>
   </li>
+}
+
+view SwitchButton(person: Overview, dish: Dish) {
+  <button
+    class="switch-dish"
+    aria-label="{switch_label(dish)}: {person.name}"
+    disabled={not person.may_switch}
+    on.click={await Server.breakfast.switch_dish(person.today, dish, person_id: person.person_id)}
+  >
+    {switch_label(dish)}
+  </button>
 }
 
 view NextStep(person: Overview) {

@@ -1,4 +1,4 @@
-// Today's breakfast, and the one thing that a member can do about it.
+// Today's breakfast, and what a member can do about it.
 import icons { Icon }
 import locale
 import messages
@@ -9,7 +9,7 @@ import ../../src/away
 import ../../src/breakfast
 import ../../src/overview { Overview }
 import ../../src/record { Outcome }
-import ./dishes { DishPicture, dish_name }
+import ./dishes { DishPicture, dish_name, switch_hint, switch_label }
 
 pub view TodayCard(mine: Overview) {
   live (headline, detail) = describe(mine)
@@ -26,7 +26,16 @@ pub view TodayCard(mine: Overview) {
       <small>{locale.date(mine.today, :full)}</small>
       <h1>{@headline}</h1>
       <p>{@detail}</p>
+      if mine.standing is :cooked(_, :waiting) { <p>{switch_hint()}</p> }
     </div>
+    if mine.standing is :cooked(dish, :waiting) {
+      <button
+        disabled={not mine.may_switch}
+        on.click={await Server.breakfast.switch_dish(mine.today, dish.other())}
+      >
+        {switch_label(dish.other())}
+      </button>
+    }
     if mine.standing is :ordered(_) | :cooked(_, :waiting) {
       <button
         on.click={

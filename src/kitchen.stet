@@ -2,7 +2,7 @@
 import calls
 import time { Date }
 import server/backend { Now, Staff, Tx }
-import server/private_rows { Private }
+import server/private_rows { Private, Reader }
 import ../share/menu { Dish }
 import ./access
 import ./breakfast
@@ -124,6 +124,7 @@ export mutation mark(
   day: Date,
   from: Status,
   to: Status,
+  shown_dish: Dish? = none,
 ) {
   claim if succeeds { terms.others_keep_misses(old db, db, [person_id]) }
 
@@ -137,8 +138,17 @@ export mutation mark(
 
   person = access.for_volunteer(staff, person_id)
   ledger.change_status(edit db, person, day, from, to)
+  if to is :collected and shown_dish is some(dish) { check_not_switched(db, person, day, dish) }
   if from is :collected and ledger.is_resting(db, person) {
     rest_mail.queue(db, edit tx, [person_id])
+  }
+}
+
+// A volunteer hands over the dish that their screen shows. If the portion has just been switched,
+// that dish is counted as spare, and ticking the new one off would have it given out again.
+fn check_not_switched(db: State, person: Reader, day: Date, shown: Dish) {
+  if ledger.portion(db, person, day)?.dish != shown {
+    fail calls.invalid("A dish has just been switched. Check it, and then tick again.")
   }
 }
 
@@ -153,8 +163,15 @@ export mutation switch_dish(
   breakfast.switch_for(edit db, now, access.for_volunteer(staff, person_id), day, dish)
 }
 
-// `shown` has the ids of those in a household who the volunteer saw were waiting.
-export mutation tick_all(staff: Staff, edit db: State, day: Date, shown: List<Text>) {
+// `shown` has the ids of those in a household who the volunteer saw were waiting, and
+// `shown_dishes` what for.
+export mutation tick_all(
+  staff: Staff,
+  edit db: State,
+  day: Date,
+  shown: List<Text>,
+  shown_dishes: Map<Text, Dish> = Map(),
+) {
   claim if succeeds {
     every id in shown {
       terms.portion(old db, id, day)?.status == :waiting
@@ -167,6 +184,10 @@ export mutation tick_all(staff: Staff, edit db: State, day: Date, shown: List<Te
   claim if succeeds { terms.others_keep_misses(old db, db, shown) }
 
   if db.morning(day).stage is not :serving { fail wrong_stage(db.morning(day).stage) }
+  for id, dish in shown_dishes {
+    check_not_switched(db, access.for_volunteer(staff, id), day, dish)
+  }
+
   tick_each(staff, edit db, day, shown)
   proof state.following_is_counted(old db, db)
 }

@@ -474,6 +474,26 @@ test "if two screens ask for the same switch, it happens once" {
   })
 }
 
+test "a tick is refused on a screen that still shows the old dish, so that isn't given out twice" {
+  play(() => {
+    Cast { cook, ann, dad, .. } = two_households()
+    cook.start()
+    cook.one_more(:rolls)
+    tab = cook.client.open_tab("/kitchen")
+    tick = each("Dad (with Ann)", "Tick all: Ann, Dad (with Ann), and Mina (with Ann)")
+    tab.set_network(:late_request(2s))
+    tab.click(tick)
+    dad.switch_to(:rolls, 1)
+    wait(10s)
+    expect tab.is_visible("A dish has just been switched. Check it, and then tick again.")
+    expect [ann, dad].map(it => cook.outcome(it)) == [:waiting, :waiting]
+
+    tab.set_network(:ok)
+    tab.click(tick)
+    expect cook.outcome(dad) == :collected and cook.dish(dad) == :rolls
+  })
+}
+
 test "a tile only offers a switch while it's waiting, and today's morning is being served" {
   play(() => {
     Cast { cook, ann, bo, .. } = two_households()

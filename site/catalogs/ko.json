@@ -312,6 +312,7 @@
   "text: (what you haven't saved will be lost)": "(저장하지 않은 내용은 사라집니다)",
   "text: A change made by the previous account may or may not have been saved.": "이전 계정의 변경 내용이 저장되었는지 알 수 없습니다.",
   "text: A change wasn't kept, because its item has been closed, replaced or removed.": "해당 항목이 닫히거나 바뀌거나 지워져서 변경 내용이 반영되지 않았습니다.",
+  "text: A dish has just been switched. Check it, and then tick again.": "방금 메뉴가 바뀌었습니다. 확인하신 뒤 다시 체크해 주세요.",
   "text: A later morning has already been started.": "더 나중 날짜의 배식이 이미 시작되었습니다.",
   "text: A new version is ready.": "새 버전이 준비되었습니다.",
   "text: A password has to be 1 to 4,096 bytes.": "비밀번호는 1바이트에서 4,096바이트 사이여야 합니다.",

@@ -97,7 +97,7 @@ view HouseholdTiles(sheet: Sheet, household: Household) {
         <button
           aria-label="{say(:tick_all)}: {locale.list(@waiting.map(line => label_of(line)))}"
           on.click={
-            await Server.kitchen.tick_all(sheet.day, @waiting.map(line => copy line.person_id))
+            await Server.kitchen.tick_all(sheet.day, @waiting.map(line => copy line.person_id), shown_dishes: Map.of(@waiting, line => (copy line.person_id, line.dish)))
           }
         >
           <Icon name={icons.check_check}/>
@@ -136,7 +136,7 @@ view Tile(sheet: Sheet, line: Line) {
     or (sheet.is_latest and sheet.stage is :closed | :cleared and @status is not :given_up)
 
   fn mark(to: Status) {
-    await Server.kitchen.mark(line.person_id, sheet.day, @status, to)
+    await Server.kitchen.mark(line.person_id, sheet.day, @status, to, shown_dish: line.dish)
   }
 
   <li data-outcome={line.outcome.name}>

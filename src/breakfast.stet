@@ -132,6 +132,13 @@ export mutation switch_dish(
   dish: Dish,
   person_id: Text? = none,
 ) {
+  spec id = person_id else user.id
+  claim succeeds
+    == (terms.member_of(old db, id) == user.id
+      and day == calendar.today(old db, now)
+      and can_switch(old db, id, day, dish))
+  claim if succeeds { has_switched(old db, db, id, day, dish) }
+
   switch_for(edit db, now, access.own(db, user, person_id), day, dish)
 }
 

@@ -1,4 +1,4 @@
-// What giving up all of a household's portions is proved to do.
+// What giving up all of a household's portions, and switching a dish, are proved to do.
 part of breakfast
 
 // Whether these are just the household's portions that are due or waiting, in order.
@@ -84,4 +84,31 @@ proof fn giving_up_is_no_miss(before: State, after: State, member_id: Str, day: 
         == (terms.portion(after, id, it)?.status == :collected)
     }
   }
+}
+
+// ## Switching dishes
+
+// Whether the morning is being served, the person is waiting for another dish, and this is spare.
+pub spec fn can_switch(db: State, person_id: Str, day: Date, dish: Dish) -> Bool {
+  db.morning(day).stage is :serving
+    and terms.portion(db, person_id, day) is some(kept)
+    and kept.status is :waiting
+    and kept.dish != dish
+    and db.morning(day).spare(dish) > 0
+}
+
+// Whether they're now waiting for this dish, and have swapped their old one for a spare of it.
+pub spec fn has_switched(
+  before: State,
+  after: State,
+  person_id: Str,
+  day: Date,
+  dish: Dish,
+) -> Bool {
+  terms.portion(after, person_id, day) == Portion { day, dish, status: :waiting }
+    and after.portions.differs_only_at(before.portions, (Text(person_id), day))
+    and every it: Dish {
+      after.morning(day).spare(it) - before.morning(day).spare(it)
+        == if it == dish { -1 } else { 1 }
+    }
 }

@@ -160,6 +160,10 @@ export mutation switch_dish(
   day: Date,
   dish: Dish,
 ) {
+  claim succeeds
+    == (day == calendar.today(old db, now) and breakfast.can_switch(old db, person_id, day, dish))
+  claim if succeeds { breakfast.has_switched(old db, db, person_id, day, dish) }
+
   breakfast.switch_for(edit db, now, access.for_volunteer(staff, person_id), day, dish)
 }
 

@@ -162,7 +162,13 @@ fn same_overview(one: State, other: State, id: Str, today: Date) -> ProofOnly<Bo
 // ## Writes
 
 // Every write that a member may make about one person's breakfast. Add a case for each new one.
-pub type Write = give_up(Date) | take_back(Date) | resume | save(Edit<Choices>) | cancel_away(Span)
+pub type Write =
+  | give_up(Date)
+  | take_back(Date)
+  | switch_dish(Date, Dish)
+  | resume
+  | save(Edit<Choices>)
+  | cancel_away(Span)
 
 pub fn writes_tell_nothing(
   edit one: State,
@@ -199,6 +205,12 @@ pub fn writes_tell_nothing(
       edit other,
       user,
       db => breakfast.take_back(user, edit db, now, day, person_id: person_id),
+    )
+    :switch_dish(day, dish) => stay_alike(
+      edit one,
+      edit other,
+      user,
+      db => breakfast.switch_dish(user, edit db, now, day, dish, person_id: person_id),
     )
     :resume => stay_alike(
       edit one,

@@ -241,6 +241,9 @@ pub State is saved_state.Stored {
       proved require is_volunteer or terms.has_same_misses(before, after) or any id: Text {
         terms.member_of(before, id) == tx.user_id and terms.is_fresh_start(before, after, id)
       }
+
+      // Nor can anyone, by a switch.
+      proved require same_dishes or terms.has_same_misses(before, after)
     }
   }
 

@@ -26,7 +26,9 @@ pub view HouseholdCard(everyone: List<Overview>) {
       } else {
         <h1>{say(:title)}</h1>
         <p>{say(:hint(locale.time(@member.serves_at)))}</p>
-        if everyone.any(person => person.standing is :cooked(_, :waiting)) { <p>{switch_hint()}</p> }
+        if everyone.any(person => person.standing is :cooked(_, :waiting)) {
+          <p>{switch_hint()}</p>
+        }
       }
     </hgroup>
     if @member.standing is not :kitchen_closed(_) {

@@ -97,7 +97,11 @@ view HouseholdTiles(sheet: Sheet, household: Household) {
         <button
           aria-label="{say(:tick_all)}: {locale.list(@waiting.map(line => label_of(line)))}"
           on.click={
-            await Server.kitchen.tick_all(sheet.day, @waiting.map(line => copy line.person_id), shown_dishes: Map.of(@waiting, line => (copy line.person_id, line.dish)))
+            await Server.kitchen.tick_all(
+              sheet.day,
+              @waiting.map(line => copy line.person_id),
+              shown_dishes: Map.of(@waiting, line => (copy line.person_id, line.dish)),
+            )
           }
         >
           <Icon name={icons.check_check}/>

@@ -5,8 +5,8 @@ Standing breakfast orders for a Korean church, in Korean and English. Members ch
 | Who | Where | What they do there |
 |-|-|-|
 | Visitors | /spare | See how many portions are spare. It suits a tablet at the door, which should be signed out |
-| Members | /, /order and /household | Set an order, give up today's portion, skip days, and resume, for themselves and their household |
-| Volunteers | /kitchen | Run the morning, hand out spares, plan ahead, and look back |
+| Members | /, /order and /household | Set an order, give up today's portion or switch its dish, skip days, and resume, for themselves and their household |
+| Volunteers | /kitchen | Run the morning, switch dishes, hand out spares, plan ahead, and look back |
 | Coordinators | /kitchen/settings and /kitchen/people | Set the church's name, time zone and days, and give out roles |
 
 NOTES.md has the rules, what the owner has decided, and the questions that are still open.
@@ -27,9 +27,10 @@ The proofs take it that Stet's store works as it says, and say nothing of a call
 
 **Proved for every change that the server can save** (src/rules.stet):
 - The portions that are collected, kept for someone or handed out never come to more than were cooked, and a morning's counts of the first two follow its people's portions.
-- What's cooked goes up or down by one with each person's portion. Otherwise it changes only when a volunteer corrects it, on a morning that's being served, or on the latest one once that's closed or cleared. The app takes their word for what's in the pot.
+- What's cooked goes up or down by one when a person's portion is added or removed. Otherwise it changes only when a volunteer corrects it, on a morning that's being served, or on the latest one once that's closed or cleared. The app takes their word for what's in the pot.
 - The number handed out changes only when a volunteer changes it, on a morning that's being served, or is closed and not yet cleared.
-- Starting a morning keeps a portion of the right dish for every order that's due. No portion is added for an order that's resting or isn't due, or for someone who's removed, and a start keeps none for a disabled member's household. A portion's dish never changes.
+- Starting a morning keeps a portion of the right dish for every order that's due. No portion is added for an order that's resting or isn't due, or for someone who's removed, and a start keeps none for a disabled member's household.
+- A portion's dish changes only while it's waiting and its morning is being served, and only by the person's member or a volunteer. That never changes what was cooked, a standing order, or anyone's misses.
 - Only the member who orders for a person changes that order, says that they're away, or resumes it. It's resumed only while it rests, which wipes out nobody else's misses. Apart from that, only a volunteer's change can add a miss or wipe one out.
 - Only their member adds, renames or removes a person, who never moves to another household. Nobody is added or brought back past the eight.
 - Only a volunteer starts or ends a morning, ticks someone off, hands out a spare or closes the kitchen. Only a coordinator changes the settings.
@@ -46,13 +47,15 @@ These are about changes, so they say nothing of rows that an older release saved
 - "Tick all" is only accepted if everyone whom it names is waiting. It then ticks off all of them, and changes no other portion. That the page names just those who are shown as waiting is only tested.
 - "Give up all of today's" is only accepted before closing. It then gives up each of the household's portions that's due or waiting, changes no other portion, and changes nobody's misses.
 
+**Proved of a switch:** a member's or a volunteer's is accepted just when today's morning is being served, the person is waiting for the other dish, and one of the new dish is spare. A member's also has to be for their own household. The person is then waiting for the new dish, there's one spare fewer of it and one more of the old, and no other portion has changed. So asking twice switches once.
+
 **Proved to be accepted:** resuming a resting order of one's household, unless its person is removed, which leaves it with no misses, and starting today's morning, if the kitchen is open and every morning that has been started is earlier and over. So is putting a forgotten tick right (src/late_ticks.stet): on any date until the next morning starts, "One more" and then the tick both succeed, and leave that person no misses and the spares as they were. That other fair requests are accepted is only tested.
 
 **Proved of the counter:** "Hand out a spare" and its "Undo" only work on the morning's own day, and the door offers nothing once today's counter is cleared.
 
 **Proved about who missed** (src/privacy.stet):
 - The door's board depends only on the settings, the closures, each morning's stage and its number of spares, which is by dish only until closing.
-- A member's overviews and orders depend only on that and their household's rows, whoever they ask about. So does every reply or refusal when they give up one portion or all, take back, resume, save or go away.
+- A member's overviews and orders depend only on that and their household's rows, whoever they ask about. So does every reply or refusal when they give up one portion or all, take back, switch, resume, save or go away.
 - If one of two people is ticked off and the morning is closed, none of that differs by which it was for a member who orders for neither, whatever their dishes.
 
 The number of spares is public, so *how many* missed isn't hidden. The proofs cover only the exports that they call, and not timing or mail.
@@ -62,6 +65,7 @@ The number of spares is public, so *how many* missed isn't hidden. The proofs co
 **Only tested:**
 - That the volunteers' exports refuse everyone else, and that no other export tells who missed. src/access.tests and src/privacy.tests find each export by themselves.
 - That a request does what was asked, such as handing out that dish or skipping those days, and the figures that volunteers are shown. src/model.tests compares these with a plain model over generated days, and src/ledger.tests compares resting with a tally.
+- That a tick is refused from a screen that still shows the dish from before a switch (src/sheets.tests).
 - That namesakes' addresses are shown to volunteers, and that nobody else can tell that a name is shared (src/namesakes.tests and src/privacy.tests).
 - That adding, renaming and removing people tells nothing of other households, and that someone who's added again comes back as they were (src/household.tests).
 - That data from before households carries on. src/old_data.tests opens what that release saved, from test/before_households/.

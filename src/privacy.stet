@@ -161,14 +161,8 @@ fn same_overview(one: State, other: State, id: Str, today: Date) -> ProofOnly<Bo
 
 // ## Writes
 
-// Every write that a member may make about one person's breakfast. Add a case for each new one.
-pub type Write =
-  | give_up(Date)
-  | take_back(Date)
-  | switch_dish(Date, Dish)
-  | resume
-  | save(Edit<Choices>)
-  | cancel_away(Span)
+// The writes that a member may make about one person. Give each new one a case, or its own proof.
+pub type Write = give_up(Date) | take_back(Date) | resume | save(Edit<Choices>) | cancel_away(Span)
 
 pub fn writes_tell_nothing(
   edit one: State,
@@ -206,12 +200,6 @@ pub fn writes_tell_nothing(
       user,
       db => breakfast.take_back(user, edit db, now, day, person_id: person_id),
     )
-    :switch_dish(day, dish) => stay_alike(
-      edit one,
-      edit other,
-      user,
-      db => breakfast.switch_dish(user, edit db, now, day, dish, person_id: person_id),
-    )
     :resume => stay_alike(
       edit one,
       edit other,
@@ -231,6 +219,27 @@ pub fn writes_tell_nothing(
       db => away.cancel(user, edit db, span, person_id: person_id),
     )
   }
+}
+
+// This has a proof of its own, since one more case makes the one above slow.
+pub fn switching_tells_nothing(
+  edit one: State,
+  edit other: State,
+  user: User,
+  now: Now,
+  day: Date,
+  dish: Dish,
+  person_id: Text?,
+) -> ProofOnly<Bool> fails nothing {
+  proved require look_alike(one, other, user.id)
+  claim result
+
+  stay_alike(
+    edit one,
+    edit other,
+    user,
+    db => breakfast.switch_dish(user, edit db, now, day, dish, person_id: person_id),
+  )
 }
 
 pub fn going_away_tells_nothing(

@@ -9,7 +9,7 @@ Standing breakfast orders for a Korean church, in Korean and English. Members ch
 | Volunteers | /kitchen | Run the morning, switch dishes, hand out spares, plan ahead, and look back |
 | Coordinators | /kitchen/settings and /kitchen/people | Set the church's name, time zone and days, and give out roles |
 
-NOTES.md has the rules, what the owner has decided, and the questions that are still open.
+NOTES.md has the rules, what the owner has decided, and the questions that are still open. REVIEWS.md has what reviews have found.
 
 ## Starting it
 
@@ -23,25 +23,32 @@ Open http://127.0.0.1:8081, sign in with those, and choose your time zone under 
 
 ## What's proved, and what's tested
 
-The proofs take it that Stet's store works as it says, and say nothing of a call that panics, which saves nothing.
+The proofs take it that Stet's store works as it says, and say nothing of a call that panics, which saves nothing. They're about the server, and take four things as given, which are only tested: who is signed in and with what role, who has been disabled, which day is today, and how the number of spares is worked out.
+
+A *person* is a member, or someone whom a member has added to their household.
 
 **Proved for every change that the server can save** (src/rules.stet):
-- The portions that are collected, kept for someone or handed out never come to more than were cooked, and a morning's counts of the first two follow its people's portions.
+- The portions that are collected, kept for someone or handed out never come to more than were cooked, and a morning's numbers waiting and collected match its people's portions.
 - What's cooked goes up or down by one when a person's portion is added or removed. Otherwise it changes only when a volunteer corrects it, on a morning that's being served, or on the latest one once that's closed or cleared. The app takes their word for what's in the pot.
 - The number handed out changes only when a volunteer changes it, on a morning that's being served, or is closed and not yet cleared.
-- Starting a morning keeps a portion of the right dish for every order that's due. No portion is added for an order that's resting or isn't due, or for someone who's removed, and a start keeps none for a disabled member's household.
+- Starting a morning keeps a portion of the right dish for every order that's due. It keeps none for a disabled member's household. No portion is ever added for an order that's resting or isn't due, or for someone who's removed.
 - A portion's dish changes only while it's waiting and its morning is being served, and only by the person's member or a volunteer. That never changes what was cooked, a standing order, or anyone's misses.
-- Only the member who orders for a person changes that order, says that they're away, or resumes it. It's resumed only while it rests, which wipes out nobody else's misses. Apart from that, only a volunteer's change can add a miss or wipe one out.
-- Only their member adds, renames or removes a person, who never moves to another household. Nobody is added or brought back past the eight.
+- Only the member who orders for a person changes that order, says that they're away, or resumes it. An order can only be resumed while it rests, and that wipes out nobody else's misses. Apart from resuming, only a volunteer's change can add a miss or wipe one out.
+- Only a household's member adds, renames or removes its other people, and nobody moves to another household. Nobody is added or brought back once there are eight besides the member.
 - Only a volunteer starts or ends a morning, ticks someone off, hands out a spare or closes the kitchen. Only a coordinator changes the settings.
 - A morning only starts if it's later than the latest that was started, and that one is over.
 - A morning that's over is never opened again, and no portion is given up after it. Its ticks can only be corrected until the next one starts.
 - A day is only skipped, or the kitchen closed for it, before its morning starts.
 - A member can't give up or take back a portion from outside their household.
 
-These are about changes, so they say nothing of rows that an older release saved. Only the first is also checked on those, when a new release starts. All are checked again at run time, apart from who can add or wipe out a miss. That names differ within a household is checked on every change, and isn't proved.
+These are about changes, so they say nothing of data that an older release saved. Only the first rule is also checked on that, when a new release starts. All are checked again on every change, apart from what they say about adding or wiping out a miss. That names differ within a household is checked on every change, and isn't proved.
 
-**Proved of each person's saved rows** (src/terms.stet says it, and src/ledger.stet does it): an order rests just when three of its own breakfasts were still waiting at closing, and since the first of them none has been collected and it hasn't been resumed. The list of missed days has just those that count. A tick, or undoing one, changes nobody else's misses.
+**Proved about resting** (src/terms.stet says it, and src/ledger.stet does it):
+- A miss is a portion that's marked as waiting on a closed morning. It counts until that person collects a later breakfast or their order is resumed.
+- An order rests just when three of its own misses count, and its list of missed days has just the ones that do.
+- A tick, or undoing one, changes nobody else's misses.
+
+So a day isn't a miss while it's marked as given up. That it stays marked so isn't proved: if a volunteer ticks it by mistake and undoes that, it becomes waiting, and can be missed. REVIEWS.md has this bug.
 
 **Proved of one press for a household:** neither of these changes a portion that's already collected or given up. Each is one change, so a refusal saves nothing.
 - "Tick all" is only accepted if everyone whom it names is waiting. It then ticks off all of them, and changes no other portion. That the page names just those who are shown as waiting is only tested.
@@ -49,16 +56,21 @@ These are about changes, so they say nothing of rows that an older release saved
 
 **Proved of a switch:** a member's or a volunteer's is accepted just when today's morning is being served, the person is waiting for the other dish, and one of the new dish is spare. A member's also has to be for their own household. The person is then waiting for the new dish, there's one spare fewer of it and one more of the old, and no other portion has changed. So asking twice switches once.
 
-**Proved to be accepted:** resuming a resting order of one's household, unless its person is removed, which leaves it with no misses, and starting today's morning, if the kitchen is open and every morning that has been started is earlier and over. So is putting a forgotten tick right (src/late_ticks.stet): on any date until the next morning starts, "One more" and then the tick both succeed, and leave that person no misses and the spares as they were. That other fair requests are accepted is only tested.
+**Proved to be accepted:**
+- A member can resume any resting order of their household, unless its person is removed. It then has no misses.
+- A volunteer can start today's morning, if the kitchen is open and every morning that has been started is earlier and over.
+- A volunteer can put a closed morning's forgotten tick right, on any date until the next morning starts (src/late_ticks.stet). "One more" and then the tick both succeed, and leave that person no misses and the spares as they were. The page's tick also names the dish that it shows, and that this passes the server's check is only tested.
+
+That other fair requests are accepted is only tested.
 
 **Proved of the counter:** "Hand out a spare" and its "Undo" only work on the morning's own day, and the door offers nothing once today's counter is cleared.
 
 **Proved about who missed** (src/privacy.stet):
 - The door's board depends only on the settings, the closures, each morning's stage and its number of spares, which is by dish only until closing.
-- A member's overviews and orders depend only on that and their household's rows, whoever they ask about. So does every reply or refusal when they give up one portion or all, take back, switch, resume, save or go away.
-- If one of two people is ticked off and the morning is closed, none of that differs by which it was for a member who orders for neither, whatever their dishes.
+- The breakfasts, records and orders that a member is sent depend only on those same things and their own household, whoever they ask about. So does every reply or refusal when they give up one portion or all, take one back, switch, resume, save an order or go away.
+- Suppose that one of two people collects and the other misses. All of the above is the same either way to a member who orders for neither, even if the two have different dishes.
 
-The number of spares is public, so *how many* missed isn't hidden. The proofs cover only the exports that they call, and not timing or mail.
+The number of spares is public, so *how many* missed isn't hidden, and someone who knows who ordered can sometimes tell who it was. These proofs cover only the requests named here. They don't cover timing, mail, or what can be read off a volunteer's screen.
 
 **Checked by the compiler:** outside the rules, only src/access.stet can open an order or a portion, for the person's member, for a volunteer, or for the mail that src/rest_mail.stet sends to that member. The visitors' query opens none. That doesn't cover a copy, or which days a person had a portion.
 
@@ -69,14 +81,14 @@ The number of spares is public, so *how many* missed isn't hidden. The proofs co
 - That namesakes' addresses are shown to volunteers, and that nobody else can tell that a name is shared (src/namesakes.tests and src/privacy.tests).
 - That adding, renaming and removing people tells nothing of other households, and that someone who's added again comes back as they were (src/household.tests).
 - That data from before households carries on. src/old_data.tests opens what that release saved, from test/before_households/.
-- Which day is today, and that a morning is started or a portion given up only on its own day.
+- That a morning is started only on its own day, and that a member can only give up today's portion. A volunteer can still press "Not coming" on an earlier morning that was left open.
 - The mail, races, lost replies and crashes, and all that the page shows. That includes folding today's list away, which src/sheets.tests tries with generated presses, and what fits on a phone, which it measures in Chromium.
 
 The Korean hasn't been read by a native speaker, or seen in a Korean font. The mails about accounts are in English only.
 
 ## Reading the code
 - src/state.stet has the saved data, src/rules.stet and src/counts.stet its rules, and src/access.stet who may see it.
-- A *person* is a member, or a *relative* whom a member has added in src/household.stet. Orders and portions are saved by person.
+- Someone whom a member has added, in src/household.stet, is a *relative*. Orders and portions are saved by person.
 - src/morning.stet and src/record.stet are the two ideas, as plain functions: what's spare, and when an order rests. src/ledger.stet applies them to a person's rows.
 - src/terms.stet, src/ledger_specs.stet, src/breakfast_specs.stet, src/late_ticks.stet and src/privacy.stet are only for proofs, and never run.
 - Most other files in src/ export what a screen in site/src/ calls, and have their scenes beside them.

@@ -9,6 +9,7 @@ import ./breakfast
 import ./door
 import ./household
 import ./kitchen
+import ./morning { Status }
 import ./orders
 import ./overview { Overview }
 import ./people { invited }
@@ -93,8 +94,8 @@ pub fn Cook.sheet(self) -> Sheet { @client.send(Server.sheets.sheet(none)) }
 
 pub fn Cook.start(self) { @client.send(Server.kitchen.start(@sheet().day)) }
 
-pub fn Cook.tick(self, member: Person) {
-  @client.send(Server.kitchen.mark(member.id, @sheet().day, :waiting, :collected))
+pub fn Cook.tick(self, member: Person, from: Status = :waiting) {
+  @client.send(Server.kitchen.mark(member.id, @sheet().day, from, :collected))
 }
 
 pub fn Cook.tick_all(self, people: [Person]) {

@@ -1,0 +1,106 @@
+// Undoing a tick that was made by mistake.
+import test_tabs { BrowserTab, css }
+import server/scenarios { anonymous, checkpoint, kill, start, wait }
+import ./door
+import ./kitchen
+import ./main { play }
+import ./scenes { Cast, march, next_day, spares_at_door, two_households, volunteer }
+import ./spares
+
+with scenarios, test_tabs
+
+type GivingUp = before_the_start | from_home | by_phone
+
+// Bo alone has missed Monday and Tuesday. It's Wednesday, Ann's household is ticked off, and Bo has
+// given up his rolls.
+fn given_up_wednesday(how: GivingUp = :from_home) -> Cast {
+  cast = two_households()
+  (cook, household) = (cast.cook, [copy cast.ann, copy cast.mina, copy cast.dad])
+  for _ in 0..2 { cook.serve(household) }
+  if how is :before_the_start { cast.bo.give_up(3) }
+  cook.start()
+  cook.tick_all(household)
+  if how is :from_home { cast.bo.give_up(3) }
+  if how is :by_phone { cook.client.open_tab("/kitchen").click("Not coming: Bo") }
+  cast
+}
+
+fn door_total() -> Int { anonymous().send(Server.door.board()).spare }
+
+// It waits first, so that this isn't taken for half of a double press.
+fn press_bo(tab: BrowserTab) {
+  wait(3s)
+  tab.click("Bo")
+}
+
+test "undoing a wrong tick gives the portion up again" {
+  play(() => {
+    Cast { cook, bo, .. } = given_up_wednesday(each(GivingUp.all))
+    since = checkpoint()
+    (first, second) =
+      (cook.client.open_tab("/kitchen"), volunteer("wu").client.open_tab("/kitchen"))
+    expect spares_at_door() == [0, 1]
+    press_bo(first)
+    expect spares_at_door() == [0, 0]
+    press_bo(second)
+    expect second.texts(css("[data-outcome=given_up] :is(strong, b)")) == ["Bo", "Given up"]
+    expect spares_at_door() == [0, 1]
+
+    second.click("Close the morning")
+    expect second.is_visible("Nobody is still waiting to collect.")
+    second.click("Close it")
+    wait(1m)
+    expect bo.overview().missed == [march(1), march(2)] and not bo.overview().is_resting
+    expect since.outgoing_calls("MAIL bo@example.com").is_empty()
+    next_day()
+    expect cook.cooked() == [2, 2]
+  })
+}
+
+test "so does undoing it after closing and a restart, and a late tick can put that right" {
+  play(() => {
+    Cast { cook, bo, .. } = given_up_wednesday()
+    cook.tick(bo, from: :given_up)
+    cook.close()
+    kill()
+    start([])
+    since = checkpoint()
+    tab = cook.client.open_tab("/kitchen")
+    tab.click("Show the list")
+    press_bo(tab)
+    expect cook.outcome(bo) == :given_up and bo.overview().missed.size == 2 and door_total() == 1
+    press_bo(tab)
+    expect bo.overview().missed.is_empty() and door_total() == 0
+    press_bo(tab)
+    expect cook.outcome(bo) == :given_up and bo.overview().missed.size == 2
+
+    cook.client.send(Server.spares.hand_out(march(3), :rolls))
+    press_bo(tab)
+    expect tab.has_text(css("body"), "That portion has already gone to someone else.")
+    wait(1m)
+    expect cook.outcome(bo) == :given_up and since.outgoing_calls("MAIL").is_empty()
+  })
+}
+
+test "a portion that was taken back before its tick is a miss once that's undone" {
+  play(() => {
+    Cast { cook, bo, .. } = given_up_wednesday()
+    bo.take_back(3)
+    cook.tick(bo)
+    cook.close()
+    since = checkpoint()
+    tab = cook.client.open_tab("/kitchen")
+    tab.click("Show the list")
+    press_bo(tab)
+    wait(1m)
+    expect cook.outcome(bo) == :missed and bo.overview().is_resting
+    expect since.outgoing_calls("MAIL bo@example.com").size == 1
+
+    expect cook.client.send(Server.kitchen.mark(bo.id, march(3), :waiting, :given_up)) fails e
+      and e.message == "That can't be changed now that the morning is over."
+    press_bo(tab)
+    expect cook.client.send(Server.kitchen.mark(bo.id, march(3), :collected, :given_up)) fails e
+      and e.message == "That can't be changed now that the morning is over."
+    expect cook.outcome(bo) == :collected
+  })
+}

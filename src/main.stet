@@ -18,6 +18,7 @@ import ./people
 import ./privacy
 import ./routes
 import ./state { database }
+import ./undoing
 
 // Nothing else can look inside a member's private rows. This doesn't cover a copy of one.
 claim never uses private_rows.read_as except [

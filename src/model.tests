@@ -37,6 +37,7 @@ type Step =
   | takes_back(Who)
   | resumes(Who)
   | is_marked(Who, Status)
+  | has_tile_pressed(Who)
   | switches(Who, Dish, Switcher, When)
   | orders(Who, odd_days: Dish, even_days: Dish?)
   | skips_tomorrow(Who)
@@ -92,6 +93,7 @@ data Counter {
   stage: Stage = :planned,
   is_shut: Bool = false,
   slips: [Slip?; 5] = [none, none, none, none, none],
+  before_ticks: [Status?; 5] = [none, none, none, none, none],
   pots: [Pot; 2] = [Pot {}, Pot {}],
 }
 
@@ -158,6 +160,7 @@ fn Model.apply(edit self, step: Step) -> Bool {
     :gives_up(who) => return @give_up(who)
     :takes_back(who) => return @take_back(who)
     :is_marked(who, to) => return @mark(who, to)
+    :has_tile_pressed(who) => return @mark(who, @asked_by_tile(who))
     :switches(who, dish, _, when) => return @day(when) == @today and @switch(who, dish)
     :runs(running) => return @run(running)
     :in_household(inner) => return @apply_to_household(inner)
@@ -253,19 +256,33 @@ fn Model.take_back(edit self, who: Who) -> Bool {
   true
 }
 
-fn Model.mark(edit self, who: Who, to: Status) -> Bool {
+fn Model.status(self, who: Who) -> Status {
+  @counters[@latest].slips[Int(who)]?.status else :waiting
+}
+
+fn Model.asked_by_tile(self, who: Who) -> Status {
+  if @status(who) is :collected { :waiting } else { :collected }
+}
+
+fn Model.mark(edit self, who: Who, asked: Status) -> Bool {
   is_resting = @misses(who) == 3
   edit counter = @counters[@latest]
   Slip { dish, status: from } = counter.slips[Int(who)] else return false
   is_serving = counter.stage is :serving
   if counter.stage is :called_off or (from is :given_up and is_resting) { return false }
-  if not is_serving and (from is :given_up or to is :given_up) { return false }
+  before_tick = if from is :collected { counter.before_ticks[Int(who)] else never } else { from }
+  to = if from is :collected and asked is :waiting { before_tick } else { asked }
+
+  // After closing there are only late ticks and undone ones, and a miss can be left as it is.
+  is_tick = to is :collected or (from is :collected and to == before_tick)
+  if not (is_serving or is_tick or (from is :waiting and to is :waiting)) { return false }
 
   theirs: List<Status> = if is_serving { [:collected, :waiting] } else { [:collected] }
   spare = counter.pots[Int(dish)].spare + Int(theirs.has(from)) - Int(theirs.has(to))
   if spare < 0 { return false }
   counter.pots[Int(dish)].spare = spare
   counter.slips[Int(who)] = Slip { dish, status: to }
+  counter.before_ticks[Int(who)] = before_tick
   true
 }
 
@@ -381,10 +398,9 @@ fn World.send(self, step: Step) -> Reply {
       changed = Choices { week: [odd, even, odd, even, odd, even, odd] }
       client.post_call(Server.orders.save(Edit.of(saved, changed), person_id: @id(who)))
     }
-    :is_marked(who, to) => {
-      from = @model.counters[@model.latest].slips[Int(who)]?.status else :waiting
-      cook.post_call(Server.kitchen.mark(@id(who), latest, from, to))
-    }
+    :is_marked(who, to) =>
+      cook.post_call(Server.kitchen.mark(@id(who), latest, @model.status(who), to))
+    :has_tile_pressed(who) => @send(:is_marked(who, @model.asked_by_tile(who)))
     :switches(who, dish, :their_member, when) => @people[Int(who)].client.post_call(
       Server.breakfast.switch_dish(march(@model.day(when)), dish, person_id: @id(who))
     )

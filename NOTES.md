@@ -43,6 +43,9 @@ These rules, and those for mornings, apply to each person of a household alone. 
 18. A switch never changes what was cooked, a standing order, or anyone's misses.
 19. Only the member who orders for a person, or a volunteer, can switch that person's portion.
 
+### At the counter
+20. A tick and its undoing leave that person's portion and misses as if neither had been pressed.
+
 ## Other rules that a user would notice
 - "Today" is the date in the church's time zone, which is Seoul's until a coordinator changes it.
 - The cooking count follows the orders until a volunteer starts the morning, which today's screen tells them to do before they cook. After that, a new, changed or resumed order counts from the next day.
@@ -55,7 +58,9 @@ These rules, and those for mornings, apply to each person of a household alone. 
 - Closing makes the uncollected portions spare. Spares are handed out, or a hand-out undone, until the counter is cleared or the day ends.
 - A morning can't be started until the one before it is closed. One that's never started counts against nobody.
 - A morning that has been started can be called off instead of closed. That counts as a day when the kitchen was closed.
-- A tick can be corrected until the next morning starts, unless its own was called off. After closing, ticking someone off takes one of the spares, and is refused if there's none of their dish. The refusal says to add one to what was cooked first.
+- A tick can be corrected until the next morning starts, unless its own was called off. After closing, ticking someone off takes one of the spares, whether their portion was missed or given up, and is refused if there's none of their dish. The refusal says to add one to what was cooked first.
+- Undoing a tick, on any screen, puts the portion back as it was just before: given up and spare, or else waiting, which after closing is missed. A tick that was saved before the app remembered this is undone to waiting.
+- A portion that was given up can't be ticked off or taken back while its order rests, even after closing.
 - What was cooked can be corrected, by "One more" and "One fewer", while today's morning is being served. Once a morning is closed or cleared, it can be corrected until the next one starts, whatever the date. It can't be for one that was called off, or one from an earlier day that's still open. "One fewer" needs a portion left over.
 - A correction offers nothing at the door once the counter is cleared or the day has ended.
 - A member is sent an email, in Korean and English, when an order of their household begins to rest. There's one for a closing, which names everyone whose order began to rest. If it's held up, it names only those who are still resting and haven't been named in a later one, and isn't sent if there are none.

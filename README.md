@@ -37,7 +37,8 @@ A *person* is a member, or someone whom a member has added to their household.
 - Only a household's member adds, renames or removes its other people, and nobody moves to another household. Nobody is added or brought back once there are eight besides the member.
 - Only a volunteer starts or ends a morning, ticks someone off, hands out a spare or closes the kitchen. Only a coordinator changes the settings.
 - A morning only starts if it's later than the latest that was started, and that one is over.
-- A morning that's over is never opened again, and no portion is given up after it. Its ticks can only be corrected until the next one starts.
+- A morning that's over is never opened again. After it, a miss never becomes a day given up, or the other way round, even by way of a tick. Its ticks can only be corrected until the next one starts.
+- A tick remembers whether its portion had been given up, for as long as it stands. Undoing it never leaves such a portion waiting.
 - A day is only skipped, or the kitchen closed for it, before its morning starts.
 - A member can't give up or take back a portion from outside their household.
 
@@ -48,7 +49,7 @@ These are about changes, so they say nothing of data that an older release saved
 - An order rests just when three of its own misses count, and its list of missed days has just the ones that do.
 - A tick, or undoing one, changes nobody else's misses.
 
-So a day isn't a miss while it's marked as given up. That it stays marked so isn't proved: if a volunteer ticks it by mistake and undoes that, it becomes waiting, and can be missed. REVIEWS.md has this bug.
+**Proved of a wrong tick** (src/undoing.stet): once it's undone, at once or after closing, every portion, that morning's counts and everyone's misses are as they would be if neither had been pressed. That an undo is accepted is only tested.
 
 **Proved of one press for a household:** neither of these changes a portion that's already collected or given up. Each is one change, so a refusal saves nothing.
 - "Tick all" is only accepted if everyone whom it names is waiting. It then ticks off all of them, and changes no other portion. That the page names just those who are shown as waiting is only tested.
@@ -80,7 +81,7 @@ The number of spares is public, so *how many* missed isn't hidden, and someone w
 - That a tick is refused from a screen that still shows the dish from before a switch (src/sheets.tests).
 - That namesakes' addresses are shown to volunteers, and that nobody else can tell that a name is shared (src/namesakes.tests and src/privacy.tests).
 - That adding, renaming and removing people tells nothing of other households, and that someone who's added again comes back as they were (src/household.tests).
-- That data from before households carries on. src/old_data.tests opens what that release saved, from test/before_households/.
+- That older data carries on. src/old_data.tests opens what two earlier releases saved, from test/before_households/ and test/before_undoing/.
 - That a morning is started only on its own day, and that a member can only give up today's portion. A volunteer can still press "Not coming" on an earlier morning that was left open.
 - The mail, races, lost replies and crashes, and all that the page shows. That includes folding today's list away, which src/sheets.tests tries with generated presses, and what fits on a phone, which it measures in Chromium.
 
@@ -90,7 +91,7 @@ The Korean hasn't been read by a native speaker, or seen in a Korean font. The m
 - src/state.stet has the saved data, src/rules.stet and src/counts.stet its rules, and src/access.stet who may see it.
 - Someone whom a member has added, in src/household.stet, is a *relative*. Orders and portions are saved by person.
 - src/morning.stet and src/record.stet are the two ideas, as plain functions: what's spare, and when an order rests. src/ledger.stet applies them to a person's rows.
-- src/terms.stet, src/ledger_specs.stet, src/breakfast_specs.stet, src/late_ticks.stet and src/privacy.stet are only for proofs, and never run.
+- src/terms.stet, src/ledger_specs.stet, src/breakfast_specs.stet, src/late_ticks.stet, src/undoing.stet and src/privacy.stet are only for proofs, and never run.
 - Most other files in src/ export what a screen in site/src/ calls, and have their scenes beside them.
 - Each screen's words are in a table at the end of its file, and site/catalogs/ko.json has the Korean. `stet build` lists what's untranslated.
 

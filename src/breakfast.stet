@@ -18,12 +18,14 @@ export mutation give_up(user: User, edit db: State, now: Now, day: Date, person_
   check_is_open(db, now, day)
   person = access.own(db, user, person_id)
   if db.morning(day).stage is :serving {
-    return ledger.change_status(edit db, person, day, :waiting, :given_up)
+    ledger.change_status(edit db, person, day, :waiting, :given_up)
+  } else {
+    dish = ledger.dish_due(db, person, day)
+      else fail calls.invalid("You have no portion to give up today.")
+    ledger.add_portion(edit db, person.owner, Portion { day, dish, status: :given_up })
   }
 
-  dish = ledger.dish_due(db, person, day)
-    else fail calls.invalid("You have no portion to give up today.")
-  ledger.add_portion(edit db, person.owner, Portion { day, dish, status: :given_up })
+  proof state.following_is_counted(old db, db)
 }
 
 // Gives up each of the household's portions that's due or waiting, and leaves the rest alone.

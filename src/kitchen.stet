@@ -116,6 +116,8 @@ fn check_follows_latest(db: State, day: Date) {
   if db.morning(latest).stage is :serving { fail calls.invalid("Close the earlier morning first.") }
 }
 
+// Going from `collected` to `waiting` undoes a tick, so a portion that had been given up is given
+// up again. The saved row decides that, since the volunteer's screen may be out of date.
 export mutation mark(
   staff: Staff,
   edit db: State,
@@ -127,21 +129,49 @@ export mutation mark(
   shown_dish: Dish? = none,
 ) {
   claim if succeeds { terms.others_keep_misses(old db, db, [person_id]) }
+  claim if succeeds { has_marked(old db, db, person_id, day, from, to) }
 
   if db.latest_started() != day {
     fail calls.invalid("Only the latest morning's list can be changed.")
   }
 
-  if not db.morning(day).stage.allows(from, to) {
+  person = access.for_volunteer(staff, person_id)
+  unticked = ledger.portion(db, person, day)?.unticked() else :waiting
+  next = if from is :collected and to is :waiting { unticked } else { to }
+  if not db.morning(day).stage.allows(from, next, unticked) {
     fail calls.invalid("That can't be changed now that the morning is over.")
   }
 
-  person = access.for_volunteer(staff, person_id)
-  ledger.change_status(edit db, person, day, from, to)
+  ledger.change_status(edit db, person, day, from, next)
   if to is :collected and shown_dish is some(dish) { check_not_switched(db, person, day, dish) }
   if from is :collected and ledger.is_resting(db, person) {
     rest_mail.queue(db, edit tx, [person_id])
   }
+}
+
+// Whether all that has changed is this portion's status, and its morning's counts with it.
+spec fn has_marked(
+  before: State,
+  after: State,
+  id: Text,
+  day: Date,
+  from: Status,
+  to: Status,
+) -> Bool {
+  was = terms.portion(before, id, day) else return false
+  now = was.marked(if from is :collected and to is :waiting { was.unticked() } else { to })
+  (batch, recounted) = (before.morning(day).batch(was.dish), after.morning(day).batch(was.dish))
+  was.status == from
+    and terms.portion(after, id, day) == now
+    and identical(after.orders, before.orders)
+    and after.portions.differs_only_at(before.portions, (id, day))
+    and after.mornings.differs_only_at(before.mornings, day)
+    and after.morning(day).stage == before.morning(day).stage
+    and after.morning(day).batch(was.dish.other()) == before.morning(day).batch(was.dish.other())
+    and (recounted.cooked, recounted.handed_out) == (batch.cooked, batch.handed_out)
+    and recounted.waiting - batch.waiting == Int(now.status is :waiting) - Int(from is :waiting)
+    and recounted.collected - batch.collected
+      == Int(now.status is :collected) - Int(from is :collected)
 }
 
 // A volunteer hands over the dish that their screen shows. If the portion has just been switched,
@@ -229,6 +259,13 @@ spec fn ticks_only(before: State, after: State, ids: [Text], day: Date) -> Bool 
 
 // `agreed` has the ids of those who the volunteer was told would be marked as missed.
 export mutation close(staff: Staff, edit db: State, edit tx: Tx, day: Date, agreed: List<Text>) {
+  claim if succeeds {
+    db.morning(day) == Morning { ..(old db).morning(day), stage: :closed }
+  }
+
+  claim identical(db, State { ..old db, mornings: db.mornings })
+  claim db.mornings.differs_only_at((old db).mornings, day)
+
   advance(edit db, day, :closed)
   var resting = List<Text>()
   for person_id in db.people_served(day) {

@@ -172,7 +172,7 @@ pub fn change_status(edit db: State, person: Reader, day: Date, from: Status, to
   var counted = db.morning(day)
   counted.recount(saved.dish, from, to)
   db.mornings.put(day, counted)
-  db.portions.put((person.owner, day), Private(person.owner, Portion { ..saved, status: to }))
+  db.portions.put((person.owner, day), Private(person.owner, saved.marked(to)))
 }
 
 // `dish` is the new one, so that asking twice doesn't switch it back.

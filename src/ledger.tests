@@ -11,7 +11,6 @@ import ./scenes { Cook, Person, march, next_day, regular, volunteer }
 
 type Habit =
   | stays_in_bed
-  | is_ticked_by_mistake
   | changes_their_mind_twice
   | comes
   | comes_after_closing
@@ -21,7 +20,10 @@ type Habit =
 
 type Kitchen = serves | calls_off | is_closed | never_starts
 
-data Turn { habit: Habit, resumes: Bool }
+// Whatever their habit, someone who hasn't come may be ticked off by mistake. The tally ignores it.
+type WrongTick = isnt_made | undone_at_once | undone_after_closing
+
+data Turn { habit: Habit, wrong_tick: WrongTick, resumes: Bool }
 
 // A day is only unusual for the kitchen if both of its values agree, so that most days are served.
 data Day { kitchen: (Kitchen, Kitchen), turns: [Turn; 2] }
@@ -72,7 +74,7 @@ test "orders rest just as a tally of misses says" (days: [Day; 12]) with scenari
 fn next_tally(tally: Int, habit: Habit, kitchen: Kitchen) -> Int {
   match (habit, kitchen) {
     (:comes, _) | (:comes_after_closing, :serves) => 0
-    (:stays_in_bed | :is_ticked_by_mistake | :changes_their_mind_twice, :serves) => tally + 1
+    (:stays_in_bed | :changes_their_mind_twice, :serves) => tally + 1
     else => tally
   }
 }
@@ -94,13 +96,24 @@ fn run_morning(cook: Cook, members: [Person], is_due: [Bool], day: Day, date: In
   cook.start()
   for (member, habit) in due {
     match habit {
-      :comes | :is_ticked_by_mistake => cook.tick(member)
+      :comes => cook.tick(member)
       :gives_up_late => member.give_up(date)
       :changes_their_mind_twice => member.take_back(date)
       else => {}
     }
+  }
 
-    if habit is :is_ticked_by_mistake {
+  var to_undo = List<Text>()
+  for m, member in members {
+    Turn { habit, wrong_tick, .. } = day.turns[m]
+    if not is_due[m] or habit is :comes or wrong_tick is :isnt_made { continue }
+    cook.tick(
+      member,
+      from: if habit is :gives_up_early | :gives_up_late { :given_up } else { :waiting },
+    )
+    if wrong_tick is :undone_after_closing and day.kitchen_does() is :serves {
+      to_undo.push(member.id)
+    } else {
       cook.client.send(Server.kitchen.mark(member.id, march(date), :collected, :waiting))
     }
   }
@@ -110,6 +123,10 @@ fn run_morning(cook: Cook, members: [Person], is_due: [Bool], day: Day, date: In
   }
 
   cook.close()
+  for id in to_undo {
+    cook.client.send(Server.kitchen.mark(id, march(date), :collected, :waiting))
+  }
+
   for (member, habit) in due {
     if habit is :comes_after_closing { cook.tick(member) }
   }

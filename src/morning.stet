@@ -42,13 +42,14 @@ claim every stage: Stage {
 }
 
 // Whether a portion's status may change like this. After closing, only a tick can be corrected.
-pub fn Stage.allows(self, from: Status, to: Status) -> Bool {
+// `unticked` is the status that the portion would have without a tick.
+pub fn Stage.allows(self, from: Status, to: Status, unticked: Status) -> Bool {
   // Once it's over, a miss can't be turned into a day given up, or the other way round.
-  claim if result and self is not :serving { from is not :given_up and to is not :given_up }
+  claim if result and self is not :serving { to is :collected or to == unticked }
 
   match self {
     :serving => true
-    :closed | :cleared => from is not :given_up and to is not :given_up
+    :closed | :cleared => to is :collected or (to == unticked and from is not :given_up)
     :planned | :called_off => false
   }
 }

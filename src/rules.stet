@@ -177,8 +177,8 @@ pub State is saved_state.Stored {
     proved require kept_cooked
 
     fair_changes = portions.all_changes(before.portions, ((person_id, day), old_row, new_row) => {
-      was = old_row?.read(private_rows.read_as(person_id))?.status
-      now = new_row?.read(private_rows.read_as(person_id))?.status
+      was = old_row?.read(private_rows.read_as(person_id))
+      now = new_row?.read(private_rows.read_as(person_id))
       may_change(
         before.morning(day).stage,
         was,
@@ -193,6 +193,18 @@ pub State is saved_state.Stored {
       fair_changes,
     )
     proved require kept_portions
+
+    // Otherwise a tick and its undoing could turn a day given up into a miss, or the other way
+    // round.
+    ticks_undo = portions.all_changes(before.portions, ((person_id, _), old_row, new_row) => {
+      was = old_row?.read(private_rows.read_as(person_id))
+      now = new_row?.read(private_rows.read_as(person_id))
+      is_undoing = was?.status == :collected and now?.status == :waiting
+      not (now?.status == :collected or is_undoing) or now?.unticked() == was?.unticked()
+    })
+
+    kept_undoing = tx.keeps_rule("undoing a tick puts the portion back as it was", ticks_undo)
+    proved require kept_undoing
 
     same_place = portions.all_changes(before.portions, ((person_id, day), _, new_row) => {
       new_row is none or new_row?.read(private_rows.read_as(person_id))?.day == day
@@ -269,20 +281,21 @@ pub State is saved_state.Stored {
   }
 }
 
-// A status is none for a portion that's being added or removed.
+// A portion is none before it's added, and after it's removed.
 fn may_change(
   stage: Stage,
-  was: Status?,
-  now: Status?,
+  was: Portion?,
+  now: Portion?,
   is_volunteer: Bool,
   is_owner: Bool,
 ) -> Bool {
-  match (was, now) {
+  match (was?.status, now?.status) {
     (none, some(:waiting)) => stage is :planned and is_volunteer
     (none, some(:given_up)) | (some(:given_up), none) => stage is :planned and is_owner
     (some(from), some(to)) => {
       is_tick = from is :collected or to is :collected
-      stage.allows(from, to) and (is_volunteer or (is_owner and not is_tick))
+      stage.allows(from, to, was?.unticked() else from)
+        and (is_volunteer or (is_owner and not is_tick))
     }
     else => false
   }

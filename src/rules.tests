@@ -41,9 +41,9 @@ fn set_stage(edit db: State, day: Int, stage: Stage) {
 }
 
 fn mark_ann(edit db: State, to: Status) {
-  ledger.change_status(edit db, private_rows.read_as("ann"), march(1), :waiting, to) catch e {
-    panic("{e}")
-  }
+  ann = private_rows.read_as("ann")
+  from = ledger.portion(db, ann, march(1))?.status else panic("she has no portion")
+  ledger.change_status(edit db, ann, march(1), from, to) catch e { panic("{e}") }
 }
 
 test "only a coordinator can change the settings" {
@@ -275,6 +275,27 @@ test "a portion only changes as its morning and the caller's role allow" {
   expect broken_by("bo", serving, db => mark_ann(edit db, :given_up)).contains("a portion only")
   expect broken_by(each("ann", "vi"), closed, db => mark_ann(edit db, :given_up))
     .contains("a portion only")
+}
+
+test "a tick remembers what the portion was, and undoing it goes back to that" {
+  (stage, was_given_up) = (each(Stage.serving, Stage.closed), each(true, false))
+  var before = after_mornings(1, :serving)
+  if was_given_up { mark_ann(edit before, :given_up) }
+  set_stage(edit before, 1, stage)
+  var ticked = copy before
+  mark_ann(edit ticked, :collected)
+
+  remembers = each(true, false)
+  ticking = broken_by("vi", before, db => {
+    mark_ann(edit db, :collected)
+    saved = Portion { day: march(1), dish: :porridge, status: :collected, was_given_up: remembers }
+    db.portions.put(("ann", march(1)), Private("ann", saved))
+  })
+
+  expect ticking.contains("back as it was") == (remembers != was_given_up)
+  expect broken_by("vi", ticked, db => mark_ann(edit db, :waiting)).is_empty() == not was_given_up
+  expect broken_by("vi", ticked, db => mark_ann(edit db, :given_up)).is_empty()
+    == (was_given_up or stage == :serving)
 }
 
 test "nothing is cooked for a resting order" {

@@ -39,8 +39,18 @@ pub RelativeIndexes is store.Indexes<Text, Relative> {
 // `away` is in order. Misses up to and including `resumed_after` no longer count.
 pub data Order { choices: Choices = Choices {}, away: List<Date> = [], resumed_after: Date? = none }
 
-// What's cooked for one person on one day.
-pub data Portion { day: Date, dish: Dish, status: Status }
+// What's cooked for one person on one day. `was_given_up` says what undoing its tick goes back to.
+pub data Portion { day: Date, dish: Dish, status: Status, was_given_up: Bool = false }
+  where status is :collected or not was_given_up
+
+// The status that it would have without its tick, if it has one.
+pub fn Portion.unticked(self) -> Status {
+  if @status is :given_up or @was_given_up { :given_up } else { :waiting }
+}
+
+pub fn Portion.marked(self, status: Status) -> Portion {
+  Portion { ..self, status, was_given_up: status is :collected and @unticked() is :given_up }
+}
 
 pub data PortionIndexes { day: store.Index<Date> }
 

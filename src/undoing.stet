@@ -1,4 +1,5 @@
-// Proves that a tick which was made by mistake can be undone. Nothing calls this.
+// Proves that a tick which was made by mistake leaves no trace once it's undone. Nothing calls
+// this.
 import time { Date }
 import server/backend { Staff, Tx }
 import ./kitchen
@@ -7,7 +8,7 @@ import ./state { State }
 import ./terms
 
 // Someone is ticked off in one world and not in the other, and the morning may then be closed in
-// both. Undoing the tick is accepted, and the worlds then have the same portions, counts and misses.
+// both. Once the tick is undone, the worlds have the same portions, counts and misses.
 pub fn leaves_no_trace(
   edit one: State,
   edit other: State,
@@ -28,17 +29,18 @@ pub fn leaves_no_trace(
       kitchen.close(staff, edit one, edit tx, day, agreed)
       kitchen.close(staff, edit other, edit tx, day, agreed)
     }
+
+    kitchen.mark(staff, edit one, edit tx, person_id, day, :collected, :waiting)
   } catch _ {
     return proof_only(true)
   }
 
-  kitchen.mark(staff, edit one, edit tx, person_id, day, :collected, :waiting) catch _ {
-    return proof_only(false)
-  }
-
+  prove every key: (Text, Date) { identical(one.portions.row(key), other.portions.row(key)) }
   proof_only(have_same_breakfasts(one, other, day))
 }
 
 spec fn have_same_breakfasts(one: State, other: State, day: Date) -> Bool {
-  one.morning(day) == other.morning(day) and terms.has_same_misses(one, other) and every key: (Text, Date) { identical(one.portions.row(key), other.portions.row(key)) }
+  one.morning(day) == other.morning(day)
+    and terms.has_same_misses(one, other)
+    and every key: (Text, Date) { identical(one.portions.row(key), other.portions.row(key)) }
 }

@@ -136,8 +136,7 @@ pub fn label_of(line: Line) -> Text { whose.label(line.name, line.comes_with, li
 view Tile(sheet: Sheet, line: Line) {
   live status = status_of(line)
   live is_serving = sheet.stage is :serving
-  live may_tick = @is_serving
-    or (sheet.is_latest and sheet.stage is :closed | :cleared and @status is not :given_up)
+  live may_tick = @is_serving or (sheet.is_latest and sheet.stage is :closed | :cleared)
 
   fn mark(to: Status) {
     await Server.kitchen.mark(line.person_id, sheet.day, @status, to, shown_dish: line.dish)

@@ -5,7 +5,9 @@ import ./door
 import ./kitchen
 import ./main { play }
 import ./overview
-import ./scenes { Cook, Person, march, next_day, regular, volunteer }
+import ./scenes {
+  Cast, Cook, Person, march, next_day, regular, spares_at_door, two_households, volunteer,
+}
 import ./sheets { figures }
 
 with scenarios
@@ -253,5 +255,34 @@ test "only a volunteer corrects what was cooked, and not on an older or called-o
       expect figures(tab, :porridge) == ["0", "0", "0", "0"]
       expect not tab.is_visible("One more: Rice porridge")
     }
+  })
+}
+
+// ## Quick presses
+
+// Monday is being served, and Bo and Mina have given up their rolls.
+fn two_spare_rolls() -> Cast {
+  cast = two_households()
+  cast.cook.start()
+  for person in [copy cast.bo, copy cast.mina] { person.give_up(1) }
+  cast
+}
+
+test "quick presses on a slow network each hand out a spare, or say that none is left"
+    with test_tabs {
+  play(() => {
+    Cast { cook, dad, .. } = two_spare_rolls()
+    (tab, presses) = (cook.client.open_tab("/kitchen"), each(2, 3))
+    tab.set_network(:late_request(2s))
+    for _ in 0..presses {
+      tab.click("Hand out a spare: Seaweed rolls")
+      wait(500ms)
+    }
+
+    wait(10s)
+    expect figures(tab, :rolls) == ["2", "0", "2", "0"] and spares_at_door() == [0, 0]
+    expect tab.is_visible("There are no spares of that dish left.") == (presses == 3)
+    expect dad.switch_to(:rolls, 1) fails e
+      and e.message == "There are no spares of that dish left."
   })
 }

@@ -286,3 +286,50 @@ test "quick presses on a slow network each hand out a spare, or say that none is
       and e.message == "There are no spares of that dish left."
   })
 }
+
+// The buttons that count portions, and how each changes what's cooked and what's handed out.
+table Counting | label: Str         | cooked: Int | handed_out: Int {
+  hands_out    | "Hand out a spare" | 0           | 1
+  adds_one     | "One more"         | 1           | 0
+  removes_one  | "One fewer"        | -1          | 0
+}
+
+table Pause | time: Duration {
+  no_pause  | 0s
+  short     | 200ms
+  long      | 700ms
+}
+
+type Trouble = slow_request | slow_reply | lost_reply
+
+data Press { button: Counting, pause: Pause }
+
+test "the counts follow every press in turn, however quick, on a bad network" (
+  presses: [Press; 6],
+  trouble: Trouble,
+) with test_tabs {
+  set_time_limit(120s)
+  play(() => {
+    tab = two_spare_rolls().cook.client.open_tab("/kitchen")
+    tab.set_network(match trouble {
+      :slow_request => :late_request(1.5s)
+      :slow_reply => :late_reply(1.5s)
+      :lost_reply => :lost_reply(1)
+    })
+
+    var cooked = 2, handed_out = 0
+    for Press { button, pause } in presses {
+      label = "{button.label}: Seaweed rolls"
+      if tab.is_disabled(label) { continue }
+      tab.click(label)
+      wait(pause.time)
+      if handed_out + button.handed_out <= cooked + button.cooked {
+        cooked += button.cooked
+        handed_out += button.handed_out
+      }
+    }
+
+    wait(20s)
+    expect figures(tab, :rolls) == [cooked, 0, handed_out, cooked - handed_out].map(it => "{it}")
+  })
+}

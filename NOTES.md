@@ -45,6 +45,7 @@ These rules, and those for mornings, apply to each person of a household alone. 
 
 ### At the counter
 20. A tick and its undoing leave that person's portion and misses as if neither had been pressed.
+21. Each spare that's handed out is counted once, and isn't offered again.
 
 ## Other rules that a user would notice
 - "Today" is the date in the church's time zone, which is Seoul's until a coordinator changes it.
@@ -56,6 +57,7 @@ These rules, and those for mornings, apply to each person of a household alone. 
 - A switch isn't offered, and is refused, before the start, once the morning or its day is over, and for a portion that's collected or given up. If two screens ask for the same one, the second is told that it's already that dish.
 - On a phone, the tick is the largest thing to press on a tile. A switch moves no tile.
 - Closing makes the uncollected portions spare. Spares are handed out, or a hand-out undone, until the counter is cleared or the day ends.
+- Every press of "Hand out a spare", "One more" and "One fewer" counts once, however quick, in the order of that screen's presses. One that finds no spare left is refused with a message. Once the screen shows that none is left, the buttons that need one are disabled.
 - A morning can't be started until the one before it is closed. One that's never started counts against nobody.
 - A morning that has been started can be called off instead of closed. That counts as a day when the kitchen was closed.
 - A tick can be corrected until the next morning starts, unless its own was called off. After closing, ticking someone off takes one of the spares, whether their portion was missed or given up, and is refused if there's none of their dish. The refusal says to add one to what was cooked first.

@@ -333,3 +333,31 @@ test "the counts follow every press in turn, however quick, on a bad network" (
     expect figures(tab, :rolls) == [cooked, 0, handed_out, cooked - handed_out].map(it => "{it}")
   })
 }
+
+test "a switch doesn't get ahead of the presses before it" with test_tabs {
+  play(() => {
+    Cast { cook, dad, .. } = two_spare_rolls()
+    tab = cook.client.open_tab("/kitchen")
+    tab.set_network(:late_request(1.5s))
+    for _ in 0..2 { tab.click("Hand out a spare: Seaweed rolls") }
+    tab.click("Switch to rolls: Dad (with Ann)")
+    wait(10s)
+    expect figures(tab, :rolls) == ["2", "0", "2", "0"] and cook.dish(dad) == :porridge
+  })
+}
+
+test "the button stays under the finger when its press folds the list" with test_tabs {
+  set_time_limit(5m)
+  play(() => {
+    cook = two_spare_rolls().cook
+    cook.close()
+    (tab, button) = (cook.client.open_tab("/kitchen"), "Hand out a spare: Seaweed rolls")
+    tab.resize(390, 800)
+    tab.click("Show the list")
+    tab.scroll_by(css(".heading"), 0.0, tab.bounding_box(button).y - 300.0)
+    wait(1s)
+    place = tab.bounding_box(button)
+    tab.click(button)
+    expect tab.is_visible("Show the list") and tab.bounding_box(button) == place
+  })
+}

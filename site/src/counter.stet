@@ -1,4 +1,7 @@
 // A card for each dish, with the morning's numbers.
+//
+// The buttons that count portions don't await their calls, so that every press counts, in the order
+// that it was made. A button drops its presses while it's waiting.
 import calls
 import icons { Icon }
 import messages
@@ -58,7 +61,7 @@ view SpareButtons(day: Date, count: Count, on.hand_out) {
       disabled={count.spare == 0}
       on.click={
         on.hand_out()
-        await Server.spares.hand_out(day, count.dish)
+        Server.spares.hand_out(day, count.dish)
       }
     >
       {say(:hand_out)}
@@ -77,24 +80,17 @@ view SpareButtons(day: Date, count: Count, on.hand_out) {
 view PotButtons(day: Date, count: Count) {
   live name = dish_name(count.dish)
 
-  // Every press counts, since a cook may add several in a row.
-  action add_one() {
-    queue if running
-
-    await Server.spares.add(day, count.dish)
-  }
-
   <div class="pot">
     <span>{say(:pot)}</span>
     <button
       class="icon"
       aria-label="{say(:one_fewer)}: {@name}"
       disabled={count.spare == 0}
-      on.click={await Server.spares.remove(day, count.dish)}
+      on.click={Server.spares.remove(day, count.dish)}
     >
       <Icon name={icons.minus}/>
     </button>
-    <button class="icon" aria-label="{say(:one_more)}: {@name}" on.click={add_one()}>
+    <button class="icon" aria-label="{say(:one_more)}: {@name}" on.click={Server.spares.add(day, count.dish)}>
       <Icon name={icons.plus}/>
     </button>
   </div>

@@ -3,9 +3,11 @@ import calls { Edit }
 import test_tabs { BoundingBox, BrowserTab, css }
 import server/scenarios { wait }
 import ../share/menu { Choices, Dish, Note }
+import ./kitchen
 import ./main { play }
+import ./morning { Status }
 import ./orders
-import ./scenes { Cast, Person, regular, two_households }
+import ./scenes { Cast, Cook, Person, march, regular, two_households, volunteer }
 
 with scenarios, test_tabs
 
@@ -52,4 +54,103 @@ test "no tile moves as a household with notes is switched, given up, put back an
     tab.click("Ann")
     expect cook.outcome(ann) == :waiting and places(tab, widths) == before
   })
+}
+
+// ## Any text, width and change
+
+type Width = Int where 320 <= it <= 1024
+type Seat = Int where 0 <= it < 4
+
+table Word | text: Str {
+  short    | "so "
+  long     | "sesame "
+  unbroken | "WWWWW"
+  hangul   | "깨는 빼고 "
+}
+
+data Words { word: Word, letters: u8 }
+
+fn Words.up_to(self, limit: Int) -> Text {
+  @word.text.repeat(limit).chars.list()[..@letters % (limit + 1)].map(it => "{it}").join("")
+}
+
+// Each is made by another volunteer, and may be refused.
+type Change = presses_tile(Seat) | gives_up_or_puts_back(Seat) | switches(Seat) | ticks_all
+
+fn Change.make(self, cook: Cook, people: [Person]) {
+  (client, day) = (cook.client, march(3))
+  _ = match self {
+    :presses_tile(seat) | :gives_up_or_puts_back(seat) => {
+      from: Status = match cook.outcome(people[seat]) {
+        some(:collected) => :collected
+        some(:given_up) => :given_up
+        else => :waiting
+      }
+
+      to: Status = if self is :presses_tile(_) { :collected } else { :given_up }
+      client.post_call(
+        Server.kitchen.mark(people[seat].id, day, from, if from == to { :waiting } else { to })
+      )
+    }
+    :switches(seat) => {
+      dish = cook.dish(people[seat]) else panic("everyone has a portion")
+      client.post_call(Server.kitchen.switch_dish(people[seat].id, day, dish.other()))
+    }
+    :ticks_all => client.post_call(Server.kitchen.tick_all(day, people[..3].map(it => copy it.id)))
+  }
+}
+
+fn is_shown_whole(tab: BrowserTab) -> Bool {
+  tiles = tab.bounding_boxes(css("[data-outcome]"))
+  parts = css("[data-outcome] :is(strong, em, small, b, button, .address, .comes-with, .badge)")
+  not tab.overflows_horizontally(css("html, [data-outcome]"))
+    and not tab.overflows_horizontally(parts)
+    and tab.bounding_boxes(parts).all(part => tiles.any(tile => {
+      tile.y <= part.y and part.y + part.height <= tile.y + tile.height
+    }))
+}
+
+data Wednesday {
+  name: Words,
+  notes: [Words; 4],
+  is_korean: Bool,
+  serving: [Change; 5],
+  closed: [Seat; 3],
+}
+
+test "no change to a portion moves a tile, while serving or on a list that's being corrected" (
+  day: Wednesday,
+  widths: [Width; 3],
+) {
+  set_time_limit(5m)
+  play(() => {
+    Cast { cook, ann, mina, dad, bo } = two_households()
+
+    // Namesakes have addresses.
+    for member in [copy ann, copy bo] { member.rename("A{day.name.up_to(99)}") }
+    people = [ann, mina, dad, bo]
+    for seat, person in people { person.set_note(day.notes[seat].up_to(80)) }
+    cook.serve([copy people[0]])
+    cook.serve([copy people[0], copy people[1]])
+    cook.start()
+    for dish in Dish.all { cook.one_more(dish) }
+    tab = volunteer("wu").client.open_tab("/kitchen")
+    if day.is_korean { tab.click("Korean") }
+
+    expect_still(tab, widths, cook, people, day.serving)
+    cook.close()
+    wait(3s)
+    tab.click(css(".heading button"))
+    expect_still(tab, widths, cook, people, day.closed.map(seat => Change.presses_tile(seat)))
+  })
+}
+
+fn expect_still(tab: BrowserTab, widths: [Width], cook: Cook, people: [Person], changes: [Change]) {
+  tried = widths.map(it => Int(it)) + [320]
+  before = places(tab, tried)
+  for change in changes {
+    change.make(cook, people)
+    wait(3s)
+    expect places(tab, tried) == before and is_shown_whole(tab)
+  }
 }

@@ -46,6 +46,7 @@ These rules, and those for mornings, apply to each person of a household alone. 
 ### At the counter
 20. A tick and its undoing leave that person's portion and misses as if neither had been pressed.
 21. Each spare that's handed out is counted once, and isn't offered again.
+22. No tap ticks or unticks someone because the screen changed under the volunteer's finger.
 
 ## Other rules that a user would notice
 - "Today" is the date in the church's time zone, which is Seoul's until a coordinator changes it.
@@ -55,7 +56,8 @@ These rules, and those for mornings, apply to each person of a household alone. 
 - A portion that was given up can be taken back until closing, while one of that dish is still spare.
 - While today's morning is being served, a waiting portion can be switched to the other dish, on the home screen or on its tile. It takes a spare of the new dish, and the old one becomes spare. It's still waiting, is like any other portion of the new dish from then on, and can be switched back. That goes for a removed person's too.
 - A switch isn't offered, and is refused, before the start, once the morning or its day is over, and for a portion that's collected or given up. If two screens ask for the same one, the second is told that it's already that dish.
-- On a phone, the tick is the largest thing to press on a tile. A switch moves no tile.
+- On a phone, the tick is the largest thing to press on a tile.
+- No tile moves or changes size when a portion is ticked, unticked, given up, put back or switched, on any screen from 320 to 1024 wide. That goes for a closed morning's opened list too. Names, addresses and notes are shown whole on the tile.
 - Closing makes the uncollected portions spare. Spares are handed out, or a hand-out undone, until the counter is cleared or the day ends.
 - Every press of "Hand out a spare", "One more" and "One fewer" counts once, however quick, in the order of that screen's presses. One that finds no spare left is refused with a message. Once the screen shows that none is left, the buttons that need one are disabled.
 - A morning can't be started until the one before it is closed. One that's never started counts against nobody.

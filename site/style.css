@@ -66,6 +66,12 @@ fieldset[name=code] { display: contents }
   .sections { justify-content: space-between; gap: .5rem; font-size: .88rem }
 }
 
+/* Otherwise the bar is wider than the smallest phones, and the page slides sideways. */
+@media (max-width: 22rem) {
+  .brand { font-size: .95rem }
+  .language { margin-inline-end: 0 }
+}
+
 /* On a tablet the links don't fit beside the account, so they get a row of their own. */
 @media (min-width: 48.01rem) and (max-width: 78rem) {
   .shell > header { flex-wrap: wrap; height: auto; padding-block: .5rem; row-gap: .25rem }

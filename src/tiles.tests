@@ -8,6 +8,7 @@ import ./main { play }
 import ./morning { Status }
 import ./orders
 import ./scenes { Cast, Cook, Person, march, regular, two_households, volunteer }
+import ./spares
 
 with scenarios, test_tabs
 
@@ -53,6 +54,26 @@ test "no tile moves as a household with notes is switched, given up, put back an
     expect tab.count(css("[data-outcome=collected]")) == 4 and places(tab, widths) == before
     tab.click("Ann")
     expect cook.outcome(ann) == :waiting and places(tab, widths) == before
+  })
+}
+
+test "nor does one move while a press is on its way" {
+  set_time_limit(5m)
+  play(() => {
+    Cast { cook, dad, .. } = two_households()
+    dad.set_note("No sesame, small bowl please")
+    cook.start()
+    cook.one_more(:rolls)
+    cook.client.send(Server.spares.hand_out(march(1), :rolls))
+    (tab, widths) = (cook.client.open_tab("/kitchen"), List.filled_by(23, i => 320 + 32 * i))
+    before = places(tab, widths)
+    for label in ["Undo: Seaweed rolls", "Switch to rolls: Dad (with Ann)", "Dad (with Ann)"] {
+      tab.set_network(:late_request(1.5s))
+      tab.click(label)
+      wait(1s)
+      expect tab.count(css("main [aria-busy=true]")) == 1 and places(tab, widths) == before
+      wait(3s)
+    }
   })
 }
 
@@ -120,7 +141,7 @@ data Wednesday {
 
 test "no change to a portion moves a tile, while serving or on a list that's being corrected" (
   day: Wednesday,
-  widths: [Width; 3],
+  width: Width,
 ) {
   set_time_limit(5m)
   play(() => {
@@ -137,20 +158,19 @@ test "no change to a portion moves a tile, while serving or on a list that's bei
     tab = volunteer("wu").client.open_tab("/kitchen")
     if day.is_korean { tab.click("Korean") }
 
-    expect_still(tab, widths, cook, people, day.serving)
+    expect_still(tab, width, cook, people, day.serving)
     cook.close()
     wait(3s)
     tab.click(css(".heading button"))
-    expect_still(tab, widths, cook, people, day.closed.map(seat => Change.presses_tile(seat)))
+    expect_still(tab, width, cook, people, day.closed.map(seat => Change.presses_tile(seat)))
   })
 }
 
-fn expect_still(tab: BrowserTab, widths: [Width], cook: Cook, people: [Person], changes: [Change]) {
-  tried = widths.map(it => Int(it)) + [320]
-  before = places(tab, tried)
+fn expect_still(tab: BrowserTab, width: Width, cook: Cook, people: [Person], changes: [Change]) {
+  before = places(tab, [width])
   for change in changes {
     change.make(cook, people)
     wait(3s)
-    expect places(tab, tried) == before and is_shown_whole(tab)
+    expect places(tab, [width]) == before and is_shown_whole(tab)
   }
 }

@@ -152,33 +152,37 @@ view Tile(sheet: Sheet, line: Line) {
       on.click={await mark(if @status is :collected { :waiting } else { :collected })}
     >
       if sheet.stage is not :planned { <span class="box"><Icon name={icons.check}/></span> }
-      <Details sheet={sheet} line={line}/>
+      <Details line={line}/>
     </button>
-    if @is_serving {
-      <div class="requests">
-        if @status is :waiting and sheet.day == sheet.today {
-          <SwitchButton sheet={sheet} line={line}/>
-        }
-        if @status is :waiting {
-          <button
-            class="ghost small"
-            aria-label="{say(:not_coming)}: {label_of(line)}"
-            on.click={await mark(:given_up)}
-          >
-            {say(:not_coming)}
-          </button>
-        }
-        if @status is :given_up {
-          <button
-            class="ghost small"
-            aria-label="{say(:put_back)}: {label_of(line)}"
-            on.click={await mark(:waiting)}
-          >
-            {say(:put_back)}
-          </button>
-        }
-      </div>
-    }
+    <div class="side">
+      if line.outcome is :given_up | :missed { <b>{outcome_name(line.outcome)}</b> }
+      if shows_misses(sheet) { <MissesBadge misses={line.misses}/> }
+      if @is_serving {
+        <div class="requests">
+          if @status is :waiting and sheet.day == sheet.today {
+            <SwitchButton sheet={sheet} line={line}/>
+          }
+          if @status is :waiting {
+            <button
+              class="ghost small"
+              aria-label="{say(:not_coming)}: {label_of(line)}"
+              on.click={await mark(:given_up)}
+            >
+              {say(:not_coming)}
+            </button>
+          }
+          if @status is :given_up {
+            <button
+              class="ghost small"
+              aria-label="{say(:put_back)}: {label_of(line)}"
+              on.click={await mark(:waiting)}
+            >
+              {say(:put_back)}
+            </button>
+          }
+        </div>
+      }
+    </div>
   </li>
 }
 
@@ -195,17 +199,16 @@ view SwitchButton(sheet: Sheet, line: Line) {
   </button>
 }
 
-view Details(sheet: Sheet, line: Line) {
+// These set a tile's height, so whatever follows the portion's status goes at the tile's side.
+view Details(line: Line) {
   <span class="details">
     <strong>{line.name}</strong>
     <Whose comes_with={line.comes_with} email={line.email}/>
-    <small>
+    <small data-other-dish={dish_name(line.dish.other())}>
       <DishPicture dish={line.dish}/>
       <span>{dish_name(line.dish)}</span>
-      if line.outcome is :given_up | :missed { <b>{outcome_name(line.outcome)}</b> }
     </small>
     if not line.note.is_blank() { <em>{line.note}</em> }
-    if shows_misses(sheet) { <MissesBadge misses={line.misses}/> }
   </span>
 }
 

@@ -41,6 +41,8 @@ test "no tile moves as a household with notes is switched, given up, put back an
     tab = cook.client.open_tab("/kitchen")
     if each(false, true) { tab.click("Korean") }
     widths = [320, 332, 360, 375, 390, 768, 1024]
+    tab.resize(320, 800)
+    expect is_shown_whole(tab)
     before = places(tab, widths)
 
     tab.click(css("[aria-label*=Dad]:not(.tick):first-child"))

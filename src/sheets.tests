@@ -299,6 +299,46 @@ test "a tick is corrected on the opened list, which needs no asking once the day
   })
 }
 
+test "a closed morning's list stays folded overnight, and begins folded whenever it's come back to" {
+  play(() => {
+    Cast { cook, ann, mina, dad, bo } = two_households()
+    tab = cook.client.open_tab("/kitchen/mornings/2027-03-01")
+    cook.serve([ann, mina, dad])
+    wait(5s)
+    expect is_folded(tab)
+    tab.reload()
+    expect is_folded(tab)
+
+    tab.click("Show the list")
+    expect tab.texts(css("[data-outcome=missed] :is(strong, b)")) == ["Bo", "Missed"]
+    tab.click("Bo")
+    expect bo.overview().missed.is_empty()
+    tab.click("History")
+    tab.click("Monday, March 1, 2027")
+    expect is_folded(tab)
+
+    tab.click("Show the list")
+    tab.click("Today")
+    tab.back()
+    expect tab.is_visible("Monday, March 1, 2027") and is_folded(tab)
+  })
+}
+
+test "a called-off morning's list isn't folded, and shows no earlier misses on any day" {
+  play(() => {
+    Cast { cook, ann, mina, dad, .. } = two_households()
+    cook.serve([ann, mina, dad])
+    tab = cook.client.open_tab("/kitchen/mornings/2027-03-02")
+    cook.start()
+    cook.client.send(Server.kitchen.call_off(march(2)))
+    for _ in 0..2 {
+      wait(5s)
+      expect tiles(tab) == ["Ann", "Dad", "Mina", "Bo"] and not tab.screen().contains("Missed")
+      next_day()
+    }
+  })
+}
+
 test "the list folds as soon as a spare is asked for, even if the server can't be reached" {
   play(() => {
     (cook, _) = two_misses()

@@ -4,6 +4,7 @@ import server/scenarios { anonymous, becomes_true, move_clock, wait }
 import ./account { signed_in }
 import ./door
 import ./main { play }
+import ./morning { Stage }
 import ./orders
 import ./record { Entry }
 import ./scenes {
@@ -457,6 +458,37 @@ test "today's screen shows who missed just when a volunteer has asked it to" (da
         expect screen.contains("Bo") == screen.contains("Ann")
         expect figures(tab, :porridge).size == if step == 0 { 1 } else { 4 }
       }
+    }
+  })
+}
+
+// On a closed morning's list, an empty box is a miss too.
+fn shows_a_miss(tab: BrowserTab) -> Bool {
+  tab.count(css("[data-outcome=missed], .tiles .badge")) > 0
+}
+
+test "no list begins to show misses because time has passed, whatever its stage and address" {
+  set_time_limit(120s)
+  play(() => {
+    (cook, _) = two_misses()
+    stage = each(Stage.all)
+    if stage is not :planned { cook.start() }
+    if stage is :called_off { cook.client.send(Server.kitchen.call_off(march(3))) }
+    if stage is :closed | :cleared { cook.close() }
+    if stage is :cleared { cook.client.send(Server.kitchen.clear(march(3))) }
+    day = each(none, some(2), some(3), some(4), some(5))
+    tab = cook.client.open_tab(
+      if day is some(it) { "/kitchen/mornings/{march(it)}" } else { "/kitchen" }
+    )
+
+    // Only the list for a day to come shows them without being asked.
+    var was_showing = shows_a_miss(tab)
+    expect not was_showing or day is some(4 | 5)
+    for _ in 0..3 {
+      next_day()
+      wait(5s)
+      expect was_showing or not shows_a_miss(tab)
+      was_showing = shows_a_miss(tab)
     }
   })
 }

@@ -32,7 +32,7 @@ These rules, and those for mornings, apply to each person of a household alone. 
 11. A day can only be skipped, or the kitchen closed for it, before its morning starts.
 12. Until the next morning starts, a volunteer can put a closed morning's forgotten tick right.
 13. No correction lets a spare be given out twice, or once the food is put away.
-14. After closing, today's screen shows who missed only when a volunteer asks.
+14. A closed morning's screen shows who missed only when a volunteer asks, whatever its date.
 
 ### Households
 15. Each person's order rests on their own three misses. Nobody's miss, tick or resuming ever counts for someone else.
@@ -47,6 +47,7 @@ These rules, and those for mornings, apply to each person of a household alone. 
 20. A tick and its undoing leave that person's portion and misses as if neither had been pressed.
 21. Each spare that's handed out is counted once, and isn't offered again.
 22. No tap ticks or unticks someone because the screen changed under the volunteer's finger.
+23. No list begins to show misses just because time has passed.
 
 ## Other rules that a user would notice
 - "Today" is the date in the church's time zone, which is Seoul's until a coordinator changes it.
@@ -70,8 +71,8 @@ These rules, and those for mornings, apply to each person of a household alone. 
 - A member is sent an email, in Korean and English, when an order of their household begins to rest. There's one for a closing, which names everyone whose order began to rest. If it's held up, it names only those who are still resting and haven't been named in a later one, and isn't sent if there are none.
 - Resuming starts the count of misses again from nothing. An order that isn't resting can't be resumed.
 - Days away and kitchen closures can be set up to a year ahead, and not for a day that has passed.
-- Before the start, and while a morning is being served, today's list doesn't show anyone's earlier misses, since people in line can see it. Other days' lists and the Orders screen do, and the question at closing names who'll be marked.
-- From closing until the day ends, today's whole list is folded away, and the counts and the buttons for spares stay in view. "Show the list" opens it on that one screen. It folds again when that screen is reloaded or left, or "Hide the list" or "Hand out a spare" is pressed on it.
+- Before the start, and while a morning is being served, today's list doesn't show anyone's earlier misses, since people in line can see it. Nor does a called-off morning's, on any day, and that isn't folded away. The lists for days to come, the latest closed morning's and the Orders screen do show them, and the question at closing names who'll be marked.
+- A closed morning's whole list begins folded away, whatever its date, and the counts and the buttons for spares stay in view. "Show the list" opens it on that one screen. It folds again when that screen is reloaded or left, even for another morning, or "Hide the list" or "Hand out a spare" is pressed on it.
 - People in different households may share a name. Where someone else has the same one, ignoring spaces, invisible characters and letter case, and they aren't removed and their member isn't disabled, volunteers see the member's email address with it: on the tile and its buttons' spoken labels, in the question at closing, and on the Orders screen. That's so even if the namesake has no portion that day. Other names have no address there.
 - The reason for closing the kitchen is shown to everyone, including visitors.
 - A disabled member's whole household is left out of any count that hasn't been fixed yet.
@@ -95,7 +96,6 @@ These rules, and those for mornings, apply to each person of a household alone. 
 - A portion that's given up before its order rests is still cooked, as a spare.
 - A breakfast that's collected on a morning that's then called off wipes out earlier misses, although the day is shown as closed.
 - Anyone with an email address may join, and a volunteer can disable them. Someone who has no address is ordered for by a member, and anyone can be handed a spare.
-- Today's list shows no earlier misses once its morning is called off. It isn't folded away.
 - Someone who has been invited, and hasn't accepted, counts as a namesake.
 - A member can still give up a portion that's being kept for someone they've removed. That person stays on the home screen for the day, and "Give up all of today's" includes them.
 - The mail about resting doesn't name someone who has been removed.

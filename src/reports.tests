@@ -54,6 +54,7 @@ test "the history says where each morning's food went" {
     ]
 
     tab.click("Monday, March 1, 2027")
+    tab.click("Show the list")
     expect tab.texts(css("[data-outcome=missed] strong")) == ["cy", "di"] and tab.is_disabled("cy")
   })
 }

@@ -280,7 +280,7 @@ test "closing folds the list on every screen, and it opens only where it's asked
   })
 }
 
-test "a tick is corrected on the opened list, which needs no asking once the day has ended" {
+test "a tick is corrected on the opened list, which has to be asked for on a later day too" {
   play(() => {
     (cook, bo) = two_misses()
     cook.start()
@@ -295,8 +295,9 @@ test "a tick is corrected on the opened list, which needs no asking once the day
 
     next_day()
     later = cook.client.open_tab("/kitchen/mornings/2027-03-03")
+    expect is_folded(later)
+    later.click("Show the list")
     expect later.texts(css("[data-outcome=missed] strong")) == ["Ann"]
-    expect not later.is_visible("Show the list") and not later.is_visible("Hide the list")
   })
 }
 
@@ -392,6 +393,7 @@ test "before the start, today's list shows no misses, though other screens do" {
     tab.visit("/kitchen/orders")
     expect tab.texts(css("tbody .badge")) == ["Missed 2 in a row", "Active"]
     tab.visit("/kitchen/mornings/2027-03-02")
+    tab.click("Show the list")
     expect tab.texts(css("[data-outcome=missed] :is(strong, b, .badge)"))
       == ["Ann", "Missed", "Missed 2 in a row"]
     tab.visit("/kitchen/mornings/2027-03-04")

@@ -172,6 +172,7 @@ test "a forgotten tick is put right on a later day, though nothing was left over
 
     tab = cook.client.open_tab("/kitchen/history")
     tab.click("Wednesday, March 3, 2027")
+    tab.click("Show the list")
     tab.click("ann")
     expect tab.is_visible(
       "That portion has already gone to someone else. "

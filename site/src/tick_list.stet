@@ -17,9 +17,9 @@ pub view TickList(sheet: Sheet, edit is_asked_for: Bool) {
   live shown = in_order(sheet.lines.filter(line => is_found(sheet, line, @search)))
   live waiting = sheet.lines.count(line => line.outcome is :waiting)
 
-  // After closing, visitors come to the counter for spares, and even an empty box shows a miss. A
-  // change of time zone can move today back, and a later day hasn't ended either.
-  live folds = sheet.stage is :closed | :cleared and sheet.day >= sheet.today
+  // After closing, visitors come to the counter for spares, and even an empty box shows a miss. The
+  // date makes no difference, since a screen may be left there overnight.
+  live folds = sheet.stage is :closed | :cleared
   live is_folded = @folds and not @is_asked_for
 
   <section class="stack">
@@ -212,11 +212,14 @@ view Details(line: Line) {
   </span>
 }
 
-// People at the counter can see today's list, and one that's being served. So today's only has
-// misses after closing, when it's folded away until a volunteer asks.
+// People at the counter can see any list that's left on a screen. So misses are only on one that's
+// folded until a volunteer asks, or that's for a day to come. Time passing can only take them away.
 fn shows_misses(sheet: Sheet) -> Bool {
-  if sheet.day == sheet.today { return sheet.stage is :closed | :cleared }
-  sheet.stage is not :serving and (sheet.is_latest or sheet.day > sheet.today)
+  match sheet.stage {
+    :planned => sheet.day > sheet.today
+    :serving | :called_off => false
+    :closed | :cleared => sheet.is_latest or sheet.day >= sheet.today
+  }
 }
 
 fn status_of(line: Line) -> Status {

@@ -1,9 +1,11 @@
 // What a volunteer's screen does while the morning is being closed, called off or cleared.
 import test_tabs { BoundingBox, BrowserTab, css }
 import server/scenarios { wait }
+import ../share/menu { Dish }
 import ./kitchen
 import ./main { play }
-import ./scenes { Cast, march, two_households }
+import ./morning { Stage }
+import ./scenes { Cast, Cook, march, two_households }
 
 with scenarios, test_tabs
 
@@ -51,5 +53,66 @@ test "if closing is refused, the list works again" {
     expect tab.is_visible("The list has just changed. Look it over, and then close the morning.")
     tab.click("Bo")
     expect cook.sheet().stage == :serving and cook.outcome(bo) == :collected
+  })
+}
+
+table Ending  | button: Str         | answer: Str   | stage: Stage {
+  closing     | "Close the morning" | "Close it"    | :closed
+  calling_off | "Call off"          | "Call it off" | :called_off
+  clearing    | "Clear the counter" | "Clear it"    | :cleared
+}
+
+type Trouble = slow_request | slow_reply | lost_reply | slow_refresh | outage
+
+// All that a tap could change.
+fn Cook.served(self) -> (List<Bool>, List<(Int, Int)>) {
+  sheet = @sheet()
+  (
+    sheet.lines.flat_map(it => [
+      it.outcome is :collected,
+      it.outcome is :given_up,
+      it.dish is :rolls,
+    ]),
+    sheet.counts.map(it => (it.cooked, it.handed_out)),
+  )
+}
+
+test "until the answer comes, the screen says that it's working, and no tap or key changes anything" {
+  set_time_limit(5m)
+  (ending, trouble) = (each(Ending.all), each(Trouble.all))
+  play(() => {
+    (Cast { cook, bo, .. }, tab) = only_bo_ticked()
+    for dish in Dish.all { cook.one_more(dish) }
+    if ending is :clearing { cook.close() }
+    wait(3s)
+    if ending is :clearing { tab.click("Show the list") }
+    (before, buttons) = (cook.served(), tab.bounding_boxes(css(".tiles button, .counter button")))
+
+    tab.click(ending.button)
+    match trouble {
+      :slow_request => tab.set_network(:late_request(2s))
+      :slow_reply => tab.set_network(:late_reply(2s))
+      :lost_reply => tab.set_network(:lost_reply(1))
+      :slow_refresh => tab.set_network(:late_reply(2s), only: "/_calls/sheets/sheet")
+      :outage => tab.set_network(:offline)
+    }
+
+    tab.click(ending.answer)
+    wait(1s)
+    for key in ["escape", "escape", "escape", "tab", "enter", "tab", "space"] { tab.press(key) }
+    for button in buttons { tap_at(tab, button) }
+    statuses = tab.texts(css("[role=status]"))
+    if trouble is :outage {
+      wait(1m)
+      tab.set_network(:ok)
+    }
+
+    wait(20s)
+    expect cook.served() == before and statuses.any(it => it.ends_with("…"))
+    expect (cook.sheet().stage == ending.stage) == (trouble is not :outage)
+    if trouble is :outage {
+      tab.click("Bo")
+      expect cook.outcome(bo) != :collected
+    }
   })
 }

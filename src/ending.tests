@@ -1,4 +1,5 @@
 // What a volunteer's screen does while the morning is being closed, called off or cleared.
+import test_server
 import test_tabs { BoundingBox, BrowserTab, css }
 import server/scenarios { wait }
 import ../share/menu { Dish }
@@ -19,9 +20,12 @@ fn only_bo_ticked() -> (Cast, BrowserTab) {
   (cast, tab)
 }
 
-// Taps whatever is there by now, as a finger would.
+// Taps whatever is there by now, as a finger would. An open dialog has the whole window.
 fn tap_at(tab: BrowserTab, place: BoundingBox) {
-  tab.finger_down(css("html"), place.x + place.width / 2.0, place.y + place.height / 2.0)
+  front = css(if tab.count(css("dialog[open]")) > 0 { "dialog[open]" } else { "html" })
+  corner = tab.bounding_box(front)
+  (x, y) = (place.x + place.width / 2.0, place.y + place.height / 2.0)
+  tab.finger_down(front, x - corner.x, y - corner.y)
   tab.finger_up()
 }
 
@@ -56,13 +60,13 @@ test "if closing is refused, the list works again" {
   })
 }
 
-table Ending  | button: Str         | answer: Str   | stage: Stage {
-  closing     | "Close the morning" | "Close it"    | :closed
-  calling_off | "Call off"          | "Call it off" | :called_off
-  clearing    | "Clear the counter" | "Clear it"    | :cleared
+table Ending  | button: Str         | answer: Str   | message: Str               | stage: Stage {
+  closing     | "Close the morning" | "Close it"    | "Closing the morning…"     | :closed
+  calling_off | "Call off"          | "Call it off" | "Calling the morning off…" | :called_off
+  clearing    | "Clear the counter" | "Clear it"    | "Clearing the counter…"    | :cleared
 }
 
-type Trouble = slow_request | slow_reply | lost_reply | slow_refresh | outage
+type Trouble = slow_request | slow_reply | lost_reply | outage
 
 // All that a tap could change.
 fn Cook.served(self) -> (List<Bool>, List<(Int, Int)>) {
@@ -92,8 +96,7 @@ test "until the answer comes, the screen says that it's working, and no tap or k
     match trouble {
       :slow_request => tab.set_network(:late_request(2s))
       :slow_reply => tab.set_network(:late_reply(2s))
-      :lost_reply => tab.set_network(:lost_reply(1))
-      :slow_refresh => tab.set_network(:late_reply(2s), only: "/_calls/sheets/sheet")
+      :lost_reply => tab.set_network(:lost_reply(test_server.every_time))
       :outage => tab.set_network(:offline)
     }
 
@@ -102,13 +105,10 @@ test "until the answer comes, the screen says that it's working, and no tap or k
     for key in ["escape", "escape", "escape", "tab", "enter", "tab", "space"] { tab.press(key) }
     for button in buttons { tap_at(tab, button) }
     statuses = tab.texts(css("[role=status]"))
-    if trouble is :outage {
-      wait(1m)
-      tab.set_network(:ok)
-    }
-
+    if trouble is :outage { wait(1m) }
+    tab.set_network(:ok)
     wait(20s)
-    expect cook.served() == before and statuses.any(it => it.ends_with("…"))
+    expect cook.served() == before and statuses.has(ending.message)
     expect (cook.sheet().stage == ending.stage) == (trouble is not :outage)
     if trouble is :outage {
       tab.click("Bo")

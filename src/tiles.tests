@@ -67,7 +67,8 @@ test "nor does one move while a press is on its way" {
     cook.start()
     cook.one_more(:rolls)
     cook.client.send(Server.spares.hand_out(march(1), :rolls))
-    (tab, widths) = (cook.client.open_tab("/kitchen"), List.filled_by(23, i => 320 + 32 * i))
+    (tab, widths) =
+      (cook.client.open_tab("/kitchen"), List.filled_by(23, i => 320 + 32 * i) + [332])
     before = places(tab, widths)
     for label in ["Undo: Seaweed rolls", "Switch to rolls: Dad (with Ann)", "Dad (with Ann)"] {
       tab.set_network(:late_request(1.5s))
@@ -76,6 +77,10 @@ test "nor does one move while a press is on its way" {
       expect tab.count(css("main [aria-busy=true]")) == 1 and places(tab, widths) == before
       wait(3s)
     }
+
+    // The list works again as soon as this is declined or refused.
+    tab.click("Close the morning")
+    expect places(tab, widths) == before
   })
 }
 

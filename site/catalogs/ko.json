@@ -156,16 +156,19 @@
   "site/src/morning_screen.Say.call_off_detail: It counts as a day when the kitchen was closed, so nobody is marked as missed. This can't be undone.": "주방이 쉰 날로 보아 아무도 미수령으로 기록되지 않습니다. 되돌릴 수 없습니다.",
   "site/src/morning_screen.Say.call_off_question: Call off this morning?": "이날 배식을 취소할까요?",
   "site/src/morning_screen.Say.called_off: Called off. Nobody is marked as missed.": "배식을 취소했습니다. 아무도 미수령으로 기록되지 않습니다.",
+  "site/src/morning_screen.Say.calling_off: Calling the morning off…": "배식을 취소하는 중입니다…",
   "site/src/morning_screen.Say.clear: Clear the counter": "배식대 정리",
   "site/src/morning_screen.Say.clear_answer: Clear it": "정리하기",
   "site/src/morning_screen.Say.clear_detail: Visitors will see that breakfast is over, and no more spares can be handed out.": "방문객 화면에 조식이 끝났다고 나오고, 여분을 더 나눠 드릴 수 없습니다.",
   "site/src/morning_screen.Say.clear_question: Put the leftovers away?": "남은 음식을 정리할까요?",
   "site/src/morning_screen.Say.cleared: This morning is over.": "이날 배식은 끝났습니다.",
+  "site/src/morning_screen.Say.clearing: Clearing the counter…": "배식대를 정리하는 중입니다…",
   "site/src/morning_screen.Say.close: Close the morning": "배식 마감",
   "site/src/morning_screen.Say.close_answer: Close it": "마감하기",
   "site/src/morning_screen.Say.close_detail: {count, plural, =0 {Nobody is still waiting to collect.} one {{names} will be marked as missed, and that portion becomes spare.} other {{names} will be marked as missed, and those # portions become spare.}}": "{count, plural, =0 {아직 받아 가지 않은 분이 없습니다.} other {{names} 님이 미수령으로 기록되고, #인분이 여분이 됩니다.}}",
   "site/src/morning_screen.Say.close_question: Close this morning?": "배식을 마감할까요?",
   "site/src/morning_screen.Say.closed: Closed. What wasn't collected is spare.": "마감했습니다. 받아 가지 않은 조식은 여분이 됩니다.",
+  "site/src/morning_screen.Say.closing: Closing the morning…": "배식을 마감하는 중입니다…",
   "site/src/morning_screen.Say.kitchen_closed: There's no breakfast on this day.": "이날은 조식이 없습니다.",
   "site/src/morning_screen.Say.left_open: This morning was left open. Check its ticks and close it, and then you can start today's.": "이날 배식이 마감되지 않았습니다. 체크를 확인하고 마감하시면 오늘 배식을 시작할 수 있습니다.",
   "site/src/morning_screen.Say.planned: Not started. The count follows the orders until the morning starts.": "시작 전입니다. 수량은 확정할 때까지 신청에 따라 바뀝니다.",

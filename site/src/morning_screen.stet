@@ -50,6 +50,17 @@ view MorningSheet(sheet: Sheet) {
       <TickList sheet={sheet} is_asked_for={edit @is_list_asked_for}/>
     </div>
   }
+  if not Server.kitchen.close.pending.is_empty() { <Working message={say(:closing)}/> }
+  if not Server.kitchen.call_off.pending.is_empty() { <Working message={say(:calling_off)}/> }
+  if not Server.kitchen.clear.pending.is_empty() { <Working message={say(:clearing)}/> }
+}
+
+// This takes a question's place until the server answers, so that a second tap can't land on what
+// was under it. It can't be dismissed.
+view Working(message: Str) {
+  <dialog.AlertDialog aria-label={message} on.close={}>
+    <p class="row" role="status"><span class="spinner"></span>{message}</p>
+  </dialog.AlertDialog>
 }
 
 fn describe(sheet: Sheet) -> Text {
@@ -68,11 +79,11 @@ view NextStep(sheet: Sheet) {
     <button class="primary" on.click={await Server.kitchen.start(sheet.day)}>{say(:start)}</button>
   }
   if sheet.stage is :serving {
-    <button class="ghost" on.click={await call_off(sheet.day)}>{say(:call_off)}</button>
-    <button class="primary" on.click={await close(sheet)}>{say(:close)}</button>
+    <button class="ghost asks" on.click={await call_off(sheet.day)}>{say(:call_off)}</button>
+    <button class="primary asks" on.click={await close(sheet)}>{say(:close)}</button>
   }
   if sheet.stage is :closed and sheet.day == sheet.today {
-    <button on.click={await clear(sheet.day)}>{say(:clear)}</button>
+    <button class="asks" on.click={await clear(sheet.day)}>{say(:clear)}</button>
   }
 }
 
@@ -121,14 +132,17 @@ table Say                               | text: Literal? {
   close_question                        | `Close this morning?`
   close_detail(count: Int, names: Text) | `{count, plural, =0 {Nobody is still waiting to collect.} one {{names} will be marked as missed, and that portion becomes spare.} other {{names} will be marked as missed, and those # portions become spare.}}`
   close_answer                          | `Close it`
+  closing | `Closing the morning…`
   call_off                              | `Call off`
   call_off_question                     | `Call off this morning?`
   call_off_detail                       | `It counts as a day when the kitchen was closed, so nobody is marked as missed. This can't be undone.`
   call_off_answer                       | `Call it off`
+  calling_off | `Calling the morning off…`
   clear                                 | `Clear the counter`
   clear_question                        | `Put the leftovers away?`
   clear_detail                          | `Visitors will see that breakfast is over, and no more spares can be handed out.`
   clear_answer                          | `Clear it`
+  clearing | `Clearing the counter…`
 }
 
 Say is translated

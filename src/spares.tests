@@ -280,7 +280,9 @@ test "quick presses on a slow network each hand out a spare, or say that none is
       wait(500ms)
     }
 
+    expect tab.count(css(".spinner")) == 1 and tab.count(css("[data-dish=rolls] .spinner")) == 1
     wait(10s)
+    expect tab.count(css(".spinner")) == 0
     expect figures(tab, :rolls) == ["2", "0", "2", "0"] and spares_at_door() == [0, 0]
     expect tab.is_visible("There are no spares of that dish left.") == (presses == 3)
     expect dad.switch_to(:rolls, 1) fails e

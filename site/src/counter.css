@@ -15,6 +15,6 @@ dd { margin: 0; font-size: 2rem; font-weight: 600; line-height: 1.15; font-varia
 .buttons, .pot { display: flex; gap: .375rem; align-items: center }
 .buttons { flex: 1 1 16rem; min-width: 0 }  /* so that a spinner can't wrap the row, and move the list */
 .buttons button { min-height: 2.75rem }
-.hand-out { flex: 1 }
+.hand-out { flex: 1; padding-inline: .25rem }
 .hand-out:enabled { background: var(--sun); color: var(--on-sun); font-weight: 600 }
 .pot { color: var(--muted-foreground); font-size: .85rem }

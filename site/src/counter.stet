@@ -52,6 +52,7 @@ view DishCard(sheet: Sheet, count: Count, on.hand_out) {
 
 view SpareButtons(day: Date, count: Count, on.hand_out) {
   live name = dish_name(count.dish)
+  live is_sending = Server.spares.hand_out.pending.any(call => call.args.dish == count.dish)
   live decision = calls.deciding_on(count.handed_out)
 
   <div class="buttons">
@@ -64,6 +65,7 @@ view SpareButtons(day: Date, count: Count, on.hand_out) {
         Server.spares.hand_out(day, count.dish)
       }
     >
+      if @is_sending { <span class="spinner"></span> }
       {say(:hand_out)}
     </button>
     <button

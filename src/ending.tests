@@ -1,12 +1,13 @@
 // What a volunteer's screen does while the morning is being closed, called off or cleared.
 import test_server
-import test_tabs { BoundingBox, BrowserTab, css }
+import test_tabs { BrowserTab, css }
 import server/scenarios { wait }
 import ../share/menu { Dish }
 import ./kitchen
 import ./main { play }
 import ./morning { Stage }
 import ./scenes { Cast, Cook, march, two_households }
+import ./tiles { tap_at }
 
 with scenarios, test_tabs
 
@@ -18,15 +19,6 @@ fn only_bo_ticked() -> (Cast, BrowserTab) {
   tab = cast.cook.client.open_tab("/kitchen")
   tab.resize(1024, 1200)
   (cast, tab)
-}
-
-// Taps whatever is there by now, as a finger would. An open dialog has the whole window.
-fn tap_at(tab: BrowserTab, place: BoundingBox) {
-  front = css(if tab.count(css("dialog[open]")) > 0 { "dialog[open]" } else { "html" })
-  corner = tab.bounding_box(front)
-  (x, y) = (place.x + place.width / 2.0, place.y + place.height / 2.0)
-  tab.finger_down(front, x - corner.x, y - corner.y)
-  tab.finger_up()
 }
 
 test "a tap on a tile while the morning is being closed does nothing" {

@@ -1,7 +1,7 @@
 // The list's tiles stay where they are, so that a tap lands on whom it was aimed at.
 import calls { Edit }
 import test_tabs { BoundingBox, BrowserTab, css }
-import server/scenarios { wait }
+import server/scenarios { becomes_true, wait }
 import ../share/menu { Choices, Dish, Note }
 import ./kitchen
 import ./main { play }
@@ -180,4 +180,31 @@ fn expect_still(tab: BrowserTab, width: Width, cook: Cook, people: [Person], cha
     wait(3s)
     expect places(tab, [width]) == before and is_shown_whole(tab)
   }
+}
+
+// ## Changes that can't be hidden
+
+// Taps whatever is there by now, as a finger would. An open dialog has the whole window.
+pub fn tap_at(tab: BrowserTab, place: BoundingBox) {
+  front = css(if tab.count(css("dialog[open]")) > 0 { "dialog[open]" } else { "html" })
+  corner = tab.bounding_box(front)
+  (x, y) = (place.x + place.width / 2.0, place.y + place.height / 2.0)
+  tab.finger_down(front, x - corner.x, y - corner.y)
+  tab.finger_up()
+}
+
+test "of two volunteers who reach for the same tile, the second doesn't undo the first's tick" {
+  set_time_limit(5m)
+  play(() => {
+    Cast { cook, bo, .. } = two_households()
+    cook.start()
+    tab = volunteer("wu").client.open_tab("/kitchen")
+    tab.resize(390, 900)
+    bos_tile = tab.bounding_box("Bo")
+    cook.tick(bo)
+    expect becomes_true(5s, () => tab.is_checked("Bo"))
+    wait(200ms)
+    tap_at(tab, bos_tile)
+    expect cook.outcome(bo) == :collected
+  })
 }

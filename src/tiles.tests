@@ -7,7 +7,7 @@ import ./kitchen
 import ./main { play }
 import ./morning { Status }
 import ./orders
-import ./scenes { Cast, Cook, Person, march, regular, two_households, volunteer }
+import ./scenes { Cast, Cook, Person, march, next_day, regular, two_households, volunteer }
 import ./spares
 
 with scenarios, test_tabs
@@ -206,5 +206,50 @@ test "of two volunteers who reach for the same tile, the second doesn't undo the
     wait(200ms)
     tap_at(tab, bos_tile)
     expect cook.outcome(bo) == :collected
+  })
+}
+
+type Surprise = tick | undone_tick | longer_note | new_name | namesake | midnight
+
+test "a tap does nothing just after something else has changed what's under it, and then works" {
+  set_time_limit(5m)
+  play(() => {
+    Cast { cook, ann, bo, .. } = two_households()
+    (cy, day, surprise) = (regular("cy"), march(1), each(Surprise.all))
+    cook.start()
+    if surprise is :undone_tick { cook.tick(bo) }
+    tab = volunteer("wu").client.open_tab("/kitchen")
+    tab.resize(390, 1200)
+    (bos_tile, shown) = (tab.bounding_box("Bo"), tab.texts(css("main")))
+    match surprise {
+      :tick => cook.tick(bo)
+      :undone_tick => cook.client.send(Server.kitchen.mark(bo.id, day, :collected, :waiting))
+      :longer_note => ann.set_note("No sesame, and a small bowl with a lid to take home, please")
+      :new_name => cy.rename("Abe")
+      :namesake => _ = cy.add("Ann")
+      :midnight => next_day()
+    }
+
+    outcomes = cook.sheet().lines.map(line => line.outcome)
+    expect becomes_true(5s, () => tab.texts(css("main")) != shown)
+    wait(200ms)
+    tap_at(tab, bos_tile)
+    expect cook.sheet().lines.map(line => line.outcome) == outcomes
+
+    wait(1s)
+    tap_at(tab, tab.bounding_box("Bo"))
+    expect (cook.outcome(bo) == :collected) == (surprise is not :tick)
+  })
+}
+
+test "a volunteer's own tick leaves the tile ready, with the keyboard still on it" {
+  set_time_limit(5m)
+  play(() => {
+    cook = two_households().cook
+    cook.start()
+    tab = cook.client.open_tab("/kitchen")
+    tab.resize(390, 900)
+    tab.press_in("Bo", "space")
+    expect tab.is_checked("Bo") and tab.is_enabled("Bo") and tab.is_focused("Bo")
   })
 }

@@ -60,6 +60,7 @@ These rules, and those for mornings, apply to each person of a household alone. 
 - On a phone, the tick is the largest thing to press on a tile.
 - No tile moves or changes size when a portion is ticked, unticked, given up, put back or switched, on any screen from 320 to 1024 wide. That goes for a closed morning's opened list too. Names, addresses and notes are shown whole on the tile.
 - From "Close it", "Call it off" or "Clear it" until the answer comes, that screen says that it's working, and takes no presses. If the request is refused or fails, it works again.
+- A tile takes no presses for 0.7 seconds after its tick has been changed by anything but a press on it. Nor does the whole list after a name, an address, a note or the date has changed, since those can move the tiles.
 - Closing makes the uncollected portions spare. Spares are handed out, or a hand-out undone, until the counter is cleared or the day ends.
 - Every press of "Hand out a spare", "One more" and "One fewer" counts once, however quick, in the order of that screen's presses. One that finds no spare left is refused with a message. Once the screen shows that none is left, the buttons that need one are disabled.
 - A morning can't be started until the one before it is closed. One that's never started counts against nobody.

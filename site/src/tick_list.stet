@@ -4,6 +4,7 @@ import icons { Icon }
 import locale
 import messages
 import text_search
+import time { Date }
 import ../../share/names { without_spaces }
 import ../../src/kitchen
 import ../../src/morning { Status }
@@ -11,6 +12,20 @@ import ../../src/sheets { Line, Sheet }
 import ./dishes { DishPicture, dish_name, switch_label }
 import ./outcomes { MissesBadge, outcome_name }
 import ./whose { Place, Whose }
+
+// A tap that lands this soon after a change was aimed at what was there before, so it isn't taken.
+const time_to_notice = 700ms
+
+// What decides where the tiles are, apart from the search. A member may change it at any time.
+data Layout { today: Date, words: Map<Text, List<Text?>>, household_names: Map<Text, List<Text>> }
+
+fn layout_of(sheet: Sheet) -> Layout {
+  Layout {
+    today: sheet.today,
+    words: Map.of(sheet.lines, it => (copy it.person_id, [it.comes_with, it.email, it.note])),
+    household_names: sheet.household_names,
+  }
+}
 
 pub view TickList(sheet: Sheet, edit is_asked_for: Bool) {
   var search = ""
@@ -21,6 +36,16 @@ pub view TickList(sheet: Sheet, edit is_asked_for: Bool) {
   // date makes no difference, since a screen may be left there overnight.
   live folds = sheet.stage is :closed | :cleared
   live is_folded = @folds and not @is_asked_for
+
+  live layout = layout_of(sheet)
+  var noticed_layout = layout_of(sheet)
+
+  task notice_layout {
+    restart on @layout
+
+    await sleep(time_to_notice)
+    @noticed_layout = @layout
+  }
 
   <section class="stack">
     <div class="heading">
@@ -54,15 +79,17 @@ pub view TickList(sheet: Sheet, edit is_asked_for: Bool) {
           if sheet.lines.is_empty() { {say(:no_orders)} } else { {say(:no_match)} }
         </p>
       }
-      <ul class="tiles">
-        for household in households(@shown) {
-          if household.lines is [only] {
-            <Tile sheet={sheet} line={only}/>
-          } else {
-            <HouseholdTiles sheet={sheet} household={household}/>
+      <fieldset disabled={@layout != @noticed_layout}>
+        <ul class="tiles">
+          for household in households(@shown) {
+            if household.lines is [only] {
+              <Tile sheet={sheet} line={only}/>
+            } else {
+              <HouseholdTiles sheet={sheet} household={household}/>
+            }
           }
-        }
-      </ul>
+        </ul>
+      </fieldset>
     }
   </section>
 }
@@ -137,9 +164,19 @@ view Tile(sheet: Sheet, line: Line) {
   live status = status_of(line)
   live is_serving = sheet.stage is :serving
   live may_tick = @is_serving or (sheet.is_latest and sheet.stage is :closed | :cleared)
+  live is_ticked = @status is :collected
+  var noticed_tick = line.outcome is :collected
+
+  task notice_tick {
+    run while @is_ticked != @noticed_tick
+
+    await sleep(time_to_notice)
+    @noticed_tick = @is_ticked
+  }
 
   fn mark(to: Status) {
     await Server.kitchen.mark(line.person_id, sheet.day, @status, to, shown_dish: line.dish)
+    @noticed_tick = to is :collected
   }
 
   <li data-outcome={line.outcome.name}>
@@ -147,9 +184,9 @@ view Tile(sheet: Sheet, line: Line) {
       class="plain tick"
       role="checkbox"
       aria-label={label_of(line)}
-      aria-checked={@status is :collected}
-      disabled={not @may_tick}
-      on.click={await mark(if @status is :collected { :waiting } else { :collected })}
+      aria-checked={@is_ticked}
+      disabled={not @may_tick or @is_ticked != @noticed_tick}
+      on.click={await mark(if @is_ticked { :waiting } else { :collected })}
     >
       if sheet.stage is not :planned { <span class="box"><Icon name={icons.check}/></span> }
       <Details line={line}/>

@@ -3,8 +3,8 @@
 ## Open questions about the spec
 Each has been decided for now, as it says.
 
-- **Can a portion be switched when none of the other dish is spare?** No. The ticket doesn't say, but rule 7 forbids it, since that dish would be someone else's. The button is disabled until one comes free, or a volunteer presses "One more".
-- **What if someone is ticked off on a screen that still shows the dish they've just switched from?** The tick, or "Tick all", is refused, and the screen shows the new dish. Otherwise the dish that they were handed would be offered again as a spare, against rule 7.
+- **Can a given-up portion be ticked late while its order rests?** No. The ticket says that one can be ticked late, but while serving that's already refused until the order is resumed, and it stays so after closing. It only arises if the portion was given up before the previous morning was closed, and never after an undo.
+- **Should a list that a volunteer has opened fold again at midnight?** It doesn't. It shows nothing that it wasn't asked to, but a tablet that's left like that still shows misses at dawn.
 
 ## Rules that must always hold
 
@@ -67,7 +67,7 @@ These rules, and those for mornings, apply to each person of a household alone. 
 - A morning that has been started can be called off instead of closed. That counts as a day when the kitchen was closed.
 - A tick can be corrected until the next morning starts, unless its own was called off. After closing, ticking someone off takes one of the spares, whether their portion was missed or given up, and is refused if there's none of their dish. The refusal says to add one to what was cooked first.
 - Undoing a tick, on any screen, puts the portion back as it was just before: given up and spare, or else waiting, which after closing is missed. A tick that was saved before the app remembered this is undone to waiting.
-- A portion that was given up can't be ticked off or taken back while its order rests, even after closing.
+- A portion that was given up can't be ticked off or taken back while its order rests.
 - What was cooked can be corrected, by "One more" and "One fewer", while today's morning is being served. Once a morning is closed or cleared, it can be corrected until the next one starts, whatever the date. It can't be for one that was called off, or one from an earlier day that's still open. "One fewer" needs a portion left over.
 - A correction offers nothing at the door once the counter is cleared or the day has ended.
 - A member is sent an email, in Korean and English, when an order of their household begins to rest. There's one for a closing, which names everyone whose order began to rest. If it's held up, it names only those who are still resting and haven't been named in a later one, and isn't sent if there are none.
@@ -102,3 +102,14 @@ These rules, and those for mornings, apply to each person of a household alone. 
 - A member can still give up a portion that's being kept for someone they've removed. That person stays on the home screen for the day, and "Give up all of today's" includes them.
 - The mail about resting doesn't name someone who has been removed.
 - A portion that was given up before the start is still cooked, as a spare, if its person is then removed.
+- A switch is refused, and its button disabled, while none of the other dish is spare. So two of a household can't trade dishes with nothing spare.
+- A tick, or "Tick all", is refused from a screen that still shows the dish from before a switch.
+- Nothing limits how far one member can raise the cooking count by adding people, giving up their portions and removing them.
+- A portion that's added for a late tick is spare until that tick, and can be handed out meanwhile.
+- A wrong tick can't be corrected once its morning is called off.
+- The kitchen's screen shows each dish's spares after closing, even with the list folded.
+- A note is on the list that people in line can see, though the order form says that only volunteers see it.
+- Adding someone with another member's name puts that member's address on the list, as for any namesake.
+- Reopening a closure reopens all of its days, even those that another closure also covered.
+- The kitchen can't be closed "from today" once today is called off. That has to begin tomorrow.
+- The mail about resting is given up after some days of outage, and isn't sent to a member who's disabled at the time.

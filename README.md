@@ -9,7 +9,7 @@ Standing breakfast orders for a Korean church, in Korean and English. Members ch
 | Volunteers | /kitchen | Run the morning, switch dishes, hand out spares, plan ahead, and look back |
 | Coordinators | /kitchen/settings and /kitchen/people | Set the church's name, time zone and days, and give out roles |
 
-NOTES.md has the rules, what the owner has decided, and the questions that are still open. REVIEWS.md has what reviews have found.
+NOTES.md has the rules, what the owner has decided, and the questions that are still open. REVIEWS.md has what reviews found at the time.
 
 ## Starting it
 
@@ -83,7 +83,8 @@ The number of spares is public, so *how many* missed isn't hidden, and someone w
 - That adding, renaming and removing people tells nothing of other households, and that someone who's added again comes back as they were (src/household.tests).
 - That older data carries on. src/old_data.tests opens what two earlier releases saved, from test/before_households/ and test/before_undoing/.
 - That a morning is started only on its own day, and that a member can only give up today's portion. A volunteer can still press "Not coming" on an earlier morning that was left open.
-- The mail, races, lost replies and crashes, and all that the page shows. That includes folding today's list away, which src/sheets.tests tries with generated presses, and what fits on a phone, which it measures in Chromium.
+- The mail, races, lost replies and crashes, and all that the page shows. That includes folding a closed morning's list away, which src/sheets.tests tries with generated presses and over midnights, and that every quick press is counted (src/spares.tests).
+- That no tile moves, that a tap just after a change does nothing, and that the screen takes no presses while a morning is being ended. src/tiles.tests and src/ending.tests measure and tap in Chromium.
 
 The Korean hasn't been read by a native speaker, or seen in a Korean font. The mails about accounts are in English only.
 

@@ -1,4 +1,5 @@
 # Reviews
+Both bugs below have since been fixed, and the owner has answered every question. NOTES.md says what holds today.
 
 ## 2027-01-09, at 8fb01f9
 One bug was found. The people below are those of the tests' `two_households`: Ann and Dad have porridge, and Mina and Bo have rolls, every day.

@@ -41,8 +41,12 @@ test "no tile moves as a household with notes is switched, given up, put back an
     tab = cook.client.open_tab("/kitchen")
     if each(false, true) { tab.click("Korean") }
     widths = [320, 332, 360, 375, 390, 768, 1024]
-    tab.resize(320, 800)
-    expect is_shown_whole(tab)
+    for width in widths {
+      tab.resize(width, 800)
+      expect is_shown_whole(tab)
+      expect tab.bounding_box(css(".tiles")).width == tab.bounding_box(css(".morning")).width
+    }
+
     before = places(tab, widths)
 
     tab.click(css("[aria-label*=Dad]:not(.tick):first-child"))

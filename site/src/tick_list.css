@@ -12,7 +12,7 @@
   .heading:has(a) input { flex-basis: 8rem; min-width: 0 }
 }
 
-fieldset { min-width: 0; margin: 0; padding: 0; border: 0 }
+fieldset { display: contents }
 .tiles, .household ul { display: grid; grid-template-columns: repeat(auto-fill, minmax(min(100%, 20rem), 1fr)); gap: .5rem; margin: 0; padding: 0; list-style: none }
 .tiles [data-outcome] { display: flex; align-items: center; margin: 0; border: 1px solid var(--border); border-radius: var(--radius); background: var(--card) }
 

@@ -49,7 +49,7 @@ These are about changes, so they say nothing of data that an older release saved
 - An order rests just when three of its own misses count, and its list of missed days has just the ones that do.
 - A tick, or undoing one, changes nobody else's misses.
 
-**Proved of a wrong tick** (src/undoing.stet): once it's undone, at once or after closing, every portion, that morning's counts and everyone's misses are as they would be if neither had been pressed. That an undo is accepted is only tested.
+**Proved of a wrong tick** (src/undoing.stet): once it's undone, at once or after closing, every portion, that morning's counts and everyone's misses are as they would be if neither had been pressed. That an undo is accepted, and the same when other things happen in between, are only tested.
 
 **Proved of one press for a household:** neither of these changes a portion that's already collected or given up. Each is one change, so a refusal saves nothing.
 - "Tick all" is only accepted if everyone whom it names is waiting. It then ticks off all of them, and changes no other portion. That the page names just those who are shown as waiting is only tested.

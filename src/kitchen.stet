@@ -149,7 +149,8 @@ export mutation mark(
   }
 }
 
-// Whether all that has changed is this portion's status, and its morning's counts with it.
+// Whether this portion's status has changed, with its morning's counts, and no other portion,
+// morning or order has. undoing.stet's proof knows only this of `mark`.
 spec fn has_marked(
   before: State,
   after: State,

@@ -92,7 +92,11 @@ view PotButtons(day: Date, count: Count) {
     >
       <Icon name={icons.minus}/>
     </button>
-    <button class="icon" aria-label="{say(:one_more)}: {@name}" on.click={Server.spares.add(day, count.dish)}>
+    <button
+      class="icon"
+      aria-label="{say(:one_more)}: {@name}"
+      on.click={Server.spares.add(day, count.dish)}
+    >
       <Icon name={icons.plus}/>
     </button>
   </div>

@@ -45,7 +45,11 @@ view MorningSheet(sheet: Sheet) {
     <p class="alert warning">{say(:left_open)}</p>
   }
   if not @is_shut {
-    <div class="morning" class.serving={sheet.stage is :serving} class.keeps-scroll={@was_folded_by_press}>
+    <div
+      class="morning"
+      class.serving={sheet.stage is :serving}
+      class.keeps-scroll={@was_folded_by_press}
+    >
       <Counter sheet={sheet} on.hand_out={fold_list()}/>
       <TickList sheet={sheet} is_asked_for={edit @is_list_asked_for}/>
     </div>
@@ -132,17 +136,17 @@ table Say                               | text: Literal? {
   close_question                        | `Close this morning?`
   close_detail(count: Int, names: Text) | `{count, plural, =0 {Nobody is still waiting to collect.} one {{names} will be marked as missed, and that portion becomes spare.} other {{names} will be marked as missed, and those # portions become spare.}}`
   close_answer                          | `Close it`
-  closing | `Closing the morning…`
+  closing                               | `Closing the morning…`
   call_off                              | `Call off`
   call_off_question                     | `Call off this morning?`
   call_off_detail                       | `It counts as a day when the kitchen was closed, so nobody is marked as missed. This can't be undone.`
   call_off_answer                       | `Call it off`
-  calling_off | `Calling the morning off…`
+  calling_off                           | `Calling the morning off…`
   clear                                 | `Clear the counter`
   clear_question                        | `Put the leftovers away?`
   clear_detail                          | `Visitors will see that breakfast is over, and no more spares can be handed out.`
   clear_answer                          | `Clear it`
-  clearing | `Clearing the counter…`
+  clearing                              | `Clearing the counter…`
 }
 
 Say is translated

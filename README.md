@@ -9,7 +9,7 @@ Standing breakfast orders for a Korean church, in Korean and English. Members ch
 | Volunteers | /kitchen | Run the morning, switch dishes, hand out spares, plan ahead, and look back |
 | Coordinators | /kitchen/settings and /kitchen/people | Set the church's name, time zone and days, and give out roles |
 
-NOTES.md has the rules, what the owner has decided, and the questions that are still open. REVIEWS.md has what reviews found at the time.
+NOTES.md has the rules.
 
 ## Starting it
 
@@ -87,6 +87,15 @@ The number of spares is public, so *how many* missed isn't hidden, and someone w
 - That no tile moves, that a tap just after a change does nothing, and that the screen takes no presses while a morning is being ended. src/tiles.tests and src/ending.tests measure and tap in Chromium.
 
 The Korean hasn't been read by a native speaker, or seen in a Korean font. The mails about accounts are in English only.
+
+## Limits
+- A member can raise the cooking count without bound, by adding people, giving up their portions and removing them.
+- People in line can read the notes on the kitchen's list, although the order form says that only volunteers see them.
+- Overlapping closures aren't kept apart. The later one takes over the days that they share, and reopening it reopens those days.
+- A morning's ticks can't be corrected once it's called off.
+- A closure can't begin on a day that has been called off, so it has to begin the day after.
+- The mail about resting is lost if the mail relay is down for more than a few days.
+- A tap on a tile just after something else has changed it, or may have moved it, is ignored without a message.
 
 ## Reading the code
 - src/state.stet has the saved data, src/rules.stet and src/counts.stet its rules, and src/access.stet who may see it.

@@ -45,7 +45,7 @@ test "a portion can be taken back until it's gone to someone else" {
     ann.take_back(1)
     expect cook.outcome(ann) == :waiting
     ann.give_up(1)
-    cook.client.send(Server.spares.hand_out(march(1), :porridge))
+    cook.hand_out(:porridge)
     expect ann.take_back(1) fails e
       and e.message == "That portion has already gone to someone else."
     expect cook.outcome(ann) == :given_up
@@ -123,8 +123,7 @@ test "an order that rests after today's portion was given up stays at rest" {
     cook.close()
     cook.start()
     expect ann.take_back(4) fails e and e.message.contains("resting")
-    expect cook.client.send(Server.kitchen.mark(ann.id, march(4), :given_up, :collected)) fails e
-      and e.message.contains("resting")
+    expect cook.tick(ann, from: :given_up) fails e and e.message.contains("resting")
     ann.resume()
     ann.take_back(4)
   })
@@ -268,7 +267,7 @@ test "a switch can't take a portion that's kept for someone else, or has been ha
     cook.start()
     if each(false, true) {
       bo.give_up(1)
-      cook.client.send(Server.spares.hand_out(march(1), :rolls))
+      cook.hand_out(:rolls)
     }
 
     expect dad.switch_to(:rolls, 1) fails e and e.message.contains("no spares of that dish")

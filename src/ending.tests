@@ -3,7 +3,6 @@ import test_server
 import test_tabs { BrowserTab, css }
 import server/scenarios { wait }
 import ../share/menu { Dish }
-import ./kitchen
 import ./main { play }
 import ./morning { Stage }
 import ./scenes { Cast, Cook, march, two_households }
@@ -41,7 +40,7 @@ test "if closing is refused, the list works again" {
   play(() => {
     (Cast { cook, bo, .. }, tab) = only_bo_ticked()
     tab.click("Close the morning")
-    cook.client.send(Server.kitchen.mark(bo.id, march(1), :collected, :waiting))
+    cook.undo_tick(bo)
     wait(3s)
     tab.set_network(:late_request(2s))
     tab.click("Close it")

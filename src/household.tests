@@ -9,7 +9,6 @@ import ./orders
 import ./overview
 import ./people
 import ./reports
-import ./sheets
 import ./scenes { Cast, march, next_day, regular, two_households, volunteer }
 import ../share/menu { Choices }
 
@@ -113,11 +112,11 @@ test "a removed person leaves the past as it was, and comes back as they were" {
   play(() => {
     Cast { cook, ann, mina, dad, bo } = two_households()
     for _ in 0..3 { cook.serve([copy ann, copy mina, copy bo]) }
-    wednesday = cook.client.send(Server.sheets.sheet(march(3)))
+    wednesday = cook.on(3).sheet()
     dad.remove()
     expect cook.client.send(Server.reports.orders()).map(it => copy it.name).sorted()
       == ["Ann", "Bo", "Mina"]
-    expect cook.client.send(Server.sheets.sheet(march(3))) == wednesday
+    expect cook.on(3).sheet() == wednesday
     expect dad.resume() fails e and e.message.contains("has been removed")
     expect dad.order(List.filled(7, none)) fails e and e.message.contains("has been removed")
 

@@ -45,7 +45,7 @@ test "a morning that's called off or never started is ignored" {
     (cook, _) = (volunteer(), regular("ann"))
     for _ in 0..2 { cook.serve() }
     cook.start()
-    cook.client.send(Server.kitchen.call_off(march(3)))
+    cook.call_off()
     for _ in 0..2 { next_day() }
     expect cook.cooked() == [1, 0]
     cook.serve()
@@ -58,10 +58,10 @@ test "a forgotten tick can be put right until the next morning starts" {
     (cook, ann) = (volunteer(), regular("ann"))
     for _ in 0..3 { cook.serve() }
     expect cook.cooked() == [0, 0]
-    cook.client.send(Server.kitchen.mark(ann.id, march(3), :waiting, :collected))
+    cook.on(3).tick(ann)
     expect cook.cooked() == [1, 0]
     cook.start()
-    expect cook.client.send(Server.kitchen.mark(ann.id, march(3), :collected, :waiting)) fails e
+    expect cook.on(3).undo_tick(ann) fails e
       and e.message == "Only the latest morning's list can be changed."
   })
 }
@@ -69,15 +69,13 @@ test "a forgotten tick can be put right until the next morning starts" {
 test "a morning is started once, on its own day, after the one before is closed" {
   play(() => {
     cook = volunteer()
-    expect cook.client.send(Server.kitchen.start(march(2))) fails e
-      and e.message == "Only today's morning can be started."
+    expect cook.on(2).start() fails e and e.message == "Only today's morning can be started."
     expect cook.close() fails e and e.message == "That morning hasn't been started."
     cook.start()
     expect cook.start() fails e and e.message == "That morning has already been started."
     next_day()
     expect cook.sheet().day == march(1)
-    expect cook.client.send(Server.kitchen.start(march(2))) fails e
-      and e.message == "Close the earlier morning first."
+    expect cook.on(2).start() fails e and e.message == "Close the earlier morning first."
     cook.close()
     cook.start()
     expect cook.sheet().day == march(2)
@@ -93,7 +91,7 @@ test "nobody is marked as missed whom the closing volunteer wasn't shown" {
     expect cook.outcome(ann) == :waiting
     cook.close()
     expect cook.outcome(ann) == :missed
-    expect cook.client.send(Server.kitchen.mark(ann.id, march(1), :waiting, :given_up)) fails e
+    expect cook.mark(ann, :waiting, :given_up) fails e
       and e.message == "That can't be changed now that the morning is over."
   })
 }

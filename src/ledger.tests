@@ -3,7 +3,6 @@
 import server/scenarios
 import ../share/span { Span }
 import ./away
-import ./kitchen
 import ./main { play }
 import ./overview
 import ./plan
@@ -103,7 +102,7 @@ fn run_morning(cook: Cook, members: [Person], is_due: [Bool], day: Day, date: In
     }
   }
 
-  var to_undo = List<Text>()
+  var to_undo = List<Person>()
   for m, member in members {
     Turn { habit, wrong_tick, .. } = day.turns[m]
     if not is_due[m] or habit is :comes or wrong_tick is :isnt_made { continue }
@@ -112,20 +111,16 @@ fn run_morning(cook: Cook, members: [Person], is_due: [Bool], day: Day, date: In
       from: if habit is :gives_up_early | :gives_up_late { :given_up } else { :waiting },
     )
     if wrong_tick is :undone_after_closing and day.kitchen_does() is :serves {
-      to_undo.push(member.id)
+      to_undo.push(member)
     } else {
-      cook.client.send(Server.kitchen.mark(member.id, march(date), :collected, :waiting))
+      cook.undo_tick(member)
     }
   }
 
-  if day.kitchen_does() is :calls_off {
-    return cook.client.send(Server.kitchen.call_off(march(date)))
-  }
+  if day.kitchen_does() is :calls_off { return cook.call_off() }
 
   cook.close()
-  for id in to_undo {
-    cook.client.send(Server.kitchen.mark(id, march(date), :collected, :waiting))
-  }
+  for member in to_undo { cook.undo_tick(member) }
 
   for (member, habit) in due {
     if habit is :comes_after_closing { cook.tick(member) }

@@ -3,13 +3,11 @@ import test_tabs { BrowserTab, css, role }
 import server/scenarios { becomes_true, wait }
 import ../share/span { Span }
 import ./account { joined }
-import ./kitchen
 import ./main { play }
 import ./plan
 import ./scenes {
   Cast, Person, march, next_day, regular, spares_at_door, two_households, volunteer,
 }
-import ./spares
 
 with scenarios, test_tabs
 
@@ -40,7 +38,7 @@ test "a member gives up a portion, and can take it back until it's gone" {
     tab.click("Give up today's portion")
     tab.set_network(:late_request(2s))
     tab.click("Take it back")
-    cook.client.send(Server.spares.hand_out(march(1), :porridge))
+    cook.hand_out(:porridge)
     wait(10s)
     expect tab.is_visible("That portion has already gone to someone else.")
     expect tab.is_visible("You gave up today's portion") and not tab.is_visible("Take it back")
@@ -187,7 +185,7 @@ test "a member switches a relative's portion and back, and one with no household
     alone = bo.client.open_tab("/")
     alone.click("Switch to porridge")
     expect alone.texts(css("h1")) == ["Rice porridge"] and spares_at_door() == [0, 1]
-    cook.client.send(Server.spares.hand_out(march(1), :rolls))
+    cook.hand_out(:rolls)
     alone.click("Korean")
     expect becomes_true(5s, () => alone.is_disabled("김밥으로 바꾸기"))
     expect alone.is_visible("다른 메뉴에 여분이 있으면 바꾸실 수 있습니다.")
@@ -229,7 +227,7 @@ test "the home screen only offers a switch while a portion is waiting, and is be
     bo.take_back(1)
     match each("closed", "called off", "left open") {
       "closed" => cook.close()
-      "called off" => cook.client.send(Server.kitchen.call_off(march(1)))
+      "called off" => cook.call_off()
       else => next_day()
     }
 

@@ -1,9 +1,7 @@
 import test_tabs { css }
 import server/scenarios
-import ./kitchen
 import ./main { play }
 import ./scenes { march, next_day, regular, volunteer }
-import ./spares
 
 with scenarios, test_tabs
 
@@ -34,15 +32,13 @@ test "the history says where each morning's food went" {
     bo.give_up(1)
     cook.start()
     cook.tick(ann)
-    for _ in 0..2 { cook.client.send(Server.spares.add(march(1), :porridge)) }
+    for _ in 0..2 { cook.one_more(:porridge) }
     cook.close()
-    for _ in 0..3 {
-      cook.client.send(Server.spares.hand_out(march(1), :porridge))
-    }
+    for _ in 0..3 { cook.hand_out(:porridge) }
 
     next_day()
     cook.start()
-    cook.client.send(Server.kitchen.call_off(march(2)))
+    cook.call_off()
     next_day()
     cook.start()
 

@@ -26,8 +26,8 @@ test "a member is also mailed if undoing a wrong tick rests their order" with sc
     for _ in 0..2 { cook.serve() }
     cook.serve([copy ann])
     since = checkpoint()
-    cook.client.send(Server.kitchen.mark(ann.id, march(3), :collected, :waiting))
-    cook.client.send(Server.kitchen.mark(ann.id, march(3), :waiting, :waiting))
+    cook.on(3).undo_tick(ann)
+    cook.on(3).mark(ann, :waiting, :waiting)
     wait(1m)
     expect since.outgoing_calls("MAIL ann@example.com").size == 1
   })
@@ -137,8 +137,8 @@ test "a later mail neither loses one that's held up nor repeats a name in it" wi
     if is_next_closing {
       cook.serve([copy bo])
     } else {
-      cook.client.send(Server.kitchen.mark(mina.id, march(3), :waiting, :collected))
-      cook.client.send(Server.kitchen.mark(mina.id, march(3), :collected, :waiting))
+      cook.on(3).tick(mina)
+      cook.on(3).undo_tick(mina)
     }
 
     set_peer("smtp", :ok)

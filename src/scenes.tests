@@ -15,7 +15,7 @@ import ./overview { Overview }
 import ./people { invited }
 import ./record { Outcome }
 import ./setup
-import ./sheets { Sheet }
+import ./sheets { Line, Sheet }
 import ./spares
 
 pub fn march(day: Int) -> Date { Date.of(2027, 3, day) else panic("March has no such day") }
@@ -85,21 +85,35 @@ pub fn Person.switch_to(self, dish: Dish, day: Int) {
 pub fn Person.give_up_all(self, day: Int) { @client.send(Server.breakfast.give_up_all(march(day))) }
 pub fn Person.resume(self) { @client.send(Server.orders.resume(person_id: @id)) }
 
-// A volunteer, whose steps are all about the morning that the kitchen's screen shows.
-pub data Cook { client: TestClient }
+// A volunteer. Their steps are about the morning that the kitchen's Today shows, unless `day` names
+// another. Each sends what the page would.
+pub data Cook { client: TestClient, day: Date? = none }
 
 pub fn volunteer(name: Str = "vi") -> Cook { Cook { client: invited(name, :volunteer).0 } }
 
-pub fn Cook.sheet(self) -> Sheet { @client.send(Server.sheets.sheet(none)) }
+// The same volunteer, at the screen for that day of March.
+pub fn Cook.on(self, day: Int) -> Cook { Cook { client: @client, day: march(day) } }
+
+pub fn Cook.sheet(self) -> Sheet { @client.send(Server.sheets.sheet(@day)) }
 
 pub fn Cook.start(self) { @client.send(Server.kitchen.start(@sheet().day)) }
 
-pub fn Cook.tick(self, member: Person, from: Status = :waiting) {
-  @client.send(Server.kitchen.mark(member.id, @sheet().day, from, :collected))
+// `from` is the status that the volunteer's screen shows.
+pub fn Cook.mark(self, person: Person, from: Status, to: Status) {
+  sheet = @sheet()
+  dish = line_of(sheet, person)?.dish
+  @client.send(Server.kitchen.mark(person.id, sheet.day, from, to, shown_dish: dish))
 }
 
+pub fn Cook.tick(self, person: Person, from: Status = :waiting) { @mark(person, from, :collected) }
+
+pub fn Cook.undo_tick(self, person: Person) { @mark(person, :collected, :waiting) }
+
 pub fn Cook.tick_all(self, people: [Person]) {
-  @client.send(Server.kitchen.tick_all(@sheet().day, people.map(person => copy person.id)))
+  (sheet, ids) = (@sheet(), people.map(person => copy person.id))
+  shown = sheet.lines.filter(line => ids.has(line.person_id))
+  dishes = Map.of(shown, line => (copy line.person_id, line.dish))
+  @client.send(Server.kitchen.tick_all(sheet.day, ids, shown_dishes: dishes))
 }
 
 pub fn Cook.switch_to(self, dish: Dish, person: Person) {
@@ -107,16 +121,21 @@ pub fn Cook.switch_to(self, dish: Dish, person: Person) {
 }
 
 pub fn Cook.one_more(self, dish: Dish) { @client.send(Server.spares.add(@sheet().day, dish)) }
+pub fn Cook.one_fewer(self, dish: Dish) { @client.send(Server.spares.remove(@sheet().day, dish)) }
+pub fn Cook.hand_out(self, dish: Dish) { @client.send(Server.spares.hand_out(@sheet().day, dish)) }
 
 pub fn Cook.close(self) {
   sheet = @sheet()
   @client.send(Server.kitchen.close(sheet.day, sheet.lines.map(line => copy line.person_id)))
 }
 
-// Runs a whole morning at which these members collect, and goes on to the next day.
+pub fn Cook.call_off(self) { @client.send(Server.kitchen.call_off(@sheet().day)) }
+pub fn Cook.clear(self) { @client.send(Server.kitchen.clear(@sheet().day)) }
+
+// Runs a whole morning at which these people collect, and goes on to the next day.
 pub fn Cook.serve(self, present: [Person] = []) {
   @start()
-  for member in present { @tick(member) }
+  for person in present { @tick(person) }
   @close()
   next_day()
 }
@@ -125,12 +144,11 @@ pub fn Cook.serve(self, present: [Person] = []) {
 pub fn Cook.cooked(self) -> List<Int> { @sheet().counts.map(count => count.cooked) }
 pub fn Cook.spare(self) -> List<Int> { @sheet().counts.map(count => count.spare) }
 
-pub fn Cook.outcome(self, member: Person) -> Outcome? {
-  @sheet().lines.first_where(line => line.person_id == member.id)?.outcome
-}
+pub fn Cook.outcome(self, person: Person) -> Outcome? { line_of(@sheet(), person)?.outcome }
+pub fn Cook.dish(self, person: Person) -> Dish? { line_of(@sheet(), person)?.dish }
 
-pub fn Cook.dish(self, person: Person) -> Dish? {
-  @sheet().lines.first_where(line => line.person_id == person.id)?.dish
+fn line_of(sheet: Sheet, person: Person) -> Line? {
+  sheet.lines.first_where(line => line.person_id == person.id)
 }
 
 pub fn spares_at_door() -> List<Int> {

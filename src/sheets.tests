@@ -332,7 +332,7 @@ test "a called-off morning's list isn't folded, and shows no earlier misses on a
     cook.serve([ann, mina, dad])
     tab = cook.client.open_tab("/kitchen/mornings/2027-03-02")
     cook.start()
-    cook.client.send(Server.kitchen.call_off(march(2)))
+    cook.call_off()
     for _ in 0..2 {
       wait(5s)
       expect tiles(tab) == ["Ann", "Dad", "Mina", "Bo"] and not tab.screen().contains("Missed")
@@ -441,9 +441,9 @@ test "today's screen shows who missed just when a volunteer has asked it to" (da
     for step, deeds in day.deeds {
       match (step, day.is_called_off) {
         (1, _) => cook.start()
-        (2, true) => cook.client.send(Server.kitchen.call_off(march(3)))
+        (2, true) => cook.call_off()
         (2, false) => cook.close()
-        (3, false) => cook.client.send(Server.kitchen.clear(march(3)))
+        (3, false) => cook.clear()
         else => {}
       }
 
@@ -475,9 +475,9 @@ test "no list begins to show misses because time has passed, whatever its stage 
     (cook, _) = two_misses()
     stage = each(Stage.all)
     if stage is not :planned { cook.start() }
-    if stage is :called_off { cook.client.send(Server.kitchen.call_off(march(3))) }
+    if stage is :called_off { cook.call_off() }
     if stage is :closed | :cleared { cook.close() }
-    if stage is :cleared { cook.client.send(Server.kitchen.clear(march(3))) }
+    if stage is :cleared { cook.clear() }
     day = each(none, some(2), some(3), some(4), some(5))
     tab = cook.client.open_tab(
       if day is some(it) { "/kitchen/mornings/{march(it)}" } else { "/kitchen" }
@@ -583,7 +583,7 @@ test "a tile only offers a switch while it's waiting, and today's morning is bei
 
     match each("closed", "called off", "left open") {
       "closed" => cook.close()
-      "called off" => cook.client.send(Server.kitchen.call_off(march(1)))
+      "called off" => cook.call_off()
       else => next_day()
     }
 

@@ -63,7 +63,7 @@ test "five volunteers reach for two spares at once, and just two get one" {
     simulate(only: [], () => {
       cooks = ["vi", "wu", "xi", "yu", "zo"].map(name => volunteer(name))
       cooks[0].start()
-      for _ in 0..2 { cooks[0].client.send(Server.spares.add(march(1), :rolls)) }
+      for _ in 0..2 { cooks[0].one_more(:rolls) }
       handing_out = Server.spares.hand_out(march(1), :rolls)
       replies = tasks.map_index(cooks.size, i => cooks[i].client.post_call(handing_out))
       expect replies.count(reply => reply.status() == 200) == 2
@@ -104,9 +104,7 @@ test "two volunteers who undo the same press only bring back one spare" {
     (cook, _, _) = (volunteer(), regular("ann"), regular("bo"))
     cook.start()
     cook.close()
-    for _ in 0..2 {
-      cook.client.send(Server.spares.hand_out(march(1), :porridge))
-    }
+    for _ in 0..2 { cook.hand_out(:porridge) }
 
     undoing = Server.spares.undo_hand_out(march(1), :porridge, Seen.of(2))
     cook.client.send(undoing)
@@ -139,14 +137,14 @@ test "nothing is handed out before the start, after clearing, or if it's called 
     )
 
     if stage is not :planned { cook.start() }
-    if stage is :called_off { cook.client.send(Server.kitchen.call_off(march(1))) }
+    if stage is :called_off { cook.call_off() }
     if stage is :cleared {
       cook.close()
-      cook.client.send(Server.kitchen.clear(march(1)))
+      cook.clear()
     }
 
     expect anonymous().send(Server.door.board()).service == service
-    expect cook.client.send(Server.spares.hand_out(march(1), :porridge)) fails e
+    expect cook.hand_out(:porridge) fails e
       and e.message == "That morning's food isn't on the counter."
   })
 }
@@ -159,8 +157,8 @@ fn forgotten_tick(is_cleared: Bool = true) -> (Cook, Person) {
   cook.start()
   cook.tick(bo)
   cook.close()
-  cook.client.send(Server.spares.remove(march(3), :porridge))
-  if is_cleared { cook.client.send(Server.kitchen.clear(march(3))) }
+  cook.one_fewer(:porridge)
+  if is_cleared { cook.clear() }
   (cook, ann)
 }
 
@@ -198,11 +196,9 @@ test "two late ticks and a hand-out reach for one added portion at once, and jus
         (["vi", "wu", "xi"].map(name => volunteer(name)), regular("ann"), regular("bo"))
       cooks[0].start()
       cooks[0].close()
-      for _ in 0..2 {
-        cooks[0].client.send(Server.spares.remove(march(1), :porridge))
-      }
+      for _ in 0..2 { cooks[0].one_fewer(:porridge) }
 
-      cooks[0].client.send(Server.spares.add(march(1), :porridge))
+      cooks[0].one_more(:porridge)
       replies = tasks.map_index(cooks.size, i => match i {
         0 => cooks[i].client.post_call(Server.kitchen.mark(ann.id, march(1), :waiting, :collected))
         1 => cooks[i].client.post_call(Server.kitchen.mark(bo.id, march(1), :waiting, :collected))
@@ -225,13 +221,13 @@ test "a correction after the counter is cleared offers nothing to anyone" with t
     expect door.is_visible("Breakfast is over for today") and door.count(css("li")) == 0
     expect anonymous().send(Server.door.board()).spare == 0
     expect not tab.is_visible("Hand out a spare: Rice porridge")
-    expect cook.client.send(Server.spares.hand_out(march(3), :porridge)) fails e
+    expect cook.hand_out(:porridge) fails e
       and e.message == "That morning's food isn't on the counter."
 
     tab.click("One fewer: Rice porridge")
     expect figures(tab, :porridge) == ["0", "0", "0", "0"]
     expect tab.is_disabled("One fewer: Rice porridge")
-    expect cook.client.send(Server.spares.remove(march(3), :porridge)) fails e
+    expect cook.one_fewer(:porridge) fails e
       and e.message == "There are no spares of that dish left."
   })
 }
@@ -245,10 +241,10 @@ test "only a volunteer corrects what was cooked, and not on an older or called-o
     next_day()
     cook.start()
     expect ann.client.send(Server.spares.add(thursday, :porridge)) fails e and e.kind is :forbidden
-    expect cook.client.send(Server.spares.add(wednesday, :porridge)) fails e
+    expect cook.on(3).one_more(:porridge) fails e
       and e.message == "What was cooked can only be corrected until the next morning starts."
-    cook.client.send(Server.kitchen.call_off(thursday))
-    expect cook.client.send(Server.spares.add(thursday, :porridge)) fails e
+    cook.call_off()
+    expect cook.one_more(:porridge) fails e
       and e.message == "That morning's food isn't on the counter."
 
     for day in [wednesday, thursday] {

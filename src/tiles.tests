@@ -8,7 +8,6 @@ import ./main { play }
 import ./morning { Status }
 import ./orders
 import ./scenes { Cast, Cook, Person, march, next_day, regular, two_households, volunteer }
-import ./spares
 
 with scenarios, test_tabs
 
@@ -70,7 +69,7 @@ test "nor does one move while a press is on its way" {
     dad.set_note("No sesame, small bowl please")
     cook.start()
     cook.one_more(:rolls)
-    cook.client.send(Server.spares.hand_out(march(1), :rolls))
+    cook.hand_out(:rolls)
     (tab, widths) =
       (cook.client.open_tab("/kitchen"), List.filled_by(23, i => 320 + 32 * i) + [332])
     before = places(tab, widths)
@@ -219,7 +218,7 @@ test "a tap does nothing just after something else has changed what's under it, 
   set_time_limit(5m)
   play(() => {
     Cast { cook, ann, bo, .. } = two_households()
-    (cy, day, surprise) = (regular("cy"), march(1), each(Surprise.all))
+    (cy, surprise) = (regular("cy"), each(Surprise.all))
     cook.start()
     if surprise is :undone_tick { cook.tick(bo) }
     tab = volunteer("wu").client.open_tab("/kitchen")
@@ -227,7 +226,7 @@ test "a tap does nothing just after something else has changed what's under it, 
     (bos_tile, shown) = (tab.bounding_box("Bo"), tab.texts(css("main")))
     match surprise {
       :tick => cook.tick(bo)
-      :undone_tick => cook.client.send(Server.kitchen.mark(bo.id, day, :collected, :waiting))
+      :undone_tick => cook.undo_tick(bo)
       :longer_note => ann.set_note("No sesame, and a small bowl with a lid to take home, please")
       :new_name => cy.rename("Abe")
       :namesake => _ = cy.add("Ann")

@@ -2,10 +2,8 @@
 import test_tabs { BrowserTab, css }
 import server/scenarios { anonymous, checkpoint, kill, start, wait }
 import ./door
-import ./kitchen
 import ./main { play }
 import ./scenes { Cast, march, next_day, spares_at_door, two_households, volunteer }
-import ./spares
 
 with scenarios, test_tabs
 
@@ -74,7 +72,7 @@ test "so does undoing it after closing and a restart, and a late tick can put th
     press_bo(tab)
     expect cook.outcome(bo) == :given_up and bo.overview().missed.size == 2
 
-    cook.client.send(Server.spares.hand_out(march(3), :rolls))
+    cook.hand_out(:rolls)
     press_bo(tab)
     expect tab.has_text(css("body"), "That portion has already gone to someone else.")
     wait(1m)
@@ -96,10 +94,10 @@ test "a portion that was taken back before its tick is a miss once that's undone
     expect cook.outcome(bo) == :missed and bo.overview().is_resting
     expect since.outgoing_calls("MAIL bo@example.com").size == 1
 
-    expect cook.client.send(Server.kitchen.mark(bo.id, march(3), :waiting, :given_up)) fails e
+    expect cook.mark(bo, :waiting, :given_up) fails e
       and e.message == "That can't be changed now that the morning is over."
     press_bo(tab)
-    expect cook.client.send(Server.kitchen.mark(bo.id, march(3), :collected, :given_up)) fails e
+    expect cook.mark(bo, :collected, :given_up) fails e
       and e.message == "That can't be changed now that the morning is over."
     expect cook.outcome(bo) == :collected
   })

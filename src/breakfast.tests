@@ -1,9 +1,11 @@
 import tasks
 import test_tabs
 import server/scenarios { anonymous }
-import ./door
 import ./main { play }
-import ./scenes { Cast, march, next_day, regular, spares_at_door, two_households, volunteer }
+import ./scenes {
+  Cast, door_total, households_on_wednesday, march, next_day, regular, spares_at_door,
+  two_households, volunteer,
+}
 import ./spares
 import ./kitchen
 
@@ -25,7 +27,7 @@ test "a portion that's given up is cooked and spare, before the start or after i
 test "a day that's given up is neither a miss nor a fresh start" {
   play(() => {
     (cook, ann) = (volunteer(), regular("ann"))
-    for _ in 0..2 { cook.serve() }
+    cook.serve_twice()
     ann.give_up(3)
     cook.serve()
     expect cook.cooked() == [1, 0]
@@ -116,7 +118,7 @@ test "it's too late to give up a portion that's collected, missed or yesterday's
 test "an order that rests after today's portion was given up stays at rest" {
   play(() => {
     (cook, ann) = (volunteer(), regular("ann"))
-    for _ in 0..2 { cook.serve() }
+    cook.serve_twice()
     cook.start()
     next_day()
     ann.give_up(4)
@@ -131,20 +133,10 @@ test "an order that rests after today's portion was given up stays at rest" {
 
 // ## Giving up all of a household's
 
-// Dad alone has missed Monday and Tuesday.
-fn wednesday() -> Cast {
-  cast = two_households()
-  for _ in 0..2 {
-    cast.cook.serve([copy cast.ann, copy cast.mina, copy cast.bo])
-  }
-
-  cast
-}
-
 test "giving up all while serving leaves what's collected, and changes nobody's misses"
     with test_tabs {
   play(() => {
-    Cast { cook, ann, mina, dad, bo } = wednesday()
+    Cast { cook, ann, mina, dad, bo } = households_on_wednesday(:dad)
     cook.start()
     cook.tick(ann)
     cook.tick(bo)
@@ -161,7 +153,7 @@ test "giving up all while serving leaves what's collected, and changes nobody's 
 
 test "giving up all before the start makes spare just what was due" {
   play(() => {
-    Cast { cook, ann, mina, .. } = wednesday()
+    Cast { cook, ann, mina, .. } = households_on_wednesday(:dad)
     _ = ann.add("Abe")
     ann.orders_for("Eun", :rolls).remove()
     if each(false, true) { mina.give_up(3) }
@@ -174,7 +166,7 @@ test "giving up all before the start makes spare just what was due" {
 
 test "giving up all is refused after closing, or for another day" {
   play(() => {
-    Cast { cook, ann, dad, .. } = wednesday()
+    Cast { cook, ann, dad, .. } = households_on_wednesday(:dad)
     expect ann.give_up_all(each(2, 4)) fails e
       and e.message == "That isn't today's breakfast any more."
     cook.start()
@@ -207,7 +199,7 @@ test "if all are given up just as all are ticked, the household's portions go on
 
 test "a switch leaves the misses as they were, and the portion is missed as its new dish" {
   play(() => {
-    Cast { cook, ann, mina, dad, bo } = wednesday()
+    Cast { cook, ann, mina, dad, bo } = households_on_wednesday(:dad)
     cook.start()
     bo.give_up(3)
     if each(false, true) { dad.switch_to(:rolls, 3) } else { cook.switch_to(:rolls, dad) }
@@ -215,7 +207,7 @@ test "a switch leaves the misses as they were, and the portion is missed as its 
     cook.tick_all([ann, mina])
     cook.close()
     expect dad.overview().is_resting and cook.spare() == [1, 1]
-    expect anonymous().send(Server.door.board()).spare == 2
+    expect door_total() == 2
     cook.tick(dad)
     expect cook.spare() == [1, 0] and dad.overview().missed.is_empty()
   })

@@ -5,8 +5,7 @@ import server/scenarios { wait }
 import ../share/menu { Dish }
 import ./main { play }
 import ./morning { Stage }
-import ./scenes { Cast, Cook, march, two_households }
-import ./tiles { tap_at }
+import ./scenes { Cast, Cook, Trouble, tap_at, two_households }
 
 with scenarios, test_tabs
 
@@ -57,8 +56,6 @@ table Ending  | button: Str         | answer: Str   | message: Str              
   clearing    | "Clear the counter" | "Clear it"    | "Clearing the counter…"    | :cleared
 }
 
-type Trouble = slow_request | slow_reply | lost_reply | outage
-
 // All that a tap could change.
 fn Cook.served(self) -> (List<Bool>, List<(Int, Int)>) {
   sheet = @sheet()
@@ -84,13 +81,7 @@ test "until the answer comes, the screen says that it's working, and no tap or k
     (before, buttons) = (cook.served(), tab.bounding_boxes(css(".tiles button, .counter button")))
 
     tab.click(ending.button)
-    match trouble {
-      :slow_request => tab.set_network(:late_request(2s))
-      :slow_reply => tab.set_network(:late_reply(2s))
-      :lost_reply => tab.set_network(:lost_reply(test_server.every_time))
-      :outage => tab.set_network(:offline)
-    }
-
+    trouble.begin(tab, delay: 2s, replies_lost: test_server.every_time)
     tab.click(ending.answer)
     wait(1s)
     for key in ["escape", "escape", "escape", "tab", "enter", "tab", "space"] { tab.press(key) }

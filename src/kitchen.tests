@@ -30,11 +30,11 @@ test "the count follows the orders until the morning starts, and is then fixed" 
 test "an order leaves the count after its third miss in a row, and not before" {
   play(() => {
     (cook, ann, bo) = (volunteer(), regular("ann"), regular("bo", :rolls))
-    for _ in 0..2 { cook.serve() }
+    cook.serve_twice()
     expect cook.cooked() == [1, 1]
     cook.serve([bo])
     expect cook.cooked() == [0, 1]
-    for _ in 0..2 { cook.serve() }
+    cook.serve_twice()
     cook.start()
     expect cook.cooked() == [0, 1] and cook.outcome(ann) is none
   })
@@ -43,7 +43,7 @@ test "an order leaves the count after its third miss in a row, and not before" {
 test "a morning that's called off or never started is ignored" {
   play(() => {
     (cook, _) = (volunteer(), regular("ann"))
-    for _ in 0..2 { cook.serve() }
+    cook.serve_twice()
     cook.start()
     cook.call_off()
     for _ in 0..2 { next_day() }

@@ -82,7 +82,7 @@ test "only resuming wakes a resting order, which then has three more chances" wi
 test "two misses can't be wiped out by resuming early" with scenarios {
   play(() => {
     (cook, ann) = (volunteer(), regular("ann"))
-    for _ in 0..2 { cook.serve() }
+    cook.serve_twice()
     expect ann.resume() fails e and e.message == "Your order isn't resting."
     cook.serve()
     expect cook.cooked() == [0, 0]

@@ -106,7 +106,7 @@ test "a member switches to Korean, and is refused in Korean too" {
 
 // ## Households
 
-pub fn today(tab: BrowserTab) -> List<Text> {
+fn today(tab: BrowserTab) -> List<Text> {
   tab.texts(css(".household-today li :is(b, small)")).chunks(2).map(row => row.join(": "))
 }
 

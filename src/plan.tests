@@ -53,7 +53,7 @@ test "a closed day is neither a miss nor a fresh start" {
   play(() => {
     (cook, _) = (volunteer(), regular("ann"))
     cook.client.send(Server.plan.close_kitchen(days(3, 4), ""))
-    for _ in 0..2 { cook.serve() }
+    cook.serve_twice()
     for _ in 0..2 { next_day() }
     expect cook.cooked() == [1, 0]
     cook.serve()

@@ -51,7 +51,7 @@ fn pry(outsider: Person, day: Int, about: [Person]) {
 // Returns a volunteer, Ann, Bo and Cy, at the start of the third morning. So far none has come.
 fn third_morning(bos_dish: Dish) -> (Cook, Person, Person, Person) {
   (cook, ann, bo, cy) = (volunteer(), regular("ann"), regular("bo", bos_dish), regular("cy"))
-  for _ in 0..2 { cook.serve() }
+  cook.serve_twice()
   cook.start()
   (cook, ann, bo, cy)
 }
@@ -111,7 +111,7 @@ test "nobody else can tell which of a household missed, or that a relative's nam
   two_worlds.run(play, worlds => {
     Cast { cook, ann, mina, dad, bo } = two_households()
     eun = bo.orders_for("Eun", :rolls)
-    for _ in 0..2 { cook.serve() }
+    cook.serve_twice()
     cook.start()
     _ = worlds.secretly_either(
       owner: if is_secret_a_name { copy ann.client } else { copy cook.client },

@@ -1,7 +1,7 @@
 import test_tabs { css }
 import server/scenarios
 import ./main { play }
-import ./scenes { march, next_day, regular, volunteer }
+import ./scenes { next_day, regular, volunteer }
 
 with scenarios, test_tabs
 
@@ -10,7 +10,7 @@ test "volunteers see each order's days, and who is missing or resting" {
     (cook, _, bo, ann) = (volunteer(), regular("cy"), regular("bo"), regular("ann", :rolls))
     regular("di").order(List.filled(7, none))
     cook.serve([copy ann, copy bo])
-    for _ in 0..2 { cook.serve([copy ann]) }
+    cook.serve_twice([copy ann])
     ann.order([none, :rolls, none, none, none, none, :porridge])
 
     tab = cook.client.open_tab("/kitchen/orders")

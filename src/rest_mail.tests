@@ -9,11 +9,11 @@ test "a member is mailed once when their order rests, and nobody else is" with s
   play(() => {
     (cook, _, bo) = (volunteer(), regular("ann"), regular("bo"))
     since = checkpoint()
-    for _ in 0..2 { cook.serve() }
+    cook.serve_twice()
     wait(1m)
     expect since.outgoing_calls("MAIL").is_empty()
 
-    for _ in 0..2 { cook.serve([copy bo]) }
+    cook.serve_twice([copy bo])
     wait(1m)
     expect since.outgoing_calls("MAIL").size == 1
     expect since.outgoing_calls("MAIL ann@example.com")[0].contains("https://app.example")
@@ -23,7 +23,7 @@ test "a member is mailed once when their order rests, and nobody else is" with s
 test "a member is also mailed if undoing a wrong tick rests their order" with scenarios {
   play(() => {
     (cook, ann) = (volunteer(), regular("ann"))
-    for _ in 0..2 { cook.serve() }
+    cook.serve_twice()
     cook.serve([copy ann])
     since = checkpoint()
     cook.on(3).undo_tick(ann)
@@ -36,7 +36,7 @@ test "a member is also mailed if undoing a wrong tick rests their order" with sc
 test "a mail that was held up isn't sent once the member has been ticked off" with scenarios {
   play(() => {
     (cook, ann) = (volunteer(), regular("ann"))
-    for _ in 0..2 { cook.serve() }
+    cook.serve_twice()
     since = checkpoint()
     set_peer("smtp", :down)
     cook.start()
@@ -58,7 +58,7 @@ test "after an outage, one mail goes just if a rest began and hasn't ended" (
   set_time_limit(120s)
   play(() => {
     (cook, ann) = (volunteer(), regular("ann"))
-    for _ in 0..2 { cook.serve() }
+    cook.serve_twice()
     cook.serve([copy ann])
     var was_resting = false
     for steps in outages {
@@ -110,7 +110,7 @@ test "a closing sends each member one mail, which names all of theirs who began 
 test "a mail that was held up names only those who are still resting" with scenarios {
   play(() => {
     Cast { cook, ann, mina, dad, bo } = two_households()
-    for _ in 0..2 { cook.serve([copy ann, copy bo]) }
+    cook.serve_twice([copy ann, copy bo])
     since = checkpoint()
     set_peer("smtp", :down)
     cook.serve([copy ann, copy bo])

@@ -1,9 +1,10 @@
 // What the scenes share. Each begins on Monday, March 1, 2027, in the church's time zone too.
 import calls { Edit }
+import test_tabs { BoundingBox, BrowserTab, css }
 import time { Date }
 import server/scenarios { TestClient, anonymous, move_clock }
 import ../share/church { Church }
-import ../share/menu { Choices, Dish, Week }
+import ../share/menu { Choices, Dish, Note, Week }
 import ./account { signed_in }
 import ./breakfast
 import ./door
@@ -31,6 +32,8 @@ pub fn set_up(change: fn(edit Church)) {
   _ = coordinator.send(Server.setup.save(Edit.of(saved, changed)))
 }
 
+// ## Members and their relatives
+
 // A member or one of their relatives. The client is the member's.
 pub data Person { client: TestClient, id: Text }
 
@@ -45,6 +48,11 @@ pub fn regular(name: Str, dish: Dish = :porridge) -> Person {
 pub fn Person.order(self, week: Week) {
   saved = @client.send(Server.orders.mine(person_id: @id))
   _ = @client.send(Server.orders.save(Edit.of(saved, Choices { ..saved, week }), person_id: @id))
+}
+
+pub fn Person.set_note(self, note: Note) {
+  saved = @client.send(Server.orders.mine(person_id: @id))
+  _ = @client.send(Server.orders.save(Edit.of(saved, Choices { ..saved, note }), person_id: @id))
 }
 
 pub fn Person.rename(self, name: Str) {
@@ -84,6 +92,8 @@ pub fn Person.switch_to(self, dish: Dish, day: Int) {
 
 pub fn Person.give_up_all(self, day: Int) { @client.send(Server.breakfast.give_up_all(march(day))) }
 pub fn Person.resume(self) { @client.send(Server.orders.resume(person_id: @id)) }
+
+// ## Volunteers
 
 // A volunteer. Their steps are about the morning that the kitchen's Today shows, unless `day` names
 // another. Each sends what the page would.
@@ -140,6 +150,11 @@ pub fn Cook.serve(self, present: [Person] = []) {
   next_day()
 }
 
+// Whoever isn't present then has two misses, and is one short of resting.
+pub fn Cook.serve_twice(self, present: [Person] = []) {
+  for _ in 0..2 { @serve(present) }
+}
+
 // These give a number for porridge, and then one for rolls.
 pub fn Cook.cooked(self) -> List<Int> { @sheet().counts.map(count => count.cooked) }
 pub fn Cook.spare(self) -> List<Int> { @sheet().counts.map(count => count.spare) }
@@ -151,9 +166,15 @@ fn line_of(sheet: Sheet, person: Person) -> Line? {
   sheet.lines.first_where(line => line.person_id == person.id)
 }
 
+// ## The door
+
 pub fn spares_at_door() -> List<Int> {
   anonymous().send(Server.door.board()).by_dish.map(it => it.count)
 }
+
+pub fn door_total() -> Int { anonymous().send(Server.door.board()).spare }
+
+// ## Where a scene begins
 
 pub data Cast { cook: Cook, ann: Person, mina: Person, dad: Person, bo: Person }
 
@@ -169,4 +190,56 @@ pub fn two_households() -> Cast {
     ann,
     bo,
   }
+}
+
+pub type Absentee = dad | bo
+
+// The two households on Wednesday, before the start. One person has missed Monday and Tuesday.
+pub fn households_on_wednesday(absent: Absentee) -> Cast {
+  cast = two_households()
+  other = if absent is :dad { cast.bo } else { cast.dad }
+  cast.cook.serve_twice([copy cast.ann, copy cast.mina, copy other])
+  cast
+}
+
+pub data Pair { cook: Cook, ann: Person, bo: Person }
+
+// The same Wednesday with no relatives. Ann has missed her porridge, and Bo has had his rolls.
+pub fn pair_on_wednesday() -> Pair {
+  (cook, ann, bo) = (volunteer(), regular("ann"), regular("bo", :rolls))
+  ann.rename("Ann")
+  bo.rename("Bo")
+  cook.serve_twice([copy bo])
+  Pair { cook, ann, bo }
+}
+
+// ## The page
+
+// A dish's numbers on the kitchen's screen, in the order that they're shown.
+pub fn figures(tab: BrowserTab, dish: Dish) -> List<Text> {
+  tab.texts(css("[data-dish={dish.name}] dd"))
+}
+
+// The names on the kitchen's list.
+pub fn tiles(tab: BrowserTab) -> List<Text> { tab.texts(css(".tiles strong")) }
+
+// Taps whatever is there by now, as a finger would. An open dialog has the whole window.
+pub fn tap_at(tab: BrowserTab, place: BoundingBox) {
+  front = css(if tab.count(css("dialog[open]")) > 0 { "dialog[open]" } else { "html" })
+  corner = tab.bounding_box(front)
+  (x, y) = (place.x + place.width / 2.0, place.y + place.height / 2.0)
+  tab.finger_down(front, x - corner.x, y - corner.y)
+  tab.finger_up()
+}
+
+// What can go wrong with a tab's requests.
+pub type Trouble = slow_request | slow_reply | lost_reply | outage
+
+pub fn Trouble.begin(self, tab: BrowserTab, delay: Duration, replies_lost: Int) {
+  tab.set_network(match self {
+    :slow_request => :late_request(delay)
+    :slow_reply => :late_reply(delay)
+    :lost_reply => :lost_reply(replies_lost)
+    :outage => :offline
+  })
 }

@@ -1,22 +1,18 @@
 // The volunteers' screen for a morning.
 import test_tabs { BrowserTab, css }
-import server/scenarios { anonymous, becomes_true, move_clock, wait }
+import server/scenarios { becomes_true, move_clock, wait }
 import ./account { signed_in }
-import ./door
 import ./main { play }
 import ./morning { Stage }
 import ./orders
 import ./record { Entry }
 import ./scenes {
-  Cast, Cook, Person, march, next_day, regular, set_up, spares_at_door, two_households, volunteer,
+  Cast, Cook, Pair, figures, march, next_day, pair_on_wednesday, regular, set_up, spares_at_door,
+  tiles, two_households, volunteer,
 }
 import ./spares
 
 with scenarios, test_tabs
-
-pub fn figures(tab: BrowserTab, dish: Dish) -> List<Text> {
-  tab.texts(css("[data-dish={dish.name}] dd"))
-}
 
 test "a volunteer starts a morning, ticks people off and closes it" {
   play(() => {
@@ -119,8 +115,6 @@ test "a morning that was left open comes first, and can be called off" {
 
 // ## Households
 
-fn tiles(tab: BrowserTab) -> List<Text> { tab.texts(css(".tiles strong")) }
-
 test "a household is listed together, with its member first, and says whose it is" {
   play(() => {
     Cast { cook, ann, .. } = two_households()
@@ -184,7 +178,7 @@ test "one press ticks off those of a household who are waiting, and each can be 
     tab.click("Tick all: Ann and Dad (with Ann)")
     expect [ann, dad, mina, bo].map(it => cook.outcome(it))
       == [:collected, :collected, :given_up, :waiting]
-    expect anonymous().send(Server.door.board()).by_dish.map(it => it.count) == [0, 1]
+    expect spares_at_door() == [0, 1]
     tab.click("Dad (with Ann)")
     expect [ann, dad].map(it => cook.outcome(it)) == [:collected, :waiting]
     expect not tab.screen().contains("Tick all")
@@ -235,15 +229,6 @@ test "while serving, a phone shows the search and the first tile, and a tick mov
 
 // ## Who missed
 
-// Ann has missed Monday and Tuesday, and Bo has come. It's Wednesday, before the start.
-fn two_misses() -> (Cook, Person) {
-  (cook, ann, bo) = (volunteer(), regular("ann"), regular("bo", :rolls))
-  ann.rename("Ann")
-  bo.rename("Bo")
-  for _ in 0..2 { cook.serve([copy bo]) }
-  (cook, bo)
-}
-
 fn is_folded(tab: BrowserTab) -> Bool {
   screen = tab.screen()
   tab.is_visible("Show the list")
@@ -252,7 +237,7 @@ fn is_folded(tab: BrowserTab) -> Bool {
 
 test "closing folds the list on every screen, and it opens only where it's asked for" {
   play(() => {
-    (cook, bo) = two_misses()
+    Pair { cook, bo, .. } = pair_on_wednesday()
     cook.start()
     cook.tick(bo)
     (first, second) =
@@ -282,7 +267,7 @@ test "closing folds the list on every screen, and it opens only where it's asked
 
 test "a tick is corrected on the opened list, which has to be asked for on a later day too" {
   play(() => {
-    (cook, bo) = two_misses()
+    Pair { cook, bo, .. } = pair_on_wednesday()
     cook.start()
     cook.close()
     tab = cook.client.open_tab("/kitchen/mornings/2027-03-03")
@@ -343,7 +328,7 @@ test "a called-off morning's list isn't folded, and shows no earlier misses on a
 
 test "the list folds as soon as a spare is asked for, even if the server can't be reached" {
   play(() => {
-    (cook, _) = two_misses()
+    cook = pair_on_wednesday().cook
     cook.start()
     cook.close()
     tab = cook.client.open_tab("/kitchen")
@@ -356,7 +341,7 @@ test "the list folds as soon as a spare is asked for, even if the server can't b
 
 test "the question at closing goes away if another volunteer closes first" {
   play(() => {
-    (cook, _) = two_misses()
+    cook = pair_on_wednesday().cook
     cook.start()
     tab = volunteer("wu").client.open_tab("/kitchen")
     tab.click("Close the morning")
@@ -367,7 +352,7 @@ test "the question at closing goes away if another volunteer closes first" {
 
 test "if the time zone moves today back, the later list stays folded, and only it is corrected" {
   play(() => {
-    (cook, _) = two_misses()
+    cook = pair_on_wednesday().cook
     cook.start()
     cook.close()
     move_clock(12h)  // It's now dawn on Thursday in Seoul, and still Wednesday in Toronto.
@@ -388,7 +373,7 @@ test "if the time zone moves today back, the later list stays folded, and only i
 
 test "before the start, today's list shows no misses, though other screens do" {
   play(() => {
-    tab = two_misses().0.client.open_tab("/kitchen")
+    tab = pair_on_wednesday().cook.client.open_tab("/kitchen")
     expect tab.texts(css(".tiles strong")) == ["Ann", "Bo"] and not tab.screen().contains("Missed")
     tab.visit("/kitchen/orders")
     expect tab.texts(css("tbody .badge")) == ["Missed 2 in a row", "Active"]
@@ -434,7 +419,7 @@ fn attempt(deed: Deed, tab: BrowserTab, other: Cook, edit is_asked_for: Bool) {
 test "today's screen shows who missed just when a volunteer has asked it to" (day: Wednesday) {
   set_time_limit(5m)
   play(() => {
-    (cook, _) = two_misses()
+    cook = pair_on_wednesday().cook
     address = if day.has_date_in_address { "/kitchen/mornings/2027-03-03" } else { "/kitchen" }
     tab = volunteer("wu").client.open_tab(address)
     var is_asked_for = false
@@ -472,7 +457,7 @@ fn shows_a_miss(tab: BrowserTab) -> Bool {
 test "no list begins to show misses because time has passed, whatever its stage and address" {
   set_time_limit(120s)
   play(() => {
-    (cook, _) = two_misses()
+    cook = pair_on_wednesday().cook
     stage = each(Stage.all)
     if stage is not :planned { cook.start() }
     if stage is :called_off { cook.call_off() }

@@ -6,9 +6,9 @@ import ./kitchen
 import ./main { play }
 import ./overview
 import ./scenes {
-  Cast, Cook, Person, march, next_day, regular, spares_at_door, two_households, volunteer,
+  Cast, Cook, Pair, Person, Trouble, door_total, figures, march, next_day, pair_on_wednesday,
+  regular, spares_at_door, two_households, volunteer,
 }
-import ./sheets { figures }
 
 with scenarios
 
@@ -152,8 +152,7 @@ test "nothing is handed out before the start, after clearing, or if it's called 
 // Ann has missed Monday and Tuesday. She came on Wednesday, but wasn't ticked off, and after
 // closing the pot was found to be empty. It's still Wednesday.
 fn forgotten_tick(is_cleared: Bool = true) -> (Cook, Person) {
-  (cook, ann, bo) = (volunteer(), regular("ann"), regular("bo", :rolls))
-  for _ in 0..2 { cook.serve([copy bo]) }
+  Pair { cook, ann, bo } = pair_on_wednesday()
   cook.start()
   cook.tick(bo)
   cook.close()
@@ -171,7 +170,7 @@ test "a forgotten tick is put right on a later day, though nothing was left over
     tab = cook.client.open_tab("/kitchen/history")
     tab.click("Wednesday, March 3, 2027")
     tab.click("Show the list")
-    tab.click("ann")
+    tab.click("Ann")
     expect tab.is_visible(
       "That portion has already gone to someone else. "
         + "If they did collect it, add one to what was cooked first."
@@ -180,7 +179,7 @@ test "a forgotten tick is put right on a later day, though nothing was left over
     tab.click("One more: Rice porridge")
     expect not tab.is_visible("Hand out a spare: Rice porridge")
     expect not tab.is_visible("Undo: Rice porridge")
-    tab.click("ann")
+    tab.click("Ann")
     expect figures(tab, :porridge) == ["1", "1", "0", "0"]
 
     mine = ann.client.send(Server.overview.mine())
@@ -219,7 +218,7 @@ test "a correction after the counter is cleared offers nothing to anyone" with t
     expect figures(tab, :porridge) == ["1", "0", "0", "1"]
     wait(5s)
     expect door.is_visible("Breakfast is over for today") and door.count(css("li")) == 0
-    expect anonymous().send(Server.door.board()).spare == 0
+    expect door_total() == 0
     expect not tab.is_visible("Hand out a spare: Rice porridge")
     expect cook.hand_out(:porridge) fails e
       and e.message == "That morning's food isn't on the counter."
@@ -299,22 +298,19 @@ table Pause | time: Duration {
   long      | 700ms
 }
 
-type Trouble = slow_request | slow_reply | lost_reply
+// A press that's made during an outage may never arrive.
+type PassingTrouble = Trouble where it is not :outage
 
 data Press { button: Counting, pause: Pause }
 
 test "the counts follow every press in turn, however quick, on a bad network" (
   presses: [Press; 6],
-  trouble: Trouble,
+  trouble: PassingTrouble,
 ) with test_tabs {
   set_time_limit(120s)
   play(() => {
     tab = two_spare_rolls().cook.client.open_tab("/kitchen")
-    tab.set_network(match trouble {
-      :slow_request => :late_request(1.5s)
-      :slow_reply => :late_reply(1.5s)
-      :lost_reply => :lost_reply(1)
-    })
+    trouble.begin(tab, delay: 1.5s, replies_lost: 1)
 
     var cooked = 2, handed_out = 0
     for Press { button, pause } in presses {

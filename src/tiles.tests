@@ -1,13 +1,11 @@
 // The list's tiles stay where they are, so that a tap lands on whom it was aimed at.
-import calls { Edit }
 import test_tabs { BoundingBox, BrowserTab, css }
 import server/scenarios { becomes_true, wait }
-import ../share/menu { Choices, Dish, Note }
+import ../share/menu { Dish }
 import ./kitchen
 import ./main { play }
 import ./morning { Status }
-import ./orders
-import ./scenes { Cast, Cook, Person, march, next_day, regular, two_households, volunteer }
+import ./scenes { Cast, Cook, Person, march, next_day, regular, tap_at, two_households, volunteer }
 
 with scenarios, test_tabs
 
@@ -18,11 +16,6 @@ fn places(tab: BrowserTab, widths: [Int]) -> List<(Int, List<BoundingBox>)> {
     boxes = tab.bounding_boxes(css("html, [data-outcome]"))
     (width, boxes[1..].map(box => BoundingBox { ..box, y: box.y - boxes[0].y }))
   })
-}
-
-fn Person.set_note(self, note: Note) {
-  saved = @client.send(Server.orders.mine(person_id: @id))
-  _ = @client.send(Server.orders.save(Edit.of(saved, Choices { ..saved, note }), person_id: @id))
 }
 
 test "no tile moves as a household with notes is switched, given up, put back and ticked" {
@@ -186,15 +179,6 @@ fn expect_still(tab: BrowserTab, width: Width, cook: Cook, people: [Person], cha
 }
 
 // ## Changes that can't be hidden
-
-// Taps whatever is there by now, as a finger would. An open dialog has the whole window.
-pub fn tap_at(tab: BrowserTab, place: BoundingBox) {
-  front = css(if tab.count(css("dialog[open]")) > 0 { "dialog[open]" } else { "html" })
-  corner = tab.bounding_box(front)
-  (x, y) = (place.x + place.width / 2.0, place.y + place.height / 2.0)
-  tab.finger_down(front, x - corner.x, y - corner.y)
-  tab.finger_up()
-}
 
 test "of two volunteers who reach for the same tile, the second doesn't undo the first's tick" {
   set_time_limit(5m)

@@ -1,9 +1,10 @@
 // Undoing a tick that was made by mistake.
 import test_tabs { BrowserTab, css }
-import server/scenarios { anonymous, checkpoint, kill, start, wait }
-import ./door
+import server/scenarios { checkpoint, kill, start, wait }
 import ./main { play }
-import ./scenes { Cast, march, next_day, spares_at_door, two_households, volunteer }
+import ./scenes {
+  Cast, door_total, households_on_wednesday, march, next_day, spares_at_door, volunteer,
+}
 
 with scenarios, test_tabs
 
@@ -12,18 +13,15 @@ type GivingUp = before_the_start | from_home | by_phone
 // Bo alone has missed Monday and Tuesday. It's Wednesday, Ann's household is ticked off, and Bo has
 // given up his rolls.
 fn given_up_wednesday(how: GivingUp = :from_home) -> Cast {
-  cast = two_households()
-  (cook, household) = (cast.cook, [copy cast.ann, copy cast.mina, copy cast.dad])
-  for _ in 0..2 { cook.serve(household) }
+  cast = households_on_wednesday(:bo)
+  cook = cast.cook
   if how is :before_the_start { cast.bo.give_up(3) }
   cook.start()
-  cook.tick_all(household)
+  cook.tick_all([copy cast.ann, copy cast.mina, copy cast.dad])
   if how is :from_home { cast.bo.give_up(3) }
   if how is :by_phone { cook.client.open_tab("/kitchen").click("Not coming: Bo") }
   cast
 }
-
-fn door_total() -> Int { anonymous().send(Server.door.board()).spare }
 
 // It waits first, so that this isn't taken for half of a double press.
 fn press_bo(tab: BrowserTab) {

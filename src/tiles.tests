@@ -2,6 +2,7 @@
 import test_tabs { BoundingBox, BrowserTab, css }
 import server/scenarios { becomes_true, wait }
 import ../share/menu { Dish }
+import ./account { signed_in }
 import ./kitchen
 import ./main { play }
 import ./morning { Status }
@@ -77,6 +78,63 @@ test "nor does one move while a press is on its way" {
     // The list works again as soon as this is declined or refused.
     tab.click("Close the morning")
     expect places(tab, widths) == before
+  })
+}
+
+// ## On a phone
+
+test "while serving, a phone shows the search and the first tile, and a tick moves no tile" {
+  set_time_limit(5m)
+  play(() => {
+    Cast { cook, ann, .. } = two_households()
+    for i in 0..6 { _ = ann.orders_for("Yun {i}", :rolls) }
+    cook.start()
+    if each(false, true) { next_day() }  // A morning that's left open has a warning too.
+
+    // A coordinator who hasn't chosen the settings is told so, above everything else.
+    tab = signed_in("admin").open_tab("/kitchen")
+    is_korean = each(false, true)
+    if is_korean { tab.click("Korean") }
+    tab.resize(390, 800)
+    fold = tab.bounding_box(css(".shell > header nav")).y  // The links are along the bottom.
+    places = tab.bounding_boxes(css(".tiles [data-outcome]"))
+    for box in [tab.bounding_box(css("input[type=search]")), places[0]] {
+      expect 0 < box.y and box.y + box.height <= fold < 800
+    }
+
+    tab.click(css(".household header button"))
+    expect tab.count(css("[data-outcome=collected]")) == 9
+    expect tab.bounding_boxes(css(".tiles [data-outcome]")) == places
+
+    tab.click(if is_korean { "수량과 여분" } else { "Counts and spares" })
+    expect becomes_true(5s, () => 0 <= tab.bounding_box(css("[data-dish=porridge]")).y < 400)
+  })
+}
+
+test "on a phone, the tick is the largest thing on a tile, and a switch moves no tile" {
+  set_time_limit(5m)
+  play(() => {
+    Cast { cook, bo, .. } = two_households()
+    bo.rename("Ann")  // Namesakes' tiles have an address too.
+    cook.start()
+    cook.one_more(:rolls)
+    tab = cook.client.open_tab("/kitchen")
+    if each(false, true) { tab.click("Korean") }
+    for width in [320, 360, 390] {
+      tab.resize(width, 800)
+      others = tab.bounding_boxes(css(".requests button"))
+      expect others.size == 8 and not tab.overflows_horizontally(css(".tiles"))
+      for tick in tab.bounding_boxes(css(".tick")) {
+        expect others.all(it => it.width < tick.width and it.height < tick.height)
+      }
+
+      places = tab.bounding_boxes(css(".tiles [data-outcome]"))
+      spares = cook.spare()
+      tab.click(css(".requests [aria-label*=Dad]:first-child"))
+      expect cook.spare() == spares.reversed()
+      expect tab.bounding_boxes(css(".tiles [data-outcome]")) == places
+      wait(1s)
+    }
   })
 }
 

@@ -93,6 +93,30 @@ test "a closed morning's list stays folded overnight, and begins folded whenever
   })
 }
 
+test "an opened list stays open at its dated address, and Today's next list begins folded" {
+  play(() => {
+    Cast { cook, ann, mina, dad, .. } = two_households()
+    cook.start()
+    cook.tick_all([ann, mina, dad])
+    cook.close()
+    (dated, today) =
+      (cook.client.open_tab("/kitchen/mornings/2027-03-01"), cook.client.open_tab("/kitchen"))
+    for tab in [copy dated, copy today] { tab.click("Show the list") }
+
+    next_day()
+    wait(5s)
+    missed = css("[data-outcome=missed] :is(strong, b)")
+    expect dated.texts(missed) == ["Bo", "Missed"] and dated.is_enabled("Bo")
+    expect today.is_visible("Tuesday, March 2, 2027") and not shows_a_miss(today)
+
+    cook.start()
+    cook.close()
+    wait(5s)
+    expect is_folded(today)
+    expect dated.texts(missed) == ["Bo", "Missed"] and dated.is_disabled("Bo")
+  })
+}
+
 test "a called-off morning's list isn't folded, and shows no earlier misses on any day" {
   play(() => {
     Cast { cook, ann, mina, dad, .. } = two_households()

@@ -134,6 +134,23 @@ test "the home screen shows everyone's breakfast and who is resting, and resumes
   })
 }
 
+test "after a miss, only a member with no household is led to the spares" {
+  play(() => {
+    Cast { cook, ann, bo, .. } = two_households()
+    cook.start()
+    cook.close()
+    alone = bo.client.open_tab("/")
+    expect alone.texts(css("h1")) == ["We missed you this morning"]
+    alone.click("See what's spare")
+    expect alone.address() == "/spare" and alone.is_visible("4 breakfasts are spare")
+
+    tab = ann.client.open_tab("/")
+    expect today(tab)
+      == ["Ann: Rice porridge Missed", "Dad: Rice porridge Missed", "Mina: Seaweed rolls Missed"]
+    expect tab.count(css(".household-today :is(button, a)")) == 0
+  })
+}
+
 test "a member gives up and takes back one person's portion, even once they're removed" {
   play(() => {
     Cast { cook, ann, mina, dad, .. } = two_households()

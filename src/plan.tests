@@ -2,7 +2,7 @@ import test_tabs { css, open_tab }
 import server/scenarios
 import ./away
 import ./main { play }
-import ./scenes { march, next_day, regular, volunteer }
+import ./scenes { march, next_day, regular, two_households, volunteer }
 
 with scenarios
 
@@ -46,6 +46,23 @@ test "a volunteer closes the kitchen, everyone is told why, and it reopens" with
 
     tab.click("Reopen: Mar 1 to Mar 3")
     expect tab.is_visible("No closures are planned.") and cook.cooked() == [1, 0]
+  })
+}
+
+test "a closure inside another splits it, and reopening that opens its days" with test_tabs {
+  play(() => {
+    cook = two_households().cook
+    cook.client.send(Server.plan.close_kitchen(days(2, 6), "Retreat"))
+    cook.client.send(Server.plan.close_kitchen(days(3, 4), "Repairs"))
+    tab = cook.client.open_tab("/kitchen/plan")
+    closures = css(".closures li div")
+    expect tab.texts(closures)
+      == ["Mar 2 Retreat", "Mar 3 to Mar 4 Repairs", "Mar 5 to Mar 6 Retreat"]
+
+    tab.click("Reopen: Mar 3 to Mar 4")
+    expect tab.texts(closures) == ["Mar 2 Retreat", "Mar 5 to Mar 6 Retreat"]
+    expect cook.client.send(Server.plan.ahead()).days[1..6].map(day => (day.is_open, day.total))
+      == [(false, 0), (true, 4), (true, 4), (false, 0), (false, 0)]
   })
 }
 

@@ -2,7 +2,7 @@
 import test_tabs { css }
 import server/scenarios { becomes_true, wait }
 import ./main { play }
-import ./scenes { figures, next_day, regular, volunteer }
+import ./scenes { Cast, figures, march, next_day, regular, two_households, volunteer }
 
 with scenarios, test_tabs
 
@@ -102,5 +102,27 @@ test "a morning that was left open comes first, and can be called off" {
     tab.click("Call off")
     tab.click("Call it off")
     expect tab.is_visible("Tuesday, March 2, 2027") and tab.is_visible("Start the morning")
+  })
+}
+
+test "a morning that was left open is ticked and closed, but its food is no longer on the counter" {
+  play(() => {
+    Cast { cook, dad, bo, .. } = two_households()
+    cook.start()
+    bo.give_up(1)
+    next_day()
+    tab = cook.client.open_tab("/kitchen")
+    expect tab.is_visible("Monday, March 1, 2027")
+    expect tab.texts(css("[data-dish=rolls] .main :is(dt, dd)")) == ["Left over", "1"]
+    expect tab.count(css(".counter button, [aria-label^=Switch]")) == 0
+
+    tab.click("Put back: Bo")
+    tab.click("Not coming: Dad (with Ann)")
+    tab.click("Tick all: Ann and Mina (with Ann)")
+    tab.click("Close the morning")
+    expect tab.is_visible("Bo will be marked as missed, and that portion becomes spare.")
+    tab.click("Close it")
+    expect tab.is_visible("Tuesday, March 2, 2027")
+    expect bo.overview().missed == [march(1)] and dad.overview().missed.is_empty()
   })
 }

@@ -80,6 +80,31 @@ test "a tick is refused on a screen that still shows the old dish, so that isn't
   })
 }
 
+test "if the switched portion is also collected, a tick is told that, and ticking all of the switch" {
+  play(() => {
+    Cast { cook, ann, mina, dad, .. } = two_households()
+    cook.start()
+    cook.one_more(:rolls)
+    (tick, refusal) = each(
+      ("Dad (with Ann)", "That portion has already been collected."),
+      (
+        "Tick all: Ann, Dad (with Ann), and Mina (with Ann)",
+        "A dish has just been switched. Check it, and then tick again.",
+      ),
+    )
+
+    tab = volunteer("wu").client.open_tab("/kitchen")
+    tab.set_network(:late_request(2s))
+    tab.click(tick)
+    cook.switch_to(:rolls, dad)
+    cook.tick(dad)
+    wait(10s)
+    expect tab.is_visible(refusal)
+    expect [ann, mina, dad].map(it => cook.outcome(it)) == [:waiting, :waiting, :collected]
+    expect cook.spare() == [1, 0]
+  })
+}
+
 test "a tile only offers a switch while it's waiting, and today's morning is being served" {
   play(() => {
     Cast { cook, ann, bo, .. } = two_households()

@@ -3,7 +3,8 @@ import test_tabs { BrowserTab, css }
 import server/scenarios { checkpoint, kill, start, wait }
 import ./main { play }
 import ./scenes {
-  Cast, door_total, households_on_wednesday, march, next_day, spares_at_door, volunteer,
+  Cast, door_total, households_on_wednesday, march, next_day, spares_at_door, two_households,
+  volunteer,
 }
 
 with scenarios, test_tabs
@@ -98,5 +99,52 @@ test "a portion that was taken back before its tick is a miss once that's undone
     expect cook.mark(bo, :collected, :given_up) fails e
       and e.message == "That can't be changed now that the morning is over."
     expect cook.outcome(bo) == :collected
+  })
+}
+
+test "a portion that was switched and then given up goes back to that, with its new dish" {
+  play(() => {
+    Cast { cook, dad, .. } = two_households()
+    cook.start()
+    cook.one_more(:rolls)
+    cook.switch_to(:rolls, dad)
+    dad.give_up(1)
+    expect spares_at_door() == [1, 1]
+    tab = cook.client.open_tab("/kitchen")
+    tab.click("Dad (with Ann)")
+    expect spares_at_door() == [1, 0]
+    wait(3s)
+    tab.click("Dad (with Ann)")
+    expect tab.texts(css("[data-outcome=given_up] :is(strong, small span, b)"))
+      == ["Dad", "Seaweed rolls", "Given up"]
+    expect spares_at_door() == [1, 1] and cook.cooked() == [2, 3]
+  })
+}
+
+test "a given-up portion is only ticked late once its order is resumed, and that can be undone" {
+  play(() => {
+    Cast { cook, ann, mina, dad, bo } = households_on_wednesday(:bo)
+    household = [ann, mina, dad]
+    cook.start()
+    cook.tick_all(household)
+    next_day()
+    bo.give_up(4)
+    cook.close()
+    expect bo.overview().is_resting
+    cook.start()
+    cook.tick_all(household)
+    cook.close()
+
+    tab = cook.client.open_tab("/kitchen")
+    tab.click("Show the list")
+    press_bo(tab)
+    expect tab.is_visible("That order is resting, so its owner has to resume it first.")
+    expect cook.outcome(bo) == :given_up
+    bo.resume()
+    press_bo(tab)
+    expect cook.outcome(bo) == :collected and cook.spare() == [0, 0]
+    press_bo(tab)
+    expect cook.on(4).outcome(bo) == :given_up and cook.spare() == [0, 1]
+    expect bo.overview().missed.is_empty()
   })
 }

@@ -1,4 +1,4 @@
-// What the kitchen serves, and what a member can ask for.
+// What the kitchen serves, and what can be ordered for a person.
 import time
 
 pub type Dish = porridge | rolls
@@ -8,7 +8,7 @@ pub table Dish.other(self) -> Dish {
   :rolls    => :porridge
 }
 
-// A member's dish for each weekday from Monday on, or none for a day when they don't come.
+// A person's dish for each weekday from Monday on, or none for a day when they don't come.
 pub type Week = List<Dish?> where it.size == 7
 
 pub type Note = Text where it.char_count() <= 80, "Keep the note to 80 characters."

@@ -1,4 +1,4 @@
-// How the rules tie a morning's counts to its members' portions.
+// How the rules tie a morning's counts to its people's portions.
 part of state
 
 // Whether this count has moved, on each morning, by just as much as the portions that it includes.

@@ -1,4 +1,4 @@
-// What the screen at the door shows. Anyone may see it, so it reads no member's rows.
+// What the screen at the door shows. Anyone may see it, so it reads nobody's rows.
 import time { Date }
 import server/backend { Now, User }
 import server/private_rows

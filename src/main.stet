@@ -20,7 +20,7 @@ import ./routes
 import ./state { database }
 import ./undoing
 
-// Nothing else can look inside a member's private rows. This doesn't cover a copy of one.
+// Nothing else can look inside a person's private rows. This doesn't cover a copy of one.
 claim never uses private_rows.read_as except [
   access.own,
   access.for_volunteer,

@@ -6,16 +6,16 @@ import ../share/menu { Dish }
 // It's `cleared` once the leftovers have been put away.
 pub type Stage = planned | serving | closed | cleared | called_off
 
-// Where a member's portion stands. One that's still `waiting` at closing has been missed.
+// Where a person's portion stands. One that's still `waiting` at closing has been missed.
 pub type Status = waiting | collected | given_up
 
-// All that's cooked of one dish. `waiting` and `collected` count the members' portions that have
+// All that's cooked of one dish. `waiting` and `collected` count people's portions that have
 // that status, and `handed_out` counts the spares that went to whoever else had come.
 pub data Batch { cooked: Size = 0, waiting: Size = 0, collected: Size = 0, handed_out: Size = 0 }
 
 pub data Morning { stage: Stage = :planned, porridge: Batch = Batch {}, rolls: Batch = Batch {} }
 
-// The counts of a dish that follow the members' portions.
+// The counts of a dish that follow people's portions.
 pub type Count = cooked | waiting | collected
 
 // Whether a portion with this status is in the count. This is for the rules and the claims, so that
@@ -94,7 +94,7 @@ fn Batch.has_enough(self, is_open: Bool) -> Bool {
   served <= @cooked and (not is_open or served + @waiting <= @cooked)
 }
 
-fn Batch.count(edit self, status: Status, change: Int) {
+fn Batch.change_count(edit self, status: Status, change: Int) {
   match status {
     :waiting => @waiting += change
     :collected => @collected += change
@@ -102,13 +102,13 @@ fn Batch.count(edit self, status: Status, change: Int) {
   }
 }
 
-// Cooks one more portion, for a member's order.
+// Cooks one more portion, for a person's order.
 pub fn Morning.add_portion(edit self, dish: Dish, status: Status) {
   @batch(dish).cooked += 1
-  @batch(dish).count(status, 1)
+  @batch(dish).change_count(status, 1)
 }
 
-// Counts a member's portion under a new status. If it had become spare, it may be gone by now.
+// Counts a person's portion under a new status. If it had become spare, it may be gone by now.
 pub fn Morning.recount(edit self, dish: Dish, from: Status, to: Status) {
   claim if succeeds {
     every other: Dish {
@@ -129,8 +129,8 @@ pub fn Morning.recount(edit self, dish: Dish, from: Status, to: Status) {
     fail calls.invalid("That portion has already gone to someone else.")
   }
 
-  @batch(dish).count(from, -1)
-  @batch(dish).count(to, 1)
+  @batch(dish).change_count(from, -1)
+  @batch(dish).change_count(to, 1)
 }
 
 // Keeps a spare of this dish for someone who's waiting, in place of their portion of the other.

@@ -26,7 +26,7 @@ pub fn add_first_admin() {
   )
 }
 
-pub data Person {
+pub data ListedAccount {
   key id: Text,
   name: Text,
   email: Text,
@@ -36,10 +36,10 @@ pub data Person {
   may_change: Bool,
 }
 
-pub Person is fields.Fields
+pub ListedAccount is fields.Fields
 
-export query list(staff: Staff) -> List<Person> {
-  database.members().list().items.map(member => Person {
+export query list(staff: Staff) -> List<ListedAccount> {
+  database.members().list().items.map(member => ListedAccount {
     id: member.id,
     name: database.state().name_of(member.id),
     email: member.name,

@@ -48,8 +48,8 @@ test "a volunteer can't give a role, or change their equals or a coordinator" wi
     ((ann, _), _) = (invited("ann", :volunteer), invited("bo", :volunteer))
     inviting = Server.people.invite("cy", "cy@example.com", :volunteer)
     expect ann.send(inviting) fails e and e.kind is :forbidden
-    for person in ann.send(Server.people.list()) {
-      expect ann.send(Server.people.set_disabled(person.id, true)) fails e and e.kind is :forbidden
+    for listed in ann.send(Server.people.list()) {
+      expect ann.send(Server.people.set_disabled(listed.id, true)) fails e and e.kind is :forbidden
     }
   })
 }

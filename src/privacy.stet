@@ -1,4 +1,5 @@
-// Proves that nobody but the member and the volunteers can tell who missed. Nothing calls this.
+// Proves that only a person's member and the volunteers can tell that they missed. Nothing calls
+// this.
 //
 // Each proof takes two worlds that `look_alike` to a member, and may differ in any other way. It
 // calls an export in both. Add one for each new export that members or visitors may call, if it

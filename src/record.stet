@@ -1,4 +1,4 @@
-// A member's record of breakfasts, and when it makes their order rest. Resting is never saved, but
+// A person's record of breakfasts, and when it makes their order rest. Resting is never saved, but
 // is worked out from the record, so correcting a tick corrects it too.
 import time { Date }
 import ../share/menu { Dish, misses_to_rest }

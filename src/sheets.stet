@@ -11,7 +11,8 @@ import ./namesakes
 import ./record { Outcome }
 import ./state { database, Portion, State }
 
-pub data Count { key dish: Dish, cooked: Int, collected: Int, handed_out: Int, spare: Int }
+// The numbers on one dish's card.
+pub data DishFigures { key dish: Dish, cooked: Int, collected: Int, handed_out: Int, spare: Int }
 
 // `email` is only given if their name is shared. `misses` is how many the person has missed in a
 // row, as things stand now.
@@ -35,7 +36,7 @@ pub data Sheet {
   stage: Stage,
   is_kitchen_open: Bool,
   is_latest: Bool,
-  counts: List<Count>,
+  counts: List<DishFigures>,
   lines: List<Line>,
   household_names: Map<Text, List<Text>>,
 }
@@ -69,7 +70,7 @@ fn sheet_of(db: State, staff: Staff, now: Moment, asked: Date?, emails: Map<Text
     stage: db.morning(day).stage,
     is_kitchen_open: db.is_kitchen_open(day),
     is_latest: latest == day,
-    counts: counts(
+    counts: figures_of(
       if day < today { db.morning(day) } else { kitchen.expected_morning(db, staff, day) }
     ),
     household_names: household_names(db, lines),
@@ -91,10 +92,10 @@ fn household_names(db: State, lines: [Line]) -> Map<Text, List<Text>> {
   names
 }
 
-fn counts(counted: Morning) -> List<Count> {
+fn figures_of(counted: Morning) -> List<DishFigures> {
   Dish.all.map(dish => {
     batch = counted.batch(dish)
-    Count {
+    DishFigures {
       dish,
       cooked: batch.cooked,
       collected: batch.collected,

@@ -6,35 +6,35 @@ import calls
 import icons { Icon }
 import messages
 import time { Date }
-import ../../src/sheets { Count, Sheet }
+import ../../src/sheets { DishFigures, Sheet }
 import ../../src/spares
 import ./dishes { DishPicture, dish_name }
 
 // `on.hand_out` is called at the press, without waiting for the server's answer.
 pub view Counter(sheet: Sheet, on.hand_out) {
   <div class="counter" id="counter">
-    for count in sheet.counts {
-      <DishCard sheet={sheet} count={count} on.hand_out={on.hand_out()}/>
+    for figures in sheet.counts {
+      <DishCard sheet={sheet} figures={figures} on.hand_out={on.hand_out()}/>
     }
   </div>
 }
 
-view DishCard(sheet: Sheet, count: Count, on.hand_out) {
+view DishCard(sheet: Sheet, figures: DishFigures, on.hand_out) {
   live is_out = sheet.day == sheet.today and sheet.stage is :serving | :closed
   live may_correct = if sheet.stage is :closed | :cleared { sheet.is_latest } else { @is_out }
 
-  <section class="card" aria-label={dish_name(count.dish)} data-dish={count.dish.name}>
-    <h2><DishPicture dish={count.dish}/>{dish_name(count.dish)}</h2>
+  <section class="card" aria-label={dish_name(figures.dish)} data-dish={figures.dish.name}>
+    <h2><DishPicture dish={figures.dish}/>{dish_name(figures.dish)}</h2>
     <dl>
       if sheet.stage is :planned {
-        <Figure label={say(:to_cook)} number={count.cooked} class="main"/>
+        <Figure label={say(:to_cook)} number={figures.cooked} class="main"/>
       } else {
-        <Figure label={say(:cooked)} number={count.cooked}/>
-        <Figure label={say(:collected)} number={count.collected}/>
-        <Figure label={say(:handed_out)} number={count.handed_out}/>
+        <Figure label={say(:cooked)} number={figures.cooked}/>
+        <Figure label={say(:collected)} number={figures.collected}/>
+        <Figure label={say(:handed_out)} number={figures.handed_out}/>
         <Figure
           label={if @is_out { say(:spare) } else { say(:left_over) }}
-          number={count.spare}
+          number={figures.spare}
           class="main"
         />
       }
@@ -42,27 +42,27 @@ view DishCard(sheet: Sheet, count: Count, on.hand_out) {
     if @is_out or @may_correct {
       <div class="actions">
         if @is_out {
-          <SpareButtons day={sheet.day} count={count} on.hand_out={on.hand_out()}/>
+          <SpareButtons day={sheet.day} figures={figures} on.hand_out={on.hand_out()}/>
         }
-        if @may_correct { <PotButtons day={sheet.day} count={count}/> }
+        if @may_correct { <PotButtons day={sheet.day} figures={figures}/> }
       </div>
     }
   </section>
 }
 
-view SpareButtons(day: Date, count: Count, on.hand_out) {
-  live name = dish_name(count.dish)
-  live is_sending = Server.spares.hand_out.pending.any(call => call.args.dish == count.dish)
-  live decision = calls.deciding_on(count.handed_out)
+view SpareButtons(day: Date, figures: DishFigures, on.hand_out) {
+  live name = dish_name(figures.dish)
+  live is_sending = Server.spares.hand_out.pending.any(call => call.args.dish == figures.dish)
+  live decision = calls.deciding_on(figures.handed_out)
 
   <div class="buttons">
     <button
       class="hand-out"
       aria-label="{say(:hand_out)}: {@name}"
-      disabled={count.spare == 0}
+      disabled={figures.spare == 0}
       on.click={
         on.hand_out()
-        Server.spares.hand_out(day, count.dish)
+        Server.spares.hand_out(day, figures.dish)
       }
     >
       if @is_sending { <span class="spinner"></span> }
@@ -71,31 +71,31 @@ view SpareButtons(day: Date, count: Count, on.hand_out) {
     <button
       class="ghost"
       aria-label="{say(:undo)}: {@name}"
-      disabled={count.handed_out == 0}
-      on.click={await Server.spares.undo_hand_out(day, count.dish, @decision.seen)}
+      disabled={figures.handed_out == 0}
+      on.click={await Server.spares.undo_hand_out(day, figures.dish, @decision.seen)}
     >
       {say(:undo)}
     </button>
   </div>
 }
 
-view PotButtons(day: Date, count: Count) {
-  live name = dish_name(count.dish)
+view PotButtons(day: Date, figures: DishFigures) {
+  live name = dish_name(figures.dish)
 
   <div class="pot">
     <span>{say(:pot)}</span>
     <button
       class="icon"
       aria-label="{say(:one_fewer)}: {@name}"
-      disabled={count.spare == 0}
-      on.click={Server.spares.remove(day, count.dish)}
+      disabled={figures.spare == 0}
+      on.click={Server.spares.remove(day, figures.dish)}
     >
       <Icon name={icons.minus}/>
     </button>
     <button
       class="icon"
       aria-label="{say(:one_more)}: {@name}"
-      on.click={Server.spares.add(day, count.dish)}
+      on.click={Server.spares.add(day, figures.dish)}
     >
       <Icon name={icons.plus}/>
     </button>

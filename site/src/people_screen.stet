@@ -7,7 +7,7 @@ import widgets/dialog
 import widgets/menus { Menu, MenuItem }
 import widgets/toasts
 import ../../src/account
-import ../../src/people { Person }
+import ../../src/people { ListedAccount }
 import ../../src/roles { Role }
 import ./layout { Field, KitchenLayout }
 
@@ -22,7 +22,7 @@ view PeopleScreen() at "/kitchen/people" in KitchenLayout {
     data_table.column("role", say(:role), options: @role_options),
     data_table.actions_column(say(:actions)),
   ]
-  live table = data_table.table(@everyone, person => copy person.id, @columns, default_sort: "name")
+  live table = data_table.table(@everyone, listed => copy listed.id, @columns, default_sort: "name")
   var is_inviting = false
 
   <title>{say(:title)}</title>
@@ -31,13 +31,13 @@ view PeopleScreen() at "/kitchen/people" in KitchenLayout {
     <button class="primary" on.click={@is_inviting = true}>{say(:invite_someone)}</button>
   </header>
   <DataTable table={@table} label={say(:title)}>
-    view cell(person, field) {
+    view cell(listed, field) {
       match field {
-        "name" => <Who person={person}/>
-        "email" => "{person.email}"
-        "role" => "{role_name(person.role)}"
-        else => if person.may_change {
-          <Actions person={person} may_give_roles={@is_coordinator}/>
+        "name" => <Who listed={listed}/>
+        "email" => "{listed.email}"
+        "role" => "{role_name(listed.role)}"
+        else => if listed.may_change {
+          <Actions listed={listed} may_give_roles={@is_coordinator}/>
         }
       }
     }
@@ -47,28 +47,28 @@ view PeopleScreen() at "/kitchen/people" in KitchenLayout {
   }
 }
 
-view Who(person: Person) {
+view Who(listed: ListedAccount) {
   <span class="row">
-    <Avatar name={person.name}/>
-    <b>{person.name}</b>
-    if person.is_invited { <span class="badge">{say(:invited)}</span> }
-    if person.is_disabled { <span class="badge danger">{say(:disabled)}</span> }
+    <Avatar name={listed.name}/>
+    <b>{listed.name}</b>
+    if listed.is_invited { <span class="badge">{say(:invited)}</span> }
+    if listed.is_disabled { <span class="badge danger">{say(:disabled)}</span> }
   </span>
 }
 
-view Actions(person: Person, may_give_roles: Bool) {
-  <Menu class="ghost icon" aria-label="{say(:actions)}: {person.email}">
+view Actions(listed: ListedAccount, may_give_roles: Bool) {
+  <Menu class="ghost icon" aria-label="{say(:actions)}: {listed.email}">
     view label() { <Icon name={icons.ellipsis}/> }
-    for role in Role.all.filter(it => may_give_roles and it != person.role) key role {
-      <MenuItem on.click={await Server.people.set_role(person.id, role)}>
+    for role in Role.all.filter(it => may_give_roles and it != listed.role) key role {
+      <MenuItem on.click={await Server.people.set_role(listed.id, role)}>
         {say(:make(role))}
       </MenuItem>
     }
-    <MenuItem on.click={await Server.people.set_disabled(person.id, not person.is_disabled)}>
-      if person.is_disabled { {say(:enable)} } else { {say(:disable)} }
+    <MenuItem on.click={await Server.people.set_disabled(listed.id, not listed.is_disabled)}>
+      if listed.is_disabled { {say(:enable)} } else { {say(:disable)} }
     </MenuItem>
-    if person.is_invited {
-      <MenuItem on.click={await Server.people.withdraw(person.id)}>{say(:withdraw)}</MenuItem>
+    if listed.is_invited {
+      <MenuItem on.click={await Server.people.withdraw(listed.id)}>{say(:withdraw)}</MenuItem>
     }
   </Menu>
 }

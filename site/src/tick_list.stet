@@ -229,7 +229,7 @@ view SwitchButton(sheet: Sheet, line: Line) {
   <button
     class="ghost small"
     aria-label="{switch_label(@dish)}: {label_of(line)}"
-    disabled={not sheet.counts.any(count => count.dish == @dish and count.spare > 0)}
+    disabled={not sheet.counts.any(it => it.dish == @dish and it.spare > 0)}
     on.click={await Server.kitchen.switch_dish(line.person_id, sheet.day, @dish)}
   >
     {switch_label(@dish)}

@@ -116,8 +116,8 @@ fn check_follows_latest(db: State, day: Date) {
   if db.morning(latest).stage is :serving { fail calls.invalid("Close the earlier morning first.") }
 }
 
-// Going from `collected` to `waiting` undoes a tick, so a portion that had been given up is given
-// up again. The saved row decides that, since the volunteer's screen may be out of date.
+// Every press on a tile that changes a portion's status. `from` and `shown_dish` are what the tile
+// showed. The page can't tell what a tick covers, so it asks for an undo by `to: :waiting`.
 export mutation mark(
   staff: Staff,
   edit db: State,
@@ -136,17 +136,51 @@ export mutation mark(
   }
 
   person = access.for_volunteer(staff, person_id)
-  unticked = ledger.portion(db, person, day)?.unticked() else :waiting
-  next = if from is :collected and to is :waiting { unticked } else { to }
-  if not db.morning(day).stage.allows(from, next, unticked) {
-    fail calls.invalid("That can't be changed now that the morning is over.")
+  match (from, to) {
+    (_, :collected) => tick(edit db, person, day, from, shown_dish)
+    (:collected, :waiting) => undo_tick(edit db, person, day)
+    else => give_up_or_put_back(edit db, person, day, from, to)
   }
 
-  ledger.change_status(edit db, person, day, from, next)
-  if to is :collected and shown_dish is some(dish) { check_not_switched(db, person, day, dish) }
   if from is :collected and ledger.is_resting(db, person) {
     rest_mail.queue(db, edit tx, [person_id])
   }
+}
+
+fn tick(edit db: State, person: Reader, day: Date, from: Status, shown_dish: Dish?) {
+  if not db.morning(day).stage.allows_ticks() { fail morning_is_over() }
+  ledger.change_status(edit db, person, day, from, :collected)
+
+  // This comes last, since its refusal says to tick again. If someone else has just ticked them
+  // off, another press on the tile would undo that. A refusal saves nothing, however late it comes.
+  if shown_dish is some(dish) { check_not_switched(db, person, day, dish) }
+}
+
+// A portion that had been given up is given up again.
+fn undo_tick(edit db: State, person: Reader, day: Date) {
+  if not db.morning(day).stage.allows_ticks() { fail morning_is_over() }
+  ledger.change_status(edit db, person, day, :collected, status_without_tick(db, person, day))
+}
+
+// After closing, a miss can't become a day given up, and what's given up stays so. A request that
+// only asks for what's already so, apart from a tick, is answered as it is while serving.
+fn give_up_or_put_back(edit db: State, person: Reader, day: Date, from: Status, to: Status) {
+  stage = db.morning(day).stage
+  if stage is not :serving {
+    is_already_so = from is not :given_up and to == status_without_tick(db, person, day)
+    if not (stage.allows_ticks() and is_already_so) { fail morning_is_over() }
+  }
+
+  ledger.change_status(edit db, person, day, from, to)
+}
+
+// If there's no portion, `ledger.change_status` goes on to say so.
+fn status_without_tick(db: State, person: Reader, day: Date) -> Status {
+  ledger.portion(db, person, day)?.unticked() else :waiting
+}
+
+fn morning_is_over() -> calls.CallError {
+  calls.invalid("That can't be changed now that the morning is over.")
 }
 
 // Whether this portion's status has changed, with its morning's counts, and no other portion,
@@ -219,6 +253,9 @@ export mutation tick_all(
   claim if succeeds { terms.others_keep_misses(old db, db, shown) }
 
   if db.morning(day).stage is not :serving { fail wrong_stage(db.morning(day).stage) }
+
+  // Unlike in `tick`, this comes first. Pressing "Tick all" again never undoes a tick, so a switch
+  // is told of even if that person has been ticked off too.
   for id, dish in shown_dishes {
     check_not_switched(db, access.for_volunteer(staff, id), day, dish)
   }

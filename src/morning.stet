@@ -41,18 +41,8 @@ claim every stage: Stage {
   }
 }
 
-// Whether a portion's status may change like this. After closing, only a tick can be corrected.
-// `unticked` is the status that the portion would have without a tick.
-pub fn Stage.allows(self, from: Status, to: Status, unticked: Status) -> Bool {
-  // Once it's over, a miss can't be turned into a day given up, or the other way round.
-  claim if result and self is not :serving { to is :collected or to == unticked }
-
-  match self {
-    :serving => true
-    :closed | :cleared => to is :collected or (to == unticked and from is not :given_up)
-    :planned | :called_off => false
-  }
-}
+// Whether a tick can be made or undone, as long as this is the latest morning.
+pub fn Stage.allows_ticks(self) -> Bool { self is :serving | :closed | :cleared }
 
 // Whether a portion with this status is somebody's, and so isn't spare.
 table is_taken(status: Status, stage: Stage) -> Bool {

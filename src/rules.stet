@@ -294,10 +294,24 @@ fn may_change(
     (none, some(:given_up)) | (some(:given_up), none) => stage is :planned and is_owner
     (some(from), some(to)) => {
       is_tick = from is :collected or to is :collected
-      stage.allows(from, to, was?.unticked() else from)
+      was is some(portion)
+        and may_become(portion, to, stage)
         and (is_volunteer or (is_owner and not is_tick))
     }
     else => false
+  }
+}
+
+// After closing, only a tick can be corrected.
+fn may_become(portion: Portion, to: Status, stage: Stage) -> Bool {
+  // Once it's over, a miss can't be turned into a day given up, or the other way round.
+  claim if result and stage is not :serving { to is :collected or to == portion.unticked() }
+
+  match stage {
+    :serving => true
+    :closed | :cleared =>
+      to is :collected or (to == portion.unticked() and portion.status is not :given_up)
+    :planned | :called_off => false
   }
 }
 

@@ -102,6 +102,21 @@ test "a portion that was taken back before its tick is a miss once that's undone
   })
 }
 
+test "after closing, a screen that still offers to give up or put back is told what became of it" {
+  play(() => {
+    Cast { cook, ann, bo, .. } = given_up_wednesday()
+    cook.close()
+    too_late = "That can't be changed now that the morning is over."
+    expect cook.mark(bo, :given_up, :waiting) fails e and e.message == too_late
+    expect cook.mark(ann, :waiting, :given_up) fails e and e.message == too_late
+    expect cook.mark(bo, :waiting, :given_up) fails e
+      and e.message == "That portion has already been given up."
+    cook.tick(bo, from: :given_up)
+    expect cook.mark(bo, :waiting, :given_up) fails e
+      and e.message == "That portion has already been collected."
+  })
+}
+
 test "a portion that was switched and then given up goes back to that, with its new dish" {
   play(() => {
     Cast { cook, dad, .. } = two_households()

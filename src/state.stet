@@ -6,7 +6,7 @@ part rules
 import time { Date }
 import server/members
 import server/private_rows { Private }
-import server/saved_state
+import server/saved_state { Tx }
 import server/store
 import ../share/church { Church }
 import ../share/menu { Choices, Dish }

@@ -41,8 +41,10 @@ claim every stage: Stage {
   }
 }
 
+pub fn Stage.is_after_closing(self) -> Bool { self is :closed | :cleared }
+
 // Whether a tick can be made or undone, as long as this is the latest morning.
-pub fn Stage.allows_ticks(self) -> Bool { self is :serving | :closed | :cleared }
+pub fn Stage.allows_ticks(self) -> Bool { self is :serving or @is_after_closing() }
 
 // Whether a portion with this status is somebody's, and so isn't spare.
 table is_taken(status: Status, stage: Stage) -> Bool {
@@ -110,7 +112,7 @@ pub fn Morning.recount(edit self, dish: Dish, from: Status, to: Status) {
   }
 
   if is_taken(to, @stage) and not is_taken(from, @stage) and @spare(dish) <= 0 {
-    if @stage is :closed | :cleared {
+    if @stage.is_after_closing() {
       fail calls.invalid(
         "That portion has already gone to someone else. If they did collect it, add one to what was cooked first."
       )

@@ -50,7 +50,7 @@ export mutation remove(_: Staff, edit db: State, now: Now, day: Date, dish: Dish
 // as its ticks can be corrected.
 fn open_to_correction(db: State, now: Moment, day: Date) -> Morning {
   counted = db.morning(day)
-  if counted.stage is not :closed | :cleared { return on_the_counter(db, now, day) }
+  if not counted.stage.is_after_closing() { return on_the_counter(db, now, day) }
   if db.latest_started() != day {
     fail calls.invalid("What was cooked can only be corrected until the next morning starts.")
   }

@@ -8,49 +8,48 @@ import messages
 import time { Date }
 import ../../src/sheets { DishFigures, Sheet }
 import ../../src/spares
+import ./allowed { may_correct_cooked, may_hand_out }
 import ./dishes { DishPicture, dish_name }
+import ./folding { list_fold }
 
-// `on.hand_out` is called at the press, without waiting for the server's answer.
-pub view Counter(sheet: Sheet, on.hand_out) {
+pub view Counter(sheet: Sheet, fold: list_fold) {
   <div class="counter" id="counter">
     for figures in sheet.counts {
-      <DishCard sheet={sheet} figures={figures} on.hand_out={on.hand_out()}/>
+      <section class="card" aria-label={dish_name(figures.dish)} data-dish={figures.dish.name}>
+        <h2><DishPicture dish={figures.dish}/>{dish_name(figures.dish)}</h2>
+        <Figures sheet={sheet} figures={figures}/>
+        if may_hand_out(sheet) or may_correct_cooked(sheet) {
+          <div class="actions">
+            if may_hand_out(sheet) { <SpareButtons day={sheet.day} figures={figures} fold={fold}/> }
+            if may_correct_cooked(sheet) { <PotButtons day={sheet.day} figures={figures}/> }
+          </div>
+        }
+      </section>
     }
   </div>
 }
 
-view DishCard(sheet: Sheet, figures: DishFigures, on.hand_out) {
-  live is_out = sheet.day == sheet.today and sheet.stage is :serving | :closed
-  live may_correct = if sheet.stage is :closed | :cleared { sheet.is_latest } else { @is_out }
-
-  <section class="card" aria-label={dish_name(figures.dish)} data-dish={figures.dish.name}>
-    <h2><DishPicture dish={figures.dish}/>{dish_name(figures.dish)}</h2>
-    <dl>
-      if sheet.stage is :planned {
-        <Figure label={say(:to_cook)} number={figures.cooked} class="main"/>
-      } else {
-        <Figure label={say(:cooked)} number={figures.cooked}/>
-        <Figure label={say(:collected)} number={figures.collected}/>
-        <Figure label={say(:handed_out)} number={figures.handed_out}/>
-        <Figure
-          label={if @is_out { say(:spare) } else { say(:left_over) }}
-          number={figures.spare}
-          class="main"
-        />
-      }
-    </dl>
-    if @is_out or @may_correct {
-      <div class="actions">
-        if @is_out {
-          <SpareButtons day={sheet.day} figures={figures} on.hand_out={on.hand_out()}/>
-        }
-        if @may_correct { <PotButtons day={sheet.day} figures={figures}/> }
-      </div>
+view Figures(sheet: Sheet, figures: DishFigures) {
+  <dl>
+    if sheet.stage is :planned {
+      <Figure label={say(:to_cook)} number={figures.cooked} class="main"/>
+    } else {
+      <Figure label={say(:cooked)} number={figures.cooked}/>
+      <Figure label={say(:collected)} number={figures.collected}/>
+      <Figure label={say(:handed_out)} number={figures.handed_out}/>
+      <Figure
+        label={if may_hand_out(sheet) { say(:spare) } else { say(:left_over) }}
+        number={figures.spare}
+        class="main"
+      />
     }
-  </section>
+  </dl>
 }
 
-view SpareButtons(day: Date, figures: DishFigures, on.hand_out) {
+view Figure(label: Str, number: Int, ...div) {<div ...><dt>{label}</dt><dd>"{number}"</dd></div>}
+
+// The list folds at the press, without waiting for the server's answer.
+view SpareButtons(day: Date, figures: DishFigures, fold: list_fold) {
   live name = dish_name(figures.dish)
   live is_sending = Server.spares.hand_out.pending.any(call => call.args.dish == figures.dish)
   live decision = calls.deciding_on(figures.handed_out)
@@ -61,7 +60,7 @@ view SpareButtons(day: Date, figures: DishFigures, on.hand_out) {
       aria-label="{say(:hand_out)}: {@name}"
       disabled={figures.spare == 0}
       on.click={
-        on.hand_out()
+        fold.close_for_hand_out()
         Server.spares.hand_out(day, figures.dish)
       }
     >
@@ -101,8 +100,6 @@ view PotButtons(day: Date, figures: DishFigures) {
     </button>
   </div>
 }
-
-view Figure(label: Str, number: Int, ...div) {<div ...><dt>{label}</dt><dd>"{number}"</dd></div>}
 
 table Say    | text: Literal? {
   to_cook    | `To cook`

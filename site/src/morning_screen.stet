@@ -6,6 +6,7 @@ import widgets/dialog
 import ../../src/kitchen
 import ../../src/sheets { Sheet }
 import ./counter { Counter }
+import ./folding { list_fold }
 import ./layout { KitchenLayout }
 import ./tick_list { TickList, in_order, label_of }
 
@@ -22,14 +23,8 @@ view DayScreen(day: Date) at "/kitchen/mornings/{day}" in KitchenLayout {
 }
 
 view MorningSheet(sheet: Sheet) {
-  var is_list_asked_for = false
-  var was_folded_by_press = false
+  live fold = list_fold(sheet)
   live is_shut = sheet.stage is :planned and (not sheet.is_kitchen_open or sheet.day < sheet.today)
-
-  fn fold_list() {
-    if @is_list_asked_for { @was_folded_by_press = true }
-    @is_list_asked_for = false
-  }
 
   <title>{locale.date(sheet.day, :full)}</title>
   <header>
@@ -45,13 +40,9 @@ view MorningSheet(sheet: Sheet) {
     <p class="alert warning">{say(:left_open)}</p>
   }
   if not @is_shut {
-    <div
-      class="morning"
-      class.serving={sheet.stage is :serving}
-      class.keeps-scroll={@was_folded_by_press}
-    >
-      <Counter sheet={sheet} on.hand_out={fold_list()}/>
-      <TickList sheet={sheet} is_asked_for={edit @is_list_asked_for}/>
+    <div class="morning" class.serving={sheet.stage is :serving}>
+      <Counter sheet={sheet} fold={@fold}/>
+      <TickList sheet={sheet} fold={@fold}/>
     </div>
   }
   if not Server.kitchen.close.pending.is_empty() { <Working message={say(:closing)}/> }

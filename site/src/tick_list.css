@@ -1,3 +1,5 @@
+.keeps-height { min-height: 100dvh }
+
 .heading { display: flex; flex-wrap: wrap; gap: .5rem 1rem; align-items: center; justify-content: space-between }
 .heading h2 { margin: 0 }
 .heading button { margin-inline-end: auto }

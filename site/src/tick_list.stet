@@ -9,7 +9,9 @@ import ../../share/names { without_spaces }
 import ../../src/kitchen
 import ../../src/morning { Status }
 import ../../src/sheets { Line, Sheet }
+import ./allowed { may_give_up_or_put_back, may_switch, may_tick, may_tick_all }
 import ./dishes { DishPicture, dish_name, switch_label }
+import ./folding { list_fold, shows_misses }
 import ./outcomes { MissesBadge, outcome_name }
 import ./whose { Place, Whose }
 
@@ -27,15 +29,10 @@ fn layout_of(sheet: Sheet) -> Layout {
   }
 }
 
-pub view TickList(sheet: Sheet, edit is_asked_for: Bool) {
+pub view TickList(sheet: Sheet, fold: list_fold) {
   var search = ""
   live shown = in_order(sheet.lines.filter(line => is_found(sheet, line, @search)))
   live waiting = sheet.lines.count(line => line.outcome is :waiting)
-
-  // After closing, visitors come to the counter for spares, and even an empty box shows a miss. The
-  // date makes no difference, since a screen may be left there overnight.
-  live folds = sheet.stage is :closed | :cleared
-  live is_folded = @folds and not @is_asked_for
 
   live layout = layout_of(sheet)
   var noticed_layout = layout_of(sheet)
@@ -47,7 +44,7 @@ pub view TickList(sheet: Sheet, edit is_asked_for: Bool) {
     @noticed_layout = @layout
   }
 
-  <section class="stack">
+  <section class="stack" class.keeps-height={fold.keeps_height}>
     <div class="heading">
       <h2>
         if sheet.stage is :serving {
@@ -56,12 +53,12 @@ pub view TickList(sheet: Sheet, edit is_asked_for: Bool) {
           {say(:orders(sheet.lines.size))}
         }
       </h2>
-      if @folds {
-        <button on.click={@is_asked_for = not @is_asked_for}>
-          if @is_folded { {say(:show)} } else { {say(:hide)} }
+      if fold.can_fold {
+        <button on.click={fold.toggle()}>
+          if fold.is_folded { {say(:show)} } else { {say(:hide)} }
         </button>
       }
-      if not sheet.lines.is_empty() and not @is_folded {
+      if not sheet.lines.is_empty() and not fold.is_folded {
         <input
           type="search"
           aria-label={say(:search)}
@@ -73,7 +70,7 @@ pub view TickList(sheet: Sheet, edit is_asked_for: Bool) {
         <a href="#counter">{say(:to_counter)}</a>
       }
     </div>
-    if not @is_folded {
+    if not fold.is_folded {
       if @shown.is_empty() {
         <p class="empty">
           if sheet.lines.is_empty() { {say(:no_orders)} } else { {say(:no_match)} }
@@ -120,7 +117,7 @@ view HouseholdTiles(sheet: Sheet, household: Household) {
   <li class="household">
     <header>
       <h3>{say(:household(household.member_name))}</h3>
-      if sheet.stage is :serving and @waiting.size >= 2 {
+      if may_tick_all(sheet) and @waiting.size >= 2 {
         <button
           aria-label="{say(:tick_all)}: {locale.list(@waiting.map(line => label_of(line)))}"
           on.click={
@@ -162,8 +159,6 @@ pub fn label_of(line: Line) -> Text { whose.label(line.name, line.comes_with, li
 
 view Tile(sheet: Sheet, line: Line) {
   live status = status_of(line)
-  live is_serving = sheet.stage is :serving
-  live may_tick = @is_serving or (sheet.is_latest and sheet.stage is :closed | :cleared)
   live is_ticked = @status is :collected
   var noticed_tick = line.outcome is :collected
 
@@ -185,7 +180,7 @@ view Tile(sheet: Sheet, line: Line) {
       role="checkbox"
       aria-label={label_of(line)}
       aria-checked={@is_ticked}
-      disabled={not @may_tick or @is_ticked != @noticed_tick}
+      disabled={not may_tick(sheet) or @is_ticked != @noticed_tick}
       on.click={await mark(if @is_ticked { :waiting } else { :collected })}
     >
       if sheet.stage is not :planned { <span class="box"><Icon name={icons.check}/></span> }
@@ -194,9 +189,9 @@ view Tile(sheet: Sheet, line: Line) {
     <div class="side">
       if line.outcome is :given_up | :missed { <b>{outcome_name(line.outcome)}</b> }
       if shows_misses(sheet) { <MissesBadge misses={line.misses}/> }
-      if @is_serving {
+      if may_give_up_or_put_back(sheet) {
         <div class="requests">
-          if @status is :waiting and sheet.day == sheet.today {
+          if @status is :waiting and may_switch(sheet) {
             <SwitchButton sheet={sheet} line={line}/>
           }
           if @status is :waiting {
@@ -247,16 +242,6 @@ view Details(line: Line) {
     </small>
     if not line.note.is_blank() { <em>{line.note}</em> }
   </span>
-}
-
-// People at the counter can see any list that's left on a screen. So misses are only on one that's
-// folded until a volunteer asks, or that's for a day to come. Time passing can only take them away.
-fn shows_misses(sheet: Sheet) -> Bool {
-  match sheet.stage {
-    :planned => sheet.day > sheet.today
-    :serving | :called_off => false
-    :closed | :cleared => sheet.is_latest or sheet.day >= sheet.today
-  }
 }
 
 fn status_of(line: Line) -> Status {

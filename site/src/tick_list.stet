@@ -12,11 +12,9 @@ import ../../src/sheets { Line, Sheet }
 import ./allowed { may_give_up_or_put_back, may_switch, may_tick, may_tick_all }
 import ./dishes { DishPicture, dish_name, switch_label }
 import ./folding { list_fold, shows_misses }
+import ./noticing { change_pause }
 import ./outcomes { MissesBadge, outcome_name }
 import ./whose { Place, Whose }
-
-// A tap that lands this soon after a change was aimed at what was there before, so it isn't taken.
-const time_to_notice = 700ms
 
 // What decides where the tiles are, apart from the search. A member may change it at any time.
 data Layout { today: Date, words: Map<Text, List<Text?>>, household_names: Map<Text, List<Text>> }
@@ -33,16 +31,8 @@ pub view TickList(sheet: Sheet, fold: list_fold) {
   var search = ""
   live shown = in_order(sheet.lines.filter(line => is_found(sheet, line, @search)))
   live waiting = sheet.lines.count(line => line.outcome is :waiting)
-
   live layout = layout_of(sheet)
-  var noticed_layout = layout_of(sheet)
-
-  task notice_layout {
-    restart on @layout
-
-    await sleep(time_to_notice)
-    @noticed_layout = @layout
-  }
+  live pause = change_pause(@layout)
 
   <section class="stack" class.keeps-height={fold.keeps_height}>
     <div class="heading">
@@ -76,7 +66,7 @@ pub view TickList(sheet: Sheet, fold: list_fold) {
           if sheet.lines.is_empty() { {say(:no_orders)} } else { {say(:no_match)} }
         </p>
       }
-      <fieldset disabled={@layout != @noticed_layout}>
+      <fieldset disabled={@pause.is_paused}>
         <ul class="tiles">
           for household in households(@shown) {
             if household.lines is [only] {
@@ -160,18 +150,11 @@ pub fn label_of(line: Line) -> Text { whose.label(line.name, line.comes_with, li
 view Tile(sheet: Sheet, line: Line) {
   live status = status_of(line)
   live is_ticked = @status is :collected
-  var noticed_tick = line.outcome is :collected
-
-  task notice_tick {
-    run while @is_ticked != @noticed_tick
-
-    await sleep(time_to_notice)
-    @noticed_tick = @is_ticked
-  }
+  live pause = change_pause(@is_ticked)
 
   fn mark(to: Status) {
     await Server.kitchen.mark(line.person_id, sheet.day, @status, to, shown_dish: line.dish)
-    @noticed_tick = to is :collected
+    @pause.skip_for(to is :collected)
   }
 
   <li data-outcome={line.outcome.name}>
@@ -180,7 +163,7 @@ view Tile(sheet: Sheet, line: Line) {
       role="checkbox"
       aria-label={label_of(line)}
       aria-checked={@is_ticked}
-      disabled={not may_tick(sheet) or @is_ticked != @noticed_tick}
+      disabled={not may_tick(sheet) or @pause.is_paused}
       on.click={await mark(if @is_ticked { :waiting } else { :collected })}
     >
       if sheet.stage is not :planned { <span class="box"><Icon name={icons.check}/></span> }

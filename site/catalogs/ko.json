@@ -278,14 +278,14 @@
   "site/src/tick_list.Say.household: {member}'s household": "{member} 님 가족",
   "site/src/tick_list.Say.no_match: Nobody on the list has that name.": "명단에 그런 이름이 없습니다.",
   "site/src/tick_list.Say.no_orders: There are no orders for this morning.": "이날은 신청이 없습니다.",
-  "site/src/tick_list.Say.not_coming: Not coming": "못 오심",
   "site/src/tick_list.Say.orders: {count, plural, one {# order} other {# orders}}": "신청 {count}건",
-  "site/src/tick_list.Say.put_back: Put back": "되돌리기",
   "site/src/tick_list.Say.search: Find a name": "이름 찾기",
   "site/src/tick_list.Say.show: Show the list": "명단 보기",
   "site/src/tick_list.Say.still_waiting: {count, plural, =0 {Nobody is waiting} other {# still to collect}}": "{count, plural, =0 {기다리는 분이 없습니다} other {#분이 아직 받지 않았습니다}}",
   "site/src/tick_list.Say.tick_all: Tick all": "모두 체크",
   "site/src/tick_list.Say.to_counter: Counts and spares": "수량과 여분",
+  "site/src/tile.Say.not_coming: Not coming": "못 오심",
+  "site/src/tile.Say.put_back: Put back": "되돌리기",
   "site/src/today_card.Say.ask_for_spare: If you've come anyway, there may be a spare portion.": "오셨다면 여분이 있을지도 모릅니다.",
   "site/src/today_card.Say.away: You're away today": "오늘은 못 오시는 날입니다",
   "site/src/today_card.Say.collected: Enjoy your breakfast": "맛있게 드세요",

@@ -8,7 +8,8 @@ import ../../src/sheets { Sheet }
 import ./counter { Counter }
 import ./folding { list_fold }
 import ./layout { KitchenLayout }
-import ./tick_list { TickList, in_order, label_of }
+import ./lines { in_order, labels_of }
+import ./tick_list { TickList }
 
 view TodayScreen() at "/kitchen" in KitchenLayout {
   live sheet = await Server.sheets.sheet(none)
@@ -84,8 +85,7 @@ view NextStep(sheet: Sheet) {
 
 fn close(take sheet: Sheet) {
   uncollected = in_order(sheet.lines.filter(line => line.outcome is :waiting))
-  names = locale.list(uncollected.map(line => label_of(line)))
-  detail = say(:close_detail(uncollected.size, names))
+  detail = say(:close_detail(uncollected.size, labels_of(uncollected)))
   if await dialog.confirm(say(:close_question), detail: detail, accept: say(:close_answer)) {
     await Server.kitchen.close(sheet.day, uncollected.map(line => copy line.person_id))
   }

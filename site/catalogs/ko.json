@@ -81,7 +81,6 @@
   "site/src/days.Say.span: {first} to {last}": "{first} ~ {last}",
   "site/src/dishes.Say.porridge: Rice porridge": "죽",
   "site/src/dishes.Say.rolls: Seaweed rolls": "김밥",
-  "site/src/dishes.Say.switch_hint: You can switch to the other dish while one is spare.": "다른 메뉴에 여분이 있으면 바꾸실 수 있습니다.",
   "site/src/dishes.Say.to_porridge: Switch to porridge": "죽으로 바꾸기",
   "site/src/dishes.Say.to_rolls: Switch to rolls": "김밥으로 바꾸기",
   "site/src/door_screen.Say.come_again: Please join us another morning.": "다른 날 아침에 함께해 주세요.",
@@ -106,17 +105,10 @@
   "site/src/home_screen.Say.title: My breakfast": "나의 조식",
   "site/src/home_screen.Say.whose_days: Whose days to show": "일정과 기록을 볼 분",
   "site/src/household_card.Say.away: Away today": "오늘은 못 오시는 날",
-  "site/src/household_card.Say.coming: Coming after all": "오늘 갈게요",
-  "site/src/household_card.Say.give_up: Give up": "양보하기",
   "site/src/household_card.Say.give_up_all: Give up all of today's": "오늘 조식 모두 양보하기",
   "site/src/household_card.Say.hint: Breakfast is at {at}. A portion that you give up doesn't count as a miss.": "조식은 {at}입니다. 양보하신 조식은 미수령으로 세지 않습니다.",
-  "site/src/household_card.Say.kitchen_closed: The kitchen is closed today": "오늘은 주방이 쉽니다",
-  "site/src/household_card.Say.never_a_miss: That never counts as a miss.": "이런 날은 미수령으로 세지 않습니다.",
   "site/src/household_card.Say.no_order: No order for today": "오늘은 신청이 없습니다",
   "site/src/household_card.Say.resting: Resting": "쉬는 중",
-  "site/src/household_card.Say.set_order: Set an order": "신청하기",
-  "site/src/household_card.Say.take_back: Take it back": "양보 취소",
-  "site/src/household_card.Say.thanks: Thank you. Someone else can have it.": "감사합니다. 다른 분이 드실 수 있습니다.",
   "site/src/household_card.Say.thanks_for_all: Thank you. Others can have them.": "감사합니다. 다른 분들이 드실 수 있습니다.",
   "site/src/household_card.Say.title: Your household's breakfast": "우리 가족의 오늘 조식",
   "site/src/household_card.Say.too_late: The kitchen had already made its count": "주방에서 이미 수량을 정했습니다",
@@ -274,6 +266,9 @@
   "site/src/sign_in.Say.sign_in: Sign in": "로그인",
   "site/src/sign_in.Say.uncertain: Your account may have been created. If you can't sign in, try again.": "계정이 만들어졌을 수 있습니다. 로그인이 안 되면 다시 해 보세요.",
   "site/src/sign_in.Say.welcome: Welcome": "어서 오세요",
+  "site/src/standings.Say.kitchen_closed: The kitchen is closed today": "오늘은 주방이 쉽니다",
+  "site/src/standings.Say.never_a_miss: That never counts as a miss.": "이런 날은 미수령으로 세지 않습니다.",
+  "site/src/standings.Say.switch_hint: You can switch to the other dish while one is spare.": "다른 메뉴에 여분이 있으면 바꾸실 수 있습니다.",
   "site/src/tick_list.Say.hide: Hide the list": "명단 숨기기",
   "site/src/tick_list.Say.household: {member}'s household": "{member} 님 가족",
   "site/src/tick_list.Say.no_match: Nobody on the list has that name.": "명단에 그런 이름이 없습니다.",
@@ -286,26 +281,27 @@
   "site/src/tick_list.Say.to_counter: Counts and spares": "수량과 여분",
   "site/src/tile.Say.not_coming: Not coming": "못 오심",
   "site/src/tile.Say.put_back: Put back": "되돌리기",
+  "site/src/today_buttons.Say.coming: Coming after all": "오늘 갈게요",
+  "site/src/today_buttons.Say.give_up: Give up": "양보하기",
+  "site/src/today_buttons.Say.give_up_mine: Give up today's portion": "오늘 조식 양보하기",
+  "site/src/today_buttons.Say.i_am_coming: I'm coming after all": "오늘 갈게요",
+  "site/src/today_buttons.Say.see_spares: See what's spare": "여분 보기",
+  "site/src/today_buttons.Say.set_my_order: Set my order": "조식 신청하기",
+  "site/src/today_buttons.Say.set_order: Set an order": "신청하기",
+  "site/src/today_buttons.Say.take_back: Take it back": "양보 취소",
+  "site/src/today_buttons.Say.thanks: Thank you. Someone else can have it.": "감사합니다. 다른 분이 드실 수 있습니다.",
   "site/src/today_card.Say.ask_for_spare: If you've come anyway, there may be a spare portion.": "오셨다면 여분이 있을지도 모릅니다.",
   "site/src/today_card.Say.away: You're away today": "오늘은 못 오시는 날입니다",
   "site/src/today_card.Say.collected: Enjoy your breakfast": "맛있게 드세요",
   "site/src/today_card.Say.collected_detail: You've collected today's portion.": "오늘 조식을 받아 가셨습니다.",
-  "site/src/today_card.Say.coming: I'm coming after all": "오늘 갈게요",
-  "site/src/today_card.Say.give_up: Give up today's portion": "오늘 조식 양보하기",
   "site/src/today_card.Say.given_up: You gave up today's portion": "오늘 조식을 양보하셨습니다",
-  "site/src/today_card.Say.kitchen_closed: The kitchen is closed today": "오늘은 주방이 쉽니다",
-  "site/src/today_card.Say.kitchen_closed_detail: That never counts as a miss.": "이런 날은 미수령으로 세지 않습니다.",
   "site/src/today_card.Say.missed: We missed you this morning": "오늘 아침에 뵙지 못했습니다",
   "site/src/today_card.Say.missed_detail: Your portion was offered to others. If you did collect it, tell a volunteer.": "준비한 조식은 여분으로 돌렸습니다. 받아 가셨다면 봉사자에게 말씀해 주세요.",
   "site/src/today_card.Say.no_order: You have no order for today": "오늘은 신청하신 조식이 없습니다",
   "site/src/today_card.Say.not_a_miss: It doesn't count as a miss. Thank you for letting us know.": "미수령으로 세지 않습니다. 알려 주셔서 감사합니다.",
   "site/src/today_card.Say.nothing_cooked: Nothing is cooked for you today": "오늘은 준비된 조식이 없습니다",
   "site/src/today_card.Say.ordered: You're in today's count. Breakfast is at {at}.": "오늘 수량에 들어 있습니다. 조식은 {at}입니다.",
-  "site/src/today_card.Say.see_spares: See what's spare": "여분 보기",
-  "site/src/today_card.Say.set_order: Set my order": "조식 신청하기",
   "site/src/today_card.Say.still_spare: It doesn't count as a miss. You can take it back while it's still spare.": "미수령으로 세지 않습니다. 아직 남아 있는 동안에는 양보를 취소하실 수 있습니다.",
-  "site/src/today_card.Say.take_back: Take it back": "양보 취소",
-  "site/src/today_card.Say.thanks: Thank you. Someone else can have it.": "감사합니다. 다른 분이 드실 수 있습니다.",
   "site/src/today_card.Say.too_late: The kitchen had already made its count, but there may be a spare portion.": "주방에서 이미 수량을 정했지만, 여분이 있을지도 모릅니다.",
   "site/src/today_card.Say.waiting: It's being kept for you at the counter.": "배식대에 준비해 두었습니다.",
   "site/src/today_card.Say.welcome: Welcome to the table": "식탁에 오신 것을 환영합니다",

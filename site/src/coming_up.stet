@@ -8,8 +8,9 @@ import ../../share/span { Span }
 import ../../src/away
 import ../../src/overview { Overview, Upcoming }
 import ./days { SpanFields, day_name, span_name }
-import ./dishes { DishPicture, dish_name }
+import ./dishes { dish_name }
 import ./outcomes { outcome_name }
+import ./standings { StandingPicture }
 
 pub view ComingUp(person: Overview, household: List<Overview>) {
   var is_asking = false
@@ -62,11 +63,7 @@ view UpcomingRow(person: Overview, upcoming: Upcoming) {
   live span = Span { first: upcoming.day, last: upcoming.day }
 
   <li>
-    match upcoming.standing {
-      :ordered(dish) | :cooked(dish, _) => <DishPicture dish={dish}/>
-      :resting => <Icon name={icons.moon}/>
-      else => <Icon name={icons.calendar_off}/>
-    }
+    <StandingPicture standing={upcoming.standing}/>
     <div>
       <time>{@name}</time>
       <small>

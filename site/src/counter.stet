@@ -20,7 +20,9 @@ pub view Counter(sheet: Sheet, fold: list_fold) {
         <Figures sheet={sheet} figures={figures}/>
         if may_hand_out(sheet) or may_correct_cooked(sheet) {
           <div class="actions">
-            if may_hand_out(sheet) { <SpareButtons day={sheet.day} figures={figures} fold={fold}/> }
+            if may_hand_out(sheet) {
+              <SpareButtons day={sheet.day} figures={figures} fold={fold}/>
+            }
             if may_correct_cooked(sheet) { <PotButtons day={sheet.day} figures={figures}/> }
           </div>
         }

@@ -16,8 +16,6 @@ pub fn switch_label(new_dish: Dish) -> Text {
   }
 }
 
-pub fn switch_hint() -> Text { say(:switch_hint) }
-
 // It's as wide as the text is high, and is hidden from screen readers, so draw the name beside it.
 pub view DishPicture(dish: Dish) {
   <svg class="dish" viewBox="0 0 64 64" aria-hidden="true">
@@ -58,7 +56,6 @@ table Say     | text: Literal? {
   rolls       | `Seaweed rolls`
   to_porridge | `Switch to porridge`
   to_rolls    | `Switch to rolls`
-  switch_hint | `You can switch to the other dish while one is spare.`
 }
 
 Say is translated

@@ -39,7 +39,7 @@ SPEC.md makes three promises.
 
 These are proved too:
 - Every change follows the rules in src/rules.stet, which say who may change what, and when. The one exception is that names differ within a household, which is checked on every change.
-- Starting a morning keeps a portion of the right dish for every order that's due.
+- Starting a morning keeps a portion of the right dish for every order that's due, unless its member is disabled.
 - A tick that's undone, at once or after closing, leaves the portions, that morning's counts and everyone's misses as they would have been. That the undo is accepted, and that this holds if other things happen in between, are only tested.
 - Until the next morning starts, "One more" and then a tick put a closed morning's forgotten tick right. The check of the dish that the page sends with a tick is only tested.
 - A switch, "Tick all" and "Give up all of today's" change the portions that they're asked to, and no others.

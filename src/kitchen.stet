@@ -117,7 +117,8 @@ fn check_follows_latest(db: State, day: Date) {
 }
 
 // Every press on a tile that changes a portion's status. `from` and `shown_dish` are what the tile
-// showed. The page can't tell what a tick covers, so it asks for an undo by `to: :waiting`.
+// showed. The page isn't told if a ticked portion had been given up, so it asks for every undo by
+// `to: :waiting`.
 export mutation mark(
   staff: Staff,
   edit db: State,
